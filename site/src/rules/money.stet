@@ -1,0 +1,54 @@
+// Amounts of money, which are whole numbers of cents everywhere in the page.
+
+// A longer number on a receipt is a barcode or a misprint, and not the price of a lunch.
+pub type Cents = Int where 0 <= it <= 99_999_999
+
+pub table Currency | symbol: Str {
+  dollar           | "$"
+  pound            | "£"
+  euro             | "€"
+  rupee            | "₹"
+}
+
+// The first currency whose symbol is in the text. Dollars are assumed if there's none.
+pub fn Currency.used_in(text: Str) -> Currency {
+  Currency.all.first_where(currency => text.contains(currency.symbol)) else :dollar
+}
+
+pub fn Currency.show(self, cents: Int) -> Text {
+  sign = if cents < 0 { "−" } else { "" }
+  "{sign}{@symbol}{(cents.abs() / 100).with_commas()}.{(cents.abs() % 100).zero_pad(2)}"
+}
+
+// Writes an amount as someone would type it, such as "1250.00".
+pub fn plain(cents: Size) -> Text { "{cents / 100}.{(cents % 100).zero_pad(2)}" }
+
+pub fn without_symbols(text: Str) -> Text {
+  var rest: Text = text
+  for currency in Currency.all { rest = rest.replace(currency.symbol, "") }
+  rest
+}
+
+// Reads "12.50", "$12.5", "12,50 €", "1,250.00" or "12".
+pub fn read_amount(text: Str) -> Cents? {
+  bare = without_symbols(text)
+  digits = bare.trim()
+  mark = digits.bytes.find_last_where(c => c is '.' | ',')
+  if mark is some(at) and digits.size - at <= 3 {
+    fraction = try digits[at + 1..].pad_end(2, '0').parse_digits(10)
+    units = if at == 0 and digits.size > 1 { 0 } else { try read_units(digits[..at]) }
+    return Cents.of(units * 100 + fraction)
+  }
+
+  Cents.of((try read_units(digits)) * 100)
+}
+
+// Reads a whole number, whose thousands may be marked with commas or points.
+fn read_units(text: Str) -> Cents? {
+  groups = text.split_in(ascii_set(".,"))
+  if groups.size > 1 and (groups[0].is_empty() or groups[1..].any(group => group.size != 3)) {
+    return none
+  }
+
+  Cents.of(try text.replace(",", "").replace(".", "").parse_digits(10))
+}
