@@ -26,7 +26,15 @@ pub type Portion {
   // A deal never makes anyone's food cost more than its separate price.
   claim @paid <= @separate <= @dish.price
   // Only someone who ate a dish pays for it, so nobody pays for one that never came.
-  claim if @eater is some(person) { @dish.fate is :eaten(eaters, _) and eaters.has(person) }
+  claim is_due(@dish, @eater, @separate)
+
+// An eater is due an even part of what's owed for the dish, and the restaurant is due the rest.
+spec fn is_due(dish: Dish, eater: Person?, amount: Int) -> Bool {
+  :eaten(eaters, limit) = dish.fate else return eater is none and amount == dish.price
+  owed = if limit is some(most) and most < dish.price { most } else { dish.price }
+  person = eater else return amount == dish.price - owed
+  eaters.has(person) and spread.is_fair(amount, owed, 1, eaters.size)
+}
 
 pub fn Charge.separate_price(self) -> Size { @dishes.sum(dish => Int(dish.price)) }
 
@@ -69,7 +77,7 @@ fn Charge.portions_at_full_price(self) -> List<Portion> {
 }
 
 // What the eaters of a dish owe between them, before any deal.
-pub fn Dish.owed(self) -> Cents {
+fn Dish.owed(self) -> Cents {
   match @fate {
     :eaten(_, limit) => min(@price, limit else @price)
     :missing | :unordered => 0
@@ -90,8 +98,7 @@ fn Dish.portions(self) -> List<Portion> {
 }
 
 fn Dish.portion(self, take eater: Person?, price: Size) -> Portion {
-  proved require price <= @price
-  proved require if eater is some(person) { @fate is :eaten(eaters, _) and eaters.has(person) }
+  proved require price <= @price and is_due(self, eater, price)
 
   Portion { dish: self, eater, separate: price, paid: price }
 }

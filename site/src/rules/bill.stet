@@ -1,0 +1,49 @@
+// What the restaurant charged, and how its figures are squared with the total that was paid.
+import ./charges { Charge }
+
+// `fees` covers delivery, service and the tip, and `discount` is off the whole order. `total` is
+// what was paid, even if the other figures don't add up to it.
+pub data Bill {
+  charges: List<Charge>,
+  total: Size,
+  tax: Size = 0,
+  fees: Size = 0,
+  discount: Size = 0,
+  splits_fees_evenly: Bool = false,
+  disputes_excess: Bool = false,
+}
+
+// What's added to the food or taken off it. `excess` is the part of the total that no line
+// explains, if that's being claimed back.
+pub data Extras { discount: Size, tax: Size, fees: Size, excess: Size }
+
+pub fn Bill.food(self) -> Size { @charges.sum(charge => Int(charge.amount)) }
+
+// How much more the total is than the lines add up to. It's negative if the total is less.
+pub fn Bill.gap(self) -> Int { @total - (@food() + @tax + @fees - @discount) }
+
+// A total that's too low counts as a discount, and one that's too high as a fee, unless it's
+// disputed. A discount comes off the food first, then the fees, and then the tax.
+pub fn Bill.extras(self) -> Extras {
+  claim @food() - result.discount + result.tax + result.fees + result.excess == @total
+  claim result.discount <= @food() and (@food() > 0 or result.tax == 0)
+  claim result.excess == (if @disputes_excess { max(0, @gap()) } else { 0 })
+  claim if @gap() == 0 and @discount <= @food() and @food() > 0 {
+    result.discount == @discount and result.tax == @tax and result.fees == @fees
+  }
+
+  (food, gap) = (@food(), @gap())
+  excess = if @disputes_excess { max(0, gap) } else { 0 }
+  discount = @discount + max(0, -gap)
+  fees = @fees + max(0, gap) - excess
+  off_food = min(discount, food)
+  off_fees = min(discount - off_food, fees)
+  tax = @tax - (discount - off_food - off_fees)
+
+  // Tax is shared by the cost of the food, so if that was free, it's shared as a fee is.
+  if food == 0 {
+    return Extras { discount: 0, tax: 0, fees: fees - off_fees + tax, excess }
+  }
+
+  Extras { discount: off_food, tax, fees: fees - off_fees, excess }
+}

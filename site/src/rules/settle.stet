@@ -1,0 +1,155 @@
+// Settles a bill into what each person owes, and what the restaurant is asked to refund.
+import ./bill { Bill, Extras }
+import ./charges { Charge, Person, Portion }
+import ./spread { spread }
+
+// The share that has no person is the refund. Only that has an `overcharge`, which is what deals
+// cost beyond their parts, or an `excess`, which is what the total has beyond the receipt's lines.
+pub data Share {
+  person: Person?,
+  portions: List<Portion> = [],
+  overcharge: Size = 0,
+  discount: Size = 0,
+  tax: Size = 0,
+  fees: Size = 0,
+  excess: Size = 0,
+}
+
+pub fn Share.food(self) -> Int { @portions.sum(portion => Int(portion.paid)) + @overcharge }
+
+pub fn Share.separate_price(self) -> Int { @portions.sum(portion => Int(portion.separate)) }
+
+pub fn Share.total(self) -> Int {
+  claim result == total_cost(self)
+
+  @food() - @discount + @tax + @fees + @excess
+}
+
+// The first share is the refund. Each person who ate something has one of the others.
+pub fn settle(bill: Bill) -> List<Share> {
+  // Everyone's shares plus the refund equal the receipt, to the cent.
+  claim result.sum(total_cost) == bill.total
+  claim are_sorted_out(result)
+  claim every share in result { is_from(share, bill.charges) }
+
+  // The bill never pays anyone to eat.
+  claim every share in result { total_cost(share) >= 0 }
+
+  // Someone's food is just their own portions, which cost no more than they would separately.
+  claim every share in result[1..] { share.food() <= share.separate_price() and share.excess == 0 }
+
+  // Nobody pays the tax on anyone else's food, or on food that's claimed back.
+  claim every share in result {
+    spread.is_fair(share.tax, bill.extras().tax, food_cost(share), bill.food())
+  }
+
+  with_extras(food_shares(bill.charges), bill.extras(), bill.splits_fees_evenly)
+}
+
+pub spec fn food_cost(share: Share) -> Int {
+  share.portions.sum(portion => Int(portion.paid)) + share.overcharge
+}
+
+pub spec fn total_cost(share: Share) -> Int {
+  food_cost(share) - share.discount + share.tax + share.fees + share.excess
+}
+
+// The refund comes first, nobody has two shares, and each portion is in its eater's share.
+pub spec fn are_sorted_out(shares: [Share]) -> Bool {
+  shares.size > 0
+    and shares[0].person is none
+    and (every later in 0..shares.size {
+      every earlier in 0..later { shares[earlier].person != shares[later].person }
+    })
+    and (every share in shares[1..] { share.portions.size > 0 and share.overcharge == 0 })
+    and (every share in shares {
+      every portion in share.portions { portion.eater == share.person }
+    })
+}
+
+pub spec fn is_from(share: Share, charges: [Charge]) -> Bool {
+  every portion in share.portions {
+    any charge in charges { charge.dishes.has(portion.dish) }
+  }
+}
+
+fn food_shares(charges: [Charge]) -> List<Share> {
+  claim result.sum(food_cost) == charges.sum(charge => Int(charge.amount))
+  claim are_sorted_out(result)
+  claim every share in result { is_from(share, charges) }
+
+  var shares: List<Share> = [Share { person: none }]
+  for at, charge in charges {
+    invariant shares.sum(food_cost) == charges[..at].sum(it => Int(it.amount))
+    invariant are_sorted_out(shares) and every share in shares { is_from(share, charges) }
+
+    shares[0].overcharge += charge.overcharge()
+    spec before = shares.sum(food_cost)
+    portions = charge.portions()
+    for done, portion in portions {
+      invariant shares.sum(food_cost) == before + portions[..done].sum(it => Int(it.paid))
+      invariant are_sorted_out(shares) and every share in shares { is_from(share, charges) }
+
+      hand_out(edit shares, portion)
+    }
+  }
+
+  shares
+}
+
+fn hand_out(edit shares: List<Share>, portion: Portion) {
+  claim shares.sum(food_cost) == (old shares).sum(food_cost) + portion.paid
+
+  if shares.find_where(share => share.person == portion.eater) is some(at) {
+    shares[at].portions.push(portion)
+  } else {
+    shares.push(Share { person: portion.eater, portions: [portion] })
+  }
+}
+
+// The discount and the tax follow the food, so the refund has its part of both.
+fn with_extras(shares: [Share], extras: Extras, splits_fees_evenly: Bool) -> List<Share> {
+  proved require shares.size > 0 and extras.discount <= shares.sum(food_cost)
+  proved require extras.tax == 0 or shares.sum(food_cost) > 0
+  claim result.sum(total_cost)
+    == shares.sum(food_cost) - extras.discount + extras.tax + extras.fees + extras.excess
+  claim result.size == shares.size
+  claim every i in 0..shares.size {
+    result[i].person == shares[i].person
+      and identical(result[i].portions, shares[i].portions)
+      and result[i].overcharge == shares[i].overcharge
+      and result[i].discount <= food_cost(shares[i])
+      and spread.is_fair(result[i].tax, extras.tax, food_cost(shares[i]), shares.sum(food_cost))
+      and (i == 0 or result[i].excess == 0)
+  }
+
+  foods = shares.map(share => Size(share.food()))
+  discounts = spread(extras.discount, foods)
+  taxes = spread(extras.tax, foods)
+  fees = spread(extras.fees, fee_weights(foods, splits_fees_evenly))
+  var full = List<Share>()
+  for at, share in shares {
+    invariant full.sum(total_cost)
+      == shares[..at].sum(food_cost)
+        - discounts[..at].sum()
+        + taxes[..at].sum()
+        + fees[..at].sum()
+        + (if at == 0 { 0 } else { extras.excess })
+
+    excess = if at == 0 { extras.excess } else { 0 }
+    full.push(Share { ..share, discount: discounts[at], tax: taxes[at], fees: fees[at], excess })
+  }
+
+  full
+}
+
+// Fees and the tip fall on the people who ate. They're claimed back only if nobody did.
+fn fee_weights(foods: [Size], splits_evenly: Bool) -> List<Size> {
+  proved require foods.size > 0
+  claim result.size == foods.size and result.sum() > 0
+  claim (result[0] == 0) == (foods.size > 1)
+
+  if foods.size == 1 { return [1] }
+  if splits_evenly or foods[1..].sum() == 0 { return [0] + List.filled(foods.size - 1, 1) }
+  [0] + foods[1..]
+}
