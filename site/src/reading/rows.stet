@@ -1,0 +1,144 @@
+// Takes each printed row of a receipt apart into a quantity, a name and an amount.
+import unicode
+import ../rules/money { Cents }
+import ./words { words_of }
+
+pub type Quantity = Int where 1 <= it <= 99
+
+// An amount is an `aside` if it's in brackets, as a deal's part shows its own price.
+pub type Sign = plain | plus | minus | aside
+pub data Amount { cents: Cents, sign: Sign }
+
+// A bullet counts toward `indent`, since it also puts a row under the one above.
+pub data Row { name: Text, quantity: Quantity?, amount: Amount?, indent: Int, is_added: Bool }
+
+const bullets = ["-", "+", "*", ">", "•", "·", "–"]
+const times_signs = ["x", "X", "×"]
+
+pub fn read_rows(text: Str) -> List<Row> {
+  var rows = List<Row>()
+  for line in text.lines() { add_row(edit rows, read_row(line)) }
+  rows
+}
+
+// Delivery apps put the quantity, the name and the price on rows of their own.
+fn add_row(edit rows: List<Row>, take row: Row) {
+  if row.name.is_empty() and row.amount is not none and unpriced_row(rows) is some(at) {
+    rows[at].amount = row.amount
+    rows[at].quantity = row.quantity else rows[at].quantity
+  } else if edit rows.last() is some(last) and last.is_only_quantity() {
+    last = Row { ..row, quantity: last.quantity }
+  } else if row.name.is_empty() and row.amount is not none and edit rows.last() is some(last) {
+    // A row such as "2 @ 6.50" only explains the one above.
+    last.quantity = row.quantity else last.quantity
+  } else {
+    rows.push(row)
+  }
+}
+
+fn Row.is_only_quantity(self) -> Bool {
+  @name.is_empty() and @amount is none and @quantity is not none
+}
+
+// The row that a lone price belongs to. That's the dish, even if its options come in between.
+fn unpriced_row(rows: [Row]) -> Int? {
+  start = (rows.find_last_where(row => row.amount is not none) else -1) + 1
+  counted =
+    rows[start..].find_last_where(row => row.quantity is not none and not row.name.is_empty())
+  start + (counted else try rows[start..].find_last_where(row => not row.name.is_empty()))
+}
+
+fn read_row(line: Str) -> Row {
+  spaced = tidy(line)
+  var words: List<Text> = spaced.words().list().map(word => Text(word))
+  indent = spaced.size - spaced.trim_start().size
+  bullet = take_bullet(edit words)
+  amount = take_amount(edit words)
+  quantity = take_quantity(edit words)
+  name = words.join(" ").trim_end_chars(ascii_set(" .:-"))
+  Row {
+    name: if words_of(name).is_empty() { "" } else { name },
+    quantity,
+    amount,
+    indent: if bullet is none { indent } else { indent + 2 },
+    is_added: bullet == "+",
+  }
+}
+
+// Turns tabs and dotted leaders into spaces.
+fn tidy(line: Str) -> Text {
+  undotted = line.split_text("..").map(part => Text(part.trim_prefix("."))).join(" ")
+  undotted.replace("\t", "    ").replace("\u{a0}", " ").replace("−", "-")
+}
+
+fn take_bullet(edit words: List<Text>) -> Str? {
+  first = copy (try words.first())
+  bullet = try bullets.first_where(mark => first.starts_with(mark))
+  if read_price(first) is not none { return none }
+  if first == bullet { _ = words.remove(0) } else { words[0] = first[bullet.size..] }
+  bullet
+}
+
+// Takes the last price off the row, with any tax code after it and any unit price before it.
+fn take_amount(edit words: List<Text>) -> Amount? {
+  at = try words.find_last_where(word => read_price(word) is not none)
+  if not words[at + 1..].all(is_price_suffix) { return none }
+  var amount = try read_price(words[at])
+  words.truncate(at)
+  while words.last() is some(word) and (is_price_prefix(word) or read_price(word) is not none) {
+    if word.starts_with("(") and read_price(word) is none { amount.sign = :aside }
+    _ = words.pop()
+  }
+
+  amount
+}
+
+fn is_price_suffix(word: Text) -> Bool {
+  word.char_count() == 1 or word.lower_ascii() is "tx" | "usd" | "eur" | "gbp" | "ea" | "each"
+}
+
+fn is_price_prefix(word: Str) -> Bool {
+  bare = money.without_symbols(word).lower_ascii()
+  bare is "" | "-" | "@" | "(" | "(reg" | "(reg." | "(was" | "usd" | "eur" | "gbp"
+}
+
+// A number is only a price if it has cents or a currency's symbol, unlike a table's or an order's.
+fn read_price(word: Str) -> Amount? {
+  bare = money.without_symbols(word)
+  digits = bare.trim_chars(ascii_set("()+-@*")).trim_end_chars(ascii_set("ABFNT"))
+  has_cents = digits.size >= 3 and digits[digits.size - 3] is '.' | ','
+  if not has_cents and bare == word { return none }
+  sign: Sign = if bare.has('-') {
+    :minus
+  } else if bare.has(')') or bare.has('@') {
+    :aside
+  } else if bare.has('+') {
+    :plus
+  } else {
+    :plain
+  }
+
+  Amount { cents: try money.read_amount(digits), sign }
+}
+
+// Takes "2", "2x" or "2 x" off the front, or "x2" off the end.
+fn take_quantity(edit words: List<Text>) -> Quantity? {
+  last = try words.last()
+  if words.size > 1 and not last[0].is_digit() and read_quantity(last) is some(quantity) {
+    _ = words.pop()
+    return quantity
+  }
+
+  quantity = try read_quantity(try words.first())
+  next = unicode.lower(words.get(1) else "")
+  if next is "pc" | "pcs" | "piece" | "oz" | "inch" | "for" { return none }
+  words.remove_range(0, if times_signs.has(next) { 2 } else { 1 })
+  quantity
+}
+
+// Reads "2", "2x" or "x2".
+pub fn read_quantity(word: Str) -> Quantity? {
+  var digits = word
+  for sign in times_signs { digits = digits.trim_prefix(sign).trim_suffix(sign) }
+  Quantity.of(try digits.parse_digits(10))
+}

@@ -1,0 +1,50 @@
+fn described(text: Str) -> List<Text> {
+  read_rows(text).map(row => {
+    amount = if row.amount is some(it) { "{it.sign.name} {it.cents}" } else { "unpriced" }
+    "{row.quantity else 0}|{row.name}|{amount}"
+  })
+}
+
+test "a quantity and a price are found however the till lays them out" {
+  for text in [
+    "2 PHO TAI      25.00",
+    "2x PHO TAI $25.00 T",
+    "2 × PHO TAI\t25,00 €",
+    "PHO TAI x2 - $25",
+    "2 PHO TAI.......25.00",
+    "2 PHO TAI @ 12.50   25.00A",
+    "PHO TAI 25.00\n  2 @ 12.50",
+    "PHO TAI\n  2 @ 12.50   25.00",
+    "2\nPHO TAI\n$25.00",
+  ] {
+    expect described(text) == ["2|PHO TAI|plain 2500"]
+  }
+}
+
+test "a lone price goes to the dish, and not to its options" {
+  expect described("1x Pho\nNo onions\n$13.00") == ["1|Pho|plain 1300", "0|No onions|unpriced"]
+}
+
+test "an amount keeps its sign" {
+  for text in ["PROMO -2.50", "PROMO 2.50-", "PROMO −$2.50", "PROMO $-2.50"] {
+    expect described(text) == ["0|PROMO|minus 250"]
+  }
+
+  expect described("TEA (4.50)\nTEA (reg 4.50)") == ["0|TEA|aside 450", "0|TEA|aside 450"]
+}
+
+test "other numbers aren't prices or quantities" {
+  expect described("Order #4417\n6 PC WINGS 7.00\n1042 TEA 3.00\nTAX 8.25% 1.00") == [
+    "0|Order #4417|unpriced",
+    "0|6 PC WINGS|plain 700",
+    "0|1042 TEA|plain 300",
+    "0|TAX 8.25%|plain 100",
+  ]
+}
+
+test "a bullet indents a row" {
+  expect read_rows("PHO 9.00\n+ EXTRA BEEF 2.00\n   -NO ONION").map(row => (row.name, row.indent))
+    == [("PHO", 0), ("EXTRA BEEF", 2), ("NO ONION", 5)]
+}
+
+test "no text makes the reader panic" (text: Text) { _ = read_rows(text) }
