@@ -1,6 +1,6 @@
 // The English that the page knows. Every word here is in lower case, with no apostrophe.
 
-fn set_of(words: Str) -> List<Text> { words.words().list().map(word => Text(word)) }
+pub fn set_of(words: Str) -> List<Text> { words.words().list().map(word => Text(word)) }
 
 // These words say nothing about which dish is meant.
 pub const filler = set_of("""

@@ -1,0 +1,65 @@
+// Tells from a row's words whether it's food, or one of the other things that a till prints.
+import ./vocabulary
+import ./words { has_any, has_phrase, mentions_food, words_of }
+
+// A `remark` changes nothing, as with a subtotal or how the bill was paid.
+pub type Label = food | discount | tax | fee | tip | total | remark
+
+const remarks = vocabulary.set_of("""
+  amex card cash change date debit mastercard mc paypal points saved subtotal subtot subttl
+  suggested tel tender tendered time visa
+  """)
+
+const remark_phrases = [
+  "sub total", "item total", "items total", "food total", "net total", "total before",
+  "total saving", "total savings", "total discount", "total discounts", "total excl", "apple pay",
+]
+
+const discounts = vocabulary.set_of(
+  "coupon disc discount dsc loyalty off offer promo promotion reward saving savings void voucher"
+)
+
+const fees = vocabulary.set_of(
+  "bag charge courier delivery dlvry fee fees packaging rounding service surcharge svc"
+)
+
+const taxes = vocabulary.set_of("gst hst pst qst tax taxes vat")
+const tips = vocabulary.set_of("grat gratuity tip")
+const totals = vocabulary.set_of("balance charged due paid payable total ttl")
+
+// An option describes the dish above it, and isn't a dish itself.
+const option_starts = vocabulary.set_of(
+  "add easy ex extra hold less light lite no note sub upgrade upsize w with without wo xtra"
+)
+
+pub fn label_of(name: Str, is_negative: Bool) -> Label {
+  words = words_of(name)
+  if remark_phrases.any(phrase => has_phrase(words, phrase)) { return :remark }
+  if has_any(words, discounts) { return :discount }
+  if mentions_food(name) or has_phrase(words, "tri tip") {
+    return if is_negative { :discount } else { :food }
+  }
+
+  is_fee = has_any(words, ["fee", "surcharge"])
+  if has_any(words, remarks) and not is_fee and not has_any(words, totals) { return :remark }
+  if is_negative { return :discount }
+  if has_any(words, totals) and (words.size != 2 or not has_any(words, taxes + tips + fees)) {
+    return :total
+  }
+
+  if has_any(words, taxes) { return :tax }
+  if has_any(words, tips) { return :tip }
+  if has_any(words, fees) { :fee } else { :food }
+}
+
+pub fn is_option(name: Str) -> Bool {
+  words = words_of(name)
+  option_starts.has(words.first() else "") or words.all(word => vocabulary.sizes.has(word))
+}
+
+// Whether a discount is for buying some items together, and not off the whole order.
+pub fn is_multibuy(name: Str) -> Bool {
+  words = words_of(name)
+  has_any(words, vocabulary.deal_words + ["bogo", "bogof"])
+    or ["2 for", "3 for", "lunch special"].any(phrase => has_phrase(words, phrase))
+}

@@ -1,0 +1,196 @@
+// Reads a pasted receipt, a row at a time.
+import ../rules/money { Cents, Currency }
+import ./labels
+import ./likeness
+import ./receipt { Extra, Offer, Part, Purchase, Receipt }
+import ./rows { Amount, Row }
+import ./vocabulary
+import ./words { has_any, mentions_deal, words_of }
+
+// `open` is the latest purchase's row, for as long as other rows may belong to it. `late` has the
+// extras that came after the total.
+type Reader {
+  receipt: Receipt,
+  open: Row? = none,
+  has_nested: Bool = false,
+  is_totaled: Bool = false,
+  late: List<Extra> = [],
+}
+
+pub fn read_receipt(text: Str) -> Receipt {
+  var reader = Reader { receipt: Receipt { currency: Currency.used_in(text) } }
+  for row in rows.read_rows(text) { reader.add(row) }
+  reader.add_late_tip()
+  note_included_tax(edit reader.receipt)
+  reader.receipt
+}
+
+fn Reader.add(edit self, row: Row) {
+  if row.name.is_empty() {
+    @open = none
+    return
+  }
+
+  amount = row.amount else return @add_unpriced(row)
+  label = labels.label_of(row.name, amount.sign == :minus)
+  if label is not :food | :discount { @open = none }
+  match label {
+    :food => if not @is_totaled { @add_food(row, amount) }
+    :discount => @add_discount(row, amount.cents)
+    :tax => @add_extra(Extra { name: row.name, kind: :tax, amount: amount.cents })
+    :fee | :tip => @add_extra(Extra { name: row.name, kind: :fee, amount: amount.cents })
+    :total => @add_total(amount.cents)
+    :remark => {}
+  }
+}
+
+fn Reader.add_unpriced(edit self, row: Row) {
+  if @receipt.purchases.is_empty() { add_heading(edit @receipt, row.name) }
+  if @takes_part(row) {
+    @add_part(row)
+  } else if @is_nested(row) {
+    @last_purchase().notes.push(row.name)
+  } else {
+    @open = none
+  }
+}
+
+fn add_heading(edit receipt: Receipt, name: Str) {
+  if has_any(words_of(name), ["check", "invoice", "order", "receipt", "ticket"]) {
+    numbers = name.words().list().filter(word => word.bytes.any(byte => byte.is_digit()))
+    if receipt.reference is none and numbers.first() is some(number) { receipt.reference = number }
+  } else if receipt.shop is none {
+    receipt.shop = name.trim_chars(ascii_set(" *=-"))
+  }
+}
+
+fn Reader.add_food(edit self, row: Row, amount: Amount) {
+  if @takes_part(row) {
+    @add_part(row)
+  } else if @is_nested(row) and (row.is_added or labels.is_option(row.name) or amount.cents == 0) {
+    edit purchase = @last_purchase()
+    purchase.amount += amount.cents
+    purchase.options += amount.cents
+    purchase.notes.push(row.name)
+  } else {
+    purchase = Purchase { name: row.name, quantity: row.quantity else 1, amount: amount.cents }
+    @receipt.purchases.push(purchase)
+    (@open, @has_nested) = (row, false)
+  }
+}
+
+fn Reader.last_purchase(self) -> edit Purchase { @receipt.purchases[@receipt.purchases.size - 1] }
+
+fn Reader.is_nested(self, row: Row) -> Bool {
+  @open is some(parent) and row.indent >= parent.indent + 2
+}
+
+// Pasting can lose the indents, so unpriced rows straight after a deal are its parts too.
+fn Reader.takes_part(self, row: Row) -> Bool {
+  parent = @open else return false
+  if @is_nested(row) {
+    return mentions_deal(parent.name) or has_any(words_of(parent.name), vocabulary.deal_trimmings)
+  }
+
+  is_free = row.amount is none or row.amount?.cents == 0 or row.amount?.sign == :aside
+  mentions_deal(parent.name) and is_free and not @has_nested
+}
+
+fn Reader.add_part(edit self, row: Row) {
+  @has_nested = @has_nested or @is_nested(row)
+  edit purchase = @last_purchase()
+  if not labels.is_option(row.name) {
+    purchase.parts.push(Part { name: row.name, quantity: row.quantity else 1, amount: row.amount })
+    return
+  }
+
+  purchase.amount += row.amount?.cents else 0
+  if edit purchase.parts.last() is some(part) {
+    part.notes.push(row.name)
+  } else {
+    purchase.notes.push(row.name)
+  }
+}
+
+fn Reader.add_discount(edit self, row: Row, saving: Cents) {
+  if @is_totaled {
+    return @add_extra(Extra { name: row.name, kind: :discount, amount: saving })
+  }
+
+  if @discounted_purchase(row, saving) is some(at) {
+    mark_down(edit @receipt, at, saving, row.name)
+  } else if labels.is_multibuy(row.name) {
+    @receipt.offers.push(Offer { name: row.name, saving, after: @receipt.purchases.size })
+  } else {
+    @add_extra(Extra { name: row.name, kind: :discount, amount: saving })
+  }
+
+  @open = none
+}
+
+// A discount is on one purchase if it names it, or is printed under it.
+fn Reader.discounted_purchase(self, row: Row, saving: Cents) -> Int? {
+  at = if @is_nested(row) and (not labels.is_multibuy(row.name) or @has_nested) {
+    @receipt.purchases.size - 1
+  } else {
+    if labels.is_multibuy(row.name) { return none }
+    try @receipt.purchases.find_last_where(it => likeness.compare(row.name, it.name).is_close)
+  }
+
+  if saving <= @receipt.purchases[at].amount { at } else { none }
+}
+
+fn mark_down(edit receipt: Receipt, at: Int, saving: Cents, reason: Str) {
+  edit purchase = receipt.purchases[at]
+  is_void = words_of(reason).has("void")
+  if is_void and saving == purchase.amount {
+    _ = receipt.purchases.remove(at)
+    for edit offer in receipt.offers {
+      if offer.after > at { offer.after -= 1 }
+    }
+
+    return
+  }
+
+  if is_void and saving * purchase.quantity == purchase.amount {
+    purchase.quantity -= 1
+  } else {
+    purchase.notes.push("{receipt.currency.show(saving)} off")
+  }
+
+  purchase.amount -= saving
+}
+
+fn Reader.add_extra(edit self, take extra: Extra) {
+  if extra.amount == 0 { return }
+  if @is_totaled { @late.push(extra) } else { @receipt.extras.push(extra) }
+}
+
+// A second total replaces the first only if the rows between them explain it. So a "balance due"
+// of nothing doesn't. Some apps print the total first, and then the food follows it.
+fn Reader.add_total(edit self, total: Cents) {
+  if @is_totaled {
+    added = @late.sum(it => if it.kind == :discount { -it.amount } else { Int(it.amount) })
+    if @receipt.total() + added != total { return }
+    @receipt.extras.append(replace(edit @late, []))
+  }
+
+  @receipt.printed_total = total
+  @is_totaled = not @receipt.purchases.is_empty()
+}
+
+// One tip under the total was paid on top of it, but several are only suggestions.
+fn Reader.add_late_tip(edit self) {
+  [tip] = @late.filter(extra => labels.label_of(extra.name, false) == :tip) else return
+  @receipt.printed_total = @receipt.total() + tip.amount
+  @receipt.extras.push(tip)
+}
+
+// Where prices include VAT, the receipt shows it without adding it.
+fn note_included_tax(edit receipt: Receipt) {
+  adds_up_without = receipt.printed_total == receipt.sum_of_lines() - receipt.sum_of(:tax)
+  for edit extra in receipt.extras {
+    says_included = has_any(words_of(extra.name), ["inc", "incl", "included", "includes"])
+    if extra.kind == :tax and (adds_up_without or says_included) { extra.kind = :included_tax }
+  }
+}

@@ -1,0 +1,80 @@
+import ./receipt { ExtraKind }
+
+fn bought(text: Str) -> List<Text> {
+  read_receipt(text).purchases.map(purchase => {
+    details = purchase.parts.map(part => " [{part.name}]") + purchase.notes.map(note => " ({note})")
+    "{purchase.quantity} {purchase.name} {purchase.amount}{details.join("")}"
+  })
+}
+
+test "a whole receipt is read" {
+  receipt = read_receipt("""
+    *** PHO REAL ***
+    Order #4417   12:31 PM
+    2 PHO TAI       25.00
+    1 COKE           2.50
+    SUBTOTAL        27.50
+    PROMO            3.00
+    TAX              2.00
+    DELIVERY         4.00
+    TOTAL           30.50
+    VISA            30.50
+    BALANCE DUE      0.00
+    """)
+  expect (receipt.shop, receipt.reference) == ("PHO REAL", "#4417")
+  expect receipt.purchases.map(it => it.amount) == [2500, 250]
+  expect [ExtraKind.discount, :tax, :fee].map(kind => receipt.sum_of(kind)) == [300, 200, 400]
+  expect receipt.total() == 3050 and receipt.sum_of_lines() == 3050
+}
+
+test "a deal has the rows under it as its parts, with or without their indents" {
+  for text in [
+    "COMBO A 12.00\n   BANH MI\n     NO CHILI\n   TEA (4.00)\nSOUP 5.00\nThank you",
+    "COMBO A 12.00\n- BANH MI\n- TEA 0.00\nThank you\nSOUP 5.00",
+    "COMBO A 12.00\nBANH MI\nTEA 0.00\nSOUP 5.00",
+  ] {
+    expect bought(text) == ["1 COMBO A 1200 [BANH MI] [TEA]", "1 SOUP 500"]
+  }
+}
+
+test "options belong to their dish" {
+  expect bought("PHO 12.00\n  + BRISKET 2.00\n  NO ONION\nTEA 3.00")
+    == ["1 PHO 1400 (BRISKET) (NO ONION)", "1 TEA 300"]
+}
+
+test "a paste that lost only its first indent is still a list of dishes" {
+  expect bought("PHO 12.00\n    TEA 3.00") == ["1 PHO 1200", "1 TEA 300"]
+}
+
+test "a discount on one dish stays with it, and a void removes it" {
+  expect bought("PHO 12.00\n  COUPON -2.00\nTEA 3.00") == ["1 PHO 1000 ($2.00 off)", "1 TEA 300"]
+  expect bought("PHO 12.00\n2 TEA 6.00\nVOID PHO -12.00\nVOID TEA -3.00") == ["1 TEA 300"]
+}
+
+test "a deal's saving on a row of its own is an offer" {
+  receipt = read_receipt("WRAP £3.50\nCOKE £1.80\nMEAL DEAL -£1.30\nTOTAL £4.00")
+  expect receipt.offers == [Offer { name: "MEAL DEAL", saving: 130, after: 2 }]
+  expect receipt.currency == :pound and receipt.sum_of_lines() == 400
+}
+
+test "a tip under the total is added once, and suggested tips aren't" {
+  start = "PHO 20.00\nTOTAL 20.00\n"
+  for rest in ["TIP 3.00", "TIP 3.00\nTOTAL 23.00", "TIP 3.00\nTOTAL PAID 23.00\nVISA 23.00"] {
+    receipt = read_receipt(start + rest)
+    expect (receipt.total(), receipt.sum_of(:fee)) == (2300, 300)
+  }
+
+  expect read_receipt(start + "TIP 15% 3.00\nTIP 20% 4.00").total() == 2000
+}
+
+test "VAT that's in the prices isn't added again" {
+  expect read_receipt("PIE 12.00\nVAT 20% 2.00\nTOTAL 12.00").sum_of_lines() == 1200
+  expect read_receipt("PIE 12.00\nTOTAL 12.00\nVAT 20% 2.00").sum_of_lines() == 1200
+}
+
+test "the total may come first, or not at all" {
+  expect read_receipt("Total $14.00\n1 Pho $12.00\nDelivery Fee $1.00").total() == 1400
+  expect read_receipt("1 Pho $12.00\nDelivery Fee $1.00").total() == 1300
+}
+
+test "no text makes the reader panic" (text: Text) { _ = read_receipt(text) }
