@@ -1,0 +1,162 @@
+// Cuts a message into clauses, each of which is about one dish at most.
+import unicode
+import ../rules/charges { Person }
+import ../rules/money
+import ./rows { Quantity }
+import ./vocabulary
+import ./words { has_phrase, words_of }
+
+// A `remark` is about the dish before it, like "no onions". What comes after "with" is a `side`,
+// which may be a dish of its own or only a topping.
+pub type Role = dish | side | remark
+
+// `text` is as it was typed, and `words` are folded. `dish` is the part that names some food, and
+// `named` has the other people who are mentioned.
+pub data Clause {
+  role: Role,
+  text: Text,
+  words: List<Text>,
+  dish: Text,
+  quantity: Quantity?,
+  named: List<Person>,
+}
+
+const remark_starts = vocabulary.set_of("easy extra hold less light no not w/o without")
+const connectors = vocabulary.set_of("& + also and but plus")
+
+// These words steer an order, and aren't part of a dish's name.
+const instructions = vocabulary.set_of(
+  "+1 cancel change ditto drop forget nevermind nvm scrap scratch skip switch what whatever"
+)
+
+table spelled_number(word: Str) -> Quantity? {
+  "two" or "couple" => 2
+  "three"           => 3
+  "four"            => 4
+  "five"            => 5
+  "six"             => 6
+  else              => none
+}
+
+pub fn read_clauses(message: Str, people: [Person]) -> List<Clause> {
+  tokens = message
+    .replace("(", " ( ")
+    .replace(")", " ) ")
+    .replace(",", ", ")
+    .words()
+    .list()
+    .map(it => Text(it))
+  var clauses = List<Clause>()
+  var start = 0, role = Role.dish
+  for at in 0..=tokens.size {
+    next_role = if at == tokens.size {
+      Role.dish
+    } else {
+      role_from(tokens, at, people) else continue
+    }
+
+    if start < at { clauses.push(clause(role, tokens[start..at], people)) }
+    (start, role) = (at, next_role)
+  }
+
+  clauses.filter(it => not it.words.is_empty())
+}
+
+// The role of the clause that starts at this token, if one does.
+fn role_from(tokens: [Text], at: Int, people: [Person]) -> Role? {
+  word = unicode.lower(tokens[at])
+  before = if at == 0 { "" } else { unicode.lower(tokens[at - 1]) }
+  after = tokens.get(at + 1) else ""
+  if word == "(" or remark_starts.has(word) { return :remark }
+  if word is "with" | "w/" and not is_company(after, people) { return :side }
+  if connectors.has(word) and not vocabulary.and_pairs.has((before, key_of(after))) { return :dish }
+  if before == ")" or before.bytes.last() is some(',' | '.' | ';' | '!' | '?') {
+    :dish
+  } else {
+    none
+  }
+}
+
+fn is_company(token: Str, people: [Person]) -> Bool {
+  person_named(token, people) is not none
+    or key_of(token) is "me" | "everyone" | "everybody" | "anyone"
+}
+
+fn key_of(token: Str) -> Text { words_of(token).join("") }
+
+// People are mentioned by their first names. A name such as Will needs its capital.
+fn person_named(token: Str, people: [Person]) -> Person? {
+  key = key_of(token)
+  if key.is_empty() or (vocabulary.filler.has(key) and token == unicode.lower(token)) {
+    return none
+  }
+
+  people.first_where(person => {
+    first_name = key_of(person.cut(' ').0)
+    key == first_name or key == "{first_name}s"
+  })
+}
+
+fn clause(role: Role, tokens: [Text], people: [Person]) -> Clause {
+  text = tidy(tokens)
+  counted = quantity_at(tokens)
+  var kept = List<Text>()
+  for at, token in tokens {
+    if counted?.0 != at and not names_somebody(tokens, at, people) { kept.push(token) }
+  }
+
+  Clause {
+    role,
+    text,
+    words: words_of(text.replace("+1", "ditto")),
+    dish: dish_in(kept),
+    quantity: counted?.1,
+    named: tokens.filter_map(token => person_named(token, people)),
+  }
+}
+
+// A surname counts too, if it follows the first name.
+fn names_somebody(tokens: [Text], at: Int, people: [Person]) -> Bool {
+  if person_named(tokens[at], people) is not none { return true }
+  at > 0
+    and person_named(tokens[at - 1], people) is some(person)
+    and words_of(person).has(key_of(tokens[at]))
+}
+
+// A bare number only counts before the dish, since "combo 2" is one combo.
+fn quantity_at(tokens: [Text]) -> (Int, Quantity)? {
+  for at, token in tokens {
+    word = unicode.lower(token.trim_end_chars(ascii_set(",.;!?")))
+    quantity = spelled_number(word) else (rows.read_quantity(word) else continue)
+    is_size = key_of(tokens.get(at + 1) else "") is "pc" | "pcs" | "piece" | "oz"
+    has_sign = word.contains("x") or word.contains("×")
+    if not is_size and (has_sign or not tokens[..at].any(is_about_dish)) { return (at, quantity) }
+  }
+
+  none
+}
+
+// The run of tokens from the first that says something about the dish to the last.
+fn dish_in(tokens: [Text]) -> Text {
+  first = tokens.find_where(is_about_dish) else return ""
+  var last = tokens.find_last_where(is_about_dish) else first
+  if words.mentions_deal(tokens[last]) and key_of(tokens.get(last + 1) else "").size == 1 {
+    last += 1
+  }
+
+  tidy(tokens[first..last + 1])
+}
+
+fn is_about_dish(token: Text) -> Bool {
+  is_price = money.without_symbols(token) != token
+  is_emoji = token.size > 2 and token.starts_with(":") and token.ends_with(":")
+  key = if token.starts_with("+1") { "+1" } else { key_of(token) }
+  not (key is "" | "x" or is_price or is_emoji)
+    and not (vocabulary.filler.has(key) or instructions.has(key) or connectors.has(key))
+}
+
+fn tidy(tokens: [Text]) -> Text { tokens.join(" ").trim_chars(ascii_set(" (),.;!?")) }
+
+pub fn Clause.says(self, phrases: [Str]) -> Bool {
+  phrases.any(phrase => has_phrase(@words, phrase))
+}
