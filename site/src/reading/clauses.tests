@@ -16,7 +16,7 @@ test "an and can be part of a dish's name" {
 
 test "remarks and sides are told from dishes" {
   expect dishes("burger no onions with fries (well done)")
-    == ["dish 1 burger", "remark 1 no onions", "side 1 fries", "remark 1 done"]
+    == ["dish 1 burger", "remark 1 onions", "side 1 fries", "remark 1 done"]
 }
 
 test "a number in a dish's name isn't a quantity" {

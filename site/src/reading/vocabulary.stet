@@ -7,7 +7,7 @@ pub const filler = set_of("""
   a actually again all also am an and another any anyone are as at be both bunch can could do
   each else everybody everyone for from get getting give go going gonna good got grab great guess
   have having hello hey hi hmm i id if ill im in instead is it its ive just lets like lol love
-  make may maybe me mine more much my myself n need of oh ok okay on one ooh oops or order orders
+  make may maybe me mine more much my myself n need no of oh ok okay on one ooh oops or order orders
   our please pls plz put really same side so some sorry sounds sure take than thank thanks that
   thats the their them then there these think this those thx time to today too try ty u um us
   usual w wait want wanna was we well will with would yeah yep yes you yum

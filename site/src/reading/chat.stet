@@ -1,0 +1,212 @@
+// Reads a pasted chat into what each person asked for.
+import ../rules/charges { Eaters, Person }
+import ./clauses { Clause }
+import ./likeness
+import ./messages { Message }
+import ./words { mentions_deal, mentions_food }
+
+// A dish that's offered round without saying to whom is shared with `whoever`.
+pub type Company = named(Eaters) | everyone | whoever
+
+// One helping of a dish. An optional request may be a topping or small talk, so it's no surprise if
+// it isn't on the receipt.
+pub data Request {
+  speaker: Person,
+  dish: Text,
+  company: Company,
+  notes: List<Text> = [],
+  is_optional: Bool = false,
+}
+
+// A message such as "my soup never came".
+pub data Complaint { speaker: Person, text: Text }
+
+pub data Chat {
+  people: List<Person> = [],
+  requests: List<Request> = [],
+  complaints: List<Complaint> = [],
+}
+
+const complaining = [
+  "didnt arrive", "didnt come", "didnt get", "forgot my", "missing", "never arrived", "never came",
+  "never got", "never showed", "no sign of", "wheres my", "where is my",
+]
+
+const announcing = ["lunch from", "order from", "ordering from"]
+const sharing = ["between", "halves", "share", "shared", "sharing", "split", "splitting"]
+const for_everyone = ["everybody", "everyone", "the table", "the team", "all of us", "us all"]
+const copying = ["ditto", "me too", "same", "having"]
+const canceling = ["cancel", "drop", "forget", "nevermind", "nvm", "scrap", "scratch", "skip"]
+const changing = ["change", "instead", "make it", "make mine", "make that", "switch"]
+
+// "Six wings" may be one line on the receipt, so from this many on, only the first is expected.
+const many = 4
+
+// `latest` has the positions of the requests that the last dish in this message made. `carried` has
+// the names in a clause such as the first of "Bo and I will split the wings".
+type Reader {
+  chat: Chat,
+  speaker: Person = "",
+  latest: List<Size> = [],
+  carried: List<Person> = [],
+  is_naming: Bool = false,
+}
+
+pub fn read_chat(text: Str) -> Chat {
+  said = messages.read_messages(text)
+  people = Set.of(said.map(message => message.speaker)).keys()
+  var reader = Reader { chat: Chat { people } }
+  for message in said { reader.add_message(message) }
+  reader.chat
+}
+
+fn Reader.add_message(edit self, message: Message) {
+  if message.speaker != @speaker { @latest = [] }
+  (@speaker, @carried, @is_naming) = (message.speaker, [], false)
+  said = clauses.read_clauses(message.text, @chat.people)
+  if said.any(clause => clause.says(complaining)) {
+    @chat.complaints.push(Complaint { speaker: @speaker, text: message.text })
+    return
+  }
+
+  for clause in said { @add_clause(clause) }
+}
+
+fn Reader.add_clause(edit self, clause: Clause) {
+  if clause.says(announcing) { return }
+  if clause.says(canceling) and not clause.dish.is_empty() { return @cancel(clause.dish) }
+  if clause.says(changing) { return @change(clause) }
+  if clause.dish.is_empty() { return @add_aside(clause) }
+  if clause.role != :dish { @add_note(clause.text) }
+  if clause.role != :remark { @add_dish(clause) }
+}
+
+fn Reader.add_note(edit self, note: Str) {
+  for at in @latest { @chat.requests[at].notes.push(note) }
+}
+
+fn Reader.add_dish(edit self, clause: Clause) {
+  company = @company_in(clause)
+  @is_naming = company != :named([@speaker]) or clause.says(["for me"])
+  @carried = []
+  if clause.role == :dish { @latest = [] }
+  if @is_already_shared(clause.dish, company) { return }
+
+  quantity = clause.quantity else 1
+  is_expected = clause.role == :dish and (mentions_food(clause.dish) or mentions_deal(clause.dish))
+  for helping in 0..quantity {
+    if clause.role == :dish { @latest.push(@chat.requests.size) }
+    is_optional = not is_expected or (helping > 0 and quantity >= many)
+    @chat.requests.push(Request { speaker: @speaker, dish: clause.dish, company, is_optional })
+  }
+}
+
+fn Reader.company_in(self, clause: Clause) -> Company {
+  named = @carried + clause.named
+  if clause.says(for_everyone) and clause.says(["for", "with", "between"]) { return :everyone }
+  if clause.says(sharing)
+      or (clause.says(["with"]) and clause.role == :dish and not clause.named.is_empty()) {
+    return if named.is_empty() { :whoever } else { :named(joined([@speaker], named)) }
+  }
+
+  is_for_another = clause.named.any(person => clause.says(["for {words.words_of(person)[0]}"]))
+  :named(if is_for_another { clause.named } else { [@speaker] })
+}
+
+fn joined(some_people: [Person], others: [Person]) -> List<Person> {
+  Set.of(some_people + others).keys()
+}
+
+// Two people who split a dish may each mention it.
+fn Reader.is_already_shared(self, dish: Str, company: Company) -> Bool {
+  :named(eaters) = company else return false
+  eaters.size > 1 and @chat.requests.any(request => {
+    request.speaker != @speaker
+      and request.company is :named(others)
+      and others.sorted() == eaters.sorted()
+      and likeness.compare(dish, request.dish).is_close
+  })
+}
+
+// A clause with no dish of its own may copy someone's order, or say who the last dish is for.
+fn Reader.add_aside(edit self, clause: Clause) {
+  is_copying = clause.says(copying) and (not clause.says(["having"]) or not clause.named.is_empty())
+  if is_copying {
+    @copy_order(clause.named.first())
+  } else if clause.says(sharing) or (clause.says(for_everyone) and clause.says(["for"])) {
+    company = @company_in(clause)
+    for at in @latest { @chat.requests[at].company = company }
+    @is_naming = true
+  } else if @is_naming
+      and clause.words.size <= 3
+      and not clause.says(["thanks", "thank", "thx", "ty"]) {
+    @add_eaters(if clause.says(["me"]) { [@speaker] } else { clause.named })
+  } else if clause.quantity is some(quantity) {
+    @set_quantity(quantity)
+  } else {
+    @carried.extend(clause.named)
+  }
+}
+
+fn Reader.add_eaters(edit self, people: [Person]) {
+  for at in @latest {
+    if edit @chat.requests[at].company is :named(eaters) { eaters = joined(eaters, people) }
+  }
+}
+
+// Copies what someone asked for themselves. With no name, that's whoever ordered last.
+fn Reader.copy_order(edit self, person: read Person?) {
+  last =
+    @chat.requests.last_where(request => request.speaker != @speaker and not request.is_optional)
+  model = copy (person else (last?.speaker else return))
+  @latest = []
+  for request in @chat.requests.filter(
+    it => it.speaker == model and it.company == :named([model])
+  ) {
+    if @latest.is_empty() { @latest.push(@chat.requests.size) }
+    @chat.requests.push(Request { ..request, speaker: @speaker, company: :named([@speaker]) })
+  }
+}
+
+// Handles "make that a chicken pho", "tea instead of the coke", "make it two" and "make it spicy".
+fn Reader.change(edit self, clause: Clause) {
+  (wanted, unwanted) = clause.dish.cut_text(" instead of ")
+  if unwanted is some(old_dish) and @own_request_like(old_dish) is not none {
+    @cancel(old_dish)
+    return @add_dish(Clause { ..clause, role: :dish, dish: wanted })
+  }
+
+  last = @chat.requests.find_last_where(it => it.speaker == @speaker and not it.is_optional)
+  if unwanted is none and mentions_food(wanted) {
+    if (@own_request_like(wanted) else last) is some(at) { _ = @chat.requests.remove(at) }
+    return @add_dish(Clause { ..clause, role: :dish })
+  }
+
+  if @latest.is_empty() and last is some(at) { @latest = [at] }
+  if clause.quantity is some(quantity) { @set_quantity(quantity) }
+  if not clause.dish.is_empty() { @add_note(clause.dish) }
+}
+
+fn Reader.set_quantity(edit self, quantity: Int) {
+  first = copy (@latest.first() else return)
+  while @latest.size < quantity {
+    @latest.push(@chat.requests.size)
+    @chat.requests.push(copy @chat.requests[first])
+  }
+}
+
+// "Skip the onions" cancels nothing, so it's kept as a note.
+fn Reader.cancel(edit self, dish: Str) {
+  at = @own_request_like(dish) else return @add_note("no {dish}")
+  _ = @chat.requests.remove(at)
+  @latest = []
+}
+
+fn Reader.own_request_like(self, dish: Str) -> Int? {
+  scores = @chat.requests.map(request => {
+    if request.speaker == @speaker { Int(likeness.compare(dish, request.dish).score) } else { 0 }
+  })
+
+  best = try scores.max()
+  if best > 0 { scores.find_last(best) } else { none }
+}

@@ -1,0 +1,83 @@
+fn asked(chat: Str) -> List<Text> {
+  read_chat(chat).requests.filter(request => not request.is_optional).map(request => {
+    eaters = match request.company {
+      :named(people) => people.join("+")
+      :everyone => "everyone"
+      :whoever => "whoever"
+    }
+
+    "{eaters}: {request.dish}{request.notes.map(note => " ({note})").join("")}"
+  })
+}
+
+const others = "Bo: hi\nCy: hi\n"
+
+test "each helping is a request, with its notes" {
+  expect asked("Ann: 2 tacos, no onions, and a coke\nBo: pho with extra lime")
+    == ["Ann: tacos (no onions)", "Ann: tacos (no onions)", "Ann: coke", "Bo: pho (extra lime)"]
+}
+
+test "small talk isn't expected on the receipt" {
+  expect asked("Ann: Ordering from Pho Real at noon!\nBo: thanks Ann, meetings all day").is_empty()
+}
+
+test "a side may be a dish of its own" {
+  requests = read_chat("Ann: burger with fries").requests
+  expect requests.map(it => (it.dish, it.is_optional)) == [("burger", false), ("fries", true)]
+}
+
+test "a shared dish has everyone who's named" {
+  for message in [
+    "wings to share with Bo and Cy",
+    "wings (splitting with @Bo, Cy)",
+    "Bo, Cy and I will split the wings. Thanks Dee",
+    "wings for me, Bo and Cy",
+  ] {
+    expect (message, asked("{others}Dee: hi\nAnn: {message}")) == (message, ["Ann+Bo+Cy: wings"])
+  }
+}
+
+test "a dish may be for someone else, for everyone, or for whoever wants it" {
+  expect asked("{others}Ann: a coke for Bo, fries for the table, wings to share")
+    == ["Bo: coke", "everyone: fries", "whoever: wings"]
+}
+
+test "a dish that both of its eaters mention is ordered once" {
+  expect asked("Ann: splitting wings with Bo\nBo: pho, and sharing the wings with Ann")
+    == ["Ann+Bo: wings", "Bo: pho"]
+}
+
+test "an order can be copied, without what's shared" {
+  expect asked(
+    "Ann: pho, and wings to share with Cy\nBo: +1\nCy: tacos\nDee: same as Ann but no lime"
+  ) == ["Ann: pho", "Ann+Cy: wings", "Bo: pho", "Cy: tacos", "Dee: pho (no lime)"]
+}
+
+test "people change their minds" {
+  start = "Ann: beef pho and a coke\nBo: coke\nAnn: "
+  expect asked("{start}no wait, make that chicken pho")
+    == ["Ann: coke", "Bo: coke", "Ann: chicken pho"]
+  expect asked("{start}scratch the coke") == ["Ann: beef pho", "Bo: coke"]
+  expect asked("{start}tea instead of the coke") == ["Ann: beef pho", "Bo: coke", "Ann: tea"]
+  expect asked("{start}make that two") == ["Ann: beef pho", "Ann: coke", "Bo: coke", "Ann: coke"]
+  expect asked("Ann: pho, make it spicy, skip the onions") == ["Ann: pho (spicy) (no onions)"]
+}
+
+test "a complaint isn't a second order" {
+  chat = read_chat("Ann: soup\nAnn: um, my soup never came")
+  expect chat.requests.size == 1
+  expect chat.complaints == [Complaint { speaker: "Ann", text: "um, my soup never came" }]
+}
+
+type Piece = ann | bo | pho | coke | two | same | share | scratch | make_that | comma | with_ | for_
+
+test "no run of the words that steer an order makes the reader panic" (pieces: List<Piece>) {
+  spelled = pieces.map(piece => match piece {
+    :ann => "\nAnn: Bo"
+    :bo => "\nBo:"
+    :comma => ","
+    else => piece.name.replace("_", " ")
+  })
+
+  _ = read_chat(spelled.join(" "))
+}
