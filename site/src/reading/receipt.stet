@@ -2,17 +2,43 @@
 import ../rules/money { Cents, Currency }
 import ./rows { Amount, Quantity }
 
-// Something that's listed under a meal deal. `amount` is for all of its `quantity`.
-pub data Part { name: Text, quantity: Quantity, amount: Amount?, notes: List<Text> = [] }
+// Something that's listed under a meal deal. `amount` is for all of its `quantity`, and `options`
+// is what was charged for extras on it.
+pub data Part {
+  name: Text,
+  quantity: Quantity = 1,
+  amount: Amount? = none,
+  options: Size = 0,
+  notes: List<Text> = [],
+}
 
-// `amount` is for all of its `quantity`, and `options` is how much of that is for options.
+// `amount` is for all of its `quantity`, and `adjustment` is how much options and markdowns changed
+// it.
 pub data Purchase {
   name: Text,
   quantity: Quantity,
   amount: Size,
-  options: Size = 0,
+  adjustment: Int = 0,
   notes: List<Text> = [],
   parts: List<Part> = [],
+}
+
+// A price beside a deal's part is either what that costs on its own, or an upcharge such as 0.50
+// for a large drink. If there's no sign to say which, upcharges are small next to the deal's price.
+fn Purchase.is_upcharge(self, amount: Amount) -> Bool {
+  beside_parts = @parts.sum(part => Int(part.amount?.cents else 0))
+  amount.sign == :plus or (amount.sign == :plain and beside_parts * 2 < @amount)
+}
+
+// What the receipt says that one of this part costs on its own.
+pub fn Purchase.listed_price(self, part: Part) -> Cents? {
+  amount = try part.amount
+  if amount.cents == 0 or @is_upcharge(amount) { none } else { amount.cents / part.quantity }
+}
+
+pub fn Purchase.charged(self) -> Size {
+  upcharges = @parts.filter_map(part => part.amount).filter(amount => @is_upcharge(amount))
+  @amount + upcharges.sum(amount => Int(amount.cents))
 }
 
 // A saving on some items that were each rung up at full price. The till doesn't say which, but it
@@ -37,7 +63,7 @@ pub fn Receipt.sum_of(self, kind: ExtraKind) -> Size {
 }
 
 pub fn Receipt.sum_of_lines(self) -> Int {
-  food = @purchases.sum(it => Int(it.amount)) - @offers.sum(it => Int(it.saving))
+  food = @purchases.sum(it => Int(it.charged())) - @offers.sum(it => Int(it.saving))
   food - @sum_of(:discount) + @sum_of(:tax) + @sum_of(:fee)
 }
 

@@ -70,7 +70,7 @@ fn Reader.add_food(edit self, row: Row, amount: Amount) {
   } else if @is_nested(row) and (row.is_added or labels.is_option(row.name) or amount.cents == 0) {
     edit purchase = @last_purchase()
     purchase.amount += amount.cents
-    purchase.options += amount.cents
+    purchase.adjustment += amount.cents
     purchase.notes.push(row.name)
   } else {
     purchase = Purchase { name: row.name, quantity: row.quantity else 1, amount: amount.cents }
@@ -104,8 +104,10 @@ fn Reader.add_part(edit self, row: Row) {
     return
   }
 
-  purchase.amount += row.amount?.cents else 0
+  cost = row.amount?.cents else 0
+  purchase.amount += cost
   if edit purchase.parts.last() is some(part) {
+    part.options += cost
     part.notes.push(row.name)
   } else {
     purchase.notes.push(row.name)
@@ -156,6 +158,7 @@ fn mark_down(edit receipt: Receipt, at: Int, saving: Cents, reason: Str) {
     purchase.quantity -= 1
   } else {
     purchase.notes.push("{receipt.currency.show(saving)} off")
+    purchase.adjustment -= saving
   }
 
   purchase.amount -= saving

@@ -12,7 +12,7 @@ pub type Eaters = List<Person> where it.size > 0
 pub type Fate = eaten(eaters: Eaters, limit: Cents?) | missing | unordered
 
 // `item` says which of the receipt's items this is, and `price` is what it costs on its own.
-pub data Dish { item: Size, price: Cents, fate: Fate }
+pub data Dish { item: Size, price: Size, fate: Fate }
 pub data Charge { dishes: List<Dish>, amount: Size }
 
 // A portion that has no eater is claimed back. `separate` is its part of the dish's own price, and
@@ -77,7 +77,7 @@ fn Charge.portions_at_full_price(self) -> List<Portion> {
 }
 
 // What the eaters of a dish owe between them, before any deal.
-fn Dish.owed(self) -> Cents {
+fn Dish.owed(self) -> Size {
   match @fate {
     :eaten(_, limit) => min(@price, limit else @price)
     :missing | :unordered => 0

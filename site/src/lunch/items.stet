@@ -1,0 +1,176 @@
+// Turns a receipt into single items, each with its separate price and the deal that it's in.
+import ../reading/chat { Request }
+import ../reading/likeness
+import ../reading/receipt { Offer, Part, Purchase, Receipt }
+import ../reading/vocabulary
+import ../reading/words
+import ../rules/money
+import ../rules/spread { spread }
+import ./answers { Answers, Key, KeyMaker }
+
+// Where a separate price came from. `elsewhere` is another line of the same receipt.
+pub type PriceSource = printed | elsewhere | typed | guessed
+
+// `purchase` is a position in the receipt's purchases, and `deal` is one in the deals.
+pub data Item {
+  key: Key,
+  name: Text,
+  notes: List<Text>,
+  price: Size,
+  source: PriceSource = :printed,
+  purchase: Size,
+  deal: Size? = none,
+}
+
+// A bundle has one price for all of its parts. An offer takes a saving off items at full price.
+pub type Terms = bundle(amount: Size) | offer(Offer)
+pub data Deal { key: Key, name: Text, terms: Terms }
+
+pub data Basket { items: List<Item> = [], deals: List<Deal> = [] }
+
+// A meal deal is usually a main, a side and a drink.
+const usual_deal_size = 3
+
+pub fn itemize(receipt: Receipt, requests: [Request], answers: Answers) -> Basket {
+  var basket = Basket {}, keys = KeyMaker()
+  prices = PriceList { known: known_prices(receipt), typed: answers.prices }
+  for at, purchase in receipt.purchases {
+    if not purchase.parts.is_empty() {
+      parts = main_dish(purchase, requests) + purchase.parts
+      basket.add_bundle(keys.next(purchase.name), Purchase { ..purchase, parts }, at, prices)
+      continue
+    }
+
+    for price in even_parts(purchase.amount, purchase.quantity) {
+      key = keys.next(purchase.name)
+      if answers.parts.get(key) is some(dishes) {
+        basket.add_bundle(key, opened_up(purchase, price, dishes, requests), at, prices)
+      } else {
+        basket.items.push(Item {
+          key,
+          name: purchase.name,
+          notes: purchase.notes,
+          price,
+          purchase: at,
+        })
+      }
+    }
+  }
+
+  for offer in receipt.offers { basket.add_offer(keys.next(offer.name), offer, answers) }
+  basket
+}
+
+fn even_parts(amount: Size, count: Int) -> List<Size> {
+  if count <= 0 { return [] }
+  spread(amount, List.filled(count, 1))
+}
+
+// "BIG MAC MEAL" lists its fries and its drink, but only its own name says that there's a burger.
+// The chat tells that apart from a name such as "SAIGON LUNCH DEAL".
+fn main_dish(purchase: Purchase, requests: [Request]) -> List<Part> {
+  name = without_deal_words(purchase.name)
+  is_listed = purchase.parts.any(part => likeness.compare(name, part.name).is_close)
+  is_wanted = requests.any(it => likeness.compare(without_deal_words(it.dish), name).is_close)
+  if is_wanted and not is_listed { [Part { name }] } else { [] }
+}
+
+pub fn without_deal_words(name: Str) -> Text {
+  deal_words = vocabulary.deal_words + vocabulary.deal_trimmings
+  name.words()
+    .list()
+    .filter(word => not words.has_any(words.words_of(word), deal_words))
+    .map(word => Text(word))
+    .join(" ")
+}
+
+// A deal that the receipt shows as one line, with the dishes that the payer says were in it.
+fn opened_up(purchase: Purchase, amount: Size, dishes: [Text], requests: [Request]) -> Purchase {
+  bundle = Purchase { ..purchase, quantity: 1, amount, parts: dishes.map(name => Part { name }) }
+  var main = main_dish(bundle, requests)
+  if main.is_empty() and requests.any(it => likeness.compare(it.dish, purchase.name).is_close) {
+    main = [Part { name: "Rest of {purchase.name}" }]
+  }
+
+  Purchase { ..bundle, parts: main + bundle.parts }
+}
+
+fn Basket.add_bundle(edit self, key: Key, purchase: Purchase, position: Size, prices: PriceList) {
+  var keys = KeyMaker(), items = List<Item>()
+
+  // Two deals may list their parts once between them, or once each.
+  is_listed_once =
+    purchase.parts.all(part => part.quantity == 1) and purchase.parts.size < 2 * purchase.quantity
+  for part in purchase.parts {
+    (price, source) = prices.of(part, purchase)
+    count = if is_listed_once { purchase.quantity } else { part.quantity }
+    for options in even_parts(part.options, count) {
+      items.push(Item {
+        key: "{key}/{keys.next(part.name)}",
+        name: part.name,
+        notes: part.notes,
+        price: price + options,
+        source,
+        purchase: position,
+        deal: @deals.size,
+      })
+    }
+  }
+
+  amount = purchase.charged()
+  guess_prices(edit items, amount)
+  @items.append(items)
+  @deals.push(Deal { key, name: purchase.name, terms: :bundle(amount) })
+}
+
+// Until the payer says otherwise, the parts with no price split what the others leave of the
+// deal's.
+fn guess_prices(edit items: List<Item>, amount: Size) {
+  left = max(0, amount - items.sum(item => Int(item.price)))
+  var guesses = even_parts(left, items.count(item => item.source == :guessed))
+  for edit item in items {
+    if item.source == :guessed { item.price += guesses.pop() else 0 }
+  }
+}
+
+fn Basket.add_offer(edit self, key: Key, offer: Offer, answers: Answers) {
+  members = answers.members.get(key) else @likely_members(offer)
+  deal = @deals.size
+  for edit item in @items {
+    if item.deal is none and members.has(item.key) { item.deal = deal }
+  }
+
+  @deals.push(Deal { key, name: offer.name, terms: :offer(offer) })
+}
+
+// The items just above an offer probably formed it.
+fn Basket.likely_members(self, offer: Offer) -> List<Key> {
+  above = @items.filter(item => item.purchase < offer.after and item.deal is none)
+  above.last_items(usual_deal_size).map(item => item.key)
+}
+
+data PriceList { known: Map<Text, Size>, typed: Map<Text, money.Cents> }
+
+// The price of one of a deal's parts on its own.
+fn PriceList.of(self, part: Part, purchase: Purchase) -> (Size, PriceSource) {
+  if @typed.get(part.name) is some(price) { return (price, :typed) }
+  if purchase.listed_price(part) is some(price) { return (price, :printed) }
+  if @known.get(price_key(part.name)) is some(price) { return (price, :elsewhere) }
+  (0, :guessed)
+}
+
+fn known_prices(receipt: Receipt) -> Map<Text, Size> {
+  var prices = Map<Text, Size>()
+  for purchase in receipt.purchases {
+    for part in purchase.parts {
+      if purchase.listed_price(part) is some(price) { prices[price_key(part.name)] = price }
+    }
+
+    price = (purchase.amount - purchase.adjustment) / purchase.quantity
+    if purchase.parts.is_empty() and price > 0 { prices[price_key(purchase.name)] = price }
+  }
+
+  prices
+}
+
+fn price_key(name: Str) -> Text { words.words_of(name).sorted().join(" ") }

@@ -1,0 +1,60 @@
+import ../reading/receipt_reader { read_receipt }
+
+fn basket_of(receipt: Str, said: Str = "", answers: Answers = Answers {}) -> Basket {
+  itemize(read_receipt(receipt), chat.read_chat(said).requests, answers)
+}
+
+fn priced(basket: Basket) -> List<Text> {
+  basket.items.map(item => "{item.name} {item.price} {item.source.name}")
+}
+
+test "several of a dish become single items that add up" {
+  basket = basket_of("3 TACO 10.00")
+  expect basket.items.map(item => (item.key, item.price))
+    == [("TACO#1", 333), ("TACO#2", 333), ("TACO#3", 334)]
+}
+
+test "a part's price is printed, found on another line, typed or guessed" {
+  receipt = "COMBO 20.00\n  PHO (12.00)\n  TEA\n  ROLL\n  FLAN\n2 TEA 10.00\n  + BOBA 1.00"
+  expect priced(basket_of(receipt))[..4]
+    == ["PHO 1200 printed", "TEA 500 elsewhere", "ROLL 150 guessed", "FLAN 150 guessed"]
+
+  answers = Answers { prices: Map.of([("ROLL", 250)], it => (Text(it.0), money.Cents(it.1))) }
+  expect priced(basket_of(receipt, answers: answers))[2..4] == ["ROLL 250 typed", "FLAN 50 guessed"]
+}
+
+test "a small price beside a part is an upcharge, and an extra adds to its part" {
+  basket = basket_of("COMBO 10.00\n  PHO (9.00)\n    EXTRA BEEF 2.00\n  LG TEA +0.50")
+  expect basket.deals[0].terms == :bundle(1250)
+  expect priced(basket) == ["PHO 1100 printed", "LG TEA 150 guessed"]
+  expect basket_of("COMBO 10.00\n  PHO\n  LG TEA 0.50").deals[0].terms == :bundle(1050)
+  expect basket_of("COMBO 10.00\n  PHO 9.00\n  TEA 3.00").deals[0].terms == :bundle(1000)
+}
+
+test "two of a deal have two of each part" {
+  for receipt in ["2 COMBO 20.00\n  PHO\n  TEA", "2 COMBO 20.00\n  2 PHO\n  2 TEA"] {
+    expect basket_of(receipt).items.map(item => item.name) == ["PHO", "PHO", "TEA", "TEA"]
+  }
+}
+
+test "a deal's name is one of its parts only if someone asked for that" {
+  names = basket_of("BIG MAC MEAL 9.00\n  FRIES\nSAIGON DEAL 9.00\n  PHO", "Ann: a big mac meal")
+  expect names.items.map(item => item.name) == ["BIG MAC", "FRIES", "PHO"]
+}
+
+test "an offer takes the items just above it, unless the payer has chosen others" {
+  receipt = "SOUP 5.00\nWRAP 3.50\nCRISPS 1.00\nCOKE 1.80\nMEAL DEAL -1.30\nTEA 2.00"
+  expect basket_of(receipt).items.map(item => item.deal) == [none, 0, 0, 0, none]
+
+  var answers = Answers {}
+  answers.members["MEAL DEAL#1"] = ["SOUP#1", "TEA#1"]
+  expect basket_of(receipt, answers: answers).items.map(item => item.deal)
+    == [0, none, none, none, 0]
+}
+
+test "the payer can say what was in a deal that lists nothing" {
+  var answers = Answers {}
+  answers.parts["BURGER COMBO#1"] = ["fries"]
+  basket = basket_of("BURGER COMBO 9.00", "Ann: burger\nBo: fries", answers: answers)
+  expect priced(basket) == ["BURGER 450 guessed", "fries 450 guessed"]
+}
