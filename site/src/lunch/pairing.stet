@@ -1,0 +1,176 @@
+// Pairs the chat's requests with the receipt's items.
+import graph
+import ../reading/chat { Request }
+import ../reading/likeness { Likeness }
+import ../reading/words { dish_words, mentions_deal }
+import ./answers { Answers, Key, KeyMaker }
+import ./items { Basket, without_deal_words }
+
+// The payer is asked about a guess. An item that's paired `with_deal` came in a deal that was asked
+// for as a whole.
+pub type Basis = sure | guess | with_deal
+
+// `request` is a position in the chat's requests.
+pub data Pair { request: Size, basis: Basis }
+
+// Names that are less alike than this aren't even worth a guess.
+const least_score = 40
+
+// Ties are broken by position, among this many requests and items.
+const tie_range = 200
+
+pub fn request_keys(requests: [Request]) -> List<Key> {
+  var keys = KeyMaker()
+  requests.map(request => keys.next("{request.speaker}/{request.dish}"))
+}
+
+// `scores` has a row for each request, and `holders` has the request that each item has gone to.
+// An item is `fixed` once the payer has decided about it.
+type Board {
+  requests: [Request],
+  basket: read Basket,
+  scores: List<List<Likeness>>,
+  holders: List<Size?>,
+  fixed: List<Bool>,
+}
+
+// Gives each item its request, if it has one. Only a request for a whole deal gets several items.
+pub fn pair_up(requests: [Request], basket: Basket, answers: Answers) -> List<Pair?> {
+  var board = Board {
+    requests,
+    basket,
+    scores: score_all(requests, basket),
+    holders: basket.items.map(_ => none),
+    fixed: basket.items.map(item => answers.marks.get(item.key) == :unordered),
+  }
+
+  free = board.apply_pins(answers)
+  board.assign(free)
+  board.keep_deals_together()
+  List.filled_by(basket.items.size, item => board.pair_of(item))
+}
+
+fn score_all(requests: [Request], basket: Basket) -> List<List<Likeness>> {
+  billed = basket.items.map(item => dish_words(item.name))
+  requests.map(request => {
+    asked = dish_words(request.dish)
+    var row = billed.map(name => likeness.compare_words(asked, name))
+    if mentions_deal(request.dish) { favor_deals(edit row, request.dish, basket) }
+    row
+  })
+}
+
+// "The pho combo" is the pho that's in a deal, and "combo A" is the first item in that deal.
+fn favor_deals(edit row: List<Likeness>, dish: Str, basket: Basket) {
+  for at, item in basket.items {
+    deal = item.deal else continue
+    by_item = likeness.compare(without_deal_words(dish), item.name)
+    if by_item.score > row[at].score { row[at] = by_item }
+    if basket.items.find_where(other => other.deal == deal) != at { continue }
+    by_deal = likeness.compare(dish, basket.deals[deal].name)
+    if by_deal.score > row[at].score { row[at] = by_deal }
+  }
+}
+
+// Returns the requests that the payer has left to the page.
+fn Board.apply_pins(edit self, answers: Answers) -> List<Size> {
+  var free = List<Size>()
+  for request, key in request_keys(@requests) {
+    pin = answers.pins.get(key)
+    if pin == some(none) { continue }
+    if pin is some(some(wanted))
+        and @basket.items.find_where(it => it.key == wanted) is some(item)
+        and not @fixed[item] {
+      (@holders[item], @fixed[item]) = (request, true)
+    } else {
+      free.push(request)
+    }
+  }
+
+  free
+}
+
+// Finds the pairs that are best overall, so that a vague request can't take an exact one's line.
+fn Board.assign(edit self, requests: [Size]) {
+  var open = List<Size>()
+  for item, is_fixed in @fixed {
+    if not is_fixed { open.push(item) }
+  }
+
+  gains = requests.flat_map(request => open.map(item => @gain(request, item)))
+  most = gains.max() else return
+  chosen = graph.min_cost_assignment(requests.size, open.size, gains.map(gain => u32(most - gain)))
+  for row, request in requests {
+    item = open[Int(chosen[row] else continue)]
+    if @gain(request, item) > 0 { @holders[item] = request }
+  }
+}
+
+// Squaring keeps two poor pairs from outweighing a good one. The last term hands out identical
+// items in the order that they were asked for.
+fn Board.gain(self, request: Size, item: Size) -> Int {
+  Likeness { score, is_close } = @scores[request][item]
+  if score < least_score { return 0 }
+  merit =
+    score + (if is_close { 50 } else { 0 }) - (if @requests[request].is_optional { 20 } else { 0 })
+  merit * merit * tie_range * tie_range + max(0, tie_range - request) * max(0, tie_range - item)
+}
+
+// Of two identical teas, the one in a deal goes to whoever has the rest of that deal.
+fn Board.keep_deals_together(edit self) {
+  for one, item in @basket.items {
+    if item.deal is none or @fixed[one] { continue }
+    for other, twin in @basket.items {
+      if twin.name != item.name or twin.deal == item.deal or @fixed[other] { continue }
+      kept = @deal_mates(@holders[one], one) + @deal_mates(@holders[other], other)
+      swapped = @deal_mates(@holders[one], other) + @deal_mates(@holders[other], one)
+      if swapped > kept { @holders.swap(one, other) }
+    }
+  }
+}
+
+// How many other dishes in this item's deal have gone to the person who made the request.
+fn Board.deal_mates(self, request: Size?, item: Size) -> Int {
+  speaker = @requests[request else return 0].speaker
+  (deal, name) = (@basket.items[item].deal else return 0, @basket.items[item].name)
+  var mates = 0
+  for at, other in @basket.items {
+    if other.deal != deal or other.name == name { continue }
+    if @holders[at] is some(holder) and @requests[holder].speaker == speaker { mates += 1 }
+  }
+
+  mates
+}
+
+fn Board.pair_of(self, item: Size) -> Pair? {
+  request = @holders[item] else return @whole_deal_pair(item)
+  is_sure = @fixed[item] or (@scores[request][item].is_close and not @has_rival(request, item))
+  Pair { request, basis: if is_sure { :sure } else { :guess } }
+}
+
+// A request for "pho" fits both PHO TAI and PHO GA, unless someone else clearly asked for one.
+fn Board.has_rival(self, request: Size, item: Size) -> Bool {
+  score = @scores[request][item].score
+  for at, other in @basket.items {
+    if @fixed[at] or other.name == @basket.items[item].name { continue }
+    claimed = if @holders[at] is some(holder) { @scores[holder][at].score } else { 0 }
+    if @scores[request][at].score == score and claimed <= score { return true }
+  }
+
+  false
+}
+
+// Someone who asked for a deal gets the parts of it that nobody else asked for.
+fn Board.whole_deal_pair(self, item: Size) -> Pair? {
+  if @fixed[item] { return none }
+  deal = try @basket.items[item].deal
+  for at, other in @basket.items {
+    if other.deal == deal
+        and @holders[at] is some(request)
+        and mentions_deal(@requests[request].dish) {
+      return Pair { request, basis: :with_deal }
+    }
+  }
+
+  none
+}
