@@ -49,7 +49,7 @@ pub fn itemize(receipt: Receipt, requests: [Request], answers: Answers) -> Baske
         basket.items.push(Item {
           key,
           name: purchase.name,
-          notes: purchase.notes,
+          notes: copy purchase.notes,
           price,
           purchase: at,
         })

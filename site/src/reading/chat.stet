@@ -156,9 +156,8 @@ fn Reader.add_eaters(edit self, people: [Person]) {
 
 // Copies what someone asked for themselves. With no name, that's whoever ordered last.
 fn Reader.copy_order(edit self, person: read Person?) {
-  last =
-    @chat.requests.last_where(request => request.speaker != @speaker and not request.is_optional)
-  model = copy (person else (last?.speaker else return))
+  orderers = @chat.requests.filter(it => not it.is_optional).map(it => it.speaker)
+  model = copy (person else (orderers.last_where(name => name != @speaker) else return))
   @latest = []
   for request in @chat.requests.filter(
     it => it.speaker == model and it.company == :named([model])

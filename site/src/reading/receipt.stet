@@ -68,3 +68,6 @@ pub fn Receipt.sum_of_lines(self) -> Int {
 }
 
 pub fn Receipt.total(self) -> Size { @printed_total else max(0, @sum_of_lines()) }
+
+// How much more the total is than the lines add up to. It's negative if the total is less.
+pub fn Receipt.gap(self) -> Int { @total() - @sum_of_lines() }

@@ -1,0 +1,123 @@
+// Settles a receipt whose items have all been given a fate. The brief's three rules are claims on
+// the Ledger, so the page can't show figures that break them.
+import ../reading/receipt { Receipt }
+import ../rules/bill { Bill }
+import ../rules/charges { Charge, Dish, Eaters, Fate, Person }
+import ../rules/settle { Share, food_cost, total_cost }
+import ./answers { Answers, Mark }
+import ./items { Basket, Deal }
+
+// `charges` has one for each of the basket's deals, in order, and then the single items. The first
+// of the `shares` is the refund.
+pub type Ledger {
+  pub readonly total: Size,
+  pub readonly marks: List<Mark?>,
+  pub readonly charges: List<Charge>,
+  pub readonly shares: List<Share>,
+}
+  claim settle.are_sorted_out(@shares)
+  // Everyone's shares plus the refund being claimed equal the receipt to the cent.
+  claim @shares.sum(total_cost) == @total
+  // Nobody pays for an item that's marked as never delivered.
+  claim every share in @shares[1..] {
+    every portion in share.portions {
+      portion.dish.item < @marks.size and @marks[portion.dish.item] != :missing
+    }
+  }
+  // A meal deal never makes someone's food cost more than its separate price.
+  claim every share in @shares[1..] {
+    food_cost(share) <= share.portions.sum(portion => Int(portion.separate))
+  }
+
+// `eaters` has the people who pay for each of the basket's items, if it was delivered.
+pub fn Ledger.new(receipt: Receipt, basket: Basket, eaters: [Eaters], answers: Answers) -> Ledger {
+  require eaters.size == basket.items.size
+  claim result.total == receipt.total()
+  claim result.marks == basket.items.map(item => answers.marks.get(item.key))
+
+  // Each portion is of one of the basket's items, at that item's price.
+  claim every share in result.shares {
+    every portion in share.portions {
+      portion.dish.item < basket.items.size
+        and portion.dish.price == basket.items[portion.dish.item].price
+    }
+  }
+
+  marks: List<Mark?> = basket.items.map(item => answers.marks.get(item.key))
+  var dishes = List<Dish>()
+  for at, item in basket.items {
+    dishes.push(Dish { item: at, price: item.price, fate: fate_of(marks[at], eaters[at]) })
+  }
+
+  charged = charges_for(basket, dishes)
+  gap = receipt.gap()
+  shares = settle.settle(Bill {
+    charges: charged,
+    total: receipt.total(),
+    tax: receipt.sum_of(:tax),
+    fees: receipt.sum_of(:fee),
+    discount: receipt.sum_of(:discount) + unspent_savings(basket.deals, charged),
+    splits_fees_evenly: answers.splits_fees_evenly,
+    disputes_excess: answers.gap is some(answer) and answer.amount == gap and answer.is_disputed,
+  })
+
+  Ledger { total: receipt.total(), marks, charges: charged, shares }
+}
+
+fn fate_of(mark: Mark?, eaters: Eaters) -> Fate {
+  match mark {
+    none => :eaten(eaters, none)
+    some(:substitute(limit)) => :eaten(eaters, limit)
+    some(:missing) => :missing
+    some(:unordered) => :unordered
+  }
+}
+
+fn charges_for(basket: Basket, dishes: [Dish]) -> List<Charge> {
+  claim every charge in result {
+    every dish in charge.dishes { dishes.has(dish) }
+  }
+
+  var charged = List<Charge>()
+  for at, deal in basket.deals {
+    parts = dishes.filter(dish => basket.items[dish.item].deal == at)
+    amount = match deal.terms {
+      :bundle(price) => price
+      :offer(offer) => max(0, parts.sum(dish => Int(dish.price)) - offer.saving)
+    }
+
+    charged.push(Charge { dishes: parts, amount })
+  }
+
+  for dish in dishes {
+    if basket.items[dish.item].deal is none {
+      charged.push(Charge { dishes: [dish], amount: dish.price })
+    }
+  }
+
+  charged
+}
+
+// Whatever an offer saves beyond the price of its items comes off the whole order.
+fn unspent_savings(deals: [Deal], charged: [Charge]) -> Size {
+  var unspent: Size = 0
+  for at, deal in deals {
+    if deal.terms is :offer(offer) { unspent += offer.saving - charged[at].saving() }
+  }
+
+  unspent
+}
+
+pub fn Ledger.refund(self) -> read Share { @shares[0] }
+
+// Someone who ate nothing has no share, and so owes nothing.
+pub fn Ledger.share_of(self, person: Person) -> Share {
+  claim result.person == person
+  claim if @shares.any(share => share.person == person) {
+    @shares.has(result)
+  } else {
+    total_cost(result) == 0
+  }
+
+  @shares.first_where(share => share.person == person) else Share { person }
+}

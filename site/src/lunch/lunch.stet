@@ -1,0 +1,88 @@
+// Puts the chat, the receipt and the payer's answers together. All that the page shows comes from a
+// Lunch, which is worked out afresh after each change.
+import ../reading/chat { Chat, Request }
+import ../reading/receipt { Receipt }
+import ../rules/charges { Eaters, Person }
+import ./answers { Answers, Key, Mark }
+import ./items { Deal, Item }
+import ./ledger { Ledger }
+import ./pairing { Pair }
+
+// An item, and what became of it. It has no `eaters` if nobody is known to have asked for it.
+pub data Entry { item: Item, pair: Pair?, eaters: List<Person>, mark: Mark? }
+
+// `people` has everyone in the chat, and anyone else whom the payer has named.
+pub data Lunch {
+  chat: Chat,
+  receipt: Receipt,
+  request_keys: List<Key>,
+  people: List<Person>,
+  payer: Person,
+  entries: List<Entry>,
+  deals: List<Deal>,
+  ledger: Ledger,
+}
+
+pub fn work_out(take chat: Chat, take receipt: Receipt, answers: Answers) -> Lunch {
+  basket = items.itemize(receipt, chat.requests, answers)
+  pairs = pairing.pair_up(chat.requests, basket, answers)
+  diners = diners_in(chat, pairs)
+  entries = List.filled_by(basket.items.size, at => {
+    item = basket.items[at]
+    asked_for = pairs[at].map(pair => eaters_of(chat.requests[pair.request], diners)) else []
+    Entry {
+      item,
+      pair: pairs[at],
+      eaters: answers.eaters.get(item.key) else asked_for,
+      mark: answers.marks.get(item.key),
+    }
+  })
+
+  var people = Set.of(chat.people + entries.flat_map(entry => entry.eaters)).keys()
+  if people.is_empty() { people.push("Me") }
+  payer = copy (people.first_where(person => person == answers.payer) else people[0])
+
+  // The payer is out of pocket for a leftover until they say whose it is.
+  eaters: List<Eaters> =
+    entries.map(entry => if entry.eaters.is_empty() { [payer] } else { entry.eaters })
+  ledger = Ledger(receipt, basket, eaters, answers)
+  request_keys = pairing.request_keys(chat.requests)
+  Lunch { chat, receipt, request_keys, people, payer, entries, deals: basket.deals, ledger }
+}
+
+// "Everyone" is whoever ordered something, and not someone who only said that they'd brought lunch.
+fn diners_in(chat: Chat, pairs: [Pair?]) -> List<Person> {
+  var diners = Set<Person>()
+  for at, request in chat.requests {
+    if request.is_optional and not pairs.any(pair => pair?.request == at) { continue }
+    for person in eaters_of(request, [request.speaker]) { _ = diners.add(person) }
+  }
+
+  chat.people.filter(person => diners.has(person))
+}
+
+fn eaters_of(request: Request, everyone: [Person]) -> List<Person> {
+  match request.company {
+    :named(people) => people
+    :everyone | :whoever => everyone
+  }
+}
+
+pub fn Lunch.diners(self) -> List<Person> {
+  diners = @people.filter(person => @entries.any(entry => entry.eaters.has(person)))
+  if diners.is_empty() { @people } else { diners }
+}
+
+pub fn Lunch.request_for(self, entry: Entry) -> read Request? {
+  @chat.requests[(try entry.pair).request]
+}
+
+pub fn Lunch.is_paired(self, request: Size) -> Bool {
+  @entries.any(entry => entry.pair?.request == request)
+}
+
+pub fn Lunch.show(self, cents: Int) -> Text { @receipt.currency.show(cents) }
+
+pub fn Entry.is_claimed_back(self) -> Bool { @mark is some(:missing | :unordered) }
+
+pub fn Entry.is_leftover(self) -> Bool { @eaters.is_empty() and not @is_claimed_back() }

@@ -1,0 +1,95 @@
+import ../reading/receipt_reader { read_receipt }
+import ../rules/money
+import ./answers { GapAnswer }
+import ./example
+
+pub fn lunch_of(said: Str, printed: Str, answers: Answers = Answers {}) -> Lunch {
+  work_out(chat.read_chat(said), read_receipt(printed), answers)
+}
+
+pub fn owed(lunch: Lunch) -> List<Text> {
+  lunch.people.map(person => "{person} {lunch.ledger.share_of(person).total()}")
+    + ["refund {lunch.ledger.refund().total()}"]
+}
+
+test "the example's items go to the right people" {
+  lunch = lunch_of(example.chat, example.receipt)
+  expect lunch.entries.map(entry => "{entry.item.name}: {entry.eaters.join(" ")}") == [
+    "CHKN BANH MI: Marcus",
+    "WONTON SP: Mei",
+    "THAI ICED TEA: Marcus",
+    "PHO BEEF LG: Tom",
+    "PHO BEEF LG: Jorge",
+    "MUSHRM BANH MI: Dana",
+    "LMNGRS CHKN BWL: Aisha",
+    "SPR ROLL 4PC: Aisha Mei Dana",
+    "VIET COFFEE: Ben",
+    "WONTON SP: Ben",
+    "PAPAYA SLD: Priya",
+    "THAI ICED TEA: Priya",
+    "SHRMP CHIPS: ",
+  ]
+  expect lunch.receipt.gap() == 0 and lunch.ledger.total == 12_929
+}
+
+test "the payer covers a leftover until it's claimed" {
+  (said, printed) = ("Ann: pho\nBo: tea", "PHO 9.00\nTEA 3.00\nFLAN 4.00")
+  expect owed(lunch_of(said, printed)) == ["Ann 1300", "Bo 300", "refund 0"]
+  expect owed(lunch_of(said, printed, Answers { payer: "Bo" })) == ["Ann 900", "Bo 700", "refund 0"]
+  expect owed(lunch_of("", printed)) == ["Me 1600", "refund 0"]
+}
+
+test "a dish for the table is shared by those who ordered" {
+  said = "Ann: pho, and fries for the table\nBo: brought my own\nCy: udon"
+  expect owed(lunch_of(said, "PHO 9.00\nFRIES 4.00\nUDON 8.00"))
+    == ["Ann 1100", "Bo 0", "Cy 1000", "refund 0"]
+}
+
+test "an offer's saving goes to its items, and any more than that to the whole order" {
+  (said, printed) = ("Ann: pho\nBo: tea\nCy: wrap", "WRAP 6.00\nPHO 9.00\nTEA 3.00\nDEAL -4.50")
+  var answers = Answers {}
+  answers.members["DEAL#1"] = ["WRAP#1", "PHO#1"]
+  expect owed(lunch_of(said, printed, answers)) == ["Ann 630", "Bo 300", "Cy 420", "refund 0"]
+  answers.members["DEAL#1"] = ["TEA#1"]
+  expect owed(lunch_of(said, printed, answers)) == ["Ann 810", "Bo 0", "Cy 540", "refund 0"]
+}
+
+test "a dispute is about one amount, and lapses if the receipt is changed" {
+  answers = Answers { gap: GapAnswer { amount: 100, is_disputed: true } }
+  expect owed(lunch_of("Ann: pho", "PHO 9.00\nTOTAL 10.00", answers)) == ["Ann 900", "refund 100"]
+  expect owed(lunch_of("Ann: pho", "PHO 9.00\nTOTAL 11.00", answers)) == ["Ann 1100", "refund 0"]
+}
+
+type Food = pho | tea | wrap | fries
+type Price = Int where 0 <= it <= 3000
+type Count = Int where 1 <= it <= 3
+
+type Printed =
+  | dish(Count, Food, Price)
+  | combo(Count, Price)
+  | part(Food, Price?)
+  | extra(Price)
+  | offer(Price)
+  | coupon(Price)
+
+fn print(row: Printed) -> Text {
+  match row {
+    :dish(count, food, price) => "{count} {food.name} {money.plain(price)}"
+    :combo(count, price) => "{count} combo {money.plain(price)}"
+    :part(food, price) => "  {food.name} {price.map(cents => money.plain(cents)) else ""}"
+    :extra(price) => "  extra cheese {money.plain(price)}"
+    :offer(price) => "meal deal -{money.plain(price)}"
+    :coupon(price) => "  coupon -{money.plain(price)}"
+  }
+}
+
+// A settlement adds up whatever it's given, so this checks that no line is lost on the way to it.
+test "each item is charged once, and no money turns into a fee" (rows: List<Printed>) {
+  lunch = lunch_of("Ann: pho, tea\nBo: the wrap combo", rows.map(print).join("\n"))
+  charged = lunch.ledger.charges.flat_map(charge => charge.dishes.map(dish => Int(dish.item)))
+  expect charged.sorted() == List.filled_by(lunch.entries.size, at => Int(at))
+  expect lunch.ledger.shares.all(share => share.fees == 0 and share.tax == 0)
+  if lunch.receipt.offers.is_empty() and lunch.receipt.extras.is_empty() {
+    expect lunch.ledger.shares.all(share => share.discount == 0)
+  }
+}
