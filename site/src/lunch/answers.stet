@@ -24,7 +24,8 @@ pub data Answers {
   parts: Map<Key, List<Text>> = Map(),
   // The items that formed each offer.
   members: Map<Key, List<Key>> = Map(),
-  settled_complaints: List<Key> = [],
+  // The questions that were answered by leaving things as they were.
+  settled: List<Key> = [],
   gap: GapAnswer? = none,
   splits_fees_evenly: Bool = false,
   // How much each person has paid back.

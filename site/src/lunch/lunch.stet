@@ -4,6 +4,7 @@ import ../reading/chat { Chat, Request }
 import ../reading/receipt { Receipt }
 import ../rules/charges { Eaters, Person }
 import ./answers { Answers, Key, Mark }
+import ./decisions { Target }
 import ./items { Deal, Item }
 import ./ledger { Ledger }
 import ./pairing { Pair }
@@ -79,6 +80,26 @@ pub fn Lunch.request_for(self, entry: Entry) -> read Request? {
 
 pub fn Lunch.is_paired(self, request: Size) -> Bool {
   @entries.any(entry => entry.pair?.request == request)
+}
+
+pub fn Lunch.parts_of(self, deal: Size) -> List<Entry> {
+  @entries.filter(entry => entry.item.deal == deal)
+}
+
+pub fn Lunch.bundle_of(self, entry: Entry) -> read Deal? {
+  deal = @deals[try entry.item.deal]
+  if deal.terms is :bundle(_) { deal } else { none }
+}
+
+// A request for a whole deal stays pinned to the item that it named.
+pub fn Lunch.target(self, entry: Entry) -> Target {
+  request: Key? = if entry.pair is some(pair) and pair.basis != :with_deal {
+    @request_keys[pair.request]
+  } else {
+    none
+  }
+
+  Target { item: entry.item.key, request }
 }
 
 pub fn Lunch.show(self, cents: Int) -> Text { @receipt.currency.show(cents) }

@@ -1,0 +1,80 @@
+// The things that the payer can decide, and how each one changes their answers.
+import ../rules/charges { Person }
+import ../rules/money { Cents }
+import ./answers { Answers, GapAnswer, Key, Mark }
+
+// An item, with the request that it's paired with. Deciding about the item pins the two together,
+// so that a soup which is marked as missing can't later turn into someone else's.
+pub data Target { item: Key, request: Key? }
+
+pub type Decision =
+  | pair(request: Key, item: Key, mark: Mark?)
+  | unpair(request: Key)
+  | mark(Target, Mark?)
+  | share(Target, List<Person>)
+  | price(name: Text, price: Cents?)
+  | add_part(deal: Key, request: Key, dish: Text)
+  | remove_parts(deal: Key)
+  | form_offer(offer: Key, members: List<Key>)
+  | settle(question: Key)
+  | explain_gap(GapAnswer)
+  | choose_payer(Person)
+  | split_fees(evenly: Bool)
+  | record_repayment(Person, amount: Int?)
+
+pub fn apply(edit answers: Answers, decision: Decision) {
+  // An item that's marked as never delivered stays so until the payer marks it as something else.
+  claim every item, mark in old answers.marks {
+    if mark == :missing and not is_remarking(decision, item) { answers.marks.get(item) == :missing }
+  }
+
+  claim if decision is :mark(target, mark) { answers.marks.get(target.item) == mark }
+
+  match decision {
+    :pair(request, item, mark) => pair(edit answers, request, item, mark)
+    :unpair(request) => answers.pins[request] = none
+    :mark(target, mark) => {
+      pin(edit answers, target)
+      put(edit answers.marks, target.item, mark)
+    }
+    :share(target, people) => {
+      pin(edit answers, target)
+      answers.eaters[target.item] = people
+    }
+    :price(name, price) => put(edit answers.prices, name, price)
+    :add_part(deal, request, dish) => {
+      _ = answers.pins.swap_remove(request)
+      answers.parts.get_or_insert(deal, []).push(dish)
+    }
+    :remove_parts(deal) => _ = answers.parts.swap_remove(deal)
+    :form_offer(offer, members) => answers.members[offer] = members
+    :settle(question) => answers.settled.push(question)
+    :explain_gap(gap) => answers.gap = gap
+    :choose_payer(person) => answers.payer = person
+    :split_fees(evenly) => answers.splits_fees_evenly = evenly
+    :record_repayment(person, amount) => put(edit answers.repaid, person, amount)
+  }
+}
+
+spec fn is_remarking(decision: Decision, item: Key) -> Bool {
+  decision is :mark(target, _) and target.item == item
+}
+
+// A new pair replaces whatever was said about whose the item is, but not that it never came.
+fn pair(edit answers: Answers, request: Key, item: Key, mark: Mark?) {
+  answers.pins.retain((_, pinned) => pinned != item)
+  answers.pins[request] = some(copy item)
+  _ = answers.eaters.swap_remove(item)
+  if answers.marks.get(item) != :missing { put(edit answers.marks, item, mark) }
+}
+
+fn pin(edit answers: Answers, target: Target) {
+  if target.request is some(request) { answers.pins[request] = some(copy target.item) }
+}
+
+fn put<V>(edit map: Map<Text, V>, key: Str, take value: V?) {
+  match take value {
+    some(it) => map[key] = it
+    none => _ = map.swap_remove(key)
+  }
+}

@@ -1,0 +1,167 @@
+// What the page still needs to ask the payer.
+import ../reading/chat { Complaint }
+import ../reading/likeness
+import ../reading/words { mentions_deal }
+import ./answers { Answers, Key }
+import ./lunch { Entry, Lunch }
+import ./price_questions { about_gap, about_offer, about_price }
+import ./question { Choice, Question, choice }
+
+// More likely substitutes than this would crowd a question.
+const most_substitutes = 4
+
+pub fn open_questions(lunch: Lunch, answers: Answers) -> List<Question> {
+  var asked = List<Question?>()
+  asked.push(about_gap(lunch, answers))
+  for complaint in lunch.chat.complaints { asked.push(about_complaint(lunch, complaint)) }
+  for entry in lunch.entries {
+    asked.push(about_guess(lunch, entry) else about_substitute(lunch, entry))
+  }
+
+  for at in 0..lunch.chat.requests.size { asked.push(about_unlisted(lunch, at)) }
+  for entry in lunch.entries {
+    asked.push(about_leftover(lunch, entry) else about_sharers(lunch, entry, answers))
+  }
+
+  for at in 0..lunch.deals.size { asked.push(about_offer(lunch, at, answers)) }
+  for entry in lunch.entries { asked.push(about_price(lunch, entry)) }
+
+  var seen = Set.of(answers.settled)
+  asked.filter_map(question => question).filter(question => seen.add(question.id))
+}
+
+// A complaint that names no dish could be about any of that person's.
+fn about_complaint(lunch: Lunch, complaint: Complaint) -> Question? {
+  theirs = lunch.entries.filter(entry => entry.eaters.has(complaint.speaker))
+  named = theirs.filter(entry => is_named_in(complaint, entry.item.name))
+  was_never_charged = named.is_empty()
+    and lunch.chat.requests.any(
+      it => it.speaker == complaint.speaker and is_named_in(complaint, it.dish)
+    )
+  suspects = if named.is_empty() { theirs } else { named }
+  if suspects.is_empty() or was_never_charged or suspects.any(entry => entry.mark == :missing) {
+    return none
+  }
+
+  id = "complaint/{complaint.speaker}/{complaint.text}"
+  marks =
+    suspects.map(it => choice("{it.item.name} never arrived", :mark(lunch.target(it), :missing)))
+  Question {
+    id,
+    topic: :complaint,
+    text: "{complaint.speaker} wrote “{complaint.text}”",
+    choices: marks + [choice("It turned up", :settle(id))],
+    item: suspects[0].item.key,
+  }
+}
+
+fn is_named_in(complaint: Complaint, dish: Str) -> Bool {
+  likeness.compare(complaint.text, dish).score > 0
+}
+
+fn about_guess(lunch: Lunch, entry: Entry) -> Question? {
+  pair = try entry.pair
+  if pair.basis != :guess { return none }
+  (request, key, item) =
+    (lunch.chat.requests[pair.request], lunch.request_keys[pair.request], entry.item)
+  Question {
+    id: "guess/{item.key}",
+    topic: :guess,
+    text: "{request.speaker} asked for “{request.dish}”. The nearest line is {item.name}.",
+    choices: [
+      choice("Same dish", :pair(key, item.key, none)),
+      choice("It was a substitute", :pair(key, item.key, :substitute(none))),
+      choice("Not theirs", :unpair(key)),
+    ],
+    item: item.key,
+  }
+}
+
+fn about_substitute(lunch: Lunch, entry: Entry) -> Question? {
+  if entry.mark != :substitute(none) { return none }
+  (id, item) = ("substitute/{entry.item.key}", entry.item)
+  wanted = if lunch.request_for(entry) is some(request) {
+    "“{request.dish}”"
+  } else {
+    "the right dish"
+  }
+
+  Question {
+    id,
+    topic: :substitute,
+    text: "{item.name} costs {lunch.show(item.price)}. If {wanted} costs less, give its price and the difference is claimed back.",
+    choices: [choice("Keep the receipt's price", :settle(id))],
+    blank: :limit(lunch.target(entry)),
+    item: item.key,
+  }
+}
+
+fn about_unlisted(lunch: Lunch, position: Size) -> Question? {
+  (request, key) = (lunch.chat.requests[position], lunch.request_keys[position])
+  if request.is_optional or lunch.is_paired(position) { return none }
+
+  id = "unlisted/{key}"
+  leftovers = lunch.entries.filter(entry => entry.is_leftover()).map(entry => entry.item)
+  likely = leftovers.sorted_by(item => -likeness.compare(request.dish, item.name).score)
+  substitutes = likely.first_items(most_substitutes).map(item => {
+    choice("Got {item.name} instead", :pair(key, item.key, :substitute(none)))
+  })
+
+  deals = unlisted_deals(lunch)
+    .map(((deal, name)) => choice("Part of {name}", :add_part(deal, key, request.dish)))
+  Question {
+    id,
+    topic: :unlisted,
+    text: "{request.speaker} asked for “{request.dish}”, but no line matches it.",
+    choices: [choice("Never charged", :settle(id))] + substitutes + deals,
+  }
+}
+
+// The key and the name of each deal whose parts the receipt doesn't list.
+fn unlisted_deals(lunch: Lunch) -> List<(Key, Text)> {
+  found = lunch.entries.filter_map(entry => {
+    purchase = lunch.receipt.purchases[entry.item.purchase]
+    if not purchase.parts.is_empty() or not mentions_deal(purchase.name) { return none }
+    key = lunch.bundle_of(entry)?.key else entry.item.key
+    (key, copy purchase.name)
+  })
+
+  Set.of(found).keys()
+}
+
+fn about_leftover(lunch: Lunch, entry: Entry) -> Question? {
+  (item, target) = (entry.item, lunch.target(entry))
+  if not entry.is_leftover() or (item.price == 0 and item.source != :guessed) { return none }
+  price = if item.source == :guessed { "" } else { " ({lunch.show(item.price)})" }
+  Question {
+    id: "leftover/{item.key}",
+    topic: :leftover,
+    text: "Nobody asked for {item.name}{price}. Who had it?",
+    choices: lunch.people.map(person => choice(person, :share(target, [person]))) + [
+      choice("Everyone", :share(target, lunch.diners())),
+      Choice { label: "A few people…", outcome: :open_item(item.key) },
+      choice("Nobody, claim it back", :mark(target, :unordered)),
+    ],
+    item: item.key,
+  }
+}
+
+fn about_sharers(lunch: Lunch, entry: Entry, answers: Answers) -> Question? {
+  request = try lunch.request_for(entry)
+  item = entry.item
+  if request.company != :whoever or answers.eaters.has(item.key) or entry.is_claimed_back() {
+    return none
+  }
+
+  Question {
+    id: "sharers/{item.key}",
+    topic: :sharers,
+    text: "{request.speaker} offered to share “{request.dish}”. Who had some?",
+    choices: [
+      choice("Everyone", :share(lunch.target(entry), entry.eaters)),
+      choice("Just {request.speaker}", :share(lunch.target(entry), [request.speaker])),
+      Choice { label: "A few people…", outcome: :open_item(item.key) },
+    ],
+    item: item.key,
+  }
+}

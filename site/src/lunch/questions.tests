@@ -1,0 +1,108 @@
+import ../rules/money
+import ./decisions
+import ./example
+import ./question { Topic }
+import ./lunch { lunch_of, owed }
+
+type Session { said: Text, printed: Text, answers: Answers = Answers {} }
+
+fn Session.lunch(self) -> Lunch { lunch_of(@said, @printed, @answers) }
+
+fn Session.questions(self) -> List<Question> { open_questions(@lunch(), @answers) }
+
+fn Session.topics(self) -> List<Topic> { @questions().map(question => question.topic) }
+
+fn Session.choose(edit self, label: Str) {
+  choices = @questions().flat_map(question => question.choices)
+  found = choices.first_where(it => it.label == label) else panic("no question offers {label}")
+  :decide(decision) = found.outcome else panic("{label} decides nothing")
+  decisions.apply(edit @answers, decision)
+}
+
+fn Session.fill(edit self, amount: money.Cents) {
+  blanks = @questions().filter_map(question => question.blank)
+  decisions.apply(edit @answers, blanks[0].filled(amount))
+}
+
+test "the example has five questions, and answering them leaves none" {
+  var session = Session { said: example.chat, printed: example.receipt }
+  expect session.topics() == [:complaint, :guess, :unlisted, :leftover, :price]
+  for label in ["WONTON SP never arrived", "Same dish", "Never charged", "Everyone"] {
+    session.choose(label)
+  }
+
+  session.fill(500)
+  expect session.topics() == []
+}
+
+test "a complaint marks the complainer's dish, and not someone else's of the same name" {
+  var session = Session {
+    said: "Ann: soup\nBo: soup, tea\nBo: soup is missing",
+    printed: "2 SOUP 10.00\nTEA 3.00",
+  }
+
+  session.choose("SOUP never arrived")
+  expect owed(session.lunch()) == ["Ann 500", "Bo 300", "refund 500"]
+
+  // The mark stays with Bo, even if Ann's order is taken out of the chat.
+  session.said = "Bo: soup, tea"
+  expect session.lunch().entries.map(entry => (entry.eaters.size, entry.mark is none))
+    == [(0, true), (1, false), (1, true)]
+}
+
+test "a complaint about something that was never charged blames nothing else" {
+  session = Session { said: "Ann: soup, tea\nAnn: soup never came", printed: "TEA 3.00" }
+  expect session.topics() == [:unlisted]
+}
+
+test "a substitute's extra cost is claimed back" {
+  var session = Session { said: "Ann: udon", printed: "RAMEN 13.00" }
+  session.choose("Got RAMEN instead")
+  expect session.topics() == [:substitute]
+  session.fill(1100)
+  expect owed(session.lunch()) == ["Ann 1100", "refund 200"] and session.topics() == []
+}
+
+test "turning down a guess leaves a request and a leftover" {
+  var session = Session { said: "Ann: tofu banh mi", printed: "PORK BANH MI 9.00" }
+  session.choose("Not theirs")
+  expect session.topics() == [:unlisted, :leftover]
+}
+
+test "a request can turn out to be part of a deal that lists nothing" {
+  var session = Session { said: "Ann: burger\nBo: fries\nCy: coke", printed: "BURGER COMBO 12.00" }
+  for _ in 0..2 { session.choose("Part of BURGER COMBO") }
+  for price in [1000, 300, 200] { session.fill(price) }
+  expect owed(session.lunch()) == ["Ann 800", "Bo 240", "Cy 160", "refund 0"]
+  expect session.topics() == []
+}
+
+test "a deal that's all one person's needs no prices" {
+  expect Session { said: "Ann: combo A", printed: "COMBO A 12.00\n  PHO\n  TEA" }.topics() == []
+}
+
+test "an open invitation, an offer and a wrong total are each asked about once" {
+  var session = Session {
+    said: "Ann: wings to share\nBo: coke",
+    printed: "WINGS 8.00\nCOKE 2.00\nDEAL -1.00\nTOTAL 9.50",
+  }
+
+  expect session.topics() == [:gap, :sharers, :offer]
+  for label in ["Claim it back", "Just Ann", "Yes"] { session.choose(label) }
+  expect owed(session.lunch()) == ["Ann 720", "Bo 180", "refund 50"] and session.topics() == []
+}
+
+type Pick = Int where 0 <= it <= 12
+
+test "whatever is chosen, the example's questions run out" (picks: [Pick; 8]) {
+  var session = Session { said: example.chat, printed: example.receipt }
+  for turn in 0..20 {
+    question = copy (session.questions().first() else break)
+    offered = question.choices.filter(it => it.outcome is :decide(_))
+    :decide(decision) =
+      offered[picks[turn % 8] % offered.size].outcome else panic("it was filtered")
+    decisions.apply(edit session.answers, decision)
+  }
+
+  expect session.topics() == []
+}
