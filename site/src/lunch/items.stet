@@ -37,7 +37,8 @@ pub fn itemize(receipt: Receipt, requests: [Request], answers: Answers) -> Baske
   for at, purchase in receipt.purchases {
     if not purchase.parts.is_empty() {
       parts = main_dish(purchase, requests) + purchase.parts
-      basket.add_bundle(keys.next(purchase.name), Purchase { ..purchase, parts }, at, prices)
+      bundle = Purchase { ..copy purchase, parts }
+      basket.add_bundle(keys.next(purchase.name), bundle, at, prices)
       continue
     }
 
