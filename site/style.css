@@ -72,3 +72,32 @@ body {
     font-size: 1rem;
   }
 }
+
+.steps {
+  counter-reset: step;
+  border: 0;
+
+  [role="tab"]::before {
+    margin-right: 0.1rem;
+    color: var(--muted-foreground);
+    content: counter(step) "." / "";
+    counter-increment: step;
+  }
+}
+
+/* Anything that belongs to one person sets --hue, and takes its colors from these. */
+.tinted {
+  --dye: light-dark(oklch(0.62 0.15 var(--hue)), oklch(0.72 0.13 var(--hue)));
+  --ink: light-dark(oklch(0.42 0.11 var(--hue)), oklch(0.85 0.09 var(--hue)));
+  --tint: light-dark(oklch(0.91 0.055 var(--hue)), oklch(0.34 0.06 var(--hue)));
+}
+
+.face {
+  flex: none;
+  width: 1.65rem;
+  height: 1.65rem;
+  background: var(--ink);
+  box-shadow: 0 0 0 2px var(--paper);
+  color: var(--paper);
+  font: 700 0.72rem var(--font-sans);
+}

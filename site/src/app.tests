@@ -7,6 +7,7 @@ test "what's pasted is read back at once, and is still there after a reload" {
   tab.type("The chat", "Ann: pho\nBo: tea")
   tab.type("The receipt", "PHO 9.00\nTEA 3.00\nTAX 1.20\nTOTAL 13.20")
   tab.reload()
+  tab.click("Paste")
   expect tab.texts(css(".reading"))
     == ["Found 2 people: Ann, Bo.", "Found 2 lines of food, and everything adds up to $13.20."]
 }
@@ -31,6 +32,7 @@ test "a paste that can't be read, or doesn't add up, says so" {
 test "the example is only offered while it can't replace anything" {
   tab = open_tab("/")
   tab.click("Try an example")
+  tab.click("Paste")
   expect tab.value("The receipt").starts_with("SAIGON CORNER")
   expect not tab.is_visible("Try an example")
 }

@@ -121,3 +121,12 @@ pub fn Ledger.share_of(self, person: Person) -> Share {
 
   @shares.first_where(share => share.person == person) else Share { person }
 }
+
+// What an item costs after its deal, whoever bears that.
+pub fn Ledger.paid_for(self, item: Size) -> Int {
+  @shares.sum(share => share.portions.sum(it => if it.dish.item == item {
+    Int(it.paid)
+  } else {
+    0
+  }))
+}

@@ -57,6 +57,9 @@ pub view Paste() {
     if state.is_blank {
       <button on.click={state.load_example()}>"Try an example"</button>
     }
+    <button class="primary" disabled={not state.has_food} on.click={state.go_to(:untangle)}>
+      "Untangle it" <Icon name={icons.arrow_right}/>
+    </button>
   </footer>
 }
 

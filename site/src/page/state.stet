@@ -3,8 +3,14 @@ import json { Json }
 import storage
 import ../lunch/answers { Answers }
 import ../lunch/example
+import ../lunch/lunch { work_out }
 import ../reading/chat { read_chat }
 import ../reading/receipt_reader { read_receipt }
+
+pub table Step | title: Str {
+  paste        | "Paste"
+  untangle     | "Untangle"
+}
 
 data Saved { chat: Text = "", receipt: Text = "", answers: Answers = Answers {} }
 Saved is Json
@@ -18,10 +24,28 @@ pub live is_blank = @chat_text.is_blank() and @receipt_text.is_blank()
 pub live orders = read_chat(@chat_text)
 pub live receipt = read_receipt(@receipt_text)
 
+pub live answered = @store.value.answers
+pub live today = work_out(@orders, @receipt, @answered)
+pub live has_food = not @receipt.purchases.is_empty()
+
+var chosen_step: Step = if @has_food { :untangle } else { :paste }
+
+// Another tab may take the receipt away while this one is showing it.
+pub live step: Step = if @has_food { @chosen_step } else { :paste }
+
+pub fn go_to(next: Step) {
+  @chosen_step = next
+  Window.scroll_to("top")
+}
+
 pub fn set_chat(text: Str) { @store.change(saved => saved.chat = text) }
 
-pub fn set_receipt(text: Str) { @store.change(saved => saved.receipt = text) }
+pub fn set_receipt(text: Str) {
+  @chosen_step = :paste
+  @store.change(saved => saved.receipt = text)
+}
 
 pub fn load_example() {
   @store.set(Saved { chat: example.chat, receipt: example.receipt })
+  go_to(:untangle)
 }

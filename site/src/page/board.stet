@@ -1,0 +1,71 @@
+// The picture of the pairs: the chat, the receipt, and the threads between them.
+import ../lunch/diagram { Diagram, Thread }
+import ../lunch/lunch { Lunch }
+import ./people { Face, hue_of }
+import ./state
+import ./till_roll { TillRoll }
+
+pub view Board() {
+  live layout = diagram.lay_out(state.today)
+
+  <div class="board">
+    <section class="said" aria-labelledby="said-title">
+      <h2 id="said-title">"Asked for"</h2>
+      <Requests lunch={state.today} shown={@layout.requests}/>
+    </section>
+    <svg
+      class="threads"
+      aria-hidden="true"
+      viewBox="0 0 100 {@layout.height() * 10}"
+      preserveAspectRatio="none"
+      style.--rows={@layout.height()}
+    >
+      for thread in @layout.threads { <Strand lunch={state.today} thread={thread}/> }
+    </svg>
+    <TillRoll lunch={state.today} rows={@layout.rows}/>
+  </div>
+}
+
+view Requests(lunch: Lunch, shown: [Size]) {
+  if shown.is_empty() { <p class="muted">"No orders were found in the chat."</p> }
+  <ul>
+    for row, at in shown key lunch.request_keys[at] {
+      speaker = lunch.chat.requests[at].speaker
+      is_first = row == 0 or lunch.chat.requests[shown[row - 1]].speaker != speaker
+      <li class="request tinted" style.--hue={hue_of(speaker, lunch.people)}>
+        <span class="speaker">
+          if is_first { <Face person={speaker}/><b>{speaker}</b> }
+        </span>
+        <Bubble lunch={lunch} position={at}/>
+      </li>
+    }
+  </ul>
+}
+
+view Bubble(lunch: Lunch, position: Size) {
+  request = lunch.chat.requests[position]
+  is_paired = lunch.is_paired(position)
+
+  <span class="bubble" class.loose={not is_paired}>
+    <span class="dish">{request.dish}</span>
+    if not is_paired {
+      <small>"not on the receipt"</small>
+    } else if not request.notes.is_empty() {
+      <small>{request.notes.join(", ")}</small>
+    }
+  </span>
+}
+
+// A row is 10 units high, and the gap between the two sides is 100 wide.
+view Strand(lunch: Lunch, thread: Thread) {
+  entry = lunch.entries[thread.entry]
+  (from, to) = (thread.from_row * 10 + 5, thread.to_row * 10 + 5)
+
+  <path
+    class="thread tinted"
+    class.unsure={entry.pair?.basis == :guess}
+    class.cut={entry.is_claimed_back()}
+    style.--hue={hue_of(lunch.chat.requests[thread.request].speaker, lunch.people)}
+    d="M0 {from} C55 {from} 45 {to} 100 {to}"
+  />
+}
