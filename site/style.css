@@ -101,3 +101,9 @@ body {
   color: var(--paper);
   font: 700 0.72rem var(--font-sans);
 }
+
+.tools {
+  display: flex;
+  gap: 0.25rem;
+  margin-inline-start: auto;
+}

@@ -1,22 +1,42 @@
 // Lunch Ordered and Delivered pairs a chat's lunch orders with a receipt, and splits the bill.
 import icons { Icon }
+import widgets/shortcuts
 import widgets/tabs
 import widgets/tooltips
-import ./page/board { Board }
 import ./page/paste { Paste }
 import ./page/state { Step }
+import ./page/untangle { Untangle }
+
+type Shortcut = undo | redo
+
+const commands = [
+  shortcuts.Command { id: Shortcut.undo, label: "Undo", keys: "mod+z" },
+  shortcuts.Command { id: Shortcut.redo, label: "Redo", keys: "mod+shift+z" },
+]
 
 view Page() {
-  <div id="top" class="app">
+  var listener = shortcuts.Listener()
+
+  fn press(key: KeyEvent) {
+    if key.in_text_field or state.step == :paste { return }
+    shortcut = @listener.press(key, commands) else return
+    match shortcut {
+      :undo => state.undo_answer()
+      :redo => state.redo_answer()
+    }
+  }
+
+  <div id="top" class="app" on.keydown={press(event)}>
     <header class="bar">
       <h1><Icon name={icons.soup}/>"Lunch Ordered and Delivered"</h1>
       <Steps/>
+      <Tools/>
     </header>
     <main>
       <tabs.Panel id="steps">
         match state.step {
           :paste => <Paste/>
-          :untangle => <Board/>
+          :untangle => <Untangle/>
         }
       </tabs.Panel>
     </main>
@@ -38,4 +58,29 @@ view Steps() {
   >
     view label(step) { {step.title} }
   </tabs.Tabs>
+}
+
+view Tools() {
+  <div class="tools">
+    if state.step != :paste {
+      <button
+        class="ghost icon"
+        aria-label="Undo"
+        data-tip="Undo"
+        disabled={not state.can_undo}
+        on.click={state.undo_answer()}
+      >
+        <Icon name={icons.undo_2}/>
+      </button>
+      <button
+        class="ghost icon"
+        aria-label="Redo"
+        data-tip="Redo"
+        disabled={not state.can_redo}
+        on.click={state.redo_answer()}
+      >
+        <Icon name={icons.redo_2}/>
+      </button>
+    }
+  </div>
 }

@@ -1,9 +1,12 @@
 // What's been pasted and answered, which is saved in the browser, and all that follows from it.
 import json { Json }
 import storage
+import extra/undo
 import ../lunch/answers { Answers }
+import ../lunch/decisions { Decision }
 import ../lunch/example
 import ../lunch/lunch { work_out }
+import ../lunch/questions { open_questions }
 import ../reading/chat { read_chat }
 import ../reading/receipt_reader { read_receipt }
 
@@ -15,7 +18,10 @@ pub table Step | title: Str {
 data Saved { chat: Text = "", receipt: Text = "", answers: Answers = Answers {} }
 Saved is Json
 
-live store = storage.slot("lunch", Saved {})
+// Undo takes back answers. The two text boxes have the browser's own.
+var history = undo.History<Answers>.new()
+
+live store = storage.slot("lunch", Saved {}, on.outside_change: @history.clear())
 
 pub live chat_text = @store.value.chat
 pub live receipt_text = @store.value.receipt
@@ -26,6 +32,9 @@ pub live receipt = read_receipt(@receipt_text)
 
 pub live answered = @store.value.answers
 pub live today = work_out(@orders, @receipt, @answered)
+pub live to_ask = open_questions(@today, @answered)
+pub live can_undo = @history.can_undo()
+pub live can_redo = @history.can_redo()
 pub live has_food = not @receipt.purchases.is_empty()
 
 var chosen_step: Step = if @has_food { :untangle } else { :paste }
@@ -48,4 +57,20 @@ pub fn set_receipt(text: Str) {
 pub fn load_example() {
   @store.set(Saved { chat: example.chat, receipt: example.receipt })
   go_to(:untangle)
+}
+
+pub fn decide(decision: Decision) {
+  before = copy @answered
+  @store.change(saved => decisions.apply(edit saved.answers, decision))
+  if @answered != before { @history.record(before) }
+}
+
+pub fn undo_answer() {
+  var earlier = copy @answered
+  if @history.undo(edit earlier) { @store.change(saved => saved.answers = copy earlier) }
+}
+
+pub fn redo_answer() {
+  var later = copy @answered
+  if @history.redo(edit later) { @store.change(saved => saved.answers = copy later) }
 }

@@ -1,0 +1,14 @@
+form {
+  display: flex;
+  flex-flow: row wrap;
+  align-items: center;
+  gap: 0.375rem;
+}
+
+.input {
+  width: 6.5rem;
+}
+
+small {
+  flex-basis: 100%;
+}

@@ -1,0 +1,70 @@
+import test_tabs { BrowserTab, css, open_tab, role }
+import ../helpers { open_example, open_lunch }
+
+with test_tabs
+
+fn tally_of(tab: BrowserTab) -> List<Text> { tab.texts(css(".tally dd")) }
+
+test "the example's questions are answered one by one, and the tally follows" {
+  tab = open_example()
+  expect tab.is_visible("5 questions") and tally_of(tab) == ["$129.29", "$0.00", "$129.29"]
+
+  // The soup is 6.50, less the combo's fifth, plus a tenth in tax.
+  tab.click("WONTON SP never arrived")
+  expect tally_of(tab) == ["$123.57", "$5.72", "$129.29"]
+
+  // Dana asked for something that's 1.00 less.
+  tab.click("It was a substitute")
+  tab.type("Price of what was asked for", "10")
+  tab.press("enter")
+  expect tally_of(tab) == ["$122.47", "$6.82", "$129.29"]
+
+  tab.click("Never charged")
+  tab.click("Nobody, claim it back")
+  expect tab.is_visible("1 question") and tally_of(tab) == ["$118.95", "$10.34", "$129.29"]
+  tab.type("Price of VIET COFFEE", "$5")
+  tab.click("Use: Price of VIET COFFEE")
+  expect tab.is_visible("No questions left") and tab.is_visible("Saves $3.90 over 3 items")
+}
+
+test "something that isn't an amount is turned down, and the question stays" {
+  tab = open_example()
+  for typed in ["", "five", "-5"] {
+    tab.type("Price of VIET COFFEE", typed)
+    tab.click("Use: Price of VIET COFFEE")
+    expect tab.texts(role(:alert)) == ["Type an amount, such as 4.50."]
+      and tab.is_visible("5 questions")
+  }
+}
+
+test "an answer can be undone and redone, by button or by key, and outlasts a reload" {
+  tab = open_example()
+  expect tab.is_disabled("Undo")
+  tab.click("WONTON SP never arrived")
+  tab.click("Undo")
+  expect tab.is_visible("5 questions") and tally_of(tab)[1] == "$0.00"
+  tab.click("Redo")
+  tab.press("ctrl+z")
+  expect tab.is_visible("5 questions")
+  tab.press("ctrl+shift+z")
+  tab.reload()
+  expect tab.is_visible("4 questions") and tally_of(tab)[1] == "$5.72"
+}
+
+test "two tabs add to the same answers, and neither can undo the other's" {
+  first = open_example()
+  second = open_tab("/")
+  first.click("WONTON SP never arrived")
+  second.click("Nobody, claim it back")
+  expect tally_of(first)[1] == "$9.24" and tally_of(second)[1] == "$9.24"
+  expect first.is_disabled("Undo")
+}
+
+test "a total that doesn't add up leads back to what was pasted" {
+  tab = open_lunch("Ann: pho", "PHO 9.00\nTOTAL 10.00")
+  expect tab.is_visible("The total is $1.00 more than the lines that were read add up to.")
+  tab.click("Check what I pasted")
+  tab.type("The receipt", "PHO 9.00\nTAX 1.00\nTOTAL 10.00")
+  tab.click("Untangle it")
+  expect tab.is_visible("No questions left")
+}
