@@ -107,3 +107,29 @@ body {
   gap: 0.25rem;
   margin-inline-start: auto;
 }
+
+.editor {
+  display: grid;
+  gap: 1rem;
+  width: min(28rem, 100vw - 1.5rem);
+
+  > * {
+    margin: 0;
+  }
+
+  h2 {
+    font-family: var(--font-till);
+    overflow-wrap: anywhere;
+  }
+
+  .arrivals {
+    display: grid;
+    grid-template-columns: 1fr 1fr;
+    gap: 0.5rem;
+  }
+
+  .picker {
+    display: grid;
+    gap: 0.375rem;
+  }
+}

@@ -9,6 +9,10 @@ form {
   width: 6.5rem;
 }
 
+button {
+  align-self: center;
+}
+
 small {
   flex-basis: 100%;
 }

@@ -50,6 +50,10 @@ ul {
   line-height: 1.15;
   text-align: start;
 
+  &.lit {
+    border-color: var(--dye);
+  }
+
   &.loose {
     border: 1.5px dashed var(--ink);
     background: none;
@@ -81,6 +85,14 @@ ul {
   stroke-width: 2.5;
   vector-effect: non-scaling-stroke;
   transition: d 0.35s, opacity 0.15s, stroke-width 0.15s;
+
+  &.lit {
+    stroke-width: 4.5;
+  }
+
+  .threads:has(.lit) &:not(.lit) {
+    opacity: 0.25;
+  }
 
   &.unsure {
     stroke-dasharray: 7 5;

@@ -1,6 +1,7 @@
 // The picture of the pairs: the chat, the receipt, and the threads between them.
 import ../lunch/diagram { Diagram, Thread }
 import ../lunch/lunch { Lunch }
+import ./opened
 import ./people { Face, hue_of }
 import ./state
 import ./till_roll { TillRoll }
@@ -44,11 +45,19 @@ view Requests(lunch: Lunch, shown: [Size]) {
 
 view Bubble(lunch: Lunch, position: Size) {
   request = lunch.chat.requests[position]
-  is_paired = lunch.is_paired(position)
+  item = lunch.entries
+    .find_where(it => it.pair?.request == position)
+    .map(at => lunch.entries[at].item.key)
 
-  <span class="bubble" class.loose={not is_paired}>
+  <span
+    class="bubble"
+    class.loose={item is none}
+    class.lit={item is not none and opened.lit == item}
+    on.pointerenter={opened.light(item)}
+    on.pointerleave={opened.light(none)}
+  >
     <span class="dish">{request.dish}</span>
-    if not is_paired {
+    if item is none {
       <small>"not on the receipt"</small>
     } else if not request.notes.is_empty() {
       <small>{request.notes.join(", ")}</small>
@@ -64,6 +73,7 @@ view Strand(lunch: Lunch, thread: Thread) {
   <path
     class="thread tinted"
     class.unsure={entry.pair?.basis == :guess}
+    class.lit={opened.lit == entry.item.key}
     class.cut={entry.is_claimed_back()}
     style.--hue={hue_of(lunch.chat.requests[thread.request].speaker, lunch.people)}
     d="M0 {from} C55 {from} 45 {to} 100 {to}"

@@ -9,6 +9,7 @@ import ../lunch/lunch { work_out }
 import ../lunch/questions { open_questions }
 import ../reading/chat { read_chat }
 import ../reading/receipt_reader { read_receipt }
+import ./opened
 
 pub table Step | title: Str {
   paste        | "Paste"
@@ -21,7 +22,13 @@ Saved is Json
 // Undo takes back answers. The two text boxes have the browser's own.
 var history = undo.History<Answers>.new()
 
-live store = storage.slot("lunch", Saved {}, on.outside_change: @history.clear())
+live store = storage.slot("lunch", Saved {}, on.outside_change: drop_work_in_hand())
+
+// Another tab has made a change, which an undo or an open dialog here could trample.
+fn drop_work_in_hand() {
+  @history.clear()
+  opened.close()
+}
 
 pub live chat_text = @store.value.chat
 pub live receipt_text = @store.value.receipt

@@ -30,6 +30,22 @@ ul {
   align-items: center;
   height: var(--row);
   margin: 0;
+
+  &.lit {
+    background: color-mix(in oklch, var(--asking) 14%, transparent);
+  }
+}
+
+.toggle {
+  flex: none;
+  width: 2rem;
+  margin-right: 0.375rem;
+  color: var(--muted-foreground);
+
+  &[aria-pressed="true"] {
+    background: var(--claim);
+    color: var(--paper);
+  }
 }
 
 .opener {
@@ -39,8 +55,9 @@ ul {
   gap: 0.625rem;
   min-width: 0;
   height: 100%;
-  padding: 0 1rem;
+  padding: 0 0.375rem 0 1rem;
   border-radius: 0;
+  outline-offset: -2px;
   font: inherit;
   text-align: start;
 }
@@ -93,6 +110,10 @@ h2,
 .deal {
   font-weight: 700;
 
+  .opener {
+    padding-right: 2.75rem;
+  }
+
   .state {
     color: var(--saving);
   }
@@ -127,7 +148,7 @@ dl {
   display: grid;
   gap: 0.125rem;
   margin: 0 1rem;
-  padding-block: 0.75rem 1rem;
+  padding: 0.75rem 1.75rem 1rem 0;
   border-top: 1.5px dashed var(--border);
 
   div {

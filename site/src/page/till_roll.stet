@@ -1,8 +1,11 @@
 // The receipt as the page understands it, with who had each line and what it came to.
+import icons { Icon }
 import ../lunch/diagram { ReceiptRow }
 import ../lunch/lunch { Entry, Lunch }
 import ../rules/money { plain }
+import ./opened
 import ./people { Face }
+import ./state
 
 // More faces than this would crowd a line.
 const most_faces = 3
@@ -40,8 +43,15 @@ view ItemLine(lunch: Lunch, position: Size) {
     class="line"
     class.part={lunch.bundle_of(entry) is not none}
     class.claimed={entry.is_claimed_back()}
+    class.lit={opened.lit == entry.item.key}
+    on.pointerenter={opened.light(entry.item.key)}
+    on.pointerleave={opened.light(none)}
   >
-    <span class="opener">
+    <button
+      class="plain opener"
+      aria-label="{title_of(entry)}, {lunch.show(paid)}"
+      on.click={opened.open(:item(entry.item.key))}
+    >
       <span class="what">
         <span class="name">{entry.item.name}</span>
         <small class="state" class.asking={entry.is_leftover() or entry.pair?.basis == :guess}>
@@ -58,8 +68,31 @@ view ItemLine(lunch: Lunch, position: Size) {
         </span>
         if paid < entry.item.price { <s>{plain(entry.item.price)}</s> }
       </span>
-    </span>
+    </button>
+    <MissingToggle lunch={lunch} entry={entry}/>
   </li>
+}
+
+view MissingToggle(lunch: Lunch, entry: Entry) {
+  live is_missing = entry.mark == :missing
+
+  <button
+    class="ghost icon small toggle"
+    aria-label="Never arrived: {title_of(entry)}"
+    data-tip="Never arrived"
+    aria-pressed={@is_missing}
+    on.click={state.decide(:mark(lunch.target(entry), if @is_missing { none } else { :missing }))}
+  >
+    <Icon name={icons.package_x}/>
+  </button>
+}
+
+fn title_of(entry: Entry) -> Text {
+  if entry.eaters.is_empty() {
+    entry.item.name
+  } else {
+    "{entry.item.name} for {entry.eaters.join(", ")}"
+  }
 }
 
 fn status_of(lunch: Lunch, entry: Entry) -> Text {
@@ -82,7 +115,11 @@ view DealLine(lunch: Lunch, position: Size) {
   (deal, charge) = (lunch.deals[position], lunch.ledger.charges[position])
 
   <li class="line deal">
-    <span class="opener">
+    <button
+      class="plain opener"
+      aria-label="{deal.name}: {deal_status(lunch, position)}"
+      on.click={opened.open(:deal(deal.key))}
+    >
       <span class="what">
         <span class="name">{deal.name}</span>
         <small class="state" class.over={charge.overcharge() > 0}>
@@ -95,7 +132,7 @@ view DealLine(lunch: Lunch, position: Size) {
           :offer(offer) => <span class="paid">"−{plain(offer.saving)}"</span>
         }
       </span>
-    </span>
+    </button>
   </li>
 }
 

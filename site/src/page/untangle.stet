@@ -1,8 +1,12 @@
 // The second step, which has the board, and beside it the questions that are still open.
 import icons { Icon }
+import ../lunch/lunch { Lunch }
 import ../lunch/question { Blank, Outcome, Question }
 import ./amount_form { AmountForm }
 import ./board { Board }
+import ./deal_dialog { DealDialog }
+import ./item_dialog { ItemDialog }
+import ./opened
 import ./state
 import ./tally { Tally }
 
@@ -26,11 +30,25 @@ pub view Untangle() {
       </p>
     </aside>
     <Board/>
+    <OpenLine lunch={state.today}/>
   </div>
 }
 
+view OpenLine(lunch: Lunch) {
+  if lunch.entries.first_where(entry => opened.current == :item(entry.item.key)) is some(entry) {
+    <ItemDialog lunch={lunch} entry={entry}/>
+  } else if lunch.deals.find_where(deal => opened.current == :deal(deal.key)) is some(position) {
+    <DealDialog lunch={lunch} position={position}/>
+  }
+}
+
 view QuestionCard(asked: Question) {
-  <section class="question" aria-label={asked.text}>
+  <section
+    class="question"
+    aria-label={asked.text}
+    on.pointerenter={opened.light(asked.item)}
+    on.pointerleave={opened.light(none)}
+  >
     <h3>{asked.topic.title}</h3>
     <p>{asked.text}</p>
     <div class="choices">
@@ -38,7 +56,10 @@ view QuestionCard(asked: Question) {
         <AmountForm label={blank_label(blank)} on.enter={state.decide(blank.filled(value))}/>
       }
       for at, choice in asked.choices key at {
-        <button class="small" on.click={follow(choice.outcome)}>{choice.label}</button>
+        // The next question slides under the pointer, where a double click would answer it unread.
+        <button class="small" on.click={if event.click_count < 2 { follow(choice.outcome) }}>
+          {choice.label}
+        </button>
       }
     </div>
   </section>
@@ -52,9 +73,11 @@ fn blank_label(blank: Blank) -> Text {
 }
 
 fn follow(outcome: Outcome) {
+  opened.light(none)
   match outcome {
     :decide(decision) => state.decide(decision)
     :open_paste => state.go_to(:paste)
-    :open_item(_) | :open_deal(_) => {}
+    :open_item(key) => opened.open(:item(key))
+    :open_deal(key) => opened.open(:deal(key))
   }
 }

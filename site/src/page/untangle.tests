@@ -68,3 +68,11 @@ test "a total that doesn't add up leads back to what was pasted" {
   tab.click("Untangle it")
   expect tab.is_visible("No questions left")
 }
+
+test "a double click answers one question, and not the one that takes its place" {
+  tab = open_example()
+  tab.click("WONTON SP never arrived")
+  place = tab.bounding_box("Same dish")
+  tab.double_click("Same dish")
+  expect tab.is_visible("3 questions") and tab.bounding_box("Never charged").overlaps(place)
+}

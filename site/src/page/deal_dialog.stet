@@ -1,0 +1,64 @@
+// Shows how a deal's saving is spread, and lets the payer say what formed it.
+import widgets/combobox { Option }
+import widgets/dialog
+import ../lunch/lunch { Entry, Lunch }
+import ../rules/charges { Portion }
+import ./fields { Picker }
+import ./opened
+import ./state
+import ./till_roll { deal_status }
+
+pub view DealDialog(lunch: Lunch, position: Size) {
+  live deal = lunch.deals[position]
+  live free = lunch.entries.filter(entry => entry.item.deal is none or entry.item.deal == position)
+
+  fn close_up() {
+    opened.close()
+    state.decide(:remove_parts(@deal.key))
+  }
+
+  <dialog.Dialog class="editor" aria-labelledby="editor-title" on.close={opened.close()}>
+    <h2 id="editor-title">{@deal.name}</h2>
+    <p>
+      "{deal_status(lunch, position)}. Each item gets the part of the saving that its price earns."
+    </p>
+    <ul class="list">
+      for at, portion in lunch.ledger.charges[position].portions() key at {
+        <Saving lunch={lunch} portion={portion}/>
+      }
+    </ul>
+    if @deal.terms is :offer(_) {
+      <Picker
+        label="The items that formed it"
+        hint="With none, the saving comes off the whole order."
+        all={options(@free)}
+        chosen={options(lunch.parts_of(position))}
+        on.change={state.decide(:form_offer(@deal.key, value))}
+      />
+    }
+    <footer>
+      if state.answered.parts.has(@deal.key) {
+        <button type="button" on.click={close_up()}>"Make it one line again"</button>
+      }
+      <button type="button" class="primary" autofocus on.click={opened.close()}>"Done"</button>
+    </footer>
+  </dialog.Dialog>
+}
+
+view Saving(lunch: Lunch, portion: Portion) {
+  <li>
+    <div>
+      {portion.eater else "Refund"} <small>{lunch.entries[portion.dish.item].item.name}</small>
+    </div>
+    <span class="number">
+      "{lunch.show(portion.separate)} → " <b>{lunch.show(portion.paid)}</b>
+    </span>
+  </li>
+}
+
+fn options(entries: [Entry]) -> List<Option> {
+  entries.map(entry => {
+    whose = if entry.eaters.is_empty() { "" } else { " ({entry.eaters.join(", ")})" }
+    Option { value: entry.item.key, label: entry.item.name + whose }
+  })
+}

@@ -1,0 +1,13 @@
+// Which line of the receipt is open in a dialog, and which is lit up under the pointer.
+import ../lunch/answers { Key }
+
+pub type Opened = item(Key) | deal(Key)
+
+pub var current: Opened? = none
+pub var lit: Key? = none
+
+pub fn open(take line: Opened) { @current = line }
+
+pub fn close() { @current = none }
+
+pub fn light(take item: Key?) { @lit = item }
