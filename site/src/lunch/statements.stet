@@ -1,0 +1,118 @@
+// Spells out a share line by line, and writes the two messages that the payer sends.
+import ../rules/charges { Portion }
+import ../rules/settle { Share, total_cost }
+import ./lunch { Lunch }
+
+pub data Line { label: Text, detail: Text = "", amount: Int }
+
+// Food is shown at its separate price, with what the deals saved on a line of its own.
+pub fn lines_of(lunch: Lunch, share: Share) -> List<Line> {
+  claim result.sum(line => line.amount) == total_cost(share)
+
+  var lines = List<Line>()
+  for at, portion in share.portions {
+    invariant lines.sum(line => line.amount) == share.portions[..at].sum(it => Int(it.separate))
+
+    label = copy lunch.entries[portion.dish.item].item.name
+    lines.push(Line { label, detail: detail_of(lunch, portion), amount: portion.separate })
+  }
+
+  paid = share.portions.sum(portion => Int(portion.paid))
+  add(edit lines, "Meal deal saving", paid - share.separate_price())
+  add(edit lines, "Meal deal priced above its parts", share.overcharge)
+  add(edit lines, "Discount", -share.discount)
+  add(edit lines, "Tax", share.tax)
+  add(edit lines, "Fees and tip", share.fees)
+  add(edit lines, "Charged beyond the receipt's lines", share.excess)
+  lines
+}
+
+fn add(edit lines: List<Line>, label: Str, amount: Int) {
+  if amount != 0 { lines.push(Line { label, amount }) }
+}
+
+fn detail_of(lunch: Lunch, portion: Portion) -> Text {
+  if portion.eater is none { return reason_for_claim(lunch, portion) }
+  entry = lunch.entries[portion.dish.item]
+  var details = List<Text>()
+  if entry.is_leftover() { details.push("unclaimed") }
+  if entry.eaters.size > 1 { details.push("split {entry.eaters.size} ways") }
+  if entry.mark is some(:substitute(_)) { details.push("substitute") }
+  if entry.item.source == :guessed { details.push("estimated") }
+  details.join(", ")
+}
+
+fn reason_for_claim(lunch: Lunch, portion: Portion) -> Text {
+  match portion.dish.fate {
+    :missing => "never arrived"
+    :unordered => "not ordered"
+    :eaten(_, limit) => {
+      entry = lunch.entries[portion.dish.item]
+      wanted = if lunch.request_for(entry) is some(request) {
+        request.dish
+      } else {
+        "what we ordered"
+      }
+
+      extra = if limit == 0 { "" } else { ", extra cost only" }
+      "sent instead of {wanted}{extra}"
+    }
+  }
+}
+
+// What someone asked for and isn't paying for, such as "WONTON SP never arrived".
+pub fn not_charged(lunch: Lunch, person: Str) -> List<Text> {
+  missing = lunch.entries.filter(entry => entry.mark == :missing and entry.eaters.has(person))
+  var notes = missing.map(entry => "{entry.item.name} never arrived")
+  for at, request in lunch.chat.requests {
+    if request.speaker == person and not request.is_optional and not lunch.is_paired(at) {
+      notes.push("{request.dish} isn't on the receipt")
+    }
+  }
+
+  notes
+}
+
+// It's none if there's nothing to claim. It names no coworker but the payer.
+pub fn refund_request(lunch: Lunch) -> Text? {
+  refund = lunch.ledger.refund()
+  if refund.total() == 0 { return none }
+
+  greeting = if lunch.receipt.shop is some(shop) { "Hello {shop}," } else { "Hello," }
+  order = if lunch.receipt.reference is some(number) { "order {number}" } else { "our order" }
+  claims = lines_of(lunch, refund).map(line => {
+    "- {line.label}{if line.detail.is_empty() { "" } else { " ({line.detail})" }}: {lunch.show(line.amount)}"
+  })
+
+  """
+    {greeting}
+
+    We paid {lunch.show(lunch.ledger.total)} for {order}, and some of it wasn't right:
+
+    {claims.join("\n")}
+
+    Could you please refund {lunch.show(refund.total())} to the original payment method?
+
+    Thank you,
+    {lunch.payer}
+    """
+}
+
+pub fn group_message(lunch: Lunch) -> Text {
+  place = if lunch.receipt.shop is some(shop) { " from {shop}" } else { "" }
+  var text = "Lunch{place} came to {lunch.show(lunch.ledger.total)}. Please pay {lunch.payer}:\n"
+  for person in lunch.people {
+    owed = lunch.ledger.share_of(person).total()
+    if person != lunch.payer and owed > 0 { text.add("\n{person}: {lunch.show(owed)}") }
+  }
+
+  text.add(
+    "\n\n{lunch.payer}'s own share is {lunch.show(lunch.ledger.share_of(lunch.payer).total())}."
+  )
+  refund = lunch.ledger.refund().total()
+  if refund > 0 {
+    text.add(" The other {lunch.show(refund)} is being claimed from the restaurant.")
+  }
+
+  text
+}

@@ -1,0 +1,62 @@
+import ./answers { Answers, GapAnswer }
+import ./lunch { lunch_of }
+
+fn troubled_lunch() -> Lunch {
+  var answers = Answers { gap: GapAnswer { amount: 75, is_disputed: true } }
+  answers.marks["COMBO#1/SOUP#1"] = :missing
+  answers.marks["FLAN#1"] = :unordered
+  answers.marks["RAMEN#1"] = :substitute(1100)
+  answers.pins["Cy/udon#1"] = some(Text("RAMEN#1"))
+  printed = """
+    NOODLE BAR
+    Check 88
+    COMBO 12.00
+      PHO (10.00)
+      SOUP (5.00)
+    RAMEN 13.00
+    FLAN 3.00
+    TEA DEAL 7.00
+      2 TEA (6.00)
+    TAX 3.50
+    TIP 5.00
+    TOTAL 44.25
+    """
+  lunch_of("Ann: pho, tea\nBo: soup, coke\nCy: udon, tea", printed, answers)
+}
+
+test "the refund request lists each claim, and they add up" {
+  expect refund_request(troubled_lunch()) == """
+    Hello NOODLE BAR,
+
+    We paid $44.25 for order 88, and some of it wasn't right:
+
+    - SOUP (never arrived): $5.00
+    - RAMEN (sent instead of udon, extra cost only): $2.00
+    - FLAN (not ordered): $3.00
+    - Meal deal saving: −$1.00
+    - Meal deal priced above its parts: $1.00
+    - Tax: $1.00
+    - Charged beyond the receipt's lines: $0.75
+
+    Could you please refund $11.75 to the original payment method?
+
+    Thank you,
+    Ann
+    """
+}
+
+test "the group's message leaves out someone who owes nothing" {
+  lunch = troubled_lunch()
+  expect not_charged(lunch, "Bo") == ["SOUP never arrived", "coke isn't on the receipt"]
+  expect group_message(lunch) == """
+    Lunch from NOODLE BAR came to $44.25. Please pay Ann:
+
+    Cy: $18.20
+
+    Ann's own share is $14.30. The other $11.75 is being claimed from the restaurant.
+    """
+}
+
+test "there's no request if nothing went wrong" {
+  expect refund_request(lunch_of("Ann: pho", "PHO 9.00")) is none
+}
