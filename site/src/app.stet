@@ -5,6 +5,7 @@ import widgets/tabs
 import widgets/toasts
 import widgets/tooltips
 import ./page/paste { Paste }
+import ./page/settle_up { SettleUp }
 import ./page/state { Step }
 import ./page/untangle { Untangle }
 
@@ -38,6 +39,7 @@ view Page() {
         match state.step {
           :paste => <Paste/>
           :untangle => <Untangle/>
+          :settle_up => <SettleUp/>
         }
       </tabs.Panel>
     </main>
@@ -47,7 +49,7 @@ view Page() {
 }
 
 view Steps() {
-  live locked: List<Int> = if state.has_food { [] } else { [1] }
+  live locked: List<Int> = if state.has_food { [] } else { [1, 2] }
 
   <tabs.Tabs
     id="steps"

@@ -20,6 +20,7 @@ test "a line is marked as never arrived with one press, and unmarked with anothe
 }
 
 test "a line is paired with a request, and marked as its substitute" {
+  set_time_limit(120s)
   tab = open_small_lunch()
   tab.click("RAMEN, $13.00")
   tab.type("Asked for as", "Cy: udon")

@@ -14,6 +14,7 @@ import ./opened
 pub table Step | title: Str {
   paste        | "Paste"
   untangle     | "Untangle"
+  settle_up    | "Settle up"
 }
 
 data Saved { chat: Text = "", receipt: Text = "", answers: Answers = Answers {} }

@@ -28,6 +28,9 @@ pub view Untangle() {
           "A receipt can't tell what was in the bag. Mark any line that never arrived, or open one to change it."
         </span>
       </p>
+      <button class.primary={state.to_ask.is_empty()} on.click={state.go_to(:settle_up)}>
+        "See what everyone owes" <Icon name={icons.arrow_right}/>
+      </button>
     </aside>
     <Board/>
     <OpenLine lunch={state.today}/>

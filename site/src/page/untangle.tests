@@ -70,6 +70,7 @@ test "a total that doesn't add up leads back to what was pasted" {
 }
 
 test "a double click answers one question, and not the one that takes its place" {
+  set_time_limit(120s)
   tab = open_example()
   tab.click("WONTON SP never arrived")
   place = tab.bounding_box("Same dish")

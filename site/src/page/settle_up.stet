@@ -1,0 +1,112 @@
+// The last step: what each person owes, and the two messages to send.
+import icons { Icon }
+import widgets/toasts
+import ../lunch/lunch { Lunch }
+import ../lunch/statements
+import ./people { hue_of }
+import ./share_cards { ShareCards }
+import ./state
+import ./tally { Tally }
+
+pub view SettleUp() {
+  <div class="settle">
+    if not state.to_ask.is_empty() {
+      <p class="draft" role="status">
+        <span>
+          "These figures may change, with {state.to_ask.size.with_noun("question", "questions")} still open."
+        </span>
+        <button class="small" on.click={state.go_to(:untangle)}>"Answer now"</button>
+      </p>
+    }
+    <div class="summary">
+      <Tally lunch={state.today}/>
+      <Settings lunch={state.today}/>
+    </div>
+    <Proportions lunch={state.today}/>
+    <section aria-label="Shares"><ShareCards lunch={state.today}/></section>
+    <div class="letters">
+      if statements.refund_request(state.today) is some(text) {
+        <Letter title="Refund request" noun="the refund request" text={text}/>
+      } else {
+        <section class="letter">
+          <header><h2>"Refund request"</h2></header>
+          <p class="muted">
+            "There's nothing to claim. If something never arrived, mark it on the receipt."
+          </p>
+        </section>
+      }
+      <Letter title="For the chat" noun="the message" text={statements.group_message(state.today)}/>
+    </div>
+  </div>
+}
+
+view Settings(lunch: Lunch) {
+  <div class="settings">
+    <label>
+      "Who paid"
+      <select value={lunch.payer} on.change={state.decide(:choose_payer(value))}>
+        for person in lunch.people { <option value={person}>{person}</option> }
+      </select>
+    </label>
+    <label>
+      "Fees and tip"
+      <select
+        value={if state.answered.splits_fees_evenly { "evenly" } else { "by food" }}
+        on.change={state.decide(:split_fees(value == "evenly"))}
+      >
+        <option value="by food">"By what each ate"</option>
+        <option value="evenly">"Split evenly"</option>
+      </select>
+    </label>
+  </div>
+}
+
+// The receipt as one bar, cut into the shares and the refund.
+view Proportions(lunch: Lunch) {
+  refund = lunch.ledger.refund().total()
+
+  <div class="proportions" aria-hidden="true">
+    for person in lunch.people {
+      owed = lunch.ledger.share_of(person).total()
+      if owed == 0 { continue }
+      <span
+        class="tinted"
+        style.--hue={hue_of(person, lunch.people)}
+        style.flex-grow={owed}
+        data-tip="{person}: {lunch.show(owed)}"
+      >
+        {person}
+      </span>
+    }
+    if refund > 0 {
+      <span class="refund" style.flex-grow={refund} data-tip="Refund: {lunch.show(refund)}">
+        "Refund"
+      </span>
+    }
+  </div>
+}
+
+view Letter(title: Str, noun: Str, text: Str) {
+  action copy_text() {
+    skip if running
+
+    if await Clipboard.write(text) {
+      toasts.show("Copied {noun}.", kind: :success)
+    } else {
+      toasts.show(
+        "This browser wouldn't copy it. Select the text and copy it by hand.",
+        kind: :error,
+      )
+    }
+  }
+
+  <section class="letter">
+    <header>
+      <h2>{title}</h2>
+      <button class="small primary" aria-label="Copy {noun}" on.click={copy_text()}>
+        <Icon name={icons.clipboard}/>"Copy"
+      </button>
+    </header>
+    <p class="text">{text}</p>
+  </section>
+}
