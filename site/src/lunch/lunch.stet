@@ -9,6 +9,9 @@ import ./items { Deal, Item }
 import ./ledger { Ledger }
 import ./pairing { Pair }
 
+// What the payer is called if they aren't in the chat.
+pub const stand_in = "Me"
+
 // An item, and what became of it. It has no `eaters` if nobody is known to have asked for it.
 pub data Entry { item: Item, pair: Pair?, eaters: List<Person>, mark: Mark? }
 
@@ -40,7 +43,8 @@ pub fn work_out(take chat: Chat, take receipt: Receipt, answers: Answers) -> Lun
   })
 
   var people = Set.of(chat.people + entries.flat_map(entry => entry.eaters)).keys()
-  if people.is_empty() { people.push("Me") }
+  wants_stand_in = people.is_empty() or answers.payer == stand_in
+  if wants_stand_in and not people.has(stand_in) { people.push(stand_in) }
   payer = copy (people.first_where(person => person == answers.payer) else people[0])
 
   // The payer is out of pocket for a leftover until they say whose it is.

@@ -1,7 +1,7 @@
 // Spells out a share line by line, and writes the two messages that the payer sends.
 import ../rules/charges { Portion }
 import ../rules/settle { Share, total_cost }
-import ./lunch { Lunch }
+import ./lunch { Lunch, stand_in }
 
 pub data Line { label: Text, detail: Text = "", amount: Int }
 
@@ -80,6 +80,7 @@ pub fn refund_request(lunch: Lunch) -> Text? {
 
   greeting = if lunch.receipt.shop is some(shop) { "Hello {shop}," } else { "Hello," }
   order = if lunch.receipt.reference is some(number) { "order {number}" } else { "our order" }
+  sign_off = if lunch.payer == stand_in { "Thank you." } else { "Thank you,\n{lunch.payer}" }
   claims = lines_of(lunch, refund).map(line => {
     "- {line.label}{if line.detail.is_empty() { "" } else { " ({line.detail})" }}: {lunch.show(line.amount)}"
   })
@@ -93,25 +94,22 @@ pub fn refund_request(lunch: Lunch) -> Text? {
 
     Could you please refund {lunch.show(refund.total())} to the original payment method?
 
-    Thank you,
-    {lunch.payer}
+    {sign_off}
     """
 }
 
 pub fn group_message(lunch: Lunch) -> Text {
   place = if lunch.receipt.shop is some(shop) { " from {shop}" } else { "" }
-  var text = "Lunch{place} came to {lunch.show(lunch.ledger.total)}. Please pay {lunch.payer}:\n"
+  var text = "Lunch{place} came to {lunch.show(lunch.ledger.total)}. Here's what you each owe me:\n"
   for person in lunch.people {
     owed = lunch.ledger.share_of(person).total()
     if person != lunch.payer and owed > 0 { text.add("\n{person}: {lunch.show(owed)}") }
   }
 
-  text.add(
-    "\n\n{lunch.payer}'s own share is {lunch.show(lunch.ledger.share_of(lunch.payer).total())}."
-  )
+  text.add("\n\nMy own share is {lunch.show(lunch.ledger.share_of(lunch.payer).total())}.")
   refund = lunch.ledger.refund().total()
   if refund > 0 {
-    text.add(" The other {lunch.show(refund)} is being claimed from the restaurant.")
+    text.add(" I'm claiming the other {lunch.show(refund)} from the restaurant.")
   }
 
   text

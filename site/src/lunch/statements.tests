@@ -49,11 +49,11 @@ test "the group's message leaves out someone who owes nothing" {
   lunch = troubled_lunch()
   expect not_charged(lunch, "Bo") == ["SOUP never arrived", "coke isn't on the receipt"]
   expect group_message(lunch) == """
-    Lunch from NOODLE BAR came to $44.25. Please pay Ann:
+    Lunch from NOODLE BAR came to $44.25. Here's what you each owe me:
 
     Cy: $18.20
 
-    Ann's own share is $14.30. The other $11.75 is being claimed from the restaurant.
+    My own share is $14.30. I'm claiming the other $11.75 from the restaurant.
     """
 }
 

@@ -1,7 +1,7 @@
 // The last step: what each person owes, and the two messages to send.
 import icons { Icon }
 import widgets/toasts
-import ../lunch/lunch { Lunch }
+import ../lunch/lunch { Lunch, stand_in }
 import ../lunch/statements
 import ./people { hue_of }
 import ./share_cards { ShareCards }
@@ -46,6 +46,7 @@ view Settings(lunch: Lunch) {
       "Who paid"
       <select value={lunch.payer} on.change={state.decide(:choose_payer(value))}>
         for person in lunch.people { <option value={person}>{person}</option> }
+        if not lunch.people.has(stand_in) { <option value={stand_in}>"Someone else"</option> }
       </select>
     </label>
     <label>

@@ -57,7 +57,7 @@ test "both messages are copied, in the name of whoever paid" {
   expect request.contains("refund $4.40 to") and request.ends_with("Thank you,\nCy")
   tab.click("Copy the message")
   expect (tab.copied() else "").contains(
-    "Please pay Cy:\n\nAnn: $10.13\nBo: $7.60\n\nCy's own share is $27.87."
+    "owe me:\n\nAnn: $10.13\nBo: $7.60\n\nMy own share is $27.87."
   )
 }
 
@@ -79,4 +79,12 @@ test "open questions are flagged, and a leftover shows on the payer's card" {
   expect tab.has_text(css(".letters"), "There's nothing to claim.")
   tab.click("Answer now")
   expect tab.is_visible("5 questions")
+}
+
+test "the payer needn't be in the chat" {
+  tab = settle_small_lunch()
+  tab.type("Who paid", "Someone else")
+  expect owed(tab) == ["$10.13", "$7.60", "$27.87", "$0.00", "$0.00"]
+  [request, message] = tab.texts(css(".letter .text")) else panic("there are two messages")
+  expect request.ends_with("Thank you.") and message.contains("Cy: $27.87")
 }

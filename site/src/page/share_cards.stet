@@ -57,7 +57,7 @@ view Repayment(lunch: Lunch, person: Str, owed: Int) {
         on.change={state.decide(:record_repayment(person, if checked { owed } else { none }))}
       />
       if @repaid == 0 or @repaid == owed {
-        "Paid {lunch.payer} back"
+        "Paid back"
       } else if @repaid < owed {
         <span class="warning">
           "Paid {lunch.show(@repaid)}, so {lunch.show(owed - @repaid)} to go"
