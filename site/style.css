@@ -11,9 +11,12 @@
   --paper: light-dark(#fffefa, #2b2622);
   --saving: light-dark(#1c6f43, #7bd6a2);
   --claim: light-dark(#b4231a, #ff9b8f);
+  --caution: light-dark(#fbe9bd, #4a3a16);
+  --choice: light-dark(#f1e9db, #443c35);
   --asking: light-dark(#8a5a00, #f2c260);
 }
 
+html,
 body {
   background: var(--table);
 }
@@ -85,9 +88,30 @@ body {
   }
 }
 
+/* On a phone the tools join the title, and the steps get a row of their own. */
+@media (width < 46rem) {
+  .bar {
+    column-gap: 0.25rem;
+
+    h1 {
+      font-size: 1rem;
+    }
+  }
+
+  .steps {
+    flex-basis: 100%;
+    order: 1;
+  }
+
+  .tools {
+    gap: 0;
+  }
+}
+
 /* Anything that belongs to one person sets --hue, and takes its colors from these. */
 .tinted {
   --dye: light-dark(oklch(0.62 0.15 var(--hue)), oklch(0.72 0.13 var(--hue)));
+  --fill: light-dark(oklch(0.81 0.11 var(--hue)), oklch(0.45 0.1 var(--hue)));
   --ink: light-dark(oklch(0.42 0.11 var(--hue)), oklch(0.85 0.09 var(--hue)));
   --tint: light-dark(oklch(0.91 0.055 var(--hue)), oklch(0.34 0.06 var(--hue)));
 }

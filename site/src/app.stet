@@ -1,5 +1,6 @@
 // Lunch Ordered and Delivered pairs a chat's lunch orders with a receipt, and splits the bill.
 import icons { Icon }
+import widgets/dialog
 import widgets/shortcuts
 import widgets/tabs
 import widgets/toasts
@@ -8,6 +9,9 @@ import ./page/paste { Paste }
 import ./page/settle_up { SettleUp }
 import ./page/state { Step }
 import ./page/untangle { Untangle }
+
+// A lunch is only cleared once the payer has said yes.
+claim before state.start_over() { dialog.confirm returned true }
 
 type Shortcut = undo | redo
 
@@ -43,6 +47,7 @@ view Page() {
         }
       </tabs.Panel>
     </main>
+    <dialog.ConfirmDialog/>
     <toasts.ToastList/>
     <tooltips.Tooltips/>
   </div>
@@ -65,6 +70,20 @@ view Steps() {
 }
 
 view Tools() {
+  action ask_to_start_over() {
+    skip if running
+
+    detail = "The chat, the receipt and your answers will be cleared."
+    if await dialog.confirm(
+      "Start a new lunch?",
+      detail: detail,
+      accept: "Clear it",
+      is_destructive: true,
+    ) {
+      state.start_over()
+    }
+  }
+
   <div class="tools">
     if state.step != :paste {
       <button
@@ -84,6 +103,11 @@ view Tools() {
         on.click={state.redo_answer()}
       >
         <Icon name={icons.redo_2}/>
+      </button>
+    }
+    if not state.is_blank or state.has_answers {
+      <button class="ghost" aria-label="New lunch" on.click={ask_to_start_over()}>
+        <Icon name={icons.plus}/><span class="wide-only">"New lunch"</span>
       </button>
     }
   </div>

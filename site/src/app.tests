@@ -1,4 +1,5 @@
 import test_tabs { css, open_tab }
+import ./helpers { open_example, open_lunch }
 
 with test_tabs
 
@@ -35,4 +36,53 @@ test "the example is only offered while it can't replace anything" {
   tab.click("Paste")
   expect tab.value("The receipt").starts_with("SAIGON CORNER")
   expect not tab.is_visible("Try an example")
+}
+
+test "the later steps wait for a receipt" {
+  tab = open_tab("/")
+  tab.type("The chat", "Ann: pho")
+  expect ["Untangle it", "Untangle", "Settle up"].all(control => tab.is_disabled(control))
+  tab.type("The receipt", "PHO 9.00")
+  expect tab.is_enabled("Untangle it") and tab.is_visible("Who owes what for lunch?")
+}
+
+test "a new lunch clears everything, but only after asking" {
+  tab = open_example()
+  tab.click("WONTON SP never arrived")
+  tab.click("New lunch")
+  tab.click("Cancel")
+  expect tab.is_visible("4 questions")
+  tab.click("New lunch")
+  tab.click("Clear it")
+  expect tab.value("The chat") == "" and tab.value("The receipt") == ""
+  tab.click("Try an example")
+  expect tab.is_visible("5 questions") and tab.is_disabled("Undo")
+}
+
+test "answers outlast a mended paste, until they're forgotten" {
+  tab = open_lunch("Ann: pho, soup", "PHO 9.00\nSOUP 5.00")
+  tab.click("Never arrived: SOUP for Ann")
+  tab.click("Paste")
+  tab.type("The receipt", "TEA 2.00\nPHO 9.00\nSOUP 6.00")
+  tab.click("Untangle it")
+  expect tab.texts(css(".tally dd")) == ["$11.00", "$6.00", "$17.00"]
+  tab.click("Paste")
+  tab.click("Forget them")
+  tab.click("Untangle it")
+  expect tab.texts(css(".tally dd")) == ["$17.00", "$0.00", "$17.00"]
+}
+
+test "every step fits a phone" {
+  set_time_limit(120s)
+  tab = open_example()
+  tab.resize(360, 740)
+  for step in ["Paste", "Untangle", "Settle up"] {
+    tab.click(step)
+    expect not tab.overflows_horizontally(css("html"))
+  }
+}
+
+test "no run of clicks and typing breaks the page" {
+  set_time_limit(120s)
+  open_example().run_random_steps(150)
 }

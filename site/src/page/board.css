@@ -3,7 +3,7 @@
   --head: 3.75rem;
   --row: 2.875rem;
   display: grid;
-  grid-template-columns: minmax(0, 5fr) minmax(3rem, 2fr) minmax(0, 7fr);
+  grid-template-columns: minmax(0, 5fr) minmax(3rem, 1.6fr) minmax(0, 7fr);
   align-items: start;
 }
 
@@ -70,6 +70,11 @@ ul {
   overflow: hidden;
   text-overflow: ellipsis;
   white-space: nowrap;
+}
+
+.bubble > .dish:only-child {
+  max-height: 2.3em;
+  white-space: normal;
 }
 
 .threads {

@@ -28,6 +28,10 @@ textarea {
   resize: none;
 }
 
+textarea::placeholder {
+  opacity: 0.7;
+}
+
 .chat {
   border-radius: 1.25rem 1.25rem 1.25rem 0.25rem;
   background: var(--card);
@@ -56,4 +60,16 @@ textarea {
   &:not(.warning) {
     color: var(--muted-foreground);
   }
+}
+
+.carried,
+.private {
+  margin: 0 0 1rem;
+  text-align: center;
+}
+
+.private {
+  margin: 0.75rem 0 0;
+  color: var(--muted-foreground);
+  font-size: 0.85rem;
 }

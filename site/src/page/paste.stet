@@ -3,6 +3,7 @@ import icons { Icon }
 import ../reading/chat { Chat }
 import ../reading/receipt { Receipt }
 import ./state
+import ./welcome { Welcome }
 
 const chat_hint = """
   Marcus: chicken banh mi and an iced tea
@@ -21,6 +22,7 @@ const receipt_hint = """
   """
 
 pub view Paste() {
+  <Welcome/>
   <div class="sources">
     <section class="source">
       <label for="chat"><Icon name={icons.messages_square}/>"The chat"</label>
@@ -53,14 +55,18 @@ pub view Paste() {
       </p>
     </section>
   </div>
+  if state.has_answers {
+    <p class="carried">
+      "Your answers so far still apply to lines with the same names. "
+      <button class="link" on.click={state.forget_answers()}>"Forget them"</button>
+    </p>
+  }
   <footer class="next">
-    if state.is_blank {
-      <button on.click={state.load_example()}>"Try an example"</button>
-    }
     <button class="primary" disabled={not state.has_food} on.click={state.go_to(:untangle)}>
       "Untangle it" <Icon name={icons.arrow_right}/>
     </button>
   </footer>
+  <p class="private">"Nothing that you paste leaves this browser."</p>
 }
 
 fn chat_reading(text: Str, orders: Chat) -> Text {

@@ -31,7 +31,11 @@ header {
   margin: 0;
   padding: 0.5rem 0.625rem 0.5rem 1rem;
   border-radius: var(--radius);
-  background: color-mix(in srgb, #f2b01e 24%, var(--paper));
+  background: var(--caution);
+}
+
+.draft button {
+  background: var(--paper);
 }
 
 .summary {
@@ -58,7 +62,7 @@ header {
   span {
     flex-basis: 0;
     overflow: hidden;
-    background: light-dark(oklch(0.81 0.11 var(--hue)), oklch(0.45 0.1 var(--hue)));
+    background: var(--fill);
     font-size: 0.8rem;
     font-weight: 650;
     line-height: 2rem;

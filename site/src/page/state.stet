@@ -41,6 +41,7 @@ pub live receipt = read_receipt(@receipt_text)
 pub live answered = @store.value.answers
 pub live today = work_out(@orders, @receipt, @answered)
 pub live to_ask = open_questions(@today, @answered)
+pub live has_answers = @answered != Answers {}
 pub live can_undo = @history.can_undo()
 pub live can_redo = @history.can_redo()
 pub live has_food = not @receipt.purchases.is_empty()
@@ -63,8 +64,20 @@ pub fn set_receipt(text: Str) {
 }
 
 pub fn load_example() {
+  @history.clear()
   @store.set(Saved { chat: example.chat, receipt: example.receipt })
   go_to(:untangle)
+}
+
+pub fn start_over() {
+  @history.clear()
+  @store.set(Saved {})
+  go_to(:paste)
+}
+
+pub fn forget_answers() {
+  @history.record(copy @answered)
+  @store.change(saved => saved.answers = Answers {})
 }
 
 pub fn decide(decision: Decision) {

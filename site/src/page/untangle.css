@@ -13,7 +13,7 @@ aside {
 
 @media (width >= 68rem) {
   .untangle {
-    grid-template-columns: minmax(0, 1fr) 22rem;
+    grid-template-columns: minmax(0, 1fr) clamp(19rem, 26vw, 22rem);
   }
 
   aside {
@@ -61,9 +61,14 @@ p {
   gap: 0.375rem;
   margin-top: 0.3rem;
 
-  button {
+  :global(button) {
     height: auto;
+    background: var(--choice);
     white-space: normal;
+
+    &:hover {
+      background: var(--caution);
+    }
   }
 }
 
