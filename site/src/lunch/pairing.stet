@@ -3,6 +3,7 @@ import graph
 import ../reading/chat { Request }
 import ../reading/likeness { Likeness }
 import ../reading/words { dish_words, mentions_deal }
+import ../rules/charges { Person }
 import ./answers { Answers, Key, KeyMaker }
 import ./items { Basket, without_deal_words }
 
@@ -25,13 +26,15 @@ pub fn request_keys(requests: [Request]) -> List<Key> {
 }
 
 // `scores` has a row for each request, and `holders` has the request that each item has gone to.
-// An item is `fixed` once the payer has decided about it.
+// An item is `fixed` once the payer has decided about it. `deal_askers` has, for each deal, the
+// people who asked for it as a whole.
 type Board {
   requests: [Request],
   basket: read Basket,
   scores: List<List<Likeness>>,
   holders: List<Size?>,
   fixed: List<Bool>,
+  deal_askers: List<List<Person>> = [],
 }
 
 // Gives each item its request, if it has one. Only a request for a whole deal gets several items.
@@ -44,6 +47,7 @@ pub fn pair_up(requests: [Request], basket: Basket, answers: Answers) -> List<Pa
     fixed: basket.items.map(item => answers.marks.get(item.key) == :unordered),
   }
 
+  board.deal_askers = List.filled_by(basket.deals.size, deal => board.askers_of(deal))
   free = board.apply_pins(answers)
   board.assign(free)
   board.keep_deals_together()
@@ -70,6 +74,24 @@ fn favor_deals(edit row: List<Likeness>, dish: Str, basket: Basket) {
     by_deal = likeness.compare(dish, basket.deals[deal].name)
     if by_deal.score > row[at].score { row[at] = by_deal }
   }
+}
+
+fn Board.askers_of(self, deal: Size) -> List<Person> {
+  var askers = List<Person>()
+  for at, request in @requests {
+    if not mentions_deal(request.dish) { continue }
+    for index, item in @basket.items {
+      if item.deal == deal and @scores[at][index].is_close { askers.push(request.speaker) }
+    }
+  }
+
+  askers
+}
+
+// The fries in a meal that someone asked for as a whole are unlikely to be anyone else's.
+fn Board.is_spoken_for(self, request: Size, item: Size) -> Bool {
+  askers = @deal_askers[@basket.items[item].deal else return false]
+  not askers.is_empty() and not askers.has(@requests[request].speaker)
 }
 
 // Returns the requests that the payer has left to the page.
@@ -111,8 +133,10 @@ fn Board.assign(edit self, requests: [Size]) {
 fn Board.gain(self, request: Size, item: Size) -> Int {
   Likeness { score, is_close } = @scores[request][item]
   if score < least_score { return 0 }
-  merit =
-    score + (if is_close { 50 } else { 0 }) - (if @requests[request].is_optional { 20 } else { 0 })
+  var merit = Int(score)
+  if is_close { merit += 50 }
+  if @requests[request].is_optional { merit -= 15 }
+  if @is_spoken_for(request, item) { merit -= 20 }
   merit * merit * tie_range * tie_range + max(0, tie_range - request) * max(0, tie_range - item)
 }
 
@@ -152,7 +176,10 @@ fn Board.pair_of(self, item: Size) -> Pair? {
 fn Board.has_rival(self, request: Size, item: Size) -> Bool {
   score = @scores[request][item].score
   for at, other in @basket.items {
-    if @fixed[at] or other.name == @basket.items[item].name { continue }
+    if @fixed[at] or @is_spoken_for(request, at) or other.name == @basket.items[item].name {
+      continue
+    }
+
     claimed = if @holders[at] is some(holder) { @scores[holder][at].score } else { 0 }
     if @scores[request][at].score == score and claimed <= score { return true }
   }

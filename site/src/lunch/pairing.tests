@@ -45,6 +45,11 @@ test "whoever asks for a deal gets all of it" {
   expect owners("Ann: banh mi\nBo: the banh mi combo", receipt)[2..] == ["Bo", "Bo", "Ann"]
 }
 
+test "a side in someone's meal isn't given to a person who ordered one separately" {
+  receipt = "BIG MAC MEAL 9.00\n  M FRIES\nM FRENCH FRIES 3.00"
+  expect owners("Ann: fries\nBo: big mac meal", receipt) == ["Bo", "Bo", "Ann"]
+}
+
 test "the payer's word comes first" {
   var answers = Answers {}
   answers.pins["Ann/soup#1"] = some(Text("FLAN#1"))

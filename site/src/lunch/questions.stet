@@ -90,7 +90,10 @@ fn about_substitute(lunch: Lunch, entry: Entry) -> Question? {
     id,
     topic: :substitute,
     text: "{item.name} costs {lunch.show(item.price)}. If {wanted} costs less, give its price and the difference is claimed back.",
-    choices: [choice("Keep the receipt's price", :settle(id))],
+    choices: [
+      choice("Keep the receipt's price", :settle(id)),
+      choice("It's really the same dish", :mark(lunch.target(entry), none)),
+    ],
     blank: :limit(lunch.target(entry)),
     item: item.key,
   }

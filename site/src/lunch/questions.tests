@@ -63,6 +63,14 @@ test "a substitute's extra cost is claimed back" {
   expect owed(session.lunch()) == ["Ann 1100", "refund 200"] and session.topics() == []
 }
 
+test "a dish under another name needn't stay a substitute" {
+  var session = Session { said: "Ann: drunken noodles", printed: "PAD KEE MAO 13.00" }
+  for label in ["Got PAD KEE MAO instead", "It's really the same dish"] { session.choose(label) }
+  expect session.lunch().entries.map(entry => (entry.eaters.size, entry.mark is none))
+    == [(1, true)]
+  expect session.topics() == []
+}
+
 test "turning down a guess leaves a request and a leftover" {
   var session = Session { said: "Ann: tofu banh mi", printed: "PORK BANH MI 9.00" }
   session.choose("Not theirs")

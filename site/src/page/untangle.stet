@@ -59,10 +59,7 @@ view QuestionCard(asked: Question) {
         <AmountForm label={blank_label(blank)} on.enter={state.decide(blank.filled(value))}/>
       }
       for at, choice in asked.choices key at {
-        // The next question slides under the pointer, where a double click would answer it unread.
-        <button class="small" on.click={if event.click_count < 2 { follow(choice.outcome) }}>
-          {choice.label}
-        </button>
+        <button class="small" on.click={follow(choice.outcome)}>{choice.label}</button>
       }
     </div>
   </section>

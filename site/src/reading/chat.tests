@@ -53,6 +53,8 @@ test "an order can be copied, without what's shared" {
   ) == ["Ann: pho", "Ann+Cy: wings", "Bo: pho", "Cy: tacos", "Dee: pho (no lime)"]
 }
 
+test "a thumbs-up orders nothing" { expect asked("Ann: pho\nBo: :+1:") == ["Ann: pho"] }
+
 test "people change their minds" {
   start = "Ann: beef pho and a coke\nBo: coke\nAnn: "
   expect asked("{start}no wait, make that chicken pho")

@@ -39,13 +39,7 @@ table spelled_number(word: Str) -> Quantity? {
 }
 
 pub fn read_clauses(message: Str, people: [Person]) -> List<Clause> {
-  tokens = message
-    .replace("(", " ( ")
-    .replace(")", " ) ")
-    .replace(",", ", ")
-    .words()
-    .list()
-    .map(it => Text(it))
+  tokens = tokens_of(message)
   var clauses = List<Clause>()
   var start = 0, role = Role.dish
   for at in 0..=tokens.size {
@@ -60,6 +54,13 @@ pub fn read_clauses(message: Str, people: [Person]) -> List<Clause> {
   }
 
   clauses.filter(it => not it.words.is_empty())
+}
+
+// An emoji's code is left out, so that ":+1:" isn't taken for "+1".
+fn tokens_of(message: Str) -> List<Text> {
+  spaced = message.replace("(", " ( ").replace(")", " ) ").replace(",", ", ")
+  tokens = spaced.words().list().map(token => Text(token))
+  tokens.filter(token => not (token.starts_with(":") and token.ends_with(":")))
 }
 
 // The role of the clause that starts at this token, if one does.
@@ -111,17 +112,27 @@ fn clause(role: Role, tokens: [Text], people: [Person]) -> Clause {
     words: words_of(text.replace("+1", "ditto")),
     dish: dish_in(kept),
     quantity: counted?.1,
-    named: tokens.filter_map(token => person_named(token, people)),
+    named: List.filled_by(tokens.size, at => mention_at(tokens, at, people)).filter_map(it => it),
   }
 }
 
 // A surname counts too, if it follows the first name.
 fn names_somebody(tokens: [Text], at: Int, people: [Person]) -> Bool {
-  if person_named(tokens[at], people) is not none { return true }
-  at > 0
-    and person_named(tokens[at - 1], people) is some(person)
-    and words_of(person).has(key_of(tokens[at]))
+  if mention_at(tokens, at, people) is not none { return true }
+  at > 0 and mention_at(tokens, at - 1, people) is some(person) and is_surname(tokens[at], person)
 }
+
+// A name that runs on into a dish is part of it, as in "tom yum".
+fn mention_at(tokens: [Text], at: Int, people: [Person]) -> Person? {
+  person = try person_named(tokens[at], people)
+  next = tokens.get(at + 1) else return person
+  is_plain = key_of(tokens[at]) == key_of(person.cut(' ').0) and not tokens[at].starts_with("@")
+  runs_on =
+    is_about_dish(next) and not is_surname(next, person) and person_named(next, people) is none
+  if is_plain and runs_on { none } else { person }
+}
+
+fn is_surname(token: Str, person: Str) -> Bool { words_of(person).has(key_of(token)) }
 
 // A bare number only counts before the dish, since "combo 2" is one combo.
 fn quantity_at(tokens: [Text]) -> (Int, Quantity)? {
@@ -129,8 +140,8 @@ fn quantity_at(tokens: [Text]) -> (Int, Quantity)? {
     word = unicode.lower(token.trim_end_chars(ascii_set(",.;!?")))
     quantity = spelled_number(word) else (rows.read_quantity(word) else continue)
     is_size = key_of(tokens.get(at + 1) else "") is "pc" | "pcs" | "piece" | "oz"
-    has_sign = word.contains("x") or word.contains("×")
-    if not is_size and (has_sign or not tokens[..at].any(is_about_dish)) { return (at, quantity) }
+    is_placed = rows.has_times_sign(word) or not tokens[..at].any(is_about_dish)
+    if is_placed and not is_size { return (at, quantity) }
   }
 
   none
@@ -149,9 +160,8 @@ fn dish_in(tokens: [Text]) -> Text {
 
 fn is_about_dish(token: Text) -> Bool {
   is_price = money.without_symbols(token) != token
-  is_emoji = token.size > 2 and token.starts_with(":") and token.ends_with(":")
   key = if token.starts_with("+1") { "+1" } else { key_of(token) }
-  not (key is "" | "x" or is_price or is_emoji)
+  not (key is "" | "x" or is_price)
     and not (vocabulary.filler.has(key) or instructions.has(key) or connectors.has(key))
 }
 

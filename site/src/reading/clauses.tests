@@ -1,4 +1,4 @@
-const people: List<Person> = ["Ann Lee", "Bo", "Will"]
+const people: List<Person> = ["Ann Lee", "Bo", "Will", "Tom"]
 
 fn dishes(message: Str) -> List<Text> {
   read_clauses(message, people).map(it => "{it.role.name} {it.quantity else 1} {it.dish}")
@@ -28,6 +28,10 @@ test "people are picked out of a clause" {
   [clause] = read_clauses("I will split the wings with @Ann Lee", people) else panic("one clause")
   expect clause.dish == "wings" and clause.named == ["Ann Lee"]
   expect read_clauses("same as Will’s", people)[0].named == ["Will"]
+}
+
+test "a dish may begin with someone's name" {
+  expect dishes("Tom Yum soup") == ["dish 1 Tom Yum soup"]
 }
 
 test "no text makes the reader panic" (message: Text) { _ = read_clauses(message, people) }

@@ -92,6 +92,9 @@ fn joins(word: Str, first: Str, second: Str) -> Bool {
 fn fit(one: Str, other: Str) -> Percent {
   if one == other { return 100 }
   (short, long) = if one.size <= other.size { (one, other) } else { (other, one) }
+
+  // "Nuggets" are "McNuggets", and a "burger" may be a "cheeseburger".
+  if short.size >= 5 and long.ends_with(short) { return 70 }
   if short.size < 2 or short[0] != long[0] or not (short[0] is 'a'..='z') { return 0 }
   if abbreviates(short, long) { 85 } else if is_typo(short, long) { 75 } else { 0 }
 }

@@ -6,6 +6,8 @@ test "a dish is known by its abbreviation" {
     ("beef nodole soup", "BEEF NOODLE SOUP"),
     ("large beef pho", "PHO BF LG"),
     ("an orange juice please", "OJ"),
+    ("10 pc nuggets", "10 McNuggets"),
+    ("medium fries", "M French Fries"),
     ("cheeseburger", "CHS BRGR"),
     ("lemon grass tofu", "LMNGRS TOFU"),
     ("Phở gà", "PHO GA"),

@@ -26,7 +26,9 @@ pub fn read_messages(chat: Str) -> List<Message> {
       speaker = spellings.get_or_insert(unicode.name_key(name), name)
     }
 
-    if speaker is some(name) and not line.text.is_empty() {
+    // A number by itself is a count of reactions.
+    is_said = line.text.bytes.any(byte => not byte.is_digit())
+    if is_said and speaker is some(name) {
       messages.push(Message { speaker: name, text: line.text })
     }
   }
@@ -35,7 +37,8 @@ pub fn read_messages(chat: Str) -> List<Message> {
 }
 
 fn read_lines(chat: Str) -> List<Line> {
-  texts = chat.lines().map(line => unicode.words(line).join(" "))
+  visible = chat.replace("\u{200e}", "").replace("\u{202a}", "").replace("\u{202c}", "")
+  texts = visible.lines().map(line => unicode.words(line).join(" "))
   var lines = texts.map(text => read_line(text))
 
   // Slack may put a name on one line, and its time on the next.
@@ -57,7 +60,7 @@ fn read_line(text: Str) -> Line {
 
 fn spoken(text: Str, mark: Str) -> Line? {
   (before, some(after)) = text.cut_text(mark) else return none
-  name = before.trim_chars(ascii_set(" *@-"))
+  name = before.trim_chars(ascii_set(" *@~-"))
   is_in_time = (before.bytes.last() else ' ').is_digit() and (after.get(0) else ' ').is_digit()
   if is_name(name) and not is_in_time {
     Line { speaker: name, text: after.trim_chars(ascii_set(" *")) }
@@ -105,11 +108,12 @@ fn is_stamp(word: Str) -> Bool {
   is_time(word) or is_date or parts.all(part => stamp_words.has(part))
 }
 
+// WhatsApp shows a phone number for someone who isn't a contact.
 fn is_name(text: Str) -> Bool {
   words = words_of(text)
-  1 <= words.size <= 4
+  1 <= words.size <= (if text.starts_with("+") { 6 } else { 4 })
     and text.char_count() <= 40
-    and not words[0][0].is_digit()
+    and (text.starts_with("+") or not words[0][0].is_digit())
     and not text.bytes.any(byte => byte is ',' | '!' | '?' | ':' | '[' | '#')
     and not (captions.has(words[0]) or captions.has(words[words.size - 1]))
 }

@@ -23,6 +23,15 @@ test "a colon, a dash or a time in a message doesn't start another" {
 
 test "a name may end in a digit" { expect said("sam2: pho") == ["sam2|pho"] }
 
+test "a phone number can be a speaker" {
+  expect said("\u{200e}[08/01/2027, 12:04:05] +44 7700 900123: pho\n[12:05] ~ Bo: tea")
+    == ["+44 7700 900123|pho", "Bo|tea"]
+}
+
+test "a count of reactions isn't a quantity" {
+  expect said("Ann  12:01 PM\npho\n:+1:\n2") == ["Ann|pho", "Ann|:+1:"]
+}
+
 test "a chat with no names has no messages" { expect said("pho\ntea").is_empty() }
 
 test "no text makes the reader panic" (chat: Text) { _ = read_messages(chat) }

@@ -56,12 +56,22 @@ fn Reader.add_unpriced(edit self, row: Row) {
 }
 
 fn add_heading(edit receipt: Receipt, name: Str) {
-  if has_any(words_of(name), ["check", "invoice", "order", "receipt", "ticket"]) {
+  if shop_named_in(name) is some(shop) {
+    receipt.shop = shop
+  } else if has_any(words_of(name), ["check", "invoice", "order", "receipt", "ticket"]) {
     numbers = name.words().list().filter(word => word.bytes.any(byte => byte.is_digit()))
     if receipt.reference is none and numbers.first() is some(number) { receipt.reference = number }
-  } else if receipt.shop is none {
+  } else if receipt.shop is none and not has_any(words_of(name), ["thank", "thanks"]) {
     receipt.shop = name.trim_chars(ascii_set(" *=-"))
   }
+}
+
+fn shop_named_in(heading: Str) -> Str? {
+  for lead in ["receipt for ", "order from ", "welcome to "] {
+    if heading.lower_ascii().find_bytes(lead) is some(at) { return heading[at + lead.size..] }
+  }
+
+  none
 }
 
 fn Reader.add_food(edit self, row: Row, amount: Amount) {
@@ -123,11 +133,19 @@ fn Reader.add_discount(edit self, row: Row, saving: Cents) {
     mark_down(edit @receipt, at, saving, row.name)
   } else if labels.is_multibuy(row.name) {
     @receipt.offers.push(Offer { name: row.name, saving, after: @receipt.purchases.size })
+  } else if edit @receipt.extras.last_where(it => is_waived(it, row.name, saving)) is some(fee) {
+    fee.amount -= saving
+    fee.name = "{fee.name}, less {row.name}"
   } else {
     @add_extra(Extra { name: row.name, kind: :discount, amount: saving })
   }
 
   @open = none
+}
+
+// Free delivery comes off that fee, and not off the food, where it would shrink a refund.
+fn is_waived(extra: Extra, discount: Str, saving: Cents) -> Bool {
+  extra.kind == :fee and saving <= extra.amount and likeness.compare(discount, extra.name).score > 0
 }
 
 // A discount is on one purchase if it names it, or is printed under it.

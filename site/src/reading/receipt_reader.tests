@@ -67,9 +67,21 @@ test "a tip under the total is added once, and suggested tips aren't" {
   expect read_receipt(start + "TIP 15% 3.00\nTIP 20% 4.00").total() == 2000
 }
 
+test "free delivery comes off the fee, and not off the food" {
+  receipt = read_receipt("PHO 9.00\nDelivery Fee 2.00\nService Fee 1.00\nDelivery Discount -2.00")
+  expect receipt.extras.map(extra => (extra.kind, extra.amount)) == [(:fee, 0), (:fee, 100)]
+}
+
 test "VAT that's in the prices isn't added again" {
   expect read_receipt("PIE 12.00\nVAT 20% 2.00\nTOTAL 12.00").sum_of_lines() == 1200
   expect read_receipt("PIE 12.00\nTOTAL 12.00\nVAT 20% 2.00").sum_of_lines() == 1200
+}
+
+test "a delivery app's email is read" {
+  receipt = read_receipt(
+    "Total $17.00\nThanks, Ann\nHere's your receipt for Thai Basil.\n1\nPad Thai\nShrimp $3.00\n$16.00\nTax\n$1.00"
+  )
+  expect receipt.shop == "Thai Basil" and receipt.gap() == 0 and receipt.purchases.size == 1
 }
 
 test "the total may come first, or not at all" {

@@ -1,6 +1,7 @@
 // Takes each printed row of a receipt apart into a quantity, a name and an amount.
 import unicode
 import ../rules/money { Cents }
+import ./labels
 import ./words { words_of }
 
 pub type Quantity = Int where 1 <= it <= 99
@@ -9,8 +10,16 @@ pub type Quantity = Int where 1 <= it <= 99
 pub type Sign = plain | plus | minus | aside
 pub data Amount { cents: Cents, sign: Sign }
 
-// A bullet counts toward `indent`, since it also puts a row under the one above.
-pub data Row { name: Text, quantity: Quantity?, amount: Amount?, indent: Int, is_added: Bool }
+// A bullet counts toward `indent`, since it also puts a row under the one above. A row `is_counted`
+// if its quantity is plainly that, as in "2x", and couldn't be the number in a street address.
+pub data Row {
+  name: Text,
+  quantity: Quantity?,
+  amount: Amount?,
+  indent: Int,
+  is_added: Bool,
+  is_counted: Bool,
+}
 
 const bullets = ["-", "+", "*", ">", "•", "·", "–"]
 const times_signs = ["x", "X", "×"]
@@ -24,10 +33,9 @@ pub fn read_rows(text: Str) -> List<Row> {
 // Delivery apps put the quantity, the name and the price on rows of their own.
 fn add_row(edit rows: List<Row>, take row: Row) {
   if row.name.is_empty() and row.amount is not none and unpriced_row(rows) is some(at) {
-    rows[at].amount = row.amount
-    rows[at].quantity = row.quantity else rows[at].quantity
+    give_price(edit rows[at..], row)
   } else if edit rows.last() is some(last) and last.is_only_quantity() {
-    last = Row { ..row, quantity: last.quantity }
+    last = Row { ..row, quantity: last.quantity, is_counted: true }
   } else if row.name.is_empty() and row.amount is not none and edit rows.last() is some(last) {
     // A row such as "2 @ 6.50" only explains the one above.
     last.quantity = row.quantity else last.quantity
@@ -42,10 +50,24 @@ fn Row.is_only_quantity(self) -> Bool {
 
 // The row that a lone price belongs to. That's the dish, even if its options come in between.
 fn unpriced_row(rows: [Row]) -> Int? {
-  start = (rows.find_last_where(row => row.amount is not none) else -1) + 1
-  counted =
-    rows[start..].find_last_where(row => row.quantity is not none and not row.name.is_empty())
-  start + (counted else try rows[start..].find_last_where(row => not row.name.is_empty()))
+  last = try rows.find_last_where(row => not row.name.is_empty())
+  start = (rows.find_last_where(row => row.is_counted and row.amount is not none) else -1) + 1
+  is_food = labels.label_of(rows[last].name, false) == :food
+  if is_food and rows[start..].find_where(row => row.is_counted) is some(dish) {
+    return start + dish
+  }
+
+  if rows[last].amount is none { last } else { none }
+}
+
+// The first of these rows gets the price, which already covers the options that follow it.
+fn give_price(edit rows: [Row], price: Row) {
+  rows[0].amount = price.amount
+  rows[0].quantity = price.quantity else rows[0].quantity
+  indent = rows[0].indent + 2
+  for edit option in rows[1..] {
+    (option.amount, option.indent, option.is_counted) = (none, indent, false)
+  }
 }
 
 fn read_row(line: Str) -> Row {
@@ -54,6 +76,7 @@ fn read_row(line: Str) -> Row {
   indent = spaced.size - spaced.trim_start().size
   bullet = take_bullet(edit words)
   amount = take_amount(edit words)
+  is_counted = words.first_items(2).any(word => has_times_sign(word))
   quantity = take_quantity(edit words)
   name = words.join(" ").trim_end_chars(ascii_set(" .:-"))
   Row {
@@ -62,6 +85,7 @@ fn read_row(line: Str) -> Row {
     amount,
     indent: if bullet is none { indent } else { indent + 2 },
     is_added: bullet == "+",
+    is_counted: is_counted and quantity is not none,
   }
 }
 
@@ -134,6 +158,10 @@ fn take_quantity(edit words: List<Text>) -> Quantity? {
   if next is "pc" | "pcs" | "piece" | "oz" | "inch" | "for" { return none }
   words.remove_range(0, if times_signs.has(next) { 2 } else { 1 })
   quantity
+}
+
+pub fn has_times_sign(word: Str) -> Bool {
+  times_signs.has(word) or (read_quantity(word) is not none and word.parse_digits(10) is none)
 }
 
 // Reads "2", "2x" or "x2".

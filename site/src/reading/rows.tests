@@ -23,6 +23,11 @@ test "a quantity and a price are found however the till lays them out" {
 
 test "a lone price goes to the dish, and not to its options" {
   expect described("1x Pho\nNo onions\n$13.00") == ["1|Pho|plain 1300", "0|No onions|unpriced"]
+  expect described("1\nPho\nBrisket $3.00\n$16.00") == ["1|Pho|plain 1600", "0|Brisket|unpriced"]
+  expect described("1x Combo\n1x Tea\n$12.00\n1x Pho\n$9.00")
+    == ["1|Combo|plain 1200", "1|Tea|unpriced", "1|Pho|plain 900"]
+  expect described("12 Main St\nPho\n$9.00") == ["12|Main St|unpriced", "0|Pho|plain 900"]
+  expect described("1x Napkins\nTax\n$1.00") == ["1|Napkins|unpriced", "0|Tax|plain 100"]
 }
 
 test "an amount keeps its sign" {

@@ -4,19 +4,19 @@ pub fn set_of(words: Str) -> List<Text> { words.words().list().map(word => Text(
 
 // These words say nothing about which dish is meant.
 pub const filler = set_of("""
-  a actually again all also am an and another any anyone are as at be both bunch can could do
-  each else everybody everyone for from get getting give go going gonna good got grab great guess
+  a actually again all also am an and another any anyone are as at be both bunch can cheers could do
+  each else everybody everyone for from get getting give go going gonna good got grab great guess half
   have having hello hey hi hmm i id if ill im in instead is it its ive just lets like lol love
   make may maybe me mine more much my myself n need no of oh ok okay on one ooh oops or order orders
   our please pls plz put really same side so some sorry sounds sure take than thank thanks that
   thats the their them then there these think this those thx time to today too try ty u um us
-  usual w wait want wanna was we well will with would yeah yep yes you yum
+  usual w wait want wanna was we well will with would yeah yep yes you
   between down halves share shared sharing split splitting table team
   """)
 
 // Sizes and packaging break a tie between two lines, but don't make a match.
 pub const sizes = set_of(
-  "big bottle btl cup ea large lg lrg md med medium ml oz pc pcs piece reg regular sm small sml xl"
+  "big bottle btl cup ea french large lg lrg md med medium ml oz pc pcs piece reg regular sm small sml xl"
 )
 
 pub const deal_words = set_of("bndl bundle cmb cmbo combo combos deal deals meal meals multibuy")
@@ -28,7 +28,7 @@ pub const deal_trimmings = set_of("box duo family lnch lunch set spcl special tr
 pub const foods = set_of("""
   avocado bacon bagel baguette banh bao bbq bean beef beer bento biryani blt bowl bread brisket
   brownie bun burger burrito caesar cake cappuccino chai cheese cheeseburger chicken chili chip
-  chowder coffee coke cola cookie croissant curry dal donut drink duck dumpling edamame egg
+  chowder coffee coke cola cookie crisp croissant curry dal donut drink duck dumpling edamame egg
   enchilada espresso falafel fish fries fruit guac guacamole gyoza gyro ham hummus juice katsu
   kebab kimchi kombucha korma lamb lasagna lassi latte lemonade mango masala meatball milkshake
   miso muffin mushroom naan nacho noodle nugget pad paneer panini pasta pepperoni pepsi pho pie
@@ -57,7 +57,8 @@ pub table usual_word(word: Str) -> Str? {
   "sando" or "sammich" or "sarnie"     => "sandwich"
   "h2o"                                => "water"
   "bahn"                               => "banh"
-  "lg" or "lrg" or "big"               => "large"
+  "m" or "med"                         => "medium"
+  "l" or "lg" or "lrg" or "big"        => "large"
   "sm" or "sml"                        => "small"
   else                                 => none
 }
