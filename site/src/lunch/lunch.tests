@@ -93,3 +93,18 @@ test "each item is charged once, and no money turns into a fee" (rows: List<Prin
     expect lunch.ledger.shares.all(share => share.discount == 0)
   }
 }
+
+test "a lunch for forty is paired and settled" {
+  var said = "", printed = ""
+  for number in 1..=40 {
+    said.add("Guest{number}: chicken banh mi, wonton soup and a thai iced tea please\n")
+    printed.add(
+      "1 COMBO 16.00\n  CHKN BANH MI (10.00)\n  WONTON SP (6.00)\n  THAI ICED TEA (4.00)\n"
+    )
+  }
+
+  var answers = Answers {}
+  answers.marks["COMBO#40/WONTON SP#1"] = :missing
+  expect owed(lunch_of(said, printed, answers))
+    == List.filled_by(39, at => "Guest{at + 1} 1600") + ["Guest40 1120", "refund 480"]
+}
