@@ -48,8 +48,9 @@ pub fn about_price(lunch: Lunch, entry: Entry) -> Question? {
   item = entry.item
   if item.source != :guessed { return none }
   deal = try item.deal
-  is_undivided = lunch.parts_of(deal).all(part => part.eaters == entry.eaters and part.mark is none)
-  if is_undivided { return none }
+  parts = lunch.parts_of(deal)
+  is_undivided = parts.all(part => part.eaters == entry.eaters and part.mark is none)
+  if is_undivided or parts.all(part => part.is_claimed_back()) { return none }
 
   id = "price/{item.name}"
   Question {

@@ -30,19 +30,9 @@ pub fn open_questions(lunch: Lunch, answers: Answers) -> List<Question> {
   asked.filter_map(question => question).filter(question => seen.add(question.id))
 }
 
-// A complaint that names no dish could be about any of that person's.
 fn about_complaint(lunch: Lunch, complaint: Complaint) -> Question? {
-  theirs = lunch.entries.filter(entry => entry.eaters.has(complaint.speaker))
-  named = theirs.filter(entry => is_named_in(complaint, entry.item.name))
-  was_never_charged = named.is_empty()
-    and lunch.chat.requests.any(
-      it => it.speaker == complaint.speaker and is_named_in(complaint, it.dish)
-    )
-  suspects = if named.is_empty() { theirs } else { named }
-  if suspects.is_empty() or was_never_charged or suspects.any(entry => entry.mark == :missing) {
-    return none
-  }
-
+  suspects = suspects_in(lunch, complaint)
+  first = try suspects.first()
   id = "complaint/{complaint.speaker}/{complaint.text}"
   marks =
     suspects.map(it => choice("{it.item.name} never arrived", :mark(lunch.target(it), :missing)))
@@ -50,9 +40,24 @@ fn about_complaint(lunch: Lunch, complaint: Complaint) -> Question? {
     id,
     topic: :complaint,
     text: "{complaint.speaker} wrote “{complaint.text}”",
-    choices: marks + [choice("It turned up", :settle(id))],
-    item: suspects[0].item.key,
+    choices: marks
+      + [choice(if suspects.size == 1 { "It turned up" } else { "They turned up" }, :settle(id))],
+    item: first.item.key,
   }
+}
+
+// The dishes that a complaint could be about, and that haven't been marked yet. One that names no
+// dish could be about any of that person's.
+fn suspects_in(lunch: Lunch, complaint: Complaint) -> List<Entry> {
+  theirs = lunch.entries.filter(entry => entry.eaters.has(complaint.speaker))
+  var suspects = theirs.filter(entry => is_named_in(complaint, entry.item.name))
+  asked_for = lunch.chat.requests.filter(request => request.speaker == complaint.speaker)
+  if suspects.is_empty() and not asked_for.any(request => is_named_in(complaint, request.dish)) {
+    suspects = copy theirs
+  }
+
+  marked = theirs.filter(entry => entry.mark == :missing).map(entry => entry.item.name)
+  suspects.filter(entry => not marked.has(entry.item.name))
 }
 
 fn is_named_in(complaint: Complaint, dish: Str) -> Bool {
@@ -125,6 +130,9 @@ fn unlisted_deals(lunch: Lunch) -> List<(Key, Text)> {
   found = lunch.entries.filter_map(entry => {
     purchase = lunch.receipt.purchases[entry.item.purchase]
     if not purchase.parts.is_empty() or not mentions_deal(purchase.name) { return none }
+
+    // Opening up a marked line would replace it with parts that have no mark.
+    if entry.mark is not none and lunch.bundle_of(entry) is none { return none }
     key = lunch.bundle_of(entry)?.key else entry.item.key
     (key, copy purchase.name)
   })

@@ -50,6 +50,26 @@ test "a complaint marks the complainer's dish, and not someone else's of the sam
     == [(0, true), (1, false), (1, true)]
 }
 
+test "a complaint about two dishes stays open until both are settled" {
+  var session = Session {
+    said: "Ann: pho, soup, tea\nAnn: my soup and tea never came",
+    printed: "PHO 9.00\nSOUP 5.00\nTEA 3.00",
+  }
+
+  for label in ["SOUP never arrived", "TEA never arrived"] { session.choose(label) }
+  expect owed(session.lunch()) == ["Ann 900", "refund 800"] and session.topics() == []
+}
+
+test "a deal that never arrived can't be opened up, which would lose its mark" {
+  var session = Session {
+    said: "Ann: burger\nBo: fries\nAnn: my burger is missing",
+    printed: "BURGER COMBO 12.00",
+  }
+
+  session.choose("BURGER COMBO never arrived")
+  expect session.questions().flat_map(it => it.choices).map(it => it.label) == ["Never charged"]
+}
+
 test "a complaint about something that was never charged blames nothing else" {
   session = Session { said: "Ann: soup, tea\nAnn: soup never came", printed: "TEA 3.00" }
   expect session.topics() == [:unlisted]

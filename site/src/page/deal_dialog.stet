@@ -20,7 +20,7 @@ pub view DealDialog(lunch: Lunch, position: Size) {
   <dialog.Dialog class="editor" aria-labelledby="editor-title" on.close={opened.close()}>
     <h2 id="editor-title">{@deal.name}</h2>
     <p>
-      "{deal_status(lunch, position)}. Each item gets the part of the saving that its price earns."
+      "{deal_status(lunch, position)}. A saving is spread in proportion to the separate prices, and any excess is claimed back."
     </p>
     <ul class="list">
       for at, portion in lunch.ledger.charges[position].portions() key at {
@@ -37,7 +37,9 @@ pub view DealDialog(lunch: Lunch, position: Size) {
       />
     }
     <footer>
-      if state.answered.parts.has(@deal.key) {
+      // Closing it up would drop its parts' marks, so those have to be taken off first.
+      if state.answered.parts.has(@deal.key)
+          and lunch.parts_of(position).all(it => it.mark is none) {
         <button type="button" on.click={close_up()}>"Make it one line again"</button>
       }
       <button type="button" class="primary" autofocus on.click={opened.close()}>"Done"</button>

@@ -77,10 +77,15 @@ test "the items that formed an offer can be changed" {
   expect tab.is_visible("No questions left")
 }
 
-test "a deal that was opened up can be made one line again" {
+test "a deal that was opened up can be made one line again, unless a part is marked" {
   tab = open_lunch("Ann: burger\nBo: fries", "BURGER COMBO 12.00")
   tab.click("Part of BURGER COMBO")
   expect states(tab) == ["Ann", "Bo"]
+  tab.click("Never arrived: fries for Bo")
+  tab.click(css(".deal .opener"))
+  expect not tab.is_visible("Make it one line again")
+  tab.press("escape")
+  tab.click("Never arrived: fries for Bo")
   tab.click(css(".deal .opener"))
   tab.click("Make it one line again")
   expect states(tab) == ["Ann"] and tab.count(role(:dialog)) == 0
