@@ -108,3 +108,9 @@ test "a lunch for forty is paired and settled" {
   expect owed(lunch_of(said, printed, answers))
     == List.filled_by(39, at => "Guest{at + 1} 1600") + ["Guest40 1120", "refund 480"]
 }
+
+test "a dispute claims only what's unexplained, and not the fees or the discount" {
+  answers = Answers { gap: GapAnswer { amount: 100, is_disputed: true } }
+  lunch = lunch_of("Ann: pho", "PHO 9.00\nPROMO -2.00\nDELIVERY 3.00\nTOTAL 11.00", answers)
+  expect owed(lunch) == ["Ann 1000", "refund 100"]
+}

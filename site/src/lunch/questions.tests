@@ -134,3 +134,13 @@ test "whatever is chosen, the example's questions run out" (picks: [Pick; 8]) {
 
   expect session.topics() == []
 }
+
+test "a leftover that everyone had leaves out someone who didn't order" {
+  var session = Session {
+    said: "Ann: pho\nBo: brought my own\nCy: tea",
+    printed: "PHO 9.00\nTEA 3.00\nFLAN 4.00",
+  }
+
+  session.choose("Everyone")
+  expect owed(session.lunch()) == ["Ann 1100", "Bo 0", "Cy 500", "refund 0"]
+}

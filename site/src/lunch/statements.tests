@@ -60,3 +60,9 @@ test "the group's message leaves out someone who owes nothing" {
 test "there's no request if nothing went wrong" {
   expect refund_request(lunch_of("Ann: pho", "PHO 9.00")) is none
 }
+
+test "a discount on the order has a line of its own" {
+  lunch = lunch_of("Ann: pho", "PHO 9.00\nPROMO -2.00\nTAX 0.70")
+  expect lines_of(lunch, lunch.ledger.share_of("Ann")).map(line => "{line.label} {line.amount}")
+    == ["PHO 900", "Discount -200", "Tax 70"]
+}

@@ -37,3 +37,17 @@ test "a guess and an estimate are marked as such" {
   expect tab.count(css(".thread.unsure")) == 1
   expect tab.is_visible("Dana · a guess") and tab.is_visible("≈1.10")
 }
+
+test "a line that many share shows three faces, and counts the rest" {
+  tab = open_example()
+  tab.click("Everyone")
+  expect tab.count(css(".line:last-child .face")) == 3 and tab.texts(css(".faces small")) == ["+5"]
+}
+
+test "the thread to something that never arrived is cut, and pointing at its line lights it" {
+  tab = open_example()
+  tab.click("WONTON SP never arrived")
+  expect tab.attribute(css(".thread.cut"), "d") == "M0 25 C55 25 45 25 100 25"
+  tab.hover("WONTON SP for Mei, $5.20")
+  expect tab.count(css(".thread.lit.cut")) == 1 and tab.texts(css(".bubble.lit")) == ["wonton soup"]
+}
