@@ -56,7 +56,7 @@ view QuestionCard(asked: Question) {
     <p>{asked.text}</p>
     <div class="choices">
       if asked.blank is some(blank) {
-        <AmountForm label={blank_label(blank)} on.enter={state.decide(blank.filled(value))}/>
+        <AmountForm label={blank_label(blank)} on.enter={follow(:decide(blank.filled(value)))}/>
       }
       for at, choice in asked.choices key at {
         <button class="small" on.click={follow(choice.outcome)}>{choice.label}</button>
@@ -73,6 +73,7 @@ fn blank_label(blank: Blank) -> Text {
 }
 
 fn follow(outcome: Outcome) {
+  // The card is about to go, and won't hear the pointer leave.
   opened.light(none)
   match outcome {
     :decide(decision) => state.decide(decision)

@@ -77,3 +77,12 @@ test "a double click answers one question, and not the one that takes its place"
   tab.double_click("Same dish")
   expect tab.is_visible("3 questions") and tab.bounding_box("Never charged").overlaps(place)
 }
+
+test "a question lights its line only for as long as it's there" {
+  tab = open_example()
+  tab.hover("Price of VIET COFFEE")
+  expect tab.texts(css(".line.lit .name")) == ["VIET COFFEE"]
+  tab.type("Price of VIET COFFEE", "5")
+  tab.press("enter")
+  expect tab.count(css(".line.lit")) == 0
+}
