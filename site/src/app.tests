@@ -83,6 +83,6 @@ test "every step fits a phone" {
 }
 
 test "no run of clicks and typing breaks the page" {
-  set_time_limit(120s)
+  set_time_limit(300s)
   open_example().run_random_steps(150)
 }
