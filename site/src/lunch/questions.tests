@@ -4,15 +4,15 @@ import ./example
 import ./question { Topic }
 import ./lunch { lunch_of, owed }
 
-type Session { said: Text, printed: Text, answers: Answers = Answers {} }
+pub data Session { said: Text, printed: Text, answers: Answers = Answers {} }
 
-fn Session.lunch(self) -> Lunch { lunch_of(@said, @printed, @answers) }
+pub fn Session.lunch(self) -> Lunch { lunch_of(@said, @printed, @answers) }
 
-fn Session.questions(self) -> List<Question> { open_questions(@lunch(), @answers) }
+pub fn Session.questions(self) -> List<Question> { open_questions(@lunch(), @answers) }
 
-fn Session.topics(self) -> List<Topic> { @questions().map(question => question.topic) }
+pub fn Session.topics(self) -> List<Topic> { @questions().map(question => question.topic) }
 
-fn Session.choose(edit self, label: Str) {
+pub fn Session.choose(edit self, label: Str) {
   choices = @questions().flat_map(question => question.choices)
   found = choices.first_where(it => it.label == label) else panic("no question offers {label}")
   :decide(decision) = found.outcome else panic("{label} decides nothing")
