@@ -1,3 +1,4 @@
+import ../rules/money
 import ./lunch { owed }
 import ./questions { Session }
 
@@ -45,4 +46,71 @@ fn two_soups() -> Session {
 test "two prices that the chat can't tell apart go in order, and are asked about" {
   expect owed(two_soups().lunch()) == ["Ann 500", "Bo 800", "refund 0"]
   expect two_soups().questions().size == 1
+}
+
+type Turn = Int where 0 <= it <= 9
+type Phrasing = before | with_ | brackets | refusing
+
+table Filling | cents: Size {
+  chicken     | 0
+  tofu        | 50
+  shrimp      | 400
+}
+
+data Order { filling: Filling?, is_large: Bool, has_egg: Bool }
+
+fn Order.spoken(self, phrasing: Phrasing) -> Text {
+  size = if @is_large { "large" } else { "" }
+  filling = if @filling is some(it) { it.name } else { "" }
+  match phrasing {
+    :before => "{size} {filling} {if @has_egg { "egg" } else { "" }} ramen"
+    :with_ => "{size} ramen with {filling}{if @has_egg { ", extra egg" } else { "" }}"
+    :brackets => "ramen ({size} {filling} {if @has_egg { "egg" } else { "" }})"
+    :refusing => "{size} {filling} ramen {if @has_egg { "with" } else { "without" }} egg"
+  }
+}
+
+fn Order.printed(self, base: Size) -> Text {
+  var text = "RAMEN {money.plain(base)}\n"
+  if @filling is some(it) {
+    text.add("  + {it.name.upper_ascii()} {money.plain(it.cents)}\n")
+  }
+
+  if @is_large { text.add("  LG 2.00\n") }
+  if @has_egg { text.add("  ADD EGG 1.00\n") }
+  text
+}
+
+fn Order.cost(self) -> Int {
+  size = if @is_large { 1200 } else { 1000 }
+  size + (@filling.map(it => it.cents) else 0) + (if @has_egg { 100 } else { 0 })
+}
+
+data Diner { order: Order, phrasing: Phrasing, speaks: Turn }
+type Diners = List<Diner> where 1 <= it.size <= 5
+
+test "everyone pays for the options that they asked for, whenever they spoke" (diners: Diners) {
+  seats = List.filled_by(diners.size, at => at)
+  said = seats
+    .sorted_by(at => diners[at].speaks)
+    .map(at => "Guest{at}: {diners[at].order.spoken(diners[at].phrasing)}")
+  printed = diners.map(diner => diner.order.printed(1000))
+  expect shares_with_no_questions(said.join("\n"), printed.join(""))
+    == seats.map(at => "Guest{at} {diners[at].order.cost()}") + ["refund 0"]
+}
+
+// What was rung up needn't be what was asked for, and may be dearer for no printed reason.
+data Mixup { diner: Diner, rung_up: Order, is_dearer: Bool }
+type Mixups = List<Mixup> where 2 <= it.size <= 4
+
+test "no share depends on who spoke first, unless the page asks" (mixups: Mixups) {
+  seats = List.filled_by(mixups.size, at => at)
+  said = seats.map(at => "Guest{at}: {mixups[at].diner.order.spoken(mixups[at].diner.phrasing)}")
+  printed = mixups.map(it => it.rung_up.printed(if it.is_dearer { 1300 } else { 1000 })).join("")
+  session = Session { said: said.join("\n"), printed }
+  if not session.questions().is_empty() { return }
+  for order in [seats.reversed(), seats.sorted_by(at => mixups[at].diner.speaks)] {
+    expect shares_with_no_questions(order.map(at => said[at]).join("\n"), printed)
+      == owed(session.lunch()).sorted()
+  }
 }
