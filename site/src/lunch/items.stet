@@ -11,11 +11,13 @@ import ./answers { Answers, Key, KeyMaker }
 // Where a separate price came from. `elsewhere` is another line of the same receipt.
 pub type PriceSource = printed | elsewhere | typed | guessed
 
-// `purchase` is a position in the receipt's purchases, and `deal` is one in the deals.
+// `purchase` is a position in the receipt's purchases, and `deal` is one in the deals. `notes`
+// has the options that are printed under the item.
 pub data Item {
   key: Key,
   name: Text,
   notes: List<Text>,
+  markdowns: List<Text> = [],
   price: Size,
   source: PriceSource = :printed,
   purchase: Size,
@@ -51,6 +53,7 @@ pub fn itemize(receipt: Receipt, requests: [Request], answers: Answers) -> Baske
           key,
           name: purchase.name,
           notes: copy purchase.notes,
+          markdowns: copy purchase.markdowns,
           price,
           purchase: at,
         })
@@ -102,14 +105,16 @@ fn Basket.add_bundle(edit self, key: Key, purchase: Purchase, position: Size, pr
   // Two deals may list their parts once between them, or once each.
   is_listed_once =
     purchase.parts.all(part => part.quantity == 1) and purchase.parts.size < 2 * purchase.quantity
-  for part in purchase.parts {
+  for at, part in purchase.parts {
+    // An option that's printed straight under the deal is taken to be about its main dish.
+    notes = if at == 0 { (copy purchase.notes) + part.notes } else { part.notes }
     (price, source) = prices.of(part, purchase)
     count = if is_listed_once { purchase.quantity } else { part.quantity }
     for options in even_parts(part.options, count) {
       items.push(Item {
         key: "{key}/{keys.next(part.name)}",
         name: part.name,
-        notes: part.notes,
+        notes,
         price: price + options,
         source,
         purchase: position,

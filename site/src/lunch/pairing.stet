@@ -2,9 +2,11 @@
 import graph
 import ../reading/chat { Request }
 import ../reading/likeness { Likeness }
+import ../reading/options { Term }
 import ../reading/words { dish_words, mentions_deal }
 import ../rules/charges { Person }
 import ./answers { Answers, Key, KeyMaker }
+import ./helpings { asked_terms, printed_terms, printed_with_deal }
 import ./items { Basket, without_deal_words }
 
 // The payer is asked about a guess. An item that's paired `with_deal` came in a deal that was asked
@@ -25,13 +27,14 @@ pub fn request_keys(requests: [Request]) -> List<Key> {
   requests.map(request => keys.next("{request.speaker}/{request.dish}"))
 }
 
-// `scores` has a row for each request, and `holders` has the request that each item has gone to.
-// An item is `fixed` once the payer has decided about it. `deal_askers` has, for each deal, the
-// people who asked for it as a whole.
+// `scores` compares the names and `agreements` the options, each with a row for each request.
+// `holders` has the request that each item has gone to. An item is `fixed` once the payer has
+// decided about it. `deal_askers` has, for each deal, the people who asked for it as a whole.
 type Board {
   requests: [Request],
   basket: read Basket,
   scores: List<List<Likeness>>,
+  agreements: List<List<Int>> = [],
   holders: List<Size?>,
   fixed: List<Bool>,
   deal_askers: List<List<Person>> = [],
@@ -47,6 +50,7 @@ pub fn pair_up(requests: [Request], basket: Basket, answers: Answers) -> List<Pa
     fixed: basket.items.map(item => answers.marks.get(item.key) == :unordered),
   }
 
+  board.agreements = board.compare_options()
   board.deal_askers = List.filled_by(basket.deals.size, deal => board.askers_of(deal))
   free = board.apply_pins(answers)
   board.assign(free)
@@ -54,11 +58,20 @@ pub fn pair_up(requests: [Request], basket: Basket, answers: Answers) -> List<Pa
   List.filled_by(basket.items.size, item => board.pair_of(item))
 }
 
+// Lines of one name get one score, so that only their options tell them apart.
 fn score_all(requests: [Request], basket: Basket) -> List<List<Likeness>> {
-  billed = basket.items.map(item => dish_words(item.name))
+  billed = basket.items.group_by(item => item.name).map((name, lines) => {
+    option_words = Set.of(lines.flat_map(printed_terms).map(term => term.word)).keys()
+    (copy name, dish_words(name), option_words)
+  })
+
   requests.map(request => {
     asked = dish_words(request.dish)
-    var row = billed.map(name => likeness.compare_words(asked, name))
+    by_name = Map.of(billed, ((name, name_words, option_words)) => {
+      (copy name, likeness.compare_with_options(asked, name_words, option_words))
+    })
+
+    var row = basket.items.map(item => by_name[item.name])
     if mentions_deal(request.dish) { favor_deals(edit row, request.dish, basket) }
     row
   })
@@ -74,6 +87,22 @@ fn favor_deals(edit row: List<Likeness>, dish: Str, basket: Basket) {
     by_deal = likeness.compare(dish, basket.deals[deal].name)
     if by_deal.score > row[at].score { row[at] = by_deal }
   }
+}
+
+fn Board.compare_options(self) -> List<List<Int>> {
+  names = @basket.items.map(item => dish_words(item.name))
+  alone = @basket.items.map(printed_terms)
+  with_deal = @basket.items.map(item => printed_with_deal(@basket, item))
+  List.filled_by(@requests.size, request => {
+    printed = if mentions_deal(@requests[request].dish) { with_deal } else { alone }
+    var asked = Map<List<Text>, List<Term>>()
+    List.filled_by(names.size, item => {
+      if printed[item].is_empty() or @scores[request][item].score < least_score { return 0 }
+      name = names[item]
+      if not asked.has(name) { asked[name] = asked_terms(@requests[request], name) }
+      options.agreement(asked[name], printed[item])
+    })
+  })
 }
 
 fn Board.askers_of(self, deal: Size) -> List<Person> {
@@ -128,16 +157,26 @@ fn Board.assign(edit self, requests: [Size]) {
   }
 }
 
-// Squaring keeps two poor pairs from outweighing a good one. The last term hands out identical
-// items in the order that they were asked for.
+// The last term hands out items that suit equally well in the order that they were asked for.
 fn Board.gain(self, request: Size, item: Size) -> Int {
+  worth = @worth(request, item)
+  if worth == 0 { return 0 }
+  worth * tie_range * tie_range + max(0, tie_range - request) * max(0, tie_range - item)
+}
+
+// How well an item suits a request, going by their words alone. Squaring keeps two poor pairs from
+// outweighing a good one. Each option counts a little against its item, so that a plain request
+// gets the plain line, and no number of them outweighs the name.
+fn Board.worth(self, request: Size, item: Size) -> Int {
   Likeness { score, is_close } = @scores[request][item]
   if score < least_score { return 0 }
   var merit = Int(score)
   if is_close { merit += 50 }
   if @requests[request].is_optional { merit -= 15 }
   if @is_spoken_for(request, item) { merit -= 20 }
-  merit * merit * tie_range * tie_range + max(0, tie_range - request) * max(0, tie_range - item)
+  by_name = merit * merit
+  by_options = @agreements[request][item] - @basket.items[item].notes.size
+  by_name + by_options.clamp(-by_name / 2, by_name / 2)
 }
 
 // Of two identical teas, the one in a deal goes to whoever has the rest of that deal.
@@ -146,11 +185,22 @@ fn Board.keep_deals_together(edit self) {
     if item.deal is none or @fixed[one] { continue }
     for other, twin in @basket.items {
       if twin.name != item.name or twin.deal == item.deal or @fixed[other] { continue }
+      if @would_lose_options(one, other) { continue }
       kept = @deal_mates(@holders[one], one) + @deal_mates(@holders[other], other)
       swapped = @deal_mates(@holders[one], other) + @deal_mates(@holders[other], one)
       if swapped > kept { @holders.swap(one, other) }
     }
   }
+}
+
+// Whether swapping these two items would take options from whoever asked for them.
+fn Board.would_lose_options(self, one: Size, other: Size) -> Bool {
+  kept = @agreement(@holders[one], one) + @agreement(@holders[other], other)
+  @agreement(@holders[one], other) + @agreement(@holders[other], one) < kept
+}
+
+fn Board.agreement(self, request: Size?, item: Size) -> Int {
+  @agreements[request else return 0][item]
 }
 
 // How many other dishes in this item's deal have gone to the person who made the request.

@@ -50,6 +50,53 @@ test "a side in someone's meal isn't given to a person who ordered one separatel
   expect owners("Ann: fries\nBo: big mac meal", receipt) == ["Bo", "Bo", "Ann"]
 }
 
+test "an extra doesn't go to someone who turned it down" {
+  for refusal in ["no cheese", "without cheese", "no extra cheese", "skip the cheese"] {
+    expect owners(
+      "Ann: burger, {refusal}\nBo: burger",
+      "BURGER 9.00\n  EXTRA CHEESE 1.00\nBURGER 9.00",
+    ) == ["Bo", "Ann"]
+  }
+}
+
+test "someone's last word on an option is the one that counts" {
+  receipt = "PHO 9.00\n  LARGE 2.00\nPHO 9.00"
+  expect owners("Ann: large pho\nBo: large pho\nAnn: make it small", receipt) == ["Bo", "Ann"]
+  expect owners("Ann: pho with egg\nBo: same as Ann but no egg", "PHO 9.00\nPHO 9.00\n  + EGG 1.00")
+    == ["Bo", "Ann"]
+}
+
+test "a dish's own name asks for no extra" {
+  receipt = "CHKN BOWL 9.00\n  EXTRA CHICKEN 3.00\nCHKN BOWL 9.00"
+  expect owners("Ann: chicken bowl\nBo: chicken bowl, extra chicken", receipt) == ["Bo", "Ann"]
+  expect owners("Ann: chicken bowl", receipt) == ["nobody", "Ann"]
+}
+
+test "when there are too few, whoever's option isn't there goes without" {
+  said = "Ann: pad thai with chicken\nBo: pad thai with tofu\nCy: shrimp pad thai"
+  expect owners(said, "PAD THAI 9.00\n  SHRIMP\nPAD THAI 9.00\n  TOFU") == ["Cy", "Bo"]
+}
+
+test "an option doesn't turn one dish into another" {
+  expect owners("Ann: chicken salad", "CHICKEN WRAP 9.00\n  SIDE SALAD") == ["Ann?"]
+}
+
+test "options count for more than keeping a deal together" {
+  receipt = "COMBO 12.00\n  PHO\n  TEA\n    ADD BOBA 1.00\nTEA 4.00"
+  expect owners("Ann: tea with boba\nBo: pho and tea", receipt) == ["Bo", "Ann", "Bo"]
+}
+
+test "two deals of one name are told apart by all that's printed under them" {
+  for (wish, rows) in [
+    ("with a coke", "PHO\n  COKE"),
+    ("with boba", "PHO\n  TEA\n  ADD BOBA 1.00"),
+    ("(large)", "LARGE 2.00\n  PHO\n  TEA"),
+  ] {
+    receipt = "COMBO A 12.00\n  PHO\n  TEA\nCOMBO A 12.00\n  {rows}"
+    expect owners("Ann: combo A {wish}\nBo: combo A", receipt) == ["Bo", "Bo", "Ann", "Ann"]
+  }
+}
+
 test "the payer's word comes first" {
   var answers = Answers {}
   answers.pins["Ann/soup#1"] = some(Text("FLAN#1"))

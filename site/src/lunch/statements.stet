@@ -34,7 +34,7 @@ fn add(edit lines: List<Line>, label: Str, amount: Int) {
 fn detail_of(lunch: Lunch, portion: Portion) -> Text {
   if portion.eater is none { return reason_for_claim(lunch, portion) }
   entry = lunch.entries[portion.dish.item]
-  var details = List<Text>()
+  var details = copy entry.item.notes
   if entry.is_leftover() { details.push("unclaimed") }
   if entry.eaters.size > 1 { details.push("split {entry.eaters.size} ways") }
   if entry.mark is some(:substitute(_)) { details.push("substitute") }

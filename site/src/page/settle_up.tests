@@ -30,6 +30,16 @@ test "each card has its person's share, line by line" {
     == ["No charge: SOUP never arrived", "No charge: coke isn't on the receipt"]
 }
 
+test "a card shows the options that make a helping dearer" {
+  tab = open_lunch(
+    "Ann: pad thai with shrimp\nCy: chicken pad thai",
+    "PAD THAI 13.00\n  CHICKEN\nPAD THAI 13.00\n  + SHRIMP 4.00\n  NO PEANUTS",
+  )
+  tab.click("Settle up")
+  expect tab.texts(css(".share dt")) == ["PAD THAI (SHRIMP, NO PEANUTS)", "PAD THAI (CHICKEN)"]
+  expect owed(tab) == ["$17.00", "$13.00"]
+}
+
 test "the bar is cut in proportion to the shares and the refund" {
   set_time_limit(120s)
   tab = settle_small_lunch()

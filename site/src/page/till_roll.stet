@@ -105,7 +105,7 @@ fn status_of(lunch: Lunch, entry: Entry) -> Text {
     none if entry.pair?.basis == :guess => "a guess"
     none if entry.item.deal is some(deal) and lunch.bundle_of(entry) is none =>
       lunch.deals[deal].name
-    none => entry.item.notes.join(", ")
+    none => (entry.item.notes + entry.item.markdowns).join(", ")
   }
 
   [who, remark].filter(part => not part.is_empty()).join(" · ")

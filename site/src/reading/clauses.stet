@@ -68,6 +68,7 @@ fn role_from(tokens: [Text], at: Int, people: [Person]) -> Role? {
   word = unicode.lower(tokens[at])
   before = if at == 0 { "" } else { unicode.lower(tokens[at - 1]) }
   after = tokens.get(at + 1) else ""
+  if word == "extra" and before is "no" | "not" | "without" { return none }
   if word == "(" or remark_starts.has(word) { return :remark }
   if word is "with" | "w/" and not is_company(after, people) { return :side }
   if connectors.has(word) and not vocabulary.and_pairs.has((before, key_of(after))) { return :dish }

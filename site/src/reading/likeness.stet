@@ -28,6 +28,21 @@ pub fn compare_words(asked: [Text], billed: [Text]) -> Likeness {
   }
 }
 
+// "Chicken pad thai" is all there in PAD THAI, if CHICKEN is among the options printed under that.
+pub fn compare_with_options(asked: [Text], billed: [Text], options: [Text]) -> Likeness {
+  (asked_fit, billed_fit) = fit_words(asked, billed)
+  has_whole_name = cover(billed, billed_fit).lacking == 0
+  var name = List<Text>()
+  for at, word in asked {
+    is_option = has_whole_name and asked_fit[at] == 0 and best_fit(word, options) > 0
+    if not is_option { name.push(word) }
+  }
+
+  compare_words(name, billed)
+}
+
+pub fn is_same_word(one: Str, other: Str) -> Bool { fit(one, other) > 0 }
+
 // How much of one name is in the other. `found` and `lacking` count only the main words.
 data Cover { points: Int = 0, weight: Int = 0, found: Int = 0, lacking: Int = 0 }
 

@@ -13,13 +13,14 @@ pub data Part {
 }
 
 // `amount` is for all of its `quantity`, and `adjustment` is how much options and markdowns changed
-// it.
+// it. `notes` has the options.
 pub data Purchase {
   name: Text,
   quantity: Quantity,
   amount: Size,
   adjustment: Int = 0,
   notes: List<Text> = [],
+  markdowns: List<Text> = [],
   parts: List<Part> = [],
 }
 

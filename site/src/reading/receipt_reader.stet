@@ -175,7 +175,7 @@ fn mark_down(edit receipt: Receipt, at: Int, saving: Cents, reason: Str) {
   if is_void and saving * purchase.quantity == purchase.amount {
     purchase.quantity -= 1
   } else {
-    purchase.notes.push("{receipt.currency.show(saving)} off")
+    purchase.markdowns.push("{receipt.currency.show(saving)} off")
     purchase.adjustment -= saving
   }
 

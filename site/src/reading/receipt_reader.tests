@@ -2,7 +2,8 @@ import ./receipt { ExtraKind }
 
 fn bought(text: Str) -> List<Text> {
   read_receipt(text).purchases.map(purchase => {
-    details = purchase.parts.map(part => " [{part.name}]") + purchase.notes.map(note => " ({note})")
+    remarks = purchase.notes + purchase.markdowns
+    details = purchase.parts.map(part => " [{part.name}]") + remarks.map(note => " ({note})")
     "{purchase.quantity} {purchase.name} {purchase.amount}{details.join("")}"
   })
 }
