@@ -24,7 +24,7 @@ pub data Answers {
   parts: Map<Key, List<Text>> = Map(),
   // The items that formed each offer.
   members: Map<Key, List<Key>> = Map(),
-  // The questions that were answered by leaving things as they were.
+  // The questions that were answered by leaving things as they were, and each `confirmation`.
   settled: List<Key> = [],
   gap: GapAnswer? = none,
   splits_fees_evenly: Bool = false,
@@ -33,6 +33,10 @@ pub data Answers {
 }
 
 pub Answers is Json
+
+// Records that the payer chose this very item for the request. A pin doesn't show that, since
+// marking an item pins it to whichever request it happened to have.
+pub fn confirmation(request: Str, item: Str) -> Key { "had/{request}/{item}" }
 
 // Hands out keys. Things that have the same name are numbered in the order that they come.
 pub type KeyMaker { counts: Map<Text, Int> }

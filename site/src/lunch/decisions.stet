@@ -1,7 +1,7 @@
 // The things that the payer can decide, and how each one changes their answers.
 import ../rules/charges { Person }
 import ../rules/money { Cents }
-import ./answers { Answers, GapAnswer, Key, Mark }
+import ./answers { Answers, GapAnswer, Key, Mark, confirmation }
 
 // An item, with the request that it's paired with. Deciding about the item pins the two together,
 // so that a soup which is marked as missing can't later turn into someone else's.
@@ -9,6 +9,7 @@ pub data Target { item: Key, request: Key? }
 
 pub type Decision =
   | pair(request: Key, item: Key, mark: Mark?)
+  | confirm(request: Key, item: Key)
   | unpair(request: Key)
   | mark(Target, Mark?)
   | share(Target, List<Person>)
@@ -32,6 +33,11 @@ pub fn apply(edit answers: Answers, decision: Decision) {
 
   match decision {
     :pair(request, item, mark) => pair(edit answers, request, item, mark)
+    :confirm(request, item) => {
+      mark = copy answers.marks.get(item)
+      pair(edit answers, request, item, mark)
+      answers.settled.push(confirmation(request, item))
+    }
     :unpair(request) => answers.pins[request] = none
     :mark(target, mark) => {
       pin(edit answers, target)

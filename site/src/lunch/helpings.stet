@@ -2,6 +2,7 @@
 import ../reading/chat { Request }
 import ../reading/likeness { is_same_word }
 import ../reading/options { Term, terms_in }
+import ../reading/words { mentions_deal }
 import ./items { Basket, Item }
 
 // The options that a request asks for, on a line whose name has these words. The chicken in
@@ -27,4 +28,39 @@ pub fn printed_with_deal(basket: Basket, item: Item) -> List<Term> {
   if item.deal is none { return printed_terms(item) }
   others = basket.items.filter(other => other.deal == item.deal and other.name != item.name)
   printed_terms(item) + others.flat_map(other => terms_in(other.name) + printed_terms(other))
+}
+
+// An item, and the request that it has gone to.
+pub data Helping { item: read Item, is_whole_deal: Bool, party: Text }
+
+pub fn Helping.new(item: Item, request: Request) -> Helping {
+  Helping { item, is_whole_deal: mentions_deal(request.dish), party: party_of(request) }
+}
+
+// Names whoever a request is for.
+pub fn party_of(request: Request) -> Text {
+  match request.company {
+    :named(people) => people.sorted().join(" and ")
+    :everyone => "Everyone"
+    :whoever => request.speaker
+  }
+}
+
+// Whether two helpings are on lines that have one name and different prices.
+pub fn differ_in_price(basket: Basket, one: Helping, other: Helping) -> Bool {
+  is_same_dish = one.item.name == other.item.name
+  if is_same_dish and one.item.menu_price != other.item.menu_price { return true }
+
+  // A deal's own line counts for whoever asked for it whole, and where it's all that prices a part.
+  (some(first), some(second)) = (one.item.deal, other.item.deal) else return false
+  (deal, twin) = (basket.deals[first], basket.deals[second])
+  if deal.name != twin.name or deal.price_of_one() == twin.price_of_one() { return false }
+  if one.is_whole_deal or other.is_whole_deal { return true }
+  is_same_dish
+    and one.item.source == :guessed
+    and dishes_in(basket, first) == dishes_in(basket, second)
+}
+
+fn dishes_in(basket: Basket, deal: Size) -> Set<Text> {
+  Set.of(basket.items.filter_map(item => if item.deal == deal { copy item.name } else { none }))
 }

@@ -48,6 +48,67 @@ test "two prices that the chat can't tell apart go in order, and are asked about
   expect two_soups().questions().size == 1
 }
 
+test "either answer settles two soups" {
+  for (label, shares) in [
+    ("Ann had the $8.00 one", ["Ann 800", "Bo 500", "refund 0"]),
+    ("Bo had the $8.00 one", ["Ann 500", "Bo 800", "refund 0"]),
+  ] {
+    var session = two_soups()
+    session.choose(label)
+    expect owed(session.lunch()) == shares.map(it => Text(it)) and session.topics() == []
+  }
+}
+
+test "nothing is asked about one price, an odd cent, an estimate or one person's lines" {
+  for (said, printed) in [
+    ("Ann: soup\nBo: soup", "SOUP 5.00\n  MILD\nSOUP 5.00\n  HOT"),
+    ("Ann: taco\nBo: taco\nCy: taco", "3 TACO 10.00"),
+    ("Ann: pho, tea\nBo: udon, tea", "COMBO 12.00\n  PHO\n  TEA\nCOMBO 14.00\n  UDON\n  TEA"),
+    ("Ann: 2 soups\nBo: tea", "SOUP 5.00\nSOUP 8.00\nTEA 3.00"),
+    ("Ann: soup\nBo: a soup for Ann", "SOUP 5.00\nSOUP 8.00"),
+  ] {
+    expect (printed, Session { said, printed }.topics().size) == (printed, 0)
+  }
+}
+
+test "only those whom the chat leaves in doubt are offered" {
+  session = Session {
+    said: "Ann: shrimp pad thai\nBo: tofu pad thai\nCy: pad thai with shrimp",
+    printed: "PAD THAI 13.00\nPAD THAI 13.00\n  + TOFU 1.00\nPAD THAI 13.00\n  + SHRIMP 4.00",
+  }
+
+  expect session.labels() == ["Ann had the $17.00 one", "Cy had the $17.00 one"]
+}
+
+test "marking a soup doesn't settle who had which, and the answer keeps the mark" {
+  var session = two_soups()
+  session.said += "\nAnn: my soup never came"
+  session.choose("SOUP never arrived")
+  expect session.topics() == [:helping]
+  expect session.questions()[0].text.contains("$5.00 (never arrived) or $8.00")
+  session.choose("Bo had the $8.00 one")
+  expect owed(session.lunch()) == ["Ann 0", "Bo 800", "refund 500"] and session.topics() == []
+}
+
+test "which line was shared is asked before who shared it" {
+  var session = Session {
+    said: "Ann: wings to share\nBo: wings",
+    printed: "WINGS 6.00\nWINGS 12.00",
+  }
+
+  expect session.topics() == [:helping]
+  for label in ["Ann had the $12.00 one", "Everyone"] { session.choose(label) }
+  expect owed(session.lunch()) == ["Ann 600", "Bo 1200", "refund 0"] and session.topics() == []
+}
+
+test "two deals of one name and different prices are asked about" {
+  printed = "COMBO A 12.00\n  PHO\n  TEA\nCOMBO A 15.00\n  PHO\n  TEA"
+  var session = Session { said: "Ann: combo A\nBo: combo A", printed }
+  session.choose("Ann had the $15.00 one")
+  expect owed(session.lunch()) == ["Ann 1500", "Bo 1200", "refund 0"] and session.topics() == []
+  expect Session { said: "Ann: pho, tea\nBo: pho, tea", printed }.topics() == [:helping, :helping]
+}
+
 type Turn = Int where 0 <= it <= 9
 type Phrasing = before | with_ | brackets | refusing
 
@@ -112,5 +173,26 @@ test "no share depends on who spoke first, unless the page asks" (mixups: Mixups
   for order in [seats.reversed(), seats.sorted_by(at => mixups[at].diner.speaks)] {
     expect shares_with_no_questions(order.map(at => said[at]).join("\n"), printed)
       == owed(session.lunch()).sorted()
+  }
+}
+
+type Dollars = Int where 5 <= it <= 7
+type Soups = List<(Dollars, Turn)> where it.size <= 6
+
+test "a payer who answers truly gets everyone's true share" (soups: Soups) {
+  seats = List.filled_by(soups.size, at => at)
+  var session = Session {
+    said: seats.sorted_by(at => soups[at].1).map(at => "Guest{at}: soup").join("\n"),
+    printed: soups.map(soup => "SOUP {soup.0}.00").join("\n"),
+  }
+
+  truths = seats.map(at => "Guest{at} had the ${soups[at].0}.00 one")
+  for _ in seats {
+    session.choose(session.labels().first_where(it => truths.has(it)) else break)
+  }
+
+  expect session.topics() == []
+  for at in seats {
+    expect session.lunch().ledger.share_of("Guest{at}").total() == soups[at].0 * 100
   }
 }

@@ -2,6 +2,7 @@
 import ../reading/chat { Request }
 import ../reading/likeness
 import ../reading/receipt { Offer, Part, Purchase, Receipt }
+import ../reading/rows { Quantity }
 import ../reading/vocabulary
 import ../reading/words
 import ../rules/money
@@ -12,13 +13,15 @@ import ./answers { Answers, Key, KeyMaker }
 pub type PriceSource = printed | elsewhere | typed | guessed
 
 // `purchase` is a position in the receipt's purchases, and `deal` is one in the deals. `notes`
-// has the options that are printed under the item.
+// has the options that are printed under the item. `menu_price` is its `price` without any odd cent
+// or estimate, neither of which makes it a dearer helping.
 pub data Item {
   key: Key,
   name: Text,
   notes: List<Text>,
   markdowns: List<Text> = [],
   price: Size,
+  menu_price: Size,
   source: PriceSource = :printed,
   purchase: Size,
   deal: Size? = none,
@@ -26,9 +29,13 @@ pub data Item {
 
 // A bundle has one price for all of its parts. An offer takes a saving off items at full price.
 pub type Terms = bundle(amount: Size) | offer(Offer)
-pub data Deal { key: Key, name: Text, terms: Terms }
+pub data Deal { key: Key, name: Text, terms: Terms, quantity: Quantity = 1 }
 
 pub data Basket { items: List<Item> = [], deals: List<Deal> = [] }
+
+pub fn Deal.price_of_one(self) -> Size? {
+  if @terms is :bundle(amount) { amount / @quantity } else { none }
+}
 
 // A meal deal is usually a main, a side and a drink.
 const usual_deal_size = 3
@@ -55,6 +62,7 @@ pub fn itemize(receipt: Receipt, requests: [Request], answers: Answers) -> Baske
           notes: copy purchase.notes,
           markdowns: copy purchase.markdowns,
           price,
+          menu_price: purchase.amount / purchase.quantity,
           purchase: at,
         })
       }
@@ -116,6 +124,7 @@ fn Basket.add_bundle(edit self, key: Key, purchase: Purchase, position: Size, pr
         name: part.name,
         notes,
         price: price + options,
+        menu_price: price + part.options / count,
         source,
         purchase: position,
         deal: @deals.size,
@@ -126,7 +135,12 @@ fn Basket.add_bundle(edit self, key: Key, purchase: Purchase, position: Size, pr
   amount = purchase.charged()
   guess_prices(edit items, amount)
   @items.append(items)
-  @deals.push(Deal { key, name: purchase.name, terms: :bundle(amount) })
+  @deals.push(Deal {
+    key,
+    name: purchase.name,
+    terms: :bundle(amount),
+    quantity: purchase.quantity,
+  })
 }
 
 // Until the payer says otherwise, the parts with no price split what the others leave of the

@@ -111,3 +111,5 @@ pub fn Lunch.show(self, cents: Int) -> Text { @receipt.currency.show(cents) }
 pub fn Entry.is_claimed_back(self) -> Bool { @mark is some(:missing | :unordered) }
 
 pub fn Entry.is_leftover(self) -> Bool { @eaters.is_empty() and not @is_claimed_back() }
+
+pub fn Entry.is_toss_up(self) -> Bool { @pair is some(pair) and not pair.toss_up.is_empty() }

@@ -5,16 +5,18 @@ import ../reading/likeness { Likeness }
 import ../reading/options { Term }
 import ../reading/words { dish_words, mentions_deal }
 import ../rules/charges { Person }
-import ./answers { Answers, Key, KeyMaker }
-import ./helpings { asked_terms, printed_terms, printed_with_deal }
+import ./answers { Answers, Key, KeyMaker, confirmation }
+import ./helpings { Helping, asked_terms, differ_in_price, printed_terms, printed_with_deal }
 import ./items { Basket, without_deal_words }
+import ./ties
 
 // The payer is asked about a guess. An item that's paired `with_deal` came in a deal that was asked
 // for as a whole.
 pub type Basis = sure | guess | with_deal
 
-// `request` is a position in the chat's requests.
-pub data Pair { request: Size, basis: Basis }
+// `request` is a position in the chat's requests. If only the order of speaking gave it an item at
+// this price, `toss_up` has the items whose requests suit this one as well, including itself.
+pub data Pair { request: Size, basis: Basis, toss_up: List<Size> = [] }
 
 // Names that are less alike than this aren't even worth a guess.
 const least_score = 40
@@ -55,7 +57,9 @@ pub fn pair_up(requests: [Request], basket: Basket, answers: Answers) -> List<Pa
   free = board.apply_pins(answers)
   board.assign(free)
   board.keep_deals_together()
-  List.filled_by(basket.items.size, item => board.pair_of(item))
+  var pairs = List.filled_by(basket.items.size, item => board.pair_of(item))
+  board.note_toss_ups(edit pairs, answers)
+  pairs
 }
 
 // Lines of one name get one score, so that only their options tell them apart.
@@ -250,4 +254,41 @@ fn Board.whole_deal_pair(self, item: Size) -> Pair? {
   }
 
   none
+}
+
+data Held { item: Size, request: Size, helping: Helping }
+
+fn Board.note_toss_ups(self, edit pairs: [Pair?], answers: Answers) {
+  undecided = @undecided(answers)
+  held =
+    undecided.filter(one => undecided.any(it => differ_in_price(@basket, one.helping, it.helping)))
+  worths = held.map(holder => held.map(line => @worth(holder.request, line.item)))
+  for at, takers in ties.takers(worths) {
+    helping = held[at].helping
+    matters = takers.any(taker => {
+      rival = held[taker].helping
+      rival.party != helping.party and differ_in_price(@basket, helping, rival)
+    })
+
+    if matters and edit pairs[held[at].item] is some(pair) {
+      pair.toss_up = takers.map(taker => held[taker].item)
+    }
+  }
+}
+
+// The items that have a request, but of which the payer hasn't said whose they are.
+fn Board.undecided(self, answers: Answers) -> List<Held> {
+  keys = request_keys(@requests)
+  var found = List<Held>()
+  for at, item in @basket.items {
+    request = @holders[at] else continue
+    is_decided = (@fixed[at] and answers.settled.has(confirmation(keys[request], item.key)))
+      or answers.eaters.has(item.key)
+      or answers.marks.get(item.key) is some(:substitute(_))
+    if not is_decided {
+      found.push(Held { item: at, request, helping: Helping(item, @requests[request]) })
+    }
+  }
+
+  found
 }

@@ -1,6 +1,8 @@
 // The questions about the receipt's figures.
+import ../reading/words { mentions_deal }
 import ./answers { Answers, GapAnswer }
 import ./decisions { Decision }
+import ./helpings { party_of }
 import ./lunch { Entry, Lunch }
 import ./question { Choice, Question, choice }
 
@@ -19,6 +21,77 @@ pub fn about_gap(lunch: Lunch, answers: Answers) -> Question? {
   text =
     "The total is {lunch.show(amount.abs())} {direction} than the lines that were read add up to."
   Question { id: "gap", topic: :gap, text, choices }
+}
+
+// What the receipt calls an entry, and what it costs there. For someone who asked for a whole deal,
+// that's the deal's line.
+data Line { entry: Size, name: Text, price: Size, label: Text, details: List<Text> }
+
+fn line_of(lunch: Lunch, position: Size) -> Line {
+  entry = lunch.entries[position]
+  item = entry.item
+  if lunch.request_for(entry) is some(request)
+      and mentions_deal(request.dish)
+      and item.deal is some(deal)
+      and lunch.deals[deal].quantity == 1
+      and lunch.deals[deal].price_of_one() is some(price) {
+    details = lunch.parts_of(deal).flat_map(part => [part.item.name] + part.item.notes)
+    return Line {
+      entry: position,
+      name: lunch.deals[deal].name,
+      price,
+      label: lunch.show(price),
+      details,
+    }
+  }
+
+  label = "{if item.source == :guessed { "≈" } else { "" }}{lunch.show(item.price)}"
+  var details = item.notes + item.markdowns
+  if entry.mark == :missing { details.push("never arrived") }
+  Line { entry: position, name: item.name, price: item.price, label, details }
+}
+
+fn Line.described(self) -> Text {
+  if @details.is_empty() { @label } else { "{@label} ({@details.join(", ")})" }
+}
+
+// Each dish has one question at a time, since an answer may settle its other lines too.
+pub fn about_helpings(lunch: Lunch) -> List<Question> {
+  var lines = List<Line>()
+  for at, entry in lunch.entries {
+    if entry.is_toss_up() { lines.push(line_of(lunch, at)) }
+  }
+
+  lines.sort_by(line => line.price)
+  lines.group_by(line => line.name).values().filter_map(alike => about_dearest(lunch, alike))
+}
+
+fn about_dearest(lunch: Lunch, lines: [Line]) -> Question? {
+  dearest = try lines.last()
+  entry = lunch.entries[dearest.entry]
+  pair = try entry.pair
+
+  // Someone who has the line already keeps it by the request that it has.
+  var requests = Map<Text, Size>()
+  for at in pair.toss_up {
+    request = (try lunch.entries[at].pair).request
+    party = party_of(lunch.chat.requests[request])
+    if request == pair.request or not requests.has(party) { requests[party] = request }
+  }
+
+  prices = Set.of(lines.map(line => line.described())).keys().join(" or ")
+  Question {
+    id: "helping/{entry.item.key}",
+    topic: :helping,
+    text: "The chat doesn't say who had which {dearest.name}: {prices}. Who had the one at {dearest.described()}?",
+    choices: requests.map((party, request) => {
+      choice(
+        "{party} had the {dearest.label} one",
+        :confirm(lunch.request_keys[request], entry.item.key),
+      )
+    }),
+    item: entry.item.key,
+  }
 }
 
 pub fn about_offer(lunch: Lunch, position: Size, answers: Answers) -> Question? {

@@ -4,7 +4,7 @@ import ../reading/likeness
 import ../reading/words { mentions_deal }
 import ./answers { Answers, Key }
 import ./lunch { Entry, Lunch }
-import ./price_questions { about_gap, about_offer, about_price }
+import ./price_questions { about_gap, about_helpings, about_offer, about_price }
 import ./question { Choice, Question, choice }
 
 // More likely substitutes than this would crowd a question.
@@ -13,6 +13,7 @@ const most_substitutes = 4
 pub fn open_questions(lunch: Lunch, answers: Answers) -> List<Question> {
   var asked = List<Question?>()
   asked.push(about_gap(lunch, answers))
+  for question in about_helpings(lunch) { asked.push(question) }
   for complaint in lunch.chat.complaints { asked.push(about_complaint(lunch, complaint)) }
   for entry in lunch.entries {
     asked.push(about_guess(lunch, entry) else about_substitute(lunch, entry))
@@ -163,6 +164,9 @@ fn about_sharers(lunch: Lunch, entry: Entry, answers: Answers) -> Question? {
   if request.company != :whoever or answers.eaters.has(item.key) or entry.is_claimed_back() {
     return none
   }
+
+  // An answer would also settle which line was the shared one, so that's asked first.
+  if entry.is_toss_up() { return none }
 
   Question {
     id: "sharers/{item.key}",

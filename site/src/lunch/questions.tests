@@ -12,6 +12,10 @@ pub fn Session.questions(self) -> List<Question> { open_questions(@lunch(), @ans
 
 pub fn Session.topics(self) -> List<Topic> { @questions().map(question => question.topic) }
 
+pub fn Session.labels(self) -> List<Text> {
+  @questions().flat_map(question => question.choices).map(it => it.label)
+}
+
 pub fn Session.choose(edit self, label: Str) {
   choices = @questions().flat_map(question => question.choices)
   found = choices.first_where(it => it.label == label) else panic("no question offers {label}")

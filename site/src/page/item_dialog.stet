@@ -74,7 +74,7 @@ view RequestChoice(lunch: Lunch, entry: Entry) {
 
   fn choose(request: Str) {
     if not request.is_empty() {
-      state.decide(:pair(request, entry.item.key, entry.mark))
+      state.decide(:confirm(request, entry.item.key))
     } else if @paired is some(key) {
       state.decide(:unpair(key))
     }

@@ -86,3 +86,22 @@ test "a question lights its line only for as long as it's there" {
   tab.press("enter")
   expect tab.count(css(".line.lit")) == 0
 }
+
+test "the page asks who had which soup, and the answer outlasts a reload" {
+  tab = open_lunch("Ann: soup\nBo: soup", "SOUP 5.00\nSOUP 8.00\nTOTAL 13.00")
+  expect tab.texts(css(".question p"))
+    == ["The chat doesn't say who had which SOUP: $5.00 or $8.00. Who had the one at $8.00?"]
+  tab.click("Ann had the $8.00 one")
+  tab.reload()
+  expect tab.is_visible("No questions left")
+  tab.click("Settle up")
+  expect tab.texts(css(".owed")) == ["$8.00", "$5.00"]
+}
+
+test "who had which can be said in the line's dialog too" {
+  tab = open_lunch("Ann: soup\nBo: soup", "SOUP 5.00\nSOUP 8.00\nTOTAL 13.00")
+  tab.click("SOUP for Bo, $8.00")
+  tab.type("Asked for as", "Ann: soup")
+  tab.click("Done")
+  expect tab.is_visible("No questions left") and tab.is_visible("SOUP for Bo, $5.00")
+}
