@@ -5,6 +5,46 @@ import ../reading/options { Term, terms_in }
 import ../reading/words { mentions_deal }
 import ./items { Basket, Item }
 
+// The chat reads "burger with bacon and cheese" as a burger and some cheese. If the receipt has
+// cheese only as an option on a burger, this makes it a note on the burger, as the bacon is.
+pub fn note_toppings(edit requests: [Request], items: [Item]) {
+  with_options = items.filter(item => not item.notes.is_empty()).group_by(item => item.name)
+  if with_options.is_empty() { return }
+  offered = with_options.map((name, lines) => (copy name, lines.flat_map(printed_terms)))
+  names = Set.of(items.map(item => item.name)).keys()
+  var latest_dishes = Map<Text, List<Size>>()
+  for at in 0..requests.size {
+    request = copy requests[at]
+    edit latest = latest_dishes.get_or_insert(request.speaker, [])
+    host = latest.first().map(first => copy requests[first])
+    if host is some(dish) and dish.notes.any(note => note.contains(request.dish)) { continue }
+    if host == request {
+      latest.push(at)
+    } else if host is some(dish)
+        and offered.any(((name, terms)) => is_topping(request, dish, name, terms))
+        and not has_own_line(request, names) {
+      for helping in latest {
+        requests[helping].notes.append([request.dish] + request.notes)
+      }
+
+      requests[at].is_optional = true
+    } else if not request.is_optional or has_own_line(request, names) {
+      latest = [at]
+    }
+  }
+}
+
+fn is_topping(request: Request, host: Request, line: Str, printed: [Term]) -> Bool {
+  asked = terms_in(request.dish)
+  not asked.is_empty()
+    and asked.all(term => printed.any(it => is_same_word(it.word, term.word)))
+    and likeness.compare(host.dish, line).score > 0
+}
+
+fn has_own_line(request: Request, names: [Text]) -> Bool {
+  names.any(name => likeness.compare(request.dish, name).is_close)
+}
+
 // The options that a request asks for, on a line whose name has these words. The chicken in
 // "chicken bowl" only names a CHICKEN BOWL, and is no wish for EXTRA CHICKEN.
 pub fn asked_terms(request: Request, name: [Text]) -> List<Term> {

@@ -39,6 +39,26 @@ test "an extra goes to whoever asked for it" {
   ) == ["Nina 1095", "Sam 1390", "refund 0"]
 }
 
+test "an option may follow its dish after a comma or an and" {
+  printed = "BURGER 9.00\n  ADD BACON 2.00\nBURGER 9.00\n  ADD BACON 2.00\n  ADD CHEESE 1.00"
+  for order in [
+    "burger with bacon and cheese",
+    "bacon burger, add cheese",
+    "burger, bacon, cheese",
+  ] {
+    expect shares_with_no_questions("Ann: {order}\nBo: bacon burger", printed)
+      == ["Ann 1200", "Bo 1100", "refund 0"]
+  }
+}
+
+test "a topping on someone's other dish, or with a line of its own, isn't an option" {
+  burgers = "BURGER 9.00\n  ADD EGG 2.00\nBURGER 9.00"
+  for (order, line) in [("a salad with egg", "SALAD 5.00"), ("an egg", "EGG 1.00")] {
+    session = Session { said: "Ann: burger and {order}\nBo: burger", printed: "{burgers}\n{line}" }
+    expect session.topics() == [:helping]
+  }
+}
+
 fn two_soups() -> Session {
   Session { said: "Ann: soup\nBo: soup", printed: "SOUP 5.00\nSOUP 8.00\nTOTAL 13.00" }
 }
@@ -110,7 +130,7 @@ test "two deals of one name and different prices are asked about" {
 }
 
 type Turn = Int where 0 <= it <= 9
-type Phrasing = before | with_ | brackets | refusing
+type Phrasing = before | with_ | brackets | refusing | commas
 
 table Filling | cents: Size {
   chicken     | 0
@@ -127,6 +147,7 @@ fn Order.spoken(self, phrasing: Phrasing) -> Text {
     :before => "{size} {filling} {if @has_egg { "egg" } else { "" }} ramen"
     :with_ => "{size} ramen with {filling}{if @has_egg { ", extra egg" } else { "" }}"
     :brackets => "ramen ({size} {filling} {if @has_egg { "egg" } else { "" }})"
+    :commas => "ramen, {size}, {filling}{if @has_egg { " and an egg" } else { "" }}"
     :refusing => "{size} {filling} ramen {if @has_egg { "with" } else { "without" }} egg"
   }
 }

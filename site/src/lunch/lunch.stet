@@ -5,6 +5,7 @@ import ../reading/receipt { Receipt }
 import ../rules/charges { Eaters, Person }
 import ./answers { Answers, Key, Mark }
 import ./decisions { Target }
+import ./helpings
 import ./items { Deal, Item }
 import ./ledger { Ledger }
 import ./pairing { Pair }
@@ -29,6 +30,7 @@ pub data Lunch {
 
 pub fn work_out(take chat: Chat, take receipt: Receipt, answers: Answers) -> Lunch {
   basket = items.itemize(receipt, chat.requests, answers)
+  helpings.note_toppings(edit chat.requests, basket.items)
   pairs = pairing.pair_up(chat.requests, basket, answers)
   diners = diners_in(chat, pairs)
   entries = List.filled_by(basket.items.size, at => {
