@@ -2,7 +2,7 @@ import ../rules/money
 import ./lunch { owed }
 import ./questions { Session }
 
-fn shares_with_no_questions(said: Str, printed: Str) -> List<Text> {
+pub fn shares_with_no_questions(said: Str, printed: Str) -> List<Text> {
   session = Session { said, printed }
   expect session.questions().map(question => question.text) == []
   owed(session.lunch()).sorted()

@@ -23,6 +23,13 @@ pub fn Session.choose(edit self, label: Str) {
   decisions.apply(edit @answers, decision)
 }
 
+// Marks the first of someone's lines, as its button on the receipt does.
+pub fn Session.mark_missing(edit self, person: Str) {
+  lunch = @lunch()
+  entry = lunch.entries.first_where(it => it.eaters.has(person)) else panic("{person} has no line")
+  decisions.apply(edit @answers, :mark(lunch.target(entry), :missing))
+}
+
 fn Session.fill(edit self, amount: money.Cents) {
   blanks = @questions().filter_map(question => question.blank)
   decisions.apply(edit @answers, blanks[0].filled(amount))
