@@ -1,4 +1,5 @@
-import ./helpings { shares_with_no_questions }
+import ../rules/money
+import ./helpings { Turn, shares_with_no_questions }
 import ./lunch { owed }
 import ./questions { Session }
 
@@ -13,4 +14,65 @@ test "a missing burger is claimed with its bacon" {
   var session = Session { said: "Bo: burger\nAnn: burger with bacon", printed: two_burgers }
   session.mark_missing("Ann")
   expect owed(session.lunch()) == ["Bo 1000", "Ann 0", "refund 1200"] and session.topics() == []
+}
+
+table Topping | cents: Size {
+  bacon       | 200
+  cheese      | 100
+  egg         | 150
+}
+
+data Burger { toppings: [Bool; 3], speaks: Turn }
+type Burgers = List<Burger> where 1 <= it.size <= 5
+
+fn Burger.chosen(self) -> List<Topping> { Topping.all.filter(it => @toppings[Int(it)]) }
+
+fn messages_for(burgers: [Burger]) -> List<Text> {
+  List.filled_by(burgers.size, at => at).sorted_by(at => burgers[at].speaks).map(at => {
+    "Guest{at}: burger with {burgers[at].chosen().map(it => Text(it.name)).join(" and ")}"
+  })
+}
+
+type Layout = plain | in_a_deal | under_a_deal | unlisted_deal
+
+// One line has all of the burgers, at 10.00 each, and each topping has a count.
+fn line_for(burgers: [Burger], layout: Layout) -> Text {
+  (size, price) = (burgers.size, money.plain(burgers.size * 1000))
+  var options = ""
+  for topping in Topping.all {
+    count = burgers.count(burger => burger.chosen().has(topping))
+    if count > 0 {
+      options.add("  {count} ADD {topping.name} {money.plain(count * topping.cents)}\n")
+    }
+  }
+
+  match layout {
+    :plain => "{size} BURGER {price}\n{options}"
+    :in_a_deal => "{size} COMBO {price}\n  {size} BURGER ({price})\n{options}"
+    :under_a_deal => "{size} COMBO {price}\n{options}  {size} BURGER ({price})\n"
+    :unlisted_deal => "{size} BURGER BOX {price}\n{options}"
+  }
+}
+
+test "everyone pays for just their own toppings" (burgers: Burgers, layout: Layout) {
+  // With a plain burger among them, each count is smaller than the line's.
+  all = burgers + [Burger { toppings: [false; 3], speaks: 5 }]
+  due = List.filled_by(
+    all.size,
+    at => "Guest{at} {1000 + all[at].chosen().sum(it => Int(it.cents))}",
+  )
+  session = Session { said: messages_for(all).join("\n"), printed: line_for(all, layout) }
+  expect owed(session.lunch()).sorted() == due + ["refund 0"] and session.topics() == []
+}
+
+test "whatever toppings were rung up, who spoke first changes no share unasked" (
+  asked: [Burger; 4],
+  rung_up: [Burger; 4],
+) {
+  said = messages_for(asked)
+  printed = line_for(rung_up[..2], :plain) + line_for(rung_up[2..], :plain)
+  session = Session { said: said.join("\n"), printed }
+  if not session.questions().is_empty() { return }
+  expect shares_with_no_questions(said.reversed().join("\n"), printed)
+    == owed(session.lunch()).sorted()
 }

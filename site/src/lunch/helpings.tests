@@ -129,7 +129,7 @@ test "two deals of one name and different prices are asked about" {
   expect Session { said: "Ann: pho, tea\nBo: pho, tea", printed }.topics() == [:helping, :helping]
 }
 
-type Turn = Int where 0 <= it <= 9
+pub type Turn = Int where 0 <= it <= 9
 type Phrasing = before | with_ | brackets | refusing | commas
 
 table Filling | cents: Size {
