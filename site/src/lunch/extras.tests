@@ -16,6 +16,56 @@ test "a missing burger is claimed with its bacon" {
   expect owed(session.lunch()) == ["Bo 1000", "Ann 0", "refund 1200"] and session.topics() == []
 }
 
+test "an option with no count, or with its line's, is on all of the items" {
+  for option in ["ADD BACON", "2 ADD BACON", "3 ADD BACON"] {
+    expect shares_with_no_questions(
+      "Bo: burger\nAnn: bacon burger",
+      "2 BURGER 20.00\n  {option} 2.00",
+    ) == ["Ann 1100", "Bo 1100", "refund 0"]
+  }
+}
+
+test "a count is read however it's printed" {
+  for printed in [
+    "2 BURGER 20.00\n  + 1 BACON 2.00",
+    "2 BURGER 20.00\n  ADD BACON x1 2.00",
+    "2x Burger\n1 Add Bacon $2.00\n$22.00",
+  ] {
+    expect shares_with_no_questions("Bo: burger\nAnn: bacon burger", printed)
+      == ["Ann 1200", "Bo 1000", "refund 0"]
+  }
+}
+
+test "an extra that nobody asked for is asked about" {
+  var session = Session { said: "Bo: burger\nAnn: burger", printed: two_burgers }
+  session.choose("Ann had the $12.00 one")
+  expect owed(session.lunch()) == ["Bo 1000", "Ann 1200", "refund 0"] and session.topics() == []
+}
+
+test "the filling that's left goes to whoever named none" {
+  expect shares_with_no_questions(
+    "Ann: tofu pad thai\nBo: chicken pad thai\nCy: pad thai",
+    "3 PAD THAI 39.00\n  + 1 SHRIMP 4.00\n  1 CHICKEN\n  1 TOFU",
+  ) == ["Ann 1300", "Bo 1300", "Cy 1700", "refund 0"]
+}
+
+test "a markdown comes off the dishes before their extras" {
+  said = "Bo: burger\nAnn: bacon burger"
+  line = "2 BURGER 20.00\n  1 ADD BACON 2.00\n  COUPON"
+  expect shares_with_no_questions(said, "{line} -4.00") == ["Ann 1000", "Bo 800", "refund 0"]
+  expect shares_with_no_questions(said, "{line} -21.00") == ["Ann 100", "Bo 0", "refund 0"]
+}
+
+test "a deal that's opened up keeps its extra, on its main dish" {
+  var session = Session {
+    said: "Ann: burger\nBo: burger with bacon\nCy: fries",
+    printed: "2 BURGER COMBO 20.00\n  1 ADD BACON 2.00",
+  }
+
+  session.choose("Part of BURGER COMBO")
+  expect owed(session.lunch()) == ["Ann 1000", "Bo 700", "Cy 500", "refund 0"]
+}
+
 table Topping | cents: Size {
   bacon       | 200
   cheese      | 100

@@ -1,13 +1,15 @@
 // Turns a receipt into single items, each with its separate price and the deal that it's in.
 import ../reading/chat { Request }
 import ../reading/likeness
-import ../reading/receipt { Offer, Part, Purchase, Receipt }
+import ../reading/options { Term }
+import ../reading/receipt { Offer, Option, Part, Purchase, Receipt }
 import ../reading/rows { Quantity }
 import ../reading/vocabulary
 import ../reading/words
 import ../rules/money
-import ../rules/spread { spread }
+import ../rules/spread { even_parts, spread }
 import ./answers { Answers, Key, KeyMaker }
+import ./extras { Extras, hand_out }
 
 // Where a separate price came from. `elsewhere` is another line of the same receipt.
 pub type PriceSource = printed | elsewhere | typed | guessed
@@ -40,29 +42,45 @@ pub fn Deal.price_of_one(self) -> Size? {
 // A meal deal is usually a main, a side and a drink.
 const usual_deal_size = 3
 
-pub fn itemize(receipt: Receipt, requests: [Request], answers: Answers) -> Basket {
+// The options that were asked for on each item or deal.
+pub type Wishes = Map<Key, List<Term>>
+
+pub fn itemize(
+  receipt: Receipt,
+  requests: [Request],
+  answers: Answers,
+  wishes: Wishes = Map(),
+) -> Basket {
   var basket = Basket {}, keys = KeyMaker()
   prices = PriceList { known: known_prices(receipt), typed: answers.prices }
   for at, purchase in receipt.purchases {
     if not purchase.parts.is_empty() {
       parts = main_dish(purchase, requests) + purchase.parts
       bundle = Purchase { ..copy purchase, parts }
-      basket.add_bundle(keys.next(purchase.name), bundle, at, prices)
+      basket.add_bundle(keys.next(purchase.name), bundle, at, prices, wishes)
       continue
     }
 
-    for price in even_parts(purchase.amount, purchase.quantity) {
-      key = keys.next(purchase.name)
+    item_keys = List.filled_by(purchase.quantity, _ => keys.next(purchase.name))
+    extras = hand_out(purchase.options, item_keys.map(key => wishes.get(key) else []))
+
+    // A markdown comes off the extras only once the rest of the line is free.
+    for_extras = min(purchase.amount, extras.sum(it => Int(it.cost())))
+    surcharges = spread(for_extras, extras.map(it => it.cost()))
+    shared = purchase.amount - for_extras
+    for index, base in even_parts(shared, purchase.quantity) {
+      (key, price) = (item_keys[index], base + surcharges[index])
       if answers.parts.get(key) is some(dishes) {
-        basket.add_bundle(key, opened_up(purchase, price, dishes, requests), at, prices)
+        bundle = opened_up(purchase.name, price, extras[index], dishes, requests)
+        basket.add_bundle(key, bundle, at, prices, wishes)
       } else {
         basket.items.push(Item {
           key,
           name: purchase.name,
-          notes: copy purchase.notes,
+          notes: extras[index].names(),
           markdowns: copy purchase.markdowns,
           price,
-          menu_price: purchase.amount / purchase.quantity,
+          menu_price: shared / purchase.quantity + extras[index].menu_cost,
           purchase: at,
         })
       }
@@ -71,11 +89,6 @@ pub fn itemize(receipt: Receipt, requests: [Request], answers: Answers) -> Baske
 
   for offer in receipt.offers { basket.add_offer(keys.next(offer.name), offer, answers) }
   basket
-}
-
-fn even_parts(amount: Size, count: Int) -> List<Size> {
-  if count <= 0 { return [] }
-  spread(amount, List.filled(count, 1))
 }
 
 // "BIG MAC MEAL" lists its fries and its drink, but only its own name says that there's a burger.
@@ -97,17 +110,32 @@ pub fn without_deal_words(name: Str) -> Text {
 }
 
 // A deal that the receipt shows as one line, with the dishes that the payer says were in it.
-fn opened_up(purchase: Purchase, amount: Size, dishes: [Text], requests: [Request]) -> Purchase {
-  bundle = Purchase { ..purchase, quantity: 1, amount, parts: dishes.map(name => Part { name }) }
+fn opened_up(
+  name: Str,
+  amount: Size,
+  extras: Extras,
+  dishes: [Text],
+  requests: [Request],
+) -> Purchase {
+  bundle = Purchase { name, quantity: 1, amount, parts: dishes.map(dish => Part { name: dish }) }
   var main = main_dish(bundle, requests)
-  if main.is_empty() and requests.any(it => likeness.compare(it.dish, purchase.name).is_close) {
-    main = [Part { name: "Rest of {purchase.name}" }]
+  if main.is_empty() and requests.any(it => likeness.compare(it.dish, name).is_close) {
+    main = [Part { name: "Rest of {name}" }]
   }
 
-  Purchase { ..bundle, parts: main + bundle.parts }
+  var parts = main + bundle.parts
+  if edit parts.first() is some(first) { first.options = extras.options }
+  Purchase { ..bundle, parts }
 }
 
-fn Basket.add_bundle(edit self, key: Key, purchase: Purchase, position: Size, prices: PriceList) {
+fn Basket.add_bundle(
+  edit self,
+  key: Key,
+  purchase: Purchase,
+  position: Size,
+  prices: PriceList,
+  wishes: Wishes,
+) {
   var keys = KeyMaker(), items = List<Item>()
 
   // Two deals may list their parts once between them, or once each.
@@ -115,16 +143,22 @@ fn Basket.add_bundle(edit self, key: Key, purchase: Purchase, position: Size, pr
     purchase.parts.all(part => part.quantity == 1) and purchase.parts.size < 2 * purchase.quantity
   for at, part in purchase.parts {
     // An option that's printed straight under the deal is taken to be about its main dish.
-    notes = if at == 0 { (copy purchase.notes) + part.notes } else { part.notes }
+    above: [Option] = if at == 0 { purchase.options[..] } else { [] }
     (price, source) = prices.of(part, purchase)
     count = if is_listed_once { purchase.quantity } else { part.quantity }
-    for options in even_parts(part.options, count) {
+    item_keys = List.filled_by(count, _ => "{key}/{keys.next(part.name)}")
+    extras = hand_out(above + part.options, item_keys.map(it => wishes.get(it) else []))
+
+    // One that's on all of the deals is part of their price, and not of a dish's.
+    on_dish = above.filter(it => it.reach(purchase.quantity) < purchase.quantity) + part.options
+    shared = on_dish.filter(it => it.reach(count) == count).sum(it => Int(it.cost))
+    for index, base in even_parts(shared, count) {
       items.push(Item {
-        key: "{key}/{keys.next(part.name)}",
+        key: item_keys[index],
         name: part.name,
-        notes,
-        price: price + options,
-        menu_price: price + part.options / count,
+        notes: extras[index].names(),
+        price: price + base + extras[index].cost(),
+        menu_price: price + shared / count + extras[index].menu_cost,
         source,
         purchase: position,
         deal: @deals.size,

@@ -2,11 +2,13 @@
 // Lunch, which is worked out afresh after each change.
 import ../reading/chat { Chat, Request }
 import ../reading/receipt { Receipt }
+import ../reading/words { dish_words }
 import ../rules/charges { Eaters, Person }
 import ./answers { Answers, Key, Mark }
 import ./decisions { Target }
+import ./extras
 import ./helpings
-import ./items { Deal, Item }
+import ./items { Basket, Deal, Item, Wishes }
 import ./ledger { Ledger }
 import ./pairing { Pair }
 
@@ -29,8 +31,13 @@ pub data Lunch {
 }
 
 pub fn work_out(take chat: Chat, take receipt: Receipt, answers: Answers) -> Lunch {
-  basket = items.itemize(receipt, chat.requests, answers)
+  var basket = items.itemize(receipt, chat.requests, answers)
   helpings.note_toppings(edit chat.requests, basket.items)
+  if receipt.purchases.any(extras.may_combine) {
+    wishes = wishes_for(basket, chat.requests)
+    basket = items.itemize(receipt, chat.requests, answers, wishes)
+  }
+
   pairs = pairing.pair_up(chat.requests, basket, answers)
   diners = diners_in(chat, pairs)
   entries = List.filled_by(basket.items.size, at => {
@@ -55,6 +62,21 @@ pub fn work_out(take chat: Chat, take receipt: Receipt, answers: Answers) -> Lun
   ledger = Ledger(receipt, basket, eaters, answers)
   request_keys = pairing.request_keys(chat.requests)
   Lunch { chat, receipt, request_keys, people, payer, entries, deals: basket.deals, ledger }
+}
+
+// A trial pairing shows which options belong together. It leaves out the order of speaking and the
+// payer's answers, so that neither changes what's on an item.
+fn wishes_for(basket: Basket, requests: [Request]) -> Wishes {
+  by_name = requests.sorted_by(request => (request.speaker[..], request.dish[..]))
+  var wishes: Wishes = Map()
+  for at, pair in pairing.pair_up(by_name, basket, Answers {}) {
+    (item, request) = (basket.items[at], by_name[(pair else continue).request])
+    wish = helpings.asked_terms(request, dish_words(item.name))
+    if item.deal is some(deal) { _ = wishes.get_or_insert(basket.deals[deal].key, wish) }
+    wishes[item.key] = wish
+  }
+
+  wishes
 }
 
 // "Everyone" is whoever ordered something, and not someone who only said that they'd brought lunch.

@@ -69,6 +69,7 @@ type Printed =
   | combo(Count, Price)
   | part(Food, Price?)
   | extra(Price)
+  | counted_extra(Count, Price)
   | offer(Price)
   | coupon(Price)
 
@@ -78,6 +79,7 @@ fn print(row: Printed) -> Text {
     :combo(count, price) => "{count} combo {money.plain(price)}"
     :part(food, price) => "  {food.name} {price.map(cents => money.plain(cents)) else ""}"
     :extra(price) => "  extra cheese {money.plain(price)}"
+    :counted_extra(count, price) => "  {count} add egg {money.plain(price)}"
     :offer(price) => "meal deal -{money.plain(price)}"
     :coupon(price) => "  coupon -{money.plain(price)}"
   }

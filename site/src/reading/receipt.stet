@@ -2,24 +2,28 @@
 import ../rules/money { Cents, Currency }
 import ./rows { Amount, Quantity }
 
-// Something that's listed under a meal deal. `amount` is for all of its `quantity`, and `options`
-// is what was charged for extras on it.
+// A size, a filling or an extra that's printed under a dish. `cost` is for all of its `count`.
+pub data Option { name: Text, count: Quantity? = none, cost: Size = 0 }
+
+// How many of a line's items have this option.
+pub fn Option.reach(self, quantity: Size) -> Size { min(@count else quantity, quantity) }
+
+// Something that's listed under a meal deal. `amount` is for all of its `quantity`.
 pub data Part {
   name: Text,
   quantity: Quantity = 1,
   amount: Amount? = none,
-  options: Size = 0,
-  notes: List<Text> = [],
+  options: List<Option> = [],
 }
 
 // `amount` is for all of its `quantity`, and `adjustment` is how much options and markdowns changed
-// it. `notes` has the options.
+// it.
 pub data Purchase {
   name: Text,
   quantity: Quantity,
   amount: Size,
   adjustment: Int = 0,
-  notes: List<Text> = [],
+  options: List<Option> = [],
   markdowns: List<Text> = [],
   parts: List<Part> = [],
 }

@@ -2,7 +2,7 @@
 import ../rules/money { Cents, Currency }
 import ./labels
 import ./likeness
-import ./receipt { Extra, Offer, Part, Purchase, Receipt }
+import ./receipt { Extra, Offer, Option, Part, Purchase, Receipt }
 import ./rows { Amount, Row }
 import ./vocabulary
 import ./words { has_any, mentions_deal, words_of }
@@ -49,7 +49,7 @@ fn Reader.add_unpriced(edit self, row: Row) {
   if @takes_part(row) {
     @add_part(row)
   } else if @is_nested(row) {
-    @last_purchase().notes.push(row.name)
+    @last_purchase().options.push(option_in(row))
   } else {
     @open = none
   }
@@ -81,12 +81,16 @@ fn Reader.add_food(edit self, row: Row, amount: Amount) {
     edit purchase = @last_purchase()
     purchase.amount += amount.cents
     purchase.adjustment += amount.cents
-    purchase.notes.push(row.name)
+    purchase.options.push(option_in(row))
   } else {
     purchase = Purchase { name: row.name, quantity: row.quantity else 1, amount: amount.cents }
     @receipt.purchases.push(purchase)
     (@open, @has_nested) = (row, false)
   }
+}
+
+fn option_in(row: Row) -> Option {
+  Option { name: row.name, count: row.quantity, cost: row.amount?.cents else row.included }
 }
 
 fn Reader.last_purchase(self) -> edit Purchase { @receipt.purchases[@receipt.purchases.size - 1] }
@@ -114,13 +118,11 @@ fn Reader.add_part(edit self, row: Row) {
     return
   }
 
-  cost = row.amount?.cents else 0
-  purchase.amount += cost
+  purchase.amount += row.amount?.cents else 0
   if edit purchase.parts.last() is some(part) {
-    part.options += cost
-    part.notes.push(row.name)
+    part.options.push(option_in(row))
   } else {
-    purchase.notes.push(row.name)
+    purchase.options.push(option_in(row))
   }
 }
 

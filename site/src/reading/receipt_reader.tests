@@ -2,7 +2,7 @@ import ./receipt { ExtraKind }
 
 fn bought(text: Str) -> List<Text> {
   read_receipt(text).purchases.map(purchase => {
-    remarks = purchase.notes + purchase.markdowns
+    remarks = purchase.options.map(option => option.name) + purchase.markdowns
     details = purchase.parts.map(part => " [{part.name}]") + remarks.map(note => " ({note})")
     "{purchase.quantity} {purchase.name} {purchase.amount}{details.join("")}"
   })

@@ -12,6 +12,7 @@ pub data Amount { cents: Cents, sign: Sign }
 
 // A bullet counts toward `indent`, since it also puts a row under the one above. A row `is_counted`
 // if its quantity is plainly that, as in "2x", and couldn't be the number in a street address.
+// `included` is what an option adds to the price of its dish, if that price already covers it.
 pub data Row {
   name: Text,
   quantity: Quantity?,
@@ -19,6 +20,7 @@ pub data Row {
   indent: Int,
   is_added: Bool,
   is_counted: Bool,
+  included: Cents = 0,
 }
 
 const bullets = ["-", "+", "*", ">", "•", "·", "–"]
@@ -64,8 +66,10 @@ fn unpriced_row(rows: [Row]) -> Int? {
 fn give_price(edit rows: [Row], price: Row) {
   rows[0].amount = price.amount
   rows[0].quantity = price.quantity else rows[0].quantity
-  indent = rows[0].indent + 2
+  (indent, quantity) = (rows[0].indent + 2, rows[0].quantity else 1)
   for edit option in rows[1..] {
+    is_on_some = option.quantity is some(count) and count < quantity
+    if is_on_some { option.included = option.amount?.cents else 0 }
     (option.amount, option.indent, option.is_counted) = (none, indent, false)
   }
 }

@@ -30,6 +30,11 @@ pub fn spread(amount: Size, weights: [Size]) -> List<Size> {
   parts
 }
 
+pub fn even_parts(amount: Size, count: Int) -> List<Size> {
+  if count <= 0 { return [] }
+  spread(amount, List.filled(count, 1))
+}
+
 // A part is fair if it's less than a cent away from `amount * weight / whole`.
 pub spec fn is_fair(part: Int, amount: Int, weight: Int, whole: Int) -> Bool {
   if amount == 0 { part == 0 } else { (part - 1) * whole < amount * weight < (part + 1) * whole }
