@@ -126,3 +126,10 @@ test "whatever toppings were rung up, who spoke first changes no share unasked" 
   expect shares_with_no_questions(said.reversed().join("\n"), printed)
     == owed(session.lunch()).sorted()
 }
+
+test "two people who each ask for a deal on one line get one each" {
+  expect shares_with_no_questions(
+    "Bo: burger combo\nAnn: burger combo with bacon",
+    "2 COMBO 24.00\n  2 BURGER (18.00)\n    1 ADD BACON 2.00\n  2 FRIES (6.00)",
+  ) == ["Ann 1400", "Bo 1200", "refund 0"]
+}
