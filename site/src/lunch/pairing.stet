@@ -81,13 +81,16 @@ fn score_all(requests: [Request], basket: Basket) -> List<List<Likeness>> {
   })
 }
 
-// "The pho combo" is the pho that's in a deal, and "combo A" is the first item in that deal.
+// "The pho combo" is the pho that's in a deal, and "combo A" is the first item in that deal. A
+// line of several deals has that many of its first item.
 fn favor_deals(edit row: List<Likeness>, dish: Str, basket: Basket) {
   for at, item in basket.items {
     deal = item.deal else continue
     by_item = likeness.compare(without_deal_words(dish), item.name)
     if by_item.score > row[at].score { row[at] = by_item }
-    if basket.items.find_where(other => other.deal == deal) != at { continue }
+    first = basket.items.find_where(other => other.deal == deal) else continue
+    is_lead = at - first < basket.deals[deal].quantity and item.name == basket.items[first].name
+    if not is_lead { continue }
     by_deal = likeness.compare(dish, basket.deals[deal].name)
     if by_deal.score > row[at].score { row[at] = by_deal }
   }
@@ -241,19 +244,38 @@ fn Board.has_rival(self, request: Size, item: Size) -> Bool {
   false
 }
 
-// Someone who asked for a deal gets the parts of it that nobody else asked for.
+// Someone who asked for a deal gets the parts of it that nobody else asked for. Several people
+// on one line of deals get like parts each, and any that can't be dealt out so are leftovers.
 fn Board.whole_deal_pair(self, item: Size) -> Pair? {
   if @fixed[item] { return none }
   deal = try @basket.items[item].deal
+  part = @basket.items[item]
+  var askers = List<Size>(), served = List<Person>(), spare = List<Size>()
   for at, other in @basket.items {
-    if other.deal == deal
-        and @holders[at] is some(request)
-        and mentions_deal(@requests[request].dish) {
-      return Pair { request, basis: :with_deal }
+    if other.deal != deal { continue }
+    if @holders[at] is some(request) {
+      if mentions_deal(@requests[request].dish) { askers.push(request) }
+      if other.name == part.name { served.push(@requests[request].speaker) }
+    } else if other.name == part.name and not @fixed[at] {
+      spare.push(at)
     }
   }
 
-  none
+  first = copy (try askers.first())
+  is_one_party = askers.all(it => @requests[it].company == @requests[first].company)
+  if is_one_party or @basket.deals[deal].quantity == 1 {
+    return Pair { request: first, basis: :with_deal }
+  }
+
+  for person in served {
+    if askers.find_where(it => @requests[it].speaker == person) is some(at) {
+      _ = askers.remove(at)
+    }
+  }
+
+  are_alike = spare.all(at => @basket.items[at].menu_price == part.menu_price)
+  if askers.is_empty() or spare.size % askers.size != 0 or not are_alike { return none }
+  Pair { request: askers[(try spare.find(item)) % askers.size], basis: :with_deal }
 }
 
 data Held { item: Size, request: Size, helping: Helping }

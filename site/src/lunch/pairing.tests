@@ -45,6 +45,12 @@ test "whoever asks for a deal gets all of it" {
   expect owners("Ann: banh mi\nBo: the banh mi combo", receipt)[2..] == ["Bo", "Bo", "Ann"]
 }
 
+test "unlike sides on one line of deals aren't dealt out by who spoke first" {
+  receipt = "2 COMBO 24.00\n  2 PHO\n  2 TEA\n    1 ADD BOBA 1.00"
+  expect owners("Ann: combo\nBo: combo", receipt) == ["Ann", "Bo", "nobody", "nobody"]
+  expect owners("Ann: 2 combos", receipt) == ["Ann", "Ann", "Ann", "Ann"]
+}
+
 test "a side in someone's meal isn't given to a person who ordered one separately" {
   receipt = "BIG MAC MEAL 9.00\n  M FRIES\nM FRENCH FRIES 3.00"
   expect owners("Ann: fries\nBo: big mac meal", receipt) == ["Bo", "Bo", "Ann"]
