@@ -53,3 +53,39 @@ test "a bullet indents a row" {
 }
 
 test "no text makes the reader panic" (text: Text) { _ = read_rows(text) }
+
+type Name = soup | combo | wings
+type UnitPrice = Int where 1 <= it <= 200_000
+
+table printed_name(name: Name) -> Str {
+  :soup  => "WONTON SOUP"
+  :combo => "COMBO 2"
+  :wings => "6 PC WINGS"
+}
+
+// N stands for the number, and U for the unit price.
+const with_unit_price = [
+  "N @ U", "N x U", "N × $U", "N U", "Nx U", "N @U", "N@U", "NxU", "N @ U ea", "N @ U €", "(N @ U)",
+]
+
+const with_times_sign = ["xN", "x N", "X N", "× N", "x N U", "× N @ U"]
+
+test "a number after the name is a quantity just if a sign or the sum says so" (
+  name: Name,
+  number: Quantity,
+  unit: UnitPrice,
+  is_exact: Bool,
+) {
+  amount = number * unit + (if is_exact { 0 } else { 1 })
+  for layout in with_unit_price[..] + with_times_sign {
+    middle = layout.replace("N", "{number}").replace("U", money.plain(unit))
+    line = "{printed_name(name)} {middle} {money.plain(amount)}"
+    if is_exact or with_times_sign.has(layout) {
+      expect (line, described(line)) == (line, ["{number}|{printed_name(name)}|plain {amount}"])
+    } else {
+      row = read_row(line)
+      expect row.quantity is none and row.amount?.cents == amount
+      expect row.name.replace("(", "").starts_with("{printed_name(name)} {number}")
+    }
+  }
+}
