@@ -79,9 +79,10 @@ fn read_row(line: Str) -> Row {
   var words: List<Text> = spaced.words().list().map(word => Text(word))
   indent = spaced.size - spaced.trim_start().size
   bullet = take_bullet(edit words)
+  multiplier = take_multiplier(edit words)
   amount = take_amount(edit words)
   is_counted = words.first_items(2).any(word => has_times_sign(word))
-  quantity = take_quantity(edit words)
+  quantity = multiplier else take_quantity(edit words)
   name = words.join(" ").trim_end_chars(ascii_set(" .:-"))
   Row {
     name: if words_of(name).is_empty() { "" } else { name },
@@ -105,6 +106,36 @@ fn take_bullet(edit words: List<Text>) -> Str? {
   if read_price(first) is not none { return none }
   if first == bullet { _ = words.remove(0) } else { words[0] = first[bullet.size..] }
   bullet
+}
+
+// Takes the "2 @ 6.50" out of "SOUP 2 @ 6.50 13.00", if it multiplies to the row's amount.
+fn take_multiplier(edit words: List<Text>) -> Quantity? {
+  end = try words.find_last_where(word => read_price(word) is not none)
+  amount = try read_price(words[end])
+  name = try words.find_where(word => read_quantity(word) is none and not times_signs.has(word))
+  for start in reverse name + 1..end {
+    (quantity, unit_price) = read_multiplication(words[start..end].join(" ")) else continue
+    if quantity * unit_price != amount.cents { return none }
+    words.remove_range(if times_signs.has(words[start - 1]) { start - 1 } else { start }, end)
+
+    // Some tills print the quantity in front as well.
+    if read_quantity(words[0]) == quantity { _ = take_quantity(edit words) }
+    return quantity
+  }
+
+  none
+}
+
+// Reads "2 @ 6.50", "2x6.50" or "2 6.50 ea".
+fn read_multiplication(text: Str) -> (Quantity, Cents)? {
+  var spaced = text.replace("@", " ").replace("(", " ")
+  for sign in times_signs { spaced = spaced.replace(sign, " ") }
+  figures = spaced.words().list().filter(word => {
+    not is_price_prefix(word) and word.lower_ascii() is not "ea" | "each"
+  })
+
+  [number, price] = figures else return none
+  (try read_quantity(number), (try read_price(price)).cents)
 }
 
 // Takes the last price off the row, with any tax code after it and any unit price before it.
@@ -149,11 +180,18 @@ fn read_price(word: Str) -> Amount? {
   Amount { cents: try money.read_amount(digits), sign }
 }
 
-// Takes "2", "2x" or "2 x" off the front, or "x2" off the end.
+// Takes "2", "2x" or "2 x" off the front, or "x2" or "x 2" off the end.
 fn take_quantity(edit words: List<Text>) -> Quantity? {
   last = try words.last()
   if words.size > 1 and not last[0].is_digit() and read_quantity(last) is some(quantity) {
     _ = words.pop()
+    return quantity
+  }
+
+  if words.size > 2
+      and times_signs.has(words[words.size - 2])
+      and read_quantity(last) is some(quantity) {
+    words.truncate(words.size - 2)
     return quantity
   }
 

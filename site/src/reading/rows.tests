@@ -13,6 +13,7 @@ test "a quantity and a price are found however the till lays them out" {
     "PHO TAI x2 - $25",
     "2 PHO TAI.......25.00",
     "2 PHO TAI @ 12.50   25.00A",
+    "2 PHO TAI 2 @ 12.50 25.00",
     "PHO TAI 25.00\n  2 @ 12.50",
     "PHO TAI\n  2 @ 12.50   25.00",
     "2\nPHO TAI\n$25.00",
