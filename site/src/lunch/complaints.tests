@@ -22,3 +22,39 @@ test "a complaint about someone else's soup offers that soup" {
     expect session.topics() == []
   }
 }
+
+type Food = pho | soup | tea | flan
+type Seat = Int where 0 <= it <= 3
+
+const names: List<Text> = ["Ann", "Bo", "Will", "Dee Lee"]
+
+test "a complaint offers just the lines that it's about, whoever makes it" (
+  orders: [[Food; 2]; 4],
+  speaker: Seat,
+  victim: Seat,
+) {
+  dishes = orders.map(order => Set.of(order.map(food => Text(food.name))).keys())
+  (lost, name) = (dishes[victim][0], names[victim])
+  seats = List.filled_by(4, at => at)
+  said = seats.map(at => "{names[at]}: {dishes[at].join(" and ")}").join("\n")
+  printed = dishes.flatten().map(dish => "{dish} 5.00").join("\n")
+  havers = seats.filter(at => dishes[at].has(lost))
+  for (complaint, is_named) in [
+    ("{name}'s {lost} is missing", true),
+    ("{name} never got the {lost}", true),
+    ("the {lost} for {name} didn't come", true),
+    ("no sign of the {lost}", false),
+  ] {
+    var session = Session { said: "{said}\n{names[speaker]}: {complaint}", printed }
+    whose = havers.filter(at => if is_named {
+      at == victim
+    } else {
+      at == speaker or not havers.has(speaker)
+    })
+
+    expected = whose.map(at => if at == speaker { copy lost } else { "{names[at]}'s {lost}" })
+    expect (complaint, offered(session)) == (complaint, expected)
+    session.choose("{expected[0]} never arrived")
+    expect session.topics() == [] and session.lunch().ledger.refund().total() == 500
+  }
+}
