@@ -23,6 +23,66 @@ test "a complaint about someone else's soup offers that soup" {
   }
 }
 
+fn at_a_bigger_lunch(complaint: Str) -> Session {
+  Session {
+    said: """
+      Ann: chicken pho, a tea, and a coke for Bo
+      Bo: wonton soup and a tea
+      Cy: wonton soup, a tea and a lemonade
+      Tom: chicken salad
+      Dee Lee: tom yum soup
+      Dee Wu: the burger combo
+      Ann: {complaint}
+      """,
+    printed: """
+      CHKN PHO 12.00
+      3 TEA 9.00
+      COKE 2.00
+      2 WONTON SP 13.00
+      CHKN SALAD 9.00
+      TOM YUM SOUP 8.00
+      COMBO 11.00
+        BURGER (9.00)
+        FRIES (3.00)
+      FLAN 4.00
+      """,
+  }
+}
+
+fn offered_for(complaint: Str) -> Text { offered(at_a_bigger_lunch(complaint)).join(", ") }
+
+test offered_for {
+  "Cy’s order never came"                         => "Cy's TEA, Cy's WONTON SP"
+  "sorry Cy, your soup never came"                => "Cy's WONTON SP"
+  "my bad, Cy's soup is missing"                  => "Cy's WONTON SP"
+  "I think Cy's tea is missing"                   => "Cy's TEA"
+  "Cy's lemonade is missing"                      => ""
+  "Bo's tea and Cy's soup are missing"            => "Bo's TEA, Cy's WONTON SP"
+  "the tea for Bo and the soup for Cy never came" => "Bo's TEA, Cy's WONTON SP"
+  "Bo, Cy and I never got our teas"               => "TEA, Bo's TEA, Cy's TEA"
+  "my tea and Cy's soup never came"               => "TEA, Cy's WONTON SP"
+  "Dee Wu's food is missing"                      => "Dee Wu's BURGER, Dee Wu's FRIES"
+  "Dee's burger is missing"                       => "Dee Wu's BURGER"
+  "the combo never came"                          => "Dee Wu's BURGER, Dee Wu's FRIES"
+  "the Tom Yum never came"                        => "Dee Lee's TOM YUM SOUP"
+  "the wonton soup never came"                    => "Bo's WONTON SP, Cy's WONTON SP"
+  "the chicken salad is missing"                  => "Tom's CHKN SALAD"
+  "the coke is missing"                           => "Bo's COKE"
+  "the flan is missing"                           => "The unclaimed FLAN"
+  "the tea never came"                            => "TEA"
+  "Bo, my tea never came"                         => "TEA"
+  "@Bo tea is missing"                            => "TEA"
+  "where's my order Tom?"                         => "CHKN PHO, TEA"
+  "my soup never came"                            => "CHKN PHO, TEA"
+  "something is missing"                          => "CHKN PHO, TEA"
+}
+
+test "one mark answers for every soup, but not for another dish that was named" {
+  var session = at_a_bigger_lunch("a soup and the salad are missing")
+  session.choose("Cy's WONTON SP never arrived")
+  expect offered(session) == ["Tom's CHKN SALAD"]
+}
+
 type Food = pho | soup | tea | flan
 type Seat = Int where 0 <= it <= 3
 

@@ -1,8 +1,8 @@
 // What the page still needs to ask the payer.
-import ../reading/chat { Complaint }
 import ../reading/likeness
 import ../reading/words { mentions_deal }
 import ./answers { Answers, Key }
+import ./complaints { about_complaint }
 import ./lunch { Entry, Lunch }
 import ./price_questions { about_gap, about_helpings, about_offer, about_price }
 import ./question { Choice, Question, choice }
@@ -29,40 +29,6 @@ pub fn open_questions(lunch: Lunch, answers: Answers) -> List<Question> {
 
   var seen = Set.of(answers.settled)
   asked.filter_map(question => question).filter(question => seen.add(question.id))
-}
-
-fn about_complaint(lunch: Lunch, complaint: Complaint) -> Question? {
-  suspects = suspects_in(lunch, complaint)
-  first = try suspects.first()
-  id = "complaint/{complaint.speaker}/{complaint.text}"
-  marks =
-    suspects.map(it => choice("{it.item.name} never arrived", :mark(lunch.target(it), :missing)))
-  Question {
-    id,
-    topic: :complaint,
-    text: "{complaint.speaker} wrote “{complaint.text}”",
-    choices: marks
-      + [choice(if suspects.size == 1 { "It turned up" } else { "They turned up" }, :settle(id))],
-    item: first.item.key,
-  }
-}
-
-// The dishes that a complaint could be about, and that haven't been marked yet. One that names no
-// dish could be about any of that person's.
-fn suspects_in(lunch: Lunch, complaint: Complaint) -> List<Entry> {
-  theirs = lunch.entries.filter(entry => entry.eaters.has(complaint.speaker))
-  var suspects = theirs.filter(entry => is_named_in(complaint, entry.item.name))
-  asked_for = lunch.chat.requests.filter(request => request.speaker == complaint.speaker)
-  if suspects.is_empty() and not asked_for.any(request => is_named_in(complaint, request.dish)) {
-    suspects = copy theirs
-  }
-
-  marked = theirs.filter(entry => entry.mark == :missing).map(entry => entry.item.name)
-  suspects.filter(entry => not marked.has(entry.item.name))
-}
-
-fn is_named_in(complaint: Complaint, dish: Str) -> Bool {
-  likeness.compare(complaint.text, dish).score > 0
 }
 
 fn about_guess(lunch: Lunch, entry: Entry) -> Question? {

@@ -105,3 +105,14 @@ test "who had which can be said in the line's dialog too" {
   tab.click("Done")
   expect tab.is_visible("No questions left") and tab.is_visible("SOUP for Bo, $5.00")
 }
+
+test "a complaint about someone else's soup says whose each one is" {
+  tab = open_lunch(
+    "Ann: pho and a tea\nBo: wonton soup\nCy: wonton soup\nAnn: the soup never came",
+    "PHO 12.00\nTEA 3.00\n2 WONTON SP 13.00\nTOTAL 28.00",
+  )
+  expect tab.texts(css(".choices button"))
+    == ["Bo's WONTON SP never arrived", "Cy's WONTON SP never arrived", "They turned up"]
+  tab.click("Cy's WONTON SP never arrived")
+  expect tab.is_visible("No questions left") and tally_of(tab) == ["$21.50", "$6.50", "$28.00"]
+}

@@ -41,6 +41,17 @@ pub fn compare_with_options(asked: [Text], billed: [Text], options: [Text]) -> L
   compare_words(name, billed)
 }
 
+// The words that name this dish, among some that were said. A size alone names nothing.
+pub fn words_naming(said: [Text], dish: Str) -> List<Text> {
+  (fits, _) = fit_words(said, dish_words(dish))
+  var found = List<Text>()
+  for at, word in said {
+    if fits[at] > 0 { found.push(word) }
+  }
+
+  if cover(said, fits).found == 0 { [] } else { found }
+}
+
 pub fn is_same_word(one: Str, other: Str) -> Bool { fit(one, other) > 0 }
 
 // How much of one name is in the other. `found` and `lacking` count only the main words.
