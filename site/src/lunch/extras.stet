@@ -25,7 +25,11 @@ pub fn hand_out(printed: [Option], wishes: [List<Term>]) -> List<Extras> {
   for index, option in printed {
     reach = option.reach(seats.size)
     cost = if reach < seats.size { option.cost } else { 0 }
-    keenest = seats.sorted_by(at => (-appeal[index][at], loads[at]))
+    keenest = seats.sorted_by(at => {
+      has_it_already = extras[at].names().has(option.name)
+      (appeal[index][at] <= 0, has_it_already, -appeal[index][at], loads[at])
+    })
+
     for rank, part in even_parts(cost, reach) {
       at = keenest[rank]
       extras[at].options.push(Option { name: option.name, cost: part })
@@ -40,5 +44,6 @@ pub fn hand_out(printed: [Option], wishes: [List<Term>]) -> List<Extras> {
 // One bacon and one cheese may be on the same burger or on two, and only the chat can say.
 pub fn may_combine(purchase: Purchase) -> Bool {
   printed = purchase.options + purchase.parts.flat_map(part => part.options)
-  printed.count(option => option.count is not none) > 1
+  has_several = purchase.quantity > 1 or purchase.parts.any(part => part.quantity > 1)
+  has_several and printed.count(option => option.count is not none) > 1
 }

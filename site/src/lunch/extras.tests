@@ -36,6 +36,14 @@ test "a count is read however it's printed" {
   }
 }
 
+test "an extra that's printed twice goes to both who asked, or twice to the one who did" {
+  printed = "3 BURGER 30.00\n  1 ADD BACON 2.00\n  1 ADD BACON 2.00"
+  expect shares_with_no_questions("Ann: burger\nBo: bacon burger\nCy: bacon burger", printed)
+    == ["Ann 1000", "Bo 1200", "Cy 1200", "refund 0"]
+  expect shares_with_no_questions("Ann: burger\nBo: double bacon burger\nCy: burger", printed)
+    == ["Ann 1000", "Bo 1400", "Cy 1000", "refund 0"]
+}
+
 test "an extra that nobody asked for is asked about" {
   var session = Session { said: "Bo: burger\nAnn: burger", printed: two_burgers }
   session.choose("Ann had the $12.00 one")
