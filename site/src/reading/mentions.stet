@@ -12,8 +12,11 @@ pub data Mention { people: List<Person>, words: List<Text> }
 // `words` has all those that may name a dish, and `own_words` those that come just after "my".
 pub data Subject { mentions: List<Mention>, words: List<Text>, own_words: List<Text> }
 
-const never_dishes = vocabulary.set_of("arrive arrived bag came come didnt food lunch missing never showed sign where")
-const after_address = vocabulary.set_of("can could i im my our said says the thinks we where wheres")
+const never_dishes =
+  vocabulary.set_of("arrive arrived bag came come didnt food lunch missing never showed sign where")
+
+const after_address =
+  vocabulary.set_of("can could i im my our said says the thinks we where wheres")
 
 data Token { text: Text, key: Text }
 data Span { people: List<Person>, start: Int, end: Int }
@@ -89,14 +92,22 @@ fn is_in_dish(tokens: [Token], span: Span, dishes: [Text]) -> Bool {
 
 // "Bo, the soup never came" is said to Bo, and isn't about Bo's soup.
 fn is_addressed(tokens: [Token], span: Span, people: [Person]) -> Bool {
-  if has_any(tokens.map(token => token.key), ["your", "yours", "his", "her", "their"]) { return false }
+  if has_any(tokens.map(token => token.key), ["your", "yours", "his", "her", "their"]) {
+    return false
+  }
+
   (text, next) = (tokens[span.end - 1].text, key_at(tokens, span.end))
   is_possessive = text.lower_ascii().replace("’", "'").contains("'s")
   starts_list = next == "and"
     or (name_at(tokens, span.end, people) is some(second)
       and (key_at(tokens, second.end) == "and" or tokens[second.end - 1].text.ends_with(",")))
-  if is_possessive or starts_list or key_at(tokens, span.start - 1) is "for" | "and" { return false }
+  if is_possessive or starts_list or key_at(tokens, span.start - 1) is "for" | "and" {
+    return false
+  }
 
   is_tagged = tokens[span.start].text.starts_with("@") and next is not "never" | "didnt" | "is"
-  is_tagged or next.is_empty() or after_address.has(next) or text.bytes.last() is some(',' | '.' | ':' | '!' | '?')
+  is_tagged
+    or next.is_empty()
+    or after_address.has(next)
+    or text.bytes.last() is some(',' | '.' | ':' | '!' | '?')
 }
