@@ -155,3 +155,9 @@ test "a leftover that everyone had leaves out someone who didn't order" {
   session.choose("Everyone")
   expect owed(session.lunch()) == ["Ann 1100", "Bo 0", "Cy 500", "refund 0"]
 }
+
+test "no more is claimed back than was paid" {
+  var session = Session { said: "Ann: pho", printed: "PHO 9.00\nPROMO 10.00" }
+  session.choose("Claim it back")
+  expect owed(session.lunch()) == ["Ann 0", "refund 0"]
+}
