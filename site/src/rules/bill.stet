@@ -23,17 +23,18 @@ pub fn Bill.food(self) -> Size { @charges.sum(charge => Int(charge.amount)) }
 pub fn Bill.gap(self) -> Int { @total - (@food() + @tax + @fees - @discount) }
 
 // A total that's too low counts as a discount, and one that's too high as a fee, unless it's
-// disputed. A discount comes off the food first, then the fees, and then the tax.
+// disputed. A discount comes off the food first, then the fees, and then the tax. No more than
+// the total can be claimed back.
 pub fn Bill.extras(self) -> Extras {
   claim @food() - result.discount + result.tax + result.fees + result.excess == @total
   claim result.discount <= @food() and (@food() > 0 or result.tax == 0)
-  claim result.excess == (if @disputes_excess { max(0, @gap()) } else { 0 })
+  claim result.excess == (if @disputes_excess { min(@total, max(0, @gap())) } else { 0 })
   claim if @gap() == 0 and @discount <= @food() and @food() > 0 {
     result.discount == @discount and result.tax == @tax and result.fees == @fees
   }
 
   (food, gap) = (@food(), @gap())
-  excess = if @disputes_excess { max(0, gap) } else { 0 }
+  excess = if @disputes_excess { min(@total, max(0, gap)) } else { 0 }
   discount = @discount + max(0, -gap)
   fees = @fees + max(0, gap) - excess
   off_food = min(discount, food)
