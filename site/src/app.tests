@@ -72,6 +72,36 @@ test "answers outlast a mended paste, until they're forgotten" {
   expect tab.texts(css(".tally dd")) == ["$17.00", "$0.00", "$17.00"]
 }
 
+test "a mark stays on its line when another of that name is typed above it" {
+  tab = open_lunch("Ann: soup\nBo: large soup", "SOUP 5.00")
+  tab.click("Never arrived: SOUP for Ann")
+  tab.reload()
+  tab.click("Paste")
+
+  // On the way, the marked line is gone, and another is the only soup.
+  for text in ["", "SOUP 6.00", "SOUP 6.00\n  LARGE 2.00\nSOUP 5.00"] {
+    tab.type("The receipt", text)
+  }
+
+  tab.click("Untangle it")
+  expect tab.texts(css(".tally dd")) == ["$8.00", "$5.00", "$13.00"]
+}
+
+test "a mark that an earlier version saved stays on its line too" {
+  tab = open_tab("/")
+  tab.store(
+    :local,
+    "lunch",
+    `{"chat":"Ann: soup","receipt":"SOUP 5.00","answers":{"marks":{"SOUP#1":"missing"}}}`,
+  )
+  tab.reload()
+  expect tab.texts(css(".tally dd")) == ["$0.00", "$5.00", "$5.00"]
+  tab.click("Paste")
+  tab.type("The receipt", "SOUP 6.00\nSOUP 5.00")
+  tab.click("Untangle it")
+  expect tab.texts(css(".tally dd")) == ["$6.00", "$5.00", "$11.00"]
+}
+
 test "every step fits a phone" {
   set_time_limit(120s)
   tab = open_example()

@@ -1,8 +1,9 @@
-// What the payer has told the page. Answers are filed under keys that are made from names, and not
-// positions, so they still apply after a typo in the chat or the receipt has been mended.
+// What the payer has told the page. Answers are filed under keys, which stay with their lines when
+// the chat or the receipt is changed.
 import json { Json }
 import ../rules/charges { Person }
 import ../rules/money { Cents }
+import ./looks { Look, recognize }
 
 pub type Key = Text
 
@@ -30,9 +31,29 @@ pub data Answers {
   splits_fees_evenly: Bool = false,
   // How much each person has paid back.
   repaid: Map<Person, Int> = Map(),
+  // How each line read when the latest answer was given, in the receipt's order.
+  lines: Map<Key, Look> = Map(),
+  // The names of the lines that had gone by then. Their keys are never used again.
+  gone: Map<Key, Text> = Map(),
 }
 
 pub Answers is Json
+
+// Whether these are the same answers, however their lines read.
+pub fn Answers.say_the_same(self, other: Answers) -> Bool {
+  self == Answers { ..copy other, lines: copy @lines, gone: copy @gone }
+}
+
+// Ties the answers to the lines as they read now.
+pub fn Answers.remember(edit self, lines: Map<Key, Look>) {
+  claim identical(self, Answers { ..old self, lines, gone: @gone })
+
+  for key, look in @lines {
+    if not lines.has(key) { @gone[key] = look.name }
+  }
+
+  @lines = lines
+}
 
 // Records that the payer chose this very item for the request. A pin doesn't show that, since
 // marking an item pins it to whichever request it happened to have.
@@ -47,4 +68,38 @@ pub fn KeyMaker.next(edit self, name: Str) -> Key {
   edit count = @counts.get_or_insert(name, 0)
   count += 1
   "{name}#{count}"
+}
+
+// Hands out the keys of the receipt's lines. `given` has those that it has handed out so far.
+pub type KeyBook { answers: read Answers, maker: KeyMaker, pub readonly given: Map<Key, Look> }
+
+pub fn KeyBook.new(answers: Answers) -> KeyBook {
+  KeyBook { answers, maker: KeyMaker(), given: Map() }
+}
+
+// These are all of the receipt's own lines, or all that are listed under one deal. Each that's
+// recognized gets the key that it had, and the others get keys that no answer is filed under.
+pub fn KeyBook.keys_for(edit self, lines: [Look]) -> List<Key> {
+  claim result.size == lines.size
+
+  deal = lines.first()?.deal
+  known = @answers.lines.filter((_, look) => look.deal == deal)
+  var keys = List<Key>()
+  for at, was in recognize(known.values(), lines) {
+    key = if was is some(position) { copy known.key_at(position) } else { @new_key(lines[at]) }
+    @given[key] = lines[at]
+    keys.push(key)
+  }
+
+  keys
+}
+
+fn KeyBook.new_key(edit self, look: Look) -> Key {
+  claim not @answers.lines.has(result) and not @answers.gone.has(result)
+
+  name = if look.deal is some(deal) { "{deal}/{look.name}" } else { copy look.name }
+  loop {
+    key = @maker.next(name)
+    if not @answers.lines.has(key) and not @answers.gone.has(key) { return key }
+  }
 }

@@ -2,6 +2,7 @@
 import ../rules/charges { Person }
 import ../rules/money { Cents }
 import ./answers { Answers, GapAnswer, Key, Mark, confirmation }
+import ./looks { Look }
 
 // An item, with the request that it's paired with. Deciding about the item pins the two together,
 // so that a soup which is marked as missing can't later turn into someone else's.
@@ -23,7 +24,10 @@ pub type Decision =
   | split_fees(evenly: Bool)
   | record_repayment(Person, amount: Int?)
 
-pub fn apply(edit answers: Answers, decision: Decision) {
+// `lines` has the receipt's lines as the payer sees them. An answer is tied to how they read.
+pub fn apply(edit answers: Answers, decision: Decision, lines: Map<Key, Look>) {
+  claim identical(answers.lines, lines)
+
   // An item that's marked as never delivered stays so until the payer marks it as something else.
   claim every item, mark in old answers.marks {
     if mark == :missing and not is_remarking(decision, item) { answers.marks.get(item) == :missing }
@@ -31,6 +35,7 @@ pub fn apply(edit answers: Answers, decision: Decision) {
 
   claim if decision is :mark(target, mark) { answers.marks.get(target.item) == mark }
 
+  answers.remember(lines)
   match decision {
     :pair(request, item, mark) => pair(edit answers, request, item, mark)
     :confirm(request, item) => {

@@ -8,8 +8,9 @@ import ../reading/vocabulary
 import ../reading/words
 import ../rules/money
 import ../rules/spread { even_parts, spread }
-import ./answers { Answers, Key, KeyMaker }
+import ./answers { Answers, Key, KeyBook }
 import ./extras { Extras, hand_out }
+import ./looks { Look }
 
 // Where a separate price came from. `elsewhere` is another line of the same receipt.
 pub type PriceSource = printed | elsewhere | typed | guessed
@@ -33,7 +34,8 @@ pub data Item {
 pub type Terms = bundle(amount: Size) | offer(Offer)
 pub data Deal { key: Key, name: Text, terms: Terms, quantity: Quantity = 1 }
 
-pub data Basket { items: List<Item> = [], deals: List<Deal> = [] }
+// `lines` says how each item and each deal reads, by its key.
+pub data Basket { items: List<Item> = [], deals: List<Deal> = [], lines: Map<Key, Look> = Map() }
 
 pub fn Deal.price_of_one(self) -> Size? {
   if @terms is :bundle(amount) { amount / @quantity } else { none }
@@ -42,8 +44,12 @@ pub fn Deal.price_of_one(self) -> Size? {
 // A meal deal is usually a main, a side and a drink.
 const usual_deal_size = 3
 
-// The options that were asked for on each item or deal.
-pub type Wishes = Map<Key, List<Term>>
+// The options that were asked for on each purchase's items, in order, by the purchase's position.
+pub type Wishes = Map<Size, List<List<Term>>>
+
+fn wished_on(wishes: Wishes, purchase: Size, item: Size) -> List<Term> {
+  copy ((wishes.get(purchase) else return []).get(item) else return [])
+}
 
 pub fn itemize(
   receipt: Receipt,
@@ -51,44 +57,91 @@ pub fn itemize(
   answers: Answers,
   wishes: Wishes = Map(),
 ) -> Basket {
-  var basket = Basket {}, keys = KeyMaker()
+  units = units_in(receipt.purchases, wishes)
+  offers = receipt.offers.map(offer => Look { name: offer.name, price: offer.saving })
+  var basket = Basket {}, book = KeyBook(answers)
+  keys = book.keys_for(units.map(unit => unit.look()) + offers)
   prices = PriceList { known: known_prices(receipt), typed: answers.prices }
-  for at, purchase in receipt.purchases {
-    if not purchase.parts.is_empty() {
-      parts = main_dish(purchase, requests) + purchase.parts
-      bundle = Purchase { ..copy purchase, parts }
-      basket.add_bundle(keys.next(purchase.name), bundle, at, prices, wishes)
-      continue
-    }
-
-    item_keys = List.filled_by(purchase.quantity, _ => keys.next(purchase.name))
-    extras = hand_out(purchase.options, item_keys.map(key => wishes.get(key) else []))
-
-    // A markdown comes off the extras only once the rest of the line is free.
-    for_extras = min(purchase.amount, extras.sum(it => Int(it.cost())))
-    surcharges = spread(for_extras, extras.map(it => it.cost()))
-    shared = purchase.amount - for_extras
-    for index, base in even_parts(shared, purchase.quantity) {
-      (key, price) = (item_keys[index], base + surcharges[index])
-      if answers.parts.get(key) is some(dishes) {
-        bundle = opened_up(purchase.name, price, extras[index], dishes, requests)
-        basket.add_bundle(key, bundle, at, prices, wishes)
-      } else {
-        basket.items.push(Item {
-          key,
-          name: purchase.name,
-          notes: extras[index].names(),
-          markdowns: copy purchase.markdowns,
-          price,
-          menu_price: shared / purchase.quantity + extras[index].menu_cost,
-          purchase: at,
-        })
-      }
+  for at, unit in units {
+    key = keys[at]
+    if not unit.purchase.parts.is_empty() {
+      parts = main_dish(unit.purchase, requests) + unit.purchase.parts
+      bundle = Purchase { ..copy unit.purchase, parts }
+      basket.add_bundle(edit book, key, bundle, unit, prices, wishes)
+    } else if answers.parts.get(key) is some(dishes) {
+      basket.add_bundle(edit book, key, opened_up(unit, dishes, requests), unit, prices, wishes)
+    } else {
+      basket.items.push(Item {
+        key,
+        name: unit.purchase.name,
+        notes: unit.extras.names(),
+        markdowns: copy unit.purchase.markdowns,
+        price: unit.price,
+        menu_price: unit.menu_price,
+        purchase: unit.position,
+      })
     }
   }
 
-  for offer in receipt.offers { basket.add_offer(keys.next(offer.name), offer, answers) }
+  for at, offer in receipt.offers { basket.add_offer(keys[units.size + at], offer, answers) }
+  basket.lines = book.given
   basket
+}
+
+// One helping of a plain line, or the whole of a line that lists its parts.
+data Unit {
+  purchase: read Purchase,
+  position: Size,
+  price: Size,
+  menu_price: Size,
+  extras: Extras = Extras {},
+}
+
+fn units_in(purchases: [Purchase], wishes: Wishes) -> List<Unit> {
+  var units = List<Unit>()
+  for position, purchase in purchases {
+    if purchase.parts.is_empty() {
+      units.append(helpings_of(purchase, position, wishes))
+    } else {
+      price = purchase.charged()
+      units.push(Unit { purchase, position, price, menu_price: price })
+    }
+  }
+
+  units
+}
+
+fn helpings_of(purchase: Purchase, position: Size, wishes: Wishes) -> List<Unit> {
+  wished = List.filled_by(purchase.quantity, at => wished_on(wishes, position, at))
+  extras = hand_out(purchase.options, wished)
+
+  // A markdown comes off the extras only once the rest of the line is free.
+  for_extras = min(purchase.amount, extras.sum(it => Int(it.cost())))
+  surcharges = spread(for_extras, extras.map(it => it.cost()))
+  shared = purchase.amount - for_extras
+  var units = List<Unit>()
+  for at, base in even_parts(shared, purchase.quantity) {
+    units.push(Unit {
+      purchase,
+      position,
+      price: base + surcharges[at],
+      menu_price: shared / purchase.quantity + extras[at].menu_cost,
+      extras: extras[at],
+    })
+  }
+
+  units
+}
+
+fn Unit.look(self) -> Look {
+  details = if @purchase.parts.is_empty() {
+    @extras.names()
+  } else {
+    @purchase.options.map(option => option.name)
+      + @purchase.parts.flat_map(part => [part.name] + part.options.map(option => option.name))
+  }
+
+  Look { name: @purchase.name, price: @menu_price, details }
 }
 
 // "BIG MAC MEAL" lists its fries and its drink, but only its own name says that there's a burger.
@@ -110,33 +163,35 @@ pub fn without_deal_words(name: Str) -> Text {
 }
 
 // A deal that the receipt shows as one line, with the dishes that the payer says were in it.
-fn opened_up(
-  name: Str,
-  amount: Size,
-  extras: Extras,
-  dishes: [Text],
-  requests: [Request],
-) -> Purchase {
-  bundle = Purchase { name, quantity: 1, amount, parts: dishes.map(dish => Part { name: dish }) }
+fn opened_up(unit: Unit, dishes: [Text], requests: [Request]) -> Purchase {
+  name = unit.purchase.name
+  bundle = Purchase {
+    name,
+    quantity: 1,
+    amount: unit.price,
+    parts: dishes.map(dish => Part { name: dish }),
+  }
+
   var main = main_dish(bundle, requests)
   if main.is_empty() and requests.any(it => likeness.compare(it.dish, name).is_close) {
     main = [Part { name: "Rest of {name}" }]
   }
 
   var parts = main + bundle.parts
-  if edit parts.first() is some(first) { first.options = extras.options }
+  if edit parts.first() is some(first) { first.options = unit.extras.options }
   Purchase { ..bundle, parts }
 }
 
 fn Basket.add_bundle(
   edit self,
+  edit book: KeyBook,
   key: Key,
   purchase: Purchase,
-  position: Size,
+  unit: Unit,
   prices: PriceList,
   wishes: Wishes,
 ) {
-  var keys = KeyMaker(), items = List<Item>()
+  var items = List<Item>(), lines = List<Look>()
 
   // Two deals may list their parts once between them, or once each.
   is_listed_once =
@@ -146,33 +201,37 @@ fn Basket.add_bundle(
     above: [Option] = if at == 0 { purchase.options[..] } else { [] }
     (price, source) = prices.of(part, purchase)
     count = if is_listed_once { purchase.quantity } else { part.quantity }
-    item_keys = List.filled_by(count, _ => "{key}/{keys.next(part.name)}")
-    extras = hand_out(above + part.options, item_keys.map(it => wishes.get(it) else []))
+    wished = List.filled_by(count, index => wished_on(wishes, unit.position, items.size + index))
+    extras = hand_out(above + part.options, wished)
 
     // One that's on all of the deals is part of their price, and not of a dish's.
     on_dish = above.filter(it => it.reach(purchase.quantity) < purchase.quantity) + part.options
     shared = on_dish.filter(it => it.reach(count) == count).sum(it => Int(it.cost))
     for index, base in even_parts(shared, count) {
+      // A price that the payer types is no part of how a line reads.
+      (notes, for_options) = (extras[index].names(), shared / count + extras[index].menu_cost)
+      printed = (part.amount?.cents else 0) / part.quantity + for_options
+      lines.push(Look { name: part.name, price: printed, details: notes, deal: key })
       items.push(Item {
-        key: item_keys[index],
+        key: "",
         name: part.name,
-        notes: extras[index].names(),
+        notes,
         price: price + base + extras[index].cost(),
-        menu_price: price + shared / count + extras[index].menu_cost,
+        menu_price: price + for_options,
         source,
-        purchase: position,
+        purchase: unit.position,
         deal: @deals.size,
       })
     }
   }
 
-  amount = purchase.charged()
-  guess_prices(edit items, amount)
+  for at, part_key in book.keys_for(lines) { items[at].key = part_key }
+  guess_prices(edit items, unit.price)
   @items.append(items)
   @deals.push(Deal {
     key,
     name: purchase.name,
-    terms: :bundle(amount),
+    terms: :bundle(unit.price),
     quantity: purchase.quantity,
   })
 }

@@ -10,6 +10,7 @@ import ./extras
 import ./helpings
 import ./items { Basket, Deal, Item, Wishes }
 import ./ledger { Ledger }
+import ./looks { Look }
 import ./pairing { Pair }
 
 // What the payer is called if they aren't in the chat.
@@ -27,17 +28,19 @@ pub data Lunch {
   payer: Person,
   entries: List<Entry>,
   deals: List<Deal>,
+  lines: Map<Key, Look>,
   ledger: Ledger,
 }
 
 pub fn work_out(take chat: Chat, take receipt: Receipt, answers: Answers) -> Lunch {
-  var basket = items.itemize(receipt, chat.requests, answers)
-  helpings.note_toppings(edit chat.requests, basket.items)
-  if receipt.purchases.any(extras.may_combine) {
-    wishes = wishes_for(basket, chat.requests)
-    basket = items.itemize(receipt, chat.requests, answers, wishes)
+  wishes = if receipt.purchases.any(extras.may_combine) {
+    wishes_for(receipt, chat.requests)
+  } else {
+    Map()
   }
 
+  basket = items.itemize(receipt, chat.requests, answers, wishes)
+  helpings.note_toppings(edit chat.requests, basket.items)
   pairs = pairing.pair_up(chat.requests, basket, answers)
   diners = diners_in(chat, pairs)
   entries = List.filled_by(basket.items.size, at => {
@@ -61,19 +64,30 @@ pub fn work_out(take chat: Chat, take receipt: Receipt, answers: Answers) -> Lun
     entries.map(entry => if entry.eaters.is_empty() { [payer] } else { entry.eaters })
   ledger = Ledger(receipt, basket, eaters, answers)
   request_keys = pairing.request_keys(chat.requests)
-  Lunch { chat, receipt, request_keys, people, payer, entries, deals: basket.deals, ledger }
+  Lunch {
+    chat,
+    receipt,
+    request_keys,
+    people,
+    payer,
+    entries,
+    deals: basket.deals,
+    lines: basket.lines,
+    ledger,
+  }
 }
 
 // A trial pairing shows which options belong together. It leaves out the order of speaking and the
 // payer's answers, so that neither changes what's on an item.
-fn wishes_for(basket: Basket, requests: [Request]) -> Wishes {
+fn wishes_for(receipt: Receipt, take requests: List<Request>) -> Wishes {
+  basket = items.itemize(receipt, requests, Answers {})
+  helpings.note_toppings(edit requests, basket.items)
   by_name = requests.sorted_by(request => (request.speaker[..], request.dish[..]))
   var wishes: Wishes = Map()
   for at, pair in pairing.pair_up(by_name, basket, Answers {}) {
-    (item, request) = (basket.items[at], by_name[(pair else continue).request])
-    wish = helpings.asked_terms(request, dish_words(item.name))
-    if item.deal is some(deal) { _ = wishes.get_or_insert(basket.deals[deal].key, wish) }
-    wishes[item.key] = wish
+    item = basket.items[at]
+    wish = pair.map(it => helpings.asked_terms(by_name[it.request], dish_words(item.name)))
+    wishes.get_or_insert(item.purchase, []).push(wish else [])
   }
 
   wishes

@@ -1,5 +1,5 @@
 import ../rules/money
-import ./decisions
+import ./decisions { Decision }
 import ./example
 import ./question { Topic }
 import ./lunch { lunch_of, owed }
@@ -16,23 +16,28 @@ pub fn Session.labels(self) -> List<Text> {
   @questions().flat_map(question => question.choices).map(it => it.label)
 }
 
+pub fn Session.decide(edit self, decision: Decision) {
+  lines = @lunch().lines
+  decisions.apply(edit @answers, decision, lines)
+}
+
 pub fn Session.choose(edit self, label: Str) {
   choices = @questions().flat_map(question => question.choices)
   found = choices.first_where(it => it.label == label) else panic("no question offers {label}")
   :decide(decision) = found.outcome else panic("{label} decides nothing")
-  decisions.apply(edit @answers, decision)
+  @decide(decision)
 }
 
 // Marks the first of someone's lines, as its button on the receipt does.
 pub fn Session.mark_missing(edit self, person: Str) {
   lunch = @lunch()
   entry = lunch.entries.first_where(it => it.eaters.has(person)) else panic("{person} has no line")
-  decisions.apply(edit @answers, :mark(lunch.target(entry), :missing))
+  @decide(:mark(lunch.target(entry), :missing))
 }
 
 fn Session.fill(edit self, amount: money.Cents) {
   blanks = @questions().filter_map(question => question.blank)
-  decisions.apply(edit @answers, blanks[0].filled(amount))
+  @decide(blanks[0].filled(amount))
 }
 
 test "the example has five questions, and answering them leaves none" {
@@ -140,7 +145,7 @@ test "whatever is chosen, the example's questions run out" (picks: [Pick; 8]) {
     offered = question.choices.filter(it => it.outcome is :decide(_))
     :decide(decision) =
       offered[picks[turn % 8] % offered.size].outcome else panic("it was filtered")
-    decisions.apply(edit session.answers, decision)
+    session.decide(decision)
   }
 
   expect session.topics() == []

@@ -41,7 +41,7 @@ pub live receipt = read_receipt(@receipt_text)
 pub live answered = @store.value.answers
 pub live today = work_out(@orders, @receipt, @answered)
 pub live to_ask = open_questions(@today, @answered)
-pub live has_answers = @answered != Answers {}
+pub live has_answers = not @answered.say_the_same(Answers {})
 pub live can_undo = @history.can_undo()
 pub live can_redo = @history.can_redo()
 pub live has_food = not @receipt.purchases.is_empty()
@@ -56,11 +56,23 @@ pub fn go_to(next: Step) {
   Window.scroll_to("top")
 }
 
-pub fn set_chat(text: Str) { @store.change(saved => saved.chat = text) }
+pub fn set_chat(text: Str) {
+  tie_old_answers()
+  @store.change(saved => saved.chat = text)
+}
 
 pub fn set_receipt(text: Str) {
   @chosen_step = :paste
+  tie_old_answers()
   @store.change(saved => saved.receipt = text)
+}
+
+// Answers that an earlier version saved don't say how their lines read, so that's noted before
+// the paste changes.
+fn tie_old_answers() {
+  if not @has_answers or not @answered.lines.is_empty() { return }
+  lines = copy @today.lines
+  @store.change(saved => saved.answers.remember(lines))
 }
 
 pub fn load_example() {
@@ -81,9 +93,9 @@ pub fn forget_answers() {
 }
 
 pub fn decide(decision: Decision) {
-  before = copy @answered
-  @store.change(saved => decisions.apply(edit saved.answers, decision))
-  if @answered != before { @history.record(before) }
+  (before, lines) = (copy @answered, copy @today.lines)
+  @store.change(saved => decisions.apply(edit saved.answers, decision, lines))
+  if not @answered.say_the_same(before) { @history.record(before) }
 }
 
 pub fn undo_answer() {

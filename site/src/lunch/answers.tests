@@ -1,0 +1,91 @@
+import ./lunch { Entry, owed }
+import ./questions { Session }
+
+fn missing(session: Session) -> List<Text> {
+  session.lunch().entries.filter(entry => entry.mark == :missing).map(described)
+}
+
+fn described(entry: Entry) -> Text {
+  ([entry.item.name, "{entry.item.price}"] + entry.item.notes).join(" ")
+}
+
+fn Session.mark(edit self, line: Str) {
+  lunch = @lunch()
+  entry = lunch.entries.first_where(it => described(it) == line) else panic("{line} isn't there")
+  @decide(:mark(lunch.target(entry), :missing))
+}
+
+test "a mark stays on its soup when a large one is pasted above it" {
+  var session = Session { said: "Ann: soup\nBo: large soup", printed: "SOUP 5.00" }
+  session.mark_missing("Ann")
+  session.printed = "SOUP 6.00\n  LARGE 2.00\nSOUP 5.00"
+  expect owed(session.lunch()) == ["Ann 0", "Bo 800", "refund 500"]
+}
+
+test "a mark doesn't pass to another line when its own is taken out, or to a later one" {
+  var session = Session { said: "Ann: soup", printed: "SOUP 5.00\nSOUP 6.00" }
+  session.mark("SOUP 500")
+  session.printed = "SOUP 6.00"
+  expect missing(session) == []
+  session.decide(:split_fees(true))
+  session.printed = "SOUP 7.00\nSOUP 6.00"
+  expect missing(session) == []
+}
+
+test "a mark stays on its helping when the chat moves the options among a line's items" {
+  printed = "3 BURGER 30.00\n  1 ADD BACON 2.00\n  1 ADD EGG 1.50"
+  var session = Session { said: "Bo: bacon burger\nCy: burger with egg\nDee: burger", printed }
+  session.mark_missing("Bo")
+  session.said = "Bo: bacon burger\nAl: burger with egg\nDee: burger"
+  expect owed(session.lunch()) == ["Bo 0", "Al 1150", "Dee 1000", "refund 1200"]
+}
+
+test "the other answers stay on their lines too" {
+  var session = Session { said: "Ann: pho\nBo: fries", printed: "COMBO 12.00\nFLAN 4.00\nPHO 9.00" }
+  for label in ["Part of COMBO", "Everyone"] { session.choose(label) }
+  expect owed(session.lunch()) == ["Ann 1100", "Bo 1400", "refund 0"]
+  session.printed = "COMBO 20.00\nFLAN 1.00\n{session.printed}"
+  expect owed(session.lunch()) == ["Ann 3200", "Bo 1400", "refund 0"]
+}
+
+// Each has a soup that reads unlike any of the others.
+table Printed | text: Str                                  | soup: Str {
+  plain       | "SOUP 5.00"                                | "SOUP 500"
+  dearer      | "SOUP 6.00"                                | "SOUP 600"
+  large       | "SOUP 6.00\n  LARGE 2.00"                  | "SOUP 800 LARGE"
+  mild        | "SOUP 5.00\n  NO CHILI"                    | "SOUP 500 NO CHILI"
+  several     | "3 SOUP 21.00\n  1 ADD EGG 1.50"           | "SOUP 850 ADD EGG"
+  with_tea    | "COMBO 6.00\n  SOUP (4.00)\n  TEA (3.00)"  | "SOUP 400"
+  with_pho    | "COMBO 9.00\n  PHO (8.00)\n  SOUP (3.00)"  | "SOUP 300"
+  two_soups   | "COMBO 9.00\n  SOUP (9.00)\n  SOUP (2.00)" | "SOUP 200"
+}
+
+type Place = Int where 0 <= it <= 8
+type Edit = add(Printed, Place) | remove(Place) | move(Place, Place) | answer | reword(Bool)
+type Edits = List<Edit> where it.size <= 12
+
+test "whatever is done to the other lines, a mark stays on its own" (
+  marked: Printed,
+  others: [Printed; 2],
+  edits: Edits,
+) {
+  var rows = Set.of([others[0], marked, others[1]]).keys()
+  var session = Session { said: "Ann: soup", printed: rows.map(it => Text(it.text)).join("\n") }
+  session.mark(marked.soup)
+  for change in edits {
+    match change {
+      :add(row, at) => if row != marked { rows.insert(at % (rows.size + 1), row) }
+      :remove(at) => if rows[at % rows.size] != marked { _ = rows.remove(at % rows.size) }
+      :move(one, other) => rows.swap(one % rows.size, other % rows.size)
+      :answer => session.decide(:split_fees(not session.answers.splits_fees_evenly))
+      :reword(is_first) => session.said = if is_first {
+        "Al: large soup\n{session.said}"
+      } else {
+        "Bo: combo"
+      }
+    }
+
+    session.printed = rows.map(it => Text(it.text)).join("\n")
+    expect missing(session) == [marked.soup]
+  }
+}
