@@ -48,6 +48,53 @@ test "the other answers stay on their lines too" {
   expect owed(session.lunch()) == ["Ann 3200", "Bo 1400", "refund 0"]
 }
 
+test "a mark stays on its line when a deal that was opened up is given another dish" {
+  var session = Session {
+    said: "Ann: burger\nBo: fries\nCy: burger",
+    printed: "BURGER COMBO 12.00",
+  }
+
+  session.choose("Part of BURGER COMBO")
+  session.mark_missing("Ann")
+  session.choose("Part of BURGER COMBO")
+  expect missing(session) == ["BURGER 400"]
+}
+
+type Pick = Int where 0 <= it <= 99
+type Step = choose(Pick) | mark(Pick)
+type Steps = List<Step> where it.size <= 12
+
+test "no answer to a question takes a mark off the receipt" (steps: Steps) {
+  var session = Session {
+    said: "Ann: burger\nBo: fries, soup\nCy: burger\nDee: burger, coke\nEd: soup",
+    printed: "BURGER COMBO 12.00\nSOUP 5.00\nSOUP 6.00\nDEAL -1.00",
+  }
+
+  for step in steps {
+    lunch = session.lunch()
+    marked = lunch.entries.filter(entry => entry.mark == :missing).map(entry => entry.item)
+    match step {
+      :mark(pick) =>
+        session.decide(:mark(lunch.target(lunch.entries[pick % lunch.entries.size]), :missing))
+      :choose(pick) => {
+        choices = session.questions().flat_map(question => question.choices)
+        if choices.get(pick % max(1, choices.size))?.outcome is some(:decide(decision)) {
+          session.decide(decision)
+        }
+      }
+    }
+
+    entries = session.lunch().entries
+    for item in marked {
+      expect entries.any(
+        it => it.mark == :missing
+          and it.item.name == item.name
+          and it.item.purchase == item.purchase
+      )
+    }
+  }
+}
+
 // Each has a soup that reads unlike any of the others.
 table Printed | text: Str                                  | soup: Str {
   plain       | "SOUP 5.00"                                | "SOUP 500"

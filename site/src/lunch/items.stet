@@ -163,21 +163,16 @@ pub fn without_deal_words(name: Str) -> Text {
 }
 
 // A deal that the receipt shows as one line, with the dishes that the payer says were in it.
+// Only the first of them may be its main dish, so that a later one never replaces a marked part.
 fn opened_up(unit: Unit, dishes: [Text], requests: [Request]) -> Purchase {
-  name = unit.purchase.name
-  bundle = Purchase {
-    name,
-    quantity: 1,
-    amount: unit.price,
-    parts: dishes.map(dish => Part { name: dish }),
-  }
-
+  (name, named) = (unit.purchase.name, dishes.map(dish => Part { name: dish }))
+  bundle = Purchase { name, quantity: 1, amount: unit.price, parts: named.first_items(1) }
   var main = main_dish(bundle, requests)
   if main.is_empty() and requests.any(it => likeness.compare(it.dish, name).is_close) {
     main = [Part { name: "Rest of {name}" }]
   }
 
-  var parts = main + bundle.parts
+  var parts = main + named
   if edit parts.first() is some(first) { first.options = unit.extras.options }
   Purchase { ..bundle, parts }
 }
