@@ -60,6 +60,30 @@ test "a mark stays on its line when a deal that was opened up is given another d
   expect missing(session) == ["BURGER 400"]
 }
 
+test "the payer is told of a mark that has lost its line" {
+  var session = Session { said: "Ann: soup", printed: "SOUP 5.00" }
+  session.mark_missing("Ann")
+  expect session.topics() == []
+
+  // It's taken out, renamed, made into a deal, or hidden among other new soups.
+  session.printed = each("TEA 2.00", "SUOP 5.00", "SOUP DEAL 5.00\n  ROLL", "SOUP 6.00\nSOUP 7.00")
+  expect missing(session) == []
+  for evenly in [true, false] {
+    expect session.questions()[0].text.starts_with("SOUP was marked as never arrived, but")
+    session.decide(:split_fees(evenly))
+  }
+
+  session.choose("Forget the old mark")
+  expect not session.topics().has(:lost_mark)
+}
+
+test "the payer is told if a change to the chat takes away a marked main dish" {
+  var session = Session { said: "Ann: big mac\nBo: fries", printed: "BIG MAC MEAL 9.00\n  FRIES" }
+  session.mark_missing("Ann")
+  session.said = "Bo: fries"
+  expect session.topics() == [:lost_mark]
+}
+
 type Pick = Int where 0 <= it <= 99
 type Step = choose(Pick) | mark(Pick)
 type Steps = List<Step> where it.size <= 12
@@ -133,6 +157,6 @@ test "whatever is done to the other lines, a mark stays on its own" (
     }
 
     session.printed = rows.map(it => Text(it.text)).join("\n")
-    expect missing(session) == [marked.soup]
+    expect missing(session) == [marked.soup] and not session.topics().has(:lost_mark)
   }
 }

@@ -11,6 +11,7 @@ pub data Choice { label: Text, outcome: Outcome }
 pub type Blank = separate_price(name: Text) | limit(decisions.Target)
 
 pub table Topic | title: Str {
+  lost_mark     | "Which line?"
   helping       | "Who had which?"
   complaint     | "Never arrived?"
   guess         | "Same dish?"
