@@ -111,6 +111,11 @@ test "a lunch for forty is paired and settled" {
     == List.filled_by(39, at => "Guest{at + 1} 1600") + ["Guest40 1120", "refund 480"]
 }
 
+test "a receipt of many lines at the highest price is settled" {
+  lunch = lunch_of("Ann: pho", "PHO 999999.99\n".repeat(31) + "TAX 999999.99\n".repeat(31))
+  expect owed(lunch) == ["Ann {62 * 99_999_999}", "refund 0"]
+}
+
 test "a dispute claims only what's unexplained, and not the fees or the discount" {
   answers = Answers { gap: GapAnswer { amount: 100, is_disputed: true } }
   lunch = lunch_of("Ann: pho", "PHO 9.00\nPROMO -2.00\nDELIVERY 3.00\nTOTAL 11.00", answers)

@@ -1,5 +1,8 @@
 // What the restaurant charged, and how its figures are squared with the total that was paid.
+must only panic explicitly
+
 import ./charges { Charge }
+import ./money { add_up, as_sum }
 
 // `fees` covers delivery, service and the tip, and `discount` is off the whole order. `total` is
 // what was paid, even if the other figures don't add up to it.
@@ -17,7 +20,7 @@ pub data Bill {
 // explains, if that's being claimed back.
 pub data Extras { discount: Size, tax: Size, fees: Size, excess: Size }
 
-pub fn Bill.food(self) -> Size { @charges.sum(charge => Int(charge.amount)) }
+pub fn Bill.food(self) -> Size { add_up(@charges, charge => charge.amount) }
 
 // How much more the total is than the lines add up to. It's negative if the total is less.
 pub fn Bill.gap(self) -> Int { @total - (@food() + @tax + @fees - @discount) }

@@ -1,6 +1,8 @@
 // Cuts one charge on the receipt, which is a single dish or a meal deal, into the portions that
 // people pay for and the portions that the restaurant is asked to refund.
-import ./money { Cents }
+must only panic explicitly
+
+import ./money { Cents, add_up }
 import ./spread { spread }
 
 // People are known by their names.
@@ -36,7 +38,7 @@ spec fn is_due(dish: Dish, eater: Person?, amount: Int) -> Bool {
   eaters.has(person) and spread.is_fair(amount, owed, 1, eaters.size)
 }
 
-pub fn Charge.separate_price(self) -> Size { @dishes.sum(dish => Int(dish.price)) }
+pub fn Charge.separate_price(self) -> Size { add_up(@dishes, dish => dish.price) }
 
 pub fn Charge.saving(self) -> Size { max(0, @separate_price() - @amount) }
 

@@ -1,7 +1,24 @@
 // Amounts of money, which are whole numbers of cents everywhere in the page.
+must only panic explicitly
 
 // A longer number on a receipt is a barcode or a misprint, and not the price of a lunch.
 pub type Cents = Int where 0 <= it <= 99_999_999
+
+// A sum of amounts has to fit in a Size, which is some 700 million times the highest price.
+pub fn as_sum(cents: Int) -> Size {
+  proved require cents >= 0
+  claim result == cents
+
+  Size.of(cents) else panic("no receipt adds up to more than 2^56 cents")
+}
+
+pub inline fn add_up<T>(things: [T], amount: fn(T) -> Size) -> Size {
+  claim result == things.sum(it => Int(amount(it)))
+
+  var total: Size = 0
+  for thing in things { total = as_sum(total + amount(thing)) }
+  total
+}
 
 pub table Currency | symbol: Str {
   dollar           | "$"
@@ -17,7 +34,7 @@ pub fn Currency.used_in(text: Str) -> Currency {
 
 pub fn Currency.show(self, cents: Int) -> Text {
   sign = if cents < 0 { "−" } else { "" }
-  "{sign}{@symbol}{(cents.abs() / 100).with_commas()}.{(cents.abs() % 100).zero_pad(2)}"
+  "{sign}{@symbol}{(cents / 100).abs().with_commas()}.{(cents % 100).abs().zero_pad(2)}"
 }
 
 // Writes an amount as someone would type it, such as "1250.00".
@@ -35,7 +52,7 @@ pub fn read_amount(text: Str) -> Cents? {
   digits = bare.trim()
   mark = digits.bytes.find_last_where(c => c is '.' | ',')
   if mark is some(at) and digits.size - at <= 3 {
-    fraction = try digits[at + 1..].pad_end(2, '0').parse_digits(10)
+    fraction = try Cents.of(try digits[at + 1..].pad_end(2, '0').parse_digits(10))
     units = if at == 0 and digits.size > 1 { 0 } else { try read_units(digits[..at]) }
     return Cents.of(units * 100 + fraction)
   }

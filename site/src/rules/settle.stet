@@ -1,6 +1,9 @@
 // Settles a bill into what each person owes, and what the restaurant is asked to refund.
+must only panic explicitly
+
 import ./bill { Bill, Extras }
 import ./charges { Charge, Person, Portion }
+import ./money { add_up, as_sum }
 import ./spread { spread }
 
 // The share that has no person is the refund. Only that has an `overcharge`, which is what deals
@@ -15,9 +18,17 @@ pub data Share {
   excess: Size = 0,
 }
 
-pub fn Share.food(self) -> Int { @portions.sum(portion => Int(portion.paid)) + @overcharge }
+pub fn Share.food(self) -> Size {
+  claim result == food_cost(self)
 
-pub fn Share.separate_price(self) -> Int { @portions.sum(portion => Int(portion.separate)) }
+  as_sum(add_up(@portions, portion => portion.paid) + @overcharge)
+}
+
+pub fn Share.separate_price(self) -> Size {
+  claim result == separate_cost(self)
+
+  add_up(@portions, portion => portion.separate)
+}
 
 pub fn Share.total(self) -> Int {
   claim result == total_cost(self)
@@ -36,7 +47,9 @@ pub fn settle(bill: Bill) -> List<Share> {
   claim every share in result { total_cost(share) >= 0 }
 
   // Someone's food is just their own portions, which cost no more than they would separately.
-  claim every share in result[1..] { share.food() <= share.separate_price() and share.excess == 0 }
+  claim every share in result[1..] {
+    food_cost(share) <= separate_cost(share) and share.excess == 0
+  }
 
   // Nobody pays the tax on anyone else's food, or on food that's claimed back.
   claim every share in result {
@@ -48,6 +61,10 @@ pub fn settle(bill: Bill) -> List<Share> {
 
 pub spec fn food_cost(share: Share) -> Int {
   share.portions.sum(portion => Int(portion.paid)) + share.overcharge
+}
+
+pub spec fn separate_cost(share: Share) -> Int {
+  share.portions.sum(portion => Int(portion.separate))
 }
 
 pub spec fn total_cost(share: Share) -> Int {
@@ -83,7 +100,7 @@ fn food_shares(charges: [Charge]) -> List<Share> {
     invariant shares.sum(food_cost) == charges[..at].sum(it => Int(it.amount))
     invariant are_sorted_out(shares) and every share in shares { is_from(share, charges) }
 
-    shares[0].overcharge += charge.overcharge()
+    shares[0].overcharge = as_sum(shares[0].overcharge + charge.overcharge())
     spec before = shares.sum(food_cost)
     portions = charge.portions()
     for done, portion in portions {
@@ -123,7 +140,8 @@ fn with_extras(shares: [Share], extras: Extras, splits_fees_evenly: Bool) -> Lis
       and (i == 0 or result[i].excess == 0)
   }
 
-  foods = shares.map(share => Size(share.food()))
+  foods = shares.map(share => share.food())
+  prove foods.sum() == shares.sum(food_cost)
   discounts = spread(extras.discount, foods)
   taxes = spread(extras.tax, foods)
   fees = spread(extras.fees, fee_weights(foods, splits_fees_evenly))
@@ -150,6 +168,9 @@ fn fee_weights(foods: [Size], splits_evenly: Bool) -> List<Size> {
   claim (result[0] == 0) == (foods.size > 1)
 
   if foods.size == 1 { return [1] }
-  if splits_evenly or foods[1..].sum() == 0 { return [0] + List.filled(foods.size - 1, 1) }
+  if splits_evenly or foods[1..].all(food => food == 0) {
+    return [0] + List.filled(foods.size - 1, 1)
+  }
+
   [0] + foods[1..]
 }

@@ -1,4 +1,7 @@
 // Divides an amount of money in proportion to some weights, without losing or inventing a cent.
+must only panic explicitly
+
+import ./money { add_up }
 
 // Whatever one part loses by being rounded down is carried on to the next.
 pub fn spread(amount: Size, weights: [Size]) -> List<Size> {
@@ -16,15 +19,15 @@ pub fn spread(amount: Size, weights: [Size]) -> List<Size> {
   }
 
   if amount == 0 { return List.filled(weights.size, 0) }
-  whole = weights.sum(weight => Int(weight))
+  whole = add_up(weights, weight => weight)
   var parts = List<Size>(), carry = 0
   for at, weight in weights {
     invariant 0 <= carry < whole and parts.sum() * whole + carry == amount * weights[..at].sum()
     invariant every i in 0..at { is_fair(parts[i], amount, weights[i], whole) }
 
-    due = amount * weight + carry
-    parts.push(due / whole)
-    carry = due % whole
+    due = i128(amount) * weight + carry
+    parts.push(Int(due / whole))
+    carry = Int(due % whole)
   }
 
   parts
@@ -44,3 +47,4 @@ expect spread(100, [1, 1, 1]) == [33, 33, 34]
 expect spread(300, [950, 0, 550]) == [190, 0, 110]
 expect spread(1, [5, 5, 0]) == [0, 1, 0]
 expect spread(0, [0, 0]) == [0, 0]
+expect spread(4_000_000_000, [3_000_000_000, 1_000_000_000]) == [3_000_000_000, 1_000_000_000]
