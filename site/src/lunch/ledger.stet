@@ -1,7 +1,7 @@
 // Settles a receipt whose items have all been given a fate. The brief's three rules are claims on
 // the Ledger, so the page can't show figures that break them.
 import ../reading/receipt { Receipt }
-import ../rules/bill { Bill }
+import ../rules/bill { Bill, Extras }
 import ../rules/charges { Charge, Dish, Eaters, Fate, Person }
 import ../rules/settle { Share, food_cost, total_cost }
 import ./answers { Answers, Mark }
@@ -13,6 +13,7 @@ pub type Ledger {
   pub readonly total: Size,
   pub readonly marks: List<Mark?>,
   pub readonly charges: List<Charge>,
+  pub readonly extras: Extras,
   pub readonly shares: List<Share>,
 }
   claim settle.are_sorted_out(@shares)
@@ -34,6 +35,7 @@ pub fn Ledger.new(receipt: Receipt, basket: Basket, eaters: [Eaters], answers: A
   require eaters.size == basket.items.size
   claim result.total == receipt.total()
   claim result.marks == basket.items.map(item => answers.marks.get(item.key))
+  claim settle.are_extras_fair(result.shares, result.extras, answers.splits_fees_evenly)
 
   // Each portion is of one of the basket's items, at that item's price.
   claim every share in result.shares {
@@ -51,7 +53,7 @@ pub fn Ledger.new(receipt: Receipt, basket: Basket, eaters: [Eaters], answers: A
 
   charged = charges_for(basket, dishes)
   gap = receipt.gap()
-  shares = settle.settle(Bill {
+  paid = Bill {
     charges: charged,
     total: receipt.total(),
     tax: receipt.sum_of(:tax),
@@ -59,9 +61,15 @@ pub fn Ledger.new(receipt: Receipt, basket: Basket, eaters: [Eaters], answers: A
     discount: receipt.sum_of(:discount) + unspent_savings(basket.deals, charged),
     splits_fees_evenly: answers.splits_fees_evenly,
     disputes_excess: answers.gap is some(answer) and answer.amount == gap and answer.is_disputed,
-  })
+  }
 
-  Ledger { total: receipt.total(), marks, charges: charged, shares }
+  Ledger {
+    total: receipt.total(),
+    marks,
+    charges: charged,
+    extras: paid.extras(),
+    shares: settle.settle(paid),
+  }
 }
 
 fn fate_of(mark: Mark?, eaters: Eaters) -> Fate {

@@ -36,6 +36,15 @@ pub fn Bill.extras(self) -> Extras {
     result.discount == @discount and result.tax == @tax and result.fees == @fees
   }
 
+  claim if 0 < @food() and @discount + max(0, -@gap()) <= @food() {
+    result.discount == @discount + max(0, -@gap())
+      and result.tax == @tax
+      and result.fees + result.excess == @fees + max(0, @gap())
+  }
+
+  // Nothing is added to the food but the tax, the fees and what the total has beyond its lines.
+  claim result.tax + result.fees + result.excess <= @tax + @fees + max(0, @gap())
+
   (food, gap) = (@food(), @gap())
   excess = if @disputes_excess { min(@total, max(0, gap)) } else { 0 }
   discount = @discount + max(0, -gap)

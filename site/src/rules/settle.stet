@@ -56,6 +56,8 @@ pub fn settle(bill: Bill) -> List<Share> {
     spread.is_fair(share.tax, bill.extras().tax, food_cost(share), bill.food())
   }
 
+  claim are_extras_fair(result, bill.extras(), bill.splits_fees_evenly)
+
   with_extras(food_shares(bill.charges), bill.extras(), bill.splits_fees_evenly)
 }
 
@@ -81,6 +83,29 @@ pub spec fn are_sorted_out(shares: [Share]) -> Bool {
     and (every share in shares[1..] { share.portions.size > 0 and share.overcharge == 0 })
     and (every share in shares {
       every portion in share.portions { portion.eater == share.person }
+    })
+}
+
+// The tax, the discount and the fees are all handed out, and each part is within a cent of its due.
+pub spec fn are_extras_fair(shares: [Share], extras: Extras, splits_fees_evenly: Bool) -> Bool {
+  food = shares.sum(food_cost)
+  shares.size > 0
+    and shares.sum(share => Int(share.tax)) == extras.tax
+    and shares.sum(share => Int(share.discount)) == extras.discount
+    and shares.sum(share => Int(share.fees)) == extras.fees
+    and shares[0].excess == extras.excess
+    and (every share in shares {
+      spread.is_fair(share.tax, extras.tax, food_cost(share), food)
+        and spread.is_fair(share.discount, extras.discount, food_cost(share), food)
+    })
+    and (shares.size == 1 or shares[0].fees == 0)
+    and (every share in shares[1..] {
+      eaten = food - food_cost(shares[0])
+      if splits_fees_evenly or eaten == 0 {
+        spread.is_fair(share.fees, extras.fees, 1, shares.size - 1)
+      } else {
+        spread.is_fair(share.fees, extras.fees, food_cost(share), eaten)
+      }
     })
 }
 
@@ -130,6 +155,7 @@ fn with_extras(shares: [Share], extras: Extras, splits_fees_evenly: Bool) -> Lis
   proved require extras.tax == 0 or shares.sum(food_cost) > 0
   claim result.sum(total_cost)
     == shares.sum(food_cost) - extras.discount + extras.tax + extras.fees + extras.excess
+  claim are_extras_fair(result, extras, splits_fees_evenly)
   claim result.size == shares.size
   claim every i in 0..shares.size {
     result[i].person == shares[i].person
@@ -153,6 +179,10 @@ fn with_extras(shares: [Share], extras: Extras, splits_fees_evenly: Bool) -> Lis
         + taxes[..at].sum()
         + fees[..at].sum()
         + (if at == 0 { 0 } else { extras.excess })
+    invariant full.sum(food_cost) == shares[..at].sum(food_cost)
+    invariant full.sum(it => Int(it.tax)) == taxes[..at].sum()
+    invariant full.sum(it => Int(it.discount)) == discounts[..at].sum()
+    invariant full.sum(it => Int(it.fees)) == fees[..at].sum()
 
     excess = if at == 0 { extras.excess } else { 0 }
     full.push(Share { ..share, discount: discounts[at], tax: taxes[at], fees: fees[at], excess })
@@ -166,6 +196,13 @@ fn fee_weights(foods: [Size], splits_evenly: Bool) -> List<Size> {
   proved require foods.size > 0
   claim result.size == foods.size and result.sum() > 0
   claim (result[0] == 0) == (foods.size > 1)
+  claim if foods.size > 1 and (splits_evenly or foods.sum() == foods[0]) {
+    result.sum() == foods.size - 1 and every i in 1..foods.size { result[i] == 1 }
+  }
+
+  claim if not splits_evenly and foods.sum() != foods[0] {
+    result.sum() == foods.sum() - foods[0] and every i in 1..foods.size { result[i] == foods[i] }
+  }
 
   if foods.size == 1 { return [1] }
   if splits_evenly or foods[1..].all(food => food == 0) {
