@@ -35,7 +35,14 @@ pub type Terms = bundle(amount: Size) | offer(Offer)
 pub data Deal { key: Key, name: Text, terms: Terms, quantity: Quantity = 1 }
 
 // `lines` says how each item and each deal reads, by its key.
-pub data Basket { items: List<Item> = [], deals: List<Deal> = [], lines: Map<Key, Look> = Map() }
+pub type Basket {
+  pub readonly items: List<Item> = [],
+  pub readonly deals: List<Deal> = [],
+  pub readonly lines: Map<Key, Look> = Map(),
+}
+  claim every item in @items {
+    if item.deal is some(deal) { deal < @deals.size }
+  }
 
 pub fn Deal.price_of_one(self) -> Size? {
   if @terms is :bundle(amount) { amount / @quantity } else { none }

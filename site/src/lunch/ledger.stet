@@ -2,7 +2,8 @@
 // the Ledger, so the page can't show figures that break them.
 import ../reading/receipt { Receipt }
 import ../rules/bill { Bill, Extras }
-import ../rules/charges { Charge, Dish, Eaters, Fate, Person }
+import ../rules/charges { Charge, Dish, Eaters, Fate, Person, listed }
+import ../rules/money { add_up }
 import ../rules/settle { Share, food_cost, total_cost }
 import ./answers { Answers, Mark }
 import ./items { Basket, Deal }
@@ -36,6 +37,9 @@ pub fn Ledger.new(receipt: Receipt, basket: Basket, eaters: [Eaters], answers: A
   claim result.total == receipt.total()
   claim result.marks == basket.items.map(item => answers.marks.get(item.key))
   claim settle.are_extras_fair(result.shares, result.extras, answers.splits_fees_evenly)
+
+  // Each item is charged exactly once, between those who ate it and the refund.
+  claim every at, item in basket.items { settle.covered_by(result.shares, at) == item.price }
 
   // Each portion is of one of the basket's items, at that item's price.
   claim every share in result.shares {
@@ -82,28 +86,64 @@ fn fate_of(mark: Mark?, eaters: Eaters) -> Fate {
 }
 
 fn charges_for(basket: Basket, dishes: [Dish]) -> List<Charge> {
+  proved require are_dishes_of(basket, dishes)
+  claim every at, dish in dishes { settle.listed_in(result, at) == dish.price }
   claim every charge in result {
     every dish in charge.dishes { dishes.has(dish) }
   }
 
   var charged = List<Charge>()
   for at, deal in basket.deals {
-    parts = dishes.filter(dish => basket.items[dish.item].deal == at)
+    invariant every index, item in basket.items {
+      settle.listed_in(charged, index)
+        == if item.deal is some(its) and its < at { Int(item.price) } else { 0 }
+    }
+
+    parts = dishes_in(basket, dishes, at)
     amount = match deal.terms {
       :bundle(price) => price
-      :offer(offer) => max(0, parts.sum(dish => Int(dish.price)) - offer.saving)
+      :offer(offer) => max(0, add_up(parts, dish => dish.price) - offer.saving)
     }
 
     charged.push(Charge { dishes: parts, amount })
   }
 
-  for dish in dishes {
-    if basket.items[dish.item].deal is none {
-      charged.push(Charge { dishes: [dish], amount: dish.price })
+  singles = dishes_in(basket, dishes, none)
+  spec in_deals = charged
+  for at, dish in singles {
+    invariant every item: Size {
+      settle.listed_in(charged, item)
+        == settle.listed_in(in_deals, item) + listed(singles[..at], item)
     }
+
+    charged.push(Charge { dishes: [dish], amount: dish.price })
   }
 
   charged
+}
+
+spec fn are_dishes_of(basket: Basket, dishes: [Dish]) -> Bool {
+  dishes.size == basket.items.size
+    and every at, dish in dishes { dish.item == at and dish.price == basket.items[at].price }
+}
+
+fn dishes_in(basket: Basket, dishes: [Dish], deal: Size?) -> List<Dish> {
+  proved require are_dishes_of(basket, dishes)
+  claim every dish in result { dishes.has(dish) and basket.items[dish.item].deal == deal }
+  claim every at, item in basket.items {
+    listed(result, at) == if item.deal == deal { Int(item.price) } else { 0 }
+  }
+
+  var found = List<Dish>()
+  for done, dish in dishes {
+    invariant every at, item in basket.items {
+      listed(found, at) == if at < done and item.deal == deal { Int(item.price) } else { 0 }
+    }
+
+    if basket.items[done].deal == deal { found.push(dish) }
+  }
+
+  found
 }
 
 // Whatever an offer saves beyond the price of its items comes off the whole order.

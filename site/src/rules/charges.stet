@@ -45,10 +45,21 @@ pub fn Charge.saving(self) -> Size { max(0, @separate_price() - @amount) }
 // A deal that costs more than its parts is the restaurant's mistake, so the excess is claimed back.
 pub fn Charge.overcharge(self) -> Size { max(0, @amount - @separate_price()) }
 
+// How much of an item's own price these portions cover.
+pub spec fn covered(portions: [Portion], item: Int) -> Int {
+  portions.sum(portion => if portion.dish.item == item { Int(portion.separate) } else { 0 })
+}
+
+// An item's own price, as many times as it's among these dishes.
+pub spec fn listed(dishes: [Dish], item: Int) -> Int {
+  dishes.sum(dish => if dish.item == item { Int(dish.price) } else { 0 })
+}
+
 // Spreads the saving over the portions, in proportion to their separate prices.
 pub fn Charge.portions(self) -> List<Portion> {
   claim result.sum(portion => Int(portion.paid)) + @overcharge() == @amount
   claim result.sum(portion => Int(portion.separate)) == @separate_price()
+  claim every item: Size { covered(result, item) == listed(@dishes, item) }
   claim every portion in result { @dishes.has(portion.dish) }
   claim every portion in result {
     spread.is_fair(portion.separate - portion.paid, @saving(), portion.separate, @separate_price())
@@ -62,6 +73,9 @@ pub fn Charge.portions(self) -> List<Portion> {
       == at_full_price[..at].sum(it => Int(it.separate))
     invariant portions.sum(it => Int(it.paid))
       == portions.sum(it => Int(it.separate)) - savings[..at].sum()
+    invariant every item: Size {
+      covered(portions, item) == covered(at_full_price[..at], item)
+    }
 
     portions.push(Portion { ..portion, paid: portion.separate - savings[at] })
   }
@@ -71,10 +85,16 @@ pub fn Charge.portions(self) -> List<Portion> {
 
 fn Charge.portions_at_full_price(self) -> List<Portion> {
   claim result.sum(portion => Int(portion.separate)) == @dishes.sum(dish => Int(dish.price))
+  claim every item: Size { covered(result, item) == listed(@dishes, item) }
   claim every portion in result { @dishes.has(portion.dish) }
 
   var portions = List<Portion>()
-  for dish in @dishes { portions.append(dish.portions()) }
+  for at, dish in @dishes {
+    invariant every item: Size { covered(portions, item) == listed(@dishes[..at], item) }
+
+    portions.append(dish.portions())
+  }
+
   portions
 }
 
@@ -89,7 +109,14 @@ fn Dish.owed(self) -> Size {
 // Divides a dish evenly among its eaters. Whatever they don't owe is a portion to claim back.
 fn Dish.portions(self) -> List<Portion> {
   claim result.sum(portion => Int(portion.separate)) == @price
+  claim every item: Size {
+    covered(result, item) == if item == @item { Int(@price) } else { 0 }
+  }
+
   claim every portion in result { portion.dish == self }
+  claim if @fate is :eaten(eaters, _) {
+    result.size >= eaters.size and every at, eater in eaters { result[at].eater == eater }
+  }
 
   :eaten(eaters, _) = @fate else return [@portion(none, @price)]
   parts = spread(@owed(), List.filled(eaters.size, 1))

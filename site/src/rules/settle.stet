@@ -2,7 +2,7 @@
 must only panic explicitly
 
 import ./bill { Bill, Extras }
-import ./charges { Charge, Person, Portion }
+import ./charges { Charge, Person, Portion, covered, listed }
 import ./money { add_up, as_sum }
 import ./spread { spread }
 
@@ -42,6 +42,7 @@ pub fn settle(bill: Bill) -> List<Share> {
   claim result.sum(total_cost) == bill.total
   claim are_sorted_out(result)
   claim every share in result { is_from(share, bill.charges) }
+  claim every item: Size { covered_by(result, item) == listed_in(bill.charges, item) }
 
   // The bill never pays anyone to eat.
   claim every share in result { total_cost(share) >= 0 }
@@ -109,6 +110,14 @@ pub spec fn are_extras_fair(shares: [Share], extras: Extras, splits_fees_evenly:
     })
 }
 
+pub spec fn covered_by(shares: [Share], item: Int) -> Int {
+  shares.sum(share => covered(share.portions, item))
+}
+
+pub spec fn listed_in(charges: [Charge], item: Int) -> Int {
+  charges.sum(charge => listed(charge.dishes, item))
+}
+
 pub spec fn is_from(share: Share, charges: [Charge]) -> Bool {
   every portion in share.portions {
     any charge in charges { charge.dishes.has(portion.dish) }
@@ -119,11 +128,13 @@ fn food_shares(charges: [Charge]) -> List<Share> {
   claim result.sum(food_cost) == charges.sum(charge => Int(charge.amount))
   claim are_sorted_out(result)
   claim every share in result { is_from(share, charges) }
+  claim every item: Size { covered_by(result, item) == listed_in(charges, item) }
 
   var shares: List<Share> = [Share { person: none }]
   for at, charge in charges {
     invariant shares.sum(food_cost) == charges[..at].sum(it => Int(it.amount))
     invariant are_sorted_out(shares) and every share in shares { is_from(share, charges) }
+    invariant every item: Size { covered_by(shares, item) == listed_in(charges[..at], item) }
 
     shares[0].overcharge = as_sum(shares[0].overcharge + charge.overcharge())
     spec before = shares.sum(food_cost)
@@ -131,6 +142,9 @@ fn food_shares(charges: [Charge]) -> List<Share> {
     for done, portion in portions {
       invariant shares.sum(food_cost) == before + portions[..done].sum(it => Int(it.paid))
       invariant are_sorted_out(shares) and every share in shares { is_from(share, charges) }
+      invariant every item: Size {
+        covered_by(shares, item) == listed_in(charges[..at], item) + covered(portions[..done], item)
+      }
 
       hand_out(edit shares, portion)
     }
@@ -141,6 +155,9 @@ fn food_shares(charges: [Charge]) -> List<Share> {
 
 fn hand_out(edit shares: List<Share>, portion: Portion) {
   claim shares.sum(food_cost) == (old shares).sum(food_cost) + portion.paid
+  claim every item: Size {
+    covered_by(shares, item) == covered_by(old shares, item) + covered([portion], item)
+  }
 
   if shares.find_where(share => share.person == portion.eater) is some(at) {
     shares[at].portions.push(portion)
@@ -156,6 +173,7 @@ fn with_extras(shares: [Share], extras: Extras, splits_fees_evenly: Bool) -> Lis
   claim result.sum(total_cost)
     == shares.sum(food_cost) - extras.discount + extras.tax + extras.fees + extras.excess
   claim are_extras_fair(result, extras, splits_fees_evenly)
+  claim every item: Size { covered_by(result, item) == covered_by(shares, item) }
   claim result.size == shares.size
   claim every i in 0..shares.size {
     result[i].person == shares[i].person
@@ -179,6 +197,7 @@ fn with_extras(shares: [Share], extras: Extras, splits_fees_evenly: Bool) -> Lis
         + taxes[..at].sum()
         + fees[..at].sum()
         + (if at == 0 { 0 } else { extras.excess })
+    invariant every item: Size { covered_by(full, item) == covered_by(shares[..at], item) }
     invariant full.sum(food_cost) == shares[..at].sum(food_cost)
     invariant full.sum(it => Int(it.tax)) == taxes[..at].sum()
     invariant full.sum(it => Int(it.discount)) == discounts[..at].sum()
