@@ -1,19 +1,22 @@
 // Puts a line's options on its items. The receipt says how many have each, but not which.
 import ../reading/options { Term, agreement, terms_in }
 import ../reading/receipt { Option, Purchase }
+import ../rules/money { add_up, as_sum }
 import ../rules/spread { even_parts }
 
 // One item's options. Each has the cost that this item bears, except that one which is on all of
 // them is left in the line's price. `menu_cost` is their sum without any odd cent.
 pub data Extras { options: List<Option> = [], menu_cost: Size = 0 }
 
-pub fn Extras.cost(self) -> Size { @options.sum(option => Int(option.cost)) }
+pub fn Extras.cost(self) -> Size { add_up(@options, option => option.cost) }
 
 pub fn Extras.names(self) -> List<Text> { @options.map(option => option.name) }
 
 // `wishes` has what was asked for on each item. An option that nobody asked for goes on the
 // plainest ones.
 pub fn hand_out(printed: [Option], wishes: [List<Term>]) -> List<Extras> {
+  claim result.size == wishes.size
+
   seats = List.filled_by(wishes.size, at => at)
   appeal = printed.map(option => {
     terms = terms_in(option.name)
@@ -33,7 +36,7 @@ pub fn hand_out(printed: [Option], wishes: [List<Term>]) -> List<Extras> {
     for rank, part in even_parts(cost, reach) {
       at = keenest[rank]
       extras[at].options.push(Option { name: option.name, cost: part })
-      extras[at].menu_cost += cost / reach
+      extras[at].menu_cost = as_sum(extras[at].menu_cost + cost / reach)
       if appeal[index][at] <= 0 { loads[at] += 1 }
     }
   }

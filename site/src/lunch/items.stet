@@ -2,11 +2,11 @@
 import ../reading/chat { Request }
 import ../reading/likeness
 import ../reading/options { Term }
-import ../reading/receipt { Offer, Option, Part, Purchase, Receipt }
+import ../reading/receipt { Offer, Option, Part, Purchase, Receipt, charged_for, food_on }
 import ../reading/rows { Quantity }
 import ../reading/vocabulary
 import ../reading/words
-import ../rules/money
+import ../rules/money { add_up, as_sum }
 import ../rules/spread { even_parts, spread }
 import ./answers { Answers, Key, KeyBook }
 import ./extras { Extras, hand_out }
@@ -44,6 +44,31 @@ pub type Basket {
     if item.deal is some(deal) { deal < @deals.size }
   }
 
+// The separate prices of the items that are in this deal, or in none.
+pub spec fn price_in(items: [Item], deal: Size?) -> Int {
+  items.sum(item => if item.deal == deal { Int(item.price) } else { 0 })
+}
+
+// What the till charged for these deals, which are the basket's first.
+pub spec fn cost_of_deals(items: [Item], deals: [Deal]) -> Int {
+  last = deals.last() else return 0
+  cost_of_deals(items, deals[..deals.size - 1]) + match last.terms {
+    :bundle(amount) => Int(amount)
+    :offer(offer) => price_in(items, deals.size - 1) - offer.saving
+  }
+}
+
+pub spec fn cost_of(basket: Basket) -> Int {
+  price_in(basket.items, none) + cost_of_deals(basket.items, basket.deals)
+}
+
+proof fn deals_cost_the_same(before: [Item], after: [Item], deals: [Deal]) {
+  require every deal in 0..deals.size { price_in(before, deal) == price_in(after, deal) }
+  claim cost_of_deals(before, deals) == cost_of_deals(after, deals)
+
+  if deals.size > 0 { deals_cost_the_same(before, after, deals[..deals.size - 1]) }
+}
+
 pub fn Deal.price_of_one(self) -> Size? {
   if @terms is :bundle(amount) { amount / @quantity } else { none }
 }
@@ -64,12 +89,17 @@ pub fn itemize(
   answers: Answers,
   wishes: Wishes = Map(),
 ) -> Basket {
+  // No line of the receipt is lost or counted twice.
+  claim cost_of(result) == food_on(receipt)
+
   units = units_in(receipt.purchases, wishes)
   offers = receipt.offers.map(offer => Look { name: offer.name, price: offer.saving })
   var basket = Basket {}, book = KeyBook(answers)
   keys = book.keys_for(units.map(unit => unit.look()) + offers)
   prices = PriceList { known: known_prices(receipt), typed: answers.prices }
   for at, unit in units {
+    invariant cost_of(basket) == units[..at].sum(it => Int(it.price))
+
     key = keys[at]
     if not unit.purchase.parts.is_empty() {
       parts = main_dish(unit.purchase, requests) + unit.purchase.parts
@@ -78,19 +108,17 @@ pub fn itemize(
     } else if answers.parts.get(key) is some(dishes) {
       basket.add_bundle(edit book, key, opened_up(unit, dishes, requests), unit, prices, wishes)
     } else {
-      basket.items.push(Item {
-        key,
-        name: unit.purchase.name,
-        notes: unit.extras.names(),
-        markdowns: copy unit.purchase.markdowns,
-        price: unit.price,
-        menu_price: unit.menu_price,
-        purchase: unit.position,
-      })
+      basket.add_single(key, unit)
     }
   }
 
-  for at, offer in receipt.offers { basket.add_offer(keys[units.size + at], offer, answers) }
+  for at, offer in receipt.offers {
+    invariant cost_of(basket)
+      == receipt.purchases.sum(charged_for) - receipt.offers[..at].sum(it => Int(it.saving))
+
+    basket.add_offer(keys[units.size + at], offer, answers)
+  }
+
   basket.lines = book.given
   basket
 }
@@ -105,8 +133,12 @@ data Unit {
 }
 
 fn units_in(purchases: [Purchase], wishes: Wishes) -> List<Unit> {
+  claim result.sum(unit => Int(unit.price)) == purchases.sum(charged_for)
+
   var units = List<Unit>()
   for position, purchase in purchases {
+    invariant units.sum(unit => Int(unit.price)) == purchases[..position].sum(charged_for)
+
     if purchase.parts.is_empty() {
       units.append(helpings_of(purchase, position, wishes))
     } else {
@@ -119,20 +151,26 @@ fn units_in(purchases: [Purchase], wishes: Wishes) -> List<Unit> {
 }
 
 fn helpings_of(purchase: Purchase, position: Size, wishes: Wishes) -> List<Unit> {
+  claim result.sum(unit => Int(unit.price)) == purchase.amount
+
   wished = List.filled_by(purchase.quantity, at => wished_on(wishes, position, at))
   extras = hand_out(purchase.options, wished)
 
   // A markdown comes off the extras only once the rest of the line is free.
-  for_extras = min(purchase.amount, extras.sum(it => Int(it.cost())))
-  surcharges = spread(for_extras, extras.map(it => it.cost()))
+  costs = extras.map(it => it.cost())
+  for_extras = min(purchase.amount, add_up(costs, cost => cost))
+  surcharges = spread(for_extras, costs)
   shared = purchase.amount - for_extras
   var units = List<Unit>()
-  for at, base in even_parts(shared, purchase.quantity) {
+  bases = even_parts(shared, purchase.quantity)
+  for at, base in bases {
+    invariant units.sum(unit => Int(unit.price)) == bases[..at].sum() + surcharges[..at].sum()
+
     units.push(Unit {
       purchase,
       position,
       price: base + surcharges[at],
-      menu_price: shared / purchase.quantity + extras[at].menu_cost,
+      menu_price: as_sum(shared / purchase.quantity + extras[at].menu_cost),
       extras: extras[at],
     })
   }
@@ -184,6 +222,22 @@ fn opened_up(unit: Unit, dishes: [Text], requests: [Request]) -> Purchase {
   Purchase { ..bundle, parts }
 }
 
+fn Basket.add_single(edit self, key: Key, unit: Unit) {
+  claim cost_of(self) == cost_of(old self) + unit.price
+
+  @items.push(Item {
+    key,
+    name: unit.purchase.name,
+    notes: unit.extras.names(),
+    markdowns: copy unit.purchase.markdowns,
+    price: unit.price,
+    menu_price: unit.menu_price,
+    purchase: unit.position,
+  })
+
+  proof deals_cost_the_same(old @items, @items, @deals)
+}
+
 fn Basket.add_bundle(
   edit self,
   edit book: KeyBook,
@@ -193,6 +247,35 @@ fn Basket.add_bundle(
   prices: PriceList,
   wishes: Wishes,
 ) {
+  claim cost_of(self) == cost_of(old self) + unit.price
+
+  parts = parts_in(edit book, key, purchase, unit, prices, wishes)
+  deal = @deals.size
+  for part in take parts {
+    invariant every other: Size? {
+      other == deal or price_in(@items, other) == price_in(old @items, other)
+    }
+
+    @items.push(Item { ..part, deal })
+  }
+
+  proof deals_cost_the_same(old @items, @items, @deals)
+  @deals.push(Deal {
+    key,
+    name: purchase.name,
+    terms: :bundle(unit.price),
+    quantity: purchase.quantity,
+  })
+}
+
+fn parts_in(
+  edit book: KeyBook,
+  key: Key,
+  purchase: Purchase,
+  unit: Unit,
+  prices: PriceList,
+  wishes: Wishes,
+) -> List<Item> {
   var items = List<Item>(), lines = List<Look>()
 
   // Two deals may list their parts once between them, or once each.
@@ -222,20 +305,13 @@ fn Basket.add_bundle(
         menu_price: price + for_options,
         source,
         purchase: unit.position,
-        deal: @deals.size,
       })
     }
   }
 
   for at, part_key in book.keys_for(lines) { items[at].key = part_key }
   guess_prices(edit items, unit.price)
-  @items.append(items)
-  @deals.push(Deal {
-    key,
-    name: purchase.name,
-    terms: :bundle(unit.price),
-    quantity: purchase.quantity,
-  })
+  items
 }
 
 // Until the payer says otherwise, the parts with no price split what the others leave of the
@@ -249,12 +325,18 @@ fn guess_prices(edit items: List<Item>, amount: Size) {
 }
 
 fn Basket.add_offer(edit self, key: Key, offer: Offer, answers: Answers) {
+  claim cost_of(self) == cost_of(old self) - offer.saving
+
   members = answers.members.get(key) else @likely_members(offer)
   deal = @deals.size
-  for edit item in @items {
-    if item.deal is none and members.has(item.key) { item.deal = deal }
+  for at in 0..@items.size {
+    invariant price_in(@items, none) + price_in(@items, deal) == price_in(old @items, none)
+    invariant every other in 0..deal { price_in(@items, other) == price_in(old @items, other) }
+
+    if @items[at].deal is none and members.has(@items[at].key) { @items[at].deal = deal }
   }
 
+  proof deals_cost_the_same(old @items, @items, @deals)
   @deals.push(Deal { key, name: offer.name, terms: :offer(offer) })
 }
 

@@ -1,12 +1,12 @@
 // Settles a receipt whose items have all been given a fate. The brief's three rules are claims on
 // the Ledger, so the page can't show figures that break them.
-import ../reading/receipt { Receipt }
+import ../reading/receipt { Receipt, food_on }
 import ../rules/bill { Bill, Extras }
 import ../rules/charges { Charge, Dish, Eaters, Fate, Person, listed }
-import ../rules/money { add_up }
+import ../rules/money { add_up, as_sum }
 import ../rules/settle { Share, food_cost, total_cost }
 import ./answers { Answers, Mark }
-import ./items { Basket, Deal }
+import ./items { Basket, cost_of, cost_of_deals, price_in }
 
 // `charges` has one for each of the basket's deals, in order, and then the single items. The first
 // of the `shares` is the refund.
@@ -34,9 +34,19 @@ pub type Ledger {
 // `eaters` has the people who pay for each of the basket's items, if it was delivered.
 pub fn Ledger.new(receipt: Receipt, basket: Basket, eaters: [Eaters], answers: Answers) -> Ledger {
   require eaters.size == basket.items.size
+  proved require cost_of(basket) == food_on(receipt)
   claim result.total == receipt.total()
   claim result.marks == basket.items.map(item => answers.marks.get(item.key))
   claim settle.are_extras_fair(result.shares, result.extras, answers.splits_fees_evenly)
+
+  // No food turns into a fee. All that's added to it is what the receipt adds.
+  claim result.extras.tax + result.extras.fees + result.extras.excess
+    <= receipt.sum_of(:tax) + receipt.sum_of(:fee) + max(0, receipt.gap())
+
+  // Unless a discount is more than the food, the tax and the fees are just as they're printed.
+  claim if receipt.gap() == 0 and result.extras.discount < result.shares.sum(food_cost) {
+    result.extras.tax == receipt.sum_of(:tax) and result.extras.fees == receipt.sum_of(:fee)
+  }
 
   // Each item is charged exactly once, between those who ate it and the refund.
   claim every at, item in basket.items { settle.covered_by(result.shares, at) == item.price }
@@ -62,7 +72,7 @@ pub fn Ledger.new(receipt: Receipt, basket: Basket, eaters: [Eaters], answers: A
     total: receipt.total(),
     tax: receipt.sum_of(:tax),
     fees: receipt.sum_of(:fee),
-    discount: receipt.sum_of(:discount) + unspent_savings(basket.deals, charged),
+    discount: as_sum(receipt.sum_of(:discount) + unspent_savings(basket, charged)),
     splits_fees_evenly: answers.splits_fees_evenly,
     disputes_excess: answers.gap is some(answer) and answer.amount == gap and answer.is_disputed,
   }
@@ -87,6 +97,9 @@ fn fate_of(mark: Mark?, eaters: Eaters) -> Fate {
 
 fn charges_for(basket: Basket, dishes: [Dish]) -> List<Charge> {
   proved require are_dishes_of(basket, dishes)
+  claim are_deals_first(basket, result)
+  claim result.sum(it => Int(it.amount))
+    == result[..basket.deals.size].sum(it => Int(it.amount)) + price_in(basket.items, none)
   claim every at, dish in dishes { settle.listed_in(result, at) == dish.price }
   claim every charge in result {
     every dish in charge.dishes { dishes.has(dish) }
@@ -94,6 +107,8 @@ fn charges_for(basket: Basket, dishes: [Dish]) -> List<Charge> {
 
   var charged = List<Charge>()
   for at, deal in basket.deals {
+    invariant charged.size == at
+      and every done in 0..at { is_charge_for(basket, done, charged[done]) }
     invariant every index, item in basket.items {
       settle.listed_in(charged, index)
         == if item.deal is some(its) and its < at { Int(item.price) } else { 0 }
@@ -111,6 +126,9 @@ fn charges_for(basket: Basket, dishes: [Dish]) -> List<Charge> {
   singles = dishes_in(basket, dishes, none)
   spec in_deals = charged
   for at, dish in singles {
+    invariant charged.size >= in_deals.size and identical(charged[..in_deals.size], in_deals)
+    invariant charged.sum(it => Int(it.amount))
+      == in_deals.sum(it => Int(it.amount)) + singles[..at].sum(it => Int(it.price))
     invariant every item: Size {
       settle.listed_in(charged, item)
         == settle.listed_in(in_deals, item) + listed(singles[..at], item)
@@ -122,6 +140,21 @@ fn charges_for(basket: Basket, dishes: [Dish]) -> List<Charge> {
   charged
 }
 
+spec fn are_deals_first(basket: Basket, charged: [Charge]) -> Bool {
+  charged.size >= basket.deals.size
+    and every at in 0..basket.deals.size { is_charge_for(basket, at, charged[at]) }
+}
+
+spec fn is_charge_for(basket: Basket, deal: Size, charge: Charge) -> Bool {
+  separate = price_in(basket.items, deal)
+  deal < basket.deals.size
+    and charge.dishes.sum(dish => Int(dish.price)) == separate
+    and charge.amount == match basket.deals[deal].terms {
+      :bundle(amount) => Int(amount)
+      :offer(offer) => max(0, separate - offer.saving)
+    }
+}
+
 spec fn are_dishes_of(basket: Basket, dishes: [Dish]) -> Bool {
   dishes.size == basket.items.size
     and every at, dish in dishes { dish.item == at and dish.price == basket.items[at].price }
@@ -129,6 +162,7 @@ spec fn are_dishes_of(basket: Basket, dishes: [Dish]) -> Bool {
 
 fn dishes_in(basket: Basket, dishes: [Dish], deal: Size?) -> List<Dish> {
   proved require are_dishes_of(basket, dishes)
+  claim result.sum(dish => Int(dish.price)) == price_in(basket.items, deal)
   claim every dish in result { dishes.has(dish) and basket.items[dish.item].deal == deal }
   claim every at, item in basket.items {
     listed(result, at) == if item.deal == deal { Int(item.price) } else { 0 }
@@ -136,6 +170,7 @@ fn dishes_in(basket: Basket, dishes: [Dish], deal: Size?) -> List<Dish> {
 
   var found = List<Dish>()
   for done, dish in dishes {
+    invariant found.sum(it => Int(it.price)) == price_in(basket.items[..done], deal)
     invariant every at, item in basket.items {
       listed(found, at) == if at < done and item.deal == deal { Int(item.price) } else { 0 }
     }
@@ -147,10 +182,19 @@ fn dishes_in(basket: Basket, dishes: [Dish], deal: Size?) -> List<Dish> {
 }
 
 // Whatever an offer saves beyond the price of its items comes off the whole order.
-fn unspent_savings(deals: [Deal], charged: [Charge]) -> Size {
+fn unspent_savings(basket: Basket, charged: [Charge]) -> Size {
+  proved require are_deals_first(basket, charged)
+  claim charged[..basket.deals.size].sum(it => Int(it.amount)) - result
+    == cost_of_deals(basket.items, basket.deals)
+
   var unspent: Size = 0
-  for at, deal in deals {
-    if deal.terms is :offer(offer) { unspent += offer.saving - charged[at].saving() }
+  for at, deal in basket.deals {
+    invariant charged[..at].sum(it => Int(it.amount)) - unspent
+      == cost_of_deals(basket.items, basket.deals[..at])
+
+    if deal.terms is :offer(offer) {
+      unspent = as_sum(unspent + offer.saving - charged[at].saving())
+    }
   }
 
   unspent

@@ -1,5 +1,5 @@
 // What a receipt says was bought, and what was added to that or taken off.
-import ../rules/money { Cents, Currency }
+import ../rules/money { Cents, Currency, add_up, as_sum }
 import ./rows { Amount, Quantity }
 
 // A size, a filling or an extra that's printed under a dish. `cost` is for all of its `count`.
@@ -42,8 +42,17 @@ pub fn Purchase.listed_price(self, part: Part) -> Cents? {
 }
 
 pub fn Purchase.charged(self) -> Size {
-  upcharges = @parts.filter_map(part => part.amount).filter(amount => @is_upcharge(amount))
-  @amount + upcharges.sum(amount => Int(amount.cents))
+  claim result == charged_for(self)
+
+  as_sum(@amount + add_up(@parts, part => @upcharge_on(part)))
+}
+
+fn Purchase.upcharge_on(self, part: Part) -> Size {
+  if part.amount is some(amount) and @is_upcharge(amount) { amount.cents } else { 0 }
+}
+
+pub spec fn charged_for(purchase: Purchase) -> Int {
+  purchase.amount + purchase.parts.sum(part => Int(purchase.upcharge_on(part)))
 }
 
 // A saving on some items that were each rung up at full price. The till doesn't say which, but it
@@ -64,15 +73,23 @@ pub data Receipt {
 }
 
 pub fn Receipt.sum_of(self, kind: ExtraKind) -> Size {
-  @extras.filter(extra => extra.kind == kind).sum(extra => Int(extra.amount))
+  add_up(@extras, extra => if extra.kind == kind { extra.amount } else { 0 })
+}
+
+// What the food comes to, after its offers.
+pub spec fn food_on(receipt: Receipt) -> Int {
+  receipt.purchases.sum(charged_for) - receipt.offers.sum(offer => Int(offer.saving))
 }
 
 pub fn Receipt.sum_of_lines(self) -> Int {
-  food = @purchases.sum(it => Int(it.charged())) - @offers.sum(it => Int(it.saving))
+  claim result == food_on(self) - @sum_of(:discount) + @sum_of(:tax) + @sum_of(:fee)
+
+  amounts = @purchases.map(it => it.charged())
+  food = add_up(amounts, amount => amount) - add_up(@offers, it => it.saving)
   food - @sum_of(:discount) + @sum_of(:tax) + @sum_of(:fee)
 }
 
-pub fn Receipt.total(self) -> Size { @printed_total else max(0, @sum_of_lines()) }
+pub fn Receipt.total(self) -> Size { @printed_total else as_sum(max(0, @sum_of_lines())) }
 
 // How much more the total is than the lines add up to. It's negative if the total is less.
 pub fn Receipt.gap(self) -> Int { @total() - @sum_of_lines() }

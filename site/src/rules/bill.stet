@@ -42,6 +42,8 @@ pub fn Bill.extras(self) -> Extras {
       and result.fees + result.excess == @fees + max(0, @gap())
   }
 
+  claim result.discount == min(@food(), @discount + max(0, -@gap()))
+
   // Nothing is added to the food but the tax, the fees and what the total has beyond its lines.
   claim result.tax + result.fees + result.excess <= @tax + @fees + max(0, @gap())
 

@@ -34,6 +34,8 @@ pub fn spread(amount: Size, weights: [Size]) -> List<Size> {
 }
 
 pub fn even_parts(amount: Size, count: Int) -> List<Size> {
+  claim result.size == max(0, count) and (count <= 0 or result.sum() == amount)
+
   if count <= 0 { return [] }
   spread(amount, List.filled(count, 1))
 }
