@@ -1,12 +1,13 @@
 // Settles a receipt whose items have all been given a fate. The brief's three rules are claims on
 // the Ledger, so the page can't show figures that break them.
 import ../reading/receipt { Receipt, food_on }
-import ../rules/bill { Bill, Extras }
-import ../rules/charges { Charge, Dish, Eaters, Fate, Person, listed }
-import ../rules/money { add_up, as_sum }
+import ../rules/bill { Extras }
+import ../rules/charges { Charge, Dish, Eaters, Fate, Person, Portion, covered }
 import ../rules/settle { Share, food_cost, total_cost }
+import ../rules/spread
 import ./answers { Answers, Mark }
-import ./items { Basket, cost_of, cost_of_deals, price_in }
+import ./billing { bill_for, is_priced_right }
+import ./items { Basket, cost_of, price_in }
 
 // `charges` has one for each of the basket's deals, in order, and then the single items. The first
 // of the `shares` is the refund.
@@ -25,6 +26,11 @@ pub type Ledger {
     every portion in share.portions {
       portion.dish.item < @marks.size and @marks[portion.dish.item] != :missing
     }
+  }
+  // Nothing is claimed back for an item that has no mark.
+  claim every portion in @shares[0].portions {
+    portion.dish.item < @marks.size
+      and (@marks[portion.dish.item] is not none or portion.separate == 0)
   }
   // A meal deal never makes someone's food cost more than its separate price.
   claim every share in @shares[1..] {
@@ -51,39 +57,98 @@ pub fn Ledger.new(receipt: Receipt, basket: Basket, eaters: [Eaters], answers: A
   // Each item is charged exactly once, between those who ate it and the refund.
   claim every at, item in basket.items { settle.covered_by(result.shares, at) == item.price }
 
-  // Each portion is of one of the basket's items, at that item's price.
+  // The refund has the whole of an item that never came, or that nobody ordered.
+  claim every at, item in basket.items {
+    if result.marks[at] is some(:missing | :unordered) {
+      covered(result.shares[0].portions, at) == item.price
+    }
+  }
+
+  // Each portion is of one of the basket's items, and comes to what was paid for that much of it.
   claim every share in result.shares {
     every portion in share.portions {
-      portion.dish.item < basket.items.size
-        and portion.dish.price == basket.items[portion.dish.item].price
+      is_as_answered(portion.dish, basket, result.marks, eaters)
+        and is_what_was_paid(portion, basket)
     }
   }
 
   marks: List<Mark?> = basket.items.map(item => answers.marks.get(item.key))
   var dishes = List<Dish>()
   for at, item in basket.items {
+    invariant every dish in dishes { is_as_answered(dish, basket, marks, eaters) }
+
     dishes.push(Dish { item: at, price: item.price, fate: fate_of(marks[at], eaters[at]) })
   }
 
-  charged = charges_for(basket, dishes)
-  gap = receipt.gap()
-  paid = Bill {
-    charges: charged,
-    total: receipt.total(),
-    tax: receipt.sum_of(:tax),
-    fees: receipt.sum_of(:fee),
-    discount: as_sum(receipt.sum_of(:discount) + unspent_savings(basket, charged)),
-    splits_fees_evenly: answers.splits_fees_evenly,
-    disputes_excess: answers.gap is some(answer) and answer.amount == gap and answer.is_disputed,
+  paid = bill_for(receipt, basket, dishes, answers)
+  shares = settle.settle(paid)
+  proof portions_are_as_paid(basket, marks, eaters, paid.charges, shares)
+  prove every at, item in basket.items {
+    if marks[at] is some(:missing | :unordered) { covered(shares[0].portions, at) == item.price }
+  } by {
+    refund_covers(shares, at)
   }
 
-  Ledger {
-    total: receipt.total(),
-    marks,
-    charges: charged,
-    extras: paid.extras(),
-    shares: settle.settle(paid),
+  Ledger { total: receipt.total(), marks, charges: paid.charges, extras: paid.extras(), shares }
+}
+
+// A dish is one of the basket's items, at its price, with the eaters and the mark that it was
+// given.
+spec fn is_as_answered(dish: Dish, basket: Basket, marks: [Mark?], eaters: [Eaters]) -> Bool {
+  at = dish.item
+  if at >= basket.items.size or at >= marks.size or at >= eaters.size { return false }
+  dish.price == basket.items[at].price and match dish.fate {
+    :missing => marks[at] == :missing
+    :unordered => marks[at] == :unordered
+    :eaten(people, limit) => people == eaters[at]
+      and (marks[at] == :substitute(limit) or (marks[at] is none and limit is none))
   }
+}
+
+// That's its separate price, less its part of what its deal saved.
+spec fn is_what_was_paid(portion: Portion, basket: Basket) -> Bool {
+  item = basket.items.get(portion.dish.item) else return false
+  at = item.deal else return portion.paid == portion.separate
+  separate = price_in(basket.items, at)
+  deal = basket.deals.get(at) else return false
+  saving = match deal.terms {
+    :bundle(amount) => max(0, separate - amount)
+    :offer(offer) => min(separate, Int(offer.saving))
+  }
+
+  spread.is_fair(portion.separate - portion.paid, saving, portion.separate, separate)
+}
+
+proof fn portions_are_as_paid(
+  basket: Basket,
+  marks: [Mark?],
+  eaters: [Eaters],
+  charged: [Charge],
+  shares: [Share],
+) {
+  require every share in shares { settle.is_from(share, charged) }
+  require every charge in charged { is_priced_right(basket, charge) }
+  require every charge in charged {
+    every dish in charge.dishes { is_as_answered(dish, basket, marks, eaters) }
+  }
+
+  claim every share in shares {
+    every portion in share.portions {
+      is_as_answered(portion.dish, basket, marks, eaters) and is_what_was_paid(portion, basket)
+    }
+  }
+}
+
+// If nobody has any of an item, the refund has all that's covered of it.
+proof fn refund_covers(shares: [Share], item: Size) {
+  require shares.size > 0
+  require every share in shares[1..] {
+    every portion in share.portions { portion.dish.item != item }
+  }
+
+  claim covered(shares[0].portions, item) == settle.covered_by(shares, item)
+
+  prove every share in shares[1..] { covered(share.portions, item) == 0 }
 }
 
 fn fate_of(mark: Mark?, eaters: Eaters) -> Fate {
@@ -93,111 +158,6 @@ fn fate_of(mark: Mark?, eaters: Eaters) -> Fate {
     some(:missing) => :missing
     some(:unordered) => :unordered
   }
-}
-
-fn charges_for(basket: Basket, dishes: [Dish]) -> List<Charge> {
-  proved require are_dishes_of(basket, dishes)
-  claim are_deals_first(basket, result)
-  claim result.sum(it => Int(it.amount))
-    == result[..basket.deals.size].sum(it => Int(it.amount)) + price_in(basket.items, none)
-  claim every at, dish in dishes { settle.listed_in(result, at) == dish.price }
-  claim every charge in result {
-    every dish in charge.dishes { dishes.has(dish) }
-  }
-
-  var charged = List<Charge>()
-  for at, deal in basket.deals {
-    invariant charged.size == at
-      and every done in 0..at { is_charge_for(basket, done, charged[done]) }
-    invariant every index, item in basket.items {
-      settle.listed_in(charged, index)
-        == if item.deal is some(its) and its < at { Int(item.price) } else { 0 }
-    }
-
-    parts = dishes_in(basket, dishes, at)
-    amount = match deal.terms {
-      :bundle(price) => price
-      :offer(offer) => max(0, add_up(parts, dish => dish.price) - offer.saving)
-    }
-
-    charged.push(Charge { dishes: parts, amount })
-  }
-
-  singles = dishes_in(basket, dishes, none)
-  spec in_deals = charged
-  for at, dish in singles {
-    invariant charged.size >= in_deals.size and identical(charged[..in_deals.size], in_deals)
-    invariant charged.sum(it => Int(it.amount))
-      == in_deals.sum(it => Int(it.amount)) + singles[..at].sum(it => Int(it.price))
-    invariant every item: Size {
-      settle.listed_in(charged, item)
-        == settle.listed_in(in_deals, item) + listed(singles[..at], item)
-    }
-
-    charged.push(Charge { dishes: [dish], amount: dish.price })
-  }
-
-  charged
-}
-
-spec fn are_deals_first(basket: Basket, charged: [Charge]) -> Bool {
-  charged.size >= basket.deals.size
-    and every at in 0..basket.deals.size { is_charge_for(basket, at, charged[at]) }
-}
-
-spec fn is_charge_for(basket: Basket, deal: Size, charge: Charge) -> Bool {
-  separate = price_in(basket.items, deal)
-  deal < basket.deals.size
-    and charge.dishes.sum(dish => Int(dish.price)) == separate
-    and charge.amount == match basket.deals[deal].terms {
-      :bundle(amount) => Int(amount)
-      :offer(offer) => max(0, separate - offer.saving)
-    }
-}
-
-spec fn are_dishes_of(basket: Basket, dishes: [Dish]) -> Bool {
-  dishes.size == basket.items.size
-    and every at, dish in dishes { dish.item == at and dish.price == basket.items[at].price }
-}
-
-fn dishes_in(basket: Basket, dishes: [Dish], deal: Size?) -> List<Dish> {
-  proved require are_dishes_of(basket, dishes)
-  claim result.sum(dish => Int(dish.price)) == price_in(basket.items, deal)
-  claim every dish in result { dishes.has(dish) and basket.items[dish.item].deal == deal }
-  claim every at, item in basket.items {
-    listed(result, at) == if item.deal == deal { Int(item.price) } else { 0 }
-  }
-
-  var found = List<Dish>()
-  for done, dish in dishes {
-    invariant found.sum(it => Int(it.price)) == price_in(basket.items[..done], deal)
-    invariant every at, item in basket.items {
-      listed(found, at) == if at < done and item.deal == deal { Int(item.price) } else { 0 }
-    }
-
-    if basket.items[done].deal == deal { found.push(dish) }
-  }
-
-  found
-}
-
-// Whatever an offer saves beyond the price of its items comes off the whole order.
-fn unspent_savings(basket: Basket, charged: [Charge]) -> Size {
-  proved require are_deals_first(basket, charged)
-  claim charged[..basket.deals.size].sum(it => Int(it.amount)) - result
-    == cost_of_deals(basket.items, basket.deals)
-
-  var unspent: Size = 0
-  for at, deal in basket.deals {
-    invariant charged[..at].sum(it => Int(it.amount)) - unspent
-      == cost_of_deals(basket.items, basket.deals[..at])
-
-    if deal.terms is :offer(offer) {
-      unspent = as_sum(unspent + offer.saving - charged[at].saving())
-    }
-  }
-
-  unspent
 }
 
 pub fn Ledger.refund(self) -> read Share { @shares[0] }

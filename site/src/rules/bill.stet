@@ -2,7 +2,7 @@
 must only panic explicitly
 
 import ./charges { Charge }
-import ./money { add_up, as_sum }
+import ./money { add_up }
 
 // `fees` covers delivery, service and the tip, and `discount` is off the whole order. `total` is
 // what was paid, even if the other figures don't add up to it.
@@ -20,34 +20,37 @@ pub data Bill {
 // explains, if that's being claimed back.
 pub data Extras { discount: Size, tax: Size, fees: Size, excess: Size }
 
-pub fn Bill.food(self) -> Size { add_up(@charges, charge => charge.amount) }
+pub spec fn food_in(bill: Bill) -> Int { bill.charges.sum(charge => Int(charge.amount)) }
 
 // How much more the total is than the lines add up to. It's negative if the total is less.
-pub fn Bill.gap(self) -> Int { @total - (@food() + @tax + @fees - @discount) }
+pub spec fn gap_in(bill: Bill) -> Int {
+  bill.total - (food_in(bill) + bill.tax + bill.fees - bill.discount)
+}
 
 // A total that's too low counts as a discount, and one that's too high as a fee, unless it's
 // disputed. A discount comes off the food first, then the fees, and then the tax. No more than
 // the total can be claimed back.
 pub fn Bill.extras(self) -> Extras {
-  claim @food() - result.discount + result.tax + result.fees + result.excess == @total
-  claim result.discount <= @food() and (@food() > 0 or result.tax == 0)
-  claim result.excess == (if @disputes_excess { min(@total, max(0, @gap())) } else { 0 })
-  claim if @gap() == 0 and @discount <= @food() and @food() > 0 {
+  claim food_in(self) - result.discount + result.tax + result.fees + result.excess == @total
+  claim result.discount <= food_in(self) and (food_in(self) > 0 or result.tax == 0)
+  claim result.excess == (if @disputes_excess { min(@total, max(0, gap_in(self))) } else { 0 })
+  claim if gap_in(self) == 0 and @discount <= food_in(self) and food_in(self) > 0 {
     result.discount == @discount and result.tax == @tax and result.fees == @fees
   }
 
-  claim if 0 < @food() and @discount + max(0, -@gap()) <= @food() {
-    result.discount == @discount + max(0, -@gap())
+  claim if 0 < food_in(self) and @discount + max(0, -gap_in(self)) <= food_in(self) {
+    result.discount == @discount + max(0, -gap_in(self))
       and result.tax == @tax
-      and result.fees + result.excess == @fees + max(0, @gap())
+      and result.fees + result.excess == @fees + max(0, gap_in(self))
   }
 
-  claim result.discount == min(@food(), @discount + max(0, -@gap()))
+  claim result.discount == min(food_in(self), @discount + max(0, -gap_in(self)))
 
   // Nothing is added to the food but the tax, the fees and what the total has beyond its lines.
-  claim result.tax + result.fees + result.excess <= @tax + @fees + max(0, @gap())
+  claim result.tax + result.fees + result.excess <= @tax + @fees + max(0, gap_in(self))
 
-  (food, gap) = (@food(), @gap())
+  food = add_up(@charges, charge => charge.amount)
+  gap = @total - (food + @tax + @fees - @discount)
   excess = if @disputes_excess { min(@total, max(0, gap)) } else { 0 }
   discount = @discount + max(0, -gap)
   fees = @fees + max(0, gap) - excess

@@ -55,15 +55,20 @@ pub spec fn listed(dishes: [Dish], item: Int) -> Int {
   dishes.sum(dish => if dish.item == item { Int(dish.price) } else { 0 })
 }
 
+// A portion is of one of the charge's dishes, and has its part of the saving to within a cent.
+pub spec fn is_cut_from(portion: Portion, charge: Charge) -> Bool {
+  separate = charge.dishes.sum(dish => Int(dish.price))
+  saving = max(0, separate - charge.amount)
+  charge.dishes.has(portion.dish)
+    and spread.is_fair(portion.separate - portion.paid, saving, portion.separate, separate)
+}
+
 // Spreads the saving over the portions, in proportion to their separate prices.
 pub fn Charge.portions(self) -> List<Portion> {
   claim result.sum(portion => Int(portion.paid)) + @overcharge() == @amount
   claim result.sum(portion => Int(portion.separate)) == @separate_price()
   claim every item: Size { covered(result, item) == listed(@dishes, item) }
-  claim every portion in result { @dishes.has(portion.dish) }
-  claim every portion in result {
-    spread.is_fair(portion.separate - portion.paid, @saving(), portion.separate, @separate_price())
-  }
+  claim every portion in result { is_cut_from(portion, self) }
 
   at_full_price = @portions_at_full_price()
   savings = spread(@saving(), at_full_price.map(portion => portion.separate))

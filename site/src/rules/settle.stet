@@ -1,8 +1,8 @@
 // Settles a bill into what each person owes, and what the restaurant is asked to refund.
 must only panic explicitly
 
-import ./bill { Bill, Extras }
-import ./charges { Charge, Person, Portion, covered, listed }
+import ./bill { Bill, Extras, food_in }
+import ./charges { Charge, Person, Portion, covered, is_cut_from, listed }
 import ./money { add_up, as_sum }
 import ./spread { spread }
 
@@ -40,6 +40,7 @@ pub fn Share.total(self) -> Int {
 pub fn settle(bill: Bill) -> List<Share> {
   // Everyone's shares plus the refund equal the receipt, to the cent.
   claim result.sum(total_cost) == bill.total
+  claim result.sum(food_cost) == food_in(bill)
   claim are_sorted_out(result)
   claim every share in result { is_from(share, bill.charges) }
   claim every item: Size { covered_by(result, item) == listed_in(bill.charges, item) }
@@ -54,7 +55,7 @@ pub fn settle(bill: Bill) -> List<Share> {
 
   // Nobody pays the tax on anyone else's food, or on food that's claimed back.
   claim every share in result {
-    spread.is_fair(share.tax, bill.extras().tax, food_cost(share), bill.food())
+    spread.is_fair(share.tax, bill.extras().tax, food_cost(share), food_in(bill))
   }
 
   claim are_extras_fair(result, bill.extras(), bill.splits_fees_evenly)
@@ -120,7 +121,7 @@ pub spec fn listed_in(charges: [Charge], item: Int) -> Int {
 
 pub spec fn is_from(share: Share, charges: [Charge]) -> Bool {
   every portion in share.portions {
-    any charge in charges { charge.dishes.has(portion.dish) }
+    any charge in charges { is_cut_from(portion, charge) }
   }
 }
 
@@ -172,6 +173,7 @@ fn with_extras(shares: [Share], extras: Extras, splits_fees_evenly: Bool) -> Lis
   proved require extras.tax == 0 or shares.sum(food_cost) > 0
   claim result.sum(total_cost)
     == shares.sum(food_cost) - extras.discount + extras.tax + extras.fees + extras.excess
+  claim result.sum(food_cost) == shares.sum(food_cost)
   claim are_extras_fair(result, extras, splits_fees_evenly)
   claim every item: Size { covered_by(result, item) == covered_by(shares, item) }
   claim result.size == shares.size
