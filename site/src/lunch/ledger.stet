@@ -21,6 +21,7 @@ pub type Ledger {
   claim settle.are_sorted_out(@shares)
   // Everyone's shares plus the refund being claimed equal the receipt to the cent.
   claim @shares.sum(total_cost) == @total
+  claim every share in @shares { total_cost(share) >= 0 }
   // Nobody pays for an item that's marked as never delivered.
   claim every share in @shares[1..] {
     every portion in share.portions {
@@ -62,6 +63,10 @@ pub fn Ledger.new(receipt: Receipt, basket: Basket, eaters: [Eaters], answers: A
     if result.marks[at] is some(:missing | :unordered) {
       covered(result.shares[0].portions, at) == item.price
     }
+  }
+
+  claim every share in result.shares[1..] {
+    share.person is some(person) and any people in eaters { people.has(person) }
   }
 
   // Each portion is of one of the basket's items, and comes to what was paid for that much of it.
@@ -160,18 +165,48 @@ fn fate_of(mark: Mark?, eaters: Eaters) -> Fate {
   }
 }
 
-pub fn Ledger.refund(self) -> read Share { @shares[0] }
+pub fn Ledger.refund(self) -> read Share {
+  claim result == @shares[0] and result.person is none
+
+  @shares[0]
+}
+
+// What all of the people owe between them.
+pub fn Ledger.owed_in_all(self) -> Int {
+  claim result == @shares[1..].sum(total_cost)
+
+  @total - @refund().total()
+}
 
 // Someone who ate nothing has no share, and so owes nothing.
 pub fn Ledger.share_of(self, person: Person) -> Share {
-  claim result.person == person
+  claim result.person == person and total_cost(result) == owed_by(@shares, person)
   claim if @shares.any(share => share.person == person) {
     @shares.has(result)
   } else {
     total_cost(result) == 0
   }
 
+  proof one_share_each(@shares, person)
   @shares.first_where(share => share.person == person) else Share { person }
+}
+
+pub spec fn owed_by(shares: [Share], person: Person) -> Int {
+  shares.sum(share => if share.person == person { total_cost(share) } else { 0 })
+}
+
+proof fn one_share_each(shares: [Share], person: Person) {
+  require every later in 0..shares.size {
+    every earlier in 0..later { shares[earlier].person != shares[later].person }
+  }
+
+  claim every share in shares {
+    if share.person == person { owed_by(shares, person) == total_cost(share) }
+  }
+
+  claim if not shares.any(share => share.person == person) { owed_by(shares, person) == 0 }
+
+  if shares.size > 0 { one_share_each(shares[..shares.size - 1], person) }
 }
 
 // What an item costs after its deal, whoever bears that.

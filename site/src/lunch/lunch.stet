@@ -20,19 +20,33 @@ pub const stand_in = "Me"
 pub data Entry { item: Item, pair: Pair?, eaters: List<Person>, mark: Mark? }
 
 // `people` has everyone in the chat, and anyone else whom the payer has named.
-pub data Lunch {
-  chat: Chat,
-  receipt: Receipt,
-  request_keys: List<Key>,
-  people: List<Person>,
-  payer: Person,
-  entries: List<Entry>,
-  deals: List<Deal>,
-  lines: Map<Key, Look>,
-  ledger: Ledger,
+pub type Lunch {
+  pub readonly chat: Chat,
+  pub readonly receipt: Receipt,
+  pub readonly request_keys: List<Key>,
+  pub readonly people: List<Person>,
+  pub readonly payer: Person,
+  pub readonly entries: List<Entry>,
+  pub readonly deals: List<Deal>,
+  pub readonly lines: Map<Key, Look>,
+  pub readonly ledger: Ledger,
+}
+  // The payer and everyone who has a share are among the people, once each.
+  claim are_distinct(@people) and @people.has(@payer)
+  claim every share in @ledger.shares[1..] { share.person is some(person) and @people.has(person) }
+  // The marks that the page shows are the ones that the ledger goes by.
+  claim @ledger.marks == @entries.map(entry => entry.mark)
+
+pub spec fn are_distinct(people: [Person]) -> Bool {
+  every later in 0..people.size {
+    every earlier in 0..later { people[earlier] != people[later] }
+  }
 }
 
 pub fn work_out(take chat: Chat, take receipt: Receipt, answers: Answers) -> Lunch {
+  claim result.ledger.total == (old receipt).total()
+  claim every entry in result.entries { entry.mark == answers.marks.get(entry.item.key) }
+
   wishes = if receipt.purchases.any(extras.may_combine) {
     wishes_for(receipt, chat.requests)
   } else {
@@ -54,9 +68,7 @@ pub fn work_out(take chat: Chat, take receipt: Receipt, answers: Answers) -> Lun
     }
   })
 
-  var people = Set.of(chat.people + entries.flat_map(entry => entry.eaters)).keys()
-  wants_stand_in = people.is_empty() or answers.payer == stand_in
-  if wants_stand_in and not people.has(stand_in) { people.push(stand_in) }
+  people = people_in(chat, entries, answers)
   payer = copy (people.first_where(person => person == answers.payer) else people[0])
 
   // The payer is out of pocket for a leftover until they say whose it is.
@@ -75,6 +87,17 @@ pub fn work_out(take chat: Chat, take receipt: Receipt, answers: Answers) -> Lun
     lines: basket.lines,
     ledger,
   }
+}
+
+fn people_in(chat: Chat, entries: [Entry], answers: Answers) -> List<Person> {
+  claim result.size > 0 and are_distinct(result)
+  claim every entry in entries {
+    every person in entry.eaters { result.has(person) }
+  }
+
+  var people = Set.of(chat.people + entries.flat_map(entry => entry.eaters))
+  if people.is_empty() or answers.payer == stand_in { _ = people.add(stand_in) }
+  people.keys()
 }
 
 // A trial pairing shows which options belong together. It leaves out the order of speaking and the

@@ -1,6 +1,7 @@
 // Spells out a share line by line, and writes the two messages that the payer sends.
 import ../rules/charges { Portion }
 import ../rules/settle { Share, total_cost }
+import ./cards { Dues, dues_of }
 import ./lunch { Lunch, stand_in }
 
 pub data Line { label: Text, detail: Text = "", amount: Int }
@@ -75,6 +76,10 @@ pub fn not_charged(lunch: Lunch, person: Str) -> List<Text> {
 
 // It's none if there's nothing to claim. It names no coworker but the payer.
 pub fn refund_request(lunch: Lunch) -> Text? {
+  spec claimed = lunch.ledger.refund().total()
+  claim (result is none) == (claimed == 0)
+  claim if result is some(text) { text.contains("refund {lunch.show(claimed)} to") }
+
   refund = lunch.ledger.refund()
   if refund.total() == 0 { return none }
 
@@ -99,15 +104,26 @@ pub fn refund_request(lunch: Lunch) -> Text? {
 }
 
 pub fn group_message(lunch: Lunch) -> Text {
-  place = if lunch.receipt.shop is some(shop) { " from {shop}" } else { "" }
-  var text = "Lunch{place} came to {lunch.show(lunch.ledger.total)}. Here's what you each owe me:\n"
-  for person in lunch.people {
-    owed = lunch.ledger.share_of(person).total()
-    if person != lunch.payer and owed > 0 { text.add("\n{person}: {lunch.show(owed)}") }
+  spec dues = dues_of(lunch)
+  claim every debt in dues.debts {
+    result.contains("\n{debt.person}: {lunch.show(debt.amount)}")
   }
 
-  text.add("\n\nMy own share is {lunch.show(lunch.ledger.share_of(lunch.payer).total())}.")
-  refund = lunch.ledger.refund().total()
+  claim result.contains("My own share is {lunch.show(dues.own)}.")
+  claim dues.refund <= 0 or result.contains("the other {lunch.show(dues.refund)} from")
+
+  Dues { debts, own, refund } = dues_of(lunch)
+  place = if lunch.receipt.shop is some(shop) { " from {shop}" } else { "" }
+  var text = "Lunch{place} came to {lunch.show(lunch.ledger.total)}. Here's what you each owe me:\n"
+  for at, debt in debts {
+    invariant every done in debts[..at] {
+      text.contains("\n{done.person}: {lunch.show(done.amount)}")
+    }
+
+    text.add("\n{debt.person}: {lunch.show(debt.amount)}")
+  }
+
+  text.add("\n\nMy own share is {lunch.show(own)}.")
   if refund > 0 {
     text.add(" I'm claiming the other {lunch.show(refund)} from the restaurant.")
   }

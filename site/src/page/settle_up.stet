@@ -1,6 +1,7 @@
 // The last step: what each person owes, and the two messages to send.
 import icons { Icon }
 import widgets/toasts
+import ../lunch/cards { cards_of }
 import ../lunch/lunch { Lunch, stand_in }
 import ../lunch/statements
 import ./people { hue_of }
@@ -67,8 +68,8 @@ view Proportions(lunch: Lunch) {
   refund = lunch.ledger.refund().total()
 
   <div class="proportions" aria-hidden="true">
-    for person in lunch.people {
-      owed = lunch.ledger.share_of(person).total()
+    for card in cards_of(lunch) {
+      (person, owed) = (card.person, card.share.total())
       if owed == 0 { continue }
       <span
         class="tinted"

@@ -91,6 +91,18 @@ test "open questions are flagged, and a leftover shows on the payer's card" {
   expect tab.is_visible("5 questions")
 }
 
+test "someone who isn't in the chat gets a card and a line in the message" {
+  tab = open_lunch("Ann: pho\nBo: tea", "PHO 9.00\nTEA 3.00\nFLAN 4.00\nTIP 1.60")
+  tab.click("A few people…")
+  tab.type("Who it's for", "Zed")
+  tab.press("enter")
+  tab.click("Done")
+  tab.click("Settle up")
+  expect tab.texts(css(".share h3")) == ["Ann", "Bo", "Zed"]
+  expect owed(tab) == ["$9.90", "$3.30", "$4.40"]
+  expect tab.has_text(css(".letters"), "Zed: $4.40")
+}
+
 test "the payer needn't be in the chat" {
   tab = settle_small_lunch()
   tab.type("Who paid", "Someone else")

@@ -1,4 +1,5 @@
 // A card for each person, with what they owe and why.
+import ../lunch/cards { Card, cards_of }
 import ../lunch/lunch { Lunch }
 import ../lunch/statements
 import ./people { Face, hue_of }
@@ -6,12 +7,12 @@ import ./state
 
 pub view ShareCards(lunch: Lunch) {
   <div class="cards">
-    for person in lunch.people { <ShareCard lunch={lunch} person={person}/> }
+    for card in cards_of(lunch) { <ShareCard lunch={lunch} card={card}/> }
   </div>
 }
 
-view ShareCard(lunch: Lunch, person: Str) {
-  share = lunch.ledger.share_of(person)
+view ShareCard(lunch: Lunch, card: Card) {
+  (person, share) = (card.person, card.share)
 
   <article class="share tinted" aria-label={person} style.--hue={hue_of(person, lunch.people)}>
     <header>

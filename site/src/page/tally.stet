@@ -6,7 +6,7 @@ pub view Tally(lunch: Lunch) {
 
   <dl class="tally">
     <div>
-      <dt>"Shares"</dt><dd>{lunch.show(ledger.shares[1..].sum(share => share.total()))}</dd>
+      <dt>"Shares"</dt><dd>{lunch.show(ledger.owed_in_all())}</dd>
     </div>
     <div class="refund"><dt>"Refund"</dt><dd>{lunch.show(ledger.refund().total())}</dd></div>
     <div class="receipt"><dt>"Receipt"</dt><dd>{lunch.show(ledger.total)}</dd></div>

@@ -1,0 +1,102 @@
+// Everyone's share, as the cards and the message for the chat show it.
+import ../rules/charges { Person }
+import ../rules/settle { Share, total_cost }
+import ./ledger { owed_by }
+import ./lunch { Lunch, are_distinct }
+
+pub data Card { key person: Person, share: Share }
+
+// There's one for each person, even if they owe nothing.
+pub fn cards_of(lunch: Lunch) -> List<Card> {
+  claim result.map(card => card.person) == lunch.people
+  claim every card in result {
+    card.share.person == card.person and total_cost(card.share) >= 0
+  }
+
+  claim every card in result {
+    total_cost(card.share) == owed_by(lunch.ledger.shares, card.person)
+  }
+
+  claim every share in lunch.ledger.shares[1..] { result.any(card => card.share == share) }
+
+  // The figures that people see add up to the receipt.
+  claim result.sum(card => total_cost(card.share)) + total_cost(lunch.ledger.shares[0])
+    == lunch.ledger.total
+
+  proof everyone_is_counted(lunch.ledger.shares, lunch.people)
+  var cards = List<Card>()
+  for at, person in lunch.people {
+    invariant cards.sum(card => total_cost(card.share))
+      == lunch.people[..at].sum(it => owed_by(lunch.ledger.shares, it))
+
+    cards.push(Card { person, share: lunch.ledger.share_of(person) })
+  }
+
+  cards
+}
+
+proof fn everyone_is_counted(shares: [Share], people: [Person]) {
+  require are_distinct(people)
+  claim people.sum(person => owed_by(shares, person))
+    == shares.sum(share => if share.person is some(person) and people.has(person) {
+      total_cost(share)
+    } else {
+      0
+    })
+
+  if shares.size > 0 {
+    everyone_is_counted(shares[..shares.size - 1], people)
+    one_more_share(shares, people)
+  }
+}
+
+proof fn one_more_share(shares: [Share], people: [Person]) {
+  require shares.size > 0 and are_distinct(people)
+
+  spec last = shares[shares.size - 1]
+  claim people.sum(person => owed_by(shares, person))
+    == people.sum(person => owed_by(shares[..shares.size - 1], person))
+      + (if last.person is some(person) and people.has(person) { total_cost(last) } else { 0 })
+
+  if people.size > 0 { one_more_share(shares, people[..people.size - 1]) }
+}
+
+// The figures in the message for the chat. `debts` has everyone but the payer who owes anything.
+pub data Dues { debts: List<Debt>, own: Int, refund: Int }
+pub data Debt { person: Person, amount: Int }
+
+pub fn dues_of(lunch: Lunch) -> Dues {
+  claim result.debts.sum(debt => debt.amount) + result.own + result.refund == lunch.ledger.total
+  claim result.own == owed_by(lunch.ledger.shares, lunch.payer)
+  claim result.refund == total_cost(lunch.ledger.shares[0])
+  claim every debt in result.debts {
+    debt.person != lunch.payer and debt.amount == owed_by(lunch.ledger.shares, debt.person)
+  }
+
+  claim every person in lunch.people {
+    if person != lunch.payer and owed_by(lunch.ledger.shares, person) > 0 {
+      result.debts.any(debt => debt.person == person)
+    }
+  }
+
+  var debts = List<Debt>(), own = 0
+  cards = cards_of(lunch)
+  for at, card in cards {
+    invariant debts.sum(debt => debt.amount) + own == cards[..at].sum(it => total_cost(it.share))
+    invariant own
+      == if lunch.people[..at].has(lunch.payer) {
+        owed_by(lunch.ledger.shares, lunch.payer)
+      } else {
+        0
+      }
+
+    amount = card.share.total()
+    if card.person == lunch.payer {
+      own = amount
+    } else if amount > 0 {
+      debts.push(Debt { person: card.person, amount })
+    }
+  }
+
+  Dues { debts, own, refund: lunch.ledger.refund().total() }
+}
