@@ -363,8 +363,8 @@ fn known_prices(receipt: Receipt) -> Map<Text, Size> {
       if purchase.listed_price(part) is some(price) { prices[price_key(part.name)] = price }
     }
 
-    price = (purchase.amount - purchase.adjustment) / purchase.quantity
-    if purchase.parts.is_empty() and price > 0 { prices[price_key(purchase.name)] = price }
+    price = (purchase.amount - purchase.added + purchase.taken_off) / purchase.quantity
+    if purchase.parts.is_empty() and price > 0 { prices[price_key(purchase.name)] = as_sum(price) }
   }
 
   prices

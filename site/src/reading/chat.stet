@@ -51,6 +51,7 @@ type Reader {
   carried: List<Person> = [],
   is_naming: Bool = false,
 }
+  claim every at in @latest { at < @chat.requests.size }
 
 pub fn read_chat(text: Str) -> Chat {
   said = messages.read_messages(text)
@@ -109,7 +110,9 @@ fn Reader.company_in(self, clause: Clause) -> Company {
     return if named.is_empty() { :whoever } else { :named(joined([@speaker], named)) }
   }
 
-  is_for_another = clause.named.any(person => clause.says(["for {words.words_of(person)[0]}"]))
+  is_for_another = clause.named.any(
+    person => words.words_of(person).first() is some(name) and clause.says(["for {name}"])
+  )
   :named(if is_for_another { clause.named } else { [@speaker] })
 }
 
@@ -177,7 +180,7 @@ fn Reader.change(edit self, clause: Clause) {
 
   last = @chat.requests.find_last_where(it => it.speaker == @speaker and not it.is_optional)
   if unwanted is none and mentions_food(wanted) {
-    if (@own_request_like(wanted) else last) is some(at) { _ = @chat.requests.remove(at) }
+    if (@own_request_like(wanted) else last) is some(at) { @remove(at) }
     return @add_dish(Clause { ..clause, role: :dish })
   }
 
@@ -197,7 +200,13 @@ fn Reader.set_quantity(edit self, quantity: Int) {
 // "Skip the onions" cancels nothing, so it's kept as a note.
 fn Reader.cancel(edit self, dish: Str) {
   at = @own_request_like(dish) else return @add_note("no {dish}")
-  _ = @chat.requests.remove(at)
+  @remove(at)
+}
+
+fn Reader.remove(edit self, request: Int) {
+  require 0 <= request < @chat.requests.size
+
+  _ = @chat.requests.remove(request)
   @latest = []
 }
 

@@ -65,6 +65,8 @@ fn tokens_of(message: Str) -> List<Text> {
 
 // The role of the clause that starts at this token, if one does.
 fn role_from(tokens: [Text], at: Int, people: [Person]) -> Role? {
+  require 0 <= at < tokens.size
+
   word = unicode.lower(tokens[at])
   before = if at == 0 { "" } else { unicode.lower(tokens[at - 1]) }
   after = tokens.get(at + 1) else ""
@@ -119,12 +121,16 @@ fn clause(role: Role, tokens: [Text], people: [Person]) -> Clause {
 
 // A surname counts too, if it follows the first name.
 fn names_somebody(tokens: [Text], at: Int, people: [Person]) -> Bool {
+  require 0 <= at < tokens.size
+
   if mention_at(tokens, at, people) is not none { return true }
   at > 0 and mention_at(tokens, at - 1, people) is some(person) and is_surname(tokens[at], person)
 }
 
 // A name that runs on into a dish is part of it, as in "tom yum".
 fn mention_at(tokens: [Text], at: Int, people: [Person]) -> Person? {
+  require 0 <= at < tokens.size
+
   person = try person_named(tokens[at], people)
   next = tokens.get(at + 1) else return person
   is_plain = key_of(tokens[at]) == key_of(person.cut(' ').0) and not tokens[at].starts_with("@")
@@ -152,7 +158,9 @@ fn quantity_at(tokens: [Text]) -> (Int, Quantity)? {
 fn dish_in(tokens: [Text]) -> Text {
   first = tokens.find_where(is_about_dish) else return ""
   var last = tokens.find_last_where(is_about_dish) else first
-  if words.mentions_deal(tokens[last]) and key_of(tokens.get(last + 1) else "").size == 1 {
+  if words.mentions_deal(tokens[last])
+      and tokens.get(last + 1) is some(next)
+      and key_of(next).size == 1 {
     last += 1
   }
 

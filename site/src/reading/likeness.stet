@@ -58,9 +58,15 @@ pub fn is_same_word(one: Str, other: Str) -> Bool { fit(one, other) > 0 }
 data Cover { points: Int = 0, weight: Int = 0, found: Int = 0, lacking: Int = 0 }
 
 fn cover(words: [Text], fits: [Percent]) -> Cover {
+  require fits.size == words.size
+  claim 0 <= result.found <= result.weight <= 4 * words.size
+    and 0 <= result.points <= 100 * result.weight
+
   var total = Cover {}
   for at, word in words {
-    is_minor = word.size == 1 or word[0].is_digit() or vocabulary.sizes.has(word)
+    invariant 0 <= total.found <= total.weight <= 4 * at and 0 <= total.points <= 100 * total.weight
+
+    is_minor = word.size <= 1 or word[0].is_digit() or vocabulary.sizes.has(word)
     weight = if is_minor { 1 } else { 4 }
     total.points += fits[at] * weight
     total.weight += weight
@@ -73,6 +79,8 @@ fn cover(words: [Text], fits: [Percent]) -> Cover {
 
 // Says how well each word of each name is matched by the other name.
 fn fit_words(asked: [Text], billed: [Text]) -> (List<Percent>, List<Percent>) {
+  claim result.0.size == asked.size and result.1.size == billed.size
+
   var asked_fit: List<Percent> = asked.map(word => best_fit(word, billed))
   var billed_fit: List<Percent> = billed.map(word => best_fit(word, asked))
   fit_joined(asked, edit asked_fit, billed, edit billed_fit)
@@ -93,6 +101,8 @@ fn fit_joined(
   singles: [Text],
   edit single_fit: [Percent],
 ) {
+  require pair_fit.size == pairs.size and single_fit.size == singles.size
+
   for at in 1..pairs.size {
     if pair_fit[at - 1] > 0 and pair_fit[at] > 0 { continue }
     index = singles.find_where(single => joins(single, pairs[at - 1], pairs[at])) else continue
@@ -105,7 +115,7 @@ fn fit_joined(
 // "OJ" joins "orange" and "juice", and "cheeseburger" joins "CHS" and "BRGR".
 fn joins(word: Str, first: Str, second: Str) -> Bool {
   if word.bytes.first() != first.bytes.first() { return false }
-  if word.size == 2 { return word[1] == second[0] }
+  if word.size == 2 { return word[1] == second.bytes.first() }
   for cut in 2..word.size {
     if word.is_boundary(cut) and fit(word[..cut], first) > 0 and fit(word[cut..], second) > 0 {
       return true
@@ -128,6 +138,8 @@ fn fit(one: Str, other: Str) -> Percent {
 // A till cuts off a word's end or drops its vowels. Keeping a few vowels only counts if most of the
 // word is there, or else "tea" would stand for "teriyaki".
 fn abbreviates(short: Str, long: Str) -> Bool {
+  require short.size > 0
+
   if short.size >= 3 and long.starts_with(short) { return true }
   has_vowels = short.bytes[1..].any(letter => vowels.has(letter))
   if has_vowels and (short.size < 4 or short.size * 3 < long.size * 2) { return false }
@@ -143,6 +155,8 @@ fn abbreviates(short: Str, long: Str) -> Bool {
 
 // One wrong letter, or two that are swapped. Short words are left out, since "beef" isn't "beer".
 fn is_typo(one: Str, other: Str) -> Bool {
+  require one != other
+
   if one.size != other.size or one.size < 4 { return false }
   at = one.bytes.common_prefix(other.bytes).size
   if one.size >= 6 and one.bytes[at + 1..] == other.bytes[at + 1..] { return true }

@@ -19,7 +19,7 @@ const after_address =
   vocabulary.set_of("can could i im my our said says the thinks we where wheres")
 
 data Token { text: Text, key: Text }
-data Span { people: List<Person>, start: Int, end: Int }
+data Span { people: List<Person>, start: Size, end: Size } where start < end
 
 // `dishes` has the names of the lunch's dishes, since "Tom Yum" doesn't mention Tom.
 pub fn subject_of(complaint: Complaint, people: [Person], dishes: [Text]) -> Subject {
@@ -27,6 +27,9 @@ pub fn subject_of(complaint: Complaint, people: [Person], dishes: [Text]) -> Sub
   tokens = spaced.words().list().map(text => Token { text, key: words_of(text).join("") })
   var spans = List<Span>(), rest = List<Token>(), own_words = List<Text>()
   for at, token in tokens {
+    invariant every span in spans { span.end <= tokens.size }
+    invariant every later in 1..spans.size { spans[later - 1].end <= spans[later].start }
+
     if spans.last() is some(last) and at < last.end { continue }
     if token.key == "my" { own_words.append(words_in(tokens[at + 1..].first_items(2))) }
     if means_speaker(tokens, at) {
@@ -61,13 +64,17 @@ fn key_at(tokens: [Token], at: Int) -> Str {
 }
 
 // "Cy and I" includes the speaker, but "I think" doesn't.
-fn means_speaker(tokens: [Token], at: Int) -> Bool {
+fn means_speaker(tokens: [Token], at: Size) -> Bool {
+  require at < tokens.size
+
   is_joined = key_at(tokens, at - 1) == "and" or key_at(tokens, at + 1) == "and"
   tokens[at].key is "my" | "mine" or (tokens[at].key is "i" | "me" and is_joined)
 }
 
 // A name such as Will needs its capital.
-fn name_at(tokens: [Token], at: Int, people: [Person]) -> Span? {
+fn name_at(tokens: [Token], at: Size, people: [Person]) -> Span? {
+  claim if result is some(span) { span.start == at and span.end <= tokens.size }
+
   token = try tokens.get(at)
   if vocabulary.filler.has(token.key) and token.text == unicode.lower(token.text) { return none }
   by_first = people.filter(person => spells(token.key, person.cut(' ').0))
@@ -81,17 +88,23 @@ fn name_at(tokens: [Token], at: Int, people: [Person]) -> Span? {
 }
 
 fn spells(key: Str, name: Str) -> Bool {
+  claim not result or key.size > 0
+
   plain = words_of(name).join("")
   not plain.is_empty() and (key == plain or key == "{plain}s")
 }
 
 fn is_in_dish(tokens: [Token], span: Span, dishes: [Text]) -> Bool {
+  require span.end <= tokens.size
+
   phrase = "{tokens[span.start].key} {key_at(tokens, span.start + 1)}"
   dishes.any(dish => has_phrase(words_of(dish), phrase))
 }
 
 // "Bo, the soup never came" is said to Bo, and isn't about Bo's soup.
 fn is_addressed(tokens: [Token], span: Span, people: [Person]) -> Bool {
+  require span.end <= tokens.size
+
   if has_any(tokens.map(token => token.key), ["your", "yours", "his", "her", "their"]) {
     return false
   }

@@ -16,13 +16,14 @@ pub data Part {
   options: List<Option> = [],
 }
 
-// `amount` is for all of its `quantity`, and `adjustment` is how much options and markdowns changed
-// it.
+// `amount` is for all of its `quantity`, after options have `added` to it and markdowns have
+// `taken_off` it.
 pub data Purchase {
   name: Text,
   quantity: Quantity,
   amount: Size,
-  adjustment: Int = 0,
+  added: Size = 0,
+  taken_off: Size = 0,
   options: List<Option> = [],
   markdowns: List<Text> = [],
   parts: List<Part> = [],

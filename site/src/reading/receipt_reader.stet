@@ -1,5 +1,5 @@
 // Reads a pasted receipt, a row at a time.
-import ../rules/money { Cents, Currency }
+import ../rules/money { Cents, Currency, as_sum }
 import ./labels
 import ./likeness
 import ./receipt { Extra, Offer, Option, Part, Purchase, Receipt }
@@ -16,6 +16,7 @@ type Reader {
   is_totaled: Bool = false,
   late: List<Extra> = [],
 }
+  claim @open is none or @receipt.purchases.size > 0
 
 pub fn read_receipt(text: Str) -> Receipt {
   var reader = Reader { receipt: Receipt { currency: Currency.used_in(text) } }
@@ -79,8 +80,8 @@ fn Reader.add_food(edit self, row: Row, amount: Amount) {
     @add_part(row)
   } else if @is_nested(row) and (row.is_added or labels.is_option(row.name) or amount.cents == 0) {
     edit purchase = @last_purchase()
-    purchase.amount += amount.cents
-    purchase.adjustment += amount.cents
+    purchase.amount = as_sum(purchase.amount + amount.cents)
+    purchase.added = as_sum(purchase.added + amount.cents)
     purchase.options.push(option_in(row))
   } else {
     purchase = Purchase { name: row.name, quantity: row.quantity else 1, amount: amount.cents }
@@ -93,7 +94,11 @@ fn option_in(row: Row) -> Option {
   Option { name: row.name, count: row.quantity, cost: row.amount?.cents else row.included }
 }
 
-fn Reader.last_purchase(self) -> edit Purchase { @receipt.purchases[@receipt.purchases.size - 1] }
+fn Reader.last_purchase(self) -> edit Purchase {
+  require @receipt.purchases.size > 0
+
+  @receipt.purchases[@receipt.purchases.size - 1]
+}
 
 fn Reader.is_nested(self, row: Row) -> Bool {
   @open is some(parent) and row.indent >= parent.indent + 2
@@ -111,6 +116,8 @@ fn Reader.takes_part(self, row: Row) -> Bool {
 }
 
 fn Reader.add_part(edit self, row: Row) {
+  require @open is not none
+
   @has_nested = @has_nested or @is_nested(row)
   edit purchase = @last_purchase()
   if not labels.is_option(row.name) {
@@ -118,7 +125,7 @@ fn Reader.add_part(edit self, row: Row) {
     return
   }
 
-  purchase.amount += row.amount?.cents else 0
+  purchase.amount = as_sum(purchase.amount + (row.amount?.cents else 0))
   if edit purchase.parts.last() is some(part) {
     part.options.push(option_in(row))
   } else {
@@ -152,6 +159,10 @@ fn is_waived(extra: Extra, discount: Str, saving: Cents) -> Bool {
 
 // A discount is on one purchase if it names it, or is printed under it.
 fn Reader.discounted_purchase(self, row: Row, saving: Cents) -> Int? {
+  claim if result is some(at) {
+    0 <= at < @receipt.purchases.size and saving <= @receipt.purchases[at].amount
+  }
+
   at = if @is_nested(row) and (not labels.is_multibuy(row.name) or @has_nested) {
     @receipt.purchases.size - 1
   } else {
@@ -163,6 +174,8 @@ fn Reader.discounted_purchase(self, row: Row, saving: Cents) -> Int? {
 }
 
 fn mark_down(edit receipt: Receipt, at: Int, saving: Cents, reason: Str) {
+  require 0 <= at < receipt.purchases.size and saving <= receipt.purchases[at].amount
+
   edit purchase = receipt.purchases[at]
   is_void = words_of(reason).has("void")
   if is_void and saving == purchase.amount {
@@ -178,7 +191,7 @@ fn mark_down(edit receipt: Receipt, at: Int, saving: Cents, reason: Str) {
     purchase.quantity -= 1
   } else {
     purchase.markdowns.push("{receipt.currency.show(saving)} off")
-    purchase.adjustment -= saving
+    purchase.taken_off = as_sum(purchase.taken_off + saving)
   }
 
   purchase.amount -= saving
@@ -205,7 +218,7 @@ fn Reader.add_total(edit self, total: Cents) {
 // One tip under the total was paid on top of it, but several are only suggestions.
 fn Reader.add_late_tip(edit self) {
   [tip] = @late.filter(extra => labels.label_of(extra.name, false) == :tip) else return
-  @receipt.printed_total = @receipt.total() + tip.amount
+  @receipt.printed_total = as_sum(@receipt.total() + tip.amount)
   @receipt.extras.push(tip)
 }
 

@@ -17,7 +17,7 @@ pub data Row {
   name: Text,
   quantity: Quantity?,
   amount: Amount?,
-  indent: Int,
+  indent: Size,
   is_added: Bool,
   is_counted: Bool,
   included: Cents = 0,
@@ -52,6 +52,8 @@ fn Row.is_only_quantity(self) -> Bool {
 
 // The row that a lone price belongs to. That's the dish, even if its options come in between.
 fn unpriced_row(rows: [Row]) -> Int? {
+  claim if result is some(at) { 0 <= at < rows.size }
+
   last = try rows.find_last_where(row => not row.name.is_empty())
   start = (rows.find_last_where(row => row.is_counted and row.amount is not none) else -1) + 1
   is_food = labels.label_of(rows[last].name, false) == :food
@@ -64,9 +66,11 @@ fn unpriced_row(rows: [Row]) -> Int? {
 
 // The first of these rows gets the price, which already covers the options that follow it.
 fn give_price(edit rows: [Row], price: Row) {
+  require rows.size > 0
+
   rows[0].amount = price.amount
   rows[0].quantity = price.quantity else rows[0].quantity
-  (indent, quantity) = (rows[0].indent + 2, rows[0].quantity else 1)
+  (indent, quantity) = (rows[0].indent.plus_capped(2), rows[0].quantity else 1)
   for edit option in rows[1..] {
     is_on_some = option.quantity is some(count) and count < quantity
     if is_on_some { option.included = option.amount?.cents else 0 }
@@ -183,7 +187,9 @@ fn read_price(word: Str) -> Amount? {
 // Takes "2", "2x" or "2 x" off the front, or "x2" or "x 2" off the end.
 fn take_quantity(edit words: List<Text>) -> Quantity? {
   last = try words.last()
-  if words.size > 1 and not last[0].is_digit() and read_quantity(last) is some(quantity) {
+  if words.size > 1
+      and last.bytes.first() is not some('0'..='9')
+      and read_quantity(last) is some(quantity) {
     _ = words.pop()
     return quantity
   }
