@@ -14,6 +14,10 @@ pub fn note_toppings(edit requests: [Request], items: [Item]) {
   names = Set.of(items.map(item => item.name)).keys()
   var latest_dishes = Map<Text, List<Size>>()
   for at in 0..requests.size {
+    invariant every _, latest in latest_dishes {
+      every helping in latest { helping < at }
+    }
+
     request = copy requests[at]
     edit latest = latest_dishes.get_or_insert(request.speaker, [])
     host = latest.first().map(first => copy requests[first])
@@ -88,6 +92,8 @@ pub fn party_of(request: Request) -> Text {
 
 // Whether two helpings are on lines that have one name and different prices.
 pub fn differ_in_price(basket: Basket, one: Helping, other: Helping) -> Bool {
+  proved require basket.has_deal_of(one.item) and basket.has_deal_of(other.item)
+
   is_same_dish = one.item.name == other.item.name
   if is_same_dish and one.item.menu_price != other.item.menu_price { return true }
 

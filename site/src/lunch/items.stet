@@ -44,6 +44,10 @@ pub type Basket {
     if item.deal is some(deal) { deal < @deals.size }
   }
 
+pub fn Basket.has_deal_of(self, item: Item) -> Bool {
+  if item.deal is some(deal) { deal < @deals.size } else { true }
+}
+
 // The separate prices of the items that are in this deal, or in none.
 pub spec fn price_in(items: [Item], deal: Size?) -> Int {
   items.sum(item => if item.deal == deal { Int(item.price) } else { 0 })
@@ -291,18 +295,18 @@ fn parts_in(
 
     // One that's on all of the deals is part of their price, and not of a dish's.
     on_dish = above.filter(it => it.reach(purchase.quantity) < purchase.quantity) + part.options
-    shared = on_dish.filter(it => it.reach(count) == count).sum(it => Int(it.cost))
+    shared = add_up(on_dish.filter(it => it.reach(count) == count), it => it.cost)
     for index, base in even_parts(shared, count) {
       // A price that the payer types is no part of how a line reads.
       (notes, for_options) = (extras[index].names(), shared / count + extras[index].menu_cost)
-      printed = (part.amount?.cents else 0) / part.quantity + for_options
+      printed = as_sum((part.amount?.cents else 0) / part.quantity + for_options)
       lines.push(Look { name: part.name, price: printed, details: notes, deal: key })
       items.push(Item {
         key: "",
         name: part.name,
         notes,
-        price: price + base + extras[index].cost(),
-        menu_price: price + for_options,
+        price: as_sum(price + base + extras[index].cost()),
+        menu_price: as_sum(price + for_options),
         source,
         purchase: unit.position,
       })
@@ -317,7 +321,7 @@ fn parts_in(
 // Until the payer says otherwise, the parts with no price split what the others leave of the
 // deal's.
 fn guess_prices(edit items: List<Item>, amount: Size) {
-  left = max(0, amount - items.sum(item => Int(item.price)))
+  left = max(0, amount - add_up(items, item => item.price))
   var guesses = even_parts(left, items.count(item => item.source == :guessed))
   for edit item in items {
     if item.source == :guessed { item.price += guesses.pop() else 0 }

@@ -2,13 +2,13 @@
 import graph
 import ../reading/chat { Request }
 import ../reading/likeness { Likeness }
-import ../reading/options { Term }
+import ../reading/options { Agreement, Term }
 import ../reading/words { dish_words, mentions_deal }
 import ../rules/charges { Person }
 import ./answers { Answers, Key, KeyMaker, confirmation }
 import ./helpings { Helping, asked_terms, differ_in_price, printed_terms, printed_with_deal }
 import ./items { Basket, without_deal_words }
-import ./ties
+import ./ties { Worth, is_table }
 
 // The payer is asked about a guess. An item that's paired `with_deal` came in a deal that was asked
 // for as a whole.
@@ -25,6 +25,8 @@ const least_score = 40
 const tie_range = 200
 
 pub fn request_keys(requests: [Request]) -> List<Key> {
+  claim result.size == requests.size
+
   var keys = KeyMaker()
   requests.map(request => keys.next("{request.speaker}/{request.dish}"))
 }
@@ -36,24 +38,44 @@ type Board {
   requests: [Request],
   basket: read Basket,
   scores: List<List<Likeness>>,
-  agreements: List<List<Int>> = [],
+  agreements: List<List<Agreement>>,
   holders: List<Size?>,
   fixed: List<Bool>,
-  deal_askers: List<List<Person>> = [],
+  deal_askers: List<List<Person>>,
+}
+  claim is_table(@scores, @requests.size, @basket.items.size)
+  claim is_table(@agreements, @requests.size, @basket.items.size)
+  claim @holders.size == @basket.items.size and @fixed.size == @basket.items.size
+  claim every holder in @holders {
+    if holder is some(request) { request < @requests.size }
+  }
+  claim @deal_askers.size == @basket.deals.size
+
+// Whether a pair's positions are among this many requests and items.
+pub spec fn is_within(found: Pair?, requests: Int, items: Int) -> Bool {
+  pair = found else return true
+  pair.request < requests and every item in pair.toss_up { item < items }
 }
 
 // Gives each item its request, if it has one. Only a request for a whole deal gets several items.
 pub fn pair_up(requests: [Request], basket: Basket, answers: Answers) -> List<Pair?> {
+  claim result.size == basket.items.size
+  claim every pair in result { is_within(pair, requests.size, basket.items.size) }
+
+  scores = score_all(requests, basket)
   var board = Board {
     requests,
     basket,
-    scores: score_all(requests, basket),
+    agreements: compare_options(requests, basket, scores),
+    deal_askers: List.filled_by(
+      basket.deals.size,
+      deal => askers_of(deal, requests, basket, scores),
+    ),
+    scores,
     holders: basket.items.map(_ => none),
     fixed: basket.items.map(item => answers.marks.get(item.key) == :unordered),
   }
 
-  board.agreements = board.compare_options()
-  board.deal_askers = List.filled_by(basket.deals.size, deal => board.askers_of(deal))
   free = board.apply_pins(answers)
   board.assign(free)
   board.keep_deals_together()
@@ -64,6 +86,8 @@ pub fn pair_up(requests: [Request], basket: Basket, answers: Answers) -> List<Pa
 
 // Lines of one name get one score, so that only their options tell them apart.
 fn score_all(requests: [Request], basket: Basket) -> List<List<Likeness>> {
+  claim is_table(result, requests.size, basket.items.size)
+
   billed = basket.items.group_by(item => item.name).map((name, lines) => {
     option_words = Set.of(lines.flat_map(printed_terms).map(term => term.word)).keys()
     (copy name, dish_words(name), option_words)
@@ -84,6 +108,9 @@ fn score_all(requests: [Request], basket: Basket) -> List<List<Likeness>> {
 // "The pho combo" is the pho that's in a deal, and "combo A" is the first item in that deal. A
 // line of several deals has that many of its first item.
 fn favor_deals(edit row: List<Likeness>, dish: Str, basket: Basket) {
+  require row.size == basket.items.size
+  claim row.size == basket.items.size
+
   for at, item in basket.items {
     deal = item.deal else continue
     by_item = likeness.compare(without_deal_words(dish), item.name)
@@ -96,28 +123,42 @@ fn favor_deals(edit row: List<Likeness>, dish: Str, basket: Basket) {
   }
 }
 
-fn Board.compare_options(self) -> List<List<Int>> {
-  names = @basket.items.map(item => dish_words(item.name))
-  alone = @basket.items.map(printed_terms)
-  with_deal = @basket.items.map(item => printed_with_deal(@basket, item))
-  List.filled_by(@requests.size, request => {
-    printed = if mentions_deal(@requests[request].dish) { with_deal } else { alone }
+fn compare_options(
+  requests: [Request],
+  basket: Basket,
+  scores: [List<Likeness>],
+) -> List<List<Agreement>> {
+  proved require is_table(scores, requests.size, basket.items.size)
+  claim is_table(result, requests.size, basket.items.size)
+
+  names = basket.items.map(item => dish_words(item.name))
+  alone = basket.items.map(printed_terms)
+  with_deal = basket.items.map(item => printed_with_deal(basket, item))
+  List.filled_by(requests.size, request => {
+    printed = if mentions_deal(requests[request].dish) { with_deal } else { alone }
     var asked = Map<List<Text>, List<Term>>()
     List.filled_by(names.size, item => {
-      if printed[item].is_empty() or @scores[request][item].score < least_score { return 0 }
+      if printed[item].is_empty() or scores[request][item].score < least_score { return 0 }
       name = names[item]
-      if not asked.has(name) { asked[name] = asked_terms(@requests[request], name) }
+      if not asked.has(name) { asked[name] = asked_terms(requests[request], name) }
       options.agreement(asked[name], printed[item])
     })
   })
 }
 
-fn Board.askers_of(self, deal: Size) -> List<Person> {
+fn askers_of(
+  deal: Size,
+  requests: [Request],
+  basket: Basket,
+  scores: [List<Likeness>],
+) -> List<Person> {
+  proved require is_table(scores, requests.size, basket.items.size)
+
   var askers = List<Person>()
-  for at, request in @requests {
+  for at, request in requests {
     if not mentions_deal(request.dish) { continue }
-    for index, item in @basket.items {
-      if item.deal == deal and @scores[at][index].is_close { askers.push(request.speaker) }
+    for index, item in basket.items {
+      if item.deal == deal and scores[at][index].is_close { askers.push(request.speaker) }
     }
   }
 
@@ -126,12 +167,16 @@ fn Board.askers_of(self, deal: Size) -> List<Person> {
 
 // The fries in a meal that someone asked for as a whole are unlikely to be anyone else's.
 fn Board.is_spoken_for(self, request: Size, item: Size) -> Bool {
+  proved require request < @requests.size and item < @basket.items.size
+
   askers = @deal_askers[@basket.items[item].deal else return false]
   not askers.is_empty() and not askers.has(@requests[request].speaker)
 }
 
 // Returns the requests that the payer has left to the page.
 fn Board.apply_pins(edit self, answers: Answers) -> List<Size> {
+  claim every request in result { request < @requests.size }
+
   var free = List<Size>()
   for request, key in request_keys(@requests) {
     pin = answers.pins.get(key)
@@ -150,31 +195,49 @@ fn Board.apply_pins(edit self, answers: Answers) -> List<Size> {
 
 // Finds the pairs that are best overall, so that a vague request can't take an exact one's line.
 fn Board.assign(edit self, requests: [Size]) {
+  proved require every request in requests { request < @requests.size }
+
   var open = List<Size>()
   for item, is_fixed in @fixed {
     if not is_fixed { open.push(item) }
   }
 
-  gains = requests.flat_map(request => open.map(item => @gain(request, item)))
-  most = gains.max() else return
-  chosen = graph.min_cost_assignment(requests.size, open.size, gains.map(gain => u32(most - gain)))
+  var gains = List<u32>()
   for row, request in requests {
-    item = open[Int(chosen[row] else continue)]
+    invariant gains.size == row * open.size
+
+    gains.append(open.map(item => @gain(request, item)))
+  }
+
+  most = gains.max() else return
+  (rows, columns) = (as_count(requests.size), as_count(open.size))
+  chosen = graph.min_cost_assignment(rows, columns, gains.map(gain => most - gain))
+  for row, request in requests {
+    item = copy (open.get(Int(chosen[row] else continue))
+      else panic("a row is given one of the columns"))
     if @gain(request, item) > 0 { @holders[item] = request }
   }
 }
 
+fn as_count(size: Size) -> graph.Count {
+  graph.Count.of(size) else panic("no lunch has a billion dishes")
+}
+
 // The last term hands out items that suit equally well in the order that they were asked for.
-fn Board.gain(self, request: Size, item: Size) -> Int {
+fn Board.gain(self, request: Size, item: Size) -> u32 {
+  proved require request < @requests.size and item < @basket.items.size
+
   worth = @worth(request, item)
   if worth == 0 { return 0 }
-  worth * tie_range * tie_range + max(0, tie_range - request) * max(0, tie_range - item)
+  u32(worth * tie_range * tie_range + max(0, tie_range - request) * max(0, tie_range - item))
 }
 
 // How well an item suits a request, going by their words alone. Squaring keeps two poor pairs from
 // outweighing a good one. Each option counts a little against its item, so that a plain request
 // gets the plain line, and no number of them outweighs the name.
-fn Board.worth(self, request: Size, item: Size) -> Int {
+fn Board.worth(self, request: Size, item: Size) -> Worth {
+  proved require request < @requests.size and item < @basket.items.size
+
   Likeness { score, is_close } = @scores[request][item]
   if score < least_score { return 0 }
   var merit = Int(score)
@@ -202,16 +265,22 @@ fn Board.keep_deals_together(edit self) {
 
 // Whether swapping these two items would take options from whoever asked for them.
 fn Board.would_lose_options(self, one: Size, other: Size) -> Bool {
+  proved require one < @basket.items.size and other < @basket.items.size
+
   kept = @agreement(@holders[one], one) + @agreement(@holders[other], other)
   @agreement(@holders[one], other) + @agreement(@holders[other], one) < kept
 }
 
-fn Board.agreement(self, request: Size?, item: Size) -> Int {
+fn Board.agreement(self, request: Size?, item: Size) -> Agreement {
+  proved require (request is none or @holders.has(request)) and item < @basket.items.size
+
   @agreements[request else return 0][item]
 }
 
 // How many other dishes in this item's deal have gone to the person who made the request.
 fn Board.deal_mates(self, request: Size?, item: Size) -> Int {
+  proved require (request is none or @holders.has(request)) and item < @basket.items.size
+
   speaker = @requests[request else return 0].speaker
   (deal, name) = (@basket.items[item].deal else return 0, @basket.items[item].name)
   var mates = 0
@@ -224,6 +293,9 @@ fn Board.deal_mates(self, request: Size?, item: Size) -> Int {
 }
 
 fn Board.pair_of(self, item: Size) -> Pair? {
+  proved require item < @basket.items.size
+  claim is_within(result, @requests.size, @basket.items.size)
+
   request = @holders[item] else return @whole_deal_pair(item)
   is_sure = @fixed[item] or (@scores[request][item].is_close and not @has_rival(request, item))
   Pair { request, basis: if is_sure { :sure } else { :guess } }
@@ -231,6 +303,8 @@ fn Board.pair_of(self, item: Size) -> Pair? {
 
 // A request for "pho" fits both PHO TAI and PHO GA, unless someone else clearly asked for one.
 fn Board.has_rival(self, request: Size, item: Size) -> Bool {
+  proved require request < @requests.size and item < @basket.items.size
+
   score = @scores[request][item].score
   for at, other in @basket.items {
     if @fixed[at] or @is_spoken_for(request, at) or other.name == @basket.items[item].name {
@@ -247,11 +321,16 @@ fn Board.has_rival(self, request: Size, item: Size) -> Bool {
 // Someone who asked for a deal gets the parts of it that nobody else asked for. Several people
 // on one line of deals get like parts each, and any that can't be dealt out so are leftovers.
 fn Board.whole_deal_pair(self, item: Size) -> Pair? {
+  proved require item < @basket.items.size
+  claim is_within(result, @requests.size, @basket.items.size)
+
   if @fixed[item] { return none }
   deal = try @basket.items[item].deal
   part = @basket.items[item]
   var askers = List<Size>(), served = List<Person>(), spare = List<Size>()
   for at, other in @basket.items {
+    invariant every asker in askers { asker < @requests.size }
+
     if other.deal != deal { continue }
     if @holders[at] is some(request) {
       if mentions_deal(@requests[request].dish) { askers.push(request) }
@@ -268,6 +347,8 @@ fn Board.whole_deal_pair(self, item: Size) -> Pair? {
   }
 
   for person in served {
+    invariant every asker in askers { asker < @requests.size }
+
     if askers.find_where(it => @requests[it].speaker == person) is some(at) {
       _ = askers.remove(at)
     }
@@ -281,25 +362,47 @@ fn Board.whole_deal_pair(self, item: Size) -> Pair? {
 data Held { item: Size, request: Size, helping: Helping }
 
 fn Board.note_toss_ups(self, edit pairs: [Pair?], answers: Answers) {
+  proved require pairs.size == @basket.items.size
+  proved require every pair in pairs { is_within(pair, @requests.size, @basket.items.size) }
+  claim every pair in pairs { is_within(pair, @requests.size, @basket.items.size) }
+
   undecided = @undecided(answers)
   held =
     undecided.filter(one => undecided.any(it => differ_in_price(@basket, one.helping, it.helping)))
-  worths = held.map(holder => held.map(line => @worth(holder.request, line.item)))
-  for at, takers in ties.takers(worths) {
+  for at, takers in ties.takers(@worths_among(held)) {
+    invariant every pair in pairs { is_within(pair, @requests.size, @basket.items.size) }
+
     helping = held[at].helping
     matters = takers.any(taker => {
       rival = held[taker].helping
       rival.party != helping.party and differ_in_price(@basket, helping, rival)
     })
 
-    if matters and edit pairs[held[at].item] is some(pair) {
+    item = held[at].item
+    if matters and edit pairs[item] is some(pair) {
       pair.toss_up = takers.map(taker => held[taker].item)
     }
   }
 }
 
+fn Board.worths_among(self, held: [Held]) -> List<List<Worth>> {
+  proved require every one in held {
+    one.item < @basket.items.size and one.request < @requests.size
+  }
+
+  claim is_table(result, held.size, held.size)
+
+  held.map(holder => held.map(line => @worth(holder.request, line.item)))
+}
+
 // The items that have a request, but of which the payer hasn't said whose they are.
 fn Board.undecided(self, answers: Answers) -> List<Held> {
+  claim every held in result {
+    held.item < @basket.items.size
+      and held.request < @requests.size
+      and @basket.has_deal_of(held.helping.item)
+  }
+
   keys = request_keys(@requests)
   var found = List<Held>()
   for at, item in @basket.items {

@@ -39,9 +39,12 @@ table points(asked: Degree, printed: Degree) -> Int {
   _                | _                => -20
 }
 
+// No word counts for more than 20 points.
+pub type Agreement = Int where -20 * Size.largest() <= it <= 20 * Size.largest()
+
 // It rises with each printed word that was asked for, and falls with each that was turned down. A
 // word's last mention is the one that counts, as in "same as Ann, but no bacon".
-pub fn agreement(asked: [Term], printed: [Term]) -> Int {
+pub fn agreement(asked: [Term], printed: [Term]) -> Agreement {
   printed.sum(term => {
     mention = asked.last_where(it => is_same_word(it.word, term.word)) else return 0
     points(mention.degree, term.degree)
