@@ -1,4 +1,6 @@
 // Lunch Ordered and Delivered pairs a chat's lunch orders with a receipt, and splits the bill.
+must only panic explicitly
+
 import icons { Icon }
 import widgets/dialog
 import widgets/shortcuts

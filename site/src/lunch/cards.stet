@@ -1,38 +1,50 @@
 // Everyone's share, as the cards and the message for the chat show it.
 import ../rules/charges { Person }
+import ../rules/money { as_sum }
 import ../rules/settle { Share, total_cost }
 import ./ledger { owed_by }
 import ./lunch { Lunch, are_distinct }
+import ./statements { Line, lines_of }
 
-pub data Card { key person: Person, share: Share }
+pub data Card { key person: Person, owed: Size, lines: List<Line> }
 
 // There's one for each person, even if they owe nothing.
 pub fn cards_of(lunch: Lunch) -> List<Card> {
   claim result.map(card => card.person) == lunch.people
   claim every card in result {
-    card.share.person == card.person and total_cost(card.share) >= 0
+    card.owed == owed_by(lunch.ledger.shares, card.person)
+      and card.lines.sum(line => line.amount) == card.owed
   }
 
-  claim every card in result {
-    total_cost(card.share) == owed_by(lunch.ledger.shares, card.person)
+  claim every share in lunch.ledger.shares[1..] {
+    result.any(card => share.person == card.person and card.owed == total_cost(share))
   }
-
-  claim every share in lunch.ledger.shares[1..] { result.any(card => card.share == share) }
 
   // The figures that people see add up to the receipt.
-  claim result.sum(card => total_cost(card.share)) + total_cost(lunch.ledger.shares[0])
+  claim result.sum(card => Int(card.owed)) + total_cost(lunch.ledger.shares[0])
     == lunch.ledger.total
 
   proof everyone_is_counted(lunch.ledger.shares, lunch.people)
   var cards = List<Card>()
   for at, person in lunch.people {
-    invariant cards.sum(card => total_cost(card.share))
+    invariant cards.sum(card => Int(card.owed))
       == lunch.people[..at].sum(it => owed_by(lunch.ledger.shares, it))
 
-    cards.push(Card { person, share: lunch.ledger.share_of(person) })
+    cards.push(card_for(lunch, person))
   }
 
   cards
+}
+
+fn card_for(lunch: Lunch, person: Person) -> Card {
+  claim result.person == person and result.owed == owed_by(lunch.ledger.shares, person)
+  claim result.lines.sum(line => line.amount) == result.owed
+  claim every share in lunch.ledger.shares {
+    share.person != person or result.owed == total_cost(share)
+  }
+
+  share = lunch.ledger.share_of(person)
+  Card { person, owed: as_sum(share.total()), lines: lines_of(lunch, share) }
 }
 
 proof fn everyone_is_counted(shares: [Share], people: [Person]) {
@@ -82,7 +94,7 @@ pub fn dues_of(lunch: Lunch) -> Dues {
   var debts = List<Debt>(), own = 0
   cards = cards_of(lunch)
   for at, card in cards {
-    invariant debts.sum(debt => debt.amount) + own == cards[..at].sum(it => total_cost(it.share))
+    invariant debts.sum(debt => debt.amount) + own == cards[..at].sum(it => Int(it.owed))
     invariant own
       == if lunch.people[..at].has(lunch.payer) {
         owed_by(lunch.ledger.shares, lunch.payer)
@@ -90,11 +102,10 @@ pub fn dues_of(lunch: Lunch) -> Dues {
         0
       }
 
-    amount = card.share.total()
     if card.person == lunch.payer {
-      own = amount
-    } else if amount > 0 {
-      debts.push(Debt { person: card.person, amount })
+      own = card.owed
+    } else if card.owed > 0 {
+      debts.push(Debt { person: card.person, amount: card.owed })
     }
   }
 

@@ -36,6 +36,8 @@ fn title_of(entry: Entry, speaker: Person) -> Text {
 
 // The dishes that a complaint could be about, and that haven't been marked yet.
 fn suspects_in(lunch: Lunch, complaint: Complaint) -> List<Entry> {
+  claim every entry in result { lunch.entries.has(entry) }
+
   people = lunch.people.filter(person => person != stand_in)
   subject =
     subject_of(complaint, people, Set.of(lunch.entries.flat_map(it => names_of(lunch, it))).keys())
@@ -109,8 +111,15 @@ data Named { entry: Entry, words: List<Text> }
 
 // "The wonton soup" names WONTON SP better than MISO SOUP, but "the soup" names both.
 fn best_named(lunch: Lunch, entries: [Entry], said: [Text]) -> List<Named> {
+  proved require every entry in entries { lunch.entries.has(entry) }
+
   var named = List<Named>()
-  for _, alike in entries.group_by(entry => (entry.item.name, copy lunch.bundle_of(entry)?.name)) {
+  groups = entries.group_by(entry => (entry.item.name, copy lunch.bundle_of(entry)?.name))
+  prove every _, alike in groups {
+    every entry in alike { entries.has(entry) }
+  }
+
+  for _, alike in groups {
     names = Set.of(alike.flat_map(entry => names_of(lunch, entry))).keys()
     words = Set.of(names.flat_map(name => words_naming(said, name))).keys().sorted()
     if not words.is_empty() {
@@ -125,6 +134,8 @@ fn best_named(lunch: Lunch, entries: [Entry], said: [Text]) -> List<Named> {
 
 // What the receipt and the chat call an entry.
 fn names_of(lunch: Lunch, entry: Entry) -> List<Text> {
+  proved require lunch.entries.has(entry)
+
   var names: List<Text> = [entry.item.name]
   if lunch.request_for(entry) is some(request) and entry.pair?.basis != :with_deal {
     names.push(request.dish)

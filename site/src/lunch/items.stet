@@ -66,6 +66,10 @@ pub spec fn cost_of(basket: Basket) -> Int {
   price_in(basket.items, none) + cost_of_deals(basket.items, basket.deals)
 }
 
+pub spec fn is_from(items: [Item], purchases: Int) -> Bool {
+  every item in items { item.purchase < purchases }
+}
+
 proof fn deals_cost_the_same(before: [Item], after: [Item], deals: [Deal]) {
   require every deal in 0..deals.size { price_in(before, deal) == price_in(after, deal) }
   claim cost_of_deals(before, deals) == cost_of_deals(after, deals)
@@ -95,6 +99,7 @@ pub fn itemize(
 ) -> Basket {
   // No line of the receipt is lost or counted twice.
   claim cost_of(result) == food_on(receipt)
+  claim is_from(result.items, receipt.purchases.size)
 
   units = units_in(receipt.purchases, wishes)
   offers = receipt.offers.map(offer => Look { name: offer.name, price: offer.saving })
@@ -102,6 +107,7 @@ pub fn itemize(
   keys = book.keys_for(units.map(unit => unit.look()) + offers)
   prices = PriceList { known: known_prices(receipt), typed: answers.prices }
   for at, unit in units {
+    invariant is_from(basket.items, receipt.purchases.size)
     invariant cost_of(basket) == units[..at].sum(it => Int(it.price))
 
     key = keys[at]
@@ -117,6 +123,7 @@ pub fn itemize(
   }
 
   for at, offer in receipt.offers {
+    invariant is_from(basket.items, receipt.purchases.size)
     invariant cost_of(basket)
       == receipt.purchases.sum(charged_for) - receipt.offers[..at].sum(it => Int(it.saving))
 
@@ -137,6 +144,7 @@ data Unit {
 }
 
 fn units_in(purchases: [Purchase], wishes: Wishes) -> List<Unit> {
+  claim every unit in result { unit.position < purchases.size }
   claim result.sum(unit => Int(unit.price)) == purchases.sum(charged_for)
 
   var units = List<Unit>()
@@ -155,6 +163,7 @@ fn units_in(purchases: [Purchase], wishes: Wishes) -> List<Unit> {
 }
 
 fn helpings_of(purchase: Purchase, position: Size, wishes: Wishes) -> List<Unit> {
+  claim every unit in result { unit.position == position }
   claim result.sum(unit => Int(unit.price)) == purchase.amount
 
   wished = List.filled_by(purchase.quantity, at => wished_on(wishes, position, at))
@@ -227,6 +236,10 @@ fn opened_up(unit: Unit, dishes: [Text], requests: [Request]) -> Purchase {
 }
 
 fn Basket.add_single(edit self, key: Key, unit: Unit) {
+  claim every size: Size {
+    if is_from(old @items, size) and unit.position < size { is_from(@items, size) }
+  }
+
   claim cost_of(self) == cost_of(old self) + unit.price
 
   @items.push(Item {
@@ -251,6 +264,10 @@ fn Basket.add_bundle(
   prices: PriceList,
   wishes: Wishes,
 ) {
+  claim every size: Size {
+    if is_from(old @items, size) and unit.position < size { is_from(@items, size) }
+  }
+
   claim cost_of(self) == cost_of(old self) + unit.price
 
   parts = parts_in(edit book, key, purchase, unit, prices, wishes)
@@ -280,6 +297,8 @@ fn parts_in(
   prices: PriceList,
   wishes: Wishes,
 ) -> List<Item> {
+  claim every item in result { item.purchase == unit.position }
+
   var items = List<Item>(), lines = List<Look>()
 
   // Two deals may list their parts once between them, or once each.
@@ -329,6 +348,10 @@ fn guess_prices(edit items: List<Item>, amount: Size) {
 }
 
 fn Basket.add_offer(edit self, key: Key, offer: Offer, answers: Answers) {
+  claim every size: Size {
+    if is_from(old @items, size) { is_from(@items, size) }
+  }
+
   claim cost_of(self) == cost_of(old self) - offer.saving
 
   members = answers.members.get(key) else @likely_members(offer)

@@ -3,6 +3,7 @@
 import ../reading/receipt { Receipt, food_on }
 import ../rules/bill { Extras }
 import ../rules/charges { Charge, Dish, Eaters, Fate, Person, Portion, covered }
+import ../rules/money { add_up, as_sum }
 import ../rules/settle { Share, food_cost, total_cost }
 import ../rules/spread
 import ./answers { Answers, Mark }
@@ -22,6 +23,9 @@ pub type Ledger {
   // Everyone's shares plus the refund being claimed equal the receipt to the cent.
   claim @shares.sum(total_cost) == @total
   claim every share in @shares { total_cost(share) >= 0 }
+  claim every charge in @charges {
+    every dish in charge.dishes { dish.item < @marks.size }
+  }
   // Nobody pays for an item that's marked as never delivered.
   claim every share in @shares[1..] {
     every portion in share.portions {
@@ -42,7 +46,7 @@ pub type Ledger {
 pub fn Ledger.new(receipt: Receipt, basket: Basket, eaters: [Eaters], answers: Answers) -> Ledger {
   require eaters.size == basket.items.size
   proved require cost_of(basket) == food_on(receipt)
-  claim result.total == receipt.total()
+  claim result.total == receipt.total() and result.charges.size >= basket.deals.size
   claim result.marks == basket.items.map(item => answers.marks.get(item.key))
   claim settle.are_extras_fair(result.shares, result.extras, answers.splits_fees_evenly)
 
@@ -210,10 +214,12 @@ proof fn one_share_each(shares: [Share], person: Person) {
 }
 
 // What an item costs after its deal, whoever bears that.
-pub fn Ledger.paid_for(self, item: Size) -> Int {
-  @shares.sum(share => share.portions.sum(it => if it.dish.item == item {
-    Int(it.paid)
-  } else {
-    0
-  }))
+pub fn Ledger.paid_for(self, item: Size) -> Size {
+  var paid: Size = 0
+  for share in @shares {
+    paid =
+      as_sum(paid + add_up(share.portions, it => if it.dish.item == item { it.paid } else { 0 }))
+  }
+
+  paid
 }

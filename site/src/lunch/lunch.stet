@@ -4,6 +4,7 @@ import ../reading/chat { Chat, Request }
 import ../reading/receipt { Receipt }
 import ../reading/words { dish_words }
 import ../rules/charges { Eaters, Person }
+import ../rules/settle { Share }
 import ./answers { Answers, Key, Mark }
 import ./decisions { Target }
 import ./extras
@@ -11,7 +12,7 @@ import ./helpings
 import ./items { Basket, Deal, Item, Wishes }
 import ./ledger { Ledger }
 import ./looks { Look }
-import ./pairing { Pair }
+import ./pairing { Pair, is_within }
 
 // What the payer is called if they aren't in the chat.
 pub const stand_in = "Me"
@@ -36,11 +37,22 @@ pub type Lunch {
   claim every share in @ledger.shares[1..] { share.person is some(person) and @people.has(person) }
   // The marks that the page shows are the ones that the ledger goes by.
   claim @ledger.marks == @entries.map(entry => entry.mark)
+  // Every position that it holds is in range.
+  claim @request_keys.size == @chat.requests.size and @ledger.charges.size >= @deals.size
+  claim every entry in @entries {
+    is_within(entry.pair, @chat.requests.size, @entries.size)
+      and entry.item.purchase < @receipt.purchases.size
+      and if entry.item.deal is some(deal) { deal < @deals.size }
+  }
 
 pub spec fn are_distinct(people: [Person]) -> Bool {
   every later in 0..people.size {
     every earlier in 0..later { people[earlier] != people[later] }
   }
+}
+
+pub spec fn is_about(lunch: Lunch, share: Share) -> Bool {
+  every portion in share.portions { portion.dish.item < lunch.entries.size }
 }
 
 pub fn work_out(take chat: Chat, take receipt: Receipt, answers: Answers) -> Lunch {
@@ -140,6 +152,8 @@ pub fn Lunch.diners(self) -> List<Person> {
 }
 
 pub fn Lunch.request_for(self, entry: Entry) -> read Request? {
+  proved require @entries.has(entry)
+
   @chat.requests[(try entry.pair).request]
 }
 
@@ -152,12 +166,16 @@ pub fn Lunch.parts_of(self, deal: Size) -> List<Entry> {
 }
 
 pub fn Lunch.bundle_of(self, entry: Entry) -> read Deal? {
+  proved require @entries.has(entry)
+
   deal = @deals[try entry.item.deal]
   if deal.terms is :bundle(_) { deal } else { none }
 }
 
 // A request for a whole deal stays pinned to the item that it named.
 pub fn Lunch.target(self, entry: Entry) -> Target {
+  proved require @entries.has(entry)
+
   request: Key? = if entry.pair is some(pair) and pair.basis != :with_deal {
     @request_keys[pair.request]
   } else {

@@ -28,6 +28,9 @@ pub fn about_gap(lunch: Lunch, answers: Answers) -> Question? {
 data Line { entry: Size, name: Text, price: Size, label: Text, details: List<Text> }
 
 fn line_of(lunch: Lunch, position: Size) -> Line {
+  require position < lunch.entries.size
+  claim result.entry == position
+
   entry = lunch.entries[position]
   item = entry.item
   if lunch.request_for(entry) is some(request)
@@ -59,14 +62,29 @@ fn Line.described(self) -> Text {
 pub fn about_helpings(lunch: Lunch) -> List<Question> {
   var lines = List<Line>()
   for at, entry in lunch.entries {
+    invariant every line in lines { line.entry < lunch.entries.size }
+
     if entry.is_toss_up() { lines.push(line_of(lunch, at)) }
   }
 
   lines.sort_by(line => line.price)
-  lines.group_by(line => line.name).values().filter_map(alike => about_dearest(lunch, alike))
+  groups = lines.group_by(line => line.name)
+  prove every line in lines { line.entry < lunch.entries.size }
+  prove every _, alike in groups {
+    every line in alike { lines.has(line) }
+  }
+
+  var asked = List<Question>()
+  for _, alike in groups {
+    if about_dearest(lunch, alike) is some(question) { asked.push(question) }
+  }
+
+  asked
 }
 
 fn about_dearest(lunch: Lunch, lines: [Line]) -> Question? {
+  proved require every line in lines { line.entry < lunch.entries.size }
+
   dearest = try lines.last()
   entry = lunch.entries[dearest.entry]
   pair = try entry.pair
@@ -74,6 +92,8 @@ fn about_dearest(lunch: Lunch, lines: [Line]) -> Question? {
   // Someone who has the line already keeps it by the request that it has.
   var requests = Map<Text, Size>()
   for at in pair.toss_up {
+    invariant every _, request in requests { request < lunch.request_keys.size }
+
     request = (try lunch.entries[at].pair).request
     party = party_of(lunch.chat.requests[request])
     if request == pair.request or not requests.has(party) { requests[party] = request }
@@ -95,6 +115,8 @@ fn about_dearest(lunch: Lunch, lines: [Line]) -> Question? {
 }
 
 pub fn about_offer(lunch: Lunch, position: Size, answers: Answers) -> Question? {
+  require position < lunch.deals.size
+
   deal = lunch.deals[position]
   :offer(offer) = deal.terms else return none
   if answers.members.has(deal.key) { return none }
@@ -118,6 +140,8 @@ pub fn about_offer(lunch: Lunch, position: Size, answers: Answers) -> Question? 
 
 // A part's own price changes nothing if the same people pay for the whole deal.
 pub fn about_price(lunch: Lunch, entry: Entry) -> Question? {
+  proved require lunch.entries.has(entry)
+
   item = entry.item
   if item.source != :guessed { return none }
   deal = try item.deal

@@ -58,6 +58,8 @@ fn about_lost_mark(key: Key, answers: Answers) -> Question {
 }
 
 fn about_guess(lunch: Lunch, entry: Entry) -> Question? {
+  proved require lunch.entries.has(entry)
+
   pair = try entry.pair
   if pair.basis != :guess { return none }
   (request, key, item) =
@@ -76,6 +78,8 @@ fn about_guess(lunch: Lunch, entry: Entry) -> Question? {
 }
 
 fn about_substitute(lunch: Lunch, entry: Entry) -> Question? {
+  proved require lunch.entries.has(entry)
+
   if entry.mark != :substitute(none) { return none }
   (id, item) = ("substitute/{entry.item.key}", entry.item)
   wanted = if lunch.request_for(entry) is some(request) {
@@ -98,6 +102,8 @@ fn about_substitute(lunch: Lunch, entry: Entry) -> Question? {
 }
 
 fn about_unlisted(lunch: Lunch, position: Size) -> Question? {
+  require position < lunch.chat.requests.size
+
   (request, key) = (lunch.chat.requests[position], lunch.request_keys[position])
   if request.is_optional or lunch.is_paired(position) { return none }
 
@@ -134,6 +140,8 @@ fn unlisted_deals(lunch: Lunch) -> List<(Key, Text)> {
 }
 
 fn about_leftover(lunch: Lunch, entry: Entry) -> Question? {
+  proved require lunch.entries.has(entry)
+
   (item, target) = (entry.item, lunch.target(entry))
   if not entry.is_leftover() or (item.price == 0 and item.source != :guessed) { return none }
   price = if item.source == :guessed { "" } else { " ({lunch.show(item.price)})" }
@@ -151,6 +159,8 @@ fn about_leftover(lunch: Lunch, entry: Entry) -> Question? {
 }
 
 fn about_sharers(lunch: Lunch, entry: Entry, answers: Answers) -> Question? {
+  proved require lunch.entries.has(entry)
+
   request = try lunch.request_for(entry)
   item = entry.item
   if request.company != :whoever or answers.eaters.has(item.key) or entry.is_claimed_back() {

@@ -2,12 +2,13 @@
 import ../rules/charges { Portion }
 import ../rules/settle { Share, total_cost }
 import ./cards { Dues, dues_of }
-import ./lunch { Lunch, stand_in }
+import ./lunch { Lunch, is_about, stand_in }
 
 pub data Line { label: Text, detail: Text = "", amount: Int }
 
 // Food is shown at its separate price, with what the deals saved on a line of its own.
 pub fn lines_of(lunch: Lunch, share: Share) -> List<Line> {
+  proved require is_about(lunch, share)
   claim result.sum(line => line.amount) == total_cost(share)
 
   var lines = List<Line>()
@@ -18,7 +19,7 @@ pub fn lines_of(lunch: Lunch, share: Share) -> List<Line> {
     lines.push(Line { label, detail: detail_of(lunch, portion), amount: portion.separate })
   }
 
-  paid = share.portions.sum(portion => Int(portion.paid))
+  paid = share.food() - share.overcharge
   add(edit lines, "Meal deal saving", paid - share.separate_price())
   add(edit lines, "Meal deal priced above its parts", share.overcharge)
   add(edit lines, "Discount", -share.discount)
@@ -33,6 +34,8 @@ fn add(edit lines: List<Line>, label: Str, amount: Int) {
 }
 
 fn detail_of(lunch: Lunch, portion: Portion) -> Text {
+  require portion.dish.item < lunch.entries.size
+
   if portion.eater is none { return reason_for_claim(lunch, portion) }
   entry = lunch.entries[portion.dish.item]
   var details = copy entry.item.notes
@@ -44,6 +47,8 @@ fn detail_of(lunch: Lunch, portion: Portion) -> Text {
 }
 
 fn reason_for_claim(lunch: Lunch, portion: Portion) -> Text {
+  require portion.dish.item < lunch.entries.size
+
   match portion.dish.fate {
     :missing => "never arrived"
     :unordered => "not ordered"

@@ -3,31 +3,32 @@ import ../lunch/diagram { Diagram, Thread }
 import ../lunch/lunch { Lunch }
 import ./opened
 import ./people { Face, hue_of }
-import ./state
 import ./till_roll { TillRoll }
 
-pub view Board() {
-  live layout = diagram.lay_out(state.today)
+pub view Board(lunch: Lunch) {
+  layout = diagram.lay_out(lunch)
 
   <div class="board">
     <section class="said" aria-labelledby="said-title">
       <h2 id="said-title">"Asked for"</h2>
-      <Requests lunch={state.today} shown={@layout.requests}/>
+      <Requests lunch={lunch} shown={layout.requests}/>
     </section>
     <svg
       class="threads"
       aria-hidden="true"
-      viewBox="0 0 100 {@layout.height() * 10}"
+      viewBox="0 0 100 {layout.height() * 10}"
       preserveAspectRatio="none"
-      style.--rows={@layout.height()}
+      style.--rows={layout.height()}
     >
-      for thread in @layout.threads { <Strand lunch={state.today} thread={thread}/> }
+      for thread in layout.threads { <Strand lunch={lunch} thread={thread}/> }
     </svg>
-    <TillRoll lunch={state.today} rows={@layout.rows}/>
+    <TillRoll lunch={lunch} rows={layout.rows}/>
   </div>
 }
 
 view Requests(lunch: Lunch, shown: [Size]) {
+  require shown.all(at => at < lunch.chat.requests.size)
+
   if shown.is_empty() { <p class="muted">"No orders were found in the chat."</p> }
   <ul>
     for row, at in shown key lunch.request_keys[at] {
@@ -44,6 +45,8 @@ view Requests(lunch: Lunch, shown: [Size]) {
 }
 
 view Bubble(lunch: Lunch, position: Size) {
+  require position < lunch.chat.requests.size
+
   request = lunch.chat.requests[position]
   item = lunch.entries
     .find_where(it => it.pair?.request == position)
@@ -67,6 +70,8 @@ view Bubble(lunch: Lunch, position: Size) {
 
 // A row is 10 units high, and the gap between the two sides is 100 wide.
 view Strand(lunch: Lunch, thread: Thread) {
+  require thread.entry < lunch.entries.size and thread.request < lunch.chat.requests.size
+
   entry = lunch.entries[thread.entry]
   (from, to) = (thread.from_row * 10 + 5, thread.to_row * 10 + 5)
 

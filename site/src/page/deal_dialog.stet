@@ -1,6 +1,7 @@
 // Shows how a deal's saving is spread, and lets the payer say what formed it.
 import widgets/combobox { Option }
 import widgets/dialog
+import ../lunch/answers { Key }
 import ../lunch/lunch { Entry, Lunch }
 import ../rules/charges { Portion }
 import ./fields { Picker }
@@ -9,16 +10,19 @@ import ./state
 import ./till_roll { deal_status }
 
 pub view DealDialog(lunch: Lunch, position: Size) {
-  live deal = lunch.deals[position]
+  require position < lunch.deals.size
+
   live free = lunch.entries.filter(entry => entry.item.deal is none or entry.item.deal == position)
 
-  fn close_up() {
+  fn close_up(key: Key) {
     opened.close()
-    state.decide(:remove_parts(@deal.key))
+    state.decide(:remove_parts(key))
   }
 
+  deal = lunch.deals[position]
+
   <dialog.Dialog class="editor" aria-labelledby="editor-title" on.close={opened.close()}>
-    <h2 id="editor-title">{@deal.name}</h2>
+    <h2 id="editor-title">{deal.name}</h2>
     <p>
       "{deal_status(lunch, position)}. A saving is spread in proportion to the separate prices, and any excess is claimed back."
     </p>
@@ -27,20 +31,20 @@ pub view DealDialog(lunch: Lunch, position: Size) {
         <Saving lunch={lunch} portion={portion}/>
       }
     </ul>
-    if @deal.terms is :offer(_) {
+    if deal.terms is :offer(_) {
       <Picker
         label="The items that formed it"
         hint="With none, the saving comes off the whole order."
         all={options(@free)}
         chosen={options(lunch.parts_of(position))}
-        on.change={state.decide(:form_offer(@deal.key, value))}
+        on.change={state.decide(:form_offer(deal.key, value))}
       />
     }
     <footer>
       // Closing it up would drop its parts' marks, so those have to be taken off first.
-      if state.answered.parts.has(@deal.key)
+      if state.answered.parts.has(deal.key)
           and lunch.parts_of(position).all(it => it.mark is none) {
-        <button type="button" on.click={close_up()}>"Make it one line again"</button>
+        <button type="button" on.click={close_up(deal.key)}>"Make it one line again"</button>
       }
       <button type="button" class="primary" autofocus on.click={opened.close()}>"Done"</button>
     </footer>
@@ -48,6 +52,8 @@ pub view DealDialog(lunch: Lunch, position: Size) {
 }
 
 view Saving(lunch: Lunch, portion: Portion) {
+  require portion.dish.item < lunch.entries.size
+
   <li>
     <div>
       {portion.eater else "Refund"} <small>{lunch.entries[portion.dish.item].item.name}</small>

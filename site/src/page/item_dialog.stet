@@ -2,7 +2,7 @@
 import unicode
 import widgets/combobox { Option }
 import widgets/dialog
-import ../lunch/answers { Mark }
+import ../lunch/answers { Key, Mark }
 import ../lunch/lunch { Entry, Lunch }
 import ../rules/charges { Person }
 import ./fields { AmountField, Picker }
@@ -24,6 +24,8 @@ table arrival_of(mark: Mark?) -> Arrival {
 }
 
 pub view ItemDialog(lunch: Lunch, entry: Entry) {
+  require lunch.entries.has(entry)
+
   <dialog.Dialog class="editor" aria-labelledby="editor-title" on.close={opened.close()}>
     <h2 id="editor-title">{entry.item.name}</h2>
     <Arrivals lunch={lunch} entry={entry}/>
@@ -37,7 +39,7 @@ pub view ItemDialog(lunch: Lunch, entry: Entry) {
       />
     }
     if entry.mark != :unordered {
-      <RequestChoice lunch={lunch} entry={entry}/>
+      <RequestChoice lunch={lunch} entry={entry} paired={lunch.target(entry).request}/>
       <Picker
         label="Who it's for"
         hint="They split it evenly. You can type a name that isn't in the chat."
@@ -53,6 +55,8 @@ pub view ItemDialog(lunch: Lunch, entry: Entry) {
 }
 
 view Arrivals(lunch: Lunch, entry: Entry) {
+  require lunch.entries.has(entry)
+
   <fieldset class="arrivals">
     <legend>"What came?"</legend>
     for arrival in Arrival.all {
@@ -69,25 +73,24 @@ view Arrivals(lunch: Lunch, entry: Entry) {
   </fieldset>
 }
 
-view RequestChoice(lunch: Lunch, entry: Entry) {
-  live paired = lunch.target(entry).request
-
+view RequestChoice(lunch: Lunch, entry: Entry, paired: Key?) {
   fn choose(request: Str) {
     if not request.is_empty() {
       state.decide(:confirm(request, entry.item.key))
-    } else if @paired is some(key) {
+    } else if paired is some(key) {
       state.decide(:unpair(key))
     }
   }
 
   <label>
     "Asked for as"
-    <select value={@paired else ""} on.change={choose(value)}>
+    <select value={paired else ""} on.change={choose(value)}>
       <option value="">
         if entry.pair?.basis == :with_deal { "Part of a whole deal" } else { "Nothing in the chat" }
       </option>
-      for at, request in lunch.chat.requests key lunch.request_keys[at] {
-        <option value={lunch.request_keys[at]}>"{request.speaker}: {request.dish}"</option>
+      for at, key in lunch.request_keys key key {
+        request = lunch.chat.requests[at]
+        <option value={key}>"{request.speaker}: {request.dish}"</option>
       }
     </select>
   </label>

@@ -69,7 +69,7 @@ view Proportions(lunch: Lunch) {
 
   <div class="proportions" aria-hidden="true">
     for card in cards_of(lunch) {
-      (person, owed) = (card.person, card.share.total())
+      (person, owed) = (card.person, card.owed)
       if owed == 0 { continue }
       <span
         class="tinted"

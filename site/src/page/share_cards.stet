@@ -12,16 +12,16 @@ pub view ShareCards(lunch: Lunch) {
 }
 
 view ShareCard(lunch: Lunch, card: Card) {
-  (person, share) = (card.person, card.share)
+  person = card.person
 
   <article class="share tinted" aria-label={person} style.--hue={hue_of(person, lunch.people)}>
     <header>
       <Face person={person}/>
       <h3>{person}</h3>
-      <b class="owed">{lunch.show(share.total())}</b>
+      <b class="owed">{lunch.show(card.owed)}</b>
     </header>
     <dl>
-      for at, line in statements.lines_of(lunch, share) key at {
+      for at, line in card.lines key at {
         <div class.saving={line.amount < 0}>
           <dt>
             {line.label} if not line.detail.is_empty() { " " <small>"({line.detail})"</small> }
@@ -37,15 +37,16 @@ view ShareCard(lunch: Lunch, card: Card) {
       if person == lunch.payer {
         "Paid the restaurant"
       } else {
-        <Repayment lunch={lunch} person={person} owed={share.total()}/>
+        <Repayment lunch={lunch} person={person} owed={card.owed}/>
       }
     </footer>
   </article>
 }
 
 // The amount is kept with the tick, so that a share which changes afterward isn't shown as paid.
-view Repayment(lunch: Lunch, person: Str, owed: Int) {
-  live repaid = state.answered.repaid.get(person) else 0
+view Repayment(lunch: Lunch, person: Str, owed: Size) {
+  // A save that's been edited by hand may have a number that's no amount.
+  live repaid = Size.of(state.answered.repaid.get(person) else 0) else 0
 
   if owed == 0 and @repaid == 0 {
     "Nothing to pay"

@@ -1,8 +1,9 @@
 // The receipt as the page understands it, with who had each line and what it came to.
 import icons { Icon }
-import ../lunch/diagram { ReceiptRow }
+import ../lunch/decisions { Target }
+import ../lunch/diagram { ReceiptRow, is_row_of }
 import ../lunch/lunch { Entry, Lunch }
-import ../rules/money { plain }
+import ../rules/money { as_sum, plain }
 import ./opened
 import ./people { Face }
 import ./state
@@ -11,6 +12,8 @@ import ./state
 const most_faces = 3
 
 pub view TillRoll(lunch: Lunch, rows: [ReceiptRow]) {
+  require rows.all(row => is_row_of(lunch, row))
+
   <section class="paper" aria-labelledby="shop">
     <header>
       <h2 id="shop">{lunch.receipt.shop else "Receipt"}</h2>
@@ -29,6 +32,8 @@ pub view TillRoll(lunch: Lunch, rows: [ReceiptRow]) {
 }
 
 fn row_key(lunch: Lunch, row: ReceiptRow) -> Text {
+  require is_row_of(lunch, row)
+
   match row {
     :entry(at) => "item {lunch.entries[at].item.key}"
     :deal(at) => "deal {lunch.deals[at].key}"
@@ -36,6 +41,8 @@ fn row_key(lunch: Lunch, row: ReceiptRow) -> Text {
 }
 
 view ItemLine(lunch: Lunch, position: Size) {
+  require position < lunch.entries.size
+
   entry = lunch.entries[position]
   paid = lunch.ledger.paid_for(position)
 
@@ -69,11 +76,11 @@ view ItemLine(lunch: Lunch, position: Size) {
         if paid < entry.item.price { <s>{plain(entry.item.price)}</s> }
       </span>
     </button>
-    <MissingToggle lunch={lunch} entry={entry}/>
+    <MissingToggle entry={entry} target={lunch.target(entry)}/>
   </li>
 }
 
-view MissingToggle(lunch: Lunch, entry: Entry) {
+view MissingToggle(entry: Entry, target: Target) {
   live is_missing = entry.mark == :missing
 
   <button
@@ -81,7 +88,7 @@ view MissingToggle(lunch: Lunch, entry: Entry) {
     aria-label="Never arrived: {title_of(entry)}"
     data-tip="Never arrived"
     aria-pressed={@is_missing}
-    on.click={state.decide(:mark(lunch.target(entry), if @is_missing { none } else { :missing }))}
+    on.click={state.decide(:mark(target, if @is_missing { none } else { :missing }))}
   >
     <Icon name={icons.package_x}/>
   </button>
@@ -96,6 +103,8 @@ fn title_of(entry: Entry) -> Text {
 }
 
 fn status_of(lunch: Lunch, entry: Entry) -> Text {
+  proved require lunch.entries.has(entry)
+
   who = entry.eaters.join(", ")
   remark = match entry.mark {
     some(:unordered) => return "Nobody ordered it"
@@ -112,6 +121,8 @@ fn status_of(lunch: Lunch, entry: Entry) -> Text {
 }
 
 view DealLine(lunch: Lunch, position: Size) {
+  require position < lunch.deals.size
+
   (deal, charge) = (lunch.deals[position], lunch.ledger.charges[position])
 
   <li class="line deal">
@@ -137,6 +148,8 @@ view DealLine(lunch: Lunch, position: Size) {
 }
 
 pub fn deal_status(lunch: Lunch, position: Size) -> Text {
+  require position < lunch.deals.size
+
   (charge, parts) = (lunch.ledger.charges[position], lunch.parts_of(position))
   if parts.is_empty() { return "Comes off the whole order" }
   if parts.any(part => part.item.source == :guessed) { return "Some separate prices are estimates" }
@@ -165,7 +178,7 @@ view Footing(lunch: Lunch) {
       <div class="asking">
         <dt>"Unexplained"</dt>
         <dd>
-          if receipt.gap() < 0 { "−" } {plain(receipt.gap().abs())}
+          if receipt.gap() < 0 { "−" } {plain(as_sum(receipt.gap().abs()))}
         </dd>
       </div>
     }

@@ -32,7 +32,7 @@ pub view Untangle() {
         "See what everyone owes" <Icon name={icons.arrow_right}/>
       </button>
     </aside>
-    <Board/>
+    <Board lunch={state.today}/>
     <OpenLine lunch={state.today}/>
   </div>
 }

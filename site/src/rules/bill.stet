@@ -1,6 +1,4 @@
 // What the restaurant charged, and how its figures are squared with the total that was paid.
-must only panic explicitly
-
 import ./charges { Charge }
 import ./money { add_up }
 

@@ -1,7 +1,5 @@
 // Cuts one charge on the receipt, which is a single dish or a meal deal, into the portions that
 // people pay for and the portions that the restaurant is asked to refund.
-must only panic explicitly
-
 import ./money { Cents, add_up }
 import ./spread { spread }
 

@@ -1,5 +1,4 @@
 // Amounts of money, which are whole numbers of cents everywhere in the page.
-must only panic explicitly
 
 // A longer number on a receipt is a barcode or a misprint, and not the price of a lunch.
 pub type Cents = Int where 0 <= it <= 99_999_999

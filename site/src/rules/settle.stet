@@ -1,6 +1,4 @@
 // Settles a bill into what each person owes, and what the restaurant is asked to refund.
-must only panic explicitly
-
 import ./bill { Bill, Extras, food_in }
 import ./charges { Charge, Person, Portion, covered, is_cut_from, listed }
 import ./money { add_up, as_sum }

@@ -1,6 +1,4 @@
 // Divides an amount of money in proportion to some weights, without losing or inventing a cent.
-must only panic explicitly
-
 import ./money { add_up }
 
 // Whatever one part loses by being rounded down is carried on to the next.
