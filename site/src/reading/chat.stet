@@ -157,17 +157,26 @@ fn Reader.add_eaters(edit self, people: [Person]) {
   }
 }
 
-// Copies what someone asked for themselves. With no name, that's whoever ordered last.
+// Copies what someone asked for themselves. With no name, that's whoever ordered last. What the
+// speaker has already counts toward it, or two who kept agreeing would double their orders.
 fn Reader.copy_order(edit self, person: read Person?) {
   orderers = @chat.requests.filter(it => not it.is_optional).map(it => it.speaker)
   model = copy (person else (orderers.last_where(name => name != @speaker) else return))
   @latest = []
-  for request in @chat.requests.filter(
-    it => it.speaker == model and it.company == :named([model])
-  ) {
+  var has_already = @own_order(@speaker).map(request => request.dish)
+  for request in @own_order(model) {
+    if has_already.find(request.dish) is some(at) {
+      _ = has_already.remove(at)
+      continue
+    }
+
     if @latest.is_empty() { @latest.push(@chat.requests.size) }
     @chat.requests.push(Request { ..request, speaker: @speaker, company: :named([@speaker]) })
   }
+}
+
+fn Reader.own_order(self, person: Person) -> List<Request> {
+  @chat.requests.filter(it => it.speaker == person and it.company == :named([person]))
 }
 
 // Handles "make that a chicken pho", "tea instead of the coke", "make it two" and "make it spicy".

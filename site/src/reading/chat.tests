@@ -83,3 +83,11 @@ test "no run of the words that steer an order makes the reader panic" (pieces: L
 
   _ = read_chat(spelled.join(" "))
 }
+
+test "agreeing again and again orders nothing more" {
+  for echo in ["Ann: same as Ann\n", "Bo: same\nAnn: same\n"] {
+    said = "Ann: 2 soups\nBo: tea\nBo: same as Ann\nAnn: same as Bo\n" + echo.repeat(40)
+    expect read_chat(said).requests.map(it => "{it.speaker} {it.dish}")
+      == ["Ann soups", "Ann soups", "Bo tea", "Bo soups", "Bo soups", "Ann tea"]
+  }
+}
