@@ -87,6 +87,25 @@ test "a mark stays on its line when another of that name is typed above it" {
   expect tab.texts(css(".tally dd")) == ["$8.00", "$5.00", "$13.00"]
 }
 
+test "a mark whose line is renamed is asked about, and undo finds each answer's line" {
+  tab = open_lunch("Ann: soup", "SUOP 5.00")
+  tab.click("Never arrived: SUOP for Ann")
+  tab.click("Paste")
+  tab.type("The receipt", "SOUP 5.00")
+  tab.click("Untangle it")
+  expect tab.has_text(css("#questions"), "SUOP was marked as never arrived")
+  tab.click("Never arrived: SOUP for Ann")
+  tab.click("Forget the old mark")
+  expect tab.is_visible("No questions left")
+
+  tab.click("Paste")
+  tab.type("The receipt", "SOUP 6.00\nSOUP 5.00")
+  tab.click("Untangle it")
+  tab.click("Undo")
+  expect tab.has_text(css("#questions"), "SUOP was marked as never arrived")
+  expect tab.texts(css(".tally dd")) == ["$6.00", "$5.00", "$11.00"]
+}
+
 test "a mark that an earlier version saved stays on its line too" {
   tab = open_tab("/")
   tab.store(

@@ -82,15 +82,37 @@ pub fn KeyBook.new(answers: Answers) -> KeyBook {
 pub fn KeyBook.keys_for(edit self, lines: [Look]) -> List<Key> {
   claim result.size == lines.size
 
+  // A line's key never passes to one that reads differently, unless the line has changed or gone,
+  // or has the key of a twin that read the same.
+  claim every at, key in result {
+    every other, line in lines {
+      if @answers.lines.get(key) == line and lines[at] != line {
+        other != at and result[other] != key and @answers.lines.get(result[other]) == line
+      }
+    }
+  }
+
   deal = lines.first()?.deal
   known = @answers.lines.filter((_, look) => look.deal == deal)
   var keys = List<Key>()
-  for at, was in recognize(known.values(), lines) {
+  before = known.values()
+  found = recognize(before, lines)
+  for at, was in found {
+    invariant keys.size == at and identical(@answers, old @answers)
+    invariant every done in 0..at {
+      if found[done] is some(position) {
+        keys[done] == known.key_at(position)
+      } else {
+        not @answers.lines.has(keys[done])
+      }
+    }
+
     key = if was is some(position) { copy known.key_at(position) } else { @new_key(lines[at]) }
     @given[key] = lines[at]
     keys.push(key)
   }
 
+  prove every at in 0..before.size { @answers.lines.get(known.key_at(at)) == before[at] }
   keys
 }
 

@@ -90,7 +90,11 @@ pub fn Receipt.sum_of_lines(self) -> Int {
   food - @sum_of(:discount) + @sum_of(:tax) + @sum_of(:fee)
 }
 
-pub fn Receipt.total(self) -> Size { @printed_total else as_sum(max(0, @sum_of_lines())) }
+pub fn Receipt.total(self) -> Size {
+  claim if @printed_total is some(printed) { result == printed }
+
+  @printed_total else as_sum(max(0, @sum_of_lines()))
+}
 
 // How much more the total is than the lines add up to. It's negative if the total is less.
 pub fn Receipt.gap(self) -> Int { @total() - @sum_of_lines() }
