@@ -88,25 +88,38 @@ pub spec fn are_sorted_out(shares: [Share]) -> Bool {
 
 // The tax, the discount and the fees are all handed out, and each part is within a cent of its due.
 pub spec fn are_extras_fair(shares: [Share], extras: Extras, splits_fees_evenly: Bool) -> Bool {
-  food = shares.sum(food_cost)
+  are_handed_out(shares, extras)
+    and follow_the_food(shares, extras)
+    and are_fees_fair(shares, extras.fees, splits_fees_evenly)
+}
+
+pub spec fn are_handed_out(shares: [Share], extras: Extras) -> Bool {
   shares.size > 0
     and shares.sum(share => Int(share.tax)) == extras.tax
     and shares.sum(share => Int(share.discount)) == extras.discount
     and shares.sum(share => Int(share.fees)) == extras.fees
     and shares[0].excess == extras.excess
-    and (every share in shares {
-      spread.is_fair(share.tax, extras.tax, food_cost(share), food)
-        and spread.is_fair(share.discount, extras.discount, food_cost(share), food)
-    })
-    and (shares.size == 1 or shares[0].fees == 0)
-    and (every share in shares[1..] {
-      eaten = food - food_cost(shares[0])
-      if splits_fees_evenly or eaten == 0 {
-        spread.is_fair(share.fees, extras.fees, 1, shares.size - 1)
-      } else {
-        spread.is_fair(share.fees, extras.fees, food_cost(share), eaten)
-      }
-    })
+}
+
+pub spec fn follow_the_food(shares: [Share], extras: Extras) -> Bool {
+  food = shares.sum(food_cost)
+  every share in shares {
+    spread.is_fair(share.tax, extras.tax, food_cost(share), food)
+      and spread.is_fair(share.discount, extras.discount, food_cost(share), food)
+  }
+}
+
+// The refund has no fees if anyone ate.
+pub spec fn are_fees_fair(shares: [Share], fees: Int, are_even: Bool) -> Bool {
+  if shares.size <= 1 { return true }
+  eaten = shares.sum(food_cost) - food_cost(shares[0])
+  shares[0].fees == 0 and every at in 1..shares.size {
+    if are_even or eaten == 0 {
+      spread.is_fair(shares[at].fees, fees, 1, shares.size - 1)
+    } else {
+      spread.is_fair(shares[at].fees, fees, food_cost(shares[at]), eaten)
+    }
+  }
 }
 
 pub spec fn covered_by(shares: [Share], item: Int) -> Int {
@@ -171,24 +184,45 @@ fn with_extras(shares: [Share], extras: Extras, splits_fees_evenly: Bool) -> Lis
   proved require extras.tax == 0 or shares.sum(food_cost) > 0
   claim result.sum(total_cost)
     == shares.sum(food_cost) - extras.discount + extras.tax + extras.fees + extras.excess
-  claim result.sum(food_cost) == shares.sum(food_cost)
-  claim are_extras_fair(result, extras, splits_fees_evenly)
-  claim every item: Size { covered_by(result, item) == covered_by(shares, item) }
-  claim result.size == shares.size
-  claim every i in 0..shares.size {
-    result[i].person == shares[i].person
-      and identical(result[i].portions, shares[i].portions)
-      and result[i].overcharge == shares[i].overcharge
-      and result[i].discount <= food_cost(shares[i])
-      and spread.is_fair(result[i].tax, extras.tax, food_cost(shares[i]), shares.sum(food_cost))
-      and (i == 0 or result[i].excess == 0)
-  }
+  claim have_same_food(shares, result)
+  claim every share in result { share.discount <= food_cost(share) }
+  claim every share in result[1..] { share.excess == 0 }
+  claim are_handed_out(result, extras) and follow_the_food(result, extras)
+  claim are_fees_fair(result, extras.fees, splits_fees_evenly)
 
   foods = shares.map(share => share.food())
   prove foods.sum() == shares.sum(food_cost)
   discounts = spread(extras.discount, foods)
   taxes = spread(extras.tax, foods)
   fees = spread(extras.fees, fee_weights(foods, splits_fees_evenly))
+  full = with_parts(shares, discounts, taxes, fees, extras.excess)
+
+  prove every at in 0..full.size { food_cost(full[at]) == foods[at] }
+  full
+}
+
+fn with_parts(
+  shares: [Share],
+  discounts: [Size],
+  taxes: [Size],
+  fees: [Size],
+  excess: Size,
+) -> List<Share> {
+  proved require 0 < shares.size and shares.size == discounts.size == taxes.size == fees.size
+  claim have_same_food(shares, result)
+  claim every at, share in result {
+    share.discount == discounts[at]
+      and share.tax == taxes[at]
+      and share.fees == fees[at]
+      and share.excess == if at == 0 { excess } else { 0 }
+  }
+
+  claim result.sum(share => Int(share.discount)) == discounts.sum()
+  claim result.sum(share => Int(share.tax)) == taxes.sum()
+  claim result.sum(share => Int(share.fees)) == fees.sum()
+  claim result.sum(total_cost)
+    == shares.sum(food_cost) - discounts.sum() + taxes.sum() + fees.sum() + excess
+
   var full = List<Share>()
   for at, share in shares {
     invariant full.sum(total_cost)
@@ -196,18 +230,34 @@ fn with_extras(shares: [Share], extras: Extras, splits_fees_evenly: Bool) -> Lis
         - discounts[..at].sum()
         + taxes[..at].sum()
         + fees[..at].sum()
-        + (if at == 0 { 0 } else { extras.excess })
+        + (if at == 0 { 0 } else { excess })
     invariant every item: Size { covered_by(full, item) == covered_by(shares[..at], item) }
     invariant full.sum(food_cost) == shares[..at].sum(food_cost)
     invariant full.sum(it => Int(it.tax)) == taxes[..at].sum()
     invariant full.sum(it => Int(it.discount)) == discounts[..at].sum()
     invariant full.sum(it => Int(it.fees)) == fees[..at].sum()
 
-    excess = if at == 0 { extras.excess } else { 0 }
-    full.push(Share { ..share, discount: discounts[at], tax: taxes[at], fees: fees[at], excess })
+    full.push(Share {
+      ..share,
+      discount: discounts[at],
+      tax: taxes[at],
+      fees: fees[at],
+      excess: if at == 0 { excess } else { 0 },
+    })
   }
 
   full
+}
+
+spec fn have_same_food(before: [Share], after: [Share]) -> Bool {
+  after.size == before.size
+    and after.sum(food_cost) == before.sum(food_cost)
+    and (every item: Size { covered_by(after, item) == covered_by(before, item) })
+    and every at, share in before {
+      after[at].person == share.person
+        and identical(after[at].portions, share.portions)
+        and after[at].overcharge == share.overcharge
+    }
 }
 
 // Fees and the tip fall on the people who ate. They're claimed back only if nobody did.
