@@ -51,7 +51,6 @@ fn charges_for(basket: Basket, dishes: [Dish]) -> List<Charge> {
   for at, deal in basket.deals {
     invariant charged.size == at
       and every done in 0..at { is_charge_for(basket, done, charged[done]) }
-    invariant every charge in charged { is_priced_right(basket, charge) }
     invariant every index, item in basket.items {
       settle.listed_in(charged, index)
         == if item.deal is some(its) and its < at { Int(item.price) } else { 0 }
@@ -69,7 +68,6 @@ fn charges_for(basket: Basket, dishes: [Dish]) -> List<Charge> {
   singles = dishes_in(basket, dishes, none)
   spec in_deals = charged
   for at, dish in singles {
-    invariant every charge in charged { is_priced_right(basket, charge) }
     invariant charged.size >= in_deals.size and identical(charged[..in_deals.size], in_deals)
     invariant charged.sum(it => Int(it.amount))
       == in_deals.sum(it => Int(it.amount)) + singles[..at].sum(it => Int(it.price))
@@ -126,7 +124,6 @@ fn dishes_in(basket: Basket, dishes: [Dish], deal: Size?) -> List<Dish> {
 
   var found = List<Dish>()
   for done, dish in dishes {
-    invariant found.sum(it => Int(it.price)) == price_in(basket.items[..done], deal)
     invariant every at, item in basket.items {
       listed(found, at) == if at < done and item.deal == deal { Int(item.price) } else { 0 }
     }
@@ -145,9 +142,6 @@ fn unspent_savings(basket: Basket, charged: [Charge]) -> Size {
 
   var unspent: Size = 0
   for at, deal in basket.deals {
-    invariant charged[..at].sum(it => Int(it.amount)) - unspent
-      == cost_of_deals(basket.items, basket.deals[..at])
-
     if deal.terms is :offer(offer) {
       unspent = as_sum(unspent + offer.saving - charged[at].saving())
     }

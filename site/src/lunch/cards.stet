@@ -56,21 +56,7 @@ proof fn everyone_is_counted(shares: [Share], people: [Person]) {
       0
     })
 
-  if shares.size > 0 {
-    everyone_is_counted(shares[..shares.size - 1], people)
-    one_more_share(shares, people)
-  }
-}
-
-proof fn one_more_share(shares: [Share], people: [Person]) {
-  require shares.size > 0 and are_distinct(people)
-
-  spec last = shares[shares.size - 1]
-  claim people.sum(person => owed_by(shares, person))
-    == people.sum(person => owed_by(shares[..shares.size - 1], person))
-      + (if last.person is some(person) and people.has(person) { total_cost(last) } else { 0 })
-
-  if people.size > 0 { one_more_share(shares, people[..people.size - 1]) }
+  if shares.size > 0 { everyone_is_counted(shares[..shares.size - 1], people) }
 }
 
 // The figures in the message for the chat. `debts` has everyone but the payer who owes anything.

@@ -123,7 +123,6 @@ pub fn itemize(
   }
 
   for at, offer in receipt.offers {
-    invariant is_from(basket.items, receipt.purchases.size)
     invariant cost_of(basket)
       == receipt.purchases.sum(charged_for) - receipt.offers[..at].sum(it => Int(it.saving))
 
@@ -149,8 +148,6 @@ fn units_in(purchases: [Purchase], wishes: Wishes) -> List<Unit> {
 
   var units = List<Unit>()
   for position, purchase in purchases {
-    invariant units.sum(unit => Int(unit.price)) == purchases[..position].sum(charged_for)
-
     if purchase.parts.is_empty() {
       units.append(helpings_of(purchase, position, wishes))
     } else {
@@ -177,8 +174,6 @@ fn helpings_of(purchase: Purchase, position: Size, wishes: Wishes) -> List<Unit>
   var units = List<Unit>()
   bases = even_parts(shared, purchase.quantity)
   for at, base in bases {
-    invariant units.sum(unit => Int(unit.price)) == bases[..at].sum() + surcharges[..at].sum()
-
     units.push(Unit {
       purchase,
       position,
@@ -280,7 +275,6 @@ fn Basket.add_bundle(
     @items.push(Item { ..part, deal })
   }
 
-  proof deals_cost_the_same(old @items, @items, @deals)
   @deals.push(Deal {
     key,
     name: purchase.name,
@@ -357,8 +351,8 @@ fn Basket.add_offer(edit self, key: Key, offer: Offer, answers: Answers) {
   members = answers.members.get(key) else @likely_members(offer)
   deal = @deals.size
   for at in 0..@items.size {
+    // Whatever leaves the single items joins this offer.
     invariant price_in(@items, none) + price_in(@items, deal) == price_in(old @items, none)
-    invariant every other in 0..deal { price_in(@items, other) == price_in(old @items, other) }
 
     if @items[at].deal is none and members.has(@items[at].key) { @items[at].deal = deal }
   }

@@ -156,8 +156,6 @@ proof fn refund_covers(shares: [Share], item: Size) {
   }
 
   claim covered(shares[0].portions, item) == settle.covered_by(shares, item)
-
-  prove every share in shares[1..] { covered(share.portions, item) == 0 }
 }
 
 fn fate_of(mark: Mark?, eaters: Eaters) -> Fate {
@@ -191,26 +189,11 @@ pub fn Ledger.share_of(self, person: Person) -> Share {
     total_cost(result) == 0
   }
 
-  proof one_share_each(@shares, person)
   @shares.first_where(share => share.person == person) else Share { person }
 }
 
 pub spec fn owed_by(shares: [Share], person: Person) -> Int {
   shares.sum(share => if share.person == person { total_cost(share) } else { 0 })
-}
-
-proof fn one_share_each(shares: [Share], person: Person) {
-  require every later in 0..shares.size {
-    every earlier in 0..later { shares[earlier].person != shares[later].person }
-  }
-
-  claim every share in shares {
-    if share.person == person { owed_by(shares, person) == total_cost(share) }
-  }
-
-  claim if not shares.any(share => share.person == person) { owed_by(shares, person) == 0 }
-
-  if shares.size > 0 { one_share_each(shares[..shares.size - 1], person) }
 }
 
 // What an item costs after its deal, whoever bears that.

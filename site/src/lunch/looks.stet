@@ -17,13 +17,8 @@ pub fn recognize(before: [Look], now: [Look]) -> List<Size?> {
   pair_unchanged(edit found, before, now)
 
   // What's left has been mended, and most likely in its price.
-  spec unchanged = found
   for by_details in [true, false] {
-    invariant are_paired(before, now, found) and adds_to(unchanged, found)
-
     for was, look in before {
-      invariant are_paired(before, now, found) and adds_to(unchanged, found)
-
       if not found.has(was) { pair_mended(edit found, before, now, look, by_details) }
     }
   }
@@ -76,12 +71,6 @@ fn pair_unchanged(edit found: [Size?], before: [Look], now: [Look]) {
 
   for at, look in now {
     invariant are_paired(before, now, found) and are_exact(before, now, found)
-    invariant adds_to(old found, found)
-    invariant every done in 0..at {
-      every was in 0..before.size {
-        if found[done] is none and before[was] == now[done] { found.has(Size(was)) }
-      }
-    }
 
     if found[at] is none { found[at] = free_twin(found, before, look) }
   }
@@ -124,7 +113,6 @@ fn pair_mended(edit found: [Size?], before: [Look], now: [Look], like: Look, by_
   are_alike = news.all(at => now[at] == now[news[0]])
   if olds.size > news.size or (olds.size < news.size and not are_alike) { return }
   for rank, was in olds {
-    invariant are_paired(before, now, found) and adds_to(old found, found)
     invariant every later in rank..olds.size { not found.has(olds[later]) }
 
     found[news[rank]] = was

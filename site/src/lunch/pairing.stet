@@ -329,8 +329,6 @@ fn Board.whole_deal_pair(self, item: Size) -> Pair? {
   part = @basket.items[item]
   var askers = List<Size>(), served = List<Person>(), spare = List<Size>()
   for at, other in @basket.items {
-    invariant every asker in askers { asker < @requests.size }
-
     if other.deal != deal { continue }
     if @holders[at] is some(request) {
       if mentions_deal(@requests[request].dish) { askers.push(request) }

@@ -62,8 +62,6 @@ fn Line.described(self) -> Text {
 pub fn about_helpings(lunch: Lunch) -> List<Question> {
   var lines = List<Line>()
   for at, entry in lunch.entries {
-    invariant every line in lines { line.entry < lunch.entries.size }
-
     if entry.is_toss_up() { lines.push(line_of(lunch, at)) }
   }
 

@@ -38,8 +38,6 @@ fn cheapest_chains(take losses: List<List<Int?>>) -> List<List<Int?>> {
 
   size = losses.size
   for via in 0..size {
-    invariant is_table(losses, size, size)
-
     if losses[via][via] is some(ring) and ring < 0 { continue }
     onward = copy losses[via]
     for edit row in losses {

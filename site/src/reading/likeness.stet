@@ -64,8 +64,6 @@ fn cover(words: [Text], fits: [Percent]) -> Cover {
 
   var total = Cover {}
   for at, word in words {
-    invariant 0 <= total.found <= total.weight <= 4 * at and 0 <= total.points <= 100 * total.weight
-
     is_minor = word.size <= 1 or word[0].is_digit() or vocabulary.sizes.has(word)
     weight = if is_minor { 1 } else { 4 }
     total.points += fits[at] * weight

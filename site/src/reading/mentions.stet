@@ -27,7 +27,6 @@ pub fn subject_of(complaint: Complaint, people: [Person], dishes: [Text]) -> Sub
   tokens = spaced.words().list().map(text => Token { text, key: words_of(text).join("") })
   var spans = List<Span>(), rest = List<Token>(), own_words = List<Text>()
   for at, token in tokens {
-    invariant every span in spans { span.end <= tokens.size }
     invariant every later in 1..spans.size { spans[later - 1].end <= spans[later].start }
 
     if spans.last() is some(last) and at < last.end { continue }

@@ -74,6 +74,8 @@ pub fn Charge.portions(self) -> List<Portion> {
   for at, portion in at_full_price {
     invariant portions.sum(it => Int(it.separate))
       == at_full_price[..at].sum(it => Int(it.separate))
+
+    // All that's taken off the separate prices is the saving.
     invariant portions.sum(it => Int(it.paid))
       == portions.sum(it => Int(it.separate)) - savings[..at].sum()
     invariant every item: Size {

@@ -20,6 +20,7 @@ pub fn spread(amount: Size, weights: [Size]) -> List<Size> {
   whole = add_up(weights, weight => weight)
   var parts = List<Size>(), carry = 0
   for at, weight in weights {
+    // The carry is less than a cent, so each part is within a cent of its due.
     invariant 0 <= carry < whole and parts.sum() * whole + carry == amount * weights[..at].sum()
     invariant every i in 0..at { is_fair(parts[i], amount, weights[i], whole) }
 
