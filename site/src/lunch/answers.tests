@@ -22,6 +22,13 @@ test "a mark stays on its soup when a large one is pasted above it" {
   expect owed(session.lunch()) == ["Ann 0", "Bo 800", "refund 500"]
 }
 
+test "deals of one name and price are told apart by their parts' prices" {
+  var session = Session { said: "", printed: "COMBO 6.00\n  SOUP (4.00)\n  TEA (3.00)" }
+  session.mark("SOUP 400")
+  session.printed = "COMBO 6.00\n  SOUP (5.00)\n  TEA (3.00)\n{session.printed}"
+  expect missing(session) == ["SOUP 400"]
+}
+
 test "a mark doesn't pass to another line when its own is taken out, or to a later one" {
   var session = Session { said: "Ann: soup", printed: "SOUP 5.00\nSOUP 6.00" }
   session.mark("SOUP 500")
@@ -127,6 +134,7 @@ table Printed | text: Str                                  | soup: Str {
   mild        | "SOUP 5.00\n  NO CHILI"                    | "SOUP 500 NO CHILI"
   several     | "3 SOUP 21.00\n  1 ADD EGG 1.50"           | "SOUP 850 ADD EGG"
   with_tea    | "COMBO 6.00\n  SOUP (4.00)\n  TEA (3.00)"  | "SOUP 400"
+  with_more   | "COMBO 6.00\n  SOUP (4.50)\n  TEA (3.00)"  | "SOUP 450"
   with_pho    | "COMBO 9.00\n  PHO (8.00)\n  SOUP (3.00)"  | "SOUP 300"
   two_soups   | "COMBO 9.00\n  SOUP (9.00)\n  SOUP (2.00)" | "SOUP 200"
 }

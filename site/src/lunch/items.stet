@@ -1,16 +1,16 @@
 // Turns a receipt into single items, each with its separate price and the deal that it's in.
 import ../reading/chat { Request }
 import ../reading/likeness
-import ../reading/options { Term }
 import ../reading/receipt { Offer, Option, Part, Purchase, Receipt, charged_for, food_on }
 import ../reading/rows { Quantity }
 import ../reading/vocabulary
 import ../reading/words
 import ../rules/money { add_up, as_sum }
-import ../rules/spread { even_parts, spread }
+import ../rules/spread { even_parts }
 import ./answers { Answers, Key, KeyBook }
-import ./extras { Extras, hand_out }
+import ./extras { hand_out }
 import ./looks { Look }
+import ./units { Unit, Wishes, units_in, wished_on }
 
 // Where a separate price came from. `elsewhere` is another line of the same receipt.
 pub type PriceSource = printed | elsewhere | typed | guessed
@@ -84,13 +84,6 @@ pub fn Deal.price_of_one(self) -> Size? {
 // A meal deal is usually a main, a side and a drink.
 const usual_deal_size = 3
 
-// The options that were asked for on each purchase's items, in order, by the purchase's position.
-pub type Wishes = Map<Size, List<List<Term>>>
-
-fn wished_on(wishes: Wishes, purchase: Size, item: Size) -> List<Term> {
-  copy ((wishes.get(purchase) else return []).get(item) else return [])
-}
-
 pub fn itemize(
   receipt: Receipt,
   requests: [Request],
@@ -101,14 +94,14 @@ pub fn itemize(
   claim cost_of(result) == food_on(receipt)
   claim is_from(result.items, receipt.purchases.size)
 
-  units = units_in(receipt.purchases, wishes)
+  sold = units_in(receipt.purchases, wishes)
   offers = receipt.offers.map(offer => Look { name: offer.name, price: offer.saving })
   var basket = Basket {}, book = KeyBook(answers)
-  keys = book.keys_for(units.map(unit => unit.look()) + offers)
+  keys = book.keys_for(sold.map(unit => unit.look()) + offers)
   prices = PriceList { known: known_prices(receipt), typed: answers.prices }
-  for at, unit in units {
+  for at, unit in sold {
     invariant is_from(basket.items, receipt.purchases.size)
-    invariant cost_of(basket) == units[..at].sum(it => Int(it.price))
+    invariant cost_of(basket) == sold[..at].sum(it => Int(it.price))
 
     key = keys[at]
     if not unit.purchase.parts.is_empty() {
@@ -126,75 +119,11 @@ pub fn itemize(
     invariant cost_of(basket)
       == receipt.purchases.sum(charged_for) - receipt.offers[..at].sum(it => Int(it.saving))
 
-    basket.add_offer(keys[units.size + at], offer, answers)
+    basket.add_offer(keys[sold.size + at], offer, answers)
   }
 
   basket.lines = book.given
   basket
-}
-
-// One helping of a plain line, or the whole of a line that lists its parts.
-data Unit {
-  purchase: read Purchase,
-  position: Size,
-  price: Size,
-  menu_price: Size,
-  extras: Extras = Extras {},
-}
-
-fn units_in(purchases: [Purchase], wishes: Wishes) -> List<Unit> {
-  claim every unit in result { unit.position < purchases.size }
-  claim result.sum(unit => Int(unit.price)) == purchases.sum(charged_for)
-
-  var units = List<Unit>()
-  for position, purchase in purchases {
-    if purchase.parts.is_empty() {
-      units.append(helpings_of(purchase, position, wishes))
-    } else {
-      price = purchase.charged()
-      units.push(Unit { purchase, position, price, menu_price: price })
-    }
-  }
-
-  units
-}
-
-fn helpings_of(purchase: Purchase, position: Size, wishes: Wishes) -> List<Unit> {
-  claim every unit in result { unit.position == position }
-  claim result.sum(unit => Int(unit.price)) == purchase.amount
-
-  wished = List.filled_by(purchase.quantity, at => wished_on(wishes, position, at))
-  extras = hand_out(purchase.options, wished)
-
-  // A markdown comes off the extras only once the rest of the line is free.
-  costs = extras.map(it => it.cost())
-  for_extras = min(purchase.amount, add_up(costs, cost => cost))
-  surcharges = spread(for_extras, costs)
-  shared = purchase.amount - for_extras
-  var units = List<Unit>()
-  bases = even_parts(shared, purchase.quantity)
-  for at, base in bases {
-    units.push(Unit {
-      purchase,
-      position,
-      price: base + surcharges[at],
-      menu_price: as_sum(shared / purchase.quantity + extras[at].menu_cost),
-      extras: extras[at],
-    })
-  }
-
-  units
-}
-
-fn Unit.look(self) -> Look {
-  details = if @purchase.parts.is_empty() {
-    @extras.names()
-  } else {
-    @purchase.options.map(option => option.name)
-      + @purchase.parts.flat_map(part => [part.name] + part.options.map(option => option.name))
-  }
-
-  Look { name: @purchase.name, price: @menu_price, details }
 }
 
 // "BIG MAC MEAL" lists its fries and its drink, but only its own name says that there's a burger.

@@ -9,10 +9,11 @@ import ./answers { Answers, Key, Mark }
 import ./decisions { Target }
 import ./extras
 import ./helpings
-import ./items { Basket, Deal, Item, Wishes }
+import ./items { Basket, Deal, Item }
 import ./ledger { Ledger }
 import ./looks { Look }
 import ./pairing { Pair, is_within }
+import ./units { Wishes }
 
 // What the payer is called if they aren't in the chat.
 pub const stand_in = "Me"
