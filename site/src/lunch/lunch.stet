@@ -3,7 +3,7 @@
 import ../reading/chat { Chat, Request }
 import ../reading/receipt { Receipt }
 import ../reading/words { dish_words }
-import ../rules/charges { Eaters, Person }
+import ../rules/charges { Eaters, Person, Portion }
 import ../rules/settle { Share }
 import ./answers { Answers, Key, Mark }
 import ./decisions { Target }
@@ -38,6 +38,12 @@ pub type Lunch {
   claim every share in @ledger.shares[1..] { share.person is some(person) and @people.has(person) }
   // The marks that the page shows are the ones that the ledger goes by.
   claim @ledger.marks == @entries.map(entry => entry.mark)
+  // Each line is charged once at the price that it shows, and only to the people that it shows. A
+  // leftover is the payer's.
+  claim every at, entry in @entries { settle.covered_by(@ledger.shares, at) == entry.item.price }
+  claim every share in @ledger.shares[1..] {
+    every portion in share.portions { is_theirs(@entries, portion, @payer) }
+  }
   // Every position that it holds is in range.
   claim @request_keys.size == @chat.requests.size and @ledger.charges.size >= @deals.size
   claim every entry in @entries {
@@ -50,6 +56,12 @@ pub spec fn are_distinct(people: [Person]) -> Bool {
   every later in 0..people.size {
     every earlier in 0..later { people[earlier] != people[later] }
   }
+}
+
+pub spec fn is_theirs(entries: [Entry], portion: Portion, payer: Person) -> Bool {
+  entry = entries.get(portion.dish.item) else return false
+  person = portion.eater else return false
+  if entry.eaters.is_empty() { person == payer } else { entry.eaters.has(person) }
 }
 
 pub spec fn is_about(lunch: Lunch, share: Share) -> Bool {
