@@ -81,6 +81,13 @@ pub fn KeyBook.new(answers: Answers) -> KeyBook {
 // recognized gets the key that it had, and the others get keys that no answer is filed under.
 pub fn KeyBook.keys_for(edit self, lines: [Look]) -> List<Key> {
   claim result.size == lines.size
+  claim every at, key in result {
+    if @answers.lines.get(key) is some(look) {
+      look.name == lines[at].name
+    } else {
+      not @answers.gone.has(key)
+    }
+  }
 
   // A line's key never passes to one that reads differently, unless the line has changed or gone,
   // or has the key of a twin that read the same.
@@ -103,7 +110,7 @@ pub fn KeyBook.keys_for(edit self, lines: [Look]) -> List<Key> {
       if found[done] is some(position) {
         keys[done] == known.key_at(position)
       } else {
-        not @answers.lines.has(keys[done])
+        not @answers.lines.has(keys[done]) and not @answers.gone.has(keys[done])
       }
     }
 

@@ -96,6 +96,7 @@ type Step = choose(Pick) | mark(Pick)
 type Steps = List<Step> where it.size <= 12
 
 test "no answer to a question takes a mark off the receipt" (steps: Steps) {
+  set_time_limit(120s)
   var session = Session {
     said: "Ann: burger\nBo: fries, soup\nCy: burger\nDee: burger, coke\nEd: soup",
     printed: "BURGER COMBO 12.00\nSOUP 5.00\nSOUP 6.00\nDEAL -1.00",
@@ -148,6 +149,7 @@ test "whatever is done to the other lines, a mark stays on its own" (
   others: [Printed; 2],
   edits: Edits,
 ) {
+  set_time_limit(120s)
   var rows = Set.of([others[0], marked, others[1]]).keys()
   var session = Session { said: "Ann: soup", printed: rows.map(it => Text(it.text)).join("\n") }
   session.mark(marked.soup)

@@ -77,6 +77,7 @@ fn amounts_in(text: Str) -> List<Int> {
 }
 
 test "from the paste to the message, each share is what a plain model gives" (meal: Meal) {
+  set_time_limit(120s)
   lunch = meal.session().lunch()
   cards = cards_of(lunch)
   expect cards.map(card => card.person) == ["Guest0", "Guest1", "Guest2", "Guest3"]

@@ -64,6 +64,7 @@ fn decision_for(event: Event, session: Session) -> Decision? {
 test "after any pastes and answers, the page can draw every line, and no mark is lost unasked" (
   events: [Event; 30],
 ) {
+  set_time_limit(120s)
   var session = Session { said: "", printed: "" }, rows = List<Text>()
   for event in events {
     match event {

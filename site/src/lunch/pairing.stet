@@ -176,6 +176,7 @@ fn Board.is_spoken_for(self, request: Size, item: Size) -> Bool {
 // Returns the requests that the payer has left to the page.
 fn Board.apply_pins(edit self, answers: Answers) -> List<Size> {
   claim every request in result { request < @requests.size }
+  claim @requests.size == old @requests.size and @basket.items.size == old @basket.items.size
 
   var free = List<Size>()
   for request, key in request_keys(@requests) {
@@ -196,6 +197,7 @@ fn Board.apply_pins(edit self, answers: Answers) -> List<Size> {
 // Finds the pairs that are best overall, so that a vague request can't take an exact one's line.
 fn Board.assign(edit self, requests: [Size]) {
   proved require every request in requests { request < @requests.size }
+  claim @requests.size == old @requests.size and @basket.items.size == old @basket.items.size
 
   var open = List<Size>()
   for item, is_fixed in @fixed {
@@ -251,6 +253,8 @@ fn Board.worth(self, request: Size, item: Size) -> Worth {
 
 // Of two identical teas, the one in a deal goes to whoever has the rest of that deal.
 fn Board.keep_deals_together(edit self) {
+  claim @requests.size == old @requests.size and @basket.items.size == old @basket.items.size
+
   for one, item in @basket.items {
     if item.deal is none or @fixed[one] { continue }
     for other, twin in @basket.items {
