@@ -91,3 +91,17 @@ test "the total may come first, or not at all" {
 }
 
 test "no text makes the reader panic" (text: Text) { _ = read_receipt(text) }
+
+test "the total isn't changed by what's printed around it" {
+  for text in [
+    "PHO 20.00\nTIP 3.00\nTOTAL 23.00\nVISA ****4417\nAMOUNT 20.00\nTIP 3.00\nTOTAL 23.00",
+    "PHO 20.00\nTOTAL 23.00\nIncludes tip 3.00",
+    "PHO 23.00\nTOTAL 23.00\nTIP 15% 3.45\nTOTAL 26.45\nTIP 20% 4.60\nTOTAL 27.60",
+    "Total $23.00\nPHO 20.00\nTAX 3.00\nBalance due 0.00",
+    "PHO 20.00\nTotal sales tax 3.00\nTOTAL 23.00",
+    "PHO 20.00\nTAX 3.00\nTotal charge 23.00",
+  ] {
+    receipt = read_receipt(text)
+    expect (text, receipt.total(), receipt.gap()) == (text, 2300, 0)
+  }
+}
