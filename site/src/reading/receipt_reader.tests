@@ -105,3 +105,56 @@ test "the total isn't changed by what's printed around it" {
     expect (text, receipt.total(), receipt.gap()) == (text, 2300, 0)
   }
 }
+
+type Sum = Int where 100 <= it <= 5000
+type TipPlace = nowhere | above_total | below_total | before_new_total
+
+// None of these changes what was paid.
+type Footer = card_slip | balance | cash | suggestions | suggestions_with_totals | tip_included
+
+data Till { food: Sum, tax: Sum, tip: Sum, tip_place: TipPlace, has_total_on_top: Bool }
+
+fn Till.tipped(self) -> Size {
+  if @tip_place == :nowhere { 0 } else { @tip }
+}
+
+fn Till.paid(self) -> Size { @food + @tax + @tipped() }
+
+fn priced(name: Str, cents: Size) -> Text { "{name} {money.plain(cents)}\n" }
+
+fn Till.footer(self, footer: Footer) -> Text {
+  (tip, bill) = (priced("TIP", @tipped()), @food + @tax)
+  match footer {
+    :card_slip => "VISA ****4417\n" + priced("AMOUNT", bill) + tip + priced("TOTAL", @paid())
+    :balance => "BALANCE DUE 0.00\n"
+    :cash => priced("CASH", @paid() + 500) + "CHANGE 5.00\n"
+    :tip_included => priced("Includes tip", @tipped())
+    :suggestions => "TIP 15% 0.15\nTIP 20% 0.20\n"
+    :suggestions_with_totals => [15, 20, 25]
+      .map(cents => priced("TIP {cents}%", cents) + priced("TOTAL", bill + cents))
+      .join("")
+  }
+}
+
+test "however a till lays out its tip and its footer, the total is what was paid" (
+  till: Till,
+  footer: Footer,
+) {
+  // A tip with no total after it can't be told from the suggestions that follow.
+  if till.tip_place == :below_total and footer is :suggestions | :suggestions_with_totals { return }
+
+  (tip, total) = (priced("TIP", till.tip), priced("TOTAL", till.paid()))
+  untipped = priced("TOTAL", till.food + till.tax)
+  top = if till.has_total_on_top { copy total } else { "" }
+  for tax in ["TAX", "Total tax", "Total sales tax 8%"] {
+    text = top + priced("PHO", till.food) + priced(tax, till.tax) + match till.tip_place {
+      :nowhere => copy total
+      :above_total => tip + total
+      :below_total => untipped + tip
+      :before_new_total => untipped + tip + total
+    }
+
+    receipt = read_receipt(text + till.footer(footer))
+    expect (receipt.total(), receipt.sum_of(:fee), receipt.gap()) == (till.paid(), till.tipped(), 0)
+  }
+}
