@@ -26,6 +26,7 @@ const fees = vocabulary.set_of(
 const taxes = vocabulary.set_of("gst hst pst qst tax taxes vat")
 const tips = vocabulary.set_of("grat gratuity tip")
 const totals = vocabulary.set_of("balance charged due paid payable total ttl")
+const qualifiers = vocabulary.set_of("and charge local sales state")
 
 // An option describes the dish above it, and isn't a dish itself.
 const option_starts = vocabulary.set_of(
@@ -43,13 +44,21 @@ pub fn label_of(name: Str, is_negative: Bool) -> Label {
   is_fee = has_any(words, ["fee", "surcharge"])
   if has_any(words, remarks) and not is_fee and not has_any(words, totals) { return :remark }
   if is_negative { return :discount }
-  if has_any(words, totals) and (words.size != 2 or not has_any(words, taxes + tips + fees)) {
-    return :total
-  }
-
+  if has_any(words, totals) and not totals_an_extra(words) { return :total }
   if has_any(words, taxes) { return :tax }
   if has_any(words, tips) { return :tip }
   if has_any(words, fees) { :fee } else { :food }
+}
+
+// "Total sales tax" is a tax, but "Total incl. tax" and "Total charge" are the bill's total.
+fn totals_an_extra(words: [Text]) -> Bool {
+  rest = words.filter(word => not (qualifiers.has(word) or word.parse_digits(10) is not none))
+  extras = rest.count(word => taxes.has(word) or tips.has(word) or fees.has(word))
+  extras > 0 and rest.size == extras + 1
+}
+
+pub fn says_included(name: Str) -> Bool {
+  has_any(words_of(name), ["inc", "incl", "included", "includes"])
 }
 
 pub fn is_option(name: Str) -> Bool {

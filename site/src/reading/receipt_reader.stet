@@ -1,5 +1,6 @@
 // Reads a pasted receipt, a row at a time.
 import ../rules/money { Cents, Currency, as_sum }
+import ./footer { FooterRow, add_footer }
 import ./labels
 import ./likeness
 import ./receipt { Extra, Offer, Option, Part, Purchase, Receipt }
@@ -8,20 +9,20 @@ import ./vocabulary
 import ./words { has_any, mentions_deal, words_of }
 
 // `open` is the latest purchase's row, for as long as other rows may belong to it. `late` has the
-// extras that came after the total.
+// figures that came after the total.
 type Reader {
   receipt: Receipt,
   open: Row? = none,
   has_nested: Bool = false,
   is_totaled: Bool = false,
-  late: List<Extra> = [],
+  late: List<FooterRow> = [],
 }
   claim @open is none or @receipt.purchases.size > 0
 
 pub fn read_receipt(text: Str) -> Receipt {
   var reader = Reader { receipt: Receipt { currency: Currency.used_in(text) } }
   for row in rows.read_rows(text) { reader.add(row) }
-  reader.add_late_tip()
+  add_footer(edit reader.receipt, reader.late)
   note_included_tax(edit reader.receipt)
   reader.receipt
 }
@@ -199,34 +200,24 @@ fn mark_down(edit receipt: Receipt, at: Int, saving: Cents, reason: Str) {
 
 fn Reader.add_extra(edit self, take extra: Extra) {
   if extra.amount == 0 { return }
-  if @is_totaled { @late.push(extra) } else { @receipt.extras.push(extra) }
+  if @is_totaled { @late.push(:extra(extra)) } else { @receipt.extras.push(extra) }
 }
 
-// A second total replaces the first only if the rows between them explain it. So a "balance due"
-// of nothing doesn't. Some apps print the total first, and then the food follows it.
+// Some apps print the total first, and then the food follows it. That total stands if it's right,
+// or if the one below is a balance of nothing.
 fn Reader.add_total(edit self, total: Cents) {
-  if @is_totaled {
-    added = @late.sum(it => if it.kind == :discount { -it.amount } else { Int(it.amount) })
-    if @receipt.total() + added != total { return }
-    @receipt.extras.append(replace(edit @late, []))
-  }
-
-  @receipt.printed_total = total
+  if @is_totaled { return @late.push(:total(total)) }
   @is_totaled = not @receipt.purchases.is_empty()
-}
-
-// One tip under the total was paid on top of it, but several are only suggestions.
-fn Reader.add_late_tip(edit self) {
-  [tip] = @late.filter(extra => labels.label_of(extra.name, false) == :tip) else return
-  @receipt.printed_total = as_sum(@receipt.total() + tip.amount)
-  @receipt.extras.push(tip)
+  stands =
+    @is_totaled and @receipt.printed_total is not none and (total == 0 or @receipt.gap() == 0)
+  if not stands { @receipt.printed_total = total }
 }
 
 // Where prices include VAT, the receipt shows it without adding it.
 fn note_included_tax(edit receipt: Receipt) {
   adds_up_without = receipt.printed_total == receipt.sum_of_lines() - receipt.sum_of(:tax)
   for edit extra in receipt.extras {
-    says_included = has_any(words_of(extra.name), ["inc", "incl", "included", "includes"])
-    if extra.kind == :tax and (adds_up_without or says_included) { extra.kind = :included_tax }
+    is_included = adds_up_without or labels.says_included(extra.name)
+    if extra.kind == :tax and is_included { extra.kind = :included_tax }
   }
 }

@@ -1,0 +1,70 @@
+// Works out what was paid, from the rows that a till prints under its total.
+import ../rules/money { Cents, as_sum }
+import ./labels
+import ./receipt { Extra, Receipt }
+
+pub type FooterRow = extra(Extra) | total(Cents)
+
+// A second total replaces the first only if the rows between them explain it. So a "balance due"
+// of nothing doesn't.
+pub fn add_footer(edit receipt: Receipt, footer: [FooterRow]) {
+  var pending = List<Extra>(), is_restated = false
+  for row in without_suggestions(footer) {
+    match row {
+      :extra(extra) => if not repeats_tip(extra, pending) {
+        pending.push(extra)
+        is_restated = false
+      }
+      :total(total) => {
+        added = pending.sum(it => if it.kind == :discount { -it.amount } else { Int(it.amount) })
+        if receipt.total() + added == total {
+          receipt.extras.append(replace(edit pending, []))
+          receipt.printed_total = total
+        }
+
+        if receipt.total() == total { is_restated = true }
+      }
+    }
+  }
+
+  // Several tips are only suggestions.
+  if pending.filter(is_tip) is [tip] { add_tip(edit receipt, tip, is_restated) }
+}
+
+// A till may suggest several percentages as the tip, each with the total that it would make.
+fn without_suggestions(footer: [FooterRow]) -> List<FooterRow> {
+  var rest = List<FooterRow>(), suggested = Set<Cents>()
+  for row in footer {
+    if row is :total(total)
+        and rest.last() is some(:extra(it))
+        and is_tip(it)
+        and it.name.has('%') {
+      _ = suggested.add(total)
+      _ = rest.pop()
+    } else {
+      rest.push(row)
+    }
+  }
+
+  if suggested.size > 1 { rest } else { footer }
+}
+
+// A tip was paid on top of the total, unless the total has it already. `is_restated` says that the
+// same total was printed again after it.
+fn add_tip(edit receipt: Receipt, tip: Extra, is_restated: Bool) {
+  if receipt.gap() != tip.amount {
+    if is_restated or repeats_tip(tip, receipt.extras) or labels.says_included(tip.name) { return }
+    receipt.printed_total = as_sum(receipt.total() + tip.amount)
+  }
+
+  receipt.extras.push(tip)
+}
+
+// A card slip prints the tip again.
+fn repeats_tip(extra: Extra, earlier: [Extra]) -> Bool {
+  is_tip(extra) and earlier.any(it => is_tip(it) and it.amount == extra.amount)
+}
+
+fn is_tip(extra: Extra) -> Bool {
+  extra.kind == :fee and labels.label_of(extra.name, false) == :tip
+}
