@@ -158,3 +158,9 @@ test "however a till lays out its tip and its footer, the total is what was paid
     expect (receipt.total(), receipt.sum_of(:fee), receipt.gap()) == (till.paid(), till.tipped(), 0)
   }
 }
+
+test "a void takes off the items that it's for, and leaves the others' prices" {
+  expect bought("PHO 9.00\nPHO 12.00\nVOID PHO -9.00") == ["1 PHO 1200"]
+  expect bought("PHO 12.00\nPHO 9.00\nVOID PHO -12.00") == ["1 PHO 900"]
+  expect bought("3 TACO 12.00\n2 VOID TACO -8.00") == ["1 TACO 400"]
+}
