@@ -164,3 +164,25 @@ test "a void takes off the items that it's for, and leaves the others' prices" {
   expect bought("PHO 12.00\nPHO 9.00\nVOID PHO -12.00") == ["1 PHO 900"]
   expect bought("3 TACO 12.00\n2 VOID TACO -8.00") == ["1 TACO 400"]
 }
+
+type Count = Int where 1 <= it <= 4
+type Place = Int where 0 <= it <= 2
+
+test "a receipt with a void reads as if those items were never rung up" (
+  counts: [Count; 3],
+  place: Place,
+  voided: Count,
+) {
+  // No number of one of these costs the same as some of another.
+  prices = [701, 1103, 503]
+  taken = min(voided, counts[place])
+  var with_void = "", without = ""
+  for at, count in counts {
+    with_void.add(priced("{count} PHO", count * prices[at]))
+    left = if at == place { count - taken } else { Int(count) }
+    if left > 0 { without.add(priced("{left} PHO", left * prices[at])) }
+  }
+
+  with_void.add("VOID PHO -{money.plain(taken * prices[place])}")
+  expect read_receipt(with_void) == read_receipt(without)
+}
