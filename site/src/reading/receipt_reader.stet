@@ -168,18 +168,36 @@ fn Reader.discounted_purchase(self, row: Row, saving: Cents) -> Int? {
     @receipt.purchases.size - 1
   } else {
     if labels.is_multibuy(row.name) { return none }
-    try @receipt.purchases.find_last_where(it => likeness.compare(row.name, it.name).is_close)
+    try @purchase_named(row.name, saving)
   }
 
   if saving <= @receipt.purchases[at].amount { at } else { none }
+}
+
+// Among lines of one name, a void's amount says which it's for.
+fn Reader.purchase_named(self, discount: Str, saving: Cents) -> Int? {
+  voided = @receipt.purchases.find_last_where(
+    it => items_voided(it, discount, saving) > 0 and likeness.compare(discount, it.name).is_close
+  )
+  voided else @receipt.purchases.find_last_where(it => likeness.compare(discount, it.name).is_close)
+}
+
+// It's 0 unless the discount is a void, for the exact price of some of the items.
+fn items_voided(purchase: Purchase, discount: Str, saving: Cents) -> Int {
+  if not words_of(discount).has("void") { return 0 }
+  for count in reverse 1..=purchase.quantity {
+    if saving * purchase.quantity == purchase.amount * count { return count }
+  }
+
+  0
 }
 
 fn mark_down(edit receipt: Receipt, at: Int, saving: Cents, reason: Str) {
   require 0 <= at < receipt.purchases.size and saving <= receipt.purchases[at].amount
 
   edit purchase = receipt.purchases[at]
-  is_void = words_of(reason).has("void")
-  if is_void and saving == purchase.amount {
+  voided = items_voided(purchase, reason, saving)
+  if voided == purchase.quantity {
     _ = receipt.purchases.remove(at)
     for edit offer in receipt.offers {
       if offer.after > at { offer.after -= 1 }
@@ -188,8 +206,8 @@ fn mark_down(edit receipt: Receipt, at: Int, saving: Cents, reason: Str) {
     return
   }
 
-  if is_void and saving * purchase.quantity == purchase.amount {
-    purchase.quantity -= 1
+  if voided > 0 {
+    purchase.quantity -= voided
   } else {
     purchase.markdowns.push("{receipt.currency.show(saving)} off")
     purchase.taken_off = as_sum(purchase.taken_off + saving)
