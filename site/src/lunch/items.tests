@@ -1,4 +1,6 @@
 import ../reading/receipt_reader { read_receipt }
+import ./lunch { owed }
+import ./questions { Session }
 
 fn basket_of(receipt: Str, said: Str = "", answers: Answers = Answers {}) -> Basket {
   itemize(read_receipt(receipt), chat.read_chat(said).requests, answers)
@@ -57,4 +59,15 @@ test "the payer can say what was in a deal that lists nothing" {
   answers.parts["BURGER COMBO#1"] = ["fries"]
   basket = basket_of("BURGER COMBO 9.00", "Ann: burger\nBo: fries", answers: answers)
   expect priced(basket) == ["BURGER 450 guessed", "fries 450 guessed"]
+}
+
+test "a tea in a deal isn't priced as someone else's large one" {
+  session = Session {
+    said: "Ann: pho\nBo: tea\nCy: large tea",
+    printed: "COMBO 12.00\n  PHO (10.00)\n  TEA\nTEA 2.00\nTEA 5.00\n  LARGE",
+    answers: Answers { payer: "Me" },
+  }
+
+  expect priced(basket_of(session.printed))[1] == "TEA 200 elsewhere"
+  expect owed(session.lunch()) == ["Ann 1000", "Bo 200", "Cy 500", "Me 200", "refund 0"]
 }
