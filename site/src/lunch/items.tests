@@ -71,3 +71,27 @@ test "a tea in a deal isn't priced as someone else's large one" {
   expect priced(basket_of(session.printed))[1] == "TEA 200 elsewhere"
   expect owed(session.lunch()) == ["Ann 1000", "Bo 200", "Cy 500", "Me 200", "refund 0"]
 }
+
+// A plain tea costs 3.00 on its own.
+table Tea   | text: Str                            | is_plain: Bool {
+  plain     | "TEA 3.00"                           | true
+  no_ice    | "2 TEA 6.00\n  NO ICE"               | true
+  discount  | "TEA 3.00\n  COUPON -1.00"           | true
+  with_boba | "TEA 3.00\n  + BOBA 2.00"            | true
+  in_app    | "1x Tea\nBoba $2.00\n$5.00"          | false
+  one_boba  | "2x Tea\n1 Boba $2.00\n$8.00"        | true
+  large     | "TEA 5.00\n  LARGE"                  | false
+  in_a_deal | "DEAL 9.00\n  TEA (5.00)\n    LARGE" | false
+}
+
+type Teas = List<Tea> where it.size <= 4
+
+test "whatever other teas are on the receipt, a plain one has its own price or none" (teas: Teas) {
+  others = teas.map(tea => "\n{tea.text}").join("")
+  tea = basket_of("COMBO 12.00\n  PHO (10.00)\n  TEA{others}").items[1]
+  if teas.any(it => it.is_plain) {
+    expect (tea.price, tea.source) == (300, :elsewhere)
+  } else {
+    expect tea.source == :guessed
+  }
+}
