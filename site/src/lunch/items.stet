@@ -1,6 +1,7 @@
 // Turns a receipt into single items, each with its separate price and the deal that it's in.
 import ../reading/chat { Request }
 import ../reading/likeness
+import ../reading/options { Term, terms_in }
 import ../reading/receipt { Offer, Option, Part, Purchase, Receipt, charged_for, food_on }
 import ../reading/rows { Quantity }
 import ../reading/vocabulary
@@ -296,28 +297,47 @@ fn Basket.likely_members(self, offer: Offer) -> List<Key> {
   above.last_items(usual_deal_size).map(item => item.key)
 }
 
-data PriceList { known: Map<Text, Size>, typed: Map<Text, money.Cents> }
+data PriceList { known: List<Known>, typed: Map<Text, money.Cents> }
+
+// A price that the receipt gives for a dish, with the options that it may cover.
+data Known { dish: Text, covers: List<Term>, price: Size }
 
 // The price of one of a deal's parts on its own.
 fn PriceList.of(self, part: Part, purchase: Purchase) -> (Size, PriceSource) {
   if @typed.get(part.name) is some(price) { return (price, :typed) }
   if purchase.listed_price(part) is some(price) { return (price, :printed) }
-  if @known.get(price_key(part.name)) is some(price) { return (price, :elsewhere) }
-  (0, :guessed)
+
+  // A large tea's price isn't a plain one's. Among lines that are as alike, the lowest counts, so
+  // that the deal makes the part no dearer than any of them.
+  (dish, has) = (price_key(part.name), unpriced_terms(part.options))
+  alike = @known.filter(it => it.dish == dish and it.covers.all(term => has.has(term)))
+  nearest = alike.min_by(it => (-it.covers.size, it.price)) else return (0, :guessed)
+  (nearest.price, :elsewhere)
 }
 
-fn known_prices(receipt: Receipt) -> Map<Text, Size> {
-  var prices = Map<Text, Size>()
+fn known_prices(receipt: Receipt) -> List<Known> {
+  var known = List<Known>()
   for purchase in receipt.purchases {
     for part in purchase.parts {
-      if purchase.listed_price(part) is some(price) { prices[price_key(part.name)] = price }
+      price = purchase.listed_price(part) else continue
+      known.push(Known { dish: price_key(part.name), covers: unpriced_terms(part.options), price })
     }
 
-    price = (purchase.amount - purchase.added + purchase.taken_off) / purchase.quantity
-    if purchase.parts.is_empty() and price > 0 { prices[price_key(purchase.name)] = as_sum(price) }
+    plain = purchase.amount + purchase.taken_off - add_up(purchase.options, option => option.cost)
+    price = plain / purchase.quantity
+    if purchase.parts.is_empty() and price > 0 {
+      covers = unpriced_terms(purchase.options)
+      known.push(Known { dish: price_key(purchase.name), covers, price: as_sum(price) })
+    }
   }
 
-  prices
+  known
+}
+
+// The options whose cost, if they have one, is hidden in their dish's price.
+fn unpriced_terms(printed: [Option]) -> List<Term> {
+  terms = printed.filter(option => option.cost == 0).flat_map(option => terms_in(option.name))
+  terms.filter(term => term.degree is :usual | :extra)
 }
 
 fn price_key(name: Str) -> Text { words.words_of(name).sorted().join(" ") }

@@ -16,13 +16,12 @@ pub data Part {
   options: List<Option> = [],
 }
 
-// `amount` is for all of its `quantity`, after options have `added` to it and markdowns have
+// `amount` is for all of its `quantity`, with its options, and after what markdowns have
 // `taken_off` it.
 pub data Purchase {
   name: Text,
   quantity: Quantity,
   amount: Size,
-  added: Size = 0,
   taken_off: Size = 0,
   options: List<Option> = [],
   markdowns: List<Text> = [],

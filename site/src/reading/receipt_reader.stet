@@ -82,7 +82,6 @@ fn Reader.add_food(edit self, row: Row, amount: Amount) {
   } else if @is_nested(row) and (row.is_added or labels.is_option(row.name) or amount.cents == 0) {
     edit purchase = @last_purchase()
     purchase.amount = as_sum(purchase.amount + amount.cents)
-    purchase.added = as_sum(purchase.added + amount.cents)
     purchase.options.push(option_in(row))
   } else {
     purchase = Purchase { name: row.name, quantity: row.quantity else 1, amount: amount.cents }
