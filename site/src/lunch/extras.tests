@@ -151,3 +151,19 @@ test "however many ask for a deal on one line, each pays for one" {
     printed,
   ) == List.filled_by(size, at => "Guest{at} 1200") + ["refund 0"]
 }
+
+test "an extra that's printed straight under a deal is paid for with its main dish" {
+  var session = Session {
+    said: "Ann: pho with extra beef\nBo: tea",
+    printed: "COMBO 9.00\n  EXTRA BEEF 3.00\n  PHO (9.00)\n  TEA (2.00)",
+  }
+
+  expect owed(session.lunch()) == ["Ann 1029", "Bo 171", "refund 0"]
+  session.mark_missing("Ann")
+  expect owed(session.lunch()) == ["Ann 0", "Bo 171", "refund 1029"]
+}
+
+test "a deal that costs just what its parts do has no odd cent claimed back" {
+  expect shares_with_no_questions("Ann: 3 tacos", "TACO DEAL 10.00\n  3 TACO (10.00)")
+    == ["Ann 1000", "refund 0"]
+}
