@@ -1,5 +1,6 @@
 // Turns a receipt into single items, each with its separate price and the deal that it's in.
 import ../reading/chat { Request }
+import ../reading/labels
 import ../reading/likeness
 import ../reading/options { Term, terms_in }
 import ../reading/receipt { Offer, Option, Part, Purchase, Receipt, charged_for, food_on }
@@ -236,10 +237,11 @@ fn parts_in(
     wished = List.filled_by(count, index => wished_on(wishes, unit.position, items.size + index))
     extras = hand_out(above + part.options, wished)
 
-    // One that's on all of the deals is part of their price, and not of a dish's.
-    on_dish = above.filter(it => it.reach(purchase.quantity) < purchase.quantity) + part.options
+    // A size that's on all of the deals is part of their price, and not of a dish's.
+    on_dish = above.filter(it => not is_size_of_deal(it, purchase)) + part.options
     shared = add_up(on_dish.filter(it => it.reach(count) == count), it => it.cost)
-    for index, base in even_parts(shared, count) {
+    odd_cents = if source == :printed { (part.amount?.cents else 0) % part.quantity } else { 0 }
+    for index, base in even_parts(as_sum(shared + odd_cents), count) {
       // A price that the payer types is no part of how a line reads.
       (notes, for_options) = (extras[index].names(), shared / count + extras[index].menu_cost)
       printed = as_sum((part.amount?.cents else 0) / part.quantity + for_options)
@@ -259,6 +261,10 @@ fn parts_in(
   for at, part_key in book.keys_for(lines) { items[at].key = part_key }
   guess_prices(edit items, unit.price)
   items
+}
+
+fn is_size_of_deal(option: Option, deal: Purchase) -> Bool {
+  option.reach(deal.quantity) == deal.quantity and labels.is_size(option.name)
 }
 
 // Until the payer says otherwise, the parts with no price split what the others leave of the

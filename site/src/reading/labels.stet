@@ -66,6 +66,11 @@ pub fn is_option(name: Str) -> Bool {
   option_starts.has(words.first() else "") or words.all(word => vocabulary.sizes.has(word))
 }
 
+// Whether an option only says how big something is, as "LARGE" and "UPSIZE" do.
+pub fn is_size(name: Str) -> Bool {
+  words_of(name).all(word => vocabulary.sizes.has(word) or word is "upgrade" | "upsize")
+}
+
 // Whether a discount is for buying some items together, and not off the whole order.
 pub fn is_multibuy(name: Str) -> Bool {
   words = words_of(name)
