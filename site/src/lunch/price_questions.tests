@@ -9,3 +9,32 @@ test "a deal that doesn't list its burger isn't claimed back without a question"
 
   expect session.labels() == ["Check what I pasted", "Claim it back"]
 }
+
+type Price = Int where 1 <= it <= 15
+type Pricing = printed | elsewhere | unpriced
+data Side { dollars: Price, pricing: Pricing }
+
+// A deal of two sides, and any lines that sell them alone.
+fn deal_of(name: Str, dollars: Price, sides: [Side; 2]) -> Text {
+  var deal = "{name} {dollars}.00\n", others = ""
+  for at, side in sides {
+    dish = ["FRIES", "COKE"][at]
+    deal.add(if side.pricing == :printed { "  {dish} ({side.dollars}.00)\n" } else { "  {dish}\n" })
+    if side.pricing == :elsewhere { others.add("{dish} {side.dollars}.00\n") }
+  }
+
+  deal + others
+}
+
+test "nothing is claimed from the restaurant that the payer hasn't been asked about" (
+  dollars: Price,
+  sides: [Side; 2],
+) {
+  for name in ["COMBO", "BURGER COMBO", "QPC MEAL"] {
+    for order in ["the combo", "burger meal", "fries and a coke"] {
+      session = Session { said: "Ann: {order}", printed: deal_of(name, dollars, sides) }
+      is_claimed = session.lunch().ledger.refund().total() > 0
+      expect session.labels().has("Claim it back") == is_claimed
+    }
+  }
+}
