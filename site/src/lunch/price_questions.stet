@@ -136,6 +136,27 @@ pub fn about_offer(lunch: Lunch, position: Size, answers: Answers) -> Question? 
   }
 }
 
+// A deal that seems dearer than its parts may have had one that the till didn't list.
+pub fn about_overcharge(lunch: Lunch, position: Size) -> Question? {
+  require position < lunch.deals.size
+
+  (deal, amount) = (lunch.deals[position], lunch.ledger.charges[position].overcharge())
+  parts = lunch.parts_of(position)
+  if amount == 0 or parts.all(part => part.is_claimed_back()) { return none }
+
+  id = "overcharge/{deal.key}/{amount}"
+  listed = parts.map(part => part.item.name).join(" + ")
+  Question {
+    id,
+    topic: :overcharge,
+    text: "{deal.name} costs {lunch.show(amount)} more than {listed} would separately. If there was more in it, add that under the deal.",
+    choices: [
+      Choice { label: "Check what I pasted", outcome: :open_paste },
+      choice("Claim it back", :settle(id)),
+    ],
+  }
+}
+
 // A part's own price changes nothing if the same people pay for the whole deal.
 pub fn about_price(lunch: Lunch, entry: Entry) -> Question? {
   proved require lunch.entries.has(entry)

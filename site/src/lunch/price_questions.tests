@@ -38,3 +38,15 @@ test "nothing is claimed from the restaurant that the payer hasn't been asked ab
     }
   }
 }
+
+test "an overcharge is settled by claiming it, or by listing the dish that was left out" {
+  var session = Session { said: "Ann: combo", printed: "COMBO 12.00\n  FRIES (3.00)" }
+  session.choose("Claim it back")
+  expect owed(session.lunch()) == ["Ann 300", "refund 900"] and session.topics() == []
+
+  // The answer was about that amount.
+  session.printed = "COMBO 13.00\n  FRIES (3.00)"
+  expect session.topics() == [:overcharge]
+  session.printed += "\n  BURGER"
+  expect owed(session.lunch()) == ["Ann 1300", "refund 0"] and session.topics() == []
+}

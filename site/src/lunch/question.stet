@@ -21,6 +21,7 @@ pub table Topic | title: Str {
   sharers       | "Shared dish"
   offer         | "Meal deal"
   price         | "Deal price"
+  overcharge    | "Dearer than its parts"
   gap           | "Doesn't add up"
 }
 

@@ -5,7 +5,7 @@ import ./answers { Answers, Key }
 import ./complaints { about_complaint }
 import ./decisions { Target }
 import ./lunch { Entry, Lunch }
-import ./price_questions { about_gap, about_helpings, about_offer, about_price }
+import ./price_questions { about_gap, about_helpings, about_offer, about_overcharge, about_price }
 import ./question { Choice, Question, choice }
 
 // More likely substitutes than this would crowd a question.
@@ -28,6 +28,7 @@ pub fn open_questions(lunch: Lunch, answers: Answers) -> List<Question> {
 
   for at in 0..lunch.deals.size { asked.push(about_offer(lunch, at, answers)) }
   for entry in lunch.entries { asked.push(about_price(lunch, entry)) }
+  for at in 0..lunch.deals.size { asked.push(about_overcharge(lunch, at)) }
 
   var seen = Set.of(answers.settled)
   asked.filter_map(question => question).filter(question => seen.add(question.id))
