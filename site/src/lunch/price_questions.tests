@@ -50,3 +50,13 @@ test "an overcharge is settled by claiming it, or by listing the dish that was l
   session.printed += "\n  BURGER"
   expect owed(session.lunch()) == ["Ann 1300", "refund 0"] and session.topics() == []
 }
+
+test "a soup that never came isn't estimated at nothing" {
+  var session = Session {
+    said: "Ann: pho\nBo: tea\nCy: soup",
+    printed: "COMBO 12.00\n  PHO (9.00)\n  TEA (4.00)\n  SOUP",
+  }
+
+  session.mark_missing("Cy")
+  expect session.topics() == [:price] and not session.labels().has("Just estimate it")
+}
