@@ -60,3 +60,19 @@ test "a soup that never came isn't estimated at nothing" {
   session.mark_missing("Cy")
   expect session.topics() == [:price] and not session.labels().has("Just estimate it")
 }
+
+test "a payer who takes every estimate gets something back for a missing dish" (
+  dollars: Price,
+  sides: [Side; 2],
+  marks_first: Bool,
+) {
+  var session = Session {
+    said: "Ann: soup\nBo: fries, coke, fries, coke",
+    printed: deal_of("COMBO", dollars, sides).replace(".00\n  FRIES", ".00\n  SOUP\n  FRIES"),
+  }
+
+  if marks_first { session.mark_missing("Ann") }
+  while session.labels().has("Just estimate it") { session.choose("Just estimate it") }
+  if not marks_first { session.mark_missing("Ann") }
+  expect session.lunch().ledger.refund().total() > 0 or session.topics().has(:price)
+}
