@@ -168,12 +168,18 @@ pub fn about_price(lunch: Lunch, entry: Entry) -> Question? {
   is_undivided = parts.all(part => part.eaters == entry.eaters and part.mark is none)
   if is_undivided or parts.all(part => part.is_claimed_back()) { return none }
 
-  id = "price/{item.name}"
+  // If the other parts leave nothing of the deal's price, an estimate would only call this free.
+  (id, way_out) = if item.price > item.menu_price {
+    ("price/{item.name}", choice("Just estimate it", :settle("price/{item.name}")))
+  } else {
+    ("free/{item.name}", choice("Nothing, it's free", :price(item.name, 0)))
+  }
+
   Question {
     id,
     topic: :price,
     text: "What does {item.name} cost on its own? That decides how {lunch.deals[deal].name} is divided.",
-    choices: [choice("Just estimate it", :settle(id))],
+    choices: [way_out],
     blank: :separate_price(item.name),
     item: item.key,
   }

@@ -76,3 +76,13 @@ test "a payer who takes every estimate gets something back for a missing dish" (
   if not marks_first { session.mark_missing("Ann") }
   expect session.lunch().ledger.refund().total() > 0 or session.topics().has(:price)
 }
+
+test "a part can be said to be free" {
+  var session = Session {
+    said: "Ann: pho\nBo: water",
+    printed: "COMBO 9.00\n  PHO (9.00)\n  WATER",
+  }
+
+  session.choose("Nothing, it's free")
+  expect owed(session.lunch()) == ["Ann 900", "Bo 0", "refund 0"] and session.topics() == []
+}
