@@ -241,3 +241,18 @@ test "a payer who answers truly gets everyone's true share" (soups: Soups) {
     expect session.lunch().ledger.share_of("Guest{at}").total() == soups[at].0 * 100
   }
 }
+
+test "the page asks who had the dearer line, even if it has another word in its name" {
+  var session = Session { said: "Ann: coke\nBo: coke", printed: "COKE 2.00\nLG COKE 3.50" }
+  expect session.questions().map(question => question.text) == [
+    "The chat doesn't say who had which COKE: $2.00 or $3.50 (LG COKE). Who had the one at $3.50 (LG COKE)?",
+  ]
+  session.choose("Ann had the $3.50 one")
+  expect owed(session.lunch()) == ["Ann 350", "Bo 200", "refund 0"] and session.topics() == []
+}
+
+test "marking one of two phos doesn't settle whose it was" {
+  var session = Session { said: "Ann: pho\nBo: pho", printed: "PHO TAI 8.00\nPHO GA 9.00" }
+  session.mark_missing("Ann")
+  expect session.topics() == [:helping]
+}
