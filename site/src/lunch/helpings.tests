@@ -256,3 +256,24 @@ test "marking one of two phos doesn't settle whose it was" {
   session.mark_missing("Ann")
   expect session.topics() == [:helping]
 }
+
+type Wording = Int where 0 <= it <= 3
+data Served { asked: Wording, billed: Wording, dollars: Dollars }
+type Table = List<Served> where 2 <= it.size <= 4
+
+test "whatever the lines are called, who spoke first changes no share unasked" (
+  served: Table,
+  is_deal: Bool,
+) {
+  dish = if is_deal { "combo" } else { "soup" }
+  wordings = ["", "large", "wonton", "large wonton"].map(words => "{words} {dish}")
+  said = List.filled_by(served.size, at => "Guest{at}: {wordings[served[at].asked]}")
+  parts = if is_deal { "  PHO\n  TEA\n" } else { "" }
+  printed = served.map(it => "1 {wordings[it.billed]} {it.dollars}.00\n{parts}").join("")
+  session = Session { said: said.join("\n"), printed }
+  if not session.questions().is_empty() { return }
+  for order in [said.reversed(), said[1..] + said[..1]] {
+    other = Session { said: order.join("\n"), printed }
+    expect owed(other.lunch()).sorted() == owed(session.lunch()).sorted()
+  }
+}
