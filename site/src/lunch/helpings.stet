@@ -90,6 +90,17 @@ pub fn party_of(request: Request) -> Text {
   }
 }
 
+// What the receipt asks for a helping, which is its deal's price if that was asked for whole.
+pub fn Helping.price(self, basket: Basket) -> Size {
+  proved require basket.has_deal_of(@item)
+
+  if @is_whole_deal and @item.deal is some(deal) and basket.deals[deal].price_of_one() is some(it) {
+    return it
+  }
+
+  @item.menu_price
+}
+
 // Whether two helpings are on lines that have one name and different prices.
 pub fn differ_in_price(basket: Basket, one: Helping, other: Helping) -> Bool {
   proved require basket.has_deal_of(one.item) and basket.has_deal_of(other.item)

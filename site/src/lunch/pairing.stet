@@ -361,7 +361,7 @@ fn Board.whole_deal_pair(self, item: Size) -> Pair? {
   Pair { request: askers[(try spare.find(item)) % askers.size], basis: :with_deal }
 }
 
-data Held { item: Size, request: Size, helping: Helping }
+data Held { item: Size, request: Size, helping: Helping, price: Size }
 
 fn Board.note_toss_ups(self, edit pairs: [Pair?], answers: Answers) {
   proved require pairs.size == @basket.items.size
@@ -369,15 +369,13 @@ fn Board.note_toss_ups(self, edit pairs: [Pair?], answers: Answers) {
   claim every pair in pairs { is_within(pair, @requests.size, @basket.items.size) }
 
   undecided = @undecided(answers)
-  held =
-    undecided.filter(one => undecided.any(it => differ_in_price(@basket, one.helping, it.helping)))
+  held = undecided.filter(one => undecided.any(it => @are_unequal_rivals(one, it)))
   for at, takers in ties.takers(@worths_among(held)) {
     invariant every pair in pairs { is_within(pair, @requests.size, @basket.items.size) }
 
-    helping = held[at].helping
     matters = takers.any(taker => {
-      rival = held[taker].helping
-      rival.party != helping.party and differ_in_price(@basket, helping, rival)
+      held[taker].helping.party != held[at].helping.party
+        and @are_unequal_rivals(held[at], held[taker])
     })
 
     item = held[at].item
@@ -385,6 +383,21 @@ fn Board.note_toss_ups(self, edit pairs: [Pair?], answers: Answers) {
       pair.toss_up = takers.map(taker => held[taker].item)
     }
   }
+}
+
+// Whether two lines differ in price, and either have one name or could go to one request.
+fn Board.are_unequal_rivals(self, one: Held, other: Held) -> Bool {
+  proved require @is_on_board(one) and @is_on_board(other)
+
+  differ_in_price(@basket, one.helping, other.helping)
+    or (one.price != other.price
+      and (@worth(one.request, other.item) > 0 or @worth(other.request, one.item) > 0))
+}
+
+spec fn Board.is_on_board(self, held: Held) -> Bool {
+  held.item < @basket.items.size
+    and held.request < @requests.size
+    and @basket.has_deal_of(held.helping.item)
 }
 
 fn Board.worths_among(self, held: [Held]) -> List<List<Worth>> {
@@ -399,11 +412,7 @@ fn Board.worths_among(self, held: [Held]) -> List<List<Worth>> {
 
 // The items that have a request, but of which the payer hasn't said whose they are.
 fn Board.undecided(self, answers: Answers) -> List<Held> {
-  claim every held in result {
-    held.item < @basket.items.size
-      and held.request < @requests.size
-      and @basket.has_deal_of(held.helping.item)
-  }
+  claim every held in result { @is_on_board(held) }
 
   keys = request_keys(@requests)
   var found = List<Held>()
@@ -413,7 +422,8 @@ fn Board.undecided(self, answers: Answers) -> List<Held> {
       or answers.eaters.has(item.key)
       or answers.marks.get(item.key) is some(:substitute(_))
     if not is_decided {
-      found.push(Held { item: at, request, helping: Helping(item, @requests[request]) })
+      helping = Helping(item, @requests[request])
+      found.push(Held { item: at, request, helping, price: helping.price(@basket) })
     }
   }
 

@@ -54,15 +54,23 @@ fn line_of(lunch: Lunch, position: Size) -> Line {
   Line { entry: position, name: item.name, price: item.price, label, details }
 }
 
+// LG COKE is asked about with COKE, as one of that dish's lines.
+fn Line.filed_under(self, dish: Str) -> Line {
+  if @name == dish { self } else { Line { ..self, name: dish, details: [@name] + @details } }
+}
+
 fn Line.described(self) -> Text {
   if @details.is_empty() { @label } else { "{@label} ({@details.join(", ")})" }
 }
 
 // Each dish has one question at a time, since an answer may settle its other lines too.
 pub fn about_helpings(lunch: Lunch) -> List<Question> {
+  all = List.filled_by(lunch.entries.size, at => line_of(lunch, at))
   var lines = List<Line>()
   for at, entry in lunch.entries {
-    if entry.is_toss_up() { lines.push(line_of(lunch, at)) }
+    rivals = (entry.pair else continue).toss_up.map(rival => all[rival].name[..])
+    plainest = rivals.min_by(name => (name.size, name)) else continue
+    lines.push(all[at].filed_under(plainest))
   }
 
   lines.sort_by(line => line.price)
