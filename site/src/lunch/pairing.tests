@@ -115,3 +115,8 @@ test "the payer's word comes first" {
 test "there may be nothing to pair" {
   expect owners("", "SOUP 5.00") == ["nobody"] and owners("Ann: soup", "").is_empty()
 }
+
+test "a whole deal is only a guess for one dish, and a whole dish for a topping" {
+  expect owners("Ann: burger", "BURGER COMBO 12.00") == ["Ann?"]
+  expect owners("Ann: burger with cheese", "BURGER 9.00\nCHEESE FRIES 6.00") == ["Ann", "Ann?"]
+}
