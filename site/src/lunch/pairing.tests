@@ -120,3 +120,20 @@ test "a whole deal is only a guess for one dish, and a whole dish for a topping"
   expect owners("Ann: burger", "BURGER COMBO 12.00") == ["Ann?"]
   expect owners("Ann: burger with cheese", "BURGER 9.00\nCHEESE FRIES 6.00") == ["Ann", "Ann?"]
 }
+
+test "nobody is given more than they asked for without a question" {
+  dish = each("burger", "chicken wrap", "beef pho")
+  size = each("", "LG ")
+  for deal in ["COMBO", "MEAL", "MEAL DEAL", "CMB"] {
+    line = "{size}{dish} {deal} 12.00"
+    expect (line, owners("Ann: {dish}", line)) != (line, ["Ann"])
+    expect (line, owners("Ann: {dish} {deal}", line)) == (line, ["Ann"])
+  }
+
+  for (side, whole) in [("cheese", "CHEESE FRIES"), ("avocado", "AVOCADO TOAST")] {
+    for said in ["Ann: {dish} with {side}", "Ann: {dish} w/ {side}"] {
+      expect (said, owners(said, "{dish} 9.00\n{size}{whole} 6.00")) == (said, ["Ann", "Ann?"])
+      expect (said, owners(said, "{dish} 9.00\n{size}{side} 1.00")) == (said, ["Ann", "Ann"])
+    }
+  }
+}
