@@ -301,8 +301,22 @@ fn Board.pair_of(self, item: Size) -> Pair? {
   claim is_within(result, @requests.size, @basket.items.size)
 
   request = @holders[item] else return @whole_deal_pair(item)
-  is_sure = @fixed[item] or (@scores[request][item].is_close and not @has_rival(request, item))
+  is_sure = @fixed[item]
+    or (@scores[request][item].is_close
+      and not @has_rival(request, item)
+      and not @is_more_than_asked(request, item))
   Pair { request, basis: if is_sure { :sure } else { :guess } }
+}
+
+// A BURGER COMBO that lists no parts is more than a burger, and CHEESE FRIES are more than the
+// cheese in "burger with cheese".
+fn Board.is_more_than_asked(self, request: Size, item: Size) -> Bool {
+  proved require request < @requests.size and item < @basket.items.size
+
+  (asked, line) = (@requests[request], @basket.items[item])
+  if asked.is_side and not likeness.names_all_of(asked.dish, line.name) { return true }
+  is_part = line.deal is some(deal) and @basket.deals[deal].terms is :bundle(_)
+  mentions_deal(line.name) and not is_part and not mentions_deal(asked.dish)
 }
 
 // A request for "pho" fits both PHO TAI and PHO GA, unless someone else clearly asked for one.

@@ -88,7 +88,7 @@ test "a deal that was opened up can be made one line again, unless a part is mar
   tab.click("Never arrived: fries for Bo")
   tab.click(css(".deal .opener"))
   tab.click("Make it one line again")
-  expect states(tab) == ["Ann"] and tab.count(role(:dialog)) == 0
+  expect states(tab) == ["Ann · a guess"] and tab.count(role(:dialog)) == 0
 }
 
 test "a dialog closes if another tab takes its line away" {

@@ -9,13 +9,14 @@ import ./words { mentions_deal, mentions_food }
 pub type Company = named(Eaters) | everyone | whoever
 
 // One helping of a dish. An optional request may be a topping or small talk, so it's no surprise if
-// it isn't on the receipt.
+// it isn't on the receipt. A side is whatever came after "with".
 pub data Request {
   speaker: Person,
   dish: Text,
   company: Company,
   notes: List<Text> = [],
   is_optional: Bool = false,
+  is_side: Bool = false,
 }
 
 // A message such as "my soup never came".
@@ -95,10 +96,17 @@ fn Reader.add_dish(edit self, clause: Clause) {
 
   quantity = clause.quantity else 1
   is_expected = clause.role == :dish and (mentions_food(clause.dish) or mentions_deal(clause.dish))
+  is_side = clause.role == :side
   for helping in 0..quantity {
     if clause.role == :dish { @latest.push(@chat.requests.size) }
     is_optional = not is_expected or (helping > 0 and quantity >= many)
-    @chat.requests.push(Request { speaker: @speaker, dish: clause.dish, company, is_optional })
+    @chat.requests.push(Request {
+      speaker: @speaker,
+      dish: clause.dish,
+      company,
+      is_optional,
+      is_side,
+    })
   }
 }
 

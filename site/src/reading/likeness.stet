@@ -41,6 +41,12 @@ pub fn compare_with_options(asked: [Text], billed: [Text], options: [Text]) -> L
   compare_words(name, billed)
 }
 
+// Whether every main word of the till's name was asked for.
+pub fn names_all_of(asked: Str, billed: Str) -> Bool {
+  billed_words = dish_words(billed)
+  cover(billed_words, fit_words(dish_words(asked), billed_words).1).lacking == 0
+}
+
 // The words that name this dish, among some that were said. A size alone names nothing.
 pub fn words_naming(said: [Text], dish: Str) -> List<Text> {
   (fits, _) = fit_words(said, dish_words(dish))
