@@ -170,3 +170,18 @@ test "whatever is done to the other lines, a mark stays on its own" (
     expect missing(session) == [marked.soup] and not session.topics().has(:lost_mark)
   }
 }
+
+test "a mark on the tea in Ann's deal stays hers when more of the chat is pasted" {
+  combo = "COMBO 12.00\n  PHO (9.00)\n  TEA (3.00)\n"
+  var session = Session { said: "Ann: combo", printed: combo }
+  session.mark("TEA 300")
+  (session.said, session.printed) = ("Bo: combo\nAnn: combo", combo + combo)
+  expect owed(session.lunch()) == ["Bo 1200", "Ann 900", "refund 300"]
+}
+
+test "a mark on Ann's soup stays hers when her order is reworded" {
+  var session = Session { said: "Ann: soup\nBo: soup", printed: "2 WONTON SOUP 10.00" }
+  session.mark_missing("Ann")
+  session.said += "\nAnn: make that a wonton soup"
+  expect owed(session.lunch()) == ["Ann 0", "Bo 500", "refund 500"]
+}
