@@ -185,3 +185,41 @@ test "a mark on Ann's soup stays hers when her order is reworded" {
   session.said += "\nAnn: make that a wonton soup"
   expect owed(session.lunch()) == ["Ann 0", "Bo 500", "refund 500"]
 }
+
+// Each guest has one of these, which they may ask for in either way.
+table Meal | printed: Str                                 | wording: Str | rewording: Str | lost: Str {
+  soup     | "WONTON SOUP 5.00\n"                         | "soup"       | "wonton soup"  | "WONTON SOUP"
+  deal     | "COMBO A 9.00\n  PHO (8.00)\n  TEA (3.00)\n" | "combo"      | "combo A"      | "TEA"
+}
+
+type Seat = Int where 0 <= it <= 2
+type Retelling = swap(Seat, Seat) | reword(Seat) | split_fees
+type Retellings = List<Retelling> where it.size <= 6
+
+test "however the chat is reordered or reworded, a mark stays with its person" (
+  meal: Meal,
+  victim: Seat,
+  retellings: Retellings,
+) {
+  set_time_limit(120s)
+  var guests = List.filled_by(3, at => Guest { name: "Guest{at}", order: meal.wording })
+  var session = Session { said: chat_of(guests), printed: meal.printed.repeat(3) }
+  lunch = session.lunch()
+  lost = lunch.entries.filter(entry => entry.item.name == meal.lost)[victim]
+  session.decide(:mark(lunch.target(lost), :missing))
+  for retelling in retellings {
+    match retelling {
+      :swap(one, other) => guests.swap(one, other)
+      :reword(seat) => guests[seat].order = meal.rewording
+      :split_fees => session.decide(:split_fees(true))
+    }
+
+    session.said = chat_of(guests)
+    marked = session.lunch().entries.filter(entry => entry.mark == :missing)
+    expect marked.map(entry => entry.eaters) == [lost.eaters]
+  }
+}
+
+data Guest { name: Text, order: Text }
+
+fn chat_of(guests: [Guest]) -> Text { guests.map(it => "{it.name}: {it.order}").join("\n") }
