@@ -4,9 +4,10 @@ import ../rules/money { Cents }
 import ./answers { Answers, GapAnswer, Key, Mark, confirmation }
 import ./looks { Look }
 
-// An item, with the request that it's paired with. Deciding about the item pins the two together,
-// so that a soup which is marked as missing can't later turn into someone else's.
-pub data Target { item: Key, request: Key? }
+// An item, with the pair that makes it someone's. Deciding about the item pins that pair, so that a
+// soup which is marked as missing can't later turn into someone else's.
+pub data Target { item: Key, pin: Pin? }
+pub data Pin { request: Key, item: Key }
 
 pub type Decision =
   | pair(request: Key, item: Key, mark: Mark?)
@@ -45,11 +46,11 @@ pub fn apply(edit answers: Answers, decision: Decision, lines: Map<Key, Look>) {
     }
     :unpair(request) => answers.pins[request] = none
     :mark(target, mark) => {
-      pin(edit answers, target)
+      pin(edit answers, target.pin)
       put(edit answers.marks, target.item, mark)
     }
     :share(target, people) => {
-      pin(edit answers, target)
+      pin(edit answers, target.pin)
       answers.eaters[target.item] = people
     }
     :price(name, price) => put(edit answers.prices, name, price)
@@ -73,14 +74,15 @@ spec fn is_remarking(decision: Decision, item: Key) -> Bool {
 
 // A new pair replaces whatever was said about whose the item is, but not that it never came.
 fn pair(edit answers: Answers, request: Key, item: Key, mark: Mark?) {
-  answers.pins.retain((_, pinned) => pinned != item)
-  answers.pins[request] = some(copy item)
+  pin(edit answers, Pin { request, item })
   _ = answers.eaters.swap_remove(item)
   if answers.marks.get(item) != :missing { put(edit answers.marks, item, mark) }
 }
 
-fn pin(edit answers: Answers, target: Target) {
-  if target.request is some(request) { answers.pins[request] = some(copy target.item) }
+fn pin(edit answers: Answers, found: Pin?) {
+  Pin { request, item } = found else return
+  answers.pins.retain((_, pinned) => pinned != item)
+  answers.pins[request] = some(copy item)
 }
 
 fn put<V>(edit map: Map<Text, V>, key: Str, take value: V?) {

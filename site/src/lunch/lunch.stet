@@ -6,7 +6,7 @@ import ../reading/words { dish_words }
 import ../rules/charges { Eaters, Person, Portion }
 import ../rules/settle { Share }
 import ./answers { Answers, Key, Mark }
-import ./decisions { Target }
+import ./decisions { Pin, Target }
 import ./extras
 import ./helpings
 import ./items { Basket, Deal, Item }
@@ -185,17 +185,31 @@ pub fn Lunch.bundle_of(self, entry: Entry) -> read Deal? {
   if deal.terms is :bundle(_) { deal } else { none }
 }
 
-// A request for a whole deal stays pinned to the item that it named.
+// A request for a whole deal is pinned to the item that it named, and the deal's other parts follow
+// that. A guess about that item is left open.
 pub fn Lunch.target(self, entry: Entry) -> Target {
   proved require @entries.has(entry)
 
-  request: Key? = if entry.pair is some(pair) and pair.basis != :with_deal {
-    @request_keys[pair.request]
-  } else {
-    none
-  }
+  Target { item: entry.item.key, pin: @pin_for(entry) }
+}
 
-  Target { item: entry.item.key, request }
+fn Lunch.pin_for(self, entry: Entry) -> Pin? {
+  proved require @entries.has(entry)
+
+  pair = try entry.pair
+  request = @request_keys[pair.request]
+  if pair.basis != :with_deal { return Pin { request, item: entry.item.key } }
+  named =
+    try @entries.find_where(it => it.pair?.request == pair.request and it.pair?.basis == :sure)
+  Pin { request, item: @entries[named].item.key }
+}
+
+// The key of the request that named this very item.
+pub fn Lunch.request_key(self, entry: Entry) -> Key? {
+  proved require @entries.has(entry)
+
+  pair = try entry.pair
+  if pair.basis == :with_deal { none } else { @request_keys[pair.request] }
 }
 
 pub fn Lunch.show(self, cents: Int) -> Text { @receipt.currency.show(cents) }

@@ -178,8 +178,9 @@ fn Board.apply_pins(edit self, answers: Answers) -> List<Size> {
   claim every request in result { request < @requests.size }
   claim @requests.size == old @requests.size and @basket.items.size == old @basket.items.size
 
+  keys = request_keys(@requests)
   var free = List<Size>()
-  for request, key in request_keys(@requests) {
+  for request, key in keys {
     pin = answers.pins.get(key)
     if pin == some(none) { continue }
     if pin is some(some(wanted))
@@ -191,7 +192,26 @@ fn Board.apply_pins(edit self, answers: Answers) -> List<Size> {
     }
   }
 
+  // A request that's reworded has a new key, so its old pin goes to whichever took its place.
+  for key, pin in answers.pins {
+    if keys.has(key) { continue }
+    item = @basket.items.find_where(it => it.key == pin) else continue
+    if @fixed[item] { continue }
+    at = free.find_where(request => @is_rewording(request, key, item)) else continue
+    (@holders[item], @fixed[item]) = (free.remove(at), true)
+  }
+
   free
+}
+
+// Whether a request is by the speaker of an old one, and suits that one's item as well as any.
+fn Board.is_rewording(self, request: Size, old_key: Key, item: Size) -> Bool {
+  proved require request < @requests.size and item < @basket.items.size
+
+  scores = @scores[request]
+  old_key.starts_with("{@requests[request].speaker}/")
+    and scores[item].is_close
+    and scores.all(other => other.score <= scores[item].score)
 }
 
 // Finds the pairs that are best overall, so that a vague request can't take an exact one's line.

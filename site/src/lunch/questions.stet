@@ -53,7 +53,7 @@ fn about_lost_mark(key: Key, answers: Answers) -> Question {
     text: "{name} was marked as never arrived, but that line has changed or gone. If it's still on the receipt, mark it again.",
     choices: [
       Choice { label: "Check what I pasted", outcome: :open_paste },
-      choice("Forget the old mark", :mark(Target { item: key, request: none }, none)),
+      choice("Forget the old mark", :mark(Target { item: key, pin: none }, none)),
     ],
   }
 }

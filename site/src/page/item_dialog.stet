@@ -39,7 +39,7 @@ pub view ItemDialog(lunch: Lunch, entry: Entry) {
       />
     }
     if entry.mark != :unordered {
-      <RequestChoice lunch={lunch} entry={entry} paired={lunch.target(entry).request}/>
+      <RequestChoice lunch={lunch} entry={entry} paired={lunch.request_key(entry)}/>
       <Picker
         label="Who it's for"
         hint="They split it evenly. You can type a name that isn't in the chat."
