@@ -223,3 +223,15 @@ test "however the chat is reordered or reworded, a mark stays with its person" (
 data Guest { name: Text, order: Text }
 
 fn chat_of(guests: [Guest]) -> Text { guests.map(it => "{it.name}: {it.order}").join("\n") }
+
+test "the payer is told when a line that they shared out is renamed" {
+  var session = Session { said: "Ann: wings\nBo: tea", printed: "WNGS 12.00\nTEA 3.00" }
+  lunch = session.lunch()
+  session.decide(:share(lunch.target(lunch.entries[0]), ["Ann", "Bo"]))
+  session.printed = "WINGS 12.00\nTEA 3.00"
+  expect session.questions().map(question => question.text) == [
+    "You said that WNGS was for Ann and Bo, but that line has changed or gone. If it's still on the receipt, say so again.",
+  ]
+  session.choose("Forget the old answer")
+  expect session.topics() == []
+}
