@@ -235,3 +235,34 @@ test "the payer is told when a line that they shared out is renamed" {
   session.choose("Forget the old answer")
   expect session.topics() == []
 }
+
+type Answer = missing | unordered | substitute | share | reassign | price | offer
+
+fn Session.give(edit self, answer: Answer, entry: Entry) {
+  (target, item) = (@lunch().target(entry), entry.item)
+  @decide(match answer {
+    :missing => :mark(target, :missing)
+    :unordered => :mark(target, :unordered)
+    :substitute => :mark(target, :substitute(100))
+    :share => :share(target, ["Ann", "Bo", "Cy"])
+    :reassign => :confirm("Cy/flan#1", item.key)
+    :price => :price(item.name, 250)
+    :offer => :form_offer("DEAL#1", [item.key, "FLAN#1"])
+  })
+}
+
+test "mending a line's name changes no share without a new question" {
+  (answer, (typo, name)) = (each(Answer.all), each(("WNGS", "WINGS"), ("FRIS", "FRIES")))
+  var session = Session {
+    said: "Ann: pho, wings\nBo: fries\nCy: flan",
+    printed: "COMBO 10.00\n  PHO (9.00)\n  FRIS (3.00)\nWNGS 8.00\nFLAN 4.00\nDEAL -1.00",
+  }
+
+  session.choose("Yes")
+  entry = session.lunch().entries.first_where(it => it.item.name == typo) else panic("it's there")
+  session.give(answer, entry)
+  (shares, asked) = (owed(session.lunch()), session.questions().map(question => question.id))
+  session.printed = session.printed.replace(typo, name)
+  is_asked = session.questions().any(question => not asked.has(question.id))
+  expect is_asked or owed(session.lunch()) == shares
+}
