@@ -125,7 +125,13 @@ pub fn about_offer(lunch: Lunch, position: Size, answers: Answers) -> Question? 
 
   deal = lunch.deals[position]
   :offer(offer) = deal.terms else return none
-  if answers.members.has(deal.key) { return none }
+
+  // It's asked again if one of the items that the payer chose has gone.
+  if answers.members.get(deal.key) is some(chosen)
+      and chosen.all(key => lunch.entries.any(entry => entry.item.key == key)) {
+    return none
+  }
+
   members = lunch.parts_of(position).map(entry => entry.item)
   guess = if members.is_empty() {
     "the whole order"

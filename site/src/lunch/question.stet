@@ -12,6 +12,7 @@ pub type Blank = separate_price(name: Text) | limit(decisions.Target)
 
 pub table Topic | title: Str {
   lost_mark     | "Which line?"
+  lost_answer   | "Which line?"
   helping       | "Who had which?"
   complaint     | "Never arrived?"
   guess         | "Same dish?"

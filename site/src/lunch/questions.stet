@@ -3,7 +3,7 @@ import ../reading/likeness
 import ../reading/words { mentions_deal }
 import ./answers { Answers, Key }
 import ./complaints { about_complaint }
-import ./decisions { Target }
+import ./lost_answers { about_lost_answers }
 import ./lunch { Entry, Lunch }
 import ./price_questions { about_gap, about_helpings, about_offer, about_overcharge, about_price }
 import ./question { Choice, Question, choice }
@@ -14,7 +14,7 @@ const most_substitutes = 4
 pub fn open_questions(lunch: Lunch, answers: Answers) -> List<Question> {
   var asked = List<Question?>()
   asked.push(about_gap(lunch, answers))
-  for key in lost_marks(lunch, answers) { asked.push(about_lost_mark(key, answers)) }
+  for question in about_lost_answers(lunch, answers) { asked.push(question) }
   for question in about_helpings(lunch) { asked.push(question) }
   for complaint in lunch.chat.complaints { asked.push(about_complaint(lunch, complaint)) }
   for entry in lunch.entries {
@@ -32,30 +32,6 @@ pub fn open_questions(lunch: Lunch, answers: Answers) -> List<Question> {
 
   var seen = Set.of(answers.settled)
   asked.filter_map(question => question).filter(question => seen.add(question.id))
-}
-
-// The marks of "never arrived" that are on no line, since the paste has changed.
-fn lost_marks(lunch: Lunch, answers: Answers) -> List<Key> {
-  claim every key, mark in answers.marks {
-    mark != :missing or result.has(key) or lunch.entries.any(entry => entry.item.key == key)
-  }
-
-  answers.marks.keys().filter(key => {
-    answers.marks.get(key) == :missing and not lunch.entries.any(entry => entry.item.key == key)
-  })
-}
-
-fn about_lost_mark(key: Key, answers: Answers) -> Question {
-  name = answers.lines.get(key)?.name else (answers.gone.get(key) else "Something")
-  Question {
-    id: "lost/{key}",
-    topic: :lost_mark,
-    text: "{name} was marked as never arrived, but that line has changed or gone. If it's still on the receipt, mark it again.",
-    choices: [
-      Choice { label: "Check what I pasted", outcome: :open_paste },
-      choice("Forget the old mark", :mark(Target { item: key, pin: none }, none)),
-    ],
-  }
 }
 
 fn about_guess(lunch: Lunch, entry: Entry) -> Question? {

@@ -1,0 +1,78 @@
+// Tells the payer of each answer that's on no line, since the paste has changed.
+import ./answers { Answers, Key, confirmation }
+import ./decisions { Decision, Target }
+import ./lunch { Lunch }
+import ./question { Choice, Question, choice }
+
+pub fn about_lost_answers(lunch: Lunch, answers: Answers) -> List<Question> {
+  var asked = lost_marks(lunch, answers).map(key => about_lost_mark(key, answers))
+  for key in answered_lines(answers) {
+    if answers.marks.get(key) == :missing or has_line(lunch, key) { continue }
+    asked.push(about_lost_answer("lost answer/{key}", said_of(key, answers)))
+  }
+
+  for name, price in answers.prices {
+    if lunch.entries.any(entry => entry.item.name == name) { continue }
+    asked.push(about_lost_answer("lost price/{name}/{price}", "{name} costs {lunch.show(price)}"))
+  }
+
+  asked
+}
+
+fn has_line(lunch: Lunch, key: Key) -> Bool { lunch.entries.any(entry => entry.item.key == key) }
+
+// The marks of "never arrived" that are on no line.
+fn lost_marks(lunch: Lunch, answers: Answers) -> List<Key> {
+  claim every key, mark in answers.marks {
+    mark != :missing or result.has(key) or lunch.entries.any(entry => entry.item.key == key)
+  }
+
+  answers.marks.keys()
+    .filter(key => answers.marks.get(key) == :missing and not has_line(lunch, key))
+}
+
+// The lines that the payer has marked, shared out or chosen a request for.
+fn answered_lines(answers: Answers) -> List<Key> {
+  var keys = Set.of(answers.marks.keys() + answers.eaters.keys())
+  for request, pin in answers.pins {
+    if pin is some(item) and answers.settled.has(confirmation(request, item)) { _ = keys.add(item) }
+  }
+
+  keys.keys()
+}
+
+fn name_of(key: Key, answers: Answers) -> Text {
+  answers.lines.get(key)?.name else (answers.gone.get(key) else "Something")
+}
+
+fn said_of(key: Key, answers: Answers) -> Text {
+  name = name_of(key, answers)
+  match (answers.marks.get(key), answers.eaters.get(key)) {
+    (some(:unordered), _) => "nobody ordered {name}"
+    (some(:substitute(_)), _) => "{name} was a substitute"
+    (_, some(people)) if not people.is_empty() => "{name} was for {people.join(" and ")}"
+    else => "{name} was someone's order"
+  }
+}
+
+fn about_lost_mark(key: Key, answers: Answers) -> Question {
+  Question {
+    id: "lost/{key}",
+    topic: :lost_mark,
+    text: "{name_of(key, answers)} was marked as never arrived, but that line has changed or gone. If it's still on the receipt, mark it again.",
+    choices: check_or("Forget the old mark", :mark(Target { item: key, pin: none }, none)),
+  }
+}
+
+fn about_lost_answer(id: Str, said: Str) -> Question {
+  Question {
+    id,
+    topic: :lost_answer,
+    text: "You said that {said}, but that line has changed or gone. If it's still on the receipt, say so again.",
+    choices: check_or("Forget the old answer", :settle(id)),
+  }
+}
+
+fn check_or(label: Str, forget: Decision) -> List<Choice> {
+  [Choice { label: "Check what I pasted", outcome: :open_paste }, choice(label, forget)]
+}
