@@ -166,3 +166,23 @@ test "no more is claimed back than was paid" {
   session.choose("Claim it back")
   expect owed(session.lunch()) == ["Ann 0", "refund 0"]
 }
+
+fn with_two_dees(message: Str) -> Session {
+  Session {
+    said: "Dee Lee: pho\nDee Wu: tea\nAnn: {message}",
+    printed: "PHO 9.00\nTEA 3.00\nWINGS 8.00",
+  }
+}
+
+test "a dish that's shared with Dee Wu isn't charged to Dee Lee" {
+  session = with_two_dees("wings to share with @Dee Wu")
+  expect owed(session.lunch()) == ["Dee Lee 900", "Dee Wu 700", "Ann 400", "refund 0"]
+  expect session.topics() == []
+}
+
+test "the page asks which Dee was meant" {
+  var session = with_two_dees("wings for Dee")
+  session.choose("Dee Wu")
+  expect owed(session.lunch()) == ["Dee Lee 900", "Dee Wu 1100", "Ann 0", "refund 0"]
+  expect session.topics() == []
+}
