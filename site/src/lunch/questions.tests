@@ -186,3 +186,30 @@ test "the page asks which Dee was meant" {
   expect owed(session.lunch()) == ["Dee Lee 900", "Dee Wu 1100", "Ann 0", "refund 0"]
   expect session.topics() == []
 }
+
+test "a full name means that person, and a first name that two have is asked about" {
+  message = each(
+    "wings for NAME",
+    "wings to share with NAME",
+    "NAME and I will split the wings",
+    "wings (splitting with NAME)",
+    "wings for me and NAME",
+    "same as NAME",
+  )
+
+  for tag in ["", "@"] {
+    for (name, other) in [("Dee Lee", "Dee Wu"), ("Dee Wu", "Dee Lee"), ("Dee", "")] {
+      var session = with_two_dees(message.replace("NAME", "{tag}{name}"))
+      if message == "same as NAME" {
+        session.printed =
+          "PHO 9.00\nTEA 3.00\n{if name == "Dee Wu" { "TEA 3.00" } else { "PHO 9.00" }}"
+      }
+
+      eaters = session.lunch().entries[2].eaters
+      expect (name, session.topics().is_empty()) == (name, name != "Dee")
+      if name == "Dee" { continue }
+      expect not eaters.has(other)
+        and eaters.has(if message == "same as NAME" { "Ann" } else { name })
+    }
+  }
+}
