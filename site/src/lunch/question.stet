@@ -20,6 +20,7 @@ pub table Topic | title: Str {
   unlisted      | "Not on the receipt"
   leftover      | "Leftover"
   sharers       | "Shared dish"
+  namesakes     | "Which one?"
   offer         | "Meal deal"
   price         | "Deal price"
   overcharge    | "Dearer than its parts"

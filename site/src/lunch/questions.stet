@@ -1,8 +1,10 @@
 // What the page still needs to ask the payer.
+import ../reading/chat { Request, namesakes_in }
 import ../reading/likeness
 import ../reading/words { mentions_deal }
 import ./answers { Answers, Key }
 import ./complaints { about_complaint }
+import ./decisions { Target }
 import ./lost_answers { about_lost_answers }
 import ./lunch { Entry, Lunch }
 import ./price_questions { about_gap, about_helpings, about_offer, about_overcharge, about_price }
@@ -23,7 +25,7 @@ pub fn open_questions(lunch: Lunch, answers: Answers) -> List<Question> {
 
   for at in 0..lunch.chat.requests.size { asked.push(about_unlisted(lunch, at)) }
   for entry in lunch.entries {
-    asked.push(about_leftover(lunch, entry) else about_sharers(lunch, entry, answers))
+    asked.push(about_leftover(lunch, entry) else about_eaters(lunch, entry, answers))
   }
 
   for at in 0..lunch.deals.size { asked.push(about_offer(lunch, at, answers)) }
@@ -135,27 +137,48 @@ fn about_leftover(lunch: Lunch, entry: Entry) -> Question? {
   }
 }
 
-fn about_sharers(lunch: Lunch, entry: Entry, answers: Answers) -> Question? {
+fn about_eaters(lunch: Lunch, entry: Entry, answers: Answers) -> Question? {
   proved require lunch.entries.has(entry)
 
   request = try lunch.request_for(entry)
-  item = entry.item
-  if request.company != :whoever or answers.eaters.has(item.key) or entry.is_claimed_back() {
-    return none
-  }
+  if answers.eaters.has(entry.item.key) or entry.is_claimed_back() { return none }
 
   // An answer would also settle which line was the shared one, so that's asked first.
   if entry.is_toss_up() { return none }
 
+  match request.company {
+    :whoever => about_sharers(request, entry, lunch.target(entry))
+    :named(_) => about_namesakes(request, entry, lunch.target(entry))
+    :everyone => none
+  }
+}
+
+fn about_sharers(request: Request, entry: Entry, target: Target) -> Question {
   Question {
-    id: "sharers/{item.key}",
+    id: "sharers/{entry.item.key}",
     topic: :sharers,
     text: "{request.speaker} offered to share “{request.dish}”. Who had some?",
     choices: [
-      choice("Everyone", :share(lunch.target(entry), entry.eaters)),
-      choice("Just {request.speaker}", :share(lunch.target(entry), [request.speaker])),
-      Choice { label: "A few people…", outcome: :open_item(item.key) },
+      choice("Everyone", :share(target, entry.eaters)),
+      choice("Just {request.speaker}", :share(target, [request.speaker])),
+      Choice { label: "A few people…", outcome: :open_item(entry.item.key) },
     ],
-    item: item.key,
+    item: entry.item.key,
+  }
+}
+
+// "For Dee" is for every Dee, until the payer says which.
+fn about_namesakes(request: Request, entry: Entry, target: Target) -> Question? {
+  namesakes = namesakes_in(entry.eaters.filter(person => person != request.speaker))
+  if namesakes.is_empty() { return none }
+
+  others = entry.eaters.filter(person => not namesakes.has(person))
+  Question {
+    id: "namesakes/{entry.item.key}",
+    topic: :namesakes,
+    text: "{request.speaker} asked for “{request.dish}”. Did they mean {namesakes.join(" or ")}?",
+    choices: namesakes.map(person => choice(person, :share(target, others + [person])))
+      + [choice(namesakes.join(" and "), :share(target, entry.eaters))],
+    item: entry.item.key,
   }
 }

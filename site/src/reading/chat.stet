@@ -1,6 +1,6 @@
 // Reads a pasted chat into what each person asked for.
 import ../rules/charges { Eaters, Person }
-import ./clauses { Clause }
+import ./clauses { Clause, first_name }
 import ./likeness
 import ./messages { Message }
 import ./words { mentions_deal, mentions_food }
@@ -71,7 +71,12 @@ fn Reader.add_message(edit self, message: Message) {
     return
   }
 
-  for clause in said { @add_clause(clause) }
+  for clause in said {
+    // One Dee who mentions "Dee" means the other.
+    means_other = namesakes_in(clause.named).has(@speaker)
+    named = clause.named.filter(person => not (means_other and person == @speaker))
+    @add_clause(Clause { ..clause, named })
+  }
 }
 
 fn Reader.add_clause(edit self, clause: Clause) {
@@ -124,6 +129,13 @@ fn Reader.company_in(self, clause: Clause) -> Company {
   :named(if is_for_another { clause.named } else { [@speaker] })
 }
 
+// Those among these people who have the first name of another.
+pub fn namesakes_in(people: [Person]) -> List<Person> {
+  people.filter(
+    person => people.any(other => other != person and first_name(other) == first_name(person))
+  )
+}
+
 fn joined(some_people: [Person], others: [Person]) -> List<Person> {
   Set.of(some_people + others).keys()
 }
@@ -143,7 +155,8 @@ fn Reader.is_already_shared(self, dish: Str, company: Company) -> Bool {
 fn Reader.add_aside(edit self, clause: Clause) {
   is_copying = clause.says(copying) and (not clause.says(["having"]) or not clause.named.is_empty())
   if is_copying {
-    @copy_order(clause.named.first())
+    // If it's not clear whose order is meant, the copy is left to be asked about as a leftover.
+    if namesakes_in(clause.named).is_empty() { @copy_order(clause.named.first()) }
   } else if clause.says(sharing) or (clause.says(for_everyone) and clause.says(["for"])) {
     company = @company_in(clause)
     for at in @latest { @chat.requests[at].company = company }

@@ -91,3 +91,8 @@ test "agreeing again and again orders nothing more" {
       == ["Ann soups", "Ann soups", "Bo tea", "Bo soups", "Bo soups", "Ann tea"]
   }
 }
+
+test "someone who uses their own first name means the other person who has it" {
+  expect asked("Dee Wu: pho\nDee Lee: same as Dee, and a coke for Dee")
+    == ["Dee Wu: pho", "Dee Lee: pho", "Dee Wu: coke"]
+}

@@ -11,7 +11,7 @@ import ./words { has_phrase, words_of }
 pub type Role = dish | side | remark
 
 // `text` is as it was typed, and `words` are folded. `dish` is the part that names some food, and
-// `named` has the other people who are mentioned.
+// `named` has the other people who are mentioned, or who may be.
 pub data Clause {
   role: Role,
   text: Text,
@@ -82,24 +82,20 @@ fn role_from(tokens: [Text], at: Int, people: [Person]) -> Role? {
 }
 
 fn is_company(token: Str, people: [Person]) -> Bool {
-  person_named(token, people) is not none
+  not people_named(token, people).is_empty()
     or key_of(token) is "me" | "everyone" | "everybody" | "anyone"
 }
 
 fn key_of(token: Str) -> Text { words_of(token).join("") }
 
 // People are mentioned by their first names. A name such as Will needs its capital.
-fn person_named(token: Str, people: [Person]) -> Person? {
+fn people_named(token: Str, people: [Person]) -> List<Person> {
   key = key_of(token)
-  if key.is_empty() or (vocabulary.filler.has(key) and token == unicode.lower(token)) {
-    return none
-  }
-
-  people.first_where(person => {
-    first_name = key_of(person.cut(' ').0)
-    key == first_name or key == "{first_name}s"
-  })
+  if key.is_empty() or (vocabulary.filler.has(key) and token == unicode.lower(token)) { return [] }
+  people.filter(person => key == first_name(person) or key == "{first_name(person)}s")
 }
+
+pub fn first_name(person: Str) -> Text { key_of(person.cut(' ').0) }
 
 fn clause(role: Role, tokens: [Text], people: [Person]) -> Clause {
   text = tidy(tokens)
@@ -115,7 +111,7 @@ fn clause(role: Role, tokens: [Text], people: [Person]) -> Clause {
     words: words_of(text.replace("+1", "ditto")),
     dish: dish_in(kept),
     quantity: counted?.1,
-    named: List.filled_by(tokens.size, at => mention_at(tokens, at, people)).filter_map(it => it),
+    named: List.filled_by(tokens.size, at => mention_at(tokens, at, people)).flatten(),
   }
 }
 
@@ -123,23 +119,30 @@ fn clause(role: Role, tokens: [Text], people: [Person]) -> Clause {
 fn names_somebody(tokens: [Text], at: Int, people: [Person]) -> Bool {
   require 0 <= at < tokens.size
 
-  if mention_at(tokens, at, people) is not none { return true }
-  at > 0 and mention_at(tokens, at - 1, people) is some(person) and is_surname(tokens[at], person)
+  if not mention_at(tokens, at, people).is_empty() { return true }
+  at > 0 and mention_at(tokens, at - 1, people).any(person => is_surname(tokens[at], person))
 }
 
-// A name that runs on into a dish is part of it, as in "tom yum".
-fn mention_at(tokens: [Text], at: Int, people: [Person]) -> Person? {
+// It's several people if they share a first name, and no surname follows. A name that runs on into
+// a dish is part of it, as in "tom yum".
+fn mention_at(tokens: [Text], at: Int, people: [Person]) -> List<Person> {
   require 0 <= at < tokens.size
 
-  person = try person_named(tokens[at], people)
-  next = tokens.get(at + 1) else return person
-  is_plain = key_of(tokens[at]) == key_of(person.cut(' ').0) and not tokens[at].starts_with("@")
-  runs_on =
-    is_about_dish(next) and not is_surname(next, person) and person_named(next, people) is none
-  if is_plain and runs_on { none } else { person }
+  named = people_named(tokens[at], people)
+  next = tokens.get(at + 1) else ""
+  by_surname = named.filter(person => is_surname(next, person))
+  if not by_surname.is_empty() { return by_surname }
+
+  is_plain = named.any(person => key_of(tokens[at]) == first_name(person))
+    and not tokens[at].starts_with("@")
+  runs_on = is_about_dish(next) and people_named(next, people).is_empty()
+  if is_plain and runs_on { [] } else { named }
 }
 
-fn is_surname(token: Str, person: Str) -> Bool { words_of(person).has(key_of(token)) }
+fn is_surname(token: Str, person: Str) -> Bool {
+  key = key_of(token)
+  words_of(person).any(name => key == name or key == "{name}s")
+}
 
 // A bare number only counts before the dish, since "combo 2" is one combo.
 fn quantity_at(tokens: [Text]) -> (Int, Quantity)? {
