@@ -96,3 +96,19 @@ test "someone who uses their own first name means the other person who has it" {
   expect asked("Dee Wu: pho\nDee Lee: same as Dee, and a coke for Dee")
     == ["Dee Wu: pho", "Dee Lee: pho", "Dee Wu: coke"]
 }
+
+test "a change of mind is about every helping, and only the ones that were meant" {
+  for (said, left) in [
+    ("2 tacos\nAnn: cancel the tacos", 0),
+    ("2 tacos\nAnn: cancel my order", 0),
+    ("3 tacos\nAnn: make that two", 2),
+    ("3 tacos\nBo: hi\nAnn: make that two", 2),
+    ("tacos\nAnn: don't forget the tacos", 1),
+    ("wonton soup and egg drop soup", 2),
+  ] {
+    expect (said, read_chat("Ann: {said}").requests.count(it => it.speaker == "Ann"))
+      == (said, left)
+  }
+
+  expect asked("Ann: split pea soup") == ["Ann: pea soup"]
+}
