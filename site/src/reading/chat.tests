@@ -112,3 +112,44 @@ test "a change of mind is about every helping, and only the ones that were meant
 
   expect asked("Ann: split pea soup") == ["Ann: pea soup"]
 }
+
+type Helpings = Int where 1 <= it <= 6
+
+type Rethink =
+  | make_it(Helpings)
+  | cancel(Helpings)
+  | cancel_one
+  | cancel_all
+  | swap
+  | remind
+  | chatter
+
+type Rethinks = List<Rethink> where it.size <= 5
+
+test "after any changes of mind, an order is what a plain count gives" (
+  first: Helpings,
+  rethinks: Rethinks,
+) {
+  var said = "Cy: tacos\nAnn: a coke and {first} tacos\n", tacos = Int(first), burritos = 0
+  for rethink in rethinks {
+    if tacos == 0 { break }
+    (message, left) = match rethink {
+      :make_it(count) => ("Ann: make that {if count == 1 { "one" } else { "{count}" }}", Int(count))
+      :cancel(count) => ("Ann: cancel {count} tacos", max(0, tacos - count))
+      :cancel_one => ("Ann: scratch one of the tacos", tacos - 1)
+      :cancel_all => ("Ann: nvm the tacos", 0)
+      :swap => ("Ann: a burrito instead of the tacos", 0)
+      :remind => ("Ann: don't forget the tacos", tacos)
+      :chatter => ("Bo: hi", tacos)
+    }
+
+    said.add("{message}\n")
+    tacos = left
+    if rethink == :swap { burritos += 1 }
+  }
+
+  expect read_chat(said).requests.map(it => "{it.speaker} {it.dish}")
+    == ["Cy tacos", "Ann coke"]
+      + List.filled(tacos, Text("Ann tacos"))
+      + List.filled(burritos, Text("Ann burrito"))
+}
