@@ -3,6 +3,7 @@ import ../rules/charges { Eaters, Person }
 import ./clauses { Clause, first_name }
 import ./likeness
 import ./messages { Message }
+import ./rows { Quantity }
 import ./words { mentions_deal, mentions_food }
 
 // A dish that's offered round without saying to whom is shared with `whoever`.
@@ -38,6 +39,7 @@ const sharing = ["between", "halves", "share", "shared", "sharing", "split", "sp
 const for_everyone = ["everybody", "everyone", "the table", "the team", "all of us", "us all"]
 const copying = ["ditto", "me too", "same", "having"]
 const canceling = ["cancel", "drop", "forget", "nevermind", "nvm", "scrap", "scratch", "skip"]
+const reminding = ["dont cancel", "dont forget", "not forget"]
 const changing = ["change", "instead", "make it", "make mine", "make that", "switch"]
 
 // "Six wings" may be one line on the receipt, so from this many on, only the first is expected.
@@ -80,8 +82,12 @@ fn Reader.add_message(edit self, message: Message) {
 }
 
 fn Reader.add_clause(edit self, clause: Clause) {
-  if clause.says(announcing) { return }
-  if clause.says(canceling) and not clause.dish.is_empty() { return @cancel(clause.dish) }
+  if clause.says(announcing) or clause.says(reminding) { return }
+  if clause.says(canceling) and not clause.dish.is_empty() {
+    return @cancel(clause.dish, clause.count())
+  }
+
+  if clause.says(canceling) and clause.says(["my order", "mine"]) { return @cancel_order() }
   if clause.says(changing) { return @change(clause) }
   if clause.dish.is_empty() { return @add_aside(clause) }
   if clause.role != :dish { @add_note(clause.text) }
@@ -166,7 +172,7 @@ fn Reader.add_aside(edit self, clause: Clause) {
       and not clause.says(["thanks", "thank", "thx", "ty"]) {
     @add_eaters(if clause.says(["me"]) { [@speaker] } else { clause.named })
   } else if clause.quantity is some(quantity) {
-    @set_quantity(quantity)
+    @add_helpings(quantity)
   } else {
     @carried.extend(clause.named)
   }
@@ -204,40 +210,75 @@ fn Reader.own_order(self, person: Person) -> List<Request> {
 fn Reader.change(edit self, clause: Clause) {
   (wanted, unwanted) = clause.dish.cut_text(" instead of ")
   if unwanted is some(old_dish) and @own_request_like(old_dish) is not none {
-    @cancel(old_dish)
+    @cancel(old_dish, if clause.says(["one"]) { 1 } else { none })
     return @add_dish(Clause { ..clause, role: :dish, dish: wanted })
   }
 
   last = @chat.requests.find_last_where(it => it.speaker == @speaker and not it.is_optional)
   if unwanted is none and mentions_food(wanted) {
-    if (@own_request_like(wanted) else last) is some(at) { @remove(at) }
-    return @add_dish(Clause { ..clause, role: :dish })
+    at = @own_request_like(wanted)
+      else (last else return @add_dish(Clause { ..clause, role: :dish }))
+    quantity = clause.count() else Quantity.of(@helpings_of(at).size)
+    @remove_helpings(at, if clause.says(["one"]) { 1 } else { none })
+    return @add_dish(Clause { ..clause, role: :dish, quantity })
   }
 
-  if @latest.is_empty() and last is some(at) { @latest = [at] }
-  if clause.quantity is some(quantity) { @set_quantity(quantity) }
+  if (copy @latest.first() else last) is some(at) { @latest = @helpings_of(at) }
+  count = if clause.dish.is_empty() { clause.count() } else { clause.quantity }
+  if count is some(quantity) { @set_quantity(quantity) }
   if not clause.dish.is_empty() { @add_note(clause.dish) }
 }
 
-fn Reader.set_quantity(edit self, quantity: Int) {
+// The positions of all the helpings of this request's dish that its speaker wants for its eaters.
+fn Reader.helpings_of(self, request: Int) -> List<Size> {
+  require 0 <= request < @chat.requests.size
+  claim every at in result { at < @chat.requests.size }
+
+  List
+    .filled_by(@chat.requests.size, at => Size(at))
+    .filter(at => @chat.requests[at].is_helping_of(@chat.requests[request]))
+}
+
+fn Request.is_helping_of(self, other: Request) -> Bool {
+  @speaker == other.speaker and @dish == other.dish and @company == other.company
+}
+
+fn Reader.set_quantity(edit self, quantity: Quantity) {
   first = copy (@latest.first() else return)
-  while @latest.size < quantity {
+  if @latest.size > quantity { return @remove_helpings(first, @latest.size - quantity) }
+  @add_helpings(quantity)
+}
+
+fn Reader.add_helpings(edit self, up_to: Quantity) {
+  first = copy (@latest.first() else return)
+  while @latest.size < up_to {
     @latest.push(@chat.requests.size)
     @chat.requests.push(copy @chat.requests[first])
   }
 }
 
 // "Skip the onions" cancels nothing, so it's kept as a note.
-fn Reader.cancel(edit self, dish: Str) {
+fn Reader.cancel(edit self, dish: Str, count: Int?) {
   at = @own_request_like(dish) else return @add_note("no {dish}")
-  @remove(at)
+  @remove_helpings(at, count)
 }
 
-fn Reader.remove(edit self, request: Int) {
+fn Reader.cancel_order(edit self) {
+  @latest = []
+  speaker = copy @speaker
+  @chat.requests.retain(request => request.speaker != speaker)
+}
+
+// Takes the last `count` helpings of a request's dish off the order, or else all of them.
+fn Reader.remove_helpings(edit self, request: Int, count: Int?) {
   require 0 <= request < @chat.requests.size
 
-  _ = @chat.requests.remove(request)
+  dish = copy @chat.requests[request]
   @latest = []
+  for _ in 0..(count else @chat.requests.size) {
+    at = @chat.requests.find_last_where(it => it.is_helping_of(dish)) else return
+    _ = @chat.requests.remove(at)
+  }
 }
 
 fn Reader.own_request_like(self, dish: Str) -> Int? {

@@ -153,3 +153,10 @@ test "after any changes of mind, an order is what a plain count gives" (
       + List.filled(tacos, Text("Ann tacos"))
       + List.filled(burritos, Text("Ann burrito"))
 }
+
+test "another dish takes the place of each helping, or of just one" {
+  start = "Ann: 2 beef tacos\nAnn: "
+  expect asked("{start}make that chicken tacos") == ["Ann: chicken tacos", "Ann: chicken tacos"]
+  expect asked("{start}make that a burrito") == ["Ann: burrito"]
+  expect asked("{start}change one to chicken") == ["Ann: beef tacos", "Ann: chicken"]
+}

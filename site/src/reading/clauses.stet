@@ -29,6 +29,9 @@ const instructions = vocabulary.set_of(
   "+1 cancel change ditto drop forget nevermind nvm scrap scratch skip switch what whatever"
 )
 
+// These are about a dish, though each has a word that steers an order.
+const lookalikes = ["banana split", "egg drop", "from scratch", "split pea"]
+
 table spelled_number(word: Str) -> Quantity? {
   "two" or "couple" => 2
   "three"           => 3
@@ -108,11 +111,17 @@ fn clause(role: Role, tokens: [Text], people: [Person]) -> Clause {
   Clause {
     role,
     text,
-    words: words_of(text.replace("+1", "ditto")),
+    words: steering_words(text),
     dish: dish_in(kept),
     quantity: counted?.1,
     named: List.filled_by(tokens.size, at => mention_at(tokens, at, people)).flatten(),
   }
+}
+
+fn steering_words(text: Str) -> List<Text> {
+  var said = " {words_of(text.replace("+1", "ditto")).join(" ")} "
+  for name in lookalikes { said = said.replace(" {name} ", " {name.replace(" ", "")} ") }
+  words_of(said)
 }
 
 // A surname counts too, if it follows the first name.
@@ -178,6 +187,11 @@ fn is_about_dish(token: Text) -> Bool {
 }
 
 fn tidy(tokens: [Text]) -> Text { tokens.join(" ").trim_chars(ascii_set(" (),.;!?")) }
+
+// How many helpings are meant, if it says. "One" isn't a quantity, since it's in "the spicy one".
+pub fn Clause.count(self) -> Quantity? {
+  if @quantity is none and @says(["a", "an", "one"]) { 1 } else { @quantity }
+}
 
 pub fn Clause.says(self, phrases: [Str]) -> Bool {
   phrases.any(phrase => has_phrase(@words, phrase))
