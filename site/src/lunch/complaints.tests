@@ -118,3 +118,8 @@ test "a complaint offers just the lines that it's about, whoever makes it" (
     expect session.topics() == [] and session.lunch().ledger.refund().total() == 500
   }
 }
+
+test "a complaint in other words isn't taken for another order" {
+  session = ann_writes("my tea hasn't arrived")
+  expect session.topics() == [:complaint] and offered(session) == ["TEA"]
+}
