@@ -123,3 +123,31 @@ test "a complaint in other words isn't taken for another order" {
   session = ann_writes("my tea hasn't arrived")
   expect session.topics() == [:complaint] and offered(session) == ["TEA"]
 }
+
+test "each plain way to say that a dish didn't come is a complaint" {
+  var ways: List<Text> = [
+    "they forgot the tea", "they left out my tea", "no tea in the bag", "my tea isn't here",
+    "the tea wasn't in the bag", "my tea wasn't delivered", "the tea was never delivered",
+  ]
+
+  for didnt in ["didn't", "did not", "didn’t"] {
+    ways.extend(["arrive", "come", "show up", "turn up"].map(verb => "my tea {didnt} {verb}"))
+    ways.extend(["get", "receive"].map(verb => "I {didnt} {verb} my tea"))
+  }
+
+  for hasnt in ["hasn't", "has not", "never"] {
+    ways.extend(["arrived", "shown up", "turned up"].map(verb => "my tea {hasnt} {verb}"))
+  }
+
+  ways.extend(["never", "haven't", "have not"].map(havent => "I {havent} received my tea"))
+  for way in ways {
+    session = ann_writes(way)
+    expect (way, session.labels()) == (way, ["TEA never arrived", "It turned up"])
+  }
+}
+
+test "a late order isn't a complaint" {
+  for message in ["oops I forgot the flan", "Bo hasn't ordered yet, flan for me"] {
+    expect (message, ann_writes(message).topics().has(:complaint)) == (message, false)
+  }
+}
