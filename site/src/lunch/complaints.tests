@@ -147,7 +147,10 @@ test "each plain way to say that a dish didn't come is a complaint" {
 }
 
 test "a late order isn't a complaint" {
-  for message in ["oops I forgot the flan", "Bo hasn't ordered yet, flan for me"] {
+  for message in [
+    "oops I forgot the flan", "Bo hasn't ordered yet, flan for me", "why not get a tea",
+    "Bo isn't here, but wants a tea", "a tea, and put napkins in the bag",
+  ] {
     expect (message, ann_writes(message).topics().has(:complaint)) == (message, false)
   }
 }

@@ -4,7 +4,7 @@ import ./clauses { Clause, first_name }
 import ./likeness
 import ./messages { Message }
 import ./rows { Quantity }
-import ./words { mentions_deal, mentions_food }
+import ./words { has_phrase, mentions_deal, mentions_food, words_of }
 
 // A dish that's offered round without saying to whom is shared with `whoever`.
 pub type Company = named(Eaters) | everyone | whoever
@@ -30,8 +30,18 @@ pub data Chat {
 }
 
 const complaining = [
-  "didnt arrive", "didnt come", "didnt get", "forgot my", "missing", "never arrived", "never came",
-  "never got", "never showed", "no sign of", "wheres my", "where is my",
+  "forgot my", "missing", "no sign of", "they forgot", "they left out", "wheres my", "where is my",
+]
+
+// A denial and then an arrival is a complaint too, as in "hasn't arrived".
+const denials = [
+  "arent", "did not", "didnt", "has not", "hasnt", "have not", "havent", "isnt", "never", "was not",
+  "wasnt", "werent",
+]
+
+const arrivals = [
+  "arrive", "arrived", "came", "come", "delivered", "get", "got", "receive", "received", "show",
+  "showed", "shown", "turn up", "turned up",
 ]
 
 const announcing = ["lunch from", "order from", "ordering from"]
@@ -68,7 +78,7 @@ fn Reader.add_message(edit self, message: Message) {
   if message.speaker != @speaker { @latest = [] }
   (@speaker, @carried, @is_naming) = (message.speaker, [], false)
   said = clauses.read_clauses(message.text, @chat.people)
-  if said.any(clause => clause.says(complaining)) {
+  if denies_arrival(message.text) or said.any(is_complaint) {
     @chat.complaints.push(Complaint { speaker: @speaker, text: message.text })
     return
   }
@@ -79,6 +89,21 @@ fn Reader.add_message(edit self, message: Message) {
     named = clause.named.filter(person => not (means_other and person == @speaker))
     @add_clause(Clause { ..clause, named })
   }
+}
+
+// This reads the whole message, since the "not" in "did not come" starts a new clause.
+fn denies_arrival(message: Str) -> Bool {
+  said = words_of(message)
+  denials.any(
+    denial => has_phrase(said, denial) and arrivals.any(verb => has_phrase(said, "{denial} {verb}"))
+  )
+}
+
+// "The soup isn't here" is a complaint, but "Bo isn't here" is not.
+fn is_complaint(clause: Clause) -> Bool {
+  is_absent = (clause.says(denials) and clause.says(["here", "in the bag"]))
+    or (clause.says(["no"]) and clause.says(["in the bag"]))
+  clause.says(complaining) or (is_absent and mentions_food(clause.dish))
 }
 
 fn Reader.add_clause(edit self, clause: Clause) {
@@ -130,7 +155,7 @@ fn Reader.company_in(self, clause: Clause) -> Company {
   }
 
   is_for_another = clause.named.any(
-    person => words.words_of(person).first() is some(name) and clause.says(["for {name}"])
+    person => words_of(person).first() is some(name) and clause.says(["for {name}"])
   )
   :named(if is_for_another { clause.named } else { [@speaker] })
 }
