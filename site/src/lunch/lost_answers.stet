@@ -47,12 +47,15 @@ fn name_of(key: Key, answers: Answers) -> Text {
 
 fn said_of(key: Key, answers: Answers) -> Text {
   name = name_of(key, answers)
-  match (answers.marks.get(key), answers.eaters.get(key)) {
-    (some(:unordered), _) => "nobody ordered {name}"
-    (some(:substitute(_)), _) => "{name} was a substitute"
-    (_, some(people)) if not people.is_empty() => "{name} was for {people.join(" and ")}"
-    else => "{name} was someone's order"
+  if answers.marks.get(key) is some(mark) {
+    return if mark == :unordered { "nobody ordered {name}" } else { "{name} was a substitute" }
   }
+
+  if answers.eaters.get(key) is some(people) and not people.is_empty() {
+    return "{name} was for {people.join(" and ")}"
+  }
+
+  "{name} was someone's order"
 }
 
 fn about_lost_mark(key: Key, answers: Answers) -> Question {
