@@ -126,8 +126,14 @@ test "a complaint in other words isn't taken for another order" {
 
 test "each plain way to say that a dish didn't come is a complaint" {
   var ways: List<Text> = [
-    "they forgot the tea", "they left out my tea", "no tea in the bag", "my tea isn't here",
-    "the tea wasn't in the bag", "my tea wasn't delivered", "the tea was never delivered",
+    "they forgot the tea",
+    "I haven't got my tea",
+    "they left out my tea",
+    "no tea in the bag",
+    "my tea isn't here",
+    "the tea wasn't in the bag",
+    "my tea wasn't delivered",
+    "the tea was never delivered",
   ]
 
   for didnt in ["didn't", "did not", "didn’t"] {
@@ -148,8 +154,12 @@ test "each plain way to say that a dish didn't come is a complaint" {
 
 test "a late order isn't a complaint" {
   for message in [
-    "oops I forgot the flan", "Bo hasn't ordered yet, flan for me", "why not get a tea",
-    "Bo isn't here, but wants a tea", "a tea, and put napkins in the bag",
+    "oops I forgot the flan",
+    "Bo hasn't ordered yet, flan for me",
+    "why not get a tea",
+    "haven't got my wallet, tea please",
+    "Bo isn't here, but wants a tea",
+    "a tea, and put napkins in the bag",
   ] {
     expect (message, ann_writes(message).topics().has(:complaint)) == (message, false)
   }

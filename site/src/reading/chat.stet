@@ -30,7 +30,8 @@ pub data Chat {
 }
 
 const complaining = [
-  "forgot my", "missing", "no sign of", "they forgot", "they left out", "wheres my", "where is my",
+  "did not get", "didnt get", "forgot my", "missing", "never got", "no sign of", "they forgot",
+  "they left out", "wheres my", "where is my",
 ]
 
 // A denial and then an arrival is a complaint too, as in "hasn't arrived".
@@ -40,8 +41,8 @@ const denials = [
 ]
 
 const arrivals = [
-  "arrive", "arrived", "came", "come", "delivered", "get", "got", "receive", "received", "show",
-  "showed", "shown", "turn up", "turned up",
+  "arrive", "arrived", "came", "come", "delivered", "receive", "received", "show", "showed", "shown",
+  "turn up", "turned up",
 ]
 
 const announcing = ["lunch from", "order from", "ordering from"]
@@ -78,7 +79,7 @@ fn Reader.add_message(edit self, message: Message) {
   if message.speaker != @speaker { @latest = [] }
   (@speaker, @carried, @is_naming) = (message.speaker, [], false)
   said = clauses.read_clauses(message.text, @chat.people)
-  if denies_arrival(message.text) or said.any(is_complaint) {
+  if complains(message.text) or said.any(misses_food) {
     @chat.complaints.push(Complaint { speaker: @speaker, text: message.text })
     return
   }
@@ -92,18 +93,18 @@ fn Reader.add_message(edit self, message: Message) {
 }
 
 // This reads the whole message, since the "not" in "did not come" starts a new clause.
-fn denies_arrival(message: Str) -> Bool {
+fn complains(message: Str) -> Bool {
   said = words_of(message)
-  denials.any(
-    denial => has_phrase(said, denial) and arrivals.any(verb => has_phrase(said, "{denial} {verb}"))
-  )
+  denied = denials.filter(denial => has_phrase(said, denial))
+  complaining.any(phrase => has_phrase(said, phrase))
+    or denied.any(denial => arrivals.any(verb => has_phrase(said, "{denial} {verb}")))
 }
 
 // "The soup isn't here" is a complaint, but "Bo isn't here" is not.
-fn is_complaint(clause: Clause) -> Bool {
-  is_absent = (clause.says(denials) and clause.says(["here", "in the bag"]))
+fn misses_food(clause: Clause) -> Bool {
+  is_absent = (clause.says(denials) and clause.says(["got", "here", "in the bag"]))
     or (clause.says(["no"]) and clause.says(["in the bag"]))
-  clause.says(complaining) or (is_absent and mentions_food(clause.dish))
+  is_absent and mentions_food(clause.dish)
 }
 
 fn Reader.add_clause(edit self, clause: Clause) {
