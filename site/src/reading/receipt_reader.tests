@@ -100,6 +100,7 @@ test "the total isn't changed by what's printed around it" {
     "Total $23.00\nPHO 20.00\nTAX 3.00\nBalance due 0.00",
     "PHO 20.00\nTotal sales tax 3.00\nTOTAL 23.00",
     "PHO 20.00\nTAX 3.00\nTotal charge 23.00",
+    "PHO 20.00\nTIP 3.00\nTotal + tip 23.00",
   ] {
     receipt = read_receipt(text)
     expect (text, receipt.total(), receipt.gap()) == (text, 2300, 0)
