@@ -44,7 +44,7 @@ pub fn label_of(name: Str, is_negative: Bool) -> Label {
   is_fee = has_any(words, ["fee", "surcharge"])
   if has_any(words, remarks) and not is_fee and not has_any(words, totals) { return :remark }
   if is_negative { return :discount }
-  if has_any(words, totals) and not totals_an_extra(words) { return :total }
+  if has_any(words, totals) and (name.has('+') or not totals_an_extra(words)) { return :total }
   if has_any(words, taxes) { return :tax }
   if has_any(words, tips) { return :tip }
   if has_any(words, fees) { :fee } else { :food }
