@@ -41,8 +41,8 @@ const denials = [
 ]
 
 const arrivals = [
-  "arrive", "arrived", "came", "come", "delivered", "receive", "received", "show", "showed", "shown",
-  "turn up", "turned up",
+  "arrive", "arrived", "came", "come", "delivered", "receive", "received", "show", "showed",
+  "shown", "turn up", "turned up",
 ]
 
 const announcing = ["lunch from", "order from", "ordering from"]

@@ -36,7 +36,8 @@ pub fn mentions_food(text: Str) -> Bool { has_any(dish_words(text), vocabulary.f
 
 // Whether some words that `words_of` gave have this phrase in them, as whole words.
 pub fn has_phrase(words: [Text], phrase: Str) -> Bool {
-  " {words.join(" ")} ".contains(" {phrase} ")
+  // Most phrases fail the first test, which copies nothing.
+  words.any(word => phrase.starts_with(word)) and " {words.join(" ")} ".contains(" {phrase} ")
 }
 
 expect words_of("I’ll have Phở #12, please!") == ["ill", "have", "pho", "#12", "please"]
