@@ -402,21 +402,31 @@ fn Board.note_toss_ups(self, edit pairs: [Pair?], answers: Answers) {
   proved require every pair in pairs { is_within(pair, @requests.size, @basket.items.size) }
   claim every pair in pairs { is_within(pair, @requests.size, @basket.items.size) }
 
-  undecided = @undecided(answers)
-  held = undecided.filter(one => undecided.any(it => @are_unequal_rivals(one, it)))
+  held = @contested(@undecided(answers))
   for at, takers in ties.takers(@worths_among(held)) {
     invariant every pair in pairs { is_within(pair, @requests.size, @basket.items.size) }
 
-    matters = takers.any(taker => {
-      held[taker].helping.party != held[at].helping.party
-        and @are_unequal_rivals(held[at], held[taker])
-    })
-
-    item = held[at].item
-    if matters and edit pairs[item] is some(pair) {
-      pair.toss_up = takers.map(taker => held[taker].item)
+    rivals = takers.map(taker => held[taker])
+    if @has_stake(held[at], rivals) and edit pairs[held[at].item] is some(pair) {
+      pair.toss_up = rivals.map(rival => rival.item)
     }
   }
+}
+
+fn Board.contested(self, undecided: [Held]) -> List<Held> {
+  proved require every held in undecided { @is_on_board(held) }
+  claim every held in result { @is_on_board(held) }
+
+  undecided.filter(one => undecided.any(it => @are_unequal_rivals(one, it)))
+}
+
+// Whether someone else's share would change if one of these rivals had the line.
+fn Board.has_stake(self, held: Held, rivals: [Held]) -> Bool {
+  proved require @is_on_board(held) and every rival in rivals { @is_on_board(rival) }
+
+  rivals.any(
+    rival => rival.helping.party != held.helping.party and @are_unequal_rivals(held, rival)
+  )
 }
 
 // Whether two lines differ in price, and either have one name or could go to one request.
