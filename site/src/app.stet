@@ -11,6 +11,7 @@ import ./page/paste { Paste }
 import ./page/settle_up { SettleUp }
 import ./page/state { Step }
 import ./page/untangle { Untangle }
+import ./page/which_lunch { WhichLunch }
 
 // A lunch is only cleared once the payer has said yes.
 claim before state.start_over() { dialog.confirm returned true }
@@ -44,6 +45,7 @@ view Page() {
       <tabs.Panel id="steps">
         match state.step {
           :paste => <Paste/>
+          :untangle | :settle_up if state.may_be_new_lunch => <WhichLunch/>
           :untangle => <Untangle/>
           :settle_up => <SettleUp/>
         }

@@ -57,7 +57,11 @@ pub view Paste() {
   </div>
   if state.has_answers {
     <p class="carried">
-      "Your answers so far still apply to lines with the same names. "
+      if state.may_be_new_lunch {
+        "Both texts have changed, so your answers may be about another lunch. "
+      } else {
+        "Your answers so far still apply to lines with the same names. "
+      }
       <button class="link" on.click={state.forget_answers()}>"Forget them"</button>
     </p>
   }

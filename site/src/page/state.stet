@@ -1,5 +1,4 @@
 // What's been pasted and answered, which is saved in the browser, and all that follows from it.
-import json { Json }
 import storage
 import extra/undo
 import ../lunch/answers { Answers }
@@ -7,6 +6,7 @@ import ../lunch/decisions { Decision }
 import ../lunch/example
 import ../lunch/lunch { work_out }
 import ../lunch/questions { open_questions }
+import ../lunch/saved { Saved }
 import ../reading/chat { read_chat }
 import ../reading/receipt_reader { read_receipt }
 import ./opened
@@ -16,9 +16,6 @@ pub table Step | title: Str {
   untangle     | "Untangle"
   settle_up    | "Settle up"
 }
-
-data Saved { chat: Text = "", receipt: Text = "", answers: Answers = Answers {} }
-Saved is Json
 
 // Undo takes back answers. The two text boxes have the browser's own.
 var history = undo.History<Answers>.new()
@@ -41,7 +38,8 @@ pub live receipt = read_receipt(@receipt_text)
 pub live answered = @store.value.answers
 pub live today = work_out(@orders, @receipt, @answered)
 pub live to_ask = open_questions(@today, @answered)
-pub live has_answers = not @answered.say_the_same(Answers {})
+pub live has_answers = @store.value.has_answers()
+pub live may_be_new_lunch = @store.value.may_be_new_lunch()
 pub live can_undo = @history.can_undo()
 pub live can_redo = @history.can_redo()
 pub live has_food = not @receipt.purchases.is_empty()
@@ -58,13 +56,13 @@ pub fn go_to(next: Step) {
 
 pub fn set_chat(text: Str) {
   tie_old_answers()
-  @store.change(saved => saved.chat = text)
+  @store.change(saved => saved.set_chat(text))
 }
 
 pub fn set_receipt(text: Str) {
   @chosen_step = :paste
   tie_old_answers()
-  @store.change(saved => saved.receipt = text)
+  @store.change(saved => saved.set_receipt(text))
 }
 
 // Answers that an earlier version saved don't say how their lines read, so that's noted before
@@ -92,9 +90,16 @@ pub fn forget_answers() {
   @store.change(saved => saved.answers = Answers {})
 }
 
+pub fn say_which_lunch(is_new: Bool) {
+  if is_new { @history.clear() }
+  @store.change(saved => saved.say_which_lunch(is_new))
+}
+
 pub fn decide(decision: Decision) {
+  // The answers that undo could bring back were about another lunch.
+  if @store.value.have_both_changed() { @history.clear() }
   (before, lines) = (copy @answered, copy @today.lines)
-  @store.change(saved => decisions.apply(edit saved.answers, decision, lines))
+  @store.change(saved => saved.decide(decision, lines))
   if not @answered.say_the_same(before) { @history.record(before) }
 }
 

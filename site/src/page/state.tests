@@ -1,4 +1,5 @@
-import test_tabs { BrowserTab, css }
+import random
+import test_tabs { BrowserTab, css, open_tab }
 import ../helpers { open_lunch }
 
 with test_tabs
@@ -77,11 +78,18 @@ fn expect_no_stale_answers(events: [Event]) {
   }
 }
 
-test "no run of pastes, undos and reloads takes an answer to another lunch unasked" (
-  events: [Event; 12],
-) {
+// A step takes a tenth of a second on the page, so this draws a few long runs, and not hundreds.
+test "no run of pastes, undos and reloads takes an answer to another lunch unasked" {
   set_time_limit(300s)
-  expect_no_stale_answers([Event.mark, :tick].list() + events.list())
+  var dice = random.new(each(1, 2, 3, 4))
+  others: List<Event> = [:mark, :tick, :undo, :undo, :redo, :forget, :reload, :yes, :no]
+  expect_no_stale_answers(List.filled_by(50, _ => {
+    if dice.below(4) == 0 {
+      :paste(dice.below(3), dice.below(3))
+    } else {
+      others[dice.below(others.size)]
+    }
+  }))
 }
 
 test "undo and redo don't get round the question, or ask it again after a no" {
@@ -95,4 +103,28 @@ test "undo and redo don't get round the question, or ask it again after a no" {
   ]
 
   expect_no_stale_answers(each(runs))
+}
+
+test "a lunch that another tab pastes over this one is asked about here too" {
+  tab = open_lunch(chat_on(0), receipt_on(0))
+  tab.click("Never arrived: SOUP for Bo")
+  other = open_tab("/")
+  other.click("Paste")
+  other.type("The chat", chat_on(1))
+  other.type("The receipt", receipt_on(1))
+  expect tab.is_visible("Is this a new lunch?")
+}
+
+test "answers that an earlier version saved are asked about too" {
+  tab = open_tab("/")
+  tab.store(
+    :local,
+    "lunch",
+    `{"chat":"Cy: tea","receipt":"TEA 3.00","answers":{"repaid":{"Cy":300}}}`,
+  )
+  tab.reload()
+  var diary = Diary {}
+  diary.follow(:paste(1, 1), tab)
+  tab.click("Untangle it")
+  expect tab.is_visible("Is this a new lunch?")
 }
