@@ -277,3 +277,26 @@ test "whatever the lines are called, who spoke first changes no share unasked" (
     expect owed(other.lunch()).sorted() == owed(session.lunch()).sorted()
   }
 }
+
+test "the page asks who had the only soup, and then it's the other request that has no line" {
+  var session = Session {
+    said: "Ann: soup\nBo: soup\nCy: pho",
+    printed: "PHO 12.00\nSOUP 6.00\nTOTAL 18.00",
+  }
+
+  expect owed(session.lunch()) == ["Ann 600", "Bo 0", "Cy 1200", "refund 0"]
+  expect session.labels() == ["Ann had SOUP", "Bo had SOUP", "Never charged"]
+  session.choose("Bo had SOUP")
+  expect owed(session.lunch()) == ["Ann 0", "Bo 600", "Cy 1200", "refund 0"]
+  expect session.questions().map(it => it.text) == ["Ann asked for “soup”, but no line matches it."]
+}
+
+test "someone who only asked about the soup needn't pay for it" {
+  var session = Session {
+    said: "Ann: is the soup good?\nBo: soup\nAnn: pho",
+    printed: "PHO 12.00\nSOUP 6.00\nTOTAL 18.00",
+  }
+
+  session.choose("Bo had SOUP")
+  expect owed(session.lunch()) == ["Ann 1200", "Bo 600", "refund 0"]
+}
