@@ -300,3 +300,53 @@ test "someone who only asked about the soup needn't pay for it" {
   session.choose("Bo had SOUP")
   expect owed(session.lunch()) == ["Ann 1200", "Bo 600", "refund 0"]
 }
+
+// Each guest asks for some helpings, of which the receipt has only those that they `had`.
+type Few = Int where 0 <= it <= 2
+data Hopeful { had: List<Dollars>, went_without: Few } where had.size <= 2
+type Hopefuls = List<Hopeful> where 2 <= it.size <= 4
+
+// The page doesn't know that a flan is food.
+table Scarce | asked: Str | billed: Str | under: Str {
+  soup       | "soup"     | "SOUP"      | ""
+  flan       | "flan"     | "FLAN"      | ""
+  deal       | "combo"    | "COMBO"     | "  PHO\n  TEA\n"
+}
+
+test "however few the helpings, a payer who answers truly gets everyone's true share" (
+  guests: Hopefuls,
+  dish: Scarce,
+  is_reversed: Bool,
+) {
+  set_time_limit(120s)
+  var said = List<Text>(), printed = "", truths = List<(Int, Dollars)>()
+  for at, guest in guests {
+    said.append(List.filled(guest.had.size + guest.went_without, "Guest{at}: {dish.asked}"))
+    for dollars in guest.had {
+      printed.add("{dish.billed} {dollars}.00\n{dish.under}")
+      truths.push((at, dollars))
+    }
+  }
+
+  var session = Session {
+    said: (if is_reversed { said.reversed() } else { said }).join("\n"),
+    printed,
+  }
+
+  while session.questions().first_where(it => it.topic.title.starts_with("Who had"))
+      is some(asked) {
+    lunch = session.lunch()
+    line =
+      lunch.entries.first_where(it => it.item.key == asked.item) else panic("it's about a line")
+    dollars = lunch.receipt.purchases[line.item.purchase].amount / 100
+    truth = truths.remove(truths.find_where(it => it.1 == dollars) else panic("it was asked twice"))
+    choice = asked.choices.first_where(it => it.label.starts_with("Guest{truth.0} "))
+    some(:decide(decision)) = choice?.outcome else panic("Guest{truth.0} isn't offered")
+    session.decide(decision)
+  }
+
+  for at, guest in guests {
+    expect session.lunch().ledger.share_of("Guest{at}").total()
+      == guest.had.sum(it => Int(it)) * 100
+  }
+}
