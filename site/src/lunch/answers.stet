@@ -59,6 +59,9 @@ pub fn Answers.remember(edit self, lines: Map<Key, Look>) {
 // marking an item pins it to whichever request it happened to have.
 pub fn confirmation(request: Str, item: Str) -> Key { "had/{request}/{item}" }
 
+// The question about a request that has no line, which is settled by "Never charged".
+pub fn unlisted(request: Str) -> Key { "unlisted/{request}" }
+
 // Hands out keys. Things that have the same name are numbered in the order that they come.
 pub type KeyMaker { counts: Map<Text, Int> }
 

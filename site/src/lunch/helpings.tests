@@ -350,3 +350,37 @@ test "however few the helpings, a payer who answers truly gets everyone's true s
       == guest.had.sum(it => Int(it)) * 100
   }
 }
+
+test "each of those who asked is offered, until the helpings run out" {
+  var session = Session { said: "Ann: soup\nBo: soup\nCy: soup", printed: "2 SOUP 10.00" }
+  expect session.labels() == ["Ann had SOUP", "Bo had SOUP", "Cy had SOUP", "Never charged"]
+  session.choose("Cy had SOUP")
+  expect session.labels() == ["Ann had SOUP", "Bo had SOUP", "Never charged"]
+  session.choose("Never charged")
+  expect owed(session.lunch()) == ["Ann 500", "Bo 0", "Cy 500", "refund 0"]
+    and session.topics() == []
+}
+
+test "a shortage is asked about only between people whose requests fit equally well" {
+  for (said, printed, is_asked) in [
+    ("Ann: 2 soups", "SOUP 5.00", false),
+    ("Ann: soup\nBo: wonton soup", "WONTON SOUP 5.00", false),
+    ("Ann: soup, no egg\nBo: soup", "SOUP 5.00\n  ADD EGG 1.00", false),
+    ("Ann: burger with fries\nBo: fries", "BURGER 9.00\nFRIES 3.00", false),
+    ("Ann: 6 wings\nBo: 6 wings", "2 WINGS 16.00", false),
+    ("Ann: 6 wings\nBo: 6 wings", "WINGS 8.00", true),
+    ("Ann: 4 tacos\nBo: taco", "4 TACO 12.00", true),
+    ("Ann: beef pho\nBo: chicken pho", "PHO 9.00", true),
+  ] {
+    expect (said, Session { said, printed }.topics().has(:shortage)) == (said, is_asked)
+  }
+}
+
+test "marking the only soup doesn't settle whose it was, and the answer keeps the mark" {
+  var session = Session { said: "Ann: soup\nBo: soup", printed: "SOUP 5.00" }
+  session.mark_missing("Ann")
+  expect session.questions()[0].text.starts_with("Whose was SOUP at $5.00 (never arrived)?")
+  session.choose("Bo was due SOUP")
+  expect session.lunch().entries[0].eaters == ["Bo"]
+  expect owed(session.lunch()) == ["Ann 0", "Bo 0", "refund 500"]
+}

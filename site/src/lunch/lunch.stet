@@ -218,4 +218,6 @@ pub fn Entry.is_claimed_back(self) -> Bool { @mark is some(:missing | :unordered
 
 pub fn Entry.is_leftover(self) -> Bool { @eaters.is_empty() and not @is_claimed_back() }
 
-pub fn Entry.is_toss_up(self) -> Bool { @pair is some(pair) and not pair.toss_up.is_empty() }
+pub fn Entry.is_toss_up(self) -> Bool {
+  @pair is some(pair) and not (pair.toss_up.is_empty() and pair.contenders.is_empty())
+}

@@ -5,8 +5,10 @@ import ../reading/likeness { Likeness }
 import ../reading/options { Agreement, Term }
 import ../reading/words { dish_words, mentions_deal }
 import ../rules/charges { Person }
-import ./answers { Answers, Key, KeyMaker, confirmation }
-import ./helpings { Helping, asked_terms, differ_in_price, printed_terms, printed_with_deal }
+import ./answers { Answers, Key, KeyMaker, confirmation, unlisted }
+import ./helpings {
+  Helping, asked_terms, differ_in_price, party_of, printed_terms, printed_with_deal,
+}
 import ./items { Basket, without_deal_words }
 import ./ties { Worth, is_table }
 
@@ -15,8 +17,10 @@ import ./ties { Worth, is_table }
 pub type Basis = sure | guess | with_deal
 
 // `request` is a position in the chat's requests. If only the order of speaking gave it an item at
-// this price, `toss_up` has the items whose requests suit this one as well, including itself.
-pub data Pair { request: Size, basis: Basis, toss_up: List<Size> = [] }
+// this price, `toss_up` has the items whose requests suit this one as well, including itself. If
+// there are too few to go round, `contenders` has the requests that suit it as well, with those
+// that have no item first.
+pub data Pair { request: Size, basis: Basis, toss_up: List<Size> = [], contenders: List<Size> = [] }
 
 // Names that are less alike than this aren't even worth a guess.
 const least_score = 40
@@ -54,7 +58,9 @@ type Board {
 // Whether a pair's positions are among this many requests and items.
 pub spec fn is_within(found: Pair?, requests: Int, items: Int) -> Bool {
   pair = found else return true
-  pair.request < requests and every item in pair.toss_up { item < items }
+  pair.request < requests
+    and (every item in pair.toss_up { item < items })
+    and every request in pair.contenders { request < requests }
 }
 
 // Gives each item its request, if it has one. Only a request for a whole deal gets several items.
@@ -80,7 +86,9 @@ pub fn pair_up(requests: [Request], basket: Basket, answers: Answers) -> List<Pa
   board.assign(free)
   board.keep_deals_together()
   var pairs = List.filled_by(basket.items.size, item => board.pair_of(item))
-  board.note_toss_ups(edit pairs, answers)
+  undecided = board.undecided(answers)
+  board.note_toss_ups(edit pairs, undecided)
+  board.note_shortages(edit pairs, undecided, board.unserved(answers))
   pairs
 }
 
@@ -254,17 +262,23 @@ fn Board.gain(self, request: Size, item: Size) -> u32 {
   u32(worth * tie_range * tie_range + max(0, tie_range - request) * max(0, tie_range - item))
 }
 
+fn Board.worth(self, request: Size, item: Size) -> Worth {
+  proved require request < @requests.size and item < @basket.items.size
+
+  @fit(request, item, is_optional: @requests[request].is_optional)
+}
+
 // How well an item suits a request, going by their words alone. Squaring keeps two poor pairs from
 // outweighing a good one. Each option counts a little against its item, so that a plain request
 // gets the plain line, and no number of them outweighs the name.
-fn Board.worth(self, request: Size, item: Size) -> Worth {
+fn Board.fit(self, request: Size, item: Size, is_optional: Bool = false) -> Worth {
   proved require request < @requests.size and item < @basket.items.size
 
   Likeness { score, is_close } = @scores[request][item]
   if score < least_score { return 0 }
   var merit = Int(score)
   if is_close { merit += 50 }
-  if @requests[request].is_optional { merit -= 15 }
+  if is_optional { merit -= 15 }
   if @is_spoken_for(request, item) { merit -= 20 }
   by_name = merit * merit
   by_options = @agreements[request][item] - @basket.items[item].notes.size
@@ -397,12 +411,12 @@ fn Board.whole_deal_pair(self, item: Size) -> Pair? {
 
 data Held { item: Size, request: Size, helping: Helping, price: Size }
 
-fn Board.note_toss_ups(self, edit pairs: [Pair?], answers: Answers) {
-  proved require pairs.size == @basket.items.size
+fn Board.note_toss_ups(self, edit pairs: [Pair?], undecided: [Held]) {
+  proved require pairs.size == @basket.items.size and every held in undecided { @is_on_board(held) }
   proved require every pair in pairs { is_within(pair, @requests.size, @basket.items.size) }
   claim every pair in pairs { is_within(pair, @requests.size, @basket.items.size) }
 
-  held = @contested(@undecided(answers))
+  held = @contested(undecided)
   for at, takers in ties.takers(@worths_among(held)) {
     invariant every pair in pairs { is_within(pair, @requests.size, @basket.items.size) }
 
@@ -472,4 +486,58 @@ fn Board.undecided(self, answers: Answers) -> List<Held> {
   }
 
   found
+}
+
+// The requests that have no item, unless the payer has said that that's right.
+fn Board.unserved(self, answers: Answers) -> List<Size> {
+  claim every request in result { request < @requests.size }
+
+  var found = List<Size>()
+  for request, key in request_keys(@requests) {
+    is_settled = answers.pins.get(key) == some(none) or answers.settled.has(unlisted(key))
+    if not is_settled and not @holders.has(request) { found.push(request) }
+  }
+
+  found
+}
+
+fn Board.note_shortages(self, edit pairs: [Pair?], undecided: [Held], unserved: [Size]) {
+  proved require pairs.size == @basket.items.size and every held in undecided { @is_on_board(held) }
+  proved require every request in unserved { request < @requests.size }
+  proved require every pair in pairs { is_within(pair, @requests.size, @basket.items.size) }
+  claim every pair in pairs { is_within(pair, @requests.size, @basket.items.size) }
+
+  for held in undecided {
+    invariant every pair in pairs { is_within(pair, @requests.size, @basket.items.size) }
+
+    if edit pairs[held.item] is some(pair) {
+      pair.contenders = @contenders(held, undecided, unserved)
+    }
+  }
+}
+
+// It's empty unless someone else went without, whose request suits this line just as well.
+fn Board.contenders(self, held: Held, undecided: [Held], unserved: [Size]) -> List<Size> {
+  proved require @is_on_board(held) and every other in undecided { @is_on_board(other) }
+  proved require every request in unserved { request < @requests.size }
+  claim every request in result { request < @requests.size }
+
+  fit = @fit(held.request, held.item)
+  if fit == 0 { return [] }
+  waiting = unserved.filter(
+    it => @fit(it, held.item) == fit and (@requests[held.request].is_optional or @is_meant(it))
+  )
+  if waiting.all(it => party_of(@requests[it]) == held.helping.party) { return [] }
+  served =
+    undecided.filter(it => @fit(it.request, held.item) == fit and @fit(it.request, it.item) <= fit)
+  waiting + served.map(it => it.request)
+}
+
+// All but the first of "4 tacos" are optional, since they may be one line. But if one of those has
+// a line, the till counts them too.
+fn Board.is_meant(self, request: Size) -> Bool {
+  proved require request < @requests.size
+
+  asked = @requests[request]
+  not asked.is_optional or @holders.any(holder => holder is some(at) and @requests[at] == asked)
 }

@@ -68,8 +68,9 @@ pub fn about_helpings(lunch: Lunch) -> List<Question> {
   all = List.filled_by(lunch.entries.size, at => line_of(lunch, at))
   var lines = List<Line>()
   for at, entry in lunch.entries {
+    if not entry.is_toss_up() { continue }
     rivals = (entry.pair else continue).toss_up.map(rival => all[rival].name[..])
-    plainest = rivals.min_by(name => (name.size, name)) else continue
+    plainest = rivals.min_by(name => (name.size, name)) else all[at].name
     lines.push(all[at].filed_under(plainest))
   }
 
@@ -97,25 +98,41 @@ fn about_dearest(lunch: Lunch, lines: [Line]) -> Question? {
 
   // Someone who has the line already keeps it by the request that it has.
   var requests = Map<Text, Size>()
-  for at in pair.toss_up {
-    invariant every _, request in requests { request < lunch.request_keys.size }
+  for request in pair.contenders + pair.toss_up.filter_map(at => lunch.entries[at].pair?.request) {
+    invariant every _, chosen in requests { chosen < lunch.request_keys.size }
 
-    request = (try lunch.entries[at].pair).request
     party = party_of(lunch.chat.requests[request])
     if request == pair.request or not requests.has(party) { requests[party] = request }
   }
 
+  offered = requests.map((party, request) => Offered {
+    party,
+    decision: :confirm(lunch.request_keys[request], entry.item.key),
+  })
+
+  if pair.toss_up.is_empty() { return about_shortage(entry, dearest, offered) }
   prices = Set.of(lines.map(line => line.described())).keys().join(" or ")
   Question {
     id: "helping/{entry.item.key}",
     topic: :helping,
     text: "The chat doesn't say who had which {dearest.name}: {prices}. Who had the one at {dearest.described()}?",
-    choices: requests.map((party, request) => {
-      choice(
-        "{party} had the {dearest.label} one",
-        :confirm(lunch.request_keys[request], entry.item.key),
-      )
-    }),
+    choices: offered.map(it => choice("{it.party} had the {dearest.label} one", it.decision)),
+    item: entry.item.key,
+  }
+}
+
+// Someone whose line it may be, and the decision that says so.
+data Offered { party: Text, decision: Decision }
+
+fn about_shortage(entry: Entry, line: Line, offered: [Offered]) -> Question {
+  (who, had) = if entry.mark == :missing { ("Whose was", "was due") } else { ("Who had", "had") }
+  Question {
+    id: "shortage/{entry.item.key}",
+    topic: :shortage,
+    text: "{who} {line.name} at {line.described()}? The receipt has too few for everyone who asked.",
+    choices: offered
+      .sorted_by(it => it.party[..])
+      .map(it => choice("{it.party} {had} {line.name}", it.decision)),
     item: entry.item.key,
   }
 }

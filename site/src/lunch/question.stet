@@ -14,6 +14,7 @@ pub table Topic | title: Str {
   lost_mark     | "Which line?"
   lost_answer   | "Which line?"
   helping       | "Who had which?"
+  shortage      | "Who had it?"
   complaint     | "Never arrived?"
   guess         | "Same dish?"
   substitute    | "Substitution"

@@ -2,7 +2,7 @@
 import ../reading/chat { Request, namesakes_in }
 import ../reading/likeness
 import ../reading/words { mentions_deal }
-import ./answers { Answers, Key }
+import ./answers { Answers, Key, unlisted }
 import ./complaints { about_complaint }
 import ./decisions { Target }
 import ./lost_answers { about_lost_answers }
@@ -86,7 +86,7 @@ fn about_unlisted(lunch: Lunch, position: Size) -> Question? {
   (request, key) = (lunch.chat.requests[position], lunch.request_keys[position])
   if request.is_optional or lunch.is_paired(position) { return none }
 
-  id = "unlisted/{key}"
+  id = unlisted(key)
   leftovers = lunch.entries.filter(entry => entry.is_leftover()).map(entry => entry.item)
   likely = leftovers.sorted_by(item => -likeness.compare(request.dish, item.name).score)
   substitutes = likely.first_items(most_substitutes).map(item => {

@@ -18,7 +18,9 @@ pub Saved is Json
 
 pub fn Saved.has_answers(self) -> Bool { not @answers.say_the_same(Answers {}) }
 
-fn Saved.texts_answered(self) -> Texts { @answered_for else Texts { chat: @chat, receipt: @receipt } }
+fn Saved.texts_answered(self) -> Texts {
+  @answered_for else Texts { chat: @chat, receipt: @receipt }
+}
 
 pub fn Saved.have_both_changed(self) -> Bool {
   claim result == (@texts_answered().chat != @chat and @texts_answered().receipt != @receipt)

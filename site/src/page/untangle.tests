@@ -116,3 +116,12 @@ test "a complaint about someone else's soup says whose each one is" {
   tab.click("Cy's WONTON SP never arrived")
   expect tab.is_visible("No questions left") and tally_of(tab) == ["$21.50", "$6.50", "$28.00"]
 }
+
+test "the page asks who had the only soup" {
+  tab = open_lunch("Ann: soup\nBo: soup\nCy: pho", "PHO 12.00\nSOUP 6.00\nTOTAL 18.00")
+  expect tab.is_visible("Who had SOUP at $6.00? The receipt has too few for everyone who asked.")
+  tab.click("Bo had SOUP")
+  expect tab.texts(css(".question p")) == ["Ann asked for “soup”, but no line matches it."]
+  tab.click("Settle up")
+  expect tab.texts(css(".owed")) == ["$0.00", "$6.00", "$12.00"]
+}
