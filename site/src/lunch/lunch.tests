@@ -121,3 +121,14 @@ test "a dispute claims only what's unexplained, and not the fees or the discount
   lunch = lunch_of("Ann: pho", "PHO 9.00\nPROMO -2.00\nDELIVERY 3.00\nTOTAL 11.00", answers)
   expect owed(lunch) == ["Ann 1000", "refund 100"]
 }
+
+test "a count for someone gives them that many of the helpings" {
+  expect owed(lunch_of("Ann: 2 cokes, one for Bo\nBo: pho", "PHO 12.00\n2 COKE 5.00\nTOTAL 17.00"))
+    == ["Ann 250", "Bo 1450", "refund 0"]
+  expect owed(
+    lunch_of(
+      "Ann: 3 cokes, one for Bo and one for Cy\nBo: pho\nCy: tea",
+      "PHO 12.00\n3 COKE 7.50\nTEA 3.00\nTOTAL 22.50",
+    )
+  ) == ["Ann 250", "Bo 1450", "Cy 550", "refund 0"]
+}
