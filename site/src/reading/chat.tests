@@ -160,3 +160,44 @@ test "another dish takes the place of each helping, or of just one" {
   expect asked("{start}make that a burrito") == ["Ann: burrito"]
   expect asked("{start}change one to chicken") == ["Ann: beef tacos", "Ann: chicken"]
 }
+
+fn cokes_of(person: Str, chat: Str) -> Int {
+  read_chat(chat).requests
+    .count(it => it.dish.starts_with("coke") and it.company == :named([person]))
+}
+
+type Given = Int where 0 <= it <= 3
+
+// The words that come before the first count, between two, and after the last.
+table Counting | opening: Str      | joint: Str | closing: Str {
+  comma        | ", "              | ", "       | ""
+  with_and     | ", "              | " and "    | " please"
+  brackets     | " ("              | ", "       | ")"
+  dash         | " - "             | " & "      | "!"
+  run_on       | " "               | " "        | ""
+  sentences    | ". "              | ". "       | " since they're out"
+  after_note   | ", no ice, "      | " and "    | ""
+  messages     | "\nAnn: "         | "\nAnn: "  | ""
+  interrupted  | "\nCy: hi\nAnn: " | ", "       | ""
+}
+
+test "however the helpings are counted out, each person gets their count, and the speaker the rest" (
+  given: [Given; 3],
+  kept: Given,
+  counting: Counting,
+  is_spelled: Bool,
+  has_verb: Bool,
+) {
+  total = given.sum(it => Int(it)) + kept
+  var counts = List<Text>()
+  for at, name in ["Bo", "me", "@Cy"] {
+    number = if is_spelled { Text(["", "one", "two", "three"][given[at]]) } else { "{given[at]}" }
+    verb = if not has_verb { "" } else if given[at] == 1 { " is" } else { " of them are" }
+    if given[at] > 0 { counts.push("{number}{verb} for {name}") }
+  }
+
+  if total < 2 or counts.is_empty() { return }
+  said = "{others}Ann: pho and {total} cokes{counting.opening}{counts.join(counting.joint)}{counting.closing}"
+  expect (said, ["Ann", "Bo", "Cy"].map(person => cokes_of(person, said)))
+    == (said, [given[1] + kept, Int(given[0]), Int(given[2])])
+}
