@@ -4,13 +4,14 @@ import ./clauses { Clause, first_name }
 import ./likeness
 import ./messages { Message }
 import ./rows { Quantity }
-import ./words { has_phrase, mentions_deal, mentions_food, words_of }
+import ./words { has_any, has_phrase, mentions_deal, mentions_food, words_of }
 
 // A dish that's offered round without saying to whom is shared with `whoever`.
 pub type Company = named(Eaters) | everyone | whoever
 
 // One helping of a dish. An optional request may be a topping or small talk, so it's no surprise if
-// it isn't on the receipt. A side is whatever came after "with".
+// it isn't on the receipt. A side is whatever came after "with". A helping `is_counted_out` once
+// it's been said whose it is among those that were ordered together, as by "one for Bo".
 pub data Request {
   speaker: Person,
   dish: Text,
@@ -18,6 +19,7 @@ pub data Request {
   notes: List<Text> = [],
   is_optional: Bool = false,
   is_side: Bool = false,
+  is_counted_out: Bool = false,
 }
 
 // A message such as "my soup never came".
@@ -48,6 +50,7 @@ const arrivals = [
 const announcing = ["lunch from", "order from", "ordering from"]
 const sharing = ["between", "halves", "share", "shared", "sharing", "split", "splitting"]
 const for_everyone = ["everybody", "everyone", "the table", "the team", "all of us", "us all"]
+const adding = ["also", "and", "another", "more", "plus", "too"]
 const copying = ["ditto", "me too", "same", "having"]
 const canceling = ["cancel", "drop", "forget", "nevermind", "nvm", "scrap", "scratch", "skip"]
 const reminding = ["dont cancel", "dont forget", "not forget"]
@@ -56,14 +59,18 @@ const changing = ["change", "instead", "make it", "make mine", "make that", "swi
 // "Six wings" may be one line on the receipt, so from this many on, only the first is expected.
 const many = 4
 
+data Count { helpings: Quantity, eaters: Eaters, is_each: Bool }
+
 // `latest` has the positions of the requests that the last dish in this message made. `carried` has
-// the names in a clause such as the first of "Bo and I will split the wings".
+// the names in a clause such as the first of "Bo and I will split the wings". `counted` is
+// this message's latest count of those requests.
 type Reader {
   chat: Chat,
   speaker: Person = "",
   latest: List<Size> = [],
   carried: List<Person> = [],
   is_naming: Bool = false,
+  counted: Count? = none,
 }
   claim every at in @latest { at < @chat.requests.size }
 
@@ -77,7 +84,7 @@ pub fn read_chat(text: Str) -> Chat {
 
 fn Reader.add_message(edit self, message: Message) {
   if message.speaker != @speaker { @latest = [] }
-  (@speaker, @carried, @is_naming) = (message.speaker, [], false)
+  (@speaker, @carried, @is_naming, @counted) = (message.speaker, [], false, none)
   said = clauses.read_clauses(message.text, @chat.people)
   if complains(message.text) or said.any(misses_food) {
     @chat.complaints.push(Complaint { speaker: @speaker, text: message.text })
@@ -115,6 +122,10 @@ fn Reader.add_clause(edit self, clause: Clause) {
 
   if clause.says(canceling) and clause.says(["my order", "mine"]) { return @cancel_order() }
   if clause.says(changing) { return @change(clause) }
+  if clause.handout is some(helpings) and not clause.says(canceling) {
+    return @add_count(clause, helpings)
+  }
+
   if clause.dish.is_empty() { return @add_aside(clause) }
   if clause.role != :dish { @add_note(clause.text) }
   if clause.role != :remark { @add_dish(clause) }
@@ -127,7 +138,7 @@ fn Reader.add_note(edit self, note: Str) {
 fn Reader.add_dish(edit self, clause: Clause) {
   company = @company_in(clause)
   @is_naming = company != :named([@speaker]) or clause.says(["for me"])
-  @carried = []
+  (@carried, @counted) = ([], none)
   if clause.role == :dish { @latest = [] }
   if @is_already_shared(clause.dish, company) { return }
 
@@ -204,11 +215,66 @@ fn Reader.add_aside(edit self, clause: Clause) {
   }
 }
 
+// After "one for Bo", these people share Bo's helping, and after "one each for Bo" they get one.
 fn Reader.add_eaters(edit self, people: [Person]) {
+  if people.is_empty() { return }
+  if @counted is some(count) and count.is_each {
+    return @count_out(Count { ..count, eaters: people })
+  }
+
   for at in @latest {
-    if edit @chat.requests[at].company is :named(eaters) { eaters = joined(eaters, people) }
+    if edit @chat.requests[at].company is :named(eaters)
+        and (@counted is none or @counted is some(count) and has_any(eaters, count.eaters)) {
+      eaters = joined(eaters, people)
+    }
   }
 }
+
+fn Reader.add_count(edit self, clause: Clause, helpings: Quantity) {
+  if @counted is none {
+    is_more = @is_naming or (@latest.size == 1 and clause.says(adding))
+    if is_more {
+      for at in @latest { @chat.requests[at].is_counted_out = true }
+    } else if @latest.size <= 1 and @last_of_several() is some(at) {
+      @latest = @helpings_of(at)
+    }
+  }
+
+  eaters: Eaters = if clause.named.is_empty() { [@speaker] } else { clause.named }
+  @count_out(Count { helpings, eaters, is_each: clause.says(["each"]) })
+}
+
+// A helping of the last dish of which the speaker asked for several.
+fn Reader.last_of_several(self) -> Int? {
+  claim if result is some(at) { 0 <= at < @chat.requests.size }
+
+  own = @chat.requests.filter(it => it.speaker == @speaker)
+  @chat.requests.find_last_where(it => own.count(other => other.is_helping_of(it)) > 1)
+}
+
+// Gives away the speaker's last helpings of the latest dish, and orders more if those run out.
+fn Reader.count_out(edit self, take count: Count) {
+  dish = copy @chat.requests[@latest.first() else return]
+  for helping in 0..count.helpings {
+    given = Request {
+      ..copy dish,
+      company: :named(count.eaters),
+      is_optional: dish.is_optional or (helping > 0 and count.helpings >= many),
+      is_counted_out: true,
+    }
+
+    if @latest.last_where(at => @chat.requests[at].is_spare()) is some(at) {
+      @chat.requests[at] = given
+    } else {
+      @latest.push(@chat.requests.size)
+      @chat.requests.push(given)
+    }
+  }
+
+  (@counted, @is_naming) = (count, true)
+}
+
+fn Request.is_spare(self) -> Bool { not @is_counted_out and @company == :named([@speaker]) }
 
 // Copies what someone asked for themselves. With no name, that's whoever ordered last. What the
 // speaker has already counts toward it, or two who kept agreeing would double their orders.
@@ -266,7 +332,11 @@ fn Reader.helpings_of(self, request: Int) -> List<Size> {
 }
 
 fn Request.is_helping_of(self, other: Request) -> Bool {
-  @speaker == other.speaker and @dish == other.dish and @company == other.company
+  @speaker == other.speaker and @dish == other.dish and @ordered_for() == other.ordered_for()
+}
+
+fn Request.ordered_for(self) -> Company {
+  if @is_counted_out { :named([@speaker]) } else { @company }
 }
 
 fn Reader.set_quantity(edit self, quantity: Quantity) {
@@ -295,14 +365,16 @@ fn Reader.cancel_order(edit self) {
   @chat.requests.retain(request => request.speaker != speaker)
 }
 
-// Takes the last `count` helpings of a request's dish off the order, or else all of them.
+// Takes the last `count` helpings of a request's dish off the order, or else all of them. Those
+// that were counted out to someone are the last to go.
 fn Reader.remove_helpings(edit self, request: Int, count: Int?) {
   require 0 <= request < @chat.requests.size
 
   dish = copy @chat.requests[request]
   @latest = []
   for _ in 0..(count else @chat.requests.size) {
-    at = @chat.requests.find_last_where(it => it.is_helping_of(dish)) else return
+    spare = @chat.requests.find_last_where(it => it.is_helping_of(dish) and not it.is_counted_out)
+    at = spare else (@chat.requests.find_last_where(it => it.is_helping_of(dish)) else return)
     _ = @chat.requests.remove(at)
   }
 }

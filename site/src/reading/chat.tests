@@ -201,3 +201,29 @@ test "however the helpings are counted out, each person gets their count, and th
   expect (said, ["Ann", "Bo", "Cy"].map(person => cokes_of(person, said)))
     == (said, [given[1] + kept, Int(given[0]), Int(given[2])])
 }
+
+test "a count may be for each of several people, for several to share, or for more helpings" {
+  for (said, eaters) in [
+    ("3 cokes, one each for Bo and Cy", "Ann Cy Bo"),
+    ("2 cokes, one for Bo and Cy", "Ann Bo+Cy"),
+    ("2 cokes, both for Bo", "Bo Bo"),
+    ("2 cokes, one for me and the other for Bo", "Bo Ann"),
+    ("2 cokes, diet, one's for Bo", "Ann Bo"),
+    ("a coke and one for Bo", "Ann Bo"),
+    ("2 cokes for Bo, one for Cy", "Bo Bo Cy"),
+    ("2 cokes, one for later", "Ann Ann"),
+    ("2 cokes, one for Zed", "Ann Ann"),
+    ("2 cokes, $5 for Bo", "Ann Ann"),
+    ("2 combo 1 for Bo", "Bo Bo"),
+  ] {
+    expect (said, asked("{others}Ann: {said}").map(it => Text(it.cut(':').0)).join(" "))
+      == (said, eaters)
+  }
+}
+
+test "a change of mind is about the helpings that were counted out too, though those go last" {
+  start = "{others}Ann: 3 cokes, one for Bo\nAnn: "
+  expect asked("{start}cancel the cokes") == []
+  expect asked("{start}make that two") == ["Ann: cokes", "Bo: cokes"]
+  expect asked("{start}make that 4") == ["Ann: cokes", "Ann: cokes", "Bo: cokes", "Ann: cokes"]
+}

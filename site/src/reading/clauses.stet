@@ -11,7 +11,8 @@ import ./words { has_phrase, words_of }
 pub type Role = dish | side | remark
 
 // `text` is as it was typed, and `words` are folded. `dish` is the part that names some food, and
-// `named` has the other people who are mentioned, or who may be.
+// `named` has the other people who are mentioned, or who may be. A `handout` is a count of an
+// earlier dish's helpings that are for them, or else for the speaker, as in "one for Bo".
 pub data Clause {
   role: Role,
   text: Text,
@@ -19,6 +20,7 @@ pub data Clause {
   dish: Text,
   quantity: Quantity?,
   named: List<Person>,
+  handout: Quantity? = none,
 }
 
 const remark_starts = vocabulary.set_of("easy extra hold less light no not w/o without")
@@ -28,6 +30,9 @@ const connectors = vocabulary.set_of("& + also and but plus")
 const instructions = vocabulary.set_of(
   "+1 cancel change ditto drop forget nevermind nvm scrap scratch skip switch what whatever"
 )
+
+// These may come between a count and its "for", as in "2 of them are for Bo".
+const count_links = vocabulary.set_of("are each is of one them those")
 
 // These are about a dish, though each has a word that steers an order.
 const lookalikes = ["banana split", "egg drop", "from scratch", "split pea"]
@@ -48,8 +53,12 @@ pub fn read_clauses(message: Str, people: [Person]) -> List<Clause> {
   for at in 0..=tokens.size {
     next_role = if at == tokens.size {
       Role.dish
+    } else if role_from(tokens, at, people) is some(found) {
+      found
+    } else if handout_at(tokens, at, people) is not none and is_counted(tokens[start..at], people) {
+      Role.dish
     } else {
-      role_from(tokens, at, people) else continue
+      continue
     }
 
     if start < at { clauses.push(clause(role, tokens[start..at], people)) }
@@ -84,6 +93,48 @@ fn role_from(tokens: [Text], at: Int, people: [Person]) -> Role? {
   }
 }
 
+// The count that starts at this token, as in "one for Bo", and whom it names. "Me" names nobody.
+fn handout_at(tokens: [Text], at: Int, people: [Person]) -> (Quantity, List<Person>)? {
+  require 0 <= at < tokens.size
+
+  word = unicode.lower(tokens[at]).replace("’", "'")
+  count: Quantity = match word {
+    "one" | "one's" | "other" => 1
+    "both" => 2
+    else => spelled_number(word) else (try rows.read_quantity(word))
+  }
+
+  rest = tokens[at + 1..]
+  link = try rest.find_where(token => not count_links.has(key_of(token)))
+  name = try rest.get(link + 1)
+  if key_of(rest[link]) != "for" { return none }
+  if key_of(name) == "me" { return (count, []) }
+  exact = mention_at(rest, link + 1, people)
+  named = if exact.is_empty() { people_named(name, people) } else { exact }
+  if named.is_empty() { none } else { (count, named) }
+}
+
+// A count needs no comma after another, as in "2 cokes one for Bo". But "2 combo 1" is one dish.
+fn is_counted(tokens: [Text], people: [Person]) -> Bool {
+  last = tokens.last() else return false
+  if words.mentions_deal(last) or key_of(last) == "number" { return false }
+  for at in 0..tokens.size {
+    if handout_at(tokens, at, people) is not none { return true }
+  }
+
+  quantity_at(tokens) is not none
+}
+
+// "The spicy one for Bo" is a dish, and not a count.
+fn handout_in(tokens: [Text], people: [Person]) -> (Quantity, List<Person>)? {
+  for at, token in tokens {
+    if handout_at(tokens, at, people) is some(found) { return found }
+    if is_about_dish(token) { return none }
+  }
+
+  none
+}
+
 fn is_company(token: Str, people: [Person]) -> Bool {
   not people_named(token, people).is_empty()
     or key_of(token) is "me" | "everyone" | "everybody" | "anyone"
@@ -108,13 +159,17 @@ fn clause(role: Role, tokens: [Text], people: [Person]) -> Clause {
     if counted?.0 != at and not names_somebody(tokens, at, people) { kept.push(token) }
   }
 
+  dish = dish_in(kept)
+  handout = if words.mentions_food(dish) { none } else { handout_in(tokens, people) }
   Clause {
     role,
     text,
     words: steering_words(text),
-    dish: dish_in(kept),
+    dish,
     quantity: counted?.1,
-    named: List.filled_by(tokens.size, at => mention_at(tokens, at, people)).flatten(),
+    named: handout?.1
+      else List.filled_by(tokens.size, at => mention_at(tokens, at, people)).flatten(),
+    handout: handout?.0,
   }
 }
 
