@@ -1,5 +1,5 @@
 import ./answers { Answers, GapAnswer }
-import ./lunch { lunch_of }
+import ./lunch { lunch_of, owed }
 
 fn troubled_lunch() -> Lunch {
   var answers = Answers { gap: GapAnswer { amount: 75, is_disputed: true } }
@@ -65,4 +65,22 @@ test "a discount on the order has a line of its own" {
   lunch = lunch_of("Ann: pho", "PHO 9.00\nPROMO -2.00\nTAX 0.70")
   expect lines_of(lunch, lunch.ledger.share_of("Ann")).map(line => "{line.label} {line.amount}")
     == ["PHO 900", "Discount -200", "Tax 70"]
+}
+
+fn without_the_steak(charge: Str, splits_fees_evenly: Bool = false) -> Lunch {
+  var answers = Answers { splits_fees_evenly }
+  answers.marks["STEAK#1"] = :missing
+  printed = "PHO 12.00\nSTEAK 30.00\nTEA 3.00\nTAX 4.50\n{charge} 9.00\nDELIVERY 5.00\nTOTAL 63.50"
+  lunch_of("Ann: pho\nBo: steak\nCy: tea", printed, answers)
+}
+
+test "a steak that never came takes its part of the service charge into the refund" {
+  lunch = without_the_steak("SERVICE 20%")
+  expect owed(lunch) == ["Ann 1960", "Bo 0", "Cy 490", "refund 3900"]
+  expect (refund_request(lunch) else "").contains(
+    "\n- STEAK (never arrived): $30.00\n- Tax: $3.00\n- Service charge (SERVICE 20%): $6.00\n\n"
+  )
+  expect owed(without_the_steak("SERVICE 20%", splits_fees_evenly: true))
+    == ["Ann 1720", "Bo 0", "Cy 730", "refund 3900"]
+  expect owed(without_the_steak("TIP 20%")) == ["Ann 2440", "Bo 0", "Cy 610", "refund 3300"]
 }
