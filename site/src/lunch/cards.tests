@@ -15,13 +15,34 @@ type Tenths = Int where 5 <= it <= 12
 data Order { helpings: [Helping; 2], deal: Tenths? }
 type Orders = List<Order> where 1 <= it.size <= 4
 type Coupon = Int where 0 <= it <= 99
-data Meal { orders: Orders, tax: Extra, tip: Extra, coupon: Coupon, is_even: Bool }
+
+// A fee or a gratuity with a percentage was charged on the food, unless it's called a tip.
+table Fee       | label: Str                                   | is_on_food: Bool {
+  service       | "SERVICE 20%"                                | true
+  gratuity      | "18% Gratuity"                               | true
+  surcharge     | "Card surcharge (2.5%)"                      | true
+  in_words      | "SERVICE CHARGE 10 PERCENT"                  | true
+  flat          | "SERVICE FEE"                                | false
+  flat_gratuity | "GRATUITY"                                   | false
+  tip           | "TIP 20%"                                    | false
+  both_words    | "Tip/gratuity 18%"                           | false
+  half_off      | "DELIVERY 1.00\nDELIVERY 50% OFF -1.00\nBAG" | false
+}
+
+data Meal {
+  orders: Orders,
+  tax: Extra,
+  tip: Extra,
+  fee: (Fee, Extra),
+  coupon: Coupon,
+  is_even: Bool,
+}
 
 fn Order.price(self) -> Int { @helpings.sum(it => Int(it.dimes)) * (@deal else 10) }
 
 fn Meal.food(self) -> Int { @orders.sum(order => order.price()) }
 
-fn Meal.total(self) -> Int { @food() - @coupon + @tax + @tip }
+fn Meal.total(self) -> Int { @food() - @coupon + @tax + @tip + @fee.1 }
 
 fn Meal.session(self) -> Session {
   var said = "", printed = ""
@@ -35,6 +56,7 @@ fn Meal.session(self) -> Session {
     }
   }
 
+  printed.add("{@fee.0.label} {plain(@fee.1)}\n")
   printed.add(
     "PROMO -{plain(@coupon)}\nTAX {plain(@tax)}\nTIP {plain(@tip)}\nTOTAL {plain(@total())}"
   )
@@ -61,10 +83,12 @@ fn Meal.exact_shares(self) -> List<F64> {
     }
   }
 
+  // What's claimed back takes its part of a charge on the food, and the rest is shared as a tip is.
+  fees = F64(@tip) + F64(@fee.1) * if @fee.0.is_on_food { eaten.sum() / F64(@food()) } else { 1.0 }
   eaten.map(food => {
     if food == 0.0 { return 0.0 }
     of_tip = if @is_even { 1.0 / F64(eaten.count(it => it > 0.0)) } else { food / eaten.sum() }
-    food + food * F64(@tax - @coupon) / F64(@food()) + of_tip * F64(@tip)
+    food + food * F64(@tax - @coupon) / F64(@food()) + of_tip * fees
   })
 }
 
@@ -86,8 +110,8 @@ test "from the paste to the message, each share is what a plain model gives" (me
       expect cards[guest].owed == 0 and cards[guest].lines.is_empty()
     }
 
-    // The coupon, the tax and the tip are each rounded to a cent.
-    expect (F64(cards[guest].owed) - exact).abs() < 3.0
+    // The coupon, the tax and the tip are each rounded to a cent, and so is the service claimed.
+    expect (F64(cards[guest].owed) - exact).abs() < if meal.fee.0.is_on_food { 4.0 } else { 3.0 }
   }
 
   // Guest0 paid, so their share comes after the others'.
