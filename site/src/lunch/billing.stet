@@ -13,6 +13,7 @@ pub fn bill_for(receipt: Receipt, basket: Basket, dishes: [Dish], answers: Answe
   proved require are_dishes_of(basket, dishes) and cost_of(basket) == food_on(receipt)
   claim result.total == receipt.total() and gap_in(result) == receipt.gap()
   claim result.tax == receipt.sum_of(:tax) and result.fees == receipt.sum_of(:fee)
+  claim result.service == receipt.service()
   claim result.splits_fees_evenly == answers.splits_fees_evenly
   claim result.disputes_excess
     == (answers.gap is some(it) and it.amount == receipt.gap() and it.is_disputed)
@@ -29,6 +30,7 @@ pub fn bill_for(receipt: Receipt, basket: Basket, dishes: [Dish], answers: Answe
     total: receipt.total(),
     tax: receipt.sum_of(:tax),
     fees: receipt.sum_of(:fee),
+    service: receipt.service(),
     discount: as_sum(receipt.sum_of(:discount) + unspent_savings(basket, charged)),
     splits_fees_evenly: answers.splits_fees_evenly,
     disputes_excess: answers.gap is some(answer) and answer.amount == gap and answer.is_disputed,

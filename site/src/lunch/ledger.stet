@@ -56,7 +56,9 @@ pub fn Ledger.new(receipt: Receipt, basket: Basket, eaters: [Eaters], answers: A
 
   // Unless a discount is more than the food, the tax and the fees are just as they're printed.
   claim if receipt.gap() == 0 and result.extras.discount < result.shares.sum(food_cost) {
-    result.extras.tax == receipt.sum_of(:tax) and result.extras.fees == receipt.sum_of(:fee)
+    result.extras.tax == receipt.sum_of(:tax)
+      and result.extras.fees == receipt.sum_of(:fee)
+      and result.extras.service == receipt.service()
   }
 
   // Each item is charged exactly once, between those who ate it and the refund.

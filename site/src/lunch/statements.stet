@@ -24,13 +24,15 @@ pub fn lines_of(lunch: Lunch, share: Share) -> List<Line> {
   add(edit lines, "Meal deal priced above its parts", share.overcharge)
   add(edit lines, "Discount", -share.discount)
   add(edit lines, "Tax", share.tax)
+  on_food = lunch.receipt.extras.filter(extra => extra.is_on_food).map(extra => extra.name)
+  add(edit lines, "Service charge", share.service, detail: on_food.join(", "))
   add(edit lines, "Fees and tip", share.fees)
   add(edit lines, "Charged beyond the receipt's lines", share.excess)
   lines
 }
 
-fn add(edit lines: List<Line>, label: Str, amount: Int) {
-  if amount != 0 { lines.push(Line { label, amount }) }
+fn add(edit lines: List<Line>, label: Str, amount: Int, detail: Str = "") {
+  if amount != 0 { lines.push(Line { label, detail, amount }) }
 }
 
 fn detail_of(lunch: Lunch, portion: Portion) -> Text {

@@ -110,3 +110,15 @@ test "the payer needn't be in the chat" {
   [request, message] = tab.texts(css(".letter .text")) else panic("there are two messages")
   expect request.ends_with("Thank you.") and message.contains("Cy: $27.87")
 }
+
+test "the refund request lists its part of a service charge" {
+  tab = open_lunch(
+    "Ann: pho\nBo: steak\nCy: tea",
+    "PHO 12.00\nSTEAK 30.00\nTEA 3.00\nTAX 4.50\nSERVICE 20% 9.00\nDELIVERY 5.00\nTOTAL 63.50",
+  )
+  tab.click("Never arrived: STEAK for Bo")
+  tab.click("Settle up")
+  expect owed(tab) == ["$19.60", "$0.00", "$4.90"]
+  expect tab.texts(css(".tally dd")) == ["$24.50", "$39.00", "$63.50"]
+  expect tab.has_text(css(".letters"), "- Service charge (SERVICE 20%): $6.00")
+}

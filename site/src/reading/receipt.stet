@@ -60,7 +60,9 @@ pub spec fn charged_for(purchase: Purchase) -> Int {
 pub data Offer { name: Text, saving: Cents, after: Size }
 
 pub type ExtraKind = discount | tax | included_tax | fee
-pub data Extra { name: Text, kind: ExtraKind, amount: Cents }
+
+// A fee `is_on_food` if it's a percentage of that, as a service charge is.
+pub data Extra { name: Text, kind: ExtraKind, amount: Cents, is_on_food: Bool = false }
 
 pub data Receipt {
   shop: Text? = none,
@@ -74,6 +76,11 @@ pub data Receipt {
 
 pub fn Receipt.sum_of(self, kind: ExtraKind) -> Size {
   add_up(@extras, extra => if extra.kind == kind { extra.amount } else { 0 })
+}
+
+// The part of the fees that was charged on the food.
+pub fn Receipt.service(self) -> Size {
+  add_up(@extras, extra => if extra.kind == :fee and extra.is_on_food { extra.amount } else { 0 })
 }
 
 // What the food comes to, after its offers.

@@ -40,7 +40,7 @@ fn Reader.add(edit self, row: Row) {
     :food => if not @is_totaled { @add_food(row, amount) }
     :discount => @add_discount(row, amount.cents)
     :tax => @add_extra(Extra { name: row.name, kind: :tax, amount: amount.cents })
-    :fee | :tip => @add_extra(Extra { name: row.name, kind: :fee, amount: amount.cents })
+    :fee | :tip => @add_extra(Extra { name: row.name, kind: :fee, amount: amount.cents, is_on_food: labels.is_on_food(row.name) })
     :total => @add_total(amount.cents)
     :remark => {}
   }

@@ -2,21 +2,23 @@
 import ./charges { Charge }
 import ./money { add_up }
 
-// `fees` covers delivery, service and the tip, and `discount` is off the whole order. `total` is
-// what was paid, even if the other figures don't add up to it.
+// `fees` covers delivery, service and the tip, and `service` is the part of that which was charged
+// on the food. `discount` is off the whole order. `total` is what was paid, even if the other
+// figures don't add up to it.
 pub data Bill {
   charges: List<Charge>,
   total: Size,
   tax: Size = 0,
   fees: Size = 0,
+  service: Size = 0,
   discount: Size = 0,
   splits_fees_evenly: Bool = false,
   disputes_excess: Bool = false,
 }
 
 // What's added to the food or taken off it. `excess` is the part of the total that no line
-// explains, if that's being claimed back.
-pub data Extras { discount: Size, tax: Size, fees: Size, excess: Size }
+// explains, if that's being claimed back. `service` is part of `fees`.
+pub data Extras { discount: Size, tax: Size, fees: Size, service: Size, excess: Size }
 
 pub spec fn food_in(bill: Bill) -> Int { bill.charges.sum(charge => Int(charge.amount)) }
 
@@ -42,6 +44,7 @@ pub fn Bill.extras(self) -> Extras {
       and result.fees + result.excess == @fees + max(0, gap_in(self))
   }
 
+  claim result.service == if food_in(self) == 0 { 0 } else { min(@service, result.fees) }
   claim result.discount == min(food_in(self), @discount + max(0, -gap_in(self)))
 
   // Nothing is added to the food but the tax, the fees and what the total has beyond its lines.
@@ -58,8 +61,14 @@ pub fn Bill.extras(self) -> Extras {
 
   // Tax is shared by the cost of the food, so if that was free, it's shared as a fee is.
   if food == 0 {
-    return Extras { discount: 0, tax: 0, fees: fees - off_fees + tax, excess }
+    return Extras { discount: 0, tax: 0, fees: fees - off_fees + tax, service: 0, excess }
   }
 
-  Extras { discount: off_food, tax, fees: fees - off_fees, excess }
+  Extras {
+    discount: off_food,
+    tax,
+    fees: fees - off_fees,
+    service: min(@service, fees - off_fees),
+    excess,
+  }
 }

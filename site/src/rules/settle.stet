@@ -5,7 +5,8 @@ import ./money { add_up, as_sum }
 import ./spread { spread }
 
 // The share that has no person is the refund. Only that has an `overcharge`, which is what deals
-// cost beyond their parts, or an `excess`, which is what the total has beyond the receipt's lines.
+// cost beyond their parts, `service`, which is its part of the fees that were charged on the food,
+// or an `excess`, which is what the total has beyond the receipt's lines.
 pub data Share {
   person: Person?,
   portions: List<Portion> = [],
@@ -13,6 +14,7 @@ pub data Share {
   discount: Size = 0,
   tax: Size = 0,
   fees: Size = 0,
+  service: Size = 0,
   excess: Size = 0,
 }
 
@@ -31,7 +33,7 @@ pub fn Share.separate_price(self) -> Size {
 pub fn Share.total(self) -> Int {
   claim result == total_cost(self)
 
-  @food() - @discount + @tax + @fees + @excess
+  @food() - @discount + @tax + @fees + @service + @excess
 }
 
 // The first share is the refund. Each person who ate something has one of the others.
@@ -48,7 +50,7 @@ pub fn settle(bill: Bill) -> List<Share> {
 
   // Someone's food is just their own portions, which cost no more than they would separately.
   claim every share in result[1..] {
-    food_cost(share) <= separate_cost(share) and share.excess == 0
+    food_cost(share) <= separate_cost(share) and share.service == 0 and share.excess == 0
   }
 
   // Nobody pays the tax on anyone else's food, or on food that's claimed back.
@@ -70,7 +72,7 @@ pub spec fn separate_cost(share: Share) -> Int {
 }
 
 pub spec fn total_cost(share: Share) -> Int {
-  food_cost(share) - share.discount + share.tax + share.fees + share.excess
+  food_cost(share) - share.discount + share.tax + share.fees + share.service + share.excess
 }
 
 // The refund comes first, nobody has two shares, and each portion is in its eater's share.
@@ -90,26 +92,29 @@ pub spec fn are_sorted_out(shares: [Share]) -> Bool {
 pub spec fn are_extras_fair(shares: [Share], extras: Extras, splits_fees_evenly: Bool) -> Bool {
   are_handed_out(shares, extras)
     and follow_the_food(shares, extras)
-    and are_fees_fair(shares, extras.fees, splits_fees_evenly)
+    and are_fees_fair(shares, extras.fees - shares[0].service, splits_fees_evenly)
 }
 
 pub spec fn are_handed_out(shares: [Share], extras: Extras) -> Bool {
   shares.size > 0
     and shares.sum(share => Int(share.tax)) == extras.tax
     and shares.sum(share => Int(share.discount)) == extras.discount
-    and shares.sum(share => Int(share.fees)) == extras.fees
+    and shares.sum(share => Int(share.fees)) + shares[0].service == extras.fees
     and shares[0].excess == extras.excess
 }
 
 pub spec fn follow_the_food(shares: [Share], extras: Extras) -> Bool {
+  refund = shares.first() else return false
   food = shares.sum(food_cost)
-  every share in shares {
-    spread.is_fair(share.tax, extras.tax, food_cost(share), food)
-      and spread.is_fair(share.discount, extras.discount, food_cost(share), food)
-  }
+  spread.is_fair(refund.service, extras.service, food_cost(refund), food)
+    and every share in shares {
+      spread.is_fair(share.tax, extras.tax, food_cost(share), food)
+        and spread.is_fair(share.discount, extras.discount, food_cost(share), food)
+    }
 }
 
-// The refund has no fees if anyone ate.
+// These are the fees that are left once the refund has its service. It has none of them if anyone
+// ate.
 pub spec fn are_fees_fair(shares: [Share], fees: Int, are_even: Bool) -> Bool {
   if shares.size <= 1 { return true }
   eaten = shares.sum(food_cost) - food_cost(shares[0])
@@ -178,24 +183,26 @@ fn hand_out(edit shares: List<Share>, portion: Portion) {
   }
 }
 
-// The discount and the tax follow the food, so the refund has its part of both.
+// The discount and the tax follow the food, so the refund has its part of both, and of the service.
 fn with_extras(shares: [Share], extras: Extras, splits_fees_evenly: Bool) -> List<Share> {
   proved require shares.size > 0 and extras.discount <= shares.sum(food_cost)
-  proved require extras.tax == 0 or shares.sum(food_cost) > 0
+  proved require (extras.tax == 0 and extras.service == 0) or shares.sum(food_cost) > 0
+  proved require extras.service <= extras.fees
   claim result.sum(total_cost)
     == shares.sum(food_cost) - extras.discount + extras.tax + extras.fees + extras.excess
   claim have_same_food(shares, result)
   claim every share in result { share.discount <= food_cost(share) }
-  claim every share in result[1..] { share.excess == 0 }
+  claim every share in result[1..] { share.service == 0 and share.excess == 0 }
   claim are_handed_out(result, extras) and follow_the_food(result, extras)
-  claim are_fees_fair(result, extras.fees, splits_fees_evenly)
+  claim are_fees_fair(result, extras.fees - result[0].service, splits_fees_evenly)
 
   foods = shares.map(share => share.food())
   prove foods.sum() == shares.sum(food_cost)
   discounts = spread(extras.discount, foods)
   taxes = spread(extras.tax, foods)
-  fees = spread(extras.fees, fee_weights(foods, splits_fees_evenly))
-  full = with_parts(shares, discounts, taxes, fees, extras.excess)
+  service = spread(extras.service, foods)[0]
+  fees = spread(extras.fees - service, fee_weights(foods, splits_fees_evenly))
+  full = with_parts(shares, discounts, taxes, fees, service, extras.excess)
 
   prove every at in 0..full.size { food_cost(full[at]) == foods[at] }
   full
@@ -206,6 +213,7 @@ fn with_parts(
   discounts: [Size],
   taxes: [Size],
   fees: [Size],
+  service: Size,
   excess: Size,
 ) -> List<Share> {
   proved require 0 < shares.size and shares.size == discounts.size == taxes.size == fees.size
@@ -214,6 +222,7 @@ fn with_parts(
     share.discount == discounts[at]
       and share.tax == taxes[at]
       and share.fees == fees[at]
+      and share.service == (if at == 0 { service } else { 0 })
       and share.excess == if at == 0 { excess } else { 0 }
   }
 
@@ -221,7 +230,7 @@ fn with_parts(
   claim result.sum(share => Int(share.tax)) == taxes.sum()
   claim result.sum(share => Int(share.fees)) == fees.sum()
   claim result.sum(total_cost)
-    == shares.sum(food_cost) - discounts.sum() + taxes.sum() + fees.sum() + excess
+    == shares.sum(food_cost) - discounts.sum() + taxes.sum() + fees.sum() + service + excess
 
   var full = List<Share>()
   for at, share in shares {
@@ -230,7 +239,7 @@ fn with_parts(
         - discounts[..at].sum()
         + taxes[..at].sum()
         + fees[..at].sum()
-        + (if at == 0 { 0 } else { excess })
+        + (if at == 0 { 0 } else { service + excess })
     invariant every item: Size { covered_by(full, item) == covered_by(shares[..at], item) }
     invariant full.sum(food_cost) == shares[..at].sum(food_cost)
     invariant full.sum(it => Int(it.tax)) == taxes[..at].sum()
@@ -242,6 +251,7 @@ fn with_parts(
       discount: discounts[at],
       tax: taxes[at],
       fees: fees[at],
+      service: if at == 0 { service } else { 0 },
       excess: if at == 0 { excess } else { 0 },
     })
   }
@@ -260,7 +270,7 @@ spec fn have_same_food(before: [Share], after: [Share]) -> Bool {
     }
 }
 
-// Fees and the tip fall on the people who ate. They're claimed back only if nobody did.
+// The other fees and the tip fall on the people who ate. They're claimed back only if nobody did.
 fn fee_weights(foods: [Size], splits_evenly: Bool) -> List<Size> {
   proved require foods.size > 0
   claim result.size == foods.size and result.sum() > 0

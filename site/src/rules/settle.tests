@@ -44,3 +44,19 @@ test "a total that the lines don't explain is shared, or claimed back if it's di
   expect totals(Bill { ..bill, disputes_excess: true }) == ["refund 400", "Ann 1500", "Bo 500"]
   expect totals(Bill { ..bill, total: 1600 }) == ["refund 0", "Ann 1200", "Bo 400"]
 }
+
+test "the refund has its part of a service charge, and all of it if nothing arrives" {
+  bill = Bill {
+    charges: [eaten_by("Ann", 1500), single(500, :missing)],
+    fees: 700,
+    service: 400,
+    total: 2700,
+  }
+
+  expect totals(bill) == ["refund 600", "Ann 2100"]
+  expect settle(Bill { ..bill, charges: [single(2000, :missing)] }).map(it => (it.service, it.fees))
+    == [(400, 300)]
+
+  // A discount has taken the food, and all but 1.00 of the fees.
+  expect totals(Bill { ..bill, discount: 2600, total: 100 }) == ["refund 25", "Ann 75"]
+}
