@@ -1,6 +1,7 @@
 import ../reading/receipt_reader { read_receipt }
 import ./lunch { owed }
 import ./questions { Session }
+import ./statements
 
 fn basket_of(receipt: Str, said: Str = "", answers: Answers = Answers {}) -> Basket {
   itemize(read_receipt(receipt), chat.read_chat(said).requests, answers)
@@ -94,4 +95,23 @@ test "whatever other teas are on the receipt, a plain one has its own price or n
   } else {
     expect tea.source == :guessed
   }
+}
+
+fn with_fried_rice() -> Session {
+  Session {
+    said: "Ann: pho\nBo: special fried rice",
+    printed: "PHO 12.00\nSPECIAL FRIED RICE 10.00\n  MILD\nTOTAL 22.00",
+  }
+}
+
+test "a dish that's read as a deal can be said to be one dish" {
+  var session = with_fried_rice()
+  expect owed(session.lunch()) == ["Ann 1700", "Bo 500", "refund 0"]
+  session.choose("SPECIAL FRIED RICE is one dish")
+  expect owed(session.lunch()) == ["Ann 1200", "Bo 1000", "refund 0"] and session.topics() == []
+  session.mark_missing("Bo")
+  expect owed(session.lunch()) == ["Ann 1200", "Bo 0", "refund 1000"]
+  expect (statements.refund_request(session.lunch()) else "").contains(
+    "- SPECIAL FRIED RICE (never arrived): $10.00"
+  )
 }
