@@ -115,3 +115,47 @@ test "a dish that's read as a deal can be said to be one dish" {
     "- SPECIAL FRIED RICE (never arrived): $10.00"
   )
 }
+
+// What's printed under a line, and how the same option reads under a plain dish.
+table Under        | in_deal: Str       | in_dish: Str {
+  mild             | "  MILD"           | "  MILD"
+  counted          | "  1 HOT"          | "  1 HOT"
+  refusal          | "  NO ONION"       | "  NO ONION"
+  extra            | "  EXTRA EGG 1.00" | "  EXTRA EGG 1.00"
+  upcharge         | "  SHRIMP +2.00"   | "  + SHRIMP 2.00"
+  counted_upcharge | "  1 TOFU +0.50"   | "  + 1 TOFU 0.50"
+}
+
+type Servings = Int where 1 <= it <= 3
+type Unders = List<Under> where it.size <= 3
+
+test "a deal that's said to be one dish is settled as if it had a plain name" (
+  servings: Servings,
+  unders: Unders,
+  is_missing: Bool,
+) {
+  set_time_limit(120s)
+  rows = Set.of(unders).keys()
+  orders = ["Bo: NAME rice with tofu", "Cy: NAME rice, hot", "Di: NAME rice"].first_items(servings)
+  said = "Ann: pho\n" + orders.join("\n")
+  line = "PHO 12.00\n{servings} NAME RICE {servings}0.00\n  SPICY\n"
+  var deal = Session {
+    said: said.replace("NAME", "special"),
+    printed: line.replace("NAME", "SPECIAL") + rows.map(it => Text(it.in_deal)).join("\n"),
+  }
+
+  var dish = Session {
+    said: said.replace("NAME", "yellow"),
+    printed: line.replace("NAME", "YELLOW") + rows.map(it => Text(it.in_dish)).join("\n"),
+  }
+
+  if is_missing {
+    deal.mark_missing("Bo")
+    dish.mark_missing("Bo")
+  }
+
+  deal.choose("SPECIAL RICE is one dish")
+  expect owed(deal.lunch()) == owed(dish.lunch()) and deal.topics() == dish.topics()
+  expect deal.lunch().entries.map(it => it.item.notes)
+    == dish.lunch().entries.map(it => it.item.notes)
+}
