@@ -23,6 +23,8 @@ pub data Answers {
   prices: Map<Text, Cents> = Map(),
   // The dishes in each deal whose parts the receipt doesn't list.
   parts: Map<Key, List<Text>> = Map(),
+  // The lines that read as deals, but are each one dish with options.
+  dishes: List<Key> = [],
   // The items that formed each offer.
   members: Map<Key, List<Key>> = Map(),
   // The questions that were answered by leaving things as they were, and each `confirmation`.

@@ -18,6 +18,7 @@ pub type Decision =
   | price(name: Text, price: Cents?)
   | add_part(deal: Key, request: Key, dish: Text)
   | remove_parts(deal: Key)
+  | call_one_dish(line: Key, is_one_dish: Bool)
   | form_offer(offer: Key, members: List<Key>)
   | settle(question: Key)
   | explain_gap(GapAnswer)
@@ -59,6 +60,10 @@ pub fn apply(edit answers: Answers, decision: Decision, lines: Map<Key, Look>) {
       answers.parts.get_or_insert(deal, []).push(dish)
     }
     :remove_parts(deal) => _ = answers.parts.swap_remove(deal)
+    :call_one_dish(line, is_one_dish) => {
+      answers.dishes.retain(key => key != line)
+      if is_one_dish { answers.dishes.push(line) }
+    }
     :form_offer(offer, members) => answers.members[offer] = members
     :settle(question) => answers.settled.push(question)
     :explain_gap(gap) => answers.gap = gap

@@ -34,6 +34,7 @@ type Event =
   | share(Pick, Pick)
   | pair(Pick, Pick)
   | price(Pick, Cents)
+  | regroup(Pick)
 
 fn one_of(texts: [Str], pick: Pick) -> Text { texts[pick % texts.size] }
 
@@ -56,6 +57,15 @@ fn decision_for(event: Event, session: Session) -> Decision? {
       :confirm(key, targets[pick % targets.size].item)
     }
     :price(pick, cents) => :price(lunch.entries[pick % targets.size].item.name, cents)
+    :regroup(pick) => {
+      entry = lunch.entries[pick % targets.size]
+      if entry.item.dish_line is some(line) { return :call_one_dish(line, false) }
+      if lunch.lists_parts(entry) {
+        :call_one_dish((try lunch.bundle_of(entry)).key, true)
+      } else {
+        none
+      }
+    }
     else => none
   }
 }
@@ -78,15 +88,18 @@ test "after any pastes and answers, the page can draw every line, and no mark is
         before = session.lunch().entries.map(entry => entry.item)
         session.decide(decision)
 
-        // An answer changes no line's key, unless it opens up a deal.
+        // An answer changes no line's key, unless it opens up a deal or regroups one.
         after = session.lunch().entries.map(entry => entry.item)
-        expect decision is :add_part(_, _, _) or after.map(it => it.key) == before.map(it => it.key)
+        expect decision is :add_part(_, _, _) | :call_one_dish(_, _)
+          or after.map(it => it.key) == before.map(it => it.key)
       }
     }
 
     session.printed = rows.join("\n")
     lunch = session.lunch()
-    keys = lunch.entries.map(entry => entry.item.key) + lunch.deals.map(deal => deal.key)
+    keys = lunch.entries.map(entry => entry.item.key)
+      + lunch.deals.map(deal => deal.key)
+      + Set.of(lunch.entries.filter_map(entry => entry.item.dish_line)).keys()
     expect Set.of(keys).size == keys.size and Set.of(keys) == Set.of(lunch.lines.keys())
     expect diagram.lay_out(lunch).threads.size == lunch.entries.count(it => it.pair is not none)
     expect session.answers.marks.count((_, mark) => mark == :missing)

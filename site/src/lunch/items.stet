@@ -12,14 +12,15 @@ import ../rules/spread { even_parts }
 import ./answers { Answers, Key, KeyBook }
 import ./extras { hand_out }
 import ./looks { Look }
-import ./units { Unit, Wishes, units_in, wished_on }
+import ./units { Unit, Wishes, helpings_of, units_in, wished_on }
 
 // Where a separate price came from. `elsewhere` is another line of the same receipt.
 pub type PriceSource = printed | elsewhere | typed | guessed
 
 // `purchase` is a position in the receipt's purchases, and `deal` is one in the deals. `notes`
 // has the options that are printed under the item. `menu_price` is its `price` without any odd cent
-// or estimate, neither of which makes it a dearer helping.
+// or estimate, neither of which makes it a dearer helping. `dish_line` is the key of its line, if
+// that reads as a deal and the payer has said that it's one dish.
 pub data Item {
   key: Key,
   name: Text,
@@ -30,6 +31,7 @@ pub data Item {
   source: PriceSource = :printed,
   purchase: Size,
   deal: Size? = none,
+  dish_line: Key? = none,
 }
 
 // A bundle has one price for all of its parts. An offer takes a saving off items at full price.
@@ -100,13 +102,20 @@ pub fn itemize(
   offers = receipt.offers.map(offer => Look { name: offer.name, price: offer.saving })
   var basket = Basket {}, book = KeyBook(answers)
   keys = book.keys_for(sold.map(unit => unit.look()) + offers)
-  prices = PriceList { known: known_prices(receipt), typed: answers.prices }
+  var purchases = copy receipt.purchases
+  for at, unit in sold {
+    if answers.dishes.has(keys[at]) { purchases[unit.position] = unit.purchase.as_one_dish() }
+  }
+
+  prices = PriceList { known: known_prices(purchases), typed: answers.prices }
   for at, unit in sold {
     invariant is_from(basket.items, receipt.purchases.size)
     invariant cost_of(basket) == sold[..at].sum(it => Int(it.price))
 
     key = keys[at]
-    if not unit.purchase.parts.is_empty() {
+    if not unit.purchase.parts.is_empty() and answers.dishes.has(key) {
+      basket.add_one_dish(edit book, key, unit, wishes)
+    } else if not unit.purchase.parts.is_empty() {
       parts = main_dish(unit.purchase, requests) + unit.purchase.parts
       bundle = Purchase { ..copy unit.purchase, parts }
       basket.add_bundle(edit book, key, bundle, unit, prices, wishes)
@@ -161,7 +170,21 @@ fn opened_up(unit: Unit, dishes: [Text], requests: [Request]) -> Purchase {
   Purchase { ..bundle, parts }
 }
 
-fn Basket.add_single(edit self, key: Key, unit: Unit) {
+// Its helpings get their keys under the line's, as a deal's parts do.
+fn Basket.add_one_dish(edit self, edit book: KeyBook, key: Key, unit: Unit, wishes: Wishes) {
+  claim every size: Size {
+    if is_from(old @items, size) and unit.position < size { is_from(@items, size) }
+  }
+
+  claim cost_of(self) == cost_of(old self) + unit.price
+
+  dish = Purchase { ..unit.purchase.as_one_dish(), amount: unit.price }
+  helpings = helpings_of(dish, unit.position, wishes)
+  keys = book.keys_for(helpings.map(helping => Look { ..helping.look(), deal: key }))
+  for at, helping in helpings { @add_single(keys[at], helping, dish_line: key) }
+}
+
+fn Basket.add_single(edit self, key: Key, unit: Unit, take dish_line: Key? = none) {
   claim every size: Size {
     if is_from(old @items, size) and unit.position < size { is_from(@items, size) }
   }
@@ -176,6 +199,7 @@ fn Basket.add_single(edit self, key: Key, unit: Unit) {
     price: unit.price,
     menu_price: unit.menu_price,
     purchase: unit.position,
+    dish_line,
   })
 
   proof deals_cost_the_same(old @items, @items, @deals)
@@ -321,9 +345,9 @@ fn PriceList.of(self, part: Part, purchase: Purchase) -> (Size, PriceSource) {
   (nearest.price, :elsewhere)
 }
 
-fn known_prices(receipt: Receipt) -> List<Known> {
+fn known_prices(purchases: [Purchase]) -> List<Known> {
   var known = List<Known>()
-  for purchase in receipt.purchases {
+  for purchase in purchases {
     for part in purchase.parts {
       price = purchase.listed_price(part) else continue
       known.push(Known { dish: price_key(part.name), covers: unpriced_terms(part.options), price })

@@ -159,3 +159,24 @@ test "a deal that's said to be one dish is settled as if it had a plain name" (
   expect deal.lunch().entries.map(it => it.item.notes)
     == dish.lunch().entries.map(it => it.item.notes)
 }
+
+test "a mark on any part goes to the whole dish, and back to all of its parts" {
+  var session = with_fried_rice()
+  lunch = session.lunch()
+  session.decide(:mark(lunch.target(lunch.entries[each(1, 2)]), :missing))
+  for is_one_dish in [true, false, true] {
+    session.decide(:call_one_dish("SPECIAL FRIED RICE#1", is_one_dish))
+    expect owed(session.lunch()) == ["Ann 1200", "Bo 0", "refund 1000"] and session.topics() == []
+  }
+}
+
+test "the answer stays with its line, and the payer is told if that's renamed" {
+  var session = with_fried_rice()
+  session.choose("SPECIAL FRIED RICE is one dish")
+  session.printed = "SPECIAL FRIED RICE 12.00\n  HOT\nPHO 12.00\nSPECIAL FRIED RICE 11.00\n  MILD"
+  expect session.lunch().entries.map(entry => entry.item.name)
+    == ["FRIED RICE", "HOT", "PHO", "SPECIAL FRIED RICE"]
+  session.printed = "PHO 12.00\nSPECIAL RICE 10.00\n  MILD"
+  expect session.questions()[0].text
+    .starts_with("You said that SPECIAL FRIED RICE was one dish, but")
+}

@@ -11,6 +11,11 @@ pub fn about_lost_answers(lunch: Lunch, answers: Answers) -> List<Question> {
     asked.push(about_lost_answer("lost answer/{key}", said_of(key, answers)))
   }
 
+  for key in answers.dishes {
+    if lunch.lines.has(key) { continue }
+    asked.push(about_lost_answer("lost dish/{key}", "{name_of(key, answers)} was one dish"))
+  }
+
   for name, price in answers.prices {
     if lunch.entries.any(entry => entry.item.name == name) { continue }
     asked.push(about_lost_answer("lost price/{name}/{price}", "{name} costs {lunch.show(price)}"))

@@ -72,11 +72,11 @@ pub fn work_out(take chat: Chat, take receipt: Receipt, answers: Answers) -> Lun
   claim result.ledger.total == (old receipt).total()
   claim every entry in result.entries { entry.mark == answers.marks.get(entry.item.key) }
 
-  wishes = if receipt.purchases.any(extras.may_combine) {
-    wishes_for(receipt, chat.requests)
-  } else {
-    Map()
-  }
+  may_combine = receipt.purchases.any(
+    it => extras.may_combine(it)
+      or (not answers.dishes.is_empty() and extras.may_combine(it.as_one_dish()))
+  )
+  wishes = if may_combine { wishes_for(receipt, chat.requests, answers) } else { Map() }
 
   basket = items.itemize(receipt, chat.requests, answers, wishes)
   helpings.note_toppings(edit chat.requests, basket.items)
@@ -126,9 +126,10 @@ fn people_in(chat: Chat, entries: [Entry], answers: Answers) -> List<Person> {
 }
 
 // A trial pairing shows which options belong together. It leaves out the order of speaking and the
-// payer's answers, so that neither changes what's on an item.
-fn wishes_for(receipt: Receipt, take requests: List<Request>) -> Wishes {
-  basket = items.itemize(receipt, requests, Answers {})
+// payer's answers, so that neither changes what's on an item, apart from which lines are one dish.
+fn wishes_for(receipt: Receipt, take requests: List<Request>, answers: Answers) -> Wishes {
+  only_dishes = Answers { dishes: answers.dishes, lines: answers.lines, gone: answers.gone }
+  basket = items.itemize(receipt, requests, only_dishes)
   helpings.note_toppings(edit requests, basket.items)
   by_name = requests.sorted_by(request => (request.speaker[..], request.dish[..]))
   var wishes: Wishes = Map()
@@ -183,6 +184,13 @@ pub fn Lunch.bundle_of(self, entry: Entry) -> read Deal? {
 
   deal = @deals[try entry.item.deal]
   if deal.terms is :bundle(_) { deal } else { none }
+}
+
+// Whether the till printed parts under an entry's line, which may only be a dish's options.
+pub fn Lunch.lists_parts(self, entry: Entry) -> Bool {
+  proved require @entries.has(entry)
+
+  not @receipt.purchases[entry.item.purchase].parts.is_empty()
 }
 
 // A request for a whole deal is pinned to the item that it named, and the deal's other parts follow

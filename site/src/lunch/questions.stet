@@ -124,15 +124,21 @@ fn about_leftover(lunch: Lunch, entry: Entry) -> Question? {
   (item, target) = (entry.item, lunch.target(entry))
   if not entry.is_leftover() or (item.price == 0 and item.source != :guessed) { return none }
   price = if item.source == :guessed { "" } else { " ({lunch.show(item.price)})" }
+  var choices = lunch.people.map(person => choice(person, :share(target, [person]))) + [
+    choice("Everyone", :share(target, lunch.diners())),
+    Choice { label: "A few people…", outcome: :open_item(item.key) },
+    choice("Nobody, claim it back", :mark(target, :unordered)),
+  ]
+
+  if lunch.bundle_of(entry) is some(deal) and lunch.lists_parts(entry) {
+    choices.push(choice("{deal.name} is one dish", :call_one_dish(deal.key, true)))
+  }
+
   Question {
     id: "leftover/{item.key}",
     topic: :leftover,
     text: "Nobody asked for {item.name}{price}. Who had it?",
-    choices: lunch.people.map(person => choice(person, :share(target, [person]))) + [
-      choice("Everyone", :share(target, lunch.diners())),
-      Choice { label: "A few people…", outcome: :open_item(item.key) },
-      choice("Nobody, claim it back", :mark(target, :unordered)),
-    ],
+    choices,
     item: item.key,
   }
 }

@@ -3,6 +3,7 @@ import ./decisions { Decision }
 import ./example
 import ./question { Topic }
 import ./lunch { lunch_of, owed }
+import ./saved { Saved }
 
 pub data Session { said: Text, printed: Text, answers: Answers = Answers {} }
 
@@ -17,8 +18,9 @@ pub fn Session.labels(self) -> List<Text> {
 }
 
 pub fn Session.decide(edit self, decision: Decision) {
-  lines = @lunch().lines
-  decisions.apply(edit @answers, decision, lines)
+  var saved = Saved { chat: @said, receipt: @printed, answers: @answers }
+  saved.decide(decision, @lunch().lines)
+  @answers = saved.answers
 }
 
 pub fn Session.choose(edit self, label: Str) {

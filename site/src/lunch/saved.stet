@@ -1,8 +1,12 @@
 // What the browser keeps of a lunch: the two texts, and the answers that were given about them.
 import json { Json }
+import ../reading/chat { read_chat }
+import ../reading/receipt_reader { read_receipt }
 import ./answers { Answers, Key }
 import ./decisions { Decision }
 import ./looks { Look }
+import ./lunch { Lunch, work_out }
+import ./regrouping { move_marks }
 
 pub data Texts { chat: Text, receipt: Text }
 
@@ -52,7 +56,16 @@ pub fn Saved.decide(edit self, decision: Decision, lines: Map<Key, Look>) {
   if @may_be_new_lunch() { return }
   before = copy @answers
   decisions.apply(edit @answers, decision, lines)
+  if decision is :call_one_dish(line, _) {
+    (was, now) = (@lunch_with(before), @lunch_with(@answers))
+    move_marks(edit @answers, line, was, now)
+  }
+
   if not @answers.say_the_same(before) { @answered_for = none }
+}
+
+fn Saved.lunch_with(self, answers: Answers) -> Lunch {
+  work_out(read_chat(@chat), read_receipt(@receipt), answers)
 }
 
 pub fn Saved.say_which_lunch(edit self, is_new: Bool) {

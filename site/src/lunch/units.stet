@@ -39,7 +39,7 @@ pub fn units_in(purchases: [Purchase], wishes: Wishes) -> List<Unit> {
   units
 }
 
-fn helpings_of(purchase: Purchase, position: Size, wishes: Wishes) -> List<Unit> {
+pub fn helpings_of(purchase: Purchase, position: Size, wishes: Wishes) -> List<Unit> {
   claim every unit in result { unit.position == position }
   claim result.sum(unit => Int(unit.price)) == purchase.amount
 

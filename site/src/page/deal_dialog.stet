@@ -19,7 +19,15 @@ pub view DealDialog(lunch: Lunch, position: Size) {
     state.decide(:remove_parts(key))
   }
 
+  fn make_one_dish(key: Key) {
+    opened.close()
+    state.decide(:call_one_dish(key, true))
+  }
+
   deal = lunch.deals[position]
+  lists_parts = lunch.entries.any(
+    entry => lunch.bundle_of(entry)?.key == deal.key and lunch.lists_parts(entry)
+  )
 
   <dialog.Dialog class="editor" aria-labelledby="editor-title" on.close={opened.close()}>
     <h2 id="editor-title">{deal.name}</h2>
@@ -40,7 +48,13 @@ pub view DealDialog(lunch: Lunch, position: Size) {
         on.change={state.decide(:form_offer(deal.key, value))}
       />
     }
+    if lists_parts {
+      <p class="muted">"If it's really one dish, the lines under it are its options."</p>
+    }
     <footer>
+      if lists_parts {
+        <button type="button" on.click={make_one_dish(deal.key)}>"It's one dish"</button>
+      }
       // Closing it up would drop its parts' marks, so those have to be taken off first.
       if state.answered.parts.has(deal.key)
           and lunch.parts_of(position).all(it => it.mark is none) {

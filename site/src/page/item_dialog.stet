@@ -26,6 +26,11 @@ table arrival_of(mark: Mark?) -> Arrival {
 pub view ItemDialog(lunch: Lunch, entry: Entry) {
   require lunch.entries.has(entry)
 
+  fn make_deal(line: Key) {
+    opened.close()
+    state.decide(:call_one_dish(line, false))
+  }
+
   <dialog.Dialog class="editor" aria-labelledby="editor-title" on.close={opened.close()}>
     <h2 id="editor-title">{entry.item.name}</h2>
     <Arrivals lunch={lunch} entry={entry}/>
@@ -50,7 +55,12 @@ pub view ItemDialog(lunch: Lunch, entry: Entry) {
       />
     }
     if lunch.bundle_of(entry) is not none { <SeparatePrice entry={entry}/> }
-    <footer><button type="button" class="primary" on.click={opened.close()}>"Done"</button></footer>
+    <footer>
+      if entry.item.dish_line is some(line) {
+        <button type="button" on.click={make_deal(line)}>"Make it a deal again"</button>
+      }
+      <button type="button" class="primary" on.click={opened.close()}>"Done"</button>
+    </footer>
   </dialog.Dialog>
 }
 

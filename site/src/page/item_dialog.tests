@@ -100,3 +100,20 @@ test "a dialog closes if another tab takes its line away" {
   other.type("The receipt", "PHO 10.00")
   expect tab.count(role(:dialog)) == 0
 }
+
+test "any deal with parts can be made one dish, and a deal again after a reload" {
+  tab = open_lunch(
+    "Ann: pho\nBo: special fried rice",
+    "PHO 12.00\nSPECIAL FRIED RICE 10.00\n  MILD",
+  )
+  tab.click(css(".deal .opener"))
+  tab.click("It's one dish")
+  expect states(tab) == ["Ann", "Bo · MILD"] and tab.is_visible("No questions left")
+  tab.reload()
+  tab.click("SPECIAL FRIED RICE for Bo, $10.00")
+  tab.click("Make it a deal again")
+  expect states(tab) == ["Ann", "Bo", "Whose is it?"] and tab.count(role(:dialog)) == 0
+  tab.click("SPECIAL FRIED RICE is one dish")
+  tab.click("Never arrived: SPECIAL FRIED RICE for Bo")
+  expect refund(tab) == "$10.00"
+}

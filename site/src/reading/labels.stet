@@ -57,7 +57,8 @@ fn totals_an_extra(words: [Text]) -> Bool {
   extras > 0 and rest.size == extras + 1
 }
 
-// A fee or a gratuity with a percentage was charged on the food. A tip wasn't, however it's figured.
+// A fee or a gratuity with a percentage was charged on the food. A tip wasn't, however it's
+// figured.
 pub fn is_on_food(fee: Str) -> Bool {
   words = words_of(fee)
   (fee.has('%') or has_any(words, ["pct", "percent"])) and not has_any(words, ["tip", "tips"])

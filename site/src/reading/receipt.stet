@@ -8,10 +8,12 @@ pub data Option { name: Text, count: Quantity? = none, cost: Size = 0 }
 // How many of a line's items have this option.
 pub fn Option.reach(self, quantity: Size) -> Size { min(@count else quantity, quantity) }
 
-// Something that's listed under a meal deal. `amount` is for all of its `quantity`.
+// Something that's listed under a meal deal. `amount` is for all of its `quantity`, which
+// `is_counted` if it was printed.
 pub data Part {
   name: Text,
   quantity: Quantity = 1,
+  is_counted: Bool = false,
   amount: Amount? = none,
   options: List<Option> = [],
 }
@@ -49,6 +51,18 @@ pub fn Purchase.charged(self) -> Size {
 
 fn Purchase.upcharge_on(self, part: Part) -> Size {
   if part.amount is some(amount) and @is_upcharge(amount) { amount.cents } else { 0 }
+}
+
+// The same line, with its parts as options.
+pub fn Purchase.as_one_dish(self) -> Purchase {
+  claim result.parts.is_empty() and result.amount == charged_for(self)
+
+  under = @parts.flat_map(part => {
+    count: Quantity? = if part.is_counted { part.quantity } else { none }
+    [Option { name: part.name, count, cost: @upcharge_on(part) }] + part.options
+  })
+
+  Purchase { ..copy self, amount: @charged(), options: @options + under, parts: [] }
 }
 
 pub spec fn charged_for(purchase: Purchase) -> Int {

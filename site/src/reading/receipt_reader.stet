@@ -40,7 +40,12 @@ fn Reader.add(edit self, row: Row) {
     :food => if not @is_totaled { @add_food(row, amount) }
     :discount => @add_discount(row, amount.cents)
     :tax => @add_extra(Extra { name: row.name, kind: :tax, amount: amount.cents })
-    :fee | :tip => @add_extra(Extra { name: row.name, kind: :fee, amount: amount.cents, is_on_food: labels.is_on_food(row.name) })
+    :fee | :tip => @add_extra(Extra {
+      name: row.name,
+      kind: :fee,
+      amount: amount.cents,
+      is_on_food: labels.is_on_food(row.name),
+    })
     :total => @add_total(amount.cents)
     :remark => {}
   }
@@ -121,7 +126,13 @@ fn Reader.add_part(edit self, row: Row) {
   @has_nested = @has_nested or @is_nested(row)
   edit purchase = @last_purchase()
   if not labels.is_option(row.name) {
-    purchase.parts.push(Part { name: row.name, quantity: row.quantity else 1, amount: row.amount })
+    purchase.parts.push(Part {
+      name: row.name,
+      quantity: row.quantity else 1,
+      is_counted: row.quantity is not none,
+      amount: row.amount,
+    })
+
     return
   }
 
