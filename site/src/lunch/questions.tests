@@ -215,3 +215,17 @@ test "a full name means that person, and a first name that two have is asked abo
     }
   }
 }
+
+test "a second receipt is left out, and the page says so" {
+  var session = Session {
+    said: "Ann: pho\nBo: burger\nCy: latte",
+    printed: "PHO 12.00\nBURGER 10.00\nTIP 4.40\nTOTAL 26.40\nBEAN CAFE\nLATTE 5.00\nTIP 1.00\nTOTAL 6.00",
+  }
+
+  expect session.lunch().ledger.total == 2640
+  expect owed(session.lunch()) == ["Ann 1440", "Bo 1200", "Cy 0", "refund 0"]
+  expect session.questions()[0].text
+    == "Food after the total was left out, starting with LATTE. A lunch has one receipt."
+  for label in ["Leave it out", "Never charged"] { session.choose(label) }
+  expect session.topics() == []
+}
