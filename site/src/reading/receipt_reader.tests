@@ -137,6 +137,18 @@ fn Till.footer(self, footer: Footer) -> Text {
   }
 }
 
+fn Till.printed(self, dish: Str, tax: Str = "TAX") -> Text {
+  (tip, total) = (priced("TIP", @tip), priced("TOTAL", @paid()))
+  untipped = priced("TOTAL", @food + @tax)
+  top = if @has_total_on_top { copy total } else { "" }
+  top + priced(dish, @food) + priced(tax, @tax) + match @tip_place {
+    :nowhere => copy total
+    :above_total => tip + total
+    :below_total => untipped + tip
+    :before_new_total => untipped + tip + total
+  }
+}
+
 test "however a till lays out its tip and its footer, the total is what was paid" (
   till: Till,
   footer: Footer,
@@ -144,19 +156,29 @@ test "however a till lays out its tip and its footer, the total is what was paid
   // A tip with no total after it can't be told from the suggestions that follow.
   if till.tip_place == :below_total and footer is :suggestions | :suggestions_with_totals { return }
 
-  (tip, total) = (priced("TIP", till.tip), priced("TOTAL", till.paid()))
-  untipped = priced("TOTAL", till.food + till.tax)
-  top = if till.has_total_on_top { copy total } else { "" }
   for tax in ["TAX", "Total tax", "Total sales tax 8%"] {
-    text = top + priced("PHO", till.food) + priced(tax, till.tax) + match till.tip_place {
-      :nowhere => copy total
-      :above_total => tip + total
-      :below_total => untipped + tip
-      :before_new_total => untipped + tip + total
-    }
-
-    receipt = read_receipt(text + till.footer(footer))
+    receipt = read_receipt(till.printed("PHO", tax: tax) + till.footer(footer))
     expect (receipt.total(), receipt.sum_of(:fee), receipt.gap()) == (till.paid(), till.tipped(), 0)
+  }
+}
+
+fn figures_of(text: Str) -> (Size, List<Purchase>, List<Extra>, Currency) {
+  receipt = read_receipt(text)
+  (receipt.total(), receipt.purchases, receipt.extras, receipt.currency)
+}
+
+test "nothing on a second receipt changes any figure" (
+  first: Till,
+  footer: Footer?,
+  second: Till,
+  its_footer: Footer,
+) {
+  alone = "PHO REAL £\n" + first.printed("PHO") + (footer.map(it => first.footer(it)) else "")
+
+  // The page doesn't know that a cortado is a drink.
+  for (heading, dish) in [("BEAN CAFE\n", "LATTE"), ("", "LATTE"), ("BEAN CAFE\n", "CORTADO")] {
+    more = heading + second.printed("{dish} $") + second.footer(its_footer)
+    expect (more, figures_of(alone + more)) == (more, figures_of(alone))
   }
 }
 
