@@ -23,6 +23,20 @@ pub fn about_gap(lunch: Lunch, answers: Answers) -> Question? {
   Question { id: "gap", topic: :gap, text, choices }
 }
 
+pub fn about_left_out(lunch: Lunch) -> Question? {
+  food = try lunch.receipt.left_out
+  id = "left out/{food}"
+  Question {
+    id,
+    topic: :left_out,
+    text: "Food after the total was left out, starting with {food}. A lunch has one receipt.",
+    choices: [
+      Choice { label: "Check what I pasted", outcome: :open_paste },
+      choice("Leave it out", :settle(id)),
+    ],
+  }
+}
+
 // What the receipt calls an entry, and what it costs there. For someone who asked for a whole deal,
 // that's the deal's line.
 data Line { entry: Size, name: Text, price: Size, label: Text, details: List<Text> }

@@ -25,6 +25,7 @@ pub table Topic | title: Str {
   offer         | "Meal deal"
   price         | "Deal price"
   overcharge    | "Dearer than its parts"
+  left_out      | "A second receipt?"
   gap           | "Doesn't add up"
 }
 

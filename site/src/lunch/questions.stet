@@ -7,7 +7,9 @@ import ./complaints { about_complaint }
 import ./decisions { Target }
 import ./lost_answers { about_lost_answers }
 import ./lunch { Entry, Lunch }
-import ./price_questions { about_gap, about_helpings, about_offer, about_overcharge, about_price }
+import ./price_questions {
+  about_gap, about_helpings, about_left_out, about_offer, about_overcharge, about_price,
+}
 import ./question { Choice, Question, choice }
 
 // More likely substitutes than this would crowd a question.
@@ -15,6 +17,7 @@ const most_substitutes = 4
 
 pub fn open_questions(lunch: Lunch, answers: Answers) -> List<Question> {
   var asked = List<Question?>()
+  asked.push(about_left_out(lunch))
   asked.push(about_gap(lunch, answers))
   for question in about_lost_answers(lunch, answers) { asked.push(question) }
   for question in about_helpings(lunch) { asked.push(question) }

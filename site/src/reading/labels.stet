@@ -28,6 +28,13 @@ const tips = vocabulary.set_of("grat gratuity tip")
 const totals = vocabulary.set_of("balance charged due paid payable total ttl")
 const qualifiers = vocabulary.set_of("and charge local sales state")
 
+// A card slip or a tax summary has these words, on rows that could otherwise be food.
+const payments = vocabulary.set_of("""
+  amex amount amt approved auth authorised authorized base bill card cash cashback check chip
+  contactless credit debit discover earned eftpos goods gross interac maestro mastercard net pay
+  payment purchase sale sales transaction upi venmo visa
+  """)
+
 // An option describes the dish above it, and isn't a dish itself.
 const option_starts = vocabulary.set_of(
   "add easy ex extra hold less light lite no note sub upgrade upsize w with without wo xtra"
@@ -63,6 +70,8 @@ pub fn is_on_food(fee: Str) -> Bool {
   words = words_of(fee)
   (fee.has('%') or has_any(words, ["pct", "percent"])) and not has_any(words, ["tip", "tips"])
 }
+
+pub fn is_about_payment(name: Str) -> Bool { has_any(words_of(name), payments) }
 
 pub fn says_included(name: Str) -> Bool {
   has_any(words_of(name), ["inc", "incl", "included", "includes"])

@@ -78,6 +78,7 @@ pub type ExtraKind = discount | tax | included_tax | fee
 // A fee `is_on_food` if it's a percentage of that, as a service charge is.
 pub data Extra { name: Text, kind: ExtraKind, amount: Cents, is_on_food: Bool = false }
 
+// `left_out` names the first food on a second receipt, if one was pasted under this.
 pub data Receipt {
   shop: Text? = none,
   reference: Text? = none,
@@ -86,6 +87,7 @@ pub data Receipt {
   offers: List<Offer> = [],
   extras: List<Extra> = [],
   printed_total: Size? = none,
+  left_out: Text? = none,
 }
 
 pub fn Receipt.sum_of(self, kind: ExtraKind) -> Size {

@@ -5,6 +5,7 @@ import ./labels
 import ./likeness
 import ./receipt { Extra, Offer, Option, Part, Purchase, Receipt }
 import ./rows { Amount, Row }
+import ./second_receipt
 import ./vocabulary
 import ./words { has_any, mentions_deal, words_of }
 
@@ -20,11 +21,43 @@ type Reader {
   claim @open is none or @receipt.purchases.size > 0
 
 pub fn read_receipt(text: Str) -> Receipt {
-  var reader = Reader { receipt: Receipt { currency: Currency.used_in(text) } }
-  for row in rows.read_rows(text) { reader.add(row) }
+  all = rows.read_rows(text)
+  (receipt, more) = read_first(all, Currency.used_in(text))
+  food = more else return receipt
+  end = second_receipt.start_of(all, food)
+  own_text = text.lines().first_items(all[end].line).join("\n")
+  Receipt { ..read_first(all[..end], Currency.used_in(own_text)).0, left_out: all[food].name }
+}
+
+// Reads as far as any food after the total, and gives that row's position too. If the total is on
+// top, that's food which comes once the lines have reached it, and which spoils their sum.
+pub fn read_first(all: [Row], currency: Currency = :dollar) -> (Receipt, Size?) {
+  claim if result.1 is some(at) { at < all.size }
+
+  var reader = Reader { receipt: Receipt { currency } }
+  var after_total: Size? = none, beyond_total: Size? = none, total_at = 0
+  for at, row in all {
+    if not reader.is_totaled { total_at = at }
+    if reader.is_totaled and second_receipt.is_food(row, all[total_at..at], reader.receipt) {
+      after_total = at
+      break
+    }
+
+    if beyond_total is none and reader.is_beyond_total(row) { beyond_total = at }
+    reader.add(row)
+  }
+
   add_footer(edit reader.receipt, reader.late)
   note_included_tax(edit reader.receipt)
-  reader.receipt
+  more = if reader.receipt.gap() == 0 { after_total } else { beyond_total else after_total }
+  (reader.receipt, more)
+}
+
+fn Reader.is_beyond_total(self, row: Row) -> Bool {
+  @receipt.printed_total is not none
+    and not (@is_totaled or @receipt.purchases.is_empty() or @is_nested(row))
+    and row.label() == :food
+    and (@receipt.gap() == 0 or @receipt.gap() == -@receipt.sum_of(:tax))
 }
 
 fn Reader.add(edit self, row: Row) {

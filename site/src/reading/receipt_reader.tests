@@ -177,9 +177,42 @@ test "nothing on a second receipt changes any figure" (
 
   // The page doesn't know that a cortado is a drink.
   for (heading, dish) in [("BEAN CAFE\n", "LATTE"), ("", "LATTE"), ("BEAN CAFE\n", "CORTADO")] {
+    // With no heading, a total straight under the first's tip is that one's, if it's the same.
+    if heading.is_empty() and second.has_total_on_top and second.paid() == first.food + first.tax {
+      continue
+    }
+
     more = heading + second.printed("{dish} $") + second.footer(its_footer)
     expect (more, figures_of(alone + more)) == (more, figures_of(alone))
+    expect read_receipt(alone + more).left_out == dish and read_receipt(alone).left_out is none
   }
+}
+
+test "a second receipt is left out from wherever it starts" {
+  for (first, second) in [
+    ("PHO 20.00\nTOTAL 20.00\n", "BEAN CAFE\nTotal 6.00\nTip 1.00\nLATTE 5.00"),
+    ("PHO 20.00\nTOTAL 20.00\nTIP 3.00\n", "TIP 1.00\nLATTE 5.00\nTOTAL 6.00"),
+    ("PHO 20.00\nTOTAL 20.00\nTIP 3.00\n", "LATTE 5.00\nTIP 1.00"),
+    ("PHO 20.00\nTOTAL 20.00\n", "LATTE 20.00\nTIP 3.00\nTOTAL 23.00\nTEA 2.00\nTOTAL 2.00"),
+    ("Total 23.00\nPHO 20.00\nTAX 3.00\n", "LATTE 5.00\nTIP 1.00\nTOTAL 6.00"),
+    ("Total 23.00\nPHO 20.00\nTAX 3.00\n", "Total 6.00\nLATTE 5.00\nTIP 1.00"),
+    ("Total 20.00\nPHO 20.00\nVAT 3.33\n", "Total 6.00\nLATTE 5.00\nTIP 1.00"),
+    ("COMBO 9.00\n  1x PHO\n  1x TEA\nTOTAL 9.00\n", "LATTE\n$5.00\nTotal\n$5.00"),
+  ] {
+    expect (first, read_receipt(first + second))
+      == (first, Receipt { ..read_receipt(first), left_out: "LATTE" })
+  }
+}
+
+test "a card slip's rows aren't food, and neither is a dish that a later discount pays for" {
+  for row in [
+    "SALE 22.00", "Base amt 20.00", "VISA CHIP 22.00", "SWISH 22.00", "CREDIT 10.00", "18% 3.96",
+  ] {
+    receipt = read_receipt("PHO 20.00\nTAX 2.00\nTOTAL 22.00\n{row}\nTIP 3.00")
+    expect (row, receipt.total(), receipt.left_out) == (row, 2500, none)
+  }
+
+  expect bought("Total 20.00\nPHO 20.00\nTEA 3.00\nPROMO -3.00") == ["1 PHO 2000", "1 TEA 300"]
 }
 
 test "a void takes off the items that it's for, and leaves the others' prices" {

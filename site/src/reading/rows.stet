@@ -1,7 +1,7 @@
 // Takes each printed row of a receipt apart into a quantity, a name and an amount.
 import unicode
 import ../rules/money { Cents }
-import ./labels
+import ./labels { Label }
 import ./words { words_of }
 
 pub type Quantity = Int where 1 <= it <= 99
@@ -13,6 +13,7 @@ pub data Amount { cents: Cents, sign: Sign }
 // A bullet counts toward `indent`, since it also puts a row under the one above. A row `is_counted`
 // if its quantity is plainly that, as in "2x", and couldn't be the number in a street address.
 // `included` is what an option adds to the price of its dish, if that price already covers it.
+// `line` is where its name is, among the text's lines.
 pub data Row {
   name: Text,
   quantity: Quantity?,
@@ -21,6 +22,7 @@ pub data Row {
   is_added: Bool,
   is_counted: Bool,
   included: Cents = 0,
+  line: Size = 0,
 }
 
 const bullets = ["-", "+", "*", ">", "•", "·", "–"]
@@ -28,7 +30,7 @@ const times_signs = ["x", "X", "×"]
 
 pub fn read_rows(text: Str) -> List<Row> {
   var rows = List<Row>()
-  for line in text.lines() { add_row(edit rows, read_row(line)) }
+  for at, line in text.lines() { add_row(edit rows, Row { ..read_row(line), line: at }) }
   rows
 }
 
@@ -46,18 +48,27 @@ fn add_row(edit rows: List<Row>, take row: Row) {
   }
 }
 
+// It's none if the row has no name or no price.
+pub fn Row.label(self) -> Label? {
+  amount = try @amount
+  if @name.is_empty() { none } else { labels.label_of(@name, amount.sign == :minus) }
+}
+
 fn Row.is_only_quantity(self) -> Bool {
   @name.is_empty() and @amount is none and @quantity is not none
 }
 
-// The row that a lone price belongs to. That's the dish, even if its options come in between.
+// The row that a lone price belongs to. That's the dish, even if its options come in between,
+// but not if a total does.
 fn unpriced_row(rows: [Row]) -> Int? {
   claim if result is some(at) { 0 <= at < rows.size }
 
   last = try rows.find_last_where(row => not row.name.is_empty())
   start = (rows.find_last_where(row => row.is_counted and row.amount is not none) else -1) + 1
   is_food = labels.label_of(rows[last].name, false) == :food
-  if is_food and rows[start..].find_where(row => row.is_counted) is some(dish) {
+  if is_food
+      and rows[start..].find_where(row => row.is_counted) is some(dish)
+      and not rows[start + dish..].any(row => row.label() == :total) {
     return start + dish
   }
 
