@@ -1,5 +1,6 @@
 import ./lunch { owed }
 import ./questions { Session }
+import ./statements { refund_request }
 
 test "a deal that doesn't list its burger isn't claimed back without a question" {
   session = Session {
@@ -85,4 +86,27 @@ test "a part can be said to be free" {
 
   session.choose("Nothing, it's free")
   expect owed(session.lunch()) == ["Ann 900", "Bo 0", "refund 0"] and session.topics() == []
+}
+
+fn claims_in(session: Session) -> List<Text> {
+  request = refund_request(session.lunch()) else ""
+  request.lines().filter(line => line.starts_with("- ")).map(line => Text(line))
+}
+
+test "the refund request says when a figure is an estimate" {
+  start = Session {
+    said: "Ann: banh mi\nBo: soup",
+    printed: "COMBO 12.00\n  BANH MI (10.00)\n  SOUP\nTOTAL 12.00",
+  }
+
+  var soup = copy start, banh_mi = copy start
+  soup.mark_missing("Bo")
+  soup.choose("Just estimate it")
+  expect claims_in(soup) == ["- SOUP (never arrived; this figure is an estimate): $2.00"]
+  banh_mi.mark_missing("Ann")
+  expect claims_in(banh_mi) == ["- BANH MI (never arrived; this figure is an estimate): $10.00"]
+
+  soup.decide(:price("SOUP", 500))
+  expect claims_in(soup) == ["- SOUP (never arrived): $5.00", "- Meal deal saving: −$1.00"]
+  expect owed(soup.lunch()) == ["Ann 800", "Bo 0", "refund 400"]
 }
