@@ -110,3 +110,32 @@ test "the refund request says when a figure is an estimate" {
   expect claims_in(soup) == ["- SOUP (never arrived): $5.00", "- Meal deal saving: −$1.00"]
   expect owed(soup.lunch()) == ["Ann 800", "Bo 0", "refund 400"]
 }
+
+type Reason = missing | unordered | substitute
+
+test "a claim is called an estimate just when its deal has a part whose price nobody gave" (
+  dollars: Price,
+  sides: [Side; 2],
+  reason: Reason,
+  is_typed: Bool,
+) {
+  // The second deal and the flan have all of their prices.
+  printed = deal_of("COMBO", dollars, sides) + "DEAL 9.00\n  PHO (8.00)\n  TEA (3.00)\nFLAN 4.00"
+  var session = Session { said: "Ann: fries, pho\nBo: coke, tea, flan", printed }
+  if is_typed { session.decide(:price("COKE", 250)) }
+  has_estimate = sides[0].pricing == :unpriced or (sides[1].pricing == :unpriced and not is_typed)
+  lunch = session.lunch()
+  for at, entry in lunch.entries {
+    var marked = copy session
+    marked.decide(:mark(lunch.target(entry), match reason {
+      :missing => :missing
+      :unordered => :unordered
+      :substitute => :substitute(0)
+    }))
+
+    for line in claims_in(marked) {
+      is_item = line.starts_with("- {entry.item.name} (")
+      expect (line, line.contains("estimate")) == (line, is_item and at < 2 and has_estimate)
+    }
+  }
+}
