@@ -179,6 +179,11 @@ pub fn Lunch.parts_of(self, deal: Size) -> List<Entry> {
   @entries.filter(entry => entry.item.deal == deal)
 }
 
+// One estimate makes every part's figure uncertain, since the saving is spread over them all.
+pub fn Lunch.has_estimates(self, deal: Size) -> Bool {
+  @entries.any(entry => entry.item.deal == deal and entry.item.source == :guessed)
+}
+
 pub fn Lunch.bundle_of(self, entry: Entry) -> read Deal? {
   proved require @entries.has(entry)
 

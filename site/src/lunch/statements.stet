@@ -38,8 +38,13 @@ fn add(edit lines: List<Line>, label: Str, amount: Int, detail: Str = "") {
 fn detail_of(lunch: Lunch, portion: Portion) -> Text {
   require portion.dish.item < lunch.entries.size
 
-  if portion.eater is none { return reason_for_claim(lunch, portion) }
   entry = lunch.entries[portion.dish.item]
+  if portion.eater is none {
+    is_estimate = entry.item.deal is some(deal) and lunch.has_estimates(deal)
+    return reason_for_claim(lunch, portion)
+      + if is_estimate { "; this figure is an estimate" } else { "" }
+  }
+
   var details = copy entry.item.notes
   if entry.is_leftover() { details.push("unclaimed") }
   if entry.eaters.size > 1 { details.push("split {entry.eaters.size} ways") }

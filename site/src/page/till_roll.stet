@@ -152,7 +152,7 @@ pub fn deal_status(lunch: Lunch, position: Size) -> Text {
 
   (charge, parts) = (lunch.ledger.charges[position], lunch.parts_of(position))
   if parts.is_empty() { return "Comes off the whole order" }
-  if parts.any(part => part.item.source == :guessed) { return "Some separate prices are estimates" }
+  if lunch.has_estimates(position) { return "Some separate prices are estimates" }
   if charge.overcharge() > 0 {
     return "{lunch.show(charge.overcharge())} dearer than its parts"
   }
