@@ -37,6 +37,8 @@ pub fn read_first(all: [Row], currency: Currency = :dollar) -> (Receipt, Size?) 
   var reader = Reader { receipt: Receipt { currency } }
   var after_total: Size? = none, beyond_total: Size? = none, total_at = 0
   for at, row in all {
+    invariant if beyond_total is some(beyond) { beyond < at }
+
     if not reader.is_totaled { total_at = at }
     if reader.is_totaled and second_receipt.is_food(row, all[total_at..at], reader.receipt) {
       after_total = at

@@ -207,6 +207,7 @@ test "a second receipt is left out from wherever it starts" {
 test "a card slip's rows aren't food, and neither is a dish that a later discount pays for" {
   for row in [
     "SALE 22.00", "Base amt 20.00", "VISA CHIP 22.00", "SWISH 22.00", "CREDIT 10.00", "18% 3.96",
+    "18% = 3.96", "Good (18%) 3.96",
   ] {
     receipt = read_receipt("PHO 20.00\nTAX 2.00\nTOTAL 22.00\n{row}\nTIP 3.00")
     expect (row, receipt.total(), receipt.left_out) == (row, 2500, none)

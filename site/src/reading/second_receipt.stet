@@ -3,7 +3,7 @@ import ./labels
 import ./receipt { Receipt }
 import ./receipt_reader { read_first }
 import ./rows { Row }
-import ./words { mentions_deal, mentions_food }
+import ./words { dish_words, mentions_deal, mentions_food }
 
 // Whether a row is food. `between` has the rows from this receipt's total down to it.
 pub fn is_food(row: Row, between: [Row], receipt: Receipt) -> Bool {
@@ -15,8 +15,12 @@ pub fn is_food(row: Row, between: [Row], receipt: Receipt) -> Bool {
   if labels.is_about_payment(row.name) { return is_known and not is_repeated }
   if is_known { return true }
 
-  // This is a suggested tip, such as "18% 3.96".
-  if row.name.trim_suffix(")").ends_with("%") { return false }
+  // "18% = 3.96" is a suggested tip, but "2% MILK 3.96" isn't.
+  if row.name.cut_last('%').1 is some(rest)
+      and dish_words(rest).all(word => word.parse_digits(10) is not none) {
+    return false
+  }
+
   not is_repeated or is_under_heading(between)
 }
 
