@@ -119,11 +119,12 @@ fn about_dearest(lunch: Lunch, lines: [Line]) -> Question? {
     if request == pair.request or not requests.has(party) { requests[party] = request }
   }
 
-  offered = requests.map((party, request) => Offered {
+  var offered = requests.map((party, request) => Offered {
     party,
     decision: :confirm(lunch.request_keys[request], entry.item.key),
   })
 
+  if not pair.contenders.is_empty() { offered.sort_by(it => it.party[..]) }
   if pair.toss_up.is_empty() { return about_shortage(entry, dearest, offered) }
   prices = Set.of(lines.map(line => line.described())).keys().join(" or ")
   Question {
@@ -144,9 +145,7 @@ fn about_shortage(entry: Entry, line: Line, offered: [Offered]) -> Question {
     id: "shortage/{entry.item.key}",
     topic: :shortage,
     text: "{who} {line.name} at {line.described()}? The receipt has too few for everyone who asked.",
-    choices: offered
-      .sorted_by(it => it.party[..])
-      .map(it => choice("{it.party} {had} {line.name}", it.decision)),
+    choices: offered.map(it => choice("{it.party} {had} {line.name}", it.decision)),
     item: entry.item.key,
   }
 }

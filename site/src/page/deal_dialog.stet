@@ -25,9 +25,8 @@ pub view DealDialog(lunch: Lunch, position: Size) {
   }
 
   deal = lunch.deals[position]
-  lists_parts = lunch.entries.any(
-    entry => lunch.bundle_of(entry)?.key == deal.key and lunch.lists_parts(entry)
-  )
+  lists_parts =
+    lunch.entries.any(entry => lunch.bundle_of(entry)?.key == deal.key and lunch.lists_parts(entry))
 
   <dialog.Dialog class="editor" aria-labelledby="editor-title" on.close={opened.close()}>
     <h2 id="editor-title">{deal.name}</h2>

@@ -9,7 +9,9 @@ pub view WhichLunch() {
       "answers and ticks are forgotten, and what you've pasted stays."
     </p>
     <div class="row">
-      <button class="primary" on.click={state.say_which_lunch(true)}>"Yes, it's a new lunch"</button>
+      <button class="primary" on.click={state.say_which_lunch(true)}>
+        "Yes, it's a new lunch"
+      </button>
       <button on.click={state.say_which_lunch(false)}>"No, it's the same lunch"</button>
     </div>
   </section>
