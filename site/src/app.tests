@@ -156,6 +156,7 @@ fn paste_over_yesterday() -> BrowserTab {
 test "yesterday's answers wait until the payer says whether it's a new lunch" {
   (step, reloads, is_new) = (each("Untangle", "Settle up"), each(false, true), each(false, true))
   tab = paste_over_yesterday()
+  expect tab.has_text(css(".carried"), "your answers may be about another lunch")
   if reloads { tab.reload() }
   tab.click(step)
   expect tab.is_visible(new_lunch) and tab.count(css(".tally, .board, .share")) == 0

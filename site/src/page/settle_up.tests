@@ -122,3 +122,19 @@ test "the refund request lists its part of a service charge" {
   expect tab.texts(css(".tally dd")) == ["$24.50", "$39.00", "$63.50"]
   expect tab.has_text(css(".letters"), "- Service charge (SERVICE 20%): $6.00")
 }
+
+test "the refund request that's copied says which figure is an estimate" {
+  tab = open_lunch("Ann: banh mi\nBo: soup", "COMBO 12.00\n  BANH MI (10.00)\n  SOUP\nTOTAL 12.00")
+  for control in [
+    "Never arrived: SOUP for Bo",
+    "Just estimate it",
+    "Settle up",
+    "Copy the refund request",
+  ] {
+    tab.click(control)
+  }
+
+  expect (tab.copied() else "").contains(
+    "- SOUP (never arrived; this figure is an estimate): $2.00"
+  )
+}

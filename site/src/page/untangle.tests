@@ -125,3 +125,11 @@ test "the page asks who had the only soup" {
   tab.click("Settle up")
   expect tab.texts(css(".owed")) == ["$0.00", "$6.00", "$12.00"]
 }
+
+test "the page names the first food on a second receipt, and takes nothing from it" {
+  tab = open_lunch("Ann: pho", "PHO 12.00\nTOTAL 12.00\nBEAN CAFE\nLATTE 5.00\nTEA 2.00\nTIP 1.00")
+  expect tab.texts(css(".question p"))
+    == ["Food after the total was left out, starting with LATTE. A lunch has one receipt."]
+  tab.click("Leave it out")
+  expect tab.is_visible("No questions left") and tally_of(tab) == ["$12.00", "$0.00", "$12.00"]
+}
