@@ -177,13 +177,14 @@ test "nothing on a second receipt changes any figure" (
 
   // The page doesn't know that a cortado is a drink.
   for (heading, dish) in [("BEAN CAFE\n", "LATTE"), ("", "LATTE"), ("BEAN CAFE\n", "CORTADO")] {
-    // With no heading, a total straight under the first's tip is that one's, if it's the same.
-    if heading.is_empty() and second.has_total_on_top and second.paid() == first.food + first.tax {
-      continue
-    }
-
     more = heading + second.printed("{dish} $") + second.footer(its_footer)
-    expect (more, figures_of(alone + more)) == (more, figures_of(alone))
+
+    // With no heading, a total that's straight under the first's tip reads as the first's own.
+    is_joined = heading.is_empty()
+      and second.has_total_on_top
+      and alone.lines().last()?.starts_with("TIP") == true
+    own = if is_joined { alone + priced("TOTAL", second.paid()) } else { copy alone }
+    expect (more, figures_of(alone + more)) == (more, figures_of(own))
     expect read_receipt(alone + more).left_out == dish and read_receipt(alone).left_out is none
   }
 }
@@ -194,6 +195,10 @@ test "a second receipt is left out from wherever it starts" {
     ("PHO 20.00\nTOTAL 20.00\nTIP 3.00\n", "TIP 1.00\nLATTE 5.00\nTOTAL 6.00"),
     ("PHO 20.00\nTOTAL 20.00\nTIP 3.00\n", "LATTE 5.00\nTIP 1.00"),
     ("PHO 20.00\nTOTAL 20.00\n", "LATTE 20.00\nTIP 3.00\nTOTAL 23.00\nTEA 2.00\nTOTAL 2.00"),
+    (
+      "PHO 20.00\nTIP 3.00\nTOTAL 23.00\nIncludes tip 3.00\n",
+      "Total 26.00\nLATTE 26.00\nTotal 26.00",
+    ),
     ("Total 23.00\nPHO 20.00\nTAX 3.00\n", "LATTE 5.00\nTIP 1.00\nTOTAL 6.00"),
     ("Total 23.00\nPHO 20.00\nTAX 3.00\n", "Total 6.00\nLATTE 5.00\nTIP 1.00"),
     ("Total 20.00\nPHO 20.00\nVAT 3.33\n", "Total 6.00\nLATTE 5.00\nTIP 1.00"),

@@ -65,12 +65,14 @@ fn first_price(rows: [Row], food: Size) -> Size? {
   none
 }
 
-// An app prints its total at both ends. But one that comes straight after a tip or a fee is theirs.
+// An app prints its total at both ends. But one that comes straight after a tip or a fee is theirs,
+// unless an earlier total included that.
 fn top_total(above: [Row], total: Size) -> Size? {
   claim if result is some(at) { at < above.size }
 
   at = try above.find_last_where(row => row.label() is not none)
   before = try above[..at].last_where(row => not row.name.is_empty())
   is_repeat = above[at].label() == :total and above[at].amount?.cents == total
-  if is_repeat and before.label() is none | some(:total | :remark) { at } else { none }
+  is_apart = before.label() is none | some(:total | :remark) or labels.says_included(before.name)
+  if is_repeat and is_apart { at } else { none }
 }
