@@ -225,7 +225,7 @@ pub fn Lunch.request_key(self, entry: Entry) -> Key? {
   if pair.basis == :with_deal { none } else { @request_keys[pair.request] }
 }
 
-pub fn Lunch.show(self, cents: Int) -> Text { @receipt.currency.show(cents) }
+pub fn Lunch.show(self, cents: Int) -> Text { @receipt.currency().show(cents) }
 
 pub fn Entry.is_claimed_back(self) -> Bool { @mark is some(:missing | :unordered) }
 

@@ -14,7 +14,7 @@ pub view AmountForm(label: Str, on.enter: Cents) {
 
   <form on.submit={submit()}>
     <div class="input">
-      <span>{state.receipt.currency.symbol}</span>
+      <span>{state.receipt.currency().symbol}</span>
       <input
         inputmode="decimal"
         autocomplete="off"

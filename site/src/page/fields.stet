@@ -21,7 +21,7 @@ pub view AmountField(label: Str, hint: Str, amount: Size?, fallback: Size, on.ch
   <label>
     {label}
     <span class="input">
-      <span aria-hidden="true">{state.receipt.currency.symbol}</span>
+      <span aria-hidden="true">{state.receipt.currency().symbol}</span>
       <input
         inputmode="decimal"
         autocomplete="off"

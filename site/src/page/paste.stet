@@ -95,8 +95,8 @@ fn receipt_reading(text: Str, printed: Receipt) -> Text {
   }
 
   found = "Found {printed.purchases.size.with_noun("line", "lines")} of food"
-  total = printed.currency.show(printed.total())
+  total = printed.currency().show(printed.total())
   if printed.printed_total is none { return "{found} and no total, so it's taken to be {total}." }
   if printed.gap() == 0 { return "{found}, and everything adds up to {total}." }
-  "{found}, but everything adds up to {printed.currency.show(printed.sum_of_lines())} and the total says {total}."
+  "{found}, but everything adds up to {printed.currency().show(printed.sum_of_lines())} and the total says {total}."
 }

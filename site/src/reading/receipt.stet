@@ -82,13 +82,15 @@ pub data Extra { name: Text, kind: ExtraKind, amount: Cents, is_on_food: Bool = 
 pub data Receipt {
   shop: Text? = none,
   reference: Text? = none,
-  currency: Currency = :dollar,
+  sign: Currency? = none,
   purchases: List<Purchase> = [],
   offers: List<Offer> = [],
   extras: List<Extra> = [],
   printed_total: Size? = none,
   left_out: Text? = none,
 }
+
+pub fn Receipt.currency(self) -> Currency { Currency.assumed(@sign) }
 
 pub fn Receipt.sum_of(self, kind: ExtraKind) -> Size {
   add_up(@extras, extra => if extra.kind == kind { extra.amount } else { 0 })

@@ -31,10 +31,10 @@ pub fn read_receipt(text: Str) -> Receipt {
 
 // Reads as far as any food after the total, and gives that row's position too. If the total is on
 // top, that's food which comes once the lines have reached it, and which spoils their sum.
-pub fn read_first(all: [Row], currency: Currency = :dollar) -> (Receipt, Size?) {
+pub fn read_first(all: [Row], sign: Currency? = none) -> (Receipt, Size?) {
   claim if result.1 is some(at) { at < all.size }
 
-  var reader = Reader { receipt: Receipt { currency } }
+  var reader = Reader { receipt: Receipt { sign } }
   var after_total: Size? = none, beyond_total: Size? = none, total_at = 0
   for at, row in all {
     invariant if beyond_total is some(beyond) { beyond < at }
@@ -254,7 +254,7 @@ fn mark_down(edit receipt: Receipt, at: Int, saving: Cents, reason: Str) {
   if voided > 0 {
     purchase.quantity -= voided
   } else {
-    purchase.markdowns.push("{receipt.currency.show(saving)} off")
+    purchase.markdowns.push("{Currency.assumed(receipt.sign).show(saving)} off")
     purchase.taken_off = as_sum(purchase.taken_off + saving)
   }
 

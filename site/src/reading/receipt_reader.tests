@@ -55,7 +55,7 @@ test "a discount on one dish stays with it, and a void removes it" {
 test "a deal's saving on a row of its own is an offer" {
   receipt = read_receipt("WRAP £3.50\nCOKE £1.80\nMEAL DEAL -£1.30\nTOTAL £4.00")
   expect receipt.offers == [Offer { name: "MEAL DEAL", saving: 130, after: 2 }]
-  expect receipt.currency == :pound and receipt.sum_of_lines() == 400
+  expect receipt.currency() == :pound and receipt.sum_of_lines() == 400
 }
 
 test "a tip under the total is added once, and suggested tips aren't" {
@@ -162,9 +162,9 @@ test "however a till lays out its tip and its footer, the total is what was paid
   }
 }
 
-fn figures_of(text: Str) -> (Size, List<Purchase>, List<Extra>, Currency) {
+fn figures_of(text: Str) -> (Size, List<Purchase>, List<Extra>, Currency?) {
   receipt = read_receipt(text)
-  (receipt.total(), receipt.purchases, receipt.extras, receipt.currency)
+  (receipt.total(), receipt.purchases, receipt.extras, receipt.sign)
 }
 
 test "nothing on a second receipt changes any figure" (
@@ -247,4 +247,10 @@ test "a receipt with a void reads as if those items were never rung up" (
 
   with_void.add("VOID PHO -{money.plain(taken * prices[place])}")
   expect read_receipt(with_void) == read_receipt(without)
+}
+
+test "a receipt has a sign only if it prints one itself" {
+  expect read_receipt("PHO $12.00\nTOTAL $12.00").sign == :dollar
+  expect read_receipt("PHO 12.00\nTOTAL 12.00").sign is none
+  expect read_receipt("PHO 12.00\nTOTAL 12.00\nTEA £3.00\nTOTAL £3.00").sign is none
 }

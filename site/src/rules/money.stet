@@ -26,10 +26,13 @@ pub table Currency | symbol: Str {
   rupee            | "₹"
 }
 
-// The first currency whose symbol is in the text. Dollars are assumed if there's none.
-pub fn Currency.used_in(text: Str) -> Currency {
-  Currency.all.first_where(currency => text.contains(currency.symbol)) else :dollar
+// The first currency whose symbol is in the text.
+pub fn Currency.used_in(text: Str) -> Currency? {
+  Currency.all.first_where(currency => text.contains(currency.symbol))
 }
+
+// Dollars are assumed where no sign was printed.
+pub fn Currency.assumed(sign: Currency?) -> Currency { sign else :dollar }
 
 pub fn Currency.show(self, cents: Int) -> Text {
   sign = if cents < 0 { "−" } else { "" }

@@ -1,7 +1,8 @@
 expect Currency.dollar.show(123_405) == "$1,234.05"
 expect Currency.pound.show(-7) == "−£0.07"
 expect Currency.used_in("SUPPE 4,50 €") == :euro
-expect Currency.used_in("SOUP 4.50") == :dollar
+expect Currency.used_in("SOUP 4.50") is none
+expect Currency.assumed(none) == :dollar
 
 test "amounts are read as people and tills write them" {
   for text in ["12.50", "$12.5", "12,50 €", " £12.50 "] { expect read_amount(text) == 1250 }
