@@ -46,6 +46,9 @@ pub fn Answers.say_the_same(self, other: Answers) -> Bool {
   self == Answers { ..copy other, lines: copy @lines, gone: copy @gone }
 }
 
+// A save that's been edited by hand may have a number that's no amount.
+pub fn Answers.repaid_by(self, person: Str) -> Size { Size.of(@repaid.get(person) else 0) else 0 }
+
 // Ties the answers to the lines as they read now.
 pub fn Answers.remember(edit self, lines: Map<Key, Look>) {
   claim identical(self, Answers { ..old self, lines, gone: @gone })

@@ -64,6 +64,8 @@ pub fn Saved.decide(edit self, decision: Decision, lines: Map<Key, Look>) {
   if not @answers.say_the_same(before) { @answered_for = none }
 }
 
+pub fn Saved.lunch(self) -> Lunch { @lunch_with(@answers) }
+
 fn Saved.lunch_with(self, answers: Answers) -> Lunch {
   work_out(read_chat(@chat), read_receipt(@receipt), answers)
 }

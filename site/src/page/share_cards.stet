@@ -45,8 +45,7 @@ view ShareCard(lunch: Lunch, card: Card) {
 
 // The amount is kept with the tick, so that a share which changes afterward isn't shown as paid.
 view Repayment(lunch: Lunch, person: Str, owed: Size) {
-  // A save that's been edited by hand may have a number that's no amount.
-  live repaid = Size.of(state.answered.repaid.get(person) else 0) else 0
+  live repaid = state.answered.repaid_by(person)
 
   if owed == 0 and @repaid == 0 {
     "Nothing to pay"
