@@ -11,6 +11,13 @@ pub fn as_sum(cents: Int) -> Size {
   Size.of(cents) else panic("no receipt adds up to more than 2^56 cents")
 }
 
+// For amounts that may be negative, as a balance may.
+pub fn plus(one: Int, other: Int) -> Int {
+  claim result == one + other
+
+  one.checked_add(other) else panic("no balance comes to 2^63 cents")
+}
+
 pub inline fn add_up<T>(things: [T], amount: fn(T) -> Size) -> Size {
   claim result == things.sum(it => Int(amount(it)))
 

@@ -2,6 +2,7 @@
 import json { Json }
 import ../rules/money { Currency }
 import ./kept { Kept, LunchId }
+import ./names { Names }
 
 // `lunches` is in the order that they were first kept.
 pub type Tab { pub readonly lunches: List<Kept> = [] }
@@ -19,6 +20,8 @@ pub type Tab { pub readonly lunches: List<Kept> = [] }
 pub Tab is Json
 
 pub fn Tab.new() -> Tab { Tab {} }
+
+pub fn Tab.names(self) -> Names { Names() }
 
 fn signs_differ(one: Currency?, other: Currency?) -> Bool {
   one is not none and other is not none and one != other
