@@ -1,8 +1,7 @@
 // A field for an amount of money, with a button to send it.
-import ../rules/money { Cents }
-import ./state
+import ../rules/money { Cents, Currency }
 
-pub view AmountForm(label: Str, on.enter: Cents) {
+pub view AmountForm(label: Str, currency: Currency, on.enter: Cents) {
   var typed = ""
   var is_wrong = false
 
@@ -14,7 +13,7 @@ pub view AmountForm(label: Str, on.enter: Cents) {
 
   <form on.submit={submit()}>
     <div class="input">
-      <span>{state.receipt.currency().symbol}</span>
+      <span>{currency.symbol}</span>
       <input
         inputmode="decimal"
         autocomplete="off"

@@ -36,7 +36,9 @@ view Requests(lunch: Lunch, shown: [Size]) {
       is_first = row == 0 or lunch.chat.requests[shown[row - 1]].speaker != speaker
       <li class="request tinted" style.--hue={hue_of(speaker, lunch.people)}>
         <span class="speaker">
-          if is_first { <Face person={speaker}/><b>{speaker}</b> }
+          if is_first {
+            <Face person={speaker} people={lunch.people}/><b>{speaker}</b>
+          }
         </span>
         <Bubble lunch={lunch} position={at}/>
       </li>

@@ -1,7 +1,6 @@
 // Each person has a color, which their face, their threads and their share all use.
 import avatar
 import ../rules/charges { Person }
-import ./state
 
 // Neighbors in this list are far apart on the color wheel.
 const hues = [255, 150, 330, 70, 200, 295, 120, 40, 230, 175, 355, 95]
@@ -10,11 +9,11 @@ pub fn hue_of(person: Str, people: [Person]) -> Int {
   hues[(people.find_where(name => name == person) else 0) % hues.size]
 }
 
-pub view Face(person: Str) {
+pub view Face(person: Str, people: [Person]) {
   <avatar.Avatar
     class="face tinted"
     name={person}
     data-tip={person}
-    style.--hue={hue_of(person, state.today.people)}
+    style.--hue={hue_of(person, people)}
   />
 }

@@ -18,8 +18,7 @@
 }
 
 .draft,
-.summary,
-header {
+.summary {
   display: flex;
   flex-wrap: wrap;
   align-items: center;
@@ -91,27 +90,4 @@ header {
 .letters {
   display: grid;
   gap: 1rem;
-}
-
-.letter {
-  padding: 0.875rem 1.125rem 1.125rem;
-  border-radius: var(--radius);
-  background: var(--paper);
-  box-shadow: 0 1px 2px #0002;
-
-  h2 {
-    margin: 0;
-    font-size: 1.15rem;
-  }
-
-  p {
-    margin: 0.75rem 0 0;
-    font-size: 0.9rem;
-    line-height: 1.35;
-  }
-}
-
-.text {
-  overflow-wrap: anywhere;
-  white-space: pre-wrap;
 }

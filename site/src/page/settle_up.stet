@@ -1,9 +1,8 @@
 // The last step: what each person owes, and the two messages to send.
-import icons { Icon }
-import widgets/toasts
 import ../lunch/cards { cards_of }
 import ../lunch/lunch { Lunch, stand_in }
 import ../lunch/statements
+import ./letter { Letter, Note }
 import ./people { hue_of }
 import ./share_cards { ShareCards }
 import ./state
@@ -29,12 +28,9 @@ pub view SettleUp() {
       if statements.refund_request(state.today) is some(text) {
         <Letter title="Refund request" noun="the refund request" text={text}/>
       } else {
-        <section class="letter">
-          <header><h2>"Refund request"</h2></header>
-          <p class="muted">
-            "There's nothing to claim. If something never arrived, mark it on the receipt."
-          </p>
-        </section>
+        <Note title="Refund request">
+          "There's nothing to claim. If something never arrived, mark it on the receipt."
+        </Note>
       }
       <Letter title="For the chat" noun="the message" text={statements.group_message(state.today)}/>
     </div>
@@ -86,29 +82,4 @@ view Proportions(lunch: Lunch) {
       </span>
     }
   </div>
-}
-
-view Letter(title: Str, noun: Str, text: Str) {
-  action copy_text() {
-    skip if running
-
-    if await Clipboard.write(text) {
-      toasts.show("Copied {noun}.", kind: :success)
-    } else {
-      toasts.show(
-        "This browser wouldn't copy it. Select the text and copy it by hand.",
-        kind: :error,
-      )
-    }
-  }
-
-  <section class="letter">
-    <header>
-      <h2>{title}</h2>
-      <button class="small primary" aria-label="Copy {noun}" on.click={copy_text()}>
-        <Icon name={icons.clipboard}/>"Copy"
-      </button>
-    </header>
-    <p class="text">{text}</p>
-  </section>
 }

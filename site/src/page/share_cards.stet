@@ -2,45 +2,37 @@
 import ../lunch/cards { Card, cards_of }
 import ../lunch/lunch { Lunch }
 import ../lunch/statements
-import ./people { Face, hue_of }
+import ./person_card { CardLine, Cards, PersonCard }
 import ./state
 
 pub view ShareCards(lunch: Lunch) {
-  <div class="cards">
+  <Cards>
     for card in cards_of(lunch) { <ShareCard lunch={lunch} card={card}/> }
-  </div>
+  </Cards>
 }
 
 view ShareCard(lunch: Lunch, card: Card) {
   person = card.person
+  lines = card.lines.map(line => CardLine {
+    label: line.label,
+    detail: line.detail,
+    figure: lunch.show(line.amount),
+    is_credit: line.amount < 0,
+  })
 
-  <article class="share tinted" aria-label={person} style.--hue={hue_of(person, lunch.people)}>
-    <header>
-      <Face person={person}/>
-      <h3>{person}</h3>
-      <b class="owed">{lunch.show(card.owed)}</b>
-    </header>
-    <dl>
-      for at, line in card.lines key at {
-        <div class.saving={line.amount < 0}>
-          <dt>
-            {line.label} if not line.detail.is_empty() { " " <small>"({line.detail})"</small> }
-          </dt>
-          <dd>{lunch.show(line.amount)}</dd>
-        </div>
-      }
-    </dl>
-    for at, note in statements.not_charged(lunch, person) key at {
-      <p class="spared">"No charge: {note}"</p>
+  <PersonCard
+    person={person}
+    people={lunch.people}
+    figure={lunch.show(card.owed)}
+    lines={lines}
+    notes={statements.not_charged(lunch, person).map(note => "No charge: {note}")}
+  >
+    if person == lunch.payer {
+      "Paid the restaurant"
+    } else {
+      <Repayment lunch={lunch} person={person} owed={card.owed}/>
     }
-    <footer>
-      if person == lunch.payer {
-        "Paid the restaurant"
-      } else {
-        <Repayment lunch={lunch} person={person} owed={card.owed}/>
-      }
-    </footer>
-  </article>
+  </PersonCard>
 }
 
 // The amount is kept with the tick, so that a share which changes afterward isn't shown as paid.

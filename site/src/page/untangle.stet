@@ -56,7 +56,11 @@ view QuestionCard(asked: Question) {
     <p>{asked.text}</p>
     <div class="choices">
       if asked.blank is some(blank) {
-        <AmountForm label={blank_label(blank)} on.enter={follow(:decide(blank.filled(value)))}/>
+        <AmountForm
+          label={blank_label(blank)}
+          currency={state.receipt.currency()}
+          on.enter={follow(:decide(blank.filled(value)))}
+        />
       }
       for at, choice in asked.choices key at {
         <button class="small" on.click={follow(choice.outcome)}>{choice.label}</button>

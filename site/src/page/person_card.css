@@ -84,7 +84,7 @@ footer {
   border-top: 1.5px dashed var(--border);
   color: var(--muted-foreground);
 
-  label {
+  :global(label) {
     font-size: inherit;
   }
 }
