@@ -80,7 +80,8 @@ body {
   counter-reset: step;
   border: 0;
 
-  [role="tab"]::before {
+  /* The last is the running tab, which isn't a step of any one lunch. */
+  [role="tab"]:not(:last-child)::before {
     margin-right: 0.1rem;
     color: var(--muted-foreground);
     content: counter(step) "." / "";

@@ -7,14 +7,20 @@ import widgets/shortcuts
 import widgets/tabs
 import widgets/toasts
 import widgets/tooltips
+import ./page/keep_dialog { KeepDialog }
 import ./page/paste { Paste }
 import ./page/settle_up { SettleUp }
 import ./page/state { Step }
+import ./page/tab_page { TabPage }
+import ./page/tab_state
 import ./page/untangle { Untangle }
 import ./page/which_lunch { WhichLunch }
 
 // A lunch is only cleared once the payer has said yes.
 claim before state.start_over() { dialog.confirm returned true }
+
+// Nor is a kept lunch removed without one.
+claim before tab_state.remove_lunch(_) { dialog.confirm returned true }
 
 type Shortcut = undo | redo
 
@@ -27,7 +33,7 @@ view Page() {
   var listener = shortcuts.Listener()
 
   fn press(key: KeyEvent) {
-    if key.in_text_field or state.step == :paste { return }
+    if key.in_text_field or not state.step.needs_food() { return }
     shortcut = @listener.press(key, commands) else return
     match shortcut {
       :undo => state.undo_answer()
@@ -48,9 +54,11 @@ view Page() {
           :untangle | :settle_up if state.may_be_new_lunch => <WhichLunch/>
           :untangle => <Untangle/>
           :settle_up => <SettleUp/>
+          :tab => <TabPage/>
         }
       </tabs.Panel>
     </main>
+    <KeepDialog/>
     <dialog.ConfirmDialog/>
     <toasts.ToastList/>
     <tooltips.Tooltips/>
@@ -89,7 +97,7 @@ view Tools() {
   }
 
   <div class="tools">
-    if state.step != :paste {
+    if state.step.needs_food() {
       <button
         class="ghost icon"
         aria-label="Undo"

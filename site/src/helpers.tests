@@ -1,4 +1,5 @@
-import test_tabs { BrowserTab, open_tab }
+import test_tabs { BrowserTab, css, open_tab }
+import ./tab/samples { Sample }
 
 pub fn open_example() -> BrowserTab {
   tab = open_tab("/")
@@ -12,4 +13,40 @@ pub fn open_lunch(chat: Str, receipt: Str) -> BrowserTab {
   tab.type("The receipt", receipt)
   tab.click("Untangle it")
   tab
+}
+
+pub fn paste(tab: BrowserTab, lunch: Sample) {
+  tab.click("Paste")
+  tab.type("The chat", lunch.chat)
+  tab.type("The receipt", lunch.receipt)
+}
+
+pub fn click_each(tab: BrowserTab, controls: [Str]) {
+  for control in controls { tab.click(control) }
+}
+
+// Answers the dialog that puts a lunch on the running tab.
+pub fn keep_as(tab: BrowserTab, name: Str, button: Str = "Keep it") {
+  tab.type("Name of the lunch", name)
+  tab.click(button)
+}
+
+pub fn keep(tab: BrowserTab, lunch: Sample) {
+  paste(tab, lunch)
+  click_each(tab, ["Settle up", "Put it on the tab"])
+  keep_as(tab, lunch.name)
+}
+
+pub fn open_with_kept(lunches: [Sample]) -> BrowserTab {
+  tab = open_tab("/")
+  for lunch in lunches { keep(tab, lunch) }
+  tab
+}
+
+// Goes to the running tab, and reads the top of each card.
+pub fn balances(tab: BrowserTab) -> List<Text> {
+  tab.click("The tab")
+  (standings, figures) = (tab.texts(css(".standing")), tab.texts(css(".owed")))
+  names = tab.texts(css(".share h3"))
+  List.filled_by(names.size, at => "{names[at]} {standings[at]} {figures[at]}")
 }

@@ -11,7 +11,11 @@ pub view Sheet(title: Str, button: view() = view() {}, children: view()) {
 
 // A sheet that only says why it's empty.
 pub view Note(title: Str, children: view()) {
-  <Sheet title={title}><p class="muted">children()</p></Sheet>
+  <Sheet title={title}><Hint>children()</Hint></Sheet>
+}
+
+pub view Hint(children: view()) {
+  <p class="muted">children()</p>
 }
 
 pub view Letter(title: Str, noun: Str, text: Str) {

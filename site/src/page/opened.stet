@@ -1,7 +1,7 @@
-// Which line of the receipt is open in a dialog, and which is lit up under the pointer.
+// Which dialog about the lunch is open, and which line of the receipt is lit up under the pointer.
 import ../lunch/answers { Key }
 
-pub type Opened = item(Key) | deal(Key)
+pub type Opened = item(Key) | deal(Key) | keep
 
 pub var current: Opened? = none
 pub var lit: Key? = none

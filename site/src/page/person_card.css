@@ -30,6 +30,10 @@ h3 {
   font: 650 1rem var(--font-sans);
 }
 
+.standing {
+  white-space: nowrap;
+}
+
 .owed {
   font-size: 1.3rem;
 }

@@ -13,6 +13,7 @@ pub view Cards(children: view()) {
 pub view PersonCard(
   person: Str,
   people: [Person],
+  standing: Str = "",
   figure: Str,
   lines: [CardLine],
   notes: [Text] = [],
@@ -22,6 +23,7 @@ pub view PersonCard(
     <header>
       <Face person={person} people={people}/>
       <h3>{person}</h3>
+      if not standing.is_empty() { <span class="standing">{standing}</span> }
       <b class="owed">{figure}</b>
     </header>
     <dl>

@@ -1,8 +1,10 @@
 // The last step: what each person owes, and the two messages to send.
+import icons { Icon }
 import ../lunch/cards { cards_of }
 import ../lunch/lunch { Lunch, stand_in }
 import ../lunch/statements
-import ./letter { Letter, Note }
+import ./letter { Hint, Letter, Note, Sheet }
+import ./opened
 import ./people { hue_of }
 import ./share_cards { ShareCards }
 import ./state
@@ -25,6 +27,14 @@ pub view SettleUp() {
     <Proportions lunch={state.today}/>
     <section aria-label="Shares"><ShareCards lunch={state.today}/></section>
     <div class="letters">
+      <Sheet title="The tab">
+        view button() {
+          <button class="small primary" on.click={opened.open(:keep)}>
+            <Icon name={icons.notebook_pen}/>"Put it on the tab"
+          </button>
+        }
+        <Hint>"Carry what's still owed over to the next lunch, and clear the page."</Hint>
+      </Sheet>
       if statements.refund_request(state.today) is some(text) {
         <Letter title="Refund request" noun="the refund request" text={text}/>
       } else {

@@ -15,7 +15,10 @@ pub table Step | title: Str {
   paste        | "Paste"
   untangle     | "Untangle"
   settle_up    | "Settle up"
+  tab          | "The tab"
 }
+
+pub fn Step.needs_food(self) -> Bool { self is :untangle | :settle_up }
 
 // Undo takes back answers. The two text boxes have the browser's own.
 var history = undo.History<Answers>.new()
@@ -28,6 +31,7 @@ fn drop_work_in_hand() {
   opened.close()
 }
 
+pub live in_hand = @store.value
 pub live chat_text = @store.value.chat
 pub live receipt_text = @store.value.receipt
 pub live is_blank = @chat_text.is_blank() and @receipt_text.is_blank()
@@ -47,7 +51,7 @@ pub live has_food = not @receipt.purchases.is_empty()
 var chosen_step: Step = if @has_food { :untangle } else { :paste }
 
 // Another tab may take the receipt away while this one is showing it.
-pub live step: Step = if @has_food { @chosen_step } else { :paste }
+pub live step: Step = if @has_food or not @chosen_step.needs_food() { @chosen_step } else { :paste }
 
 pub fn go_to(next: Step) {
   @chosen_step = next
@@ -80,9 +84,13 @@ pub fn load_example() {
 }
 
 pub fn start_over() {
+  put_away()
+  go_to(:paste)
+}
+
+pub fn put_away() {
   @history.clear()
   @store.set(Saved {})
-  go_to(:paste)
 }
 
 pub fn forget_answers() {

@@ -66,7 +66,9 @@ view ItemLine(lunch: Lunch, position: Size) {
         </small>
       </span>
       <span class="faces" aria-hidden="true">
-        for person in entry.eaters.first_items(most_faces) { <Face person={person} people={lunch.people}/> }
+        for person in entry.eaters.first_items(most_faces) {
+          <Face person={person} people={lunch.people}/>
+        }
         if entry.eaters.size > most_faces { <small>"+{entry.eaters.size - most_faces}"</small> }
       </span>
       <span class="price">

@@ -1,0 +1,75 @@
+// The lunches on the tab, latest kept first.
+import fields
+import icons { Icon }
+import extra/data_table
+import widgets/dialog
+import ../rules/charges { Person }
+import ../tab/kept { LunchId }
+import ./letter { Note, Sheet }
+import ./tab_state
+
+data Row { id: LunchId, name: Text, payer: Person, total: Text }
+Row is fields.Fields
+
+const columns = [
+  data_table.column("name", "Lunch", sortable: false),
+  data_table.column("payer", "Paid by", sortable: false),
+  data_table.column("total", "Total", sortable: false, numeric: true),
+  data_table.actions_column("Actions"),
+]
+
+pub view KeptLunches() {
+  live rows = tab_state.tab.lunches
+    .map(lunch => Row {
+      id: lunch.id,
+      name: lunch.name,
+      payer: lunch.payer,
+      total: tab_state.show(lunch.total),
+    })
+    .reversed()
+
+  live table = data_table.table(@rows, row => row.id, columns)
+
+  if @rows.is_empty() {
+    <Note title="Lunches">"No lunches are on the tab."</Note>
+  } else {
+    <Sheet title="Lunches">
+      <data_table.Table table={@table} label="Kept lunches" class="lunches">
+        view cell(row, field) {
+          match field {
+            "actions" => <Actions row={row}/>
+            else => "{@table.cell_text(row, field)}"
+          }
+        }
+      </data_table.Table>
+      if @table.page_count > 1 {
+        <data_table.Footer table={@table} label="Pages of lunches"/>
+      }
+    </Sheet>
+  }
+}
+
+view Actions(row: Row) {
+  action ask_to_remove(id: LunchId, name: Text) {
+    skip if running
+
+    detail = "Its shares come off everyone's balance, for good. Recorded payments stay."
+    if await dialog.confirm(
+      "Remove {name}?",
+      detail: detail,
+      accept: "Remove it",
+      is_destructive: true,
+    ) {
+      tab_state.remove_lunch(id)
+    }
+  }
+
+  <button
+    class="ghost icon small"
+    aria-label="Remove {row.name}"
+    data-tip="Remove"
+    on.click={ask_to_remove(row.id, row.name)}
+  >
+    <Icon name={icons.trash_2}/>
+  </button>
+}

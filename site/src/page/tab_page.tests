@@ -1,0 +1,119 @@
+import test_tabs { BrowserTab, css, open_tab }
+import ../helpers { balances, click_each, keep, keep_as, open_with_kept, paste }
+import ../tab/samples { Sample, monday, priced_in, thursday }
+
+with test_tabs
+
+const after_both: List<Text> = [
+  "Ann owes $0.20", "Bo is owed $17.50", "Cy owes $3.30", "Di owes $14.00",
+]
+
+fn column(tab: BrowserTab, at: Int) -> List<Text> { tab.texts(css(".lunches td:nth-child({at})")) }
+
+test "the tab opens with nothing pasted" {
+  tab = open_tab("/")
+  expect balances(tab).is_empty() and tab.is_visible("Nothing on the tab yet")
+  tab.click("Paste a lunch")
+  expect tab.is_visible("Try an example")
+}
+
+test "kept lunches give each person one balance, and clear the page" {
+  tab = open_with_kept([monday, thursday])
+  expect balances(tab) == after_both
+  expect tab.texts(css("[aria-label=Ann] dt")) == ["Thursday", "Monday"]
+  expect tab.texts(css("[aria-label=Ann] dd")) == ["owes $9.00", "is owed $8.80"]
+  expect column(tab, 1) == ["Thursday", "Monday"] and column(tab, 2) == ["Bo", "Ann"]
+  expect column(tab, 3) == ["$35.00", "$19.80"]
+  tab.click("Paste")
+  expect tab.value("The chat") == "" and tab.value("The receipt") == ""
+}
+
+test "a reload, the example and a new lunch leave the tab as it is" {
+  tab = open_with_kept([monday, thursday])
+  tab.reload()
+  expect balances(tab) == after_both
+  click_each(tab, ["Paste", "Try an example"])
+  expect balances(tab) == after_both
+  click_each(tab, ["New lunch", "Clear it"])
+  expect balances(tab) == after_both
+}
+
+test "keeping asks first about open questions, and about a receipt that's there already" {
+  lunch = Sample {
+    name: "Friday",
+    chat: "Di: pho\nCy: tea\nBo: tea",
+    receipt: "PHO 12.00\n2 TEA 6.00\nCOOKIE 2.00\nTOTAL 20.00",
+  }
+
+  tab = open_tab("/")
+  paste(tab, lunch)
+  click_each(tab, ["Settle up", "Put it on the tab"])
+  expect tab.texts(css(".doubt")) == ["1 question is still open."]
+  expect tab.is_disabled("Keep it anyway")
+  keep_as(tab, "Friday", button: "Cancel")
+  expect balances(tab).is_empty()
+  click_each(tab, ["Settle up", "Put it on the tab"])
+  keep_as(tab, "Friday", button: "Keep it anyway")
+  expect balances(tab) == ["Bo owes $3.00", "Cy owes $3.00", "Di is owed $6.00"]
+
+  paste(tab, lunch)
+  click_each(tab, ["Settle up", "Put it on the tab"])
+  expect tab.texts(css(".doubt"))
+    == ["1 question is still open.", "This receipt is on the tab already, as Friday."]
+  keep_as(tab, "Friday", button: "Keep it anyway")
+  expect balances(tab) == ["Bo owes $6.00", "Cy owes $6.00", "Di is owed $12.00"]
+}
+
+test "a receipt in another currency is refused and stays in hand, but one with no sign is taken" {
+  tab = open_with_kept([priced_in("£")])
+  paste(tab, priced_in("$"))
+  click_each(tab, ["Settle up", "Put it on the tab"])
+  expect tab.texts(css("dialog [role=alert]"))
+    == ["Its receipt is in $, and the one for In £ is in £. The tab can't add up two currencies."]
+  expect tab.count(css("dialog input")) == 0
+  tab.click("Close")
+  expect tab.texts(css(".owed")) == ["$12.00", "$3.00"]
+  keep(tab, monday)
+  expect balances(tab) == ["Ann is owed £11.80", "Bo owes £8.50", "Cy owes £3.30"]
+}
+
+test "a kept lunch is removed only after a yes" {
+  tab = open_with_kept([monday, thursday])
+  click_each(tab, ["Remove Thursday", "Cancel"])
+  expect balances(tab) == after_both
+  click_each(tab, ["Remove Thursday", "Remove it"])
+  expect balances(tab) == ["Ann is owed $8.80", "Bo owes $5.50", "Cy owes $3.30"]
+}
+
+test "a lunch that the browser won't save stays in hand, and is kept once when it will" {
+  tab = open_with_kept([monday])
+  paste(tab, thursday)
+  click_each(tab, ["Settle up", "Put it on the tab"])
+  tab.set_storage_full(true)
+  keep_as(tab, "Thursday")
+  expect tab.has_text(css("dialog"), "the lunch is still in hand")
+  tab.click("Cancel")
+  expect balances(tab) == ["Ann is owed $8.80", "Bo owes $5.50", "Cy owes $3.30"]
+  tab.set_storage_full(false)
+  click_each(tab, ["Settle up", "Put it on the tab"])
+  keep_as(tab, "Thursday")
+  tab.reload()
+  expect balances(tab) == after_both
+}
+
+test "two windows that both go to keep a lunch keep it once" {
+  tab = open_tab("/")
+  paste(tab, monday)
+  other = open_tab("/")
+  for window in [tab, other] { click_each(window, ["Settle up", "Put it on the tab"]) }
+  keep_as(tab, "Monday")
+  expect not other.is_visible("Keep it") and other.count(css("dialog")) == 0
+  keep(other, thursday)
+  expect balances(tab) == after_both
+}
+
+test "a tab that can't be read says so" {
+  tab = open_tab("/")
+  tab.store(:local, "tab", `{"lunches":7}`)
+  expect balances(tab).is_empty() and tab.has_text(css(".running"), "can't be read")
+}

@@ -1,0 +1,27 @@
+// The running tab, which is saved in the browser apart from the lunch in hand.
+import storage
+import extra/text_order
+import ../tab/balances { balances_of }
+import ../tab/kept { Kept, LunchId }
+import ../tab/tab { Tab }
+
+live store = storage.slot("tab", Tab())
+
+pub live tab = @store.value
+pub live is_unreadable = @store.is_unreadable
+pub live currency = @tab.currency()
+pub live balances = balances_of(@tab).sorted_by(balance => text_order.sort_key(balance.name))
+pub live people = @balances.map(balance => balance.name)
+
+pub fn show(cents: Int) -> Text { @currency.show(cents) }
+
+// Returns whether the lunch is safely saved. If it isn't, the tab is as it was.
+pub fn keep(lunch: Kept) -> Bool {
+  before = copy @tab
+  if not @store.change(it => it.put(lunch)) { return false }
+  if not @store.has_failed { return true }
+  @store.change(it => it = copy before)
+  false
+}
+
+pub fn remove_lunch(id: LunchId) { @store.change(it => it.remove_lunch(id)) }
