@@ -8,6 +8,7 @@ import widgets/tabs
 import widgets/toasts
 import widgets/tooltips
 import ./page/keep_dialog { KeepDialog }
+import ./page/new_lunch { NewLunch }
 import ./page/paste { Paste }
 import ./page/settle_up { SettleUp }
 import ./page/state { Step }
@@ -16,10 +17,12 @@ import ./page/tab_state
 import ./page/untangle { Untangle }
 import ./page/which_lunch { WhichLunch }
 
-// A lunch is only cleared once the payer has said yes.
-claim before state.start_over() { dialog.confirm returned true }
+// A lunch is only cleared once the payer has said so, or it's safely on the tab.
+claim before state.put_away() {
+  new_lunch.ask returned :clear or tab_state.keep returned true
+}
 
-// Nor is a kept lunch removed without one.
+// A kept lunch is only removed once the payer has said yes.
 claim before tab_state.remove_lunch(_) { dialog.confirm returned true }
 
 type Shortcut = undo | redo
@@ -82,20 +85,6 @@ view Steps() {
 }
 
 view Tools() {
-  action ask_to_start_over() {
-    skip if running
-
-    detail = "The chat, the receipt and your answers will be cleared."
-    if await dialog.confirm(
-      "Start a new lunch?",
-      detail: detail,
-      accept: "Clear it",
-      is_destructive: true,
-    ) {
-      state.start_over()
-    }
-  }
-
   <div class="tools">
     if state.step.needs_food() {
       <button
@@ -118,9 +107,7 @@ view Tools() {
       </button>
     }
     if not state.is_blank or state.has_answers {
-      <button class="ghost" aria-label="New lunch" on.click={ask_to_start_over()}>
-        <Icon name={icons.plus}/><span class="wide-only">"New lunch"</span>
-      </button>
+      <NewLunch/>
     }
   </div>
 }

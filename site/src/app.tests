@@ -136,7 +136,7 @@ test "no run of clicks and typing breaks the page" {
   open_example().run_random_steps(150)
 }
 
-const new_lunch = "Is this a new lunch?"
+const which_title = "Is this a new lunch?"
 
 // Bo's soup never came and Cy has paid, and then another day's lunch is pasted over that one.
 fn paste_over_yesterday() -> BrowserTab {
@@ -159,7 +159,7 @@ test "yesterday's answers wait until the payer says whether it's a new lunch" {
   expect tab.has_text(css(".carried"), "your answers may be about another lunch")
   if reloads { tab.reload() }
   tab.click(step)
-  expect tab.is_visible(new_lunch) and tab.count(css(".tally, .board, .share")) == 0
+  expect tab.is_visible(which_title) and tab.count(css(".tally, .board, .share")) == 0
   tab.click(if is_new { "Yes, it's a new lunch" } else { "No, it's the same lunch" })
   tab.reload()
   tab.click("Settle up")

@@ -35,6 +35,15 @@ pub fn Saved.have_both_changed(self) -> Bool {
 // The payer has to say, before the answers are used.
 pub fn Saved.may_be_new_lunch(self) -> Bool { @have_both_changed() and @has_answers() }
 
+// The lunch that the answers are about, before anything was pasted over it.
+pub fn Saved.as_last_answered(self) -> Saved {
+  claim Texts { chat: result.chat, receipt: result.receipt } == @texts_answered()
+  claim identical(result.answers, @answers) and not result.may_be_new_lunch()
+
+  Texts { chat, receipt } = @texts_answered()
+  Saved { ..copy self, chat, receipt, answered_for: none }
+}
+
 pub fn Saved.set_chat(edit self, text: Str) {
   claim @chat == text and @receipt == old @receipt and @texts_answered() == old @texts_answered()
 

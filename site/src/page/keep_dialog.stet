@@ -7,20 +7,18 @@ import ../lunch/questions { open_questions }
 import ../lunch/saved { Saved }
 import ../rules/money { Currency }
 import ../tab/kept { Kept }
-import ./opened
+import ./opened { KeptFrom }
 import ./state
 import ./tab_state
 
 pub view KeepDialog() {
-  fn finish() {
-    state.put_away()
-    state.go_to(:tab)
+  if opened.current is some(:keep(from)) {
+    source = if from == :which_lunch { state.in_hand.as_last_answered() } else { state.in_hand }
+    <Keeping source={source} from={from}/>
   }
-
-  if opened.current == :keep { <Keeping source={state.in_hand} on.kept={finish()}/> }
 }
 
-view Keeping(source: Saved, on.kept) {
+view Keeping(source: Saved, from: KeptFrom) {
   var id = page.uuid()
   var name = ""
   var has_failed = false
@@ -29,11 +27,16 @@ view Keeping(source: Saved, on.kept) {
 
   fn keep() {
     lunch = Kept(@id, unicode.trim(@name), source)
-    @has_failed = not tab_state.keep(lunch)
-    if @has_failed { return }
+    if not tab_state.keep(lunch) {
+      @has_failed = true
+      return
+    }
+
     toasts.show("{lunch.name} is on the tab.", kind: :success)
-    on.kept()
     opened.close()
+    if from == :which_lunch { return state.say_which_lunch(true) }
+    state.put_away()
+    state.go_to(if from == :settle_up { :tab } else { :paste })
   }
 
   <dialog.Dialog class="editor" aria-labelledby="keep-title" on.close={opened.close()}>
@@ -45,7 +48,9 @@ view Keeping(source: Saved, on.kept) {
       </p>
       <footer><button type="button" on.click={opened.close()}>"Close"</button></footer>
     } else {
-      <h2 id="keep-title">"Put this lunch on the tab?"</h2>
+      <h2 id="keep-title">
+        if from == :which_lunch { "Put the old lunch on the tab?" } else { "Put this lunch on the tab?" }
+      </h2>
       <form on.submit={keep()}>
         <p class="muted">"{@unnamed.payer} paid {tab_state.show(@unnamed.total)}."</p>
         for doubt in @doubts { <p class="doubt">{doubt}</p> }

@@ -1,7 +1,10 @@
 // Which dialog about the lunch is open, and which line of the receipt is lit up under the pointer.
 import ../lunch/answers { Key }
 
-pub type Opened = item(Key) | deal(Key) | keep
+// Where the payer chose to put a lunch on the tab.
+pub type KeptFrom = settle_up | new_lunch | which_lunch
+
+pub type Opened = item(Key) | deal(Key) | new_lunch | keep(KeptFrom)
 
 pub var current: Opened? = none
 pub var lit: Key? = none

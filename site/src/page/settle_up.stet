@@ -29,7 +29,7 @@ pub view SettleUp() {
     <div class="letters">
       <Sheet title="The tab">
         view button() {
-          <button class="small primary" on.click={opened.open(:keep)}>
+          <button class="small primary" on.click={opened.open(:keep(:settle_up))}>
             <Icon name={icons.notebook_pen}/>"Put it on the tab"
           </button>
         }

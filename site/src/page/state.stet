@@ -83,11 +83,6 @@ pub fn load_example() {
   go_to(:untangle)
 }
 
-pub fn start_over() {
-  put_away()
-  go_to(:paste)
-}
-
 pub fn put_away() {
   @history.clear()
   @store.set(Saved {})
