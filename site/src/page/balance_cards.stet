@@ -17,7 +17,7 @@ view BalanceCard(balance: Balance) {
     figure={tab_state.show(balance.amount.abs())}
     lines={balance.entries.reversed().map(entry => line_for(entry))}
   >
-    {balance.entries.size.with_noun("lunch", "lunches")}
+    {balance.entries.count(entry => entry.cause is :lunch(_)).with_noun("lunch", "lunches")}
   </PersonCard>
 }
 
@@ -26,7 +26,12 @@ fn standing(amount: Int) -> Str {
 }
 
 fn line_for(entry: Entry) -> CardLine {
-  :lunch(name) = entry.cause
-  figure = "{standing(entry.amount)} {tab_state.show(entry.amount.abs())}"
-  CardLine { label: name, detail: "", figure, is_credit: entry.amount > 0 }
+  is_credit = entry.amount > 0
+  (label, verb) = match entry.cause {
+    :lunch(name) => (name, standing(entry.amount))
+    :payment(other) if is_credit => ("Payment to {other}", "paid")
+    :payment(other) => ("Payment from {other}", "got")
+  }
+
+  CardLine { label, detail: "", figure: "{verb} {tab_state.show(entry.amount.abs())}", is_credit }
 }

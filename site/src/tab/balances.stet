@@ -3,9 +3,9 @@ import ../rules/charges { Person }
 import ../rules/money { plus }
 import ./kept { Kept }
 import ./names { Names, PersonKey }
-import ./tab { Tab }
+import ./tab { Payment, Tab }
 
-pub type Cause = lunch(name: Text)
+pub type Cause = lunch(name: Text) | payment(other: Person)
 
 // An `amount` is what someone is owed, and so is negative if they owe it.
 pub data Entry { person: Person, cause: Cause, amount: Int }
@@ -20,8 +20,17 @@ spec fn owed_for(lunch: Kept, names: Names, who: PersonKey) -> Int {
   })
 }
 
+// What someone has paid to others, less what they've got from them.
+pub spec fn paid_by(payments: [Payment], names: Names, who: PersonKey) -> Int {
+  payments.sum(payment => {
+    (if names.who(payment.from) == who { payment.amount } else { 0 })
+      - (if names.who(payment.to) == who { payment.amount } else { 0 })
+  })
+}
+
 pub spec fn owed_to(tab: Tab, who: PersonKey) -> Int {
   tab.lunches.sum(lunch => owed_for(lunch, tab.names(), who))
+    + paid_by(tab.payments, tab.names(), who)
 }
 
 spec fn part_of(entries: [Entry], names: Names, who: PersonKey) -> Int {
@@ -63,6 +72,20 @@ fn entries_of(tab: Tab) -> List<Entry> {
 
   var entries = List<Entry>()
   for lunch in tab.lunches { entries.append(entries_for(lunch)) }
+  for payment in tab.payments {
+    entries.push(Entry {
+      person: payment.from,
+      cause: :payment(payment.to),
+      amount: payment.amount,
+    })
+
+    entries.push(Entry {
+      person: payment.to,
+      cause: :payment(payment.from),
+      amount: -payment.amount,
+    })
+  }
+
   entries
 }
 

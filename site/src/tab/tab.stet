@@ -1,11 +1,20 @@
 // The running tab, as the browser saves it.
 import json { Json }
+import ../rules/charges { Person }
 import ../rules/money { Currency }
 import ./kept { Kept, LunchId }
 import ./names { Names }
 
-// `lunches` is in the order that they were first kept.
-pub type Tab { pub readonly lunches: List<Kept> = [] }
+pub data Payment { from: Person, to: Person, amount: Int } where amount > 0
+pub type Refusal = not_above_zero | not_on_the_tab | same_person
+
+// `lunches` is in the order that they were first kept. `paid_in` is the sign that the tab had at
+// the latest payment, which may outlast the lunches that printed it.
+pub type Tab {
+  pub readonly lunches: List<Kept> = [],
+  pub readonly payments: List<Payment> = [],
+  paid_in: Currency? = none,
+}
   // No lunch is on it twice.
   // allow(slow-guard): a browser's storage holds only a thousand lunches or so.
   claim every later in 0..@lunches.size {
@@ -27,8 +36,19 @@ fn signs_differ(one: Currency?, other: Currency?) -> Bool {
   one is not none and other is not none and one != other
 }
 
-pub fn Tab.currency(self) -> Currency {
-  Currency.assumed(@lunches.first_where(lunch => lunch.sign is not none)?.sign)
+fn Tab.sign(self) -> Currency? {
+  if @lunches.first_where(lunch => lunch.sign is not none) is some(lunch) { return lunch.sign }
+  if @payments.is_empty() { none } else { @paid_in }
+}
+
+pub fn Tab.currency(self) -> Currency { Currency.assumed(@sign()) }
+
+pub fn Tab.has_person(self, name: Str) -> Bool {
+  names = @names()
+  who = names.who(name)
+  @lunches.any(
+    lunch => names.who(lunch.payer) == who or lunch.shares.any(it => names.who(it.person) == who)
+  ) or @payments.any(payment => names.who(payment.from) == who or names.who(payment.to) == who)
 }
 
 // Another kept lunch, whose currency sign rules this one out.
@@ -70,4 +90,36 @@ pub fn Tab.remove_lunch(edit self, id: LunchId) {
   claim identical(@lunches, (old @lunches).filter(lunch => lunch.id != id))
 
   @lunches.retain(lunch => lunch.id != id)
+}
+
+// Returns why not, if it isn't recorded.
+pub fn Tab.record(edit self, from: Str, to: Str, amount: Int) -> Refusal? {
+  spec was = old self
+  claim (result is none)
+    == (amount > 0
+      and was.has_person(from)
+      and was.has_person(to)
+      and was.names().who(from) != was.names().who(to))
+  claim if result is none {
+    identical(self, Tab { ..was, payments: @payments, paid_in: @paid_in })
+      and @payments == was.payments + [Payment { from, to, amount }]
+  } else {
+    identical(self, was)
+  }
+
+  if not @has_person(from) or not @has_person(to) { return :not_on_the_tab }
+  if @names().who(from) == @names().who(to) { return :same_person }
+  if amount <= 0 { return :not_above_zero }
+  @paid_in = @sign()
+  @payments.push(Payment { from, to, amount })
+  none
+}
+
+// Nothing is removed if another window has just moved that payment.
+pub fn Tab.remove_payment(edit self, at: Size, payment: Payment) {
+  claim identical(self, Tab { ..old self, payments: @payments })
+  claim @payments
+    == if (old @payments).get(at) == payment { (old @payments).without(at) } else { old @payments }
+
+  if @payments.get(at) == payment { _ = @payments.remove(at) }
 }

@@ -27,3 +27,26 @@ test "a tab reads back as it was saved" {
   tab = tab_of([monday.kept(), priced_in("£").kept()])
   expect json.decode<Tab>(json.encode(tab)) == tab
 }
+
+test "a payment is above zero, and between two different people on the tab" {
+  var tab = tab_of([monday.kept()])
+  expect tab.record("Bo", "Ann", 0) == :not_above_zero
+  expect tab.record("Bo", "Ann", -100) == :not_above_zero
+  expect tab.record("Bo", "BO", 100) == :same_person
+  expect tab.record("Bo", "Zed", 100) == :not_on_the_tab
+  expect tab.record("Zed", "Bo", 100) == :not_on_the_tab
+  expect tab.payments.is_empty()
+}
+
+test "a payment outlasts its lunches, and so do its people and its currency" {
+  var tab = tab_of([priced_in("£").kept()])
+  expect tab.record("Bo", "Ann", 300) is none
+  tab.remove_lunch("In £")
+  expect tab.record("Ann", "Bo", 100) is none and tab.currency() == :pound
+  (first, second) = (copy tab.payments[0], copy tab.payments[1])
+  tab.remove_payment(0, first)
+  tab.remove_payment(0, first)
+  expect tab.payments == [second]
+  tab.remove_payment(0, second)
+  expect tab.currency() == :dollar
+}

@@ -1,0 +1,44 @@
+// The payments that would clear the tab, and the message that asks for them.
+import extra/text_order
+import ../rules/money { Currency }
+import ./balances { Balance, balances_of, owed_to, paid_by }
+import ./names { PersonKey }
+import ./tab { Payment, Tab }
+
+// Whoever owes most pays whoever is owed most, and so on with what's left.
+pub fn payments_to_clear(tab: Tab) -> List<Payment> {
+  // Making them leaves every balance at zero.
+  claim every who: PersonKey { owed_to(tab, who) + paid_by(result, tab.names(), who) == 0 }
+
+  // Nobody is asked to pay unless they owe, or is paid unless they're owed.
+  claim every payment in result {
+    owed_to(tab, tab.names().who(payment.from)) < 0 < owed_to(tab, tab.names().who(payment.to))
+  }
+
+  balances = balances_of(tab)
+  alphabetical = balances.map(balance => text_order.sort_key(balance.name))
+  positions = List.filled_by(balances.size, at => at)
+  var left = balances.map(balance => balance.amount), payments = List<Payment>()
+  while left.any(amount => amount < 0) {
+    debtor = positions.min_by(at => (left[at], alphabetical[at][..])) else never
+    creditor = positions.min_by(at => (-left[at], alphabetical[at][..])) else never
+    amount = min(-left[debtor], left[creditor])
+    payments.push(Payment { from: balances[debtor].name, to: balances[creditor].name, amount })
+    left[debtor] += amount
+    left[creditor] -= amount
+  }
+
+  payments
+}
+
+pub fn describe(payment: Payment, currency: Currency) -> Text {
+  "{payment.from} pays {payment.to} {currency.show(payment.amount)}"
+}
+
+pub fn clearing_message(payments: [Payment], currency: Currency) -> Text {
+  claim every payment in payments { result.contains("\n{describe(payment, currency)}") }
+
+  var text = "These payments would clear our lunch tab:\n"
+  for payment in payments { text.add("\n{describe(payment, currency)}") }
+  text
+}
