@@ -50,3 +50,15 @@ pub fn balances(tab: BrowserTab) -> List<Text> {
   names = tab.texts(css(".share h3"))
   List.filled_by(names.size, at => "{names[at]} {standings[at]} {figures[at]}")
 }
+
+pub const after_both: List<Text> =
+  ["Ann owes $0.20", "Bo is owed $17.50", "Cy owes $3.30", "Di owes $14.00"]
+
+pub fn suggestions(tab: BrowserTab) -> List<Text> { tab.texts(css(".suggestion .words")) }
+
+pub fn record(tab: BrowserTab, from: Str, to: Str, amount: Str) {
+  tab.type("From", from)
+  tab.type("To", to)
+  tab.type("Amount paid", amount)
+  tab.click("Record: Amount paid")
+}

@@ -1,7 +1,7 @@
 // A field for an amount of money, with a button to send it.
 import ../rules/money { Cents, Currency }
 
-pub view AmountForm(label: Str, currency: Currency, on.enter: Cents) {
+pub view AmountForm(label: Str, currency: Currency, button: Str = "Use", on.enter: Cents) {
   var typed = ""
   var is_wrong = false
 
@@ -24,7 +24,7 @@ pub view AmountForm(label: Str, currency: Currency, on.enter: Cents) {
         on.input={@is_wrong = false}
       />
     </div>
-    <button class="small" aria-label="Use: {label}">"Use"</button>
+    <button class="small" aria-label="{button}: {label}">{button}</button>
     if @is_wrong {
       <small role="alert" class="danger">"Type an amount, such as 4.50."</small>
     }

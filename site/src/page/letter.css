@@ -28,3 +28,35 @@
   overflow-wrap: anywhere;
   white-space: pre-wrap;
 }
+
+.items {
+  margin: 0.5rem 0 0;
+  padding: 0;
+  list-style: none;
+
+  > :global(li) {
+    display: flex;
+    flex-wrap: wrap;
+    align-items: center;
+    gap: 0.5rem;
+    margin: 0;
+    padding-block: 0.5rem;
+    overflow-wrap: anywhere;
+  }
+
+  > :global(li + li) {
+    border-top: 1.5px dashed var(--border);
+  }
+
+  :global(.words) {
+    flex: 1 1 8rem;
+  }
+}
+
+.fields {
+  display: flex;
+  flex-wrap: wrap;
+  align-items: end;
+  gap: 0.75rem;
+  margin-block: 0.75rem;
+}

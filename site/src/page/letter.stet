@@ -18,6 +18,16 @@ pub view Hint(children: view()) {
   <p class="muted">children()</p>
 }
 
+// A list whose items each have some words, and then their buttons.
+pub view Items(children: view()) {
+  <ul class="items">children()</ul>
+}
+
+// A row of fields.
+pub view Fields(children: view()) {
+  <div class="fields">children()</div>
+}
+
 pub view Letter(title: Str, noun: Str, text: Str) {
   <Sheet title={title}>
     view button() { <CopyButton noun={noun} text={text}/> }

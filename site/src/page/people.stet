@@ -9,6 +9,16 @@ pub fn hue_of(person: Str, people: [Person]) -> Int {
   hues[(people.find_where(name => name == person) else 0) % hues.size]
 }
 
+pub view PersonSelect(label: Str, people: [Person], edit chosen: Text) {
+  <label>
+    {label}
+    <select value={edit @chosen}>
+      <option value="">"Choose…"</option>
+      for person in people { <option value={person}>{person}</option> }
+    </select>
+  </label>
+}
+
 pub view Face(person: Str, people: [Person]) {
   <avatar.Avatar
     class="face tinted"

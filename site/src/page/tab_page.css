@@ -1,7 +1,16 @@
-.running {
+.running,
+.band,
+.side {
   display: grid;
   grid-template-columns: minmax(0, 1fr);
-  gap: 1.25rem;
+  align-items: start;
+  gap: 1rem 2rem;
+}
+
+@media (width >= 68rem) {
+  .band {
+    grid-template-columns: minmax(0, 1fr) 24rem;
+  }
 }
 
 .nothing {

@@ -2,6 +2,7 @@
 import icons { Icon }
 import ./balance_cards { BalanceCards }
 import ./kept_lunches { KeptLunches }
+import ./payments { Payments, Suggestions }
 import ./state
 import ./tab_state
 
@@ -15,8 +16,14 @@ pub view TabPage() {
     if tab_state.balances.is_empty() {
       <Empty/>
     } else {
-      <section aria-label="Balances"><BalanceCards/></section>
-      <KeptLunches/>
+      <div class="band">
+        <section aria-label="Balances"><BalanceCards/></section>
+        <div class="side"><Suggestions/></div>
+      </div>
+      <div class="band">
+        <KeptLunches/>
+        <div class="side"><Payments/></div>
+      </div>
     }
     <p class="private">"The tab is saved in this browser only."</p>
   </div>

@@ -1,12 +1,10 @@
 import test_tabs { BrowserTab, css, open_tab }
-import ../helpers { balances, click_each, keep, keep_as, open_with_kept, paste }
+import ../helpers {
+  after_both, balances, click_each, keep, keep_as, open_with_kept, paste, suggestions,
+}
 import ../tab/samples { Sample, monday, priced_in, thursday }
 
 with test_tabs
-
-const after_both: List<Text> = [
-  "Ann owes $0.20", "Bo is owed $17.50", "Cy owes $3.30", "Di owes $14.00",
-]
 
 fn column(tab: BrowserTab, at: Int) -> List<Text> { tab.texts(css(".lunches td:nth-child({at})")) }
 
@@ -55,6 +53,7 @@ test "keeping asks first about open questions, and about a receipt that's there 
   click_each(tab, ["Settle up", "Put it on the tab"])
   keep_as(tab, "Friday", button: "Keep it anyway")
   expect balances(tab) == ["Bo owes $3.00", "Cy owes $3.00", "Di is owed $6.00"]
+  expect suggestions(tab) == ["Bo pays Di $3.00", "Cy pays Di $3.00"]
 
   paste(tab, lunch)
   click_each(tab, ["Settle up", "Put it on the tab"])

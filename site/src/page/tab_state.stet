@@ -2,8 +2,9 @@
 import storage
 import extra/text_order
 import ../tab/balances { balances_of }
+import ../tab/clearing { payments_to_clear }
 import ../tab/kept { Kept, LunchId }
-import ../tab/tab { Tab }
+import ../tab/tab { Payment, Refusal, Tab }
 
 live store = storage.slot("tab", Tab())
 
@@ -12,6 +13,7 @@ pub live is_unreadable = @store.is_unreadable
 pub live currency = @tab.currency()
 pub live balances = balances_of(@tab).sorted_by(balance => text_order.sort_key(balance.name))
 pub live people = @balances.map(balance => balance.name)
+pub live suggested = payments_to_clear(@tab)
 
 pub fn show(cents: Int) -> Text { @currency.show(cents) }
 
@@ -25,3 +27,11 @@ pub fn keep(lunch: Kept) -> Bool {
 }
 
 pub fn remove_lunch(id: LunchId) { @store.change(it => it.remove_lunch(id)) }
+
+pub fn record(from: Str, to: Str, amount: Int) -> Refusal? {
+  @store.change(it => it.record(from, to, amount))
+}
+
+pub fn remove_payment(at: Size, payment: Payment) {
+  @store.change(it => it.remove_payment(at, payment))
+}
