@@ -1,4 +1,5 @@
 // A card for each person on the tab, with their balance and what makes it up.
+import unicode
 import ../tab/balances { Balance, Entry }
 import ./person_card { CardLine, Cards, PersonCard }
 import ./tab_state
@@ -15,7 +16,7 @@ view BalanceCard(balance: Balance) {
     people={tab_state.people}
     standing={standing(balance.amount)}
     figure={tab_state.show(balance.amount.abs())}
-    lines={balance.entries.reversed().map(entry => line_for(entry))}
+    lines={balance.entries.reversed().map(entry => line_for(entry, balance.name))}
   >
     {balance.entries.count(entry => entry.cause is :lunch(_)).with_noun("lunch", "lunches")}
   </PersonCard>
@@ -25,13 +26,14 @@ fn standing(amount: Int) -> Str {
   if amount > 0 { "is owed" } else if amount < 0 { "owes" } else { "even" }
 }
 
-fn line_for(entry: Entry) -> CardLine {
+fn line_for(entry: Entry, name: Str) -> CardLine {
   is_credit = entry.amount > 0
   (label, verb) = match entry.cause {
-    :lunch(name) => (name, standing(entry.amount))
+    :lunch(lunch) => (lunch, standing(entry.amount))
     :payment(other) if is_credit => ("Payment to {other}", "paid")
     :payment(other) => ("Payment from {other}", "got")
   }
 
-  CardLine { label, detail: "", figure: "{verb} {tab_state.show(entry.amount.abs())}", is_credit }
+  detail = if unicode.equals_no_case(entry.person, name) { "" } else { "as {entry.person}" }
+  CardLine { label, detail, figure: "{verb} {tab_state.show(entry.amount.abs())}", is_credit }
 }

@@ -1,5 +1,6 @@
 // The running tab: everyone's balance, and the lunches that it comes from.
 import icons { Icon }
+import ./aliases { Aliases }
 import ./balance_cards { BalanceCards }
 import ./kept_lunches { KeptLunches }
 import ./payments { Payments, Suggestions }
@@ -22,7 +23,7 @@ pub view TabPage() {
       </div>
       <div class="band">
         <KeptLunches/>
-        <div class="side"><Payments/></div>
+        <div class="side"><Payments/><Aliases/></div>
       </div>
     }
     <p class="private">"The tab is saved in this browser only."</p>

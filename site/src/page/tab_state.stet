@@ -4,6 +4,7 @@ import extra/text_order
 import ../tab/balances { balances_of }
 import ../tab/clearing { payments_to_clear }
 import ../tab/kept { Kept, LunchId }
+import ../tab/names { Alias }
 import ../tab/tab { Payment, Refusal, Tab }
 
 live store = storage.slot("tab", Tab())
@@ -35,3 +36,7 @@ pub fn record(from: Str, to: Str, amount: Int) -> Refusal? {
 pub fn remove_payment(at: Size, payment: Payment) {
   @store.change(it => it.remove_payment(at, payment))
 }
+
+pub fn join(alias: Alias) -> Refusal? { @store.change(it => it.join(alias)) }
+
+pub fn part(alias: Alias) { @store.change(it => it.part(alias)) }

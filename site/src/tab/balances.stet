@@ -2,7 +2,7 @@
 import ../rules/charges { Person }
 import ../rules/money { plus }
 import ./kept { Kept }
-import ./names { Names, PersonKey }
+import ./names { Names, PersonKey, is_main_name }
 import ./tab { Payment, Tab }
 
 pub type Cause = lunch(name: Text) | payment(other: Person)
@@ -59,6 +59,10 @@ pub fn balances_of(tab: Tab) -> List<Balance> {
     who = names.who(entry.person)
     edit balance =
       balances.get_or_insert(who, Balance { who, name: entry.person, amount: 0, entries: [] })
+    is_better_name = entry.person != balance.name
+      and is_main_name(entry.person, who)
+      and not is_main_name(balance.name, who)
+    if is_better_name { balance.name = entry.person }
     balance.amount = plus(balance.amount, entry.amount)
     balance.entries.push(entry)
   }

@@ -3,7 +3,7 @@ import json { Json }
 import ../rules/charges { Person }
 import ../rules/money { Currency }
 import ./kept { Kept, LunchId }
-import ./names { Names }
+import ./names { Alias, Names }
 
 pub data Payment { from: Person, to: Person, amount: Int } where amount > 0
 pub type Refusal = not_above_zero | not_on_the_tab | same_person
@@ -13,6 +13,7 @@ pub type Refusal = not_above_zero | not_on_the_tab | same_person
 pub type Tab {
   pub readonly lunches: List<Kept> = [],
   pub readonly payments: List<Payment> = [],
+  pub readonly aliases: List<Alias> = [],
   paid_in: Currency? = none,
 }
   // No lunch is on it twice.
@@ -30,7 +31,7 @@ pub Tab is Json
 
 pub fn Tab.new() -> Tab { Tab {} }
 
-pub fn Tab.names(self) -> Names { Names() }
+pub fn Tab.names(self) -> Names { Names(@aliases) }
 
 fn signs_differ(one: Currency?, other: Currency?) -> Bool {
   one is not none and other is not none and one != other
@@ -92,6 +93,12 @@ pub fn Tab.remove_lunch(edit self, id: LunchId) {
   @lunches.retain(lunch => lunch.id != id)
 }
 
+// It's none for two different people who are on the tab.
+fn Tab.objection_to(self, one: Str, other: Str) -> Refusal? {
+  if not @has_person(one) or not @has_person(other) { return :not_on_the_tab }
+  if @names().who(one) == @names().who(other) { :same_person } else { none }
+}
+
 // Returns why not, if it isn't recorded.
 pub fn Tab.record(edit self, from: Str, to: Str, amount: Int) -> Refusal? {
   spec was = old self
@@ -107,8 +114,7 @@ pub fn Tab.record(edit self, from: Str, to: Str, amount: Int) -> Refusal? {
     identical(self, was)
   }
 
-  if not @has_person(from) or not @has_person(to) { return :not_on_the_tab }
-  if @names().who(from) == @names().who(to) { return :same_person }
+  if @objection_to(from, to) is some(refusal) { return refusal }
   if amount <= 0 { return :not_above_zero }
   @paid_in = @sign()
   @payments.push(Payment { from, to, amount })
@@ -122,4 +128,21 @@ pub fn Tab.remove_payment(edit self, at: Size, payment: Payment) {
     == if (old @payments).get(at) == payment { (old @payments).without(at) } else { old @payments }
 
   if @payments.get(at) == payment { _ = @payments.remove(at) }
+}
+
+// Says that two names are one person's. Returns why not, if it's refused.
+pub fn Tab.join(edit self, alias: Alias) -> Refusal? {
+  claim identical(self, Tab { ..old self, aliases: @aliases })
+  claim @aliases == if result is none { old @aliases + [alias] } else { old @aliases }
+
+  refusal = @objection_to(alias.name, alias.same_as)
+  if refusal is none { @aliases.push(alias) }
+  refusal
+}
+
+pub fn Tab.part(edit self, alias: Alias) {
+  claim identical(self, Tab { ..old self, aliases: @aliases })
+  claim @aliases == (old @aliases).filter(other => other != alias)
+
+  @aliases.retain(other => other != alias)
 }
