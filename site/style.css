@@ -147,6 +147,11 @@ body {
     overflow-wrap: anywhere;
   }
 
+  /* Its title is a sentence, and not a line of the receipt. */
+  &.worded h2 {
+    font-family: var(--font-heading);
+  }
+
   .arrivals {
     display: grid;
     grid-template-columns: 1fr 1fr;

@@ -1,7 +1,3 @@
-.editor h2 {
-  font-family: var(--font-heading);
-}
-
 p {
   margin: 0;
   overflow-wrap: anywhere;

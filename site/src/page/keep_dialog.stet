@@ -39,7 +39,7 @@ view Keeping(source: Saved, from: KeptFrom) {
     state.go_to(if from == :settle_up { :tab } else { :paste })
   }
 
-  <dialog.Dialog class="editor" aria-labelledby="keep-title" on.close={opened.close()}>
+  <dialog.Dialog class="editor worded" aria-labelledby="keep-title" on.close={opened.close()}>
     if tab_state.tab.clash_with(@unnamed) is some(other) {
       <h2 id="keep-title">"This lunch can't go on the tab"</h2>
       <p role="alert">

@@ -6,15 +6,17 @@ import widgets/dialog
 import ../rules/charges { Person }
 import ../tab/kept { LunchId }
 import ./letter { Note, Sheet }
+import ./refunds { open_refund }
 import ./tab_state
 
-data Row { id: LunchId, name: Text, payer: Person, total: Text }
+data Row { id: LunchId, name: Text, payer: Person, total: Text, refund: Text }
 Row is fields.Fields
 
 const columns = [
   data_table.column("name", "Lunch", sortable: false),
   data_table.column("payer", "Paid by", sortable: false),
   data_table.column("total", "Total", sortable: false, numeric: true),
+  data_table.column("refund", "Refund", sortable: false),
   data_table.actions_column("Actions"),
 ]
 
@@ -25,6 +27,7 @@ pub view KeptLunches() {
       name: lunch.name,
       payer: lunch.payer,
       total: tab_state.show(lunch.total),
+      refund: lunch.refund_status(tab_state.currency) else "",
     })
     .reversed()
 
@@ -37,6 +40,7 @@ pub view KeptLunches() {
       <data_table.Table table={@table} label="Kept lunches" class="lunches">
         view cell(row, field) {
           match field {
+            "refund" => <Refund row={row}/>
             "actions" => <Actions row={row}/>
             else => "{@table.cell_text(row, field)}"
           }
@@ -46,6 +50,20 @@ pub view KeptLunches() {
         <data_table.Footer table={@table} label="Pages of lunches"/>
       }
     </Sheet>
+  }
+}
+
+view Refund(row: Row) {
+  if row.refund.is_empty() {
+    <span class="muted">"None"</span>
+  } else {
+    <button
+      class="link"
+      aria-label="Refund for {row.name}: {row.refund}"
+      on.click={open_refund(row.id)}
+    >
+      {row.refund}
+    </button>
   }
 }
 

@@ -4,6 +4,7 @@ import ./aliases { Aliases }
 import ./balance_cards { BalanceCards }
 import ./kept_lunches { KeptLunches }
 import ./payments { Payments, Suggestions }
+import ./refunds { Refunds }
 import ./state
 import ./tab_state
 
@@ -19,7 +20,7 @@ pub view TabPage() {
     } else {
       <div class="band">
         <section aria-label="Balances"><BalanceCards/></section>
-        <div class="side"><Suggestions/></div>
+        <div class="side"><Suggestions/><Refunds/></div>
       </div>
       <div class="band">
         <KeptLunches/>

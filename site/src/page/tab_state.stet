@@ -40,3 +40,5 @@ pub fn remove_payment(at: Size, payment: Payment) {
 pub fn join(alias: Alias) -> Refusal? { @store.change(it => it.join(alias)) }
 
 pub fn part(alias: Alias) { @store.change(it => it.part(alias)) }
+
+pub fn note_refund(id: LunchId, came: Size?) { @store.change(it => it.note_refund(id, came)) }

@@ -26,6 +26,8 @@ pub type Kept {
   pub readonly refund: Size,
   pub readonly request: Text?,
   pub readonly total: Size,
+  // How much of the refund came. It's none until the payer says.
+  pub readonly came: Size? = none,
 }
   // Everyone's shares plus the refund being claimed equal the receipt to the cent.
   claim @shares.sum(share => Int(share.owed)) + @refund == @total
@@ -34,7 +36,7 @@ pub Kept is Json
 
 pub fn Kept.new(id: LunchId, name: Str, source: Saved) -> Kept {
   spec shown = source.lunch()
-  claim result.id == id and result.name == name
+  claim result.id == id and result.name == name and result.came is none
   claim result.chat == source.chat and result.receipt == source.receipt
   claim identical(result.answers, source.answers)
   claim result.payer == shown.payer and result.sign == shown.receipt.sign
@@ -71,4 +73,17 @@ pub fn Kept.new(id: LunchId, name: Str, source: Saved) -> Kept {
     request: refund_request(lunch),
     total: lunch.ledger.total,
   }
+}
+
+pub fn Kept.with_came(self, came: Size?) -> Kept { Kept { ..copy self, came } }
+
+pub fn Kept.is_awaited(self) -> Bool { @refund > 0 and @came is none }
+
+// Says how the refund stands, if there's anything to say.
+pub fn Kept.refund_status(self, currency: Currency) -> Text? {
+  came = @came else return if @refund == 0 { none } else { "{currency.show(@refund)} awaited" }
+  arrival = if came == 0 { "Nothing came" } else { "{currency.show(came)} came" }
+  if came < @refund { return "{arrival}, {currency.show(@refund - came)} short" }
+  if came > @refund { return "{arrival}, {currency.show(came - @refund)} over" }
+  "{arrival}, as claimed"
 }

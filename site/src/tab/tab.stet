@@ -64,7 +64,8 @@ pub fn Tab.twin_of(self, lunch: Kept) -> read Kept? {
   )
 }
 
-// It takes the place of any lunch that has its id. Returns false if its currency is refused.
+// It takes the place of any lunch that has its id, and keeps what came of that one's refund.
+// Returns false if its currency is refused.
 pub fn Tab.put(edit self, lunch: Kept) -> Bool {
   spec was = old @lunches
   claim result == was.all(
@@ -74,12 +75,14 @@ pub fn Tab.put(edit self, lunch: Kept) -> Bool {
   claim identical(self, Tab { ..old self, lunches: @lunches })
   claim if result and was.all(it => it.id != lunch.id) { identical(@lunches, was + [lunch]) }
   claim every at, it in was {
-    if result and it.id == lunch.id { identical(@lunches, was.with_item_at(at, lunch)) }
+    if result and it.id == lunch.id {
+      identical(@lunches, was.with_item_at(at, lunch.with_came(it.came)))
+    }
   }
 
   if @clash_with(lunch) is not none { return false }
   match @lunches.find_where(it => it.id == lunch.id) {
-    some(at) => @lunches[at] = lunch
+    some(at) => @lunches[at] = lunch.with_came(@lunches[at].came)
     none => @lunches.push(lunch)
   }
 
@@ -91,6 +94,17 @@ pub fn Tab.remove_lunch(edit self, id: LunchId) {
   claim identical(@lunches, (old @lunches).filter(lunch => lunch.id != id))
 
   @lunches.retain(lunch => lunch.id != id)
+}
+
+pub fn Tab.note_refund(edit self, id: LunchId, came: Size?) {
+  claim identical(self, Tab { ..old self, lunches: @lunches })
+    and @lunches.size == old @lunches.size
+  claim every at, was in old @lunches {
+    identical(@lunches[at], if was.id == id { was.with_came(came) } else { was })
+  }
+
+  at = @lunches.find_where(lunch => lunch.id == id) else return
+  @lunches[at] = @lunches[at].with_came(came)
 }
 
 // It's none for two different people who are on the tab.

@@ -50,3 +50,17 @@ test "a payment outlasts its lunches, and so do its people and its currency" {
   tab.remove_payment(0, second)
   expect tab.currency() == :dollar
 }
+
+test "what came of a refund outlasts a correction, and is measured against the new claim" {
+  var answers = Answers {}
+  answers.marks["SOUP#1"] = :missing
+  var tab = tab_of([monday.kept(answers)])
+  tab.note_refund("Monday", 550)
+  answers.marks["TEA#1"] = :missing
+  expect tab.put(monday.kept(answers))
+  expect tab.lunches[0].refund_status(:dollar) == "$5.50 came, $3.30 short"
+  expect tab.put(monday.kept())
+  expect tab.lunches[0].refund_status(:dollar) == "$5.50 came, $5.50 over"
+  tab.note_refund("Monday", none)
+  expect tab.lunches[0].refund_status(:dollar) is none and not tab.lunches[0].is_awaited()
+}
