@@ -7,6 +7,7 @@ import widgets/shortcuts
 import widgets/tabs
 import widgets/toasts
 import widgets/tooltips
+import ./page/correction { Correction }
 import ./page/keep_dialog { KeepDialog }
 import ./page/new_lunch { NewLunch }
 import ./page/paste { Paste }
@@ -22,7 +23,8 @@ claim before state.put_away() {
   new_lunch.ask returned :clear or tab_state.keep returned true
 }
 
-// A kept lunch is only removed once the payer has said yes.
+// A kept lunch is only removed, or a correction abandoned, once the payer has said yes.
+claim before state.abandon(_) { dialog.confirm returned true }
 claim before tab_state.remove_lunch(_) { dialog.confirm returned true }
 
 type Shortcut = undo | redo
@@ -51,6 +53,7 @@ view Page() {
       <Tools/>
     </header>
     <main>
+      <Correction/>
       <tabs.Panel id="steps">
         match state.step {
           :paste => <Paste/>
@@ -106,7 +109,7 @@ view Tools() {
         <Icon name={icons.redo_2}/>
       </button>
     }
-    if not state.is_blank or state.has_answers {
+    if not state.is_blank or state.has_answers or state.is_reopened {
       <NewLunch/>
     }
   </div>

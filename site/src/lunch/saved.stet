@@ -11,11 +11,13 @@ import ./regrouping { move_marks }
 pub data Texts { chat: Text, receipt: Text }
 
 // `answered_for` has the texts as they were at the latest answer, if either has been edited since.
+// `corrects` is the id of the kept lunch that this was reopened from.
 pub data Saved {
   chat: Text = "",
   receipt: Text = "",
   answers: Answers = Answers {},
   answered_for: Texts? = none,
+  corrects: Text? = none,
 }
 
 pub Saved is Json
@@ -32,13 +34,16 @@ pub fn Saved.have_both_changed(self) -> Bool {
   @answered_for is some(then) and then.chat != @chat and then.receipt != @receipt
 }
 
-// The payer has to say, before the answers are used.
-pub fn Saved.may_be_new_lunch(self) -> Bool { @have_both_changed() and @has_answers() }
+// The payer has to say, before the answers are used or a kept lunch is replaced.
+pub fn Saved.may_be_new_lunch(self) -> Bool {
+  @have_both_changed() and (@has_answers() or @corrects is not none)
+}
 
 // The lunch that the answers are about, before anything was pasted over it.
 pub fn Saved.as_last_answered(self) -> Saved {
   claim Texts { chat: result.chat, receipt: result.receipt } == @texts_answered()
-  claim identical(result.answers, @answers) and not result.may_be_new_lunch()
+  claim identical(result.answers, @answers) and result.corrects == @corrects
+  claim not result.may_be_new_lunch()
 
   Texts { chat, receipt } = @texts_answered()
   Saved { ..copy self, chat, receipt, answered_for: none }
@@ -82,7 +87,8 @@ fn Saved.lunch_with(self, answers: Answers) -> Lunch {
 pub fn Saved.say_which_lunch(edit self, is_new: Bool) {
   claim @chat == old @chat and @receipt == old @receipt and not @may_be_new_lunch()
   claim identical(@answers, if is_new { Answers {} } else { old @answers })
+  claim @corrects == if is_new { none } else { old @corrects }
 
-  if is_new { @answers = Answers {} }
+  if is_new { (@answers, @corrects) = (Answers {}, none) }
   @answered_for = none
 }

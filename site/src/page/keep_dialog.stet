@@ -7,6 +7,7 @@ import ../lunch/questions { open_questions }
 import ../lunch/saved { Saved }
 import ../rules/money { Currency }
 import ../tab/kept { Kept }
+import ./correction
 import ./opened { KeptFrom }
 import ./state
 import ./tab_state
@@ -19,8 +20,8 @@ pub view KeepDialog() {
 }
 
 view Keeping(source: Saved, from: KeptFrom) {
-  var id = page.uuid()
-  var name = ""
+  var id = source.corrects else page.uuid()
+  var name = correction.corrected_name else ""
   var has_failed = false
   live unnamed = Kept(@id, "", source)
   live doubts = doubts_about(@unnamed, open_questions(source.lunch(), source.answers).size)
@@ -49,10 +50,19 @@ view Keeping(source: Saved, from: KeptFrom) {
       <footer><button type="button" on.click={opened.close()}>"Close"</button></footer>
     } else {
       <h2 id="keep-title">
-        if from == :which_lunch { "Put the old lunch on the tab?" } else { "Put this lunch on the tab?" }
+        if correction.corrected_name is some(corrected) {
+          "Put {corrected} back on the tab?"
+        } else if from == :which_lunch {
+          "Put the old lunch on the tab?"
+        } else {
+          "Put this lunch on the tab?"
+        }
       </h2>
       <form on.submit={keep()}>
-        <p class="muted">"{@unnamed.payer} paid {tab_state.show(@unnamed.total)}."</p>
+        <p class="muted">
+          "{@unnamed.payer} paid {(@unnamed.sign else tab_state.currency).show(@unnamed.total)}."
+          if correction.corrected_name is not none { " This replaces its old figures." }
+        </p>
         for doubt in @doubts { <p class="doubt">{doubt}</p> }
         <label>
           "Name of the lunch"

@@ -7,6 +7,7 @@ import ../rules/charges { Person }
 import ../tab/kept { LunchId }
 import ./letter { Note, Sheet }
 import ./refunds { open_refund }
+import ./state
 import ./tab_state
 
 data Row { id: LunchId, name: Text, payer: Person, total: Text, refund: Text }
@@ -17,7 +18,7 @@ const columns = [
   data_table.column("payer", "Paid by", sortable: false),
   data_table.column("total", "Total", sortable: false, numeric: true),
   data_table.column("refund", "Refund", sortable: false),
-  data_table.actions_column("Actions"),
+  data_table.actions_column("Actions", width: 136),
 ]
 
 pub view KeptLunches() {
@@ -68,26 +69,35 @@ view Refund(row: Row) {
 }
 
 view Actions(row: Row) {
+  live is_being_corrected = state.being_corrected.has(row.id)
+
   action ask_to_remove(id: LunchId, name: Text) {
     skip if running
 
     detail = "Its shares come off everyone's balance, for good. Recorded payments stay."
-    if await dialog.confirm(
-      "Remove {name}?",
-      detail: detail,
-      accept: "Remove it",
-      is_destructive: true,
-    ) {
+      + if @is_being_corrected { " Your correction of it is abandoned." } else { "" }
+    title = "Remove {name}?"
+    if await dialog.confirm(title, detail: detail, accept: "Remove it", is_destructive: true) {
+      state.abandon(id)
       tab_state.remove_lunch(id)
     }
   }
 
-  <button
-    class="ghost icon small"
-    aria-label="Remove {row.name}"
-    data-tip="Remove"
-    on.click={ask_to_remove(row.id, row.name)}
-  >
-    <Icon name={icons.trash_2}/>
-  </button>
+  <span class="actions">
+    <button
+      class="small"
+      aria-label="{if @is_being_corrected { "Resume" } else { "Reopen" }} {row.name}"
+      on.click={if tab_state.tab.lunch(row.id) is some(lunch) { state.reopen(lunch) }}
+    >
+      if @is_being_corrected { "Resume" } else { "Reopen" }
+    </button>
+    <button
+      class="ghost icon small"
+      aria-label="Remove {row.name}"
+      data-tip="Remove"
+      on.click={ask_to_remove(row.id, row.name)}
+    >
+      <Icon name={icons.trash_2}/>
+    </button>
+  </span>
 }

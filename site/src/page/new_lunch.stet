@@ -1,6 +1,7 @@
 // The button that starts a new lunch, and its question about the one in hand.
 import icons { Icon }
 import widgets/dialog
+import ./correction
 import ./opened
 import ./state
 
@@ -45,7 +46,12 @@ pub view NewLunch() {
       <h2 id="new-title">"Start a new lunch?"</h2>
       <p>
         "The chat, the receipt and your answers will be cleared."
-        if state.has_food { " To carry over what's owed, put this lunch on the tab." }
+        if correction.corrected_name is some(name) {
+          " {name} stays on the tab as it was, unless you keep this in its place."
+        } else if state.has_food {
+          " To carry over what's owed, keep this lunch on the tab."
+        }
+        if state.has_lunch_aside { " The lunch that was set aside then comes back." }
       </p>
       <div class="confirm-buttons">
         <button type="button" autofocus on.click={answer(:cancel)}>"Cancel"</button>

@@ -32,7 +32,7 @@ pub view Refunds() {
       }
     </Sheet>
   }
-  if tab_state.tab.lunches.first_where(lunch => lunch.id == @open_for) is some(lunch) {
+  if tab_state.tab.lunch(@open_for) is some(lunch) {
     <RefundDialog lunch={lunch}/>
   }
 }

@@ -3,6 +3,7 @@ import icons { Icon }
 import ../lunch/cards { cards_of }
 import ../lunch/lunch { Lunch, stand_in }
 import ../lunch/statements
+import ./correction
 import ./letter { Hint, Letter, Note, Sheet }
 import ./opened
 import ./people { hue_of }
@@ -27,14 +28,7 @@ pub view SettleUp() {
     <Proportions lunch={state.today}/>
     <section aria-label="Shares"><ShareCards lunch={state.today}/></section>
     <div class="letters">
-      <Sheet title="The tab">
-        view button() {
-          <button class="small primary" on.click={opened.open(:keep(:settle_up))}>
-            <Icon name={icons.notebook_pen}/>"Put it on the tab"
-          </button>
-        }
-        <Hint>"Carry what's still owed over to the next lunch, and clear the page."</Hint>
-      </Sheet>
+      if correction.corrected_name is none { <Keep/> }
       if statements.refund_request(state.today) is some(text) {
         <Letter title="Refund request" noun="the refund request" text={text}/>
       } else {
@@ -45,6 +39,17 @@ pub view SettleUp() {
       <Letter title="For the chat" noun="the message" text={statements.group_message(state.today)}/>
     </div>
   </div>
+}
+
+view Keep() {
+  <Sheet title="The tab">
+    view button() {
+      <button class="small primary" on.click={opened.open(:keep(:settle_up))}>
+        <Icon name={icons.notebook_pen}/>"Put it on the tab"
+      </button>
+    }
+    <Hint>"Carry what's still owed over to the next lunch, and clear the page."</Hint>
+  </Sheet>
 }
 
 view Settings(lunch: Lunch) {

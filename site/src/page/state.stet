@@ -9,6 +9,8 @@ import ../lunch/questions { open_questions }
 import ../lunch/saved { Saved }
 import ../reading/chat { read_chat }
 import ../reading/receipt_reader { read_receipt }
+import ../tab/kept { Kept, LunchId }
+import ../tab/reopened { Reopened }
 import ./opened
 
 pub table Step | title: Str {
@@ -24,6 +26,13 @@ pub fn Step.needs_food(self) -> Bool { self is :untangle | :settle_up }
 var history = undo.History<Answers>.new()
 
 live store = storage.slot("lunch", Saved {}, on.outside_change: drop_work_in_hand())
+live reopened = storage.slot("reopened", Reopened {}, on.outside_change: drop_work_in_hand())
+
+// Every change to a lunch goes to the one that the page is showing.
+fn change(make_change: pure fn(edit Saved)) {
+  if not @is_reopened { return @store.change(make_change) }
+  @reopened.change(it => if edit it.lunches.last() is some(saved) { make_change(edit saved) })
+}
 
 // Another tab has made a change, which an undo or an open dialog here could trample.
 fn drop_work_in_hand() {
@@ -31,19 +40,25 @@ fn drop_work_in_hand() {
   opened.close()
 }
 
-pub live in_hand = @store.value
-pub live chat_text = @store.value.chat
-pub live receipt_text = @store.value.receipt
+pub live in_hand: Saved = @reopened.value.lunches.last() else @store.value
+pub live is_reopened = not @reopened.value.lunches.is_empty()
+pub live being_corrected = @reopened.value.lunches.filter_map(saved => saved.corrects)
+
+pub live has_lunch_aside = @reopened.value.lunches.size > 1
+  or (@is_reopened and not (@store.value.chat.is_blank() and @store.value.receipt.is_blank()))
+
+pub live chat_text = @in_hand.chat
+pub live receipt_text = @in_hand.receipt
 pub live is_blank = @chat_text.is_blank() and @receipt_text.is_blank()
 
 pub live orders = read_chat(@chat_text)
 pub live receipt = read_receipt(@receipt_text)
 
-pub live answered = @store.value.answers
+pub live answered = @in_hand.answers
 pub live today = work_out(@orders, @receipt, @answered)
 pub live to_ask = open_questions(@today, @answered)
-pub live has_answers = @store.value.has_answers()
-pub live may_be_new_lunch = @store.value.may_be_new_lunch()
+pub live has_answers = @in_hand.has_answers()
+pub live may_be_new_lunch = @in_hand.may_be_new_lunch()
 pub live can_undo = @history.can_undo()
 pub live can_redo = @history.can_redo()
 pub live has_food = not @receipt.purchases.is_empty()
@@ -60,13 +75,13 @@ pub fn go_to(next: Step) {
 
 pub fn set_chat(text: Str) {
   tie_old_answers()
-  @store.change(saved => saved.set_chat(text))
+  change(saved => saved.set_chat(text))
 }
 
 pub fn set_receipt(text: Str) {
   @chosen_step = :paste
   tie_old_answers()
-  @store.change(saved => saved.set_receipt(text))
+  change(saved => saved.set_receipt(text))
 }
 
 // Answers that an earlier version saved don't say how their lines read, so that's noted before
@@ -74,44 +89,57 @@ pub fn set_receipt(text: Str) {
 fn tie_old_answers() {
   if not @has_answers or not @answered.lines.is_empty() { return }
   lines = copy @today.lines
-  @store.change(saved => saved.answers.remember(lines))
+  change(saved => saved.answers.remember(lines))
 }
 
 pub fn load_example() {
   @history.clear()
-  @store.set(Saved { chat: example.chat, receipt: example.receipt })
+  change(saved => saved = Saved { chat: example.chat, receipt: example.receipt })
   go_to(:untangle)
 }
 
+// This brings back any lunch that was set aside.
 pub fn put_away() {
   @history.clear()
-  @store.set(Saved {})
+  if @is_reopened { @reopened.change(it => _ = it.lunches.pop()) } else { @store.set(Saved {}) }
+}
+
+pub fn reopen(lunch: Kept) {
+  if @in_hand.corrects != lunch.id { @history.clear() }
+  @reopened.change(it => it.open(lunch))
+  go_to(:untangle)
+}
+
+pub fn abandon(id: LunchId) {
+  if not @being_corrected.has(id) { return }
+  if @in_hand.corrects == id { @history.clear() }
+  @reopened.change(it => it.abandon(id))
 }
 
 pub fn forget_answers() {
   @history.record(copy @answered)
-  @store.change(saved => saved.answers = Answers {})
+  change(saved => saved.answers = Answers {})
 }
 
 pub fn say_which_lunch(is_new: Bool) {
   if is_new { @history.clear() }
-  @store.change(saved => saved.say_which_lunch(is_new))
+  change(saved => saved.say_which_lunch(is_new))
 }
 
 pub fn decide(decision: Decision) {
   // The answers that undo could bring back were about another lunch.
-  if @store.value.have_both_changed() { @history.clear() }
+  if @in_hand.have_both_changed() { @history.clear() }
   (before, lines) = (copy @answered, copy @today.lines)
-  @store.change(saved => saved.decide(decision, lines))
+  change(saved => saved.decide(decision, lines))
   if not @answered.say_the_same(before) { @history.record(before) }
 }
 
 pub fn undo_answer() {
   var earlier = copy @answered
-  if @history.undo(edit earlier) { @store.change(saved => saved.answers = copy earlier) }
+  if @history.undo(edit earlier) { change(saved => saved.answers = copy earlier) }
 }
 
 pub fn redo_answer() {
   var later = copy @answered
-  if @history.redo(edit later) { @store.change(saved => saved.answers = copy later) }
+  if @history.redo(edit later) { change(saved => saved.answers = copy later) }
 }

@@ -1,5 +1,6 @@
 // Stands in for the pairs and the shares, while the answers may be another day's.
 import ../reading/receipt_reader { read_receipt }
+import ./correction
 import ./opened
 import ./state
 
@@ -11,6 +12,9 @@ pub view WhichLunch() {
     <p>
       "The chat and the receipt have both changed since your latest answer. For a new lunch, your "
       "answers and ticks are forgotten, and what you've pasted stays."
+      if correction.corrected_name is some(name) {
+        " {name} stays on the tab as it was, unless you put the old one there in its place."
+      }
     </p>
     <div class="row">
       <button class="primary" on.click={state.say_which_lunch(true)}>

@@ -52,6 +52,8 @@ pub fn Tab.has_person(self, name: Str) -> Bool {
   ) or @payments.any(payment => names.who(payment.from) == who or names.who(payment.to) == who)
 }
 
+pub fn Tab.lunch(self, id: LunchId?) -> read Kept? { @lunches.first_where(lunch => lunch.id == id) }
+
 // Another kept lunch, whose currency sign rules this one out.
 pub fn Tab.clash_with(self, lunch: Kept) -> read Kept? {
   @lunches.first_where(other => other.id != lunch.id and signs_differ(other.sign, lunch.sign))
