@@ -149,7 +149,7 @@ body {
 
   /* Its title is a sentence, and not a line of the receipt. */
   &.worded h2 {
-    font-family: var(--font-heading);
+    font-family: var(--font-sans);
   }
 
   .arrivals {

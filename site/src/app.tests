@@ -125,7 +125,7 @@ test "every step fits a phone" {
   set_time_limit(120s)
   tab = open_example()
   tab.resize(360, 740)
-  for step in ["Paste", "Untangle", "Settle up"] {
+  for step in ["Paste", "Untangle", "Settle up", "The tab"] {
     tab.click(step)
     expect not tab.overflows_horizontally(css("html"))
   }

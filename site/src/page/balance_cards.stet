@@ -1,8 +1,12 @@
 // A card for each person on the tab, with their balance and what makes it up.
 import unicode
 import ../tab/balances { Balance, Entry }
+import ../tab/digest { digest }
 import ./person_card { CardLine, Cards, PersonCard }
 import ./tab_state
+
+const lunches_at_first = 3
+const payments_at_first = 1
 
 pub view BalanceCards() {
   <Cards>
@@ -11,14 +15,30 @@ pub view BalanceCards() {
 }
 
 view BalanceCard(balance: Balance) {
+  var shows_all = false
+  live all = balance.entries
+  live lunches = @all.filter(entry => entry.cause is :lunch(_))
+  live payments = @all.filter(entry => entry.cause is :payment(_))
+  live lines = lunch_lines(@lunches, balance.name, if @shows_all { @all.size } else { lunches_at_first })
+    + payment_lines(@payments, balance.name, if @shows_all { @all.size } else { payments_at_first })
+
   <PersonCard
     person={balance.name}
     people={tab_state.people}
     standing={standing(balance.amount)}
     figure={tab_state.show(balance.amount.abs())}
-    lines={balance.entries.reversed().map(entry => line_for(entry, balance.name))}
+    lines={@lines}
   >
-    {balance.entries.count(entry => entry.cause is :lunch(_)).with_noun("lunch", "lunches")}
+    <span>
+      {@lunches.size.with_noun("lunch", "lunches")}
+      if not @payments.is_empty() { ", {@payments.size.with_noun("payment", "payments")}" }
+    </span>
+    if @shows_all or @lines.size < @all.size {
+      words = if @shows_all { "Show fewer" } else { "Show all" }
+      <button class="link" aria-label="{words} for {balance.name}" on.click={@shows_all = not @shows_all}>
+        {words}
+      </button>
+    }
   </PersonCard>
 }
 
@@ -26,14 +46,36 @@ fn standing(amount: Int) -> Str {
   if amount > 0 { "is owed" } else if amount < 0 { "owes" } else { "even" }
 }
 
-fn line_for(entry: Entry, name: Str) -> CardLine {
-  is_credit = entry.amount > 0
-  (label, verb) = match entry.cause {
-    :lunch(lunch) => (lunch, standing(entry.amount))
-    :payment(other) if is_credit => ("Payment to {other}", "paid")
-    :payment(other) => ("Payment from {other}", "got")
-  }
+fn direction(amount: Int) -> Str {
+  if amount > 0 { "paid" } else if amount < 0 { "got" } else { "even" }
+}
 
+fn lunch_lines(entries: [Entry], name: Str, most: Size) -> List<CardLine> {
+  short = digest(entries, most)
+  lines = short.latest.map(entry => line_for(entry, name))
+  if short.earlier == 0 { return lines }
+  lines + [line("{short.earlier} earlier lunches", standing(short.rest), short.rest)]
+}
+
+fn payment_lines(entries: [Entry], name: Str, most: Size) -> List<CardLine> {
+  short = digest(entries, most)
+  lines = short.latest.map(entry => line_for(entry, name))
+  if short.earlier == 0 { return lines }
+  lines + [line("{short.earlier} earlier payments", direction(short.rest), short.rest)]
+}
+
+fn line_for(entry: Entry, name: Str) -> CardLine {
+  amount = entry.amount
   detail = if unicode.equals_no_case(entry.person, name) { "" } else { "as {entry.person}" }
-  CardLine { label, detail, figure: "{verb} {tab_state.show(entry.amount.abs())}", is_credit }
+  match entry.cause {
+    :lunch(lunch) => line(lunch, standing(amount), amount, detail: detail)
+    :payment(other) => {
+      label = if amount > 0 { "Payment to {other}" } else { "Payment from {other}" }
+      line(label, direction(amount), amount, detail: detail)
+    }
+  }
+}
+
+fn line(label: Str, verb: Str, amount: Int, detail: Str = "") -> CardLine {
+  CardLine { label, detail, figure: "{verb} {tab_state.show(amount.abs())}", is_credit: amount > 0 }
 }

@@ -3,3 +3,7 @@
   align-items: center;
   gap: 0.25rem;
 }
+
+.lunches {
+  margin-block: 0.5rem;
+}

@@ -4,6 +4,12 @@
   background: var(--paper);
   box-shadow: 0 1px 2px #0002;
 
+  :global(tr:not(:hover)),
+  :global(th) {
+    --row-background: var(--paper);
+    background: var(--paper);
+  }
+
   header {
     display: flex;
     flex-wrap: wrap;

@@ -82,6 +82,7 @@ small {
 footer {
   display: flex;
   align-items: center;
+  justify-content: space-between;
   min-height: 2.5rem;
   margin-top: auto;
   padding: 0 0.875rem;

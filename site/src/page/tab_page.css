@@ -1,5 +1,5 @@
 .running,
-.band,
+.sheets,
 .side {
   display: grid;
   grid-template-columns: minmax(0, 1fr);
@@ -8,8 +8,12 @@
 }
 
 @media (width >= 68rem) {
-  .band {
-    grid-template-columns: minmax(0, 1fr) 24rem;
+  .sheets {
+    grid-template: auto 1fr / minmax(0, 1fr) 24rem;
+  }
+
+  .side {
+    grid-row: span 2;
   }
 }
 

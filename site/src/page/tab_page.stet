@@ -18,13 +18,10 @@ pub view TabPage() {
     if tab_state.balances.is_empty() {
       <Empty/>
     } else {
-      <div class="band">
+      <div class="sheets">
         <section aria-label="Balances"><BalanceCards/></section>
-        <div class="side"><Suggestions/><Refunds/></div>
-      </div>
-      <div class="band">
+        <div class="side"><Suggestions/><Refunds/><Payments/><Aliases/></div>
         <KeptLunches/>
-        <div class="side"><Payments/><Aliases/></div>
       </div>
     }
     <p class="private">"The tab is saved in this browser only."</p>

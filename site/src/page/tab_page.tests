@@ -1,8 +1,10 @@
-import test_tabs { BrowserTab, css, open_tab }
+import json
+import test_tabs { BrowserTab, css, open_tab, wait }
 import ../helpers {
   after_both, balances, click_each, keep, keep_as, open_with_kept, paste, suggestions,
 }
-import ../tab/samples { Sample, monday, priced_in, thursday }
+import ../rules/money
+import ../tab/samples { Sample, long_tab, monday, priced_in, thursday }
 
 with test_tabs
 
@@ -115,4 +117,59 @@ test "a tab that can't be read says so" {
   tab = open_tab("/")
   tab.store(:local, "tab", `{"lunches":7}`)
   expect balances(tab).is_empty() and tab.has_text(css(".running"), "can't be read")
+}
+
+// Reads a figure such as "owes $1,200.50" as what its person is owed.
+fn cents_in(figure: Str) -> Int {
+  (verb, some(amount)) = figure.cut('$') else panic("a figure has a sign")
+  cents = money.read_amount(amount) else panic("a figure has an amount")
+  if verb is "owes " | "got " { -Int(cents) } else { cents }
+}
+
+test "a tab of 200 lunches shows the latest of everything, and the rest on request" {
+  set_time_limit(300s)
+  tab = open_tab("/")
+  tab.store(:local, "tab", json.encode(long_tab(200)))
+  expect balances(tab).sum(balance => cents_in(balance.cut(' ').1 else "")) == 0
+  expect column(tab, 1).first_items(2) == ["Lunch 200", "Lunch 199"]
+  expect tab.count(css(".awaited")) == 4
+  tab.click("Show all 40 refunds")
+  expect tab.count(css(".awaited")) == 40
+  expect tab.texts(css("[aria-label=Tom] dt")) == [
+    "Lunch 200",
+    "Lunch 199",
+    "Lunch 198",
+    "197 earlier lunches",
+    "Payment to Olu",
+    "32 earlier payments",
+  ]
+
+  owed = cents_in(balances(tab)[11].strip_prefix("Tom ") else panic("Tom comes last"))
+  expect tab.texts(css("[aria-label=Tom] dd")).sum(figure => cents_in(figure)) == owed
+  tab.click("Show all for Tom")
+  figures = tab.texts(css("[aria-label=Tom] dd"))
+  expect figures.size == 233 and figures.sum(figure => cents_in(figure)) == owed
+}
+
+test "the tab and its dialogs fit a phone, even with long names" {
+  set_time_limit(120s)
+  long = "Bartholomew Featherstonehaugh"
+  tab = open_tab("/")
+  tab.resize(360, 740)
+  paste(tab, Sample { ..monday, chat: "Ann: burger\n{long}: soup\nCy: tea" })
+  click_each(tab, ["Untangle", "Never arrived: TEA for Cy", "Settle up", "Put it on the tab"])
+  name = "Monday".repeat(12)
+  keep_as(tab, name)
+  for control in [
+    "Record: {long} pays Ann $5.50",
+    "Say what came for {name}",
+    "Close",
+    "Reopen {name}",
+  ] {
+    // A toast may be over the button until then.
+    wait(10s)
+    tab.click(control)
+    expect not tab.overflows_horizontally(css("html"))
+    if tab.count(css("dialog")) > 0 { expect not tab.overflows_horizontally(css("dialog")) }
+  }
 }

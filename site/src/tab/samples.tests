@@ -36,3 +36,32 @@ pub fn tab_of(lunches: [Kept]) -> Tab {
   for lunch in lunches { expect tab.put(lunch) }
   tab
 }
+
+const office: List<Text> = [
+  "Priya", "Marcus", "Mei", "Tom", "Dana", "Jorge", "Aisha", "Ben", "Olu", "Sven", "Kiko", "Ruth",
+]
+
+const menu: List<Text> = [
+  "pho", "ramen", "burger", "salad", "soup", "curry", "pizza", "burrito", "udon", "wrap", "tacos",
+  "falafel",
+]
+
+// Twelve people take turns to pay, and the soup never comes in every fifth lunch.
+pub fn long_tab(lunches: Size) -> Tab {
+  var tab = Tab()
+  for day in 0..lunches {
+    said = List.filled_by(12, at => "{office[(day + at) % 12]}: {menu[at]} and a tea please")
+    printed = List.filled_by(12, at => "{menu[at].upper_ascii()} {8 + (day * 7 + at * at) % 9}.50")
+    source = Saved {
+      chat: said.join("\n"),
+      receipt: "Order #{day}\n{printed.join("\n")}\n12 TEA 36.00\nTAX 14.20\nTIP 20.00",
+    }
+
+    var answers = Answers { lines: source.lunch().lines }
+    if day % 5 == 0 { answers.marks["SOUP#1"] = :missing }
+    expect tab.put(Kept("{day}", "Lunch {day + 1}", Saved { ..source, answers }))
+    expect tab.record(office[day % 12], office[(day + 5) % 12], 500 + day) is none
+  }
+
+  tab
+}

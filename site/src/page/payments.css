@@ -1,0 +1,3 @@
+.payments {
+  margin-bottom: 0.5rem;
+}
