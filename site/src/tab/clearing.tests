@@ -1,3 +1,5 @@
+import ../lunch/answers { Answers }
+import ./names { Alias }
 import ./balances { amounts }
 import ./samples { Sample, monday, tab_of, thursday }
 
@@ -36,4 +38,150 @@ test "ties go alphabetically, whatever the capitals and accents" {
   expect suggested(tab) == ["bo pays Di $3.00", "Émile pays Di $3.00", "Zoe pays Di $3.00"]
   for person in ["Zoe", "Émile", "bo"] { expect tab.record(person, "Di", 400) is none }
   expect suggested(tab) == ["Di pays bo $1.00", "Di pays Émile $1.00", "Di pays Zoe $1.00"]
+}
+
+// The rest of this file is a plain model of the tab, written from the ticket's words.
+const spellings: List<Text> = ["Ann", "ANN", "Bo", "Cy", "Cy Young", "Di"]
+const dishes: List<Text> = ["pho", "soup", "tea"]
+
+type Spelling = Int where 0 <= it <= 5
+type Few = Int where 0 <= it <= 3
+
+// Prices and payments are a few whole dollars, so that ties are common.
+data Order { who: Spelling, dollars: Few, repaid: Few, is_missing: Bool }
+
+type Event =
+  | keep(id: Few, orders: (Order, Order, Order))
+  | remove(id: Few)
+  | pay(from: Spelling, to: Spelling, dollars: Few)
+  | unpay(at: Few)
+  | join(Spelling, Spelling)
+  | part(at: Few)
+  | refund(id: Few, dollars: Few)
+
+// Each debt is from its first name to its second, in lower case.
+data Model {
+  lunches: Map<Int, List<(Text, Text, Int)>> = Map(),
+  payments: List<(Text, Text, Int)> = [],
+  joined: List<(Text, Text)> = [],
+}
+
+fn Model.debts(self) -> List<(Text, Text, Int)> {
+  @lunches.values().flat_map(debts => debts) + @payments.map(it => (it.1, it.0, it.2))
+}
+
+fn Model.are_one(self, one: Str, other: Str) -> Bool {
+  var reached = Set.of([one.lower_ascii()])
+  for _ in spellings {
+    for (first, second) in @joined {
+      if reached.has(first) { _ = reached.add(second) }
+      if reached.has(second) { _ = reached.add(first) }
+    }
+  }
+
+  reached.has(other.lower_ascii())
+}
+
+fn Model.is_on_tab(self, name: Str) -> Bool {
+  @debts().any(debt => @are_one(name, debt.0) or @are_one(name, debt.1))
+}
+
+fn Model.are_two(self, one: Str, other: Str) -> Bool {
+  @is_on_tab(one) and @is_on_tab(other) and not @are_one(one, other)
+}
+
+fn Model.balance(self, name: Str) -> Int {
+  @debts().sum(debt => if @are_one(name, debt.1) { debt.2 } else { 0 })
+    - @debts().sum(debt => if @are_one(name, debt.0) { debt.2 } else { 0 })
+}
+
+fn Model.keep(edit self, edit tab: Tab, id: Int, orders: [Order]) {
+  var chat = "", receipt = "", answers = Answers {}, debts = List<(Text, Text, Int)>()
+  var seen = Set<Text>()
+  payer = spellings[orders[0].who].lower_ascii()
+  for at, order in orders {
+    (name, dish) = (spellings[order.who], dishes[at].upper_ascii())
+    price = (order.dollars + 1) * 100
+    chat.add("{name}: {dishes[at]}\n")
+    receipt.add("{dish} {price / 100}.00\n")
+    if order.is_missing { answers.marks["{dish}#1"] = :missing }
+    repaid = if seen.add(name.lower_ascii()) { order.repaid * 100 } else { 0 }
+    if repaid > 0 { answers.repaid[name] = repaid }
+    debts.push((name.lower_ascii(), payer, (if order.is_missing { 0 } else { price }) - repaid))
+  }
+
+  expect tab.put(Sample { name: "{id}", chat, receipt }.kept(answers))
+  @lunches[id] = debts
+}
+
+fn Model.follow(edit self, edit tab: Tab, event: Event) {
+  match event {
+    :keep(id, (first, second, third)) => @keep(edit tab, id, [first, second, third])
+    :remove(id) => {
+      tab.remove_lunch("{id}")
+      _ = @lunches.swap_remove(id)
+    }
+    :pay(from, to, dollars) => {
+      (one, other) = (spellings[from], spellings[to])
+      is_taken = dollars > 0 and @are_two(one, other)
+      expect (tab.record(one, other, dollars * 100) is none) == is_taken
+      if is_taken {
+        @payments.push((one.lower_ascii(), other.lower_ascii(), dollars * 100))
+      }
+    }
+    :unpay(at) => if at < @payments.size {
+      tab.remove_payment(at, copy tab.payments[at])
+      _ = @payments.remove(at)
+    }
+    :join(first, second) => {
+      (name, same_as) = (spellings[first], spellings[second])
+      is_taken = @are_two(name, same_as)
+      expect (tab.join(Alias { name, same_as }) is none) == is_taken
+      if is_taken { @joined.push((name.lower_ascii(), same_as.lower_ascii())) }
+    }
+    :part(at) => if at < @joined.size {
+      tab.part(copy tab.aliases[at])
+      _ = @joined.remove(at)
+    }
+    :refund(id, dollars) => tab.note_refund("{id}", dollars * 100)
+  }
+}
+
+fn Model.suggested(self, people: [Text]) -> List<Payment> {
+  var left = people.map(name => (@balance(name), name)), payments = List<Payment>()
+  while left.any(it => it.0 != 0) {
+    left.sort_by(it => (-it.0, it.1.lower_ascii()))
+    (owed, to) = left.remove(0)
+    left.sort_by(it => (it.0, it.1.lower_ascii()))
+    (owing, from) = left.remove(0)
+    amount = min(owed, -owing)
+    payments.push(Payment { from, to, amount })
+    left.extend([(owed - amount, to), (owing + amount, from)])
+  }
+
+  payments
+}
+
+type Events = List<Event> where it.size <= 30
+
+test "the tab agrees with a plain model" (first: (Order, Order, Order), events: Events) {
+  set_time_limit(120s)
+  var tab = Tab(), model = Model {}
+  model.follow(edit tab, :keep(0, first))
+  for event in events {
+    model.follow(edit tab, event)
+    all = balances_of(tab)
+    for name in spellings {
+      expect all.filter(it => model.are_one(it.name, name)).map(it => it.amount)
+        == if model.is_on_tab(name) { [model.balance(name)] } else { [] }
+    }
+
+    expect payments_to_clear(tab) == model.suggested(all.map(it => it.name))
+  }
+
+  for payment in payments_to_clear(tab) {
+    expect tab.record(payment.from, payment.to, payment.amount) is none
+  }
+
+  expect balances_of(tab).all(balance => balance.amount == 0)
 }
