@@ -27,6 +27,9 @@ claim before state.put_away() {
 claim before state.abandon(_) { dialog.confirm returned true }
 claim before tab_state.remove_lunch(_) { dialog.confirm returned true }
 
+// Only the dialog that asks for a lunch's name puts one on the tab.
+claim never uses tab_state.keep except [KeepDialog]
+
 type Shortcut = undo | redo
 
 const commands = [

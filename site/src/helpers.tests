@@ -51,8 +51,9 @@ pub fn balances(tab: BrowserTab) -> List<Text> {
   List.filled_by(names.size, at => "{names[at]} {standings[at]} {figures[at]}")
 }
 
-pub const after_both: List<Text> =
-  ["Ann owes $0.20", "Bo is owed $17.50", "Cy owes $3.30", "Di owes $14.00"]
+pub const after_both: List<Text> = [
+  "Ann owes $0.20", "Bo is owed $17.50", "Cy owes $3.30", "Di owes $14.00",
+]
 
 pub fn suggestions(tab: BrowserTab) -> List<Text> { tab.texts(css(".suggestion .words")) }
 

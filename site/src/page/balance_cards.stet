@@ -1,5 +1,6 @@
 // A card for each person on the tab, with their balance and what makes it up.
 import unicode
+import ../rules/money { Net }
 import ../tab/balances { Balance, Entry }
 import ../tab/digest { digest }
 import ./person_card { CardLine, Cards, PersonCard }
@@ -19,8 +20,11 @@ view BalanceCard(balance: Balance) {
   live all = balance.entries
   live lunches = @all.filter(entry => entry.cause is :lunch(_))
   live payments = @all.filter(entry => entry.cause is :payment(_))
-  live lines = lunch_lines(@lunches, balance.name, if @shows_all { @all.size } else { lunches_at_first })
-    + payment_lines(@payments, balance.name, if @shows_all { @all.size } else { payments_at_first })
+  live lines = lunch_lines(
+    @lunches,
+    balance.name,
+    if @shows_all { @all.size } else { lunches_at_first },
+  ) + payment_lines(@payments, balance.name, if @shows_all { @all.size } else { payments_at_first })
 
   <PersonCard
     person={balance.name}
@@ -35,7 +39,11 @@ view BalanceCard(balance: Balance) {
     </span>
     if @shows_all or @lines.size < @all.size {
       words = if @shows_all { "Show fewer" } else { "Show all" }
-      <button class="link" aria-label="{words} for {balance.name}" on.click={@shows_all = not @shows_all}>
+      <button
+        class="link"
+        aria-label="{words} for {balance.name}"
+        on.click={@shows_all = not @shows_all}
+      >
         {words}
       </button>
     }
@@ -76,6 +84,6 @@ fn line_for(entry: Entry, name: Str) -> CardLine {
   }
 }
 
-fn line(label: Str, verb: Str, amount: Int, detail: Str = "") -> CardLine {
+fn line(label: Str, verb: Str, amount: Net, detail: Str = "") -> CardLine {
   CardLine { label, detail, figure: "{verb} {tab_state.show(amount.abs())}", is_credit: amount > 0 }
 }

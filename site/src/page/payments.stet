@@ -17,10 +17,12 @@ table reason(refusal: Refusal) -> Str {
   :same_person    => "A payment has to be between two different people."
 }
 
-fn recorded(from: Str, to: Str, amount: Int) -> Text { "{from} paid {to} {tab_state.show(amount)}" }
+fn recorded(from: Str, to: Str, amount: Size) -> Text {
+  "{from} paid {to} {tab_state.show(amount)}"
+}
 
 // Returns why not, if it isn't recorded.
-fn record(from: Str, to: Str, amount: Int) -> Refusal? {
+fn record(from: Str, to: Str, amount: Size) -> Refusal? {
   refusal = tab_state.record(from, to, amount)
   if refusal is none { toasts.show("{recorded(from, to, amount)}.", kind: :success) }
   refusal
@@ -76,7 +78,7 @@ view PaymentForm() {
   var refusal: Refusal? = none
   var sent = 0
 
-  fn enter(amount: Int) {
+  fn enter(amount: Size) {
     @refusal = record(@from, @to, amount)
     if @refusal is none { @sent += 1 }
   }
@@ -95,7 +97,7 @@ view PaymentForm() {
   if @refusal is some(why) { <p role="alert" class="danger">{reason(why)}</p> }
 }
 
-data Row { at: Size, from: Person, to: Person, amount: Int } where amount > 0
+data Row { at: Size, from: Person, to: Person, amount: Size } where amount > 0
 Row is fields.Fields
 
 const columns = [

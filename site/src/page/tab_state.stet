@@ -29,7 +29,7 @@ pub fn keep(lunch: Kept) -> Bool {
 
 pub fn remove_lunch(id: LunchId) { @store.change(it => it.remove_lunch(id)) }
 
-pub fn record(from: Str, to: Str, amount: Int) -> Refusal? {
+pub fn record(from: Str, to: Str, amount: Size) -> Refusal? {
   @store.change(it => it.record(from, to, amount))
 }
 

@@ -21,7 +21,9 @@ pub view WhichLunch() {
         "Yes, it's a new lunch"
       </button>
       if @had_food {
-        <button on.click={opened.open(:keep(:which_lunch))}>"Yes, and put the old one on the tab"</button>
+        <button on.click={opened.open(:keep(:which_lunch))}>
+          "Yes, and put the old one on the tab"
+        </button>
       }
       <button on.click={state.say_which_lunch(false)}>"No, it's the same lunch"</button>
     </div>

@@ -11,11 +11,14 @@ pub fn as_sum(cents: Int) -> Size {
   Size.of(cents) else panic("no receipt adds up to more than 2^56 cents")
 }
 
-// For amounts that may be negative, as a balance may.
-pub fn plus(one: Int, other: Int) -> Int {
+// A sum that may be negative, as a balance may.
+pub type Net = Int where -(1 << 56) <= it <= 1 << 56
+
+pub fn plus(one: Net, other: Net) -> Net {
   claim result == one + other
 
-  one.checked_add(other) else panic("no balance comes to 2^63 cents")
+  sum = one + other
+  if sum < 0 { -as_sum(-sum) } else { as_sum(sum) }
 }
 
 pub inline fn add_up<T>(things: [T], amount: fn(T) -> Size) -> Size {

@@ -1,40 +1,41 @@
 // What each person is owed or owes, over everything on the tab.
 import ../rules/charges { Person }
-import ../rules/money { plus }
-import ./kept { Kept }
+import ../rules/money { Net, plus }
+import ./kept { Kept, KeptShare }
 import ./names { Names, PersonKey, is_main_name }
 import ./tab { Payment, Tab }
 
 pub type Cause = lunch(name: Text) | payment(other: Person)
 
 // An `amount` is what someone is owed, and so is negative if they owe it.
-pub data Entry { person: Person, cause: Cause, amount: Int }
-pub data Balance { key who: PersonKey, name: Person, amount: Int, entries: List<Entry> }
+pub data Entry { person: Person, cause: Cause, amount: Net }
+pub data Balance { key who: PersonKey, name: Person, amount: Net, entries: List<Entry> }
 
 // Everyone but a lunch's payer owes the payer their share, less what their card showed as paid.
 spec fn owed_for(lunch: Kept, names: Names, who: PersonKey) -> Int {
-  lunch.shares.sum(share => {
-    debt = if share.person == lunch.payer { 0 } else { share.owed - share.repaid }
-    (if names.who(lunch.payer) == who { debt } else { 0 })
-      - (if names.who(share.person) == who { debt } else { 0 })
-  })
+  lunch.shares.sum(share => owed_over(share, lunch.payer, names, who))
+}
+
+spec fn owed_over(share: KeptShare, payer: Person, names: Names, who: PersonKey) -> Int {
+  debt = if share.person == payer { 0 } else { share.owed - share.repaid }
+  (if names.owner(payer) == who { debt } else { 0 })
+    - (if names.owner(share.person) == who { debt } else { 0 })
 }
 
 // What someone has paid to others, less what they've got from them.
 pub spec fn paid_by(payments: [Payment], names: Names, who: PersonKey) -> Int {
   payments.sum(payment => {
-    (if names.who(payment.from) == who { payment.amount } else { 0 })
-      - (if names.who(payment.to) == who { payment.amount } else { 0 })
+    (if names.owner(payment.from) == who { payment.amount } else { 0 })
+      - (if names.owner(payment.to) == who { payment.amount } else { 0 })
   })
 }
 
-pub spec fn owed_to(tab: Tab, who: PersonKey) -> Int {
-  tab.lunches.sum(lunch => owed_for(lunch, tab.names(), who))
-    + paid_by(tab.payments, tab.names(), who)
+pub spec fn owed_to(tab: Tab, names: Names, who: PersonKey) -> Int {
+  tab.lunches.sum(lunch => owed_for(lunch, names, who)) + paid_by(tab.payments, names, who)
 }
 
 spec fn part_of(entries: [Entry], names: Names, who: PersonKey) -> Int {
-  entries.sum(entry => if names.who(entry.person) == who { entry.amount } else { 0 })
+  entries.sum(entry => if names.owner(entry.person) == who { entry.amount } else { 0 })
 }
 
 // There's one for each person, in the order that they first appear.
@@ -45,17 +46,30 @@ pub fn balances_of(tab: Tab) -> List<Balance> {
   }
 
   claim every balance in result {
-    balance.who == tab.names().who(balance.name)
-      and balance.amount == owed_to(tab, balance.who)
+    balance.who == tab.names().owner(balance.name)
+      and balance.amount == owed_to(tab, tab.names(), balance.who)
       and balance.amount == balance.entries.sum(entry => entry.amount)
   }
 
-  claim every who: PersonKey { owed_to(tab, who) == 0 or result.any(it => it.who == who) }
+  claim every who: PersonKey {
+    owed_to(tab, tab.names(), who) == 0 or result.any(it => it.who == who)
+  }
 
   names = tab.names()
   entries = entries_of(tab)
   var balances = Map<PersonKey, Balance>()
-  for entry in entries {
+  for at, entry in entries {
+    invariant balances.values().sum(it => Int(it.amount)) == entries[..at].sum(it => Int(it.amount))
+    invariant every key, it in balances {
+      it.who == key
+        and names.owner(it.name) == key
+        and it.amount == it.entries.sum(one => Int(one.amount))
+    }
+
+    invariant every key: PersonKey {
+      part_of(entries[..at], names, key) == (balances.get(key)?.amount else 0)
+    }
+
     who = names.who(entry.person)
     edit balance =
       balances.get_or_insert(who, Balance { who, name: entry.person, amount: 0, entries: [] })
@@ -72,11 +86,25 @@ pub fn balances_of(tab: Tab) -> List<Balance> {
 
 fn entries_of(tab: Tab) -> List<Entry> {
   claim result.sum(entry => entry.amount) == 0
-  claim every who: PersonKey { part_of(result, tab.names(), who) == owed_to(tab, who) }
+  claim every names: Names, who: PersonKey {
+    part_of(result, names, who) == owed_to(tab, names, who)
+  }
 
   var entries = List<Entry>()
-  for lunch in tab.lunches { entries.append(entries_for(lunch)) }
-  for payment in tab.payments {
+  for at, lunch in tab.lunches {
+    invariant every names: Names, who: PersonKey {
+      part_of(entries, names, who) == tab.lunches[..at].sum(it => owed_for(it, names, who))
+    }
+
+    entries.append(entries_for(lunch))
+  }
+
+  for at, payment in tab.payments {
+    invariant every names: Names, who: PersonKey {
+      part_of(entries, names, who)
+        == tab.lunches.sum(it => owed_for(it, names, who)) + paid_by(tab.payments[..at], names, who)
+    }
+
     entries.push(Entry {
       person: payment.from,
       cause: :payment(payment.to),
@@ -99,13 +127,20 @@ fn entries_for(lunch: Kept) -> List<Entry> {
     part_of(result, names, who) == owed_for(lunch, names, who)
   }
 
-  var entries = List<Entry>(), lent = 0
-  for share in lunch.shares {
+  // The payer's entry comes first.
+  var entries: List<Entry> = [Entry { person: lunch.payer, cause: :lunch(lunch.name), amount: 0 }]
+  for at, share in lunch.shares {
+    invariant entries.size > 0 and entries[0].person == lunch.payer
+    invariant every names: Names, who: PersonKey {
+      part_of(entries, names, who)
+        == lunch.shares[..at].sum(it => owed_over(it, lunch.payer, names, who))
+    }
+
     if share.person == lunch.payer { continue }
     debt = Int(share.owed) - share.repaid
+    entries[0].amount = plus(entries[0].amount, debt)
     entries.push(Entry { person: share.person, cause: :lunch(lunch.name), amount: -debt })
-    lent = plus(lent, debt)
   }
 
-  [Entry { person: lunch.payer, cause: :lunch(lunch.name), amount: lent }] + entries
+  entries
 }

@@ -7,12 +7,16 @@ import ./tab { Payment, Tab }
 
 // Whoever owes most pays whoever is owed most, and so on with what's left.
 pub fn payments_to_clear(tab: Tab) -> List<Payment> {
+  spec names = tab.names()
+
   // Making them leaves every balance at zero.
-  claim every who: PersonKey { owed_to(tab, who) + paid_by(result, tab.names(), who) == 0 }
+  claim every who: PersonKey { owed_to(tab, names, who) + paid_by(result, names, who) == 0 }
 
   // Nobody is asked to pay unless they owe, or is paid unless they're owed.
   claim every payment in result {
-    owed_to(tab, tab.names().who(payment.from)) < 0 < owed_to(tab, tab.names().who(payment.to))
+    owed_to(tab, names, names.owner(payment.from))
+      < 0
+      < owed_to(tab, names, names.owner(payment.to))
   }
 
   balances = balances_of(tab)
@@ -20,6 +24,22 @@ pub fn payments_to_clear(tab: Tab) -> List<Payment> {
   positions = List.filled_by(balances.size, at => at)
   var left = balances.map(balance => balance.amount), payments = List<Payment>()
   while left.any(amount => amount < 0) {
+    invariant left.size == balances.size and left.sum(it => Int(it)) == 0
+    invariant every at, it in balances {
+      left[at] == it.amount + paid_by(payments, names, it.who)
+        and (it.amount <= left[at] <= 0 or 0 <= left[at] <= it.amount)
+    }
+
+    invariant every who: PersonKey {
+      paid_by(payments, names, who) == 0 or balances.any(it => it.who == who)
+    }
+
+    invariant every payment in payments {
+      owed_to(tab, names, names.owner(payment.from))
+        < 0
+        < owed_to(tab, names, names.owner(payment.to))
+    }
+
     debtor = positions.min_by(at => (left[at], alphabetical[at][..])) else never
     creditor = positions.min_by(at => (-left[at], alphabetical[at][..])) else never
     amount = min(-left[debtor], left[creditor])

@@ -8,39 +8,67 @@ pub type PersonKey = Text
 // The payer has said that these two are one person, who goes by `same_as`.
 pub data Alias { name: Person, same_as: Person }
 
-// `goes_by` has only the names that were given up for another.
-pub type Names { goes_by: Map<PersonKey, PersonKey> }
+// Each of the `renames`, in turn, gives up one key for another.
+pub type Names { renames: List<Rename> }
+data Rename { given_up: PersonKey, kept: PersonKey }
 
 pub fn Names.new(aliases: [Alias]) -> Names {
-  claim every alias in aliases { result.who(alias.name) == result.who(alias.same_as) }
+  claim every alias in aliases { result.owner(alias.name) == result.owner(alias.same_as) }
 
   // A name that the payer has said nothing about is never taken for anyone else's.
   claim every one: Text, other: Text {
-    if not is_mentioned(aliases, unicode.name_key(one)) {
-      (result.who(one) == result.who(other)) == (unicode.name_key(one) == unicode.name_key(other))
+    if not is_mentioned(aliases, key_of(one)) {
+      (result.owner(one) == result.owner(other)) == (key_of(one) == key_of(other))
     }
   }
 
-  var names = Names { goes_by: Map() }
-  for alias in aliases {
-    (given_up, kept) = (names.who(alias.name), names.who(alias.same_as))
-    for key in names.goes_by.keys() {
-      if names.goes_by[key] == given_up { names.goes_by[key] = kept }
+  var names = Names { renames: [] }
+  for at, alias in aliases {
+    invariant every done in aliases[..at] { names.owner(done.name) == names.owner(done.same_as) }
+    invariant every key: PersonKey {
+      if is_mentioned(aliases, key) {
+        is_mentioned(aliases, renamed(key, names.renames))
+      } else {
+        renamed(key, names.renames) == key
+      }
     }
 
-    names.goes_by[given_up] = kept
+    rename = Rename { given_up: names.who(alias.name), kept: names.who(alias.same_as) }
+    names.renames.push(rename)
   }
 
   names
 }
 
 spec fn is_mentioned(aliases: [Alias], key: PersonKey) -> Bool {
-  aliases.any(it => unicode.name_key(it.name) == key or unicode.name_key(it.same_as) == key)
+  aliases.any(it => key_of(it.name) == key or key_of(it.same_as) == key)
 }
 
+spec fn renamed(key: PersonKey, renames: [Rename]) -> PersonKey {
+  last = renames.last() else return key
+  before = renamed(key, renames[..renames.size - 1])
+  if before == last.given_up { last.kept } else { before }
+}
+
+// This is never none. It's optional so that claims can call it inside a sum (`stet doc
+// PROVE-MORE.grows`).
+fn caseless(name: Str) -> PersonKey? { unicode.name_key(name) }
+
+spec fn key_of(name: Str) -> PersonKey { caseless(name) else "" }
+
+pub spec fn Names.owner(self, name: Str) -> PersonKey { renamed(key_of(name), @renames) }
+
 pub fn Names.who(self, name: Str) -> PersonKey {
-  key = unicode.name_key(name)
-  @goes_by.get(key) else key
+  claim result == @owner(name)
+
+  var key = caseless(name) else panic("every name has a key")
+  for at, rename in @renames {
+    invariant key == renamed(key_of(name), @renames[..at])
+
+    if key == rename.given_up { key = rename.kept }
+  }
+
+  key
 }
 
 // Whether it's the name that its person goes by.

@@ -1,11 +1,11 @@
 // The running tab, as the browser saves it.
 import json { Json }
 import ../rules/charges { Person }
-import ../rules/money { Currency }
+import ../rules/money { Currency, Net }
 import ./kept { Kept, LunchId }
 import ./names { Alias, Names }
 
-pub data Payment { from: Person, to: Person, amount: Int } where amount > 0
+pub data Payment { from: Person, to: Person, amount: Size } where amount > 0
 pub type Refusal = not_above_zero | not_on_the_tab | same_person
 
 // `lunches` is in the order that they were first kept. `paid_in` is the sign that the tab had at
@@ -116,7 +116,7 @@ fn Tab.objection_to(self, one: Str, other: Str) -> Refusal? {
 }
 
 // Returns why not, if it isn't recorded.
-pub fn Tab.record(edit self, from: Str, to: Str, amount: Int) -> Refusal? {
+pub fn Tab.record(edit self, from: Str, to: Str, amount: Net) -> Refusal? {
   spec was = old self
   claim (result is none)
     == (amount > 0
