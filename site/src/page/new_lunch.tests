@@ -32,7 +32,7 @@ test "a lunch that was pasted over is kept as it was, and the new one stays in h
   if each(false, true) { tab.reload() }
   click_each(tab, ["Settle up", keep_the_old])
   keep_as(tab, "Monday")
-  tab.press("control+z")
+  tab.press_in("Settle up", "control+z")
   expect tab.is_disabled("Undo") and tab.texts(css(".owed")) == ["$12.00", "$9.00", "$14.00"]
   expect tab.count(css(".share input")) == 2 and tab.count(css(".share input:checked")) == 0
   expect balances(tab) == ["Ann is owed $5.50", "Bo owes $5.50", "Cy even $0.00"]
@@ -64,4 +64,17 @@ test "a lunch that another window changes isn't cleared by a question about the 
   tab.click("New lunch")
   paste(open_tab("/"), thursday)
   expect tab.count(css("dialog")) == 0 and tab.value("The chat") == thursday.chat
+}
+
+test "the keys for undo and redo don't change a lunch behind the dialog that's keeping it" {
+  tab = open_tab("/")
+  paste(tab, monday)
+  click_each(tab, ["Settle up", "Cy has paid", "Undo"])
+  paste(tab, thursday)
+  click_each(tab, ["Settle up", "Put it on the tab"])
+  tab.press_in("Cancel", "control+shift+z")
+  tab.click("Cancel")
+  expect tab.is_enabled("Redo") and not tab.is_visible("Is this a new lunch?")
+  tab.press_in("Put it on the tab", "control+shift+z")
+  expect tab.is_visible("Is this a new lunch?")
 }
