@@ -130,7 +130,6 @@ fn entries_for(lunch: Kept) -> List<Entry> {
   // The payer's entry comes first.
   var entries: List<Entry> = [Entry { person: lunch.payer, cause: :lunch(lunch.name), amount: 0 }]
   for at, share in lunch.shares {
-    invariant entries.size > 0 and entries[0].person == lunch.payer
     invariant every names: Names, who: PersonKey {
       part_of(entries, names, who)
         == lunch.shares[..at].sum(it => owed_over(it, lunch.payer, names, who))

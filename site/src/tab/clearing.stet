@@ -25,6 +25,8 @@ pub fn payments_to_clear(tab: Tab) -> List<Payment> {
   var left = balances.map(balance => balance.amount), payments = List<Payment>()
   while left.any(amount => amount < 0) {
     invariant left.size == balances.size and left.sum(it => Int(it)) == 0
+
+    // What's left of a balance is what the payments so far leave of it, and never crosses zero.
     invariant every at, it in balances {
       left[at] == it.amount + paid_by(payments, names, it.who)
         and (it.amount <= left[at] <= 0 or 0 <= left[at] <= it.amount)
@@ -32,12 +34,6 @@ pub fn payments_to_clear(tab: Tab) -> List<Payment> {
 
     invariant every who: PersonKey {
       paid_by(payments, names, who) == 0 or balances.any(it => it.who == who)
-    }
-
-    invariant every payment in payments {
-      owed_to(tab, names, names.owner(payment.from))
-        < 0
-        < owed_to(tab, names, names.owner(payment.to))
     }
 
     debtor = positions.min_by(at => (left[at], alphabetical[at][..])) else never

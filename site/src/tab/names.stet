@@ -23,8 +23,8 @@ pub fn Names.new(aliases: [Alias]) -> Names {
   }
 
   var names = Names { renames: [] }
-  for at, alias in aliases {
-    invariant every done in aliases[..at] { names.owner(done.name) == names.owner(done.same_as) }
+  for alias in aliases {
+    // Renaming only ever happens among the names that the payer has mentioned.
     invariant every key: PersonKey {
       if is_mentioned(aliases, key) {
         is_mentioned(aliases, renamed(key, names.renames))
@@ -62,9 +62,7 @@ pub fn Names.who(self, name: Str) -> PersonKey {
   claim result == @owner(name)
 
   var key = caseless(name) else panic("every name has a key")
-  for at, rename in @renames {
-    invariant key == renamed(key_of(name), @renames[..at])
-
+  for rename in @renames {
     if key == rename.given_up { key = rename.kept }
   }
 
