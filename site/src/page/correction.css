@@ -15,3 +15,7 @@ p {
   margin: 0;
   overflow-wrap: anywhere;
 }
+
+button:not(.primary, :hover) {
+  background: var(--choice);
+}

@@ -4,6 +4,10 @@
   background: var(--paper);
   box-shadow: 0 1px 2px #0002;
 
+  :global(button.small:not(.primary, .ghost, :hover)) {
+    background: var(--choice);
+  }
+
   :global(tr:not(:hover)),
   :global(th) {
     --row-background: var(--paper);
