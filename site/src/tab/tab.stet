@@ -3,18 +3,20 @@ import json { Json }
 import ../rules/charges { Person }
 import ../rules/money { Currency, Net }
 import ./kept { Kept, LunchId }
-import ./names { Alias, Names }
+import ./names { Alias, Names, PersonKey }
 
 pub data Payment { from: Person, to: Person, amount: Size } where amount > 0
 pub type Refusal = not_above_zero | not_on_the_tab | same_person
 
 // `lunches` is in the order that they were first kept. `paid_in` is the sign that the tab had at
-// the latest payment, which may outlast the lunches that printed it.
+// the latest payment, which may outlast the lunches that printed it. `leavers` has those who have
+// left, each under the name that it was said of.
 pub type Tab {
   pub readonly lunches: List<Kept> = [],
   pub readonly payments: List<Payment> = [],
   pub readonly aliases: List<Alias> = [],
   paid_in: Currency? = none,
+  pub readonly leavers: List<Person> = [],
 }
   // No lunch is on it twice.
   // allow(slow-guard): a browser's storage holds only a thousand lunches or so.
@@ -47,9 +49,16 @@ pub fn Tab.currency(self) -> Currency { Currency.assumed(@sign()) }
 pub fn Tab.has_person(self, name: Str) -> Bool {
   names = @names()
   who = names.who(name)
-  @lunches.any(
-    lunch => names.who(lunch.payer) == who or lunch.shares.any(it => names.who(it.person) == who)
-  ) or @payments.any(payment => names.who(payment.from) == who or names.who(payment.to) == who)
+  @lunches.any(lunch => is_in(lunch, names, who))
+    or @payments.any(payment => names.who(payment.from) == who or names.who(payment.to) == who)
+}
+
+fn is_in(lunch: Kept, names: Names, who: PersonKey) -> Bool {
+  names.who(lunch.payer) == who or lunch.shares.any(it => names.who(it.person) == who)
+}
+
+pub spec fn Tab.has_left(self, who: PersonKey) -> Bool {
+  @leavers.any(name => @names().owner(name) == who)
 }
 
 pub fn Tab.lunch(self, id: LunchId?) -> read Kept? { @lunches.first_where(lunch => lunch.id == id) }
@@ -67,14 +76,14 @@ pub fn Tab.twin_of(self, lunch: Kept) -> read Kept? {
 }
 
 // It takes the place of any lunch that has its id, and keeps what came of that one's refund.
-// Returns false if its currency is refused.
+// A new lunch brings back those in it who had left. Returns false if its currency is refused.
 pub fn Tab.put(edit self, lunch: Kept) -> Bool {
   spec was = old @lunches
   claim result == was.all(
     it => it.id == lunch.id or it.sign is none or lunch.sign is none or it.sign == lunch.sign
   )
   claim if not result { identical(self, old self) }
-  claim identical(self, Tab { ..old self, lunches: @lunches })
+  claim identical(self, Tab { ..old self, lunches: @lunches, leavers: @leavers })
   claim if result and was.all(it => it.id != lunch.id) { identical(@lunches, was + [lunch]) }
   claim every at, it in was {
     if result and it.id == lunch.id {
@@ -82,10 +91,25 @@ pub fn Tab.put(edit self, lunch: Kept) -> Bool {
     }
   }
 
+  // Only a new lunch brings anyone back, and then just its payer and those with a share of it.
+  claim if was.any(it => it.id == lunch.id) { @leavers == old @leavers }
+  claim every who: PersonKey {
+    if result and was.all(it => it.id != lunch.id) {
+      @has_left(who)
+        == ((old self).has_left(who)
+          and @names().owner(lunch.payer) != who
+          and lunch.shares.all(it => @names().owner(it.person) != who))
+    }
+  }
+
   if @clash_with(lunch) is not none { return false }
   match @lunches.find_where(it => it.id == lunch.id) {
     some(at) => @lunches[at] = lunch.with_came(@lunches[at].came)
-    none => @lunches.push(lunch)
+    none => {
+      names = @names()
+      @leavers.retain(name => not is_in(lunch, names, names.who(name)))
+      @lunches.push(lunch)
+    }
   }
 
   true
@@ -161,4 +185,23 @@ pub fn Tab.part(edit self, alias: Alias) {
   claim @aliases == (old @aliases).filter(other => other != alias)
 
   @aliases.retain(other => other != alias)
+}
+
+pub fn Tab.mark_left(edit self, name: Str) {
+  claim identical(self, Tab { ..old self, leavers: @leavers })
+  claim every who: PersonKey {
+    @has_left(who) == ((old self).has_left(who) or who == @names().owner(name))
+  }
+
+  @leavers.push(name)
+}
+
+pub fn Tab.bring_back(edit self, name: Str) {
+  claim identical(self, Tab { ..old self, leavers: @leavers })
+  claim every who: PersonKey {
+    @has_left(who) == ((old self).has_left(who) and who != @names().owner(name))
+  }
+
+  names = @names()
+  @leavers.retain(other => names.who(other) != names.who(name))
 }

@@ -64,3 +64,29 @@ test "what came of a refund outlasts a correction, and is measured against the n
   tab.note_refund("Monday", none)
   expect tab.lunches[0].refund_status(:dollar) is none and not tab.lunches[0].is_awaited()
 }
+
+test "only a new lunch that's taken brings anyone back, and only those who are in it" {
+  var tab = tab_of([monday.kept(), priced_in("£").kept()])
+  for name in ["ANN", "Bo", "Cy"] { tab.mark_left(name) }
+  expect tab.put(monday.kept()) and not tab.put(priced_in("$").kept())
+  expect tab.leavers == ["ANN", "Bo", "Cy"]
+  expect tab.put(thursday.kept()) and tab.leavers == ["Cy"]
+}
+
+test "bringing someone back undoes their leaving, even if two windows both said it" {
+  var tab = tab_of([monday.kept()])
+  tab.mark_left("Bo")
+  before = copy tab
+  for name in ["Cy", "CY"] { tab.mark_left(name) }
+  expect json.decode<Tab>(json.encode(tab)).leavers.has("Cy")
+  tab.bring_back("cy")
+  expect tab == before
+}
+
+test "a tab that was saved before anyone could leave opens with nobody having left" {
+  tab = json.decode<Tab>(
+    `{"lunches":[],"payments":[{"from":"Cy","to":"Bo","amount":330}],"aliases":[]}`
+  )
+
+  expect tab.has_person("Cy") and tab.leavers.is_empty()
+}
