@@ -9,7 +9,17 @@ pub type Cause = lunch(name: Text) | payment(other: Person)
 
 // An `amount` is what someone is owed, and so is negative if they owe it.
 pub data Entry { person: Person, cause: Cause, amount: Net }
-pub data Balance { key who: PersonKey, name: Person, amount: Net, entries: List<Entry> }
+
+pub data Balance {
+  key who: PersonKey,
+  name: Person,
+  amount: Net,
+  entries: List<Entry>,
+  has_left: Bool,
+}
+
+// Someone who has left keeps their card until they're even, or the cards wouldn't add up to zero.
+pub fn Balance.has_card(self) -> Bool { not @has_left or @amount != 0 }
 
 // Everyone but a lunch's payer owes the payer their share, less what their card showed as paid.
 spec fn owed_for(lunch: Kept, names: Names, who: PersonKey) -> Int {
@@ -55,7 +65,19 @@ pub fn balances_of(tab: Tab) -> List<Balance> {
     owed_to(tab, tab.names(), who) == 0 or result.any(it => it.who == who)
   }
 
+  claim every balance in result {
+    balance.has_left == tab.has_left(balance.who)
+      and balance.has_card() == not (tab.has_left(balance.who) and balance.amount == 0)
+  }
+
+  // Leaving hides nobody's money.
+  claim result.filter(it => it.has_card()).sum(it => it.amount) == 0
+  claim every who: PersonKey {
+    owed_to(tab, tab.names(), who) == 0 or result.any(it => it.who == who and it.has_card())
+  }
+
   names = tab.names()
+  leavers = Set.of(tab.leavers.map(name => names.who(name)))
   entries = entries_of(tab)
   var balances = Map<PersonKey, Balance>()
   for at, entry in entries {
@@ -71,8 +93,14 @@ pub fn balances_of(tab: Tab) -> List<Balance> {
     }
 
     who = names.who(entry.person)
-    edit balance =
-      balances.get_or_insert(who, Balance { who, name: entry.person, amount: 0, entries: [] })
+    edit balance = balances.get_or_insert(who, Balance {
+      who,
+      name: entry.person,
+      amount: 0,
+      entries: [],
+      has_left: leavers.has(who),
+    })
+
     is_better_name = entry.person != balance.name
       and is_main_name(entry.person, who)
       and not is_main_name(balance.name, who)

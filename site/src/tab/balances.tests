@@ -27,3 +27,15 @@ test "names that differ only in capitals are one person, in any alphabet" {
   expect amounts(tab_of([first.kept(), second.kept()]))
     == ["Ann -20", "Émile 1750", "Cy -330", "Emile -1400"]
 }
+
+pub fn with_cards(tab: Tab) -> List<Text> {
+  balances_of(tab).filter(balance => balance.has_card()).map(balance => balance.name)
+}
+
+test "someone who has left has a card just while they owe or are owed" {
+  var tab = tab_of([monday.kept()])
+  tab.mark_left("CY")
+  expect with_cards(tab) == ["Ann", "Bo", "Cy"]
+  expect tab.record("Cy", "Ann", 330) is none and with_cards(tab) == ["Ann", "Bo"]
+  expect tab.record("Cy", "Ann", 1) is none and with_cards(tab) == ["Ann", "Bo", "Cy"]
+}

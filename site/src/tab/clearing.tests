@@ -58,12 +58,15 @@ type Event =
   | join(Spelling, Spelling)
   | part(at: Few)
   | refund(id: Few, dollars: Few)
+  | leave(Spelling)
+  | come_back(Spelling)
 
 // Each debt is from its first name to its second, in lower case.
 data Model {
   lunches: Map<Int, List<(Text, Text, Int)>> = Map(),
   payments: List<(Text, Text, Int)> = [],
   joined: List<(Text, Text)> = [],
+  gone: List<Text> = [],
 }
 
 fn Model.debts(self) -> List<(Text, Text, Int)> {
@@ -95,6 +98,10 @@ fn Model.balance(self, name: Str) -> Int {
     - @debts().sum(debt => if @are_one(name, debt.0) { debt.2 } else { 0 })
 }
 
+fn Model.has_left(self, name: Str) -> Bool { @gone.any(it => @are_one(it, name)) }
+
+fn Model.come_back(edit self, name: Str) { @gone = @gone.filter(it => not @are_one(it, name)) }
+
 fn Model.keep(edit self, edit tab: Tab, id: Int, orders: [Order]) {
   var chat = "", receipt = "", answers = Answers {}, debts = List<(Text, Text, Int)>()
   var seen = Set<Text>()
@@ -111,6 +118,10 @@ fn Model.keep(edit self, edit tab: Tab, id: Int, orders: [Order]) {
   }
 
   expect tab.put(Sample { name: "{id}", chat, receipt }.kept(answers))
+  if not @lunches.has(id) {
+    for order in orders { @come_back(spellings[order.who]) }
+  }
+
   @lunches[id] = debts
 }
 
@@ -144,6 +155,14 @@ fn Model.follow(edit self, edit tab: Tab, event: Event) {
       _ = @joined.remove(at)
     }
     :refund(id, dollars) => tab.note_refund("{id}", dollars * 100)
+    :leave(who) => if @is_on_tab(spellings[who]) {
+      tab.mark_left(spellings[who])
+      @gone.push(spellings[who])
+    }
+    :come_back(who) => {
+      tab.bring_back(spellings[who])
+      @come_back(spellings[who])
+    }
   }
 }
 
@@ -174,6 +193,11 @@ test "the tab agrees with a plain model" (first: (Order, Order, Order), events: 
     for name in spellings {
       expect all.filter(it => model.are_one(it.name, name)).map(it => it.amount)
         == if model.is_on_tab(name) { [model.balance(name)] } else { [] }
+    }
+
+    for it in all {
+      expect it.has_left == model.has_left(it.name)
+      expect it.has_card() == (not model.has_left(it.name) or model.balance(it.name) != 0)
     }
 
     expect payments_to_clear(tab) == model.suggested(all.map(it => it.name))

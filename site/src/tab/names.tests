@@ -1,4 +1,4 @@
-import ./balances { amounts }
+import ./balances { amounts, with_cards }
 import ./samples { Sample, monday, tab_of, thursday }
 
 fn same(name: Str, same_as: Str) -> Alias { Alias { name, same_as } }
@@ -34,4 +34,14 @@ test "someone goes by a name that's still on the tab" {
   expect tab.join(same("Cy", "Cy Young")) is none
   tab.remove_lunch("Thursday")
   expect amounts(tab) == ["Ann 880", "Bo -550", "Cy -330"]
+}
+
+test "leaving covers both names, and stays with the one it was said of if they're parted" {
+  var tab = tab_of([monday.kept()])
+  expect tab.record("Bo", "Ann", 550) is none and tab.record("Cy", "Ann", 330) is none
+  expect tab.join(same("Cy", "Bo")) is none
+  tab.mark_left("Bo")
+  expect with_cards(tab) == ["Ann"]
+  tab.part(same("Cy", "Bo"))
+  expect with_cards(tab) == ["Ann", "Cy"]
 }
