@@ -26,12 +26,16 @@ view BalanceCard(balance: Balance) {
     if @shows_all { @all.size } else { lunches_at_first },
   ) + payment_lines(@payments, balance.name, if @shows_all { @all.size } else { payments_at_first })
 
+  // The view outlasts its card, so someone who's brought back has the lines that they had.
+  if not balance.has_card() { return }
+
   <PersonCard
     person={balance.name}
     people={tab_state.people}
     standing={standing(balance.amount)}
     figure={tab_state.show(balance.amount.abs())}
     lines={@lines}
+    notes={if balance.has_left { ["Has left, but keeps this card until they're even."] } else { [] }}
   >
     <span>
       {@lunches.size.with_noun("lunch", "lunches")}
@@ -45,6 +49,15 @@ view BalanceCard(balance: Balance) {
         on.click={@shows_all = not @shows_all}
       >
         {words}
+      </button>
+    }
+    if not balance.has_left {
+      <button
+        class="link"
+        aria-label="Mark as left: {balance.name}"
+        on.click={tab_state.mark_left(balance.name)}
+      >
+        "Mark as left"
       </button>
     }
   </PersonCard>

@@ -3,6 +3,7 @@ import icons { Icon }
 import ./aliases { Aliases }
 import ./balance_cards { BalanceCards }
 import ./kept_lunches { KeptLunches }
+import ./leavers { Leavers }
 import ./payments { Payments, Suggestions }
 import ./refunds { Refunds }
 import ./state
@@ -19,7 +20,7 @@ pub view TabPage() {
       <Empty/>
     } else {
       <div class="sheets">
-        <section aria-label="Balances"><BalanceCards/></section>
+        <section aria-label="Balances" tabindex="-1"><BalanceCards/><Leavers/></section>
         <div class="side"><Suggestions/><Refunds/><Payments/><Aliases/></div>
         <KeptLunches/>
       </div>

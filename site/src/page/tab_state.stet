@@ -14,6 +14,7 @@ pub live is_unreadable = @store.is_unreadable
 pub live currency = @tab.currency()
 pub live balances = balances_of(@tab).sorted_by(balance => text_order.sort_key(balance.name))
 pub live people = @balances.map(balance => balance.name)
+pub live leavers = @balances.filter(it => it.has_left).map(it => it.name)
 pub live suggested = payments_to_clear(@tab)
 
 pub fn show(cents: Int) -> Text { @currency.show(cents) }
@@ -40,5 +41,9 @@ pub fn remove_payment(at: Size, payment: Payment) {
 pub fn join(alias: Alias) -> Refusal? { @store.change(it => it.join(alias)) }
 
 pub fn part(alias: Alias) { @store.change(it => it.part(alias)) }
+
+pub fn mark_left(name: Str) { @store.change(it => it.mark_left(name)) }
+
+pub fn bring_back(name: Str) { @store.change(it => it.bring_back(name)) }
 
 pub fn note_refund(id: LunchId, came: Size?) { @store.change(it => it.note_refund(id, came)) }

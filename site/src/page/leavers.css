@@ -1,0 +1,3 @@
+.leavers {
+  margin-top: 1rem;
+}
