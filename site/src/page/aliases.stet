@@ -1,7 +1,7 @@
 // Where the payer says that two names on the tab are one person's.
 import ../tab/names { Alias }
 import ./letter { Fields, Hint, Items, Sheet }
-import ./people { PersonSelect }
+import ./people { PersonSelect, choice_among }
 import ./tab_state
 
 pub view Aliases() {
@@ -10,15 +10,21 @@ pub view Aliases() {
   var is_refused = false
 
   fn join() {
-    @is_refused = tab_state.join(Alias { name: @name, same_as: @same_as }) is not none
+    offered = tab_state.still_here
+    alias = Alias { name: choice_among(offered, @name), same_as: choice_among(offered, @same_as) }
+    @is_refused = tab_state.join(alias) is not none
     if not @is_refused { (@name, @same_as) = ("", "") }
   }
 
   <Sheet title="Names">
     <Hint>"If someone is on the tab under two names, make them one person."</Hint>
     <Fields>
-      <PersonSelect label="This name" people={tab_state.people} chosen={edit @name}/>
-      <PersonSelect label="Is the same person as" people={tab_state.people} chosen={edit @same_as}/>
+      <PersonSelect label="This name" people={tab_state.still_here} chosen={edit @name}/>
+      <PersonSelect
+        label="Is the same person as"
+        people={tab_state.still_here}
+        chosen={edit @same_as}
+      />
       <button class="small" on.click={join()}>"Make them one"</button>
     </Fields>
     if @is_refused {

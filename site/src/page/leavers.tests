@@ -26,6 +26,14 @@ fn bring_back(tab: BrowserTab, name: Str) {
   tab.click("Bring back: {name}")
 }
 
+// What the two lists in the sheet with this title offer, which has to be the same.
+fn offered(tab: BrowserTab, title: Str) -> List<Text> {
+  options = "[aria-label={title}] label:nth-of-type(1) option:not([value=''])"
+  names = tab.texts(css(options))
+  expect tab.texts(css(options.replace("(1)", "(2)"))) == names
+  names
+}
+
 // Pastes a lunch, and ticks people as paid.
 fn settle(tab: BrowserTab, lunch: Sample, paid: [Str]) {
   paste(tab, lunch)
@@ -49,6 +57,7 @@ test "someone who has left has no card until they're brought back, and their pay
   tab.click("Mark as left: Cy")
   if each(false, true) { tab.reload() }
   expect balances(tab) == without_cy and line(tab) == ["1 person has left"]
+  for title in ["Payments", "Names"] { expect offered(tab, title) == ["Ann", "Bo", "Di"] }
   expect tab.texts(css(".payments td")).first_items(3) == ["Cy", "Bo", "$3.30"]
   expect tab.texts(css("[aria-label=Bo] dt")) == ["Thursday", "Monday", "Payment from Cy"]
   bring_back(tab, "Cy")
@@ -98,6 +107,7 @@ test "two names that were made one leave as one person, and come back under eith
   tab.type("Is the same person as", "Cy Young")
   click_each(tab, ["Make them one", "Mark as left: Cy Young"])
   expect line(tab) == ["1 person has left"] and leavers(tab) == ["Cy Young"]
+  for title in ["Payments", "Names"] { expect offered(tab, title) == ["Ann", "Bo"] }
   expect balances(tab) == ["Ann is owed $5.50", "Bo owes $5.50"]
   keep_settled(tab, monday, ["Cy"], button: "Keep it anyway")
   expect balances(tab) == ["Ann is owed $11.00", "Bo owes $11.00", "Cy Young even $0.00"]
@@ -122,6 +132,7 @@ test "someone who has left keeps their card for as long as they owe or are owed"
   click_each(tab, ["Mark as left: Di", "Mark as left: Cy"])
   expect balances(tab) == without_cy and leavers(tab) == ["Cy", "Di"]
   expect tab.texts(css(".spared")) == ["Has left, but keeps this card until they're even."]
+  expect offered(tab, "Payments") == ["Ann", "Bo", "Di"] and offered(tab, "Names") == ["Ann", "Bo"]
   tab.click("Record: Di pays Bo $14.00")
   expect balances(tab) == ["Ann owes $0.20", "Bo is owed $0.20"]
   click_each(tab, ["Remove: Cy paid Bo $3.30", "Remove Thursday", "Remove it"])
@@ -144,6 +155,21 @@ test "leaving and coming straight back leaves the tab showing what it did, color
   expect color is not none and tab.attribute(css("article[aria-label=Tom]"), "style") == color
   bring_back(tab, "Ben")
   expect tab.texts(css(".running")) == shown and tab.stored(:local, "tab") == saved
+}
+
+test "someone who was chosen before they left isn't paid for or joined unseen" {
+  tab = open_with_cy_even()
+  tab.type("This name", "Cy")
+  tab.type("Is the same person as", "Di")
+  tab.type("Amount paid", "1.00")
+  tab.click("Mark as left: Cy")
+  expect tab.value("From") == "" and tab.value("This name") == "" and tab.value("To") == "Bo"
+  click_each(tab, ["Record: Amount paid", "Make them one"])
+  expect tab.texts(css(".running [role=alert]"))
+    == ["Choose who paid, and whom they paid.", "Choose two different names."]
+  expect balances(tab) == without_cy
+  bring_back(tab, "Cy")
+  expect tab.value("From") == "Cy" and tab.value("This name") == "Cy"
 }
 
 test "two windows both keep what the other said of who has left" {

@@ -8,7 +8,7 @@ import ../tab/clearing { clearing_message, describe }
 import ../tab/tab { Payment, Refusal }
 import ./amount_form { AmountForm }
 import ./letter { CopyButton, Fields, Hint, Items, Note, Sheet }
-import ./people { Face, PersonSelect }
+import ./people { Face, PersonSelect, choice_among }
 import ./tab_state
 
 table reason(refusal: Refusal) -> Str {
@@ -79,13 +79,14 @@ view PaymentForm() {
   var sent = 0
 
   fn enter(amount: Size) {
-    @refusal = record(@from, @to, amount)
+    offered = tab_state.with_cards
+    @refusal = record(choice_among(offered, @from), choice_among(offered, @to), amount)
     if @refusal is none { @sent += 1 }
   }
 
   <Fields>
-    <PersonSelect label="From" people={tab_state.people} chosen={edit @from}/>
-    <PersonSelect label="To" people={tab_state.people} chosen={edit @to}/>
+    <PersonSelect label="From" people={tab_state.with_cards} chosen={edit @from}/>
+    <PersonSelect label="To" people={tab_state.with_cards} chosen={edit @to}/>
     <AmountForm
       key={@sent}
       label="Amount paid"

@@ -9,10 +9,15 @@ pub fn hue_of(person: Str, people: [Person]) -> Int {
   hues[(people.find_where(name => name == person) else 0) % hues.size]
 }
 
+// Someone may leave after they were chosen. The choice then counts as blank, unless they come back.
+pub fn choice_among(people: [Person], chosen: Str) -> Text {
+  if people.has(chosen) { chosen } else { "" }
+}
+
 pub view PersonSelect(label: Str, people: [Person], edit chosen: Text) {
   <label>
     {label}
-    <select value={edit @chosen}>
+    <select value={choice_among(people, @chosen)} on.change={@chosen = value}>
       <option value="">"Choose…"</option>
       for person in people { <option value={person}>{person}</option> }
     </select>

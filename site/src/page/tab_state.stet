@@ -14,6 +14,8 @@ pub live is_unreadable = @store.is_unreadable
 pub live currency = @tab.currency()
 pub live balances = balances_of(@tab).sorted_by(balance => text_order.sort_key(balance.name))
 pub live people = @balances.map(balance => balance.name)
+pub live with_cards = @balances.filter(it => it.has_card()).map(it => it.name)
+pub live still_here = @balances.filter(it => not it.has_left).map(it => it.name)
 pub live leavers = @balances.filter(it => it.has_left).map(it => it.name)
 pub live suggested = payments_to_clear(@tab)
 
