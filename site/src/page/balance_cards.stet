@@ -41,25 +41,27 @@ view BalanceCard(balance: Balance) {
       {@lunches.size.with_noun("lunch", "lunches")}
       if not @payments.is_empty() { ", {@payments.size.with_noun("payment", "payments")}" }
     </span>
-    if @shows_all or @lines.size < @all.size {
-      words = if @shows_all { "Show fewer" } else { "Show all" }
-      <button
-        class="link"
-        aria-label="{words} for {balance.name}"
-        on.click={@shows_all = not @shows_all}
-      >
-        {words}
-      </button>
-    }
-    if not balance.has_left {
-      <button
-        class="link"
-        aria-label="Mark as left: {balance.name}"
-        on.click={tab_state.mark_left(balance.name)}
-      >
-        "Mark as left"
-      </button>
-    }
+    <div class="links">
+      if @shows_all or @lines.size < @all.size {
+        words = if @shows_all { "Show fewer" } else { "Show all" }
+        <button
+          class="link"
+          aria-label="{words} for {balance.name}"
+          on.click={@shows_all = not @shows_all}
+        >
+          {words}
+        </button>
+      }
+      if not balance.has_left {
+        <button
+          class="link"
+          aria-label="Mark as left: {balance.name}"
+          on.click={tab_state.mark_left(balance.name)}
+        >
+          "Mark as left"
+        </button>
+      }
+    </div>
   </PersonCard>
 }
 

@@ -1,3 +1,3 @@
 .leavers {
-  margin-top: 1rem;
+  margin-top: 0.5rem;
 }

@@ -182,3 +182,16 @@ test "two windows both keep what the other said of who has left" {
   bring_back(other, "Cy")
   expect leavers(tab) == ["Di"]
 }
+
+test "full cards and the open line fit a phone, even with a long name" {
+  set_time_limit(120s)
+  long = "Wolfeschlegelsteinhausenbergerdorff-Featherstonehaugh"
+  tab = open_tab("/")
+  tab.resize(320, 740)
+  tab.store(:local, "tab", json.encode(long_tab(30)).replace("Kiko", long))
+  click_each(tab, ["The tab", "Mark as left: {long}"])
+  expect leavers(tab) == [long]
+  for part in ["html", ".leavers", "[aria-label=Tom] footer"] {
+    expect not tab.overflows_horizontally(css(part))
+  }
+}
