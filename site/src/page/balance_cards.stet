@@ -35,7 +35,9 @@ view BalanceCard(balance: Balance) {
     standing={standing(balance.amount)}
     figure={tab_state.show(balance.amount.abs())}
     lines={@lines}
-    notes={if balance.has_left { ["Has left, but keeps this card until they're even."] } else { [] }}
+    notes={
+      if balance.has_left { ["Has left, but keeps this card until they're even."] } else { [] }
+    }
   >
     <span>
       {@lunches.size.with_noun("lunch", "lunches")}

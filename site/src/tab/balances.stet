@@ -65,19 +65,10 @@ pub fn balances_of(tab: Tab) -> List<Balance> {
     owed_to(tab, tab.names(), who) == 0 or result.any(it => it.who == who)
   }
 
-  claim every balance in result {
-    balance.has_left == tab.has_left(balance.who)
-      and balance.has_card() == not (tab.has_left(balance.who) and balance.amount == 0)
-  }
-
-  // Leaving hides nobody's money.
-  claim result.filter(it => it.has_card()).sum(it => it.amount) == 0
-  claim every who: PersonKey {
-    owed_to(tab, tab.names(), who) == 0 or result.any(it => it.who == who and it.has_card())
-  }
+  claim every balance in result { balance.has_left == tab.has_left(balance.who) }
 
   names = tab.names()
-  leavers = Set.of(tab.leavers.map(name => names.who(name)))
+  leavers = tab.who_has_left()
   entries = entries_of(tab)
   var balances = Map<PersonKey, Balance>()
   for at, entry in entries {
@@ -85,6 +76,7 @@ pub fn balances_of(tab: Tab) -> List<Balance> {
     invariant every key, it in balances {
       it.who == key
         and names.owner(it.name) == key
+        and it.has_left == leavers.has(key)
         and it.amount == it.entries.sum(one => Int(one.amount))
     }
 
@@ -110,6 +102,16 @@ pub fn balances_of(tab: Tab) -> List<Balance> {
   }
 
   balances.values()
+}
+
+// Leaving hides nobody's money, and takes away nobody else's card.
+pub proof fn cards_show_every_debt(tab: Tab) {
+  spec all = balances_of(tab)
+  claim all.filter(it => it.has_card()).sum(it => it.amount) == 0
+  claim every it in all { it.has_card() or owed_to(tab, tab.names(), it.who) == 0 }
+  claim every it in all {
+    it.has_card() == not (tab.has_left(it.who) and it.amount == 0)
+  }
 }
 
 fn entries_of(tab: Tab) -> List<Entry> {

@@ -61,6 +61,13 @@ pub spec fn Tab.has_left(self, who: PersonKey) -> Bool {
   @leavers.any(name => @names().owner(name) == who)
 }
 
+pub fn Tab.who_has_left(self) -> Set<PersonKey> {
+  claim every who: PersonKey { result.has(who) == @has_left(who) }
+
+  names = @names()
+  Set.of(@leavers.map(name => names.who(name)))
+}
+
 pub fn Tab.lunch(self, id: LunchId?) -> read Kept? { @lunches.first_where(lunch => lunch.id == id) }
 
 // Another kept lunch, whose currency sign rules this one out.
@@ -204,4 +211,16 @@ pub fn Tab.bring_back(edit self, name: Str) {
 
   names = @names()
   @leavers.retain(other => names.who(other) != names.who(name))
+}
+
+// Saying that someone has left, and then bringing them straight back, leaves the tab as it was.
+pub proof fn leaving_is_undone(tab: Tab, name: Str) {
+  require not tab.has_left(tab.names().owner(name))
+  claim identical(after_leaving_and_return(tab, name), tab)
+}
+
+fn after_leaving_and_return(take tab: Tab, name: Str) -> Tab {
+  tab.mark_left(name)
+  tab.bring_back(name)
+  tab
 }
