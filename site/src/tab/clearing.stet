@@ -38,6 +38,10 @@ pub fn payments_to_clear(tab: Tab) -> List<Payment> {
 
     debtor = positions.min_by(at => (left[at], alphabetical[at][..])) else never
     creditor = positions.min_by(at => (-left[at], alphabetical[at][..])) else never
+
+    // What's left adds up to zero, so while someone owes, someone else is owed.
+    prove left.any(it => it > 0)
+    prove left[debtor] < 0 < left[creditor]
     amount = min(-left[debtor], left[creditor])
     payments.push(Payment { from: balances[debtor].name, to: balances[creditor].name, amount })
     left[debtor] += amount
