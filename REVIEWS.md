@@ -41,3 +41,47 @@ README.md names each of these, so they look deliberate, but they could hurt some
 - **Every payer who wasn't in the chat is one person.** With "Someone else" paying for two lunches, Me is owed for both.
 - **Payments change their currency.** Record £3.00, remove its lunch and keep one in rupees, and it clears a debt of ₹3.00.
 - **A second receipt can be left out unannounced,** if its dish is unknown and costs what the first bill did, as `FLAPJACK 15.00 / TOTAL 15.00` does under a total of 15.00.
+
+## 2027-01-09, a second look
+
+The code hasn't changed since the review above, and its bugs aren't repeated here.
+
+**Tried,** on the built page in Chromium: some 100 lunches, about lines of several deals, multibuys, typed prices, substitutes, complaints, "everyone", guests, numbered dishes and rupee bills. Also changing an earlier answer, double clicks on questions and payments, a phone's width, and a receipt of 475 items, which took about a second a step at worst. Nothing panicked, and the shares and the refund matched the total. No bug was found in a substitute's figures, in double clicks or on the phone.
+
+### Bugs, worst first
+
+Each was seen on the page. The figures are with no question open, unless it says otherwise. A slash stands for a new line, `→` for an indent, and whoever speaks first paid.
+
+1. **Two of one deal on a line hold only one main dish, so one person pays for both.** `Ann: burger combo / Bo: burger combo` with `2 BURGER COMBO 24.00 / → 2 FRIES / → 2 COKE / TOTAL 24.00` should give 12.00 each, since the README deals such a line out among those who each asked for one. It does if the parts have no counts. The page lists one burger, says that "the receipt has too few", and offers only to give it to Ann or to Bo. After "Ann had BURGER" and "Never charged", Ann owes 24.00 and Bo nothing.
+   - Three parts with no counts, `→ FRIES / → COKE / → COOKIE`, give the same figures and questions.
+   - It also invents dishes. `Ann: pad thai / Bo: green curry` with `2 LUNCH SPECIAL 20.00 / → 1 PAD THAI / → 1 GREEN CURRY / TOTAL 20.00` has two dishes, at 10.00 each. The page lists four, charges Ann 15.00 while it asks who had the other two, and offers to claim them back.
+2. **"My pizza never came" is ignored, so its speaker pays for it.** `Ann: salad / Bo: pepperoni pizza / Bo: my pizza never came` with `SALAD 10.00 / LG PEPPERONI 16.00 / TOTAL 26.00` should ask about that line, since the README says that the complaint is about the speaker's food. It does ask if Ann says "Bo's pizza never came". The page says "No questions left", Bo owes 16.00 and nothing is claimed. So it goes for "my soup" after `tom yum soup` with `TOM YUM`, "my juice" after `orange juice` with `OJ`, and "my combo" after `combo A` with `COMBO A 12.00 / → BURGER / → FRIES / → COKE`.
+3. **A price that's typed for one deal's part replaces another's printed price, and breaks the third rule.** Paste `Ann: burger / Bo: large fries / Cy: wrap / Di: small fries` with `COMBO A 13.00 / → BURGER (10.00) / → FRIES / → LARGE / COMBO B 9.00 / → WRAP (8.00) / → FRIES (2.00) / → SMALL / TOTAL 22.00`. The page asks what FRIES costs, to decide "how COMBO A is divided". Type 5.00. COMBO B should stay at 7.20 for Cy and 1.80 for Di. Di now pays 3.46 for small fries that the receipt prices at 2.00, and Cy pays 5.54.
+4. **"Everyone" leaves out people who have no other dish.**
+   - `Ann: pizza for everyone / Bo: yes please / Cy: count me in` with `PIZZA 30.00 / TOTAL 30.00` should give 10.00 each, or ask. Ann owes 30.00. If Cy adds "and a coke", Ann and Cy pay 15.00 each for the pizza, and Bo nothing.
+   - With `pizza to share`, the page asks "Who had some?", and pressing **Everyone** also charges Ann all 30.00.
+   - The order of the answers changes the shares. Paste `Ann: burger / Bo: the usual / Cy: tea` with `BURGER 10.00 / NACHOS 9.00 / PHO 12.00 / TEA 3.00 / TOTAL 34.00`, and answer Everyone for the nachos and then Bo for the pho. Bo should pay 3.00 of the nachos, as he does when the pho comes first. He pays none, and Ann and Cy pay 4.50 each.
+5. **A guest's payment vanishes when their dish is given to someone else.** Paste `Ann: burger / Bo: soup` with `BURGER 10.00 / SOUP 5.00 / TEA 3.00 / TOTAL 18.00`. Type Dave as who the tea is for, tick him as paid, and keep the lunch. Reopen it, give the tea to Bo and put it back. Dave should be owed 3.00 and Ann 5.00, as they are if Dave spoke in the chat. Dave is gone from the tab and Ann is owed 8.00, so she's paid for the tea twice.
+6. **A multibuy's saving isn't spread over those whose items formed it,** unless it has one of a few names, such as BOGO. Paste `Ann: pepperoni pizza / Bo: veggie pizza / Cy: salad` with `PEPPERONI PIZZA 10.00 / VEGGIE PIZZA 10.00 / SALAD 10.00 / BUY 1 GET 1 FREE -10.00 / TOTAL 20.00`. By the spec, Ann and Bo should pay 5.00 each and Cy 10.00, or the page should ask which items formed it. They pay 6.67, 6.67 and 6.66. With `2-4-1 PIZZA -10.00` in that row's place, Ann pays 10.00 and Bo nothing.
+7. **A number before a dish cuts it into pieces, and "never arrived" claims just one.**
+   - `Ann: burger / Bo: 10 wings / Bo: my wings never came` with `BURGER 10.00 / 10 WINGS 12.00 / TOTAL 22.00` asks about the wings. Pressing "WINGS never arrived" should claim 12.00, or leave the question open. It goes, 1.20 is claimed, and Bo pays 10.80. "All 3 of my tacos are missing" and "my order never came" also go after one of three tacos.
+   - A menu's number is taken for a count. `Ann: burger / Bo: wonton soup` with `BURGER 10.00 / 38 WONTON SOUP 9.00 / TOTAL 19.00` should give Bo 9.00. It gives him 0.23, and asks 37 questions. If he wrote "38 wonton soup" there are none, and marking the soup claims 0.23.
+8. **A missing dish's priced topping is still charged.** Paste `Ann: salad / Bo: burger with bacon / Bo: my burger never came` with `SALAD 9.00 / BURGER 10.00 / → BACON 2.00 / TOTAL 21.00`, and press "BURGER never arrived". The refund should be 12.00, since the bacon is printed under the burger. It's 10.00, and Bo pays 2.00 though he got nothing.
+9. **More wordings charge the wrong person,** beyond those that the README lists.
+   - `Ann: pizza / Bo: I'll go halves with Ann` with `PIZZA 20.00 / TOTAL 20.00` should give 10.00 each. Ann owes 20.00.
+   - `Ann: burger / Bo: in a meeting / Ann: Bo will have the soup` with `BURGER 10.00 / SOUP 5.00 / TOTAL 15.00` should give Bo 5.00. Ann owes 15.00, as she does for "get Bo a soup" and "for Bo, a soup".
+   - `Ann: pizza with olives / Olive: soup` with `PIZZA 10.00 / SOUP 5.00 / TOTAL 15.00` charges Olive for half of Ann's pizza. "Burger with chips" does that to Chip.
+10. **An Indian bill's tax is taken for food,** though the README says that it reads rupees. Paste `Ann: biryani / Bo: dal` with `BIRYANI ₹300.00 / DAL ₹200.00 / CGST 2.5% ₹12.50 / SGST 2.5% ₹12.50 / TOTAL ₹525.00`, and mark the dal as never arrived. The refund should be ₹210.00, with its tax, and Bo should owe nothing. The page asks who had CGST and SGST, and claims ₹200.00. After answering Everyone, Bo pays ₹12.50 of tax for no food.
+11. **A free line counts as the payer's food, so they pay fees for nothing.** Paste `Ann: soup / Bo: pho` with `SOUP 5.00 / PHO 12.00 / UTENSILS 0.00 / DELIVERY 6.00 / TOTAL 23.00`, and mark both dishes as never arrived. Nobody got food, so all 23.00 should be claimed, as it is without that row. The page claims 17.00, and Ann pays 6.00. With fees split evenly, a payer who ordered nothing also gets a share of them.
+12. **An answer stays with a name that's gone from the chat.** This is like the first review's first bug, but it adds a person. With the texts in bug 5, answer Bo for the tea, and then change `Bo` to `Bo Chan` in the chat. Bo Chan should owe 8.00, or the page should ask. Bo Chan owes 5.00, and a second person, Bo, owes 3.00. Changing `bo` to `Bo` makes two cards too.
+13. **The refund request gives a date as the order's number.** A receipt that begins `SAIGON CORNER / Order date: 01/09/2027 / Order #4417` should be cited as order #4417. The request says "for order 01/09/2027".
+
+### For the owner to decide
+
+These may be deliberate, but they could hurt someone. Monday is as in the first review.
+
+- **A new claim on a lunch whose refund has come isn't awaited.** Keep Monday with the tea marked, and say that 3.30 came. Reopen it, mark the soup and put it back. The Refunds sheet says "No refunds are awaited", and only the lunch's row says that it's 5.50 short.
+- **One mark answers a complaint about two people's dishes.** After "both soups are missing", marking Bo's ends the question, and Cy pays for the other.
+- **Pressing "Never arrived" twice erases a substitute and its price,** and so drops that claim from the refund. It also ends an open "Same dish?" question. Neither is announced.
+- **"Forget them" reaches a kept lunch.** Keep Monday with Bo ticked and the tea marked. Reopen it, paste another lunch over it, press "Forget them", and then "Yes, and put the old one on the tab". Monday loses its tick and its refund, so Bo and Cy owe again.
+- **The message for the chat asks for money from people who are ticked as paid.**
