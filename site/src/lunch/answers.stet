@@ -37,13 +37,33 @@ pub data Answers {
   lines: Map<Key, Look> = Map(),
   // The names of the lines that had gone by then. Their keys are never used again.
   gone: Map<Key, Text> = Map(),
+  // Who was in the chat at the latest answer. An earlier version's save doesn't say.
+  speakers: List<Person>? = none,
+  // The names that had left the chat by then, each with those who've been ticked as paid since.
+  departed: Map<Person, List<Person>> = Map(),
+  // Whose each marked line is meant to be.
+  owners: Map<Key, List<Person>> = Map(),
 }
 
 pub Answers is Json
 
-// Whether these are the same answers, however their lines read.
+// Whether these are the same answers, however their lines read and whoever was in the chat.
 pub fn Answers.say_the_same(self, other: Answers) -> Bool {
-  self == Answers { ..copy other, lines: copy @lines, gone: copy @gone }
+  self == Answers {
+    ..copy other,
+    lines: @lines,
+    gone: @gone,
+    speakers: @speakers,
+    departed: @departed,
+  }
+}
+
+// The names from the chat that an answer may be about.
+pub fn Answers.names_known(self) -> List<Person> { (@speakers else []) + @departed.keys() }
+
+// What a line is called, or was.
+pub fn Answers.name_of(self, key: Key) -> Text {
+  @lines.get(key)?.name else (@gone.get(key) else "Something")
 }
 
 // A save that's been edited by hand may have a number that's no amount.
@@ -66,6 +86,9 @@ pub fn confirmation(request: Str, item: Str) -> Key { "had/{request}/{item}" }
 
 // The question about a request that has no line, which is settled by "Never charged".
 pub fn unlisted(request: Str) -> Key { "unlisted/{request}" }
+
+// The question about a complaint, which is settled by "It turned up".
+pub fn turned_up(speaker: Str, complaint: Str) -> Key { "complaint/{speaker}/{complaint}" }
 
 // Hands out keys. Things that have the same name are numbered in the order that they come.
 pub type KeyMaker { counts: Map<Text, Int> }

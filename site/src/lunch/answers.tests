@@ -87,8 +87,10 @@ test "the payer is told of a mark that has lost its line" {
 test "the payer is told if a change to the chat takes away a marked main dish" {
   var session = Session { said: "Ann: big mac\nBo: fries", printed: "BIG MAC MEAL 9.00\n  FRIES" }
   session.mark_missing("Ann")
-  session.said = "Bo: fries"
+  session.said = "Ann: hi\nBo: fries"
   expect session.topics() == [:lost_mark]
+  session.said = "Bo: fries"
+  expect session.topics() == [:lost_name, :lost_mark]
 }
 
 type Pick = Int where 0 <= it <= 99

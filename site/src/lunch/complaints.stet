@@ -1,16 +1,21 @@
 // Asks the payer about a complaint in the chat, and offers the lines that it could be about.
+import unicode
 import ../reading/chat { Complaint, Request }
 import ../reading/likeness { words_naming }
 import ../reading/mentions { Mention, Subject, subject_of }
 import ../reading/words { has_any, mentions_deal, words_of }
 import ../rules/charges { Person }
+import ./answers { Answers, turned_up }
 import ./lunch { Entry, Lunch, stand_in }
 import ./question { Question, choice }
 
-pub fn about_complaint(lunch: Lunch, complaint: Complaint) -> Question? {
+pub fn about_complaint(lunch: Lunch, complaint: Complaint, answers: Answers) -> Question? {
+  // It may mention someone whose capitals have been mended since it was settled.
+  id = turned_up(complaint.speaker, complaint.text)
+  if answers.settled.any(it => unicode.equals_no_case(it, id)) { return none }
+
   suspects = suspects_in(lunch, complaint)
   first = try suspects.first()
-  id = "complaint/{complaint.speaker}/{complaint.text}"
   marks = suspects.map(entry => {
     choice(
       "{title_of(entry, complaint.speaker)} never arrived",

@@ -3,6 +3,7 @@ import ../rules/charges { Person }
 import ../rules/money { Cents }
 import ./answers { Answers, GapAnswer, Key, Mark, confirmation }
 import ./looks { Look }
+import ./renaming
 
 // An item, with the pair that makes it someone's. Deciding about the item pins that pair, so that a
 // soup which is marked as missing can't later turn into someone else's.
@@ -25,14 +26,38 @@ pub type Decision =
   | choose_payer(Person)
   | split_fees(evenly: Bool)
   | record_repayment(Person, amount: Int?)
+  | rename(name: Person, person: Person)
+  | forget_name(Person)
+
+// The item that it's about, if it says whose that is or what became of it.
+pub fn Decision.item(self) -> Key? {
+  match self {
+    :pair(_, item, _) | :confirm(_, item) => item
+    :mark(target, _) | :share(target, _) => target.item
+    else => none
+  }
+}
+
+// Whether it can change whose any line is.
+pub fn Decision.may_move_lines(self, answers: Answers) -> Bool {
+  match self {
+    :mark(target, mark) => mark == :unordered or answers.marks.get(target.item) == :unordered
+    :settle(_) | :explain_gap(_) | :choose_payer(_) | :split_fees(_) | :record_repayment(_, _) =>
+      false
+    else => true
+  }
+}
 
 // `lines` has the receipt's lines as the payer sees them. An answer is tied to how they read.
 pub fn apply(edit answers: Answers, decision: Decision, lines: Map<Key, Look>) {
   claim identical(answers.lines, lines)
 
-  // An item that's marked as never delivered stays so until the payer marks it as something else.
+  // An item that's marked as never delivered stays so until the payer marks it as something else,
+  // or forgets the only person whose it was.
   claim every item, mark in old answers.marks {
-    if mark == :missing and not is_remarking(decision, item) { answers.marks.get(item) == :missing }
+    if mark == :missing and not is_remarking(decision, item, old answers) {
+      answers.marks.get(item) == :missing
+    }
   }
 
   claim if decision is :mark(target, mark) { answers.marks.get(target.item) == mark }
@@ -70,11 +95,14 @@ pub fn apply(edit answers: Answers, decision: Decision, lines: Map<Key, Look>) {
     :choose_payer(person) => answers.payer = person
     :split_fees(evenly) => answers.splits_fees_evenly = evenly
     :record_repayment(person, amount) => put(edit answers.repaid, person, amount)
+    :rename(name, person) => renaming.rename(edit answers, name, person)
+    :forget_name(name) => renaming.forget(edit answers, name)
   }
 }
 
-spec fn is_remarking(decision: Decision, item: Key) -> Bool {
-  decision is :mark(target, _) and target.item == item
+spec fn is_remarking(decision: Decision, item: Key, answers: Answers) -> Bool {
+  (decision is :mark(target, _) and target.item == item)
+    or (decision is :forget_name(name) and renaming.is_only_for(answers, item, name))
 }
 
 // A new pair replaces whatever was said about whose the item is, but not that it never came.

@@ -13,7 +13,7 @@ pub fn about_lost_answers(lunch: Lunch, answers: Answers) -> List<Question> {
 
   for key in answers.dishes {
     if lunch.lines.has(key) { continue }
-    asked.push(about_lost_answer("lost dish/{key}", "{name_of(key, answers)} was one dish"))
+    asked.push(about_lost_answer("lost dish/{key}", "{answers.name_of(key)} was one dish"))
   }
 
   for name, price in answers.prices {
@@ -46,12 +46,8 @@ fn answered_lines(answers: Answers) -> List<Key> {
   keys.keys()
 }
 
-fn name_of(key: Key, answers: Answers) -> Text {
-  answers.lines.get(key)?.name else (answers.gone.get(key) else "Something")
-}
-
 fn said_of(key: Key, answers: Answers) -> Text {
-  name = name_of(key, answers)
+  name = answers.name_of(key)
   if answers.marks.get(key) is some(mark) {
     return if mark == :unordered { "nobody ordered {name}" } else { "{name} was a substitute" }
   }
@@ -67,7 +63,7 @@ fn about_lost_mark(key: Key, answers: Answers) -> Question {
   Question {
     id: "lost/{key}",
     topic: :lost_mark,
-    text: "{name_of(key, answers)} was marked as never arrived, but that line has changed or gone. If it's still on the receipt, mark it again.",
+    text: "{answers.name_of(key)} was marked as never arrived, but that line has changed or gone. If it's still on the receipt, mark it again.",
     choices: check_or("Forget the old mark", :mark(Target { item: key, pin: none }, none)),
   }
 }

@@ -11,6 +11,8 @@ pub data Choice { label: Text, outcome: Outcome }
 pub type Blank = separate_price(name: Text) | limit(decisions.Target)
 
 pub table Topic | title: Str {
+  lost_name     | "Who is that now?"
+  moved_mark    | "Whose mark?"
   lost_mark     | "Which line?"
   lost_answer   | "Which line?"
   helping       | "Who had which?"

@@ -11,6 +11,7 @@ import ./price_questions {
   about_gap, about_helpings, about_left_out, about_offer, about_overcharge, about_price,
 }
 import ./question { Choice, Question, choice }
+import ./whose { about_people }
 
 // More likely substitutes than this would crowd a question.
 const most_substitutes = 4
@@ -19,9 +20,10 @@ pub fn open_questions(lunch: Lunch, answers: Answers) -> List<Question> {
   var asked = List<Question?>()
   asked.push(about_left_out(lunch))
   asked.push(about_gap(lunch, answers))
+  for question in about_people(lunch, answers) { asked.push(question) }
   for question in about_lost_answers(lunch, answers) { asked.push(question) }
   for question in about_helpings(lunch) { asked.push(question) }
-  for complaint in lunch.chat.complaints { asked.push(about_complaint(lunch, complaint)) }
+  for complaint in lunch.chat.complaints { asked.push(about_complaint(lunch, complaint, answers)) }
   for entry in lunch.entries {
     asked.push(about_guess(lunch, entry) else about_substitute(lunch, entry))
   }

@@ -2,14 +2,18 @@ import ../rules/money
 import ./decisions { Decision }
 import ./example
 import ./question { Topic }
-import ./lunch { lunch_of, owed }
+import ./lunch { owed }
 import ./saved { Saved }
 
 pub data Session { said: Text, printed: Text, answers: Answers = Answers {} }
 
-pub fn Session.lunch(self) -> Lunch { lunch_of(@said, @printed, @answers) }
+pub fn Session.saved(self) -> Saved { Saved { chat: @said, receipt: @printed, answers: @answers } }
 
-pub fn Session.questions(self) -> List<Question> { open_questions(@lunch(), @answers) }
+pub fn Session.lunch(self) -> Lunch { @saved().lunch() }
+
+pub fn Session.questions(self) -> List<Question> {
+  open_questions(@lunch(), @saved().answers_now())
+}
 
 pub fn Session.topics(self) -> List<Topic> { @questions().map(question => question.topic) }
 
@@ -18,8 +22,8 @@ pub fn Session.labels(self) -> List<Text> {
 }
 
 pub fn Session.decide(edit self, decision: Decision) {
-  var saved = Saved { chat: @said, receipt: @printed, answers: @answers }
-  saved.decide(decision, @lunch().lines)
+  var saved = @saved()
+  saved.decide(decision, @lunch())
   @answers = saved.answers
 }
 

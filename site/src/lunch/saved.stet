@@ -2,11 +2,13 @@
 import json { Json }
 import ../reading/chat { read_chat }
 import ../reading/receipt_reader { read_receipt }
-import ./answers { Answers, Key }
+import ../rules/charges { Person }
+import ./answers { Answers }
 import ./decisions { Decision }
-import ./looks { Look }
 import ./lunch { Lunch, work_out }
 import ./regrouping { move_marks }
+import ./renaming
+import ./whose
 
 pub data Texts { chat: Text, receipt: Text }
 
@@ -64,21 +66,50 @@ pub fn Saved.set_receipt(edit self, text: Str) {
 }
 
 // Another tab may have pasted a new lunch just before this answer, which mustn't settle that.
-pub fn Saved.decide(edit self, decision: Decision, lines: Map<Key, Look>) {
+// `shown` is the lunch as the payer saw it.
+pub fn Saved.decide(edit self, decision: Decision, shown: Lunch) {
   claim if old @may_be_new_lunch() { identical(self, old self) }
 
   if @may_be_new_lunch() { return }
-  before = copy @answers
-  decisions.apply(edit @answers, decision, lines)
+  before = @answers_among(shown.chat.people)
+  strayed = whose.strayed_marks(shown, before).filter(item => item != decision.item())
+  @answers = before
+  whose.note_speakers(edit @answers, shown, decision)
+  decisions.apply(edit @answers, decision, shown.lines)
   if decision is :call_one_dish(line, _) {
     (was, now) = (@lunch_with(before), @lunch_with(@answers))
     move_marks(edit @answers, line, was, now)
   }
 
+  if decision is :rename(name, person) {
+    lines = before.owners.filter((_, owners) => owners.has(name)).keys()
+    whose.hand_over_marks(edit @answers, @lunch_with(@answers), person, lines)
+  }
+
+  // Pairing a large lunch again is slow, and most answers have no need of it.
+  if @answers.marks.is_empty() or not decision.may_move_lines(before) {
+    whose.note_owners(edit @answers, shown, strayed)
+  } else {
+    whose.note_owners(edit @answers, @lunch_with(@answers), strayed)
+  }
+
   if not @answers.say_the_same(before) { @answered_for = none }
 }
 
-pub fn Saved.lunch(self) -> Lunch { @lunch_with(@answers) }
+// The answers, with each name spelled as it is among the people who are now in the chat.
+pub fn Saved.answers_among(self, people: [Person]) -> Answers {
+  var answers = copy @answers
+  if answers.speakers is none and @has_answers() {
+    whose.note_old_people(edit answers, @as_last_answered().lunch_with(@answers))
+  }
+
+  renaming.respell(edit answers, people)
+  answers
+}
+
+pub fn Saved.answers_now(self) -> Answers { @answers_among(read_chat(@chat).people) }
+
+pub fn Saved.lunch(self) -> Lunch { @lunch_with(@answers_now()) }
 
 fn Saved.lunch_with(self, answers: Answers) -> Lunch {
   work_out(read_chat(@chat), read_receipt(@receipt), answers)

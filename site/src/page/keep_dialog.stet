@@ -24,7 +24,7 @@ view Keeping(source: Saved, from: KeptFrom) {
   var name = correction.corrected_name else ""
   var has_failed = false
   live unnamed = Kept(@id, "", source)
-  live doubts = doubts_about(@unnamed, open_questions(source.lunch(), source.answers).size)
+  live doubts = doubts_about(@unnamed, open_questions(source.lunch(), source.answers_now()).size)
 
   fn keep() {
     lunch = Kept(@id, unicode.trim(@name), source)

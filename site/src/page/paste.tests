@@ -68,3 +68,32 @@ test "a mark follows a mended name, though the chat is reordered too" {
   expect tab.texts(css(".owed")) == ["$10.00", "$5.00", "$0.00"]
   expect tab.texts(css(".tally .refund dd")) == ["$5.00"]
 }
+
+test "undo takes back who a name is, and an undone answer follows a change of capitals" {
+  tab = open_lunch(monday.chat, monday.receipt)
+  click_each(tab, ["Settle up", "Bo has paid", "Cy has paid"])
+  mend_chat(tab, "Bo", "Bo Chan")
+  tab.click("Forget it")
+  mend_chat(tab, "Cy", "CY")
+  click_each(tab, ["Undo", "Bo Chan", "Settle up"])
+  expect tab.is_checked("Bo Chan has paid") and tab.is_checked("CY has paid")
+}
+
+test "answers that an earlier version saved follow a mended name too" {
+  tab = open_tab("/")
+  tab.store(
+    :local,
+    "lunch",
+    `{"chat":"Ann: hi\nBo: soup\nCy: soup","receipt":"2 SOUP 10.00\nTEA 3.00","answers":`
+      + `{"marks":{"SOUP#1":"missing"},"pins":{"Bo/soup#1":"SOUP#1"},`
+      + `"eaters":{"TEA#1":["Dave"]},"repaid":{"Dave":300}}}`,
+  )
+  tab.reload()
+  expect tab.is_visible("No questions left")
+  mend_chat(tab, "Bo: soup\nCy: soup", "Cy: soup\nBo Chan: soup")
+  expect tab.texts(css(".question p"))
+    == ["Bo is no longer in the chat, but had SOUP marked as never arrived. Who is Bo now?"]
+  click_each(tab, ["Bo Chan", "Settle up"])
+  expect tab.texts(css(".owed")) == ["$0.00", "$5.00", "$0.00", "$3.00"]
+  expect tab.is_checked("Dave has paid")
+}

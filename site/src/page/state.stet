@@ -54,7 +54,7 @@ pub live is_blank = @chat_text.is_blank() and @receipt_text.is_blank()
 pub live orders = read_chat(@chat_text)
 pub live receipt = read_receipt(@receipt_text)
 
-pub live answered = @in_hand.answers
+pub live answered = @in_hand.answers_among(@orders.people)
 pub live today = work_out(@orders, @receipt, @answered)
 pub live to_ask = open_questions(@today, @answered)
 pub live has_answers = @in_hand.has_answers()
@@ -84,12 +84,13 @@ pub fn set_receipt(text: Str) {
   change(saved => saved.set_receipt(text))
 }
 
-// Answers that an earlier version saved don't say how their lines read, so that's noted before
-// the paste changes.
+// Answers that an earlier version saved don't say who was in the chat, and may not say how their
+// lines read, so that's noted before the texts that they were about are lost.
 fn tie_old_answers() {
-  if not @has_answers or not @answered.lines.is_empty() { return }
-  lines = copy @today.lines
-  change(saved => saved.answers.remember(lines))
+  if not @has_answers or @in_hand.answers.speakers is not none { return }
+  var tied = copy @answered
+  if tied.lines.is_empty() { tied.remember(@today.lines) }
+  change(saved => saved.answers = copy tied)
 }
 
 pub fn load_example() {
@@ -122,15 +123,15 @@ pub fn forget_answers() {
 }
 
 pub fn say_which_lunch(is_new: Bool) {
-  if is_new { @history.clear() }
+  if is_new { @history.clear() } else { tie_old_answers() }
   change(saved => saved.say_which_lunch(is_new))
 }
 
 pub fn decide(decision: Decision) {
   // The answers that undo could bring back were about another lunch.
   if @in_hand.have_both_changed() { @history.clear() }
-  (before, lines) = (copy @answered, copy @today.lines)
-  change(saved => saved.decide(decision, lines))
+  (before, shown) = (copy @answered, copy @today)
+  change(saved => saved.decide(decision, shown))
   if not @answered.say_the_same(before) { @history.record(before) }
 }
 

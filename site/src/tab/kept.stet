@@ -50,14 +50,14 @@ pub fn Kept.new(id: LunchId, name: Str, source: Saved) -> Kept {
   // The payer's card has no tick, though they may have had one before they were made the payer.
   claim every share in result.shares {
     share.repaid
-      == if share.person == shown.payer { 0 } else { source.answers.repaid_by(share.person) }
+      == if share.person == shown.payer { 0 } else { source.answers_now().repaid_by(share.person) }
   }
 
-  lunch = source.lunch()
+  (lunch, answers) = (source.lunch(), source.answers_now())
   shares = cards_of(lunch).map(card => KeptShare {
     person: card.person,
     owed: card.owed,
-    repaid: if card.person == lunch.payer { 0 } else { source.answers.repaid_by(card.person) },
+    repaid: if card.person == lunch.payer { 0 } else { answers.repaid_by(card.person) },
   })
 
   Kept {

@@ -1,0 +1,129 @@
+// Moves what the payer has said about someone, when their name changes in the chat.
+import unicode
+import ../rules/charges { Person }
+import ../rules/money { as_sum }
+import ./answers { Answers, Key, KeyMaker, confirmation, turned_up, unlisted }
+
+// The names that some answer is about, and that were in the chat but aren't among these people. A
+// guest's never was in the chat.
+pub fn lost_names(answers: Answers, people: [Person]) -> List<Person> {
+  claim every name in answers.names_known() {
+    if not people.has(name) and (answers.repaid.has(name) or answers.payer == name) {
+      result.has(name)
+    }
+  }
+
+  answers.names_known().filter(name => not people.has(name) and is_about(answers, name))
+}
+
+fn is_about(answers: Answers, name: Person) -> Bool {
+  answers.payer == name
+    or answers.repaid.has(name)
+    or answers.owners.any((_, people) => people.has(name))
+    or answers.eaters.any((_, people) => people.has(name))
+    or answered_requests(answers).any(request => is_by(answers, request, name))
+    or answers.settled.any(id => is_complaint_by(answers, id, name))
+}
+
+fn answered_requests(answers: Answers) -> List<Key> {
+  never_charged = answers.settled.filter_map(id => id.strip_prefix(unlisted("")).map(it => Key(it)))
+  Set.of(answers.pins.keys() + never_charged).keys()
+}
+
+// A request's key begins with its speaker and a slash, and a name may have a slash in it too.
+fn is_by(answers: Answers, key: Str, name: Person) -> Bool {
+  key.starts_with("{name}/")
+    and not answers.names_known().any(it => it.size > name.size and key.starts_with("{it}/"))
+}
+
+fn is_complaint_by(answers: Answers, id: Str, name: Person) -> Bool {
+  id.starts_with(turned_up(name, "")) and is_by(answers, id.cut('/').1 else "", name)
+}
+
+// Names that differ only in capitals are one person's, who's spelled as the chat now has them.
+pub fn respell(edit answers: Answers, people: [Person]) {
+  for name in answers.names_known().filter(name => not people.has(name)) {
+    if people.first_where(it => unicode.name_key(it) == unicode.name_key(name)) is some(person) {
+      rename(edit answers, name, person)
+    }
+  }
+}
+
+pub fn rename(edit answers: Answers, name: Person, person: Person) {
+  claim identical(answers.marks, old answers.marks) and identical(answers.lines, old answers.lines)
+  claim answers.payer == if old answers.payer == name { some(person) } else { old answers.payer }
+
+  // Nothing that anyone has paid back is lost.
+  claim answers.repaid_by(person) >= old answers.repaid_by(name)
+  claim every other: Text {
+    other == name or answers.repaid_by(other) >= old answers.repaid_by(other)
+  }
+
+  if answers.payer == name { answers.payer = person }
+  move_tick(edit answers, name, person)
+  move_requests(edit answers, name, person)
+  for _, edit people in answers.eaters { people = renamed(people, name, person) }
+  for _, edit people in answers.owners { people = renamed(people, name, person) }
+  _ = answers.departed.swap_remove(name)
+  for _, edit people in answers.departed { people = renamed(people, name, person) }
+  answers.speakers = answers.speakers.map(people => renamed(people, name, person))
+}
+
+fn renamed(people: [Person], name: Person, person: Person) -> List<Person> {
+  Set.of(people.map(it => if it == name { copy person } else { copy it })).keys()
+}
+
+// Two ticks are two payments, unless the new name was ticked after the old one had gone.
+fn move_tick(edit answers: Answers, name: Person, person: Person) {
+  (earlier, later) = (answers.repaid_by(name), answers.repaid_by(person))
+  if answers.repaid.swap_remove(name) is none { return }
+  is_repeat = answers.departed.get(name) is some(ticked) and ticked.has(person)
+  answers.repaid[person] = if is_repeat { max(earlier, later) } else { as_sum(earlier + later) }
+}
+
+// If both names have answers about one dish, the old name's are about the later helpings.
+fn move_requests(edit answers: Answers, name: Person, person: Person) {
+  var taken = Set.of(answered_requests(answers)), numbers = KeyMaker()
+  for request in taken.keys().filter(request => is_by(answers, request, name)) {
+    var moved = "{person}{request.trim_prefix(name)}"
+    while not taken.add(moved) { moved = numbers.next(moved.cut_last('#').0) }
+    if answers.pins.swap_remove(request) is some(item) { answers.pins[moved] = item }
+    for edit id in answers.settled {
+      if id == unlisted(request) { id = unlisted(moved) }
+      if id.strip_prefix(confirmation(request, "")) is some(item) { id = confirmation(moved, item) }
+    }
+  }
+
+  answers.settled = answers.settled.map(id => {
+    if not is_complaint_by(answers, id, name) { return copy id }
+    turned_up(person, id.trim_prefix(turned_up(name, "")))
+  })
+}
+
+// A mark goes too, unless its line was also someone else's.
+pub fn forget(edit answers: Answers, name: Person) {
+  claim identical(answers.lines, old answers.lines)
+  claim every item, mark in old answers.marks {
+    answers.marks.get(item) == mark or is_only_for(old answers, item, name)
+  }
+
+  was = copy answers
+  if answers.payer == name { answers.payer = none }
+  _ = answers.repaid.swap_remove(name)
+  answers.marks.retain((item, _) => not is_only_for(was, item, name))
+  leave_out(edit answers.eaters, name)
+  leave_out(edit answers.owners, name)
+  answers.pins.retain((request, _) => not is_by(was, request, name))
+  never_charged = answered_requests(was).filter(it => is_by(was, it, name)).map(it => unlisted(it))
+  answers.settled.retain(id => not (never_charged.has(id) or is_complaint_by(was, id, name)))
+  _ = answers.departed.swap_remove(name)
+}
+
+pub fn is_only_for(answers: Answers, item: Key, name: Person) -> Bool {
+  answers.owners.get(item) is some([owner]) and owner == name
+}
+
+fn leave_out(edit lines: Map<Key, List<Person>>, name: Person) {
+  lines.retain((_, people) => people != [name])
+  for _, edit people in lines { people.retain(person => person != name) }
+}
