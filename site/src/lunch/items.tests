@@ -180,3 +180,49 @@ test "the answer stays with its line, and the payer is told if that's renamed" {
   expect session.questions()[0].text
     .starts_with("You said that SPECIAL FRIED RICE was one dish, but")
 }
+
+fn two_combos(parts: Str) -> Session {
+  Session {
+    said: "Ann: burger combo\nBo: burger combo",
+    printed: "2 BURGER COMBO 24.00\n  {parts.replace("/", "\n  ")}\nTOTAL 24.00",
+  }
+}
+
+fn dishes_of(session: Session, person: Str) -> Text {
+  session.lunch().entries.filter(it => it.eaters.has(person)).map(it => it.item.name).join(" ")
+}
+
+test "two combos on one line have a burger each" {
+  (parts, dishes) = each(
+    ("2 FRIES/2 COKE", "BURGER FRIES COKE"),
+    ("FRIES/COKE/COOKIE", "BURGER FRIES COKE COOKIE"),
+    ("FRIES/COKE", "BURGER FRIES COKE"),
+    ("1 FRIES/1 COKE", "BURGER FRIES COKE"),
+  )
+
+  session = two_combos(parts)
+  expect ["Ann", "Bo"].map(person => dishes_of(session, person)) == [dishes, dishes]
+  expect owed(session.lunch()) == ["Ann 1200", "Bo 1200", "refund 0"]
+  expect session.topics().all(topic => topic == :price)
+}
+
+test "one of two combos' burgers can be claimed back" {
+  var session = two_combos("2 FRIES/2 COKE")
+  for (name, price) in [("BURGER", 900), ("FRIES", 400), ("COKE", 200)] {
+    session.decide(:price(name, price))
+  }
+
+  session.mark_missing("Bo")
+  expect owed(session.lunch()) == ["Ann 1200", "Bo 480", "refund 720"] and session.topics() == []
+}
+
+test "a line whose name gives no dish still has each of a few parts for each deal" {
+  session = Session {
+    said: "Ann: pad thai\nBo: green curry",
+    printed: "2 LUNCH SPECIAL 20.00\n  1 PAD THAI\n  1 GREEN CURRY\nTOTAL 20.00",
+  }
+
+  expect session.lunch().entries.map(it => it.item.name)
+    == ["PAD THAI", "PAD THAI", "GREEN CURRY", "GREEN CURRY"]
+  expect session.topics().count(topic => topic == :leftover) == 2
+}
