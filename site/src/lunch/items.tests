@@ -226,3 +226,46 @@ test "a line whose name gives no dish still has each of a few parts for each dea
     == ["PAD THAI", "PAD THAI", "GREEN CURRY", "GREEN CURRY"]
   expect session.topics().count(topic => topic == :leftover) == 2
 }
+
+type Deals = Int where 1 <= it <= 4
+type Sides = List<Deals?> where 1 <= it.size <= 6
+
+// How a till may list the dish that's in the deal's name.
+type Main = unlisted | once | counted_once | counted | for_each
+
+test "however a line of deals lists its parts, it has its main dish once for each deal" (
+  deals: Deals,
+  sides: Sides,
+  main: Main,
+  has_counts: Bool,
+) {
+  names = ["FRIES", "COKE", "COOKIE", "SLAW", "FLAN", "TEA"]
+  rows = List.filled_by(sides.size, at => {
+    if has_counts and sides[at] is some(count) {
+      "  {count} {names[at]}\n"
+    } else {
+      "  {names[at]}\n"
+    }
+  })
+
+  printed = "{deals} BURGER COMBO 48.00\n{rows.join("")}" + match main {
+    :unlisted => ""
+    :once => "  BURGER"
+    :counted_once => "  1 BURGER"
+    :counted => "  {deals} BURGER"
+    :for_each => "  BURGER\n".repeat(deals)
+  }
+
+  items = basket_of(printed, said: "Ann: burger combo").items
+  expect (printed, items.count(it => it.name == "BURGER")) == (printed, deals)
+  if main != :unlisted { return }
+
+  // A short list of single parts is one deal's, and so is an uncounted one that won't go round.
+  counts = sides.map(side => if has_counts { side } else { none })
+  is_one_deals = (counts.all(it => (it else 1) == 1) and sides.size + 1 < 2 * deals)
+    or (counts.all(it => it is none) and sides.size % deals != 0)
+  for at, count in counts {
+    expect (printed, items.count(it => it.name == names[at]))
+      == (printed, if is_one_deals { deals } else { count else 1 })
+  }
+}
