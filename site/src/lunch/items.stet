@@ -116,9 +116,7 @@ pub fn itemize(
     if not unit.purchase.parts.is_empty() and answers.dishes.has(key) {
       basket.add_one_dish(edit book, key, unit, wishes)
     } else if not unit.purchase.parts.is_empty() {
-      parts = main_dish(unit.purchase, requests) + unit.purchase.parts
-      bundle = Purchase { ..copy unit.purchase, parts }
-      basket.add_bundle(edit book, key, bundle, unit, prices, wishes)
+      basket.add_bundle(edit book, key, as_listed(unit.purchase, requests), unit, prices, wishes)
     } else if answers.parts.get(key) is some(dishes) {
       basket.add_bundle(edit book, key, opened_up(unit, dishes, requests), unit, prices, wishes)
     } else {
@@ -137,13 +135,46 @@ pub fn itemize(
   basket
 }
 
-// "BIG MAC MEAL" lists its fries and its drink, but only its own name says that there's a burger.
-// The chat tells that apart from a name such as "SAIGON LUNCH DEAL".
-fn main_dish(purchase: Purchase, requests: [Request]) -> List<Part> {
-  name = without_deal_words(purchase.name)
-  is_listed = purchase.parts.any(part => likeness.compare(name, part.name).is_close)
+// A line of deals, and how many of each of its parts they hold between them.
+data Bundle { purchase: Purchase, counts: List<Size> } where counts.size == purchase.parts.size
+
+fn as_listed(printed: Purchase, requests: [Request]) -> Bundle {
+  (deals, named) = (printed.quantity, dish_named_by(printed, requests))
+  parts = main_dish(printed, named) + printed.parts
+
+  // Two deals may list their parts once between them, or once each.
+  is_short = parts.all(part => part.quantity == 1) and parts.size < 2 * deals
+  is_uneven = parts.all(part => not part.is_counted) and printed.parts.size % deals != 0
+  is_listed_once = is_short or (is_uneven and named is not none)
+  var counts: List<Size> = parts.map(part => if is_listed_once { deals } else { part.quantity })
+
+  // Each deal has the dish that it's named for, however few of those are listed.
+  mains = List.filled_by(parts.size, at => Size(at)).filter(at => is_dish(parts[at], named))
+  listed = add_up(mains, at => parts[at].quantity)
+  if listed <= deals {
+    for rank, at in mains {
+      counts[at] = parts[at].quantity + (if rank == 0 { deals - listed } else { 0 })
+    }
+  }
+
+  Bundle { purchase: Purchase { ..copy printed, parts }, counts }
+}
+
+// The chat tells the dish in "BIG MAC MEAL" apart from a name such as "SAIGON LUNCH DEAL".
+fn dish_named_by(deal: Purchase, requests: [Request]) -> Text? {
+  name = without_deal_words(deal.name)
   is_wanted = requests.any(it => likeness.compare(without_deal_words(it.dish), name).is_close)
-  if is_wanted and not is_listed { [Part { name }] } else { [] }
+  if is_wanted { name } else { none }
+}
+
+fn is_dish(part: Part, dish: Text?) -> Bool {
+  dish is some(name) and likeness.compare(name, part.name).is_close
+}
+
+// "BIG MAC MEAL" lists its fries and its drink, but only its own name says that there's a burger.
+fn main_dish(deal: Purchase, named: Text?) -> List<Part> {
+  name = named else return []
+  if deal.parts.any(part => is_dish(part, named)) { [] } else { [Part { name }] }
 }
 
 pub fn without_deal_words(name: Str) -> Text {
@@ -157,17 +188,17 @@ pub fn without_deal_words(name: Str) -> Text {
 
 // A deal that the receipt shows as one line, with the dishes that the payer says were in it.
 // Only the first of them may be its main dish, so that a later one never replaces a marked part.
-fn opened_up(unit: Unit, dishes: [Text], requests: [Request]) -> Purchase {
+fn opened_up(unit: Unit, dishes: [Text], requests: [Request]) -> Bundle {
   (name, named) = (unit.purchase.name, dishes.map(dish => Part { name: dish }))
   bundle = Purchase { name, quantity: 1, amount: unit.price, parts: named.first_items(1) }
-  var main = main_dish(bundle, requests)
+  var main = main_dish(bundle, dish_named_by(bundle, requests))
   if main.is_empty() and requests.any(it => likeness.compare(it.dish, name).is_close) {
     main = [Part { name: "Rest of {name}" }]
   }
 
   var parts = main + named
   if edit parts.first() is some(first) { first.options = unit.extras.options }
-  Purchase { ..bundle, parts }
+  Bundle { counts: parts.map(_ => 1), purchase: Purchase { ..bundle, parts } }
 }
 
 // Its helpings get their keys under the line's, as a deal's parts do.
@@ -209,7 +240,7 @@ fn Basket.add_bundle(
   edit self,
   edit book: KeyBook,
   key: Key,
-  purchase: Purchase,
+  bundle: Bundle,
   unit: Unit,
   prices: PriceList,
   wishes: Wishes,
@@ -220,7 +251,7 @@ fn Basket.add_bundle(
 
   claim cost_of(self) == cost_of(old self) + unit.price
 
-  parts = parts_in(edit book, key, purchase, unit, prices, wishes)
+  parts = parts_in(edit book, key, bundle, unit, prices, wishes)
   deal = @deals.size
   for part in take parts {
     invariant every other: Size? {
@@ -232,16 +263,16 @@ fn Basket.add_bundle(
 
   @deals.push(Deal {
     key,
-    name: purchase.name,
+    name: bundle.purchase.name,
     terms: :bundle(unit.price),
-    quantity: purchase.quantity,
+    quantity: bundle.purchase.quantity,
   })
 }
 
 fn parts_in(
   edit book: KeyBook,
   key: Key,
-  purchase: Purchase,
+  bundle: Bundle,
   unit: Unit,
   prices: PriceList,
   wishes: Wishes,
@@ -249,15 +280,12 @@ fn parts_in(
   claim every item in result { item.purchase == unit.position }
 
   var items = List<Item>(), lines = List<Look>()
-
-  // Two deals may list their parts once between them, or once each.
-  is_listed_once =
-    purchase.parts.all(part => part.quantity == 1) and purchase.parts.size < 2 * purchase.quantity
+  purchase = bundle.purchase
   for at, part in purchase.parts {
     // An option that's printed straight under the deal is taken to be about its main dish.
     above: [Option] = if at == 0 { purchase.options[..] } else { [] }
     (price, source) = prices.of(part, purchase)
-    count = if is_listed_once { purchase.quantity } else { part.quantity }
+    count = bundle.counts[at]
     wished = List.filled_by(count, index => wished_on(wishes, unit.position, items.size + index))
     extras = hand_out(above + part.options, wished)
 
