@@ -233,3 +233,51 @@ test "a second receipt is left out, and the page says so" {
   for label in ["Leave it out", "Never charged"] { session.choose(label) }
   expect session.topics() == []
 }
+
+test "a pizza for three is asked about, and everyone pays for it" {
+  var session = Session {
+    said: "Ann: pizza {each("for everyone", "to share")}\nBo: yes please\nCy: count me in",
+    printed: "PIZZA 30.00\nTOTAL 30.00",
+  }
+
+  expect session.labels() == ["Everyone", "Just Ann", "A few people…"]
+  session.choose("Everyone")
+  expect owed(session.lunch()) == ["Ann 1000", "Bo 1000", "Cy 1000", "refund 0"]
+  expect session.topics() == []
+}
+
+const with_nachos = "BURGER 10.00\nNACHOS 9.00\nPHO 12.00\nTEA 3.00\nTOTAL 34.00"
+
+// Returns false if no question about that dish offers this.
+fn Session.answer(edit self, dish: Str, label: Str) -> Bool {
+  asked = @questions().filter(question => question.item == "{dish}#1").flat_map(it => it.choices)
+  some(:decide(decision)) = asked.first_where(it => it.label == label)?.outcome else return false
+  @decide(decision)
+  true
+}
+
+test "everyone has some of a leftover, whether or not their own dish is known yet" {
+  var session = Session { said: "Ann: burger\nBo: the usual\nCy: tea", printed: with_nachos }
+  var given = [("NACHOS", "Everyone"), ("PHO", "Bo")]
+  if each(false, true) { given.reverse() }
+  for (dish, label) in given { expect session.answer(dish, label) }
+  expect owed(session.lunch()) == ["Ann 1300", "Bo 1500", "Cy 600", "refund 0"]
+}
+
+test "just those with another dish are offered, while only some have one" {
+  start = Session { said: "Ann: burger\nBo: the usual\nCy: tea", printed: with_nachos }
+  var early = copy start, late = copy start
+  expect early.answer("NACHOS", "Just those with another dish") and early.answer("PHO", "Bo")
+  expect owed(early.lunch()) == ["Ann 1450", "Bo 1200", "Cy 750", "refund 0"]
+  expect late.answer("PHO", "Bo") and not late.answer("NACHOS", "Just those with another dish")
+}
+
+test "a dish for everyone needs no question if they all have another" {
+  session = Session {
+    said: "Ann: burger, and nachos for everyone\nBo: pho\nCy: tea",
+    printed: with_nachos,
+  }
+
+  expect owed(session.lunch()) == ["Ann 1300", "Bo 1500", "Cy 600", "refund 0"]
+  expect session.topics() == []
+}
