@@ -281,3 +281,39 @@ test "a dish for everyone needs no question if they all have another" {
   expect owed(session.lunch()) == ["Ann 1300", "Bo 1500", "Cy 600", "refund 0"]
   expect session.topics() == []
 }
+
+// Someone's dish may be in the chat, be a leftover that the payer gives them, or never be charged.
+type Appetite = orders | has_the_usual | goes_without | only_talks
+
+table Offering  | words: Str {
+  for_everyone  | ", nachos for everyone"
+  for_the_table | ", nachos for the table"
+  to_share      | ", nachos to share"
+  unsaid        | ""
+}
+
+test "whatever else people had, and whenever it's answered, everyone means the whole chat" (
+  appetites: [Appetite; 3],
+  offering: Offering,
+  turn: Pick,
+) {
+  set_time_limit(120s)
+  (people, dishes) = (["Ann", "Bo", "Cy"], ["PHO", "TEA", "WRAP"])
+  var session = Session { said: "", printed: "NACHOS 9.00" }
+  for at, appetite in appetites {
+    order = if appetite is :orders | :goes_without { dishes[at] } else { "ok" }
+    session.said.add("{people[at]}: {order}{if at == 0 { offering.words } else { "" }}\n")
+    if appetite is :orders | :has_the_usual { session.printed.add("\n{dishes[at]} 5.00") }
+  }
+
+  for at, appetite in appetites {
+    if at == turn % 4 { _ = session.answer("NACHOS", "Everyone") }
+    if appetite == :has_the_usual { expect session.answer(dishes[at], people[at]) }
+  }
+
+  is_asked = session.answer("NACHOS", "Everyone")
+  expect session.lunch().entries[0].eaters == ["Ann", "Bo", "Cy"]
+  if turn % 4 == 3 and offering is :for_everyone | :for_the_table {
+    expect is_asked == appetites[1..].any(it => it is :goes_without | :only_talks)
+  }
+}
