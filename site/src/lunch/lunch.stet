@@ -81,7 +81,8 @@ pub fn work_out(take chat: Chat, take receipt: Receipt, answers: Answers) -> Lun
   basket = items.itemize(receipt, chat.requests, answers, wishes)
   helpings.note_toppings(edit chat.requests, basket.items)
   pairs = pairing.pair_up(chat.requests, basket, answers)
-  diners = diners_in(chat, pairs)
+  given = basket.items.flat_map(item => answers.eaters.get(item.key) else [])
+  diners = diners_in(chat, pairs, given)
   entries = List.filled_by(basket.items.size, at => {
     item = basket.items[at]
     asked_for = pairs[at].map(pair => eaters_of(chat.requests[pair.request], diners)) else []
@@ -150,9 +151,10 @@ fn wishes_for(receipt: Receipt, take requests: List<Request>, answers: Answers) 
   wishes
 }
 
-// "Everyone" is whoever ordered something, and not someone who only said that they'd brought lunch.
-fn diners_in(chat: Chat, pairs: [Pair?]) -> List<Person> {
-  var diners = Set<Person>()
+// Until the payer says, a dish for everyone is shared by whoever ordered something or was `given` a
+// line, and not by someone who may only have said that they'd brought lunch.
+fn diners_in(chat: Chat, pairs: [Pair?], given: [Person]) -> List<Person> {
+  var diners = Set.of(given)
   for at, request in chat.requests {
     if request.is_optional and not pairs.any(pair => pair?.request == at) { continue }
     for person in eaters_of(request, [request.speaker]) { _ = diners.add(person) }
@@ -168,9 +170,26 @@ fn eaters_of(request: Request, everyone: [Person]) -> List<Person> {
   }
 }
 
-pub fn Lunch.diners(self) -> List<Person> {
-  diners = @people.filter(person => @entries.any(entry => entry.eaters.has(person)))
-  if diners.is_empty() { @people } else { diners }
+pub fn Lunch.everyone(self) -> List<Person> {
+  if @chat.people.is_empty() { @people } else { @chat.people }
+}
+
+// The people who have any line but this one. A dish that was only offered round counts just for
+// whoever offered it.
+pub fn Lunch.with_another_dish(self, entry: Entry, answers: Answers) -> List<Person> {
+  var fed = Set<Person>()
+  for other in @entries {
+    if other.item.key == entry.item.key { continue }
+    if @request_for(other) is some(request)
+        and request.company is not :named(_)
+        and not answers.eaters.has(other.item.key) {
+      _ = fed.add(request.speaker)
+    } else {
+      for person in other.eaters { _ = fed.add(person) }
+    }
+  }
+
+  @people.filter(person => fed.has(person))
 }
 
 pub fn Lunch.request_for(self, entry: Entry) -> read Request? {

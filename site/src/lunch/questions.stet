@@ -30,7 +30,7 @@ pub fn open_questions(lunch: Lunch, answers: Answers) -> List<Question> {
 
   for at in 0..lunch.chat.requests.size { asked.push(about_unlisted(lunch, at)) }
   for entry in lunch.entries {
-    asked.push(about_leftover(lunch, entry) else about_eaters(lunch, entry, answers))
+    asked.push(about_leftover(lunch, entry, answers) else about_eaters(lunch, entry, answers))
   }
 
   for at in 0..lunch.deals.size { asked.push(about_offer(lunch, at, answers)) }
@@ -123,17 +123,21 @@ fn unlisted_deals(lunch: Lunch) -> List<(Key, Text)> {
   Set.of(found).keys()
 }
 
-fn about_leftover(lunch: Lunch, entry: Entry) -> Question? {
+fn about_leftover(lunch: Lunch, entry: Entry, answers: Answers) -> Question? {
   proved require lunch.entries.has(entry)
 
   (item, target) = (entry.item, lunch.target(entry))
   if not entry.is_leftover() or (item.price == 0 and item.source != :guessed) { return none }
   price = if item.source == :guessed { "" } else { " ({lunch.show(item.price)})" }
-  var choices = lunch.people.map(person => choice(person, :share(target, [person]))) + [
-    choice("Everyone", :share(target, lunch.diners())),
-    Choice { label: "A few people…", outcome: :open_item(item.key) },
-    choice("Nobody, claim it back", :mark(target, :unordered)),
-  ]
+  var choices = lunch.people.map(person => choice(person, :share(target, [person])))
+  choices.push(choice("Everyone", :share(target, lunch.everyone())))
+  fed = lunch.with_another_dish(entry, answers)
+  if not fed.is_empty() and not lunch.everyone().all(person => fed.has(person)) {
+    choices.push(choice("Just those with another dish", :share(target, fed)))
+  }
+
+  choices.push(Choice { label: "A few people…", outcome: :open_item(item.key) })
+  choices.push(choice("Nobody, claim it back", :mark(target, :unordered)))
 
   if lunch.bundle_of(entry) is some(deal) and lunch.lists_parts(entry) {
     choices.push(choice("{deal.name} is one dish", :call_one_dish(deal.key, true)))
@@ -158,22 +162,38 @@ fn about_eaters(lunch: Lunch, entry: Entry, answers: Answers) -> Question? {
   if entry.is_toss_up() { return none }
 
   match request.company {
-    :whoever => about_sharers(request, entry, lunch.target(entry))
+    :whoever | :everyone => about_sharers(lunch, request, entry, answers)
     :named(_) => about_namesakes(request, entry, lunch.target(entry))
-    :everyone => none
   }
 }
 
-fn about_sharers(request: Request, entry: Entry, target: Target) -> Question {
+// Someone with no other dish may be eating only this one, or may have brought their own lunch.
+fn about_sharers(lunch: Lunch, request: Request, entry: Entry, answers: Answers) -> Question? {
+  proved require lunch.entries.has(entry)
+
+  (speaker, target, fed) =
+    (request.speaker, lunch.target(entry), lunch.with_another_dish(entry, answers))
+  likely = lunch.people.filter(person => person == speaker or fed.has(person))
+  are_all_likely = lunch.everyone().all(person => likely.has(person))
+  if are_all_likely and request.company == :everyone { return none }
+
+  var choices: List<Choice> = [choice("Everyone", :share(target, lunch.everyone()))]
+  if likely.size > 1 and not are_all_likely {
+    who = if fed.has(speaker) { "those" } else { "{speaker} and those" }
+    choices.push(choice("Just {who} with another dish", :share(target, likely)))
+  }
+
+  choices.push(choice("Just {speaker}", :share(target, [speaker])))
+  choices.push(Choice { label: "A few people…", outcome: :open_item(entry.item.key) })
   Question {
     id: "sharers/{entry.item.key}",
     topic: :sharers,
-    text: "{request.speaker} offered to share “{request.dish}”. Who had some?",
-    choices: [
-      choice("Everyone", :share(target, entry.eaters)),
-      choice("Just {request.speaker}", :share(target, [request.speaker])),
-      Choice { label: "A few people…", outcome: :open_item(entry.item.key) },
-    ],
+    text: if request.company == :everyone {
+      "{speaker} asked for “{request.dish}” for everyone. Who had some?"
+    } else {
+      "{speaker} offered to share “{request.dish}”. Who had some?"
+    },
+    choices,
     item: entry.item.key,
   }
 }

@@ -157,13 +157,13 @@ test "whatever is chosen, the example's questions run out" (picks: [Pick; 8]) {
   expect session.topics() == []
 }
 
-test "a leftover that everyone had leaves out someone who didn't order" {
+test "a leftover can leave out someone who didn't order" {
   var session = Session {
     said: "Ann: pho\nBo: brought my own\nCy: tea",
     printed: "PHO 9.00\nTEA 3.00\nFLAN 4.00",
   }
 
-  session.choose("Everyone")
+  session.choose("Just those with another dish")
   expect owed(session.lunch()) == ["Ann 1100", "Bo 0", "Cy 500", "refund 0"]
 }
 
@@ -316,4 +316,23 @@ test "whatever else people had, and whenever it's answered, everyone means the w
   if turn % 4 == 3 and offering is :for_everyone | :for_the_table {
     expect is_asked == appetites[1..].any(it => it is :goes_without | :only_talks)
   }
+}
+
+test "whoever offered a dish is among those who are likely to have had it" {
+  var session = Session {
+    said: "Ann: pizza for everyone\nBo: yes please\nCy: a coke",
+    printed: "PIZZA 30.00\nCOKE 2.00",
+  }
+
+  session.choose("Just Ann and those with another dish")
+  expect owed(session.lunch()) == ["Ann 1500", "Bo 0", "Cy 1700", "refund 0"]
+}
+
+test "one dish for everyone doesn't answer for another" {
+  session = Session {
+    said: "Ann: pizza for everyone, wings for everyone\nBo: a lemonade",
+    printed: "PIZZA 30.00\nWINGS 8.00",
+  }
+
+  expect session.topics() == [:unlisted, :sharers, :sharers]
 }
