@@ -49,3 +49,54 @@ test "a refund under the total is left out, and the page says so" {
   session.choose("Leave it out")
   expect owed(session.lunch()) == ["Ann 1100", "Bo 0", "refund 550"] and session.topics() == []
 }
+
+// What each row adds to the bill.
+table Change    | row: Str             | cents: Int {
+  service       | "SERVICE 10% 1.50"   | 150
+  delivery      | "Delivery fee $2.99" | 299
+  tax           | "TAX 1.21"           | 121
+  tip           | "TIP 2.00"           | 200
+  discount      | "DISCOUNT -3.00"     | -300
+  card_discount | "CARD DISCOUNT 0.75" | -75
+  rounding      | "ROUNDING -0.02"     | -2
+}
+
+type Changes = List<Change> where it.size <= 4
+
+const figures_paid = [
+  "TOTAL DUE", "TO PAY", "Amount to pay", "AMOUNT", "VISA", "VISA CHIP", "Mastercard ****4417",
+  "CARD", "DEBIT", "Apple Pay", "PAYMENT", "CONTACTLESS", "UPI",
+]
+
+// None of these changes what lunch cost.
+const afterthoughts = [
+  "", "CASH 50.00\nCHANGE 5.00", "GIFT CARD -5.00\nTO PAY REST", "GIFT VOUCHER -5.00\nTO PAY REST",
+  "GIFTCARD -5.00\nVISA REST", "DEPOSIT -5.00\nTO PAY REST", "PAYMENT -5.00\nTO PAY REST",
+]
+
+const refunds = [
+  "SOUP REFUND -5.00", "SOUP REFUND 5.00", "Refunded to Visa -5.00", "TOTAL REFUND 5.00",
+  "Refund\n-$5.00", "REFUNDS\nSOUP -5.00",
+]
+
+test "the total is the figure that the rows under it lead to, whatever is printed after that" (
+  changes: Changes,
+  picks: [u8; 2],
+  is_refunded: Bool,
+) {
+  rows = Set.of(changes).keys()
+  total = 1500 + rows.sum(change => change.cents)
+  (paid, less) = (figures_paid[picks[0] % figures_paid.size], money.plain(total - 500))
+  after = if is_refunded {
+    "{refunds[picks[1] % refunds.size]}\nNEW TOTAL {less}\n{paid} {less}"
+  } else {
+    afterthoughts[picks[1] % afterthoughts.size].replace("REST", less)
+  }
+
+  session =
+    under_total("{rows.map(it => "{it.row}\n").join("")}{paid} {money.plain(total)}\n{after}")
+  receipt = read_receipt(session.printed)
+  expect (session.printed, receipt.total(), receipt.gap()) == (session.printed, total, 0)
+  expect receipt.extras.size == rows.size
+  expect session.questions().any(it => it.text.contains(" was left out, along")) == is_refunded
+}
