@@ -30,11 +30,28 @@ pub fn about_left_out(lunch: Lunch) -> Question? {
     id,
     topic: :left_out,
     text: "Food after the total was left out, starting with {food}. A lunch has one receipt.",
-    choices: [
-      Choice { label: "Check what I pasted", outcome: :open_paste },
-      choice("Leave it out", :settle(id)),
-    ],
+    choices: check_or_leave_out(id),
   }
+}
+
+pub fn about_refunds(lunch: Lunch) -> Question? {
+  refunds = lunch.receipt.refunds
+  if refunds.is_empty() { return none }
+  (names, verb) = (refunds.join(" and "), if refunds.size == 1 { "was" } else { "were" })
+  id = "refund/{names}"
+  Question {
+    id,
+    topic: :refund,
+    text: "{names} {verb} left out, along with any total after it. If it was for a dish that never arrived, mark that dish.",
+    choices: check_or_leave_out(id),
+  }
+}
+
+fn check_or_leave_out(id: Str) -> List<Choice> {
+  [
+    Choice { label: "Check what I pasted", outcome: :open_paste },
+    choice("Leave it out", :settle(id)),
+  ]
 }
 
 // What the receipt calls an entry, and what it costs there. For someone who asked for a whole deal,

@@ -28,6 +28,7 @@ pub table Topic | title: Str {
   price         | "Deal price"
   overcharge    | "Dearer than its parts"
   left_out      | "A second receipt?"
+  refund        | "A refund"
   gap           | "Doesn't add up"
 }
 

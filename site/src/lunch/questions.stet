@@ -9,6 +9,7 @@ import ./lost_answers { about_lost_answers }
 import ./lunch { Entry, Lunch }
 import ./price_questions {
   about_gap, about_helpings, about_left_out, about_offer, about_overcharge, about_price,
+  about_refunds,
 }
 import ./question { Choice, Question, choice }
 import ./whose { about_people }
@@ -19,6 +20,7 @@ const most_substitutes = 4
 pub fn open_questions(lunch: Lunch, answers: Answers) -> List<Question> {
   var asked = List<Question?>()
   asked.push(about_left_out(lunch))
+  asked.push(about_refunds(lunch))
   asked.push(about_gap(lunch, answers))
   for question in about_people(lunch, answers) { asked.push(question) }
   for question in about_lost_answers(lunch, answers) { asked.push(question) }

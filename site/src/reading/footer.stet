@@ -3,26 +3,25 @@ import ../rules/money { Cents, as_sum }
 import ./labels
 import ./receipt { Extra, Receipt }
 
-pub type FooterRow = extra(Extra) | total(Cents)
+// A figure that's `paid` isn't called a total, and may be only part of the bill.
+pub type FooterRow = extra(Extra) | total(Cents) | paid(Cents)
 
 // A second total replaces the first only if the rows between them explain it. So a "balance due"
 // of nothing doesn't.
 pub fn add_footer(edit receipt: Receipt, footer: [FooterRow]) {
   var pending = List<Extra>(), is_restated = false
-  for row in without_suggestions(footer) {
+  for row in without_suggestions(footer, receipt.total()) {
     match row {
       :extra(extra) => if not repeats_tip(extra, pending) {
         pending.push(extra)
         is_restated = false
       }
       :total(total) => {
-        added = pending.sum(it => if it.kind == :discount { -it.amount } else { Int(it.amount) })
-        if receipt.total() + added == total {
-          receipt.extras.append(replace(edit pending, []))
-          receipt.printed_total = total
-        }
-
+        lead_to(edit receipt, edit pending, total)
         if receipt.total() == total { is_restated = true }
+      }
+      :paid(figure) => if not pending.any(is_part_payment) {
+        lead_to(edit receipt, edit pending, figure)
       }
     }
   }
@@ -31,14 +30,39 @@ pub fn add_footer(edit receipt: Receipt, footer: [FooterRow]) {
   if pending.filter(is_tip) is [tip] { add_tip(edit receipt, tip, is_restated) }
 }
 
+// Makes a figure the total, if the pending rows lead exactly to it. A tax among them may only be
+// saying how much is in the prices.
+fn lead_to(edit receipt: Receipt, edit pending: List<Extra>, figure: Cents) {
+  untaxed = pending.filter(extra => extra.kind != :tax)
+  if receipt.total() + added_by(pending) == figure {
+    receipt.extras.extend(pending)
+  } else if not untaxed.is_empty() and receipt.total() + added_by(untaxed) == figure {
+    receipt.extras.extend(untaxed)
+  } else {
+    return
+  }
+
+  pending.clear()
+  receipt.printed_total = figure
+}
+
+fn added_by(extras: [Extra]) -> Int {
+  extras.sum(it => if it.kind == :discount { -it.amount } else { Int(it.amount) })
+}
+
+fn is_part_payment(extra: Extra) -> Bool {
+  extra.kind == :discount and labels.is_part_payment(extra.name)
+}
+
 // A till may suggest several percentages as the tip, each with the total that it would make.
-fn without_suggestions(footer: [FooterRow]) -> List<FooterRow> {
+fn without_suggestions(footer: [FooterRow], bill: Size) -> List<FooterRow> {
   var rest = List<FooterRow>(), suggested = Set<Cents>()
   for row in footer {
-    if row is :total(total)
+    if row is :total(total) | :paid(total)
         and rest.last() is some(:extra(it))
         and is_tip(it)
-        and it.name.has('%') {
+        and it.name.has('%')
+        and (row is :total(_) or total == bill + it.amount) {
       _ = suggested.add(total)
       _ = rest.pop()
     } else {

@@ -100,3 +100,32 @@ test "the total is the figure that the rows under it lead to, whatever is printe
   expect receipt.extras.size == rows.size
   expect session.questions().any(it => it.text.contains(" was left out, along")) == is_refunded
 }
+
+test "a later figure counts only what leads to it" {
+  (rows, total) = each(
+    ("VAT 20% 2.50 / SERVICE 10% 1.50 / TO PAY 16.50", 1650),
+    ("SERVICE 10% 1.50 / TO PAY 16.51", 1500),
+    ("SERVICE 10% 1.50 / CASH 16.50", 1500),
+    ("TIP 2.00 / VISA 15.00", 1700),
+    ("TIP 10% 1.50 / TO PAY 16.50 / TIP 20% 3.00 / TO PAY 18.00", 1500),
+    ("SERVICE 1.00 / TIP 10% 1.50 / TOTAL 17.50 / TIP 10% 1.50 / AMOUNT 16.00", 1750),
+    ("NO REFUNDS / DISCOUNT -3.00 / TO PAY 12.00", 1200),
+    ("SOUP REFUND -5.00 / TIP 2.00 / TOTAL 12.00", 1700),
+  )
+
+  receipt = read_receipt(under_total(rows).printed)
+  expect (receipt.total(), receipt.gap()) == (total, 0)
+}
+
+test "a refund is left out under a total that's on top, unless it's among the lines of that" {
+  (lines, refund) = ("BURGER 10.00\nSOUP 5.00\n", "SOUP REFUND -5.00\nNEW TOTAL 10.00\n")
+  for text in ["Total 15.00\n{lines}{refund}", "Total 15.00\n{refund}{lines}"] {
+    receipt = read_receipt(text)
+    expect (receipt.total(), receipt.gap(), receipt.refunds) == (1500, 0, ["SOUP REFUND"])
+  }
+
+  for text in ["Total 10.00\n{lines}{refund}", lines + refund] {
+    receipt = read_receipt(text)
+    expect (receipt.total(), receipt.gap(), receipt.refunds) == (1000, 0, [])
+  }
+}

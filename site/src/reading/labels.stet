@@ -31,9 +31,13 @@ const qualifiers = vocabulary.set_of("and charge local sales state")
 // A card slip or a tax summary has these words, on rows that could otherwise be food.
 const payments = vocabulary.set_of("""
   amex amount amt approved auth authorised authorized base bill card cash cashback check chip
-  contactless credit debit discover earned eftpos goods gross interac maestro mastercard net pay
-  payment purchase sale sales transaction upi venmo visa
+  contactless credit debit discover earned eftpos goods gross interac maestro mastercard net
+  outstanding owed owing pay payment purchase sale sales transaction upi venmo visa
   """)
+
+const cash = vocabulary.set_of("cash cashback change tender tendered")
+const gifts = vocabulary.set_of("egift gift giftcard")
+const refunds = vocabulary.set_of("refund refunded refunds reimbursed reimbursement rfnd")
 
 // An option describes the dish above it, and isn't a dish itself.
 const option_starts = vocabulary.set_of(
@@ -72,6 +76,24 @@ pub fn is_on_food(fee: Str) -> Bool {
 }
 
 pub fn is_about_payment(name: Str) -> Bool { has_any(words_of(name), payments) }
+
+// Whether a row says what was paid or is to be, as TO PAY and VISA do. Cash may have had change.
+pub fn is_figure_paid(name: Str) -> Bool {
+  words = words_of(name)
+  has_any(words, payments + ["mc", "paypal"]) and not has_any(words, cash + gifts)
+}
+
+// Whether a row that takes something off is a way of paying, and so makes lunch no cheaper.
+pub fn is_part_payment(name: Str) -> Bool {
+  words = words_of(name)
+  has_any(words, gifts)
+    or (has_any(words, payments + ["deposit", "paid", "prepaid"]) and not has_any(words, discounts))
+}
+
+pub fn is_refund(name: Str) -> Bool {
+  words = words_of(name)
+  has_any(words, refunds) and not words.has("no")
+}
 
 pub fn says_included(name: Str) -> Bool {
   has_any(words_of(name), ["inc", "incl", "included", "includes"])

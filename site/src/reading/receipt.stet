@@ -78,7 +78,8 @@ pub type ExtraKind = discount | tax | included_tax | fee
 // A fee `is_on_food` if it's a percentage of that, as a service charge is.
 pub data Extra { name: Text, kind: ExtraKind, amount: Cents, is_on_food: Bool = false }
 
-// `left_out` names the first food on a second receipt, if one was pasted under this.
+// `left_out` names the first food on a second receipt, if one was pasted under this. `refunds`
+// names those that are printed under the total, which are left out too.
 pub data Receipt {
   shop: Text? = none,
   reference: Text? = none,
@@ -88,6 +89,7 @@ pub data Receipt {
   extras: List<Extra> = [],
   printed_total: Size? = none,
   left_out: Text? = none,
+  refunds: List<Text> = [],
 }
 
 pub fn Receipt.currency(self) -> Currency { Currency.assumed(@sign) }

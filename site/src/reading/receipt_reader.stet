@@ -40,6 +40,11 @@ pub fn read_first(all: [Row], sign: Currency? = none) -> (Receipt, Size?) {
     invariant if beyond_total is some(beyond) { beyond < at }
 
     if not reader.is_totaled { total_at = at }
+    if is_refund(row, all[..at]) and reader.is_under_total() {
+      reader.receipt.refunds.push(row.name)
+      continue
+    }
+
     if reader.is_totaled and second_receipt.is_food(row, all[total_at..at], reader.receipt) {
       after_total = at
       break
@@ -59,7 +64,28 @@ fn Reader.is_beyond_total(self, row: Row) -> Bool {
   @receipt.printed_total is not none
     and not (@is_totaled or @receipt.purchases.is_empty() or @is_nested(row))
     and row.label() == :food
-    and (@receipt.gap() == 0 or @receipt.gap() == -@receipt.sum_of(:tax))
+    and @has_reached_total()
+}
+
+fn Reader.has_reached_total(self) -> Bool {
+  @receipt.gap() == 0 or @receipt.gap() == -@receipt.sum_of(:tax)
+}
+
+// If the total is on top, a row among the lines that make it up isn't under it.
+fn Reader.is_under_total(self) -> Bool {
+  @receipt.printed_total is not none
+    and (@is_totaled or @receipt.purchases.is_empty() or @has_reached_total())
+}
+
+// A refund says that it is one, or is a sum taken off under a heading that does.
+fn is_refund(row: Row, above: [Row]) -> Bool {
+  amount = row.amount else return false
+  if amount.cents == 0 { return false }
+  if labels.is_refund(row.name) { return true }
+  amount.sign == :minus
+    and above.last_where(it => it.amount?.sign != :minus) is some(heading)
+    and heading.amount is none
+    and labels.is_refund(heading.name)
 }
 
 fn Reader.add(edit self, row: Row) {
@@ -72,7 +98,7 @@ fn Reader.add(edit self, row: Row) {
   label = labels.label_of(row.name, amount.sign == :minus)
   if label is not :food | :discount { @open = none }
   match label {
-    :food => if not @is_totaled { @add_food(row, amount) }
+    :food if not @is_totaled => @add_food(row, amount)
     :discount => @add_discount(row, amount.cents)
     :tax => @add_extra(Extra { name: row.name, kind: :tax, amount: amount.cents })
     :fee | :tip => @add_extra(Extra {
@@ -82,7 +108,9 @@ fn Reader.add(edit self, row: Row) {
       is_on_food: labels.is_on_food(row.name),
     })
     :total => @add_total(amount.cents)
-    :remark => {}
+    :food | :remark => if @is_totaled and labels.is_figure_paid(row.name) {
+      @add_late_figure(:paid(amount.cents))
+    }
   }
 }
 
@@ -267,13 +295,18 @@ fn Reader.add_extra(edit self, take extra: Extra) {
 }
 
 // Some apps print the total first, and then the food follows it. That total stands if it's right,
-// or if the one below is a balance of nothing.
+// or if the one below is a balance of nothing or comes after a refund.
 fn Reader.add_total(edit self, total: Cents) {
-  if @is_totaled { return @late.push(:total(total)) }
+  if @is_totaled { return @add_late_figure(:total(total)) }
   @is_totaled = not @receipt.purchases.is_empty()
   stands =
     @is_totaled and @receipt.printed_total is not none and (total == 0 or @receipt.gap() == 0)
-  if not stands { @receipt.printed_total = total }
+  if not stands and @receipt.refunds.is_empty() { @receipt.printed_total = total }
+}
+
+// A figure that comes after a refund has that taken off it.
+fn Reader.add_late_figure(edit self, take figure: FooterRow) {
+  if @receipt.refunds.is_empty() { @late.push(figure) }
 }
 
 // Where prices include VAT, the receipt shows it without adding it.

@@ -12,7 +12,12 @@ pub fn is_food(row: Row, between: [Row], receipt: Receipt) -> Bool {
   figures: List<Int> = [0, receipt.total(), before_fees, before_fees - receipt.sum_of(:tax)]
   is_repeated = figures.any(figure => row.amount?.cents == figure)
   is_known = mentions_food(row.name) or mentions_deal(row.name)
-  if labels.is_about_payment(row.name) { return is_known and not is_repeated }
+  if labels.is_about_payment(row.name) {
+    return is_known
+      and not is_repeated
+      and row.amount?.cents != receipt.total() + between.sum(added_by)
+  }
+
   if is_known { return true }
 
   // "18% = 3.96" is a suggested tip, but "2% MILK 3.96" isn't.
@@ -22,6 +27,15 @@ pub fn is_food(row: Row, between: [Row], receipt: Receipt) -> Bool {
   }
 
   not is_repeated or is_under_heading(between)
+}
+
+fn added_by(row: Row) -> Int {
+  cents = row.amount?.cents else 0
+  match row.label() {
+    some(:tax | :fee | :tip) => cents
+    some(:discount) => -cents
+    else => 0
+  }
 }
 
 // A shop's name starts a receipt, but "VISA ****4417" starts a slip.
