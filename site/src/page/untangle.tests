@@ -133,3 +133,34 @@ test "the page names the first food on a second receipt, and takes nothing from 
   tab.click("Leave it out")
   expect tab.is_visible("No questions left") and tally_of(tab) == ["$12.00", "$0.00", "$12.00"]
 }
+
+test "a price that's typed for large fries isn't the small ones'" {
+  printed = each(" (2.00)", "")
+  tab = open_lunch(
+    "Ann: burger\nBo: large fries\nCy: wrap\nDi: small fries",
+    """
+      COMBO A 13.00
+        BURGER (10.00)
+        FRIES
+        LARGE
+      COMBO B 9.00
+        WRAP (8.00)
+        FRIES{printed}
+        SMALL
+      TOTAL 22.00
+      """,
+  )
+
+  for (deal, price) in [("A", "5.00"), ("B", "2.00")].first_items(
+    if printed == "" { 2 } else { 1 }
+  ) {
+    expect tab.is_visible("1 question") and tab.has_text(css(".question"), "how COMBO {deal} is")
+    expect tab.value("Price of FRIES") == ""
+    tab.type("Price of FRIES", price)
+    tab.press("enter")
+  }
+
+  expect tab.is_visible("No questions left")
+  tab.click("Settle up")
+  expect tab.texts(css(".owed")) == ["$8.67", "$4.33", "$7.20", "$1.80"]
+}
