@@ -209,7 +209,7 @@ test "two combos on one line have a burger each" {
 test "one of two combos' burgers can be claimed back" {
   var session = two_combos("2 FRIES/2 COKE")
   for (name, price) in [("BURGER", 900), ("FRIES", 400), ("COKE", 200)] {
-    session.decide(:price(name, price))
+    session.price(name, price)
   }
 
   session.mark_missing("Bo")

@@ -106,7 +106,7 @@ test "the refund request says when a figure is an estimate" {
   banh_mi.mark_missing("Ann")
   expect claims_in(banh_mi) == ["- BANH MI (never arrived; this figure is an estimate): $10.00"]
 
-  soup.decide(:price("SOUP", 500))
+  soup.price("SOUP", 500)
   expect claims_in(soup) == ["- SOUP (never arrived): $5.00", "- Meal deal saving: −$1.00"]
   expect owed(soup.lunch()) == ["Ann 800", "Bo 0", "refund 400"]
 }
@@ -122,7 +122,7 @@ test "a claim is called an estimate just when its deal has a part whose price no
   // The second deal and the flan have all of their prices.
   printed = deal_of("COMBO", dollars, sides) + "DEAL 9.00\n  PHO (8.00)\n  TEA (3.00)\nFLAN 4.00"
   var session = Session { said: "Ann: fries, pho\nBo: coke, tea, flan", printed }
-  if is_typed { session.decide(:price("COKE", 250)) }
+  if is_typed { session.price("COKE", 250) }
   has_estimate = sides[0].pricing == :unpriced or (sides[1].pricing == :unpriced and not is_typed)
   lunch = session.lunch()
   for at, entry in lunch.entries {
@@ -137,5 +137,39 @@ test "a claim is called an estimate just when its deal has a part whose price no
       is_item = line.starts_with("- {entry.item.name} (")
       expect (line, line.contains("estimate")) == (line, is_item and at < 2 and has_estimate)
     }
+  }
+}
+
+type Portion = plain | small | large
+data Fries { portion: Portion, printed: Price? }
+type Typing = Int where 0 <= it <= 3
+type Typings = List<Typing> where 1 <= it.size <= 3
+
+fn fries_in(session: Session) -> List<Size?> {
+  fries = session.lunch().entries.map(entry => entry.item).filter(item => item.name == "FRIES")
+  fries.map(item => if item.source == :guessed { none } else { item.price })
+}
+
+test "a typed price is for its part and for unprinted ones like it, and changes no other" (
+  fries: [Fries; 4],
+  typings: Typings,
+) {
+  set_time_limit(120s)
+  deals = fries.map(it => {
+    price = it.printed.map(dollars => " ({dollars}.00)") else ""
+    option = if it.portion == :plain { "" } else { "  {it.portion.name}\n" }
+    "COMBO 12.00\n  WRAP (9.00)\n  FRIES{price}\n{option}"
+  })
+
+  var session = Session { said: "", printed: deals.join("") }
+  var expected = fries_in(session)
+  for turn, chosen in typings {
+    session.price("FRIES", 101 + turn, skipping: chosen)
+    for at, other in fries {
+      is_like = other.portion == fries[chosen].portion and other.printed is none
+      if at == chosen or is_like { expected[at] = 101 + turn }
+    }
+
+    expect fries_in(session) == expected
   }
 }

@@ -41,6 +41,12 @@ pub fn Session.mark_missing(edit self, person: Str) {
   @decide(:mark(lunch.target(entry), :missing))
 }
 
+// Types a price for the first part of this name, or for a later one.
+pub fn Session.price(edit self, name: Str, cents: money.Cents?, skipping: Size = 0) {
+  item = @lunch().entries.filter(entry => entry.item.name == name)[skipping].item
+  @decide(:price(item.name, cents))
+}
+
 fn Session.fill(edit self, amount: money.Cents) {
   blanks = @questions().filter_map(question => question.blank)
   @decide(blanks[0].filled(amount))
