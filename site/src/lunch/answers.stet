@@ -13,13 +13,25 @@ pub type Mark = substitute(limit: Cents?) | missing | unordered
 // What to do about a total that's `amount` more than the receipt's lines.
 pub data GapAnswer { amount: Int, is_disputed: Bool }
 
+// One of a deal's parts, as far as it decides which typed prices are for it.
+pub data PartToPrice { key: Key, name: Text, options: List<Text>, has_printed_price: Bool }
+
+pub data TypedPrice { part: PartToPrice, cents: Cents }
+
+pub fn TypedPrice.is_for(self, part: PartToPrice) -> Bool {
+  is_alike = part.name == @part.name and part.options == @part.options
+  part.key == @part.key or (is_alike and not part.has_printed_price)
+}
+
 pub data Answers {
   payer: Person? = none,
   // The item that each request came as. It's none for a request that isn't on the receipt.
   pins: Map<Key, Key?> = Map(),
   eaters: Map<Key, List<Person>> = Map(),
   marks: Map<Key, Mark> = Map(),
-  // The separate prices of things that were only sold in a deal, by their names.
+  // The separate prices that were typed for deals' parts, with the latest last.
+  typed_prices: List<TypedPrice> = [],
+  // Those that an earlier version saved, by the parts' names alone.
   prices: Map<Text, Cents> = Map(),
   // The dishes in each deal whose parts the receipt doesn't list.
   parts: Map<Key, List<Text>> = Map(),

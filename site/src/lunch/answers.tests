@@ -248,7 +248,7 @@ fn Session.give(edit self, answer: Answer, entry: Entry) {
     :substitute => :mark(target, :substitute(100))
     :share => :share(target, ["Ann", "Bo", "Cy"])
     :reassign => :confirm("Cy/flan#1", item.key)
-    :price => :price(item.name, 250)
+    :price => :price(item.to_price(), 250)
     :offer => :form_offer("DEAL#1", [item.key, "FLAN#1"])
   })
 }

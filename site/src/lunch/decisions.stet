@@ -1,7 +1,7 @@
 // The things that the payer can decide, and how each one changes their answers.
 import ../rules/charges { Person }
 import ../rules/money { Cents }
-import ./answers { Answers, GapAnswer, Key, Mark, confirmation }
+import ./answers { Answers, GapAnswer, Key, Mark, PartToPrice, TypedPrice, confirmation }
 import ./looks { Look }
 import ./renaming
 
@@ -16,7 +16,7 @@ pub type Decision =
   | unpair(request: Key)
   | mark(Target, Mark?)
   | share(Target, List<Person>)
-  | price(name: Text, price: Cents?)
+  | price(PartToPrice, Cents?)
   | add_part(deal: Key, request: Key, dish: Text)
   | remove_parts(deal: Key)
   | call_one_dish(line: Key, is_one_dish: Bool)
@@ -79,7 +79,14 @@ pub fn apply(edit answers: Answers, decision: Decision, lines: Map<Key, Look>) {
       pin(edit answers, target.pin)
       answers.eaters[target.item] = people
     }
-    :price(name, price) => put(edit answers.prices, name, price)
+    :price(part, some(cents)) => {
+      answers.typed_prices.retain(it => it.part.key != part.key)
+      answers.typed_prices.push(TypedPrice { part, cents })
+    }
+    :price(part, none) => {
+      answers.typed_prices.retain(it => not it.is_for(part))
+      _ = answers.prices.swap_remove(part.name)
+    }
     :add_part(deal, request, dish) => {
       _ = answers.pins.swap_remove(request)
       answers.parts.get_or_insert(deal, []).push(dish)

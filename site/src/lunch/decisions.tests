@@ -56,7 +56,7 @@ fn decision_for(event: Event, session: Session) -> Decision? {
       key = try lunch.request_keys.get(request % max(1, lunch.request_keys.size))
       :confirm(key, targets[pick % targets.size].item)
     }
-    :price(pick, cents) => :price(lunch.entries[pick % targets.size].item.name, cents)
+    :price(pick, cents) => :price(lunch.entries[pick % targets.size].item.to_price(), cents)
     :regroup(pick) => {
       entry = lunch.entries[pick % targets.size]
       if entry.item.dish_line is some(line) { return :call_one_dish(line, false) }

@@ -7,9 +7,9 @@ import ../reading/receipt { Offer, Option, Part, Purchase, Receipt, charged_for,
 import ../reading/rows { Quantity }
 import ../reading/vocabulary
 import ../reading/words
-import ../rules/money { add_up, as_sum }
+import ../rules/money { Cents, add_up, as_sum }
 import ../rules/spread { even_parts }
-import ./answers { Answers, Key, KeyBook }
+import ./answers { Answers, Key, KeyBook, PartToPrice }
 import ./extras { hand_out }
 import ./looks { Look }
 import ./units { Unit, Wishes, helpings_of, units_in, wished_on }
@@ -20,7 +20,8 @@ pub type PriceSource = printed | elsewhere | typed | guessed
 // `purchase` is a position in the receipt's purchases, and `deal` is one in the deals. `notes`
 // has the options that are printed under the item. `menu_price` is its `price` without any odd cent
 // or estimate, neither of which makes it a dearer helping. `dish_line` is the key of its line, if
-// that reads as a deal and the payer has said that it's one dish.
+// that reads as a deal and the payer has said that it's one dish. `typed` is a part's price before
+// its options, if that's the payer's.
 pub data Item {
   key: Key,
   name: Text,
@@ -29,9 +30,20 @@ pub data Item {
   price: Size,
   menu_price: Size,
   source: PriceSource = :printed,
+  has_printed_price: Bool = true,
+  typed: Cents? = none,
   purchase: Size,
   deal: Size? = none,
   dish_line: Key? = none,
+}
+
+pub fn Item.to_price(self) -> PartToPrice {
+  PartToPrice {
+    key: @key,
+    name: @name,
+    options: @notes.sorted(),
+    has_printed_price: @has_printed_price,
+  }
 }
 
 // A bundle has one price for all of its parts. An offer takes a saving off items at full price.
@@ -107,7 +119,7 @@ pub fn itemize(
     if answers.dishes.has(keys[at]) { purchases[unit.position] = unit.purchase.as_one_dish() }
   }
 
-  prices = PriceList { known: known_prices(purchases), typed: answers.prices }
+  prices = PriceList { known: known_prices(purchases), answers, purchases }
   for at, unit in sold {
     invariant is_from(basket.items, receipt.purchases.size)
     invariant cost_of(basket) == sold[..at].sum(it => Int(it.price))
@@ -279,7 +291,7 @@ fn parts_in(
 ) -> List<Item> {
   claim every item in result { item.purchase == unit.position }
 
-  var items = List<Item>(), lines = List<Look>()
+  var items = List<Item>(), lines = List<Look>(), option_costs = List<(Size, Size)>()
   purchase = bundle.purchase
   for at, part in purchase.parts {
     // An option that's printed straight under the deal is taken to be about its main dish.
@@ -293,11 +305,13 @@ fn parts_in(
     on_dish = above.filter(it => not is_size_of_deal(it, purchase)) + part.options
     shared = add_up(on_dish.filter(it => it.reach(count) == count), it => it.cost)
     odd_cents = if source == :printed { (part.amount?.cents else 0) % part.quantity } else { 0 }
+    for_shared = even_parts(shared, count)
     for index, base in even_parts(as_sum(shared + odd_cents), count) {
       // A price that the payer types is no part of how a line reads.
       (notes, for_options) = (extras[index].names(), shared / count + extras[index].menu_cost)
       printed = as_sum((part.amount?.cents else 0) / part.quantity + for_options)
       lines.push(Look { name: part.name, price: printed, details: notes, deal: key })
+      option_costs.push((as_sum(for_shared[index] + extras[index].cost()), as_sum(for_options)))
       items.push(Item {
         key: "",
         name: part.name,
@@ -305,12 +319,21 @@ fn parts_in(
         price: as_sum(price + base + extras[index].cost()),
         menu_price: as_sum(price + for_options),
         source,
+        has_printed_price: source == :printed,
         purchase: unit.position,
       })
     }
   }
 
-  for at, part_key in book.keys_for(lines) { items[at].key = part_key }
+  for at, part_key in book.keys_for(lines) {
+    edit item = items[at]
+    item.key = part_key
+    cents = prices.typed_for(item.to_price()) else continue
+    (cost, menu_cost) = option_costs[at]
+    (item.price, item.menu_price) = (as_sum(cents + cost), as_sum(cents + menu_cost))
+    (item.source, item.typed) = (:typed, cents)
+  }
+
   guess_prices(edit items, unit.price)
   items
 }
@@ -355,14 +378,31 @@ fn Basket.likely_members(self, offer: Offer) -> List<Key> {
   above.last_items(usual_deal_size).map(item => item.key)
 }
 
-data PriceList { known: List<Known>, typed: Map<Text, money.Cents> }
+data PriceList { known: List<Known>, answers: read Answers, purchases: [Purchase] }
 
 // A price that the receipt gives for a dish, with the options that it may cover.
 data Known { dish: Text, covers: List<Term>, price: Size }
 
-// The price of one of a deal's parts on its own.
+fn PriceList.typed_for(self, part: PartToPrice) -> Cents? {
+  // A price that's typed for one part never replaces another part's printed price.
+  claim if part.has_printed_price and result is some(cents) {
+    @answers.typed_prices.any(it => it.part.key == part.key and it.cents == cents)
+      or @times_listed(part.name) == 1
+  }
+
+  if @answers.typed_prices.last_where(it => it.is_for(part)) is some(typed) { return typed.cents }
+
+  // An earlier version didn't note which part a price was typed for.
+  cents = try @answers.prices.get(part.name)
+  if part.has_printed_price and @times_listed(part.name) != 1 { none } else { cents }
+}
+
+fn PriceList.times_listed(self, name: Str) -> Size {
+  @purchases.flat_map(purchase => purchase.parts).count(part => part.name == name)
+}
+
+// What the receipt says that one of a deal's parts costs on its own.
 fn PriceList.of(self, part: Part, purchase: Purchase) -> (Size, PriceSource) {
-  if @typed.get(part.name) is some(price) { return (price, :typed) }
   if purchase.listed_price(part) is some(price) { return (price, :printed) }
 
   // A large tea's price isn't a plain one's. Among lines that are as alike, the lowest counts, so

@@ -16,9 +16,16 @@ pub fn about_lost_answers(lunch: Lunch, answers: Answers) -> List<Question> {
     asked.push(about_lost_answer("lost dish/{key}", "{answers.name_of(key)} was one dish"))
   }
 
+  priced = lunch.entries.filter(it => it.item.source == :typed).map(it => it.item.to_price())
+  for typed in answers.typed_prices {
+    if priced.any(part => typed.is_for(part)) { continue }
+    asked.push(about_lost_price(lunch, typed.part.name, typed.cents))
+  }
+
   for name, price in answers.prices {
-    if lunch.entries.any(entry => entry.item.name == name) { continue }
-    asked.push(about_lost_answer("lost price/{name}/{price}", "{name} costs {lunch.show(price)}"))
+    if not priced.any(part => part.name == name) {
+      asked.push(about_lost_price(lunch, name, price))
+    }
   }
 
   asked
@@ -66,6 +73,10 @@ fn about_lost_mark(key: Key, answers: Answers) -> Question {
     text: "{answers.name_of(key)} was marked as never arrived, but that line has changed or gone. If it's still on the receipt, mark it again.",
     choices: check_or("Forget the old mark", :mark(Target { item: key, pin: none }, none)),
   }
+}
+
+fn about_lost_price(lunch: Lunch, name: Str, price: Size) -> Question {
+  about_lost_answer("lost price/{name}/{price}", "{name} costs {lunch.show(price)}")
 }
 
 fn about_lost_answer(id: Str, said: Str) -> Question {

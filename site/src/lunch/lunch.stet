@@ -133,6 +133,7 @@ fn wishes_for(receipt: Receipt, take requests: List<Request>, answers: Answers) 
     dishes: answers.dishes,
     lines: answers.lines,
     gone: answers.gone,
+    typed_prices: [],
     speakers: none,
     departed: Map(),
     owners: Map(),

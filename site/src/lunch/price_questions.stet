@@ -233,15 +233,16 @@ pub fn about_price(lunch: Lunch, entry: Entry) -> Question? {
   (id, way_out) = if item.price > item.menu_price {
     ("price/{item.name}", choice("Just estimate it", :settle("price/{item.name}")))
   } else {
-    ("free/{item.name}", choice("Nothing, it's free", :price(item.name, 0)))
+    ("free/{item.name}", choice("Nothing, it's free", :price(item.to_price(), 0)))
   }
 
+  which = if item.notes.is_empty() { "" } else { " It's printed with {item.notes.join(", ")}." }
   Question {
     id,
     topic: :price,
-    text: "What does {item.name} cost on its own? That decides how {lunch.deals[deal].name} is divided.",
+    text: "What does {item.name} cost on its own? That decides how {lunch.deals[deal].name} is divided.{which}",
     choices: [way_out],
-    blank: :separate_price(item.name),
+    blank: :separate_price(item.to_price()),
     item: item.key,
   }
 }

@@ -173,3 +173,31 @@ test "a typed price is for its part and for unprinted ones like it, and changes 
     expect fries_in(session) == expected
   }
 }
+
+test "a typed price stays with its part when that's mended, and clearing it leaves the others'" {
+  var session = Session {
+    said: "",
+    printed: "COMBO 9.00\n  FRIES\n  LARGE\nCOMBO 8.00\n  FRIES (2.00)\n  ADD CHEESE 1.00",
+  }
+
+  session.price("FRIES", 500)
+  session.price("FRIES", 300, skipping: 1)
+  session.printed = session.printed.replace("LARGE", "XL")
+  expect fries_in(session) == [500, 400] and not session.topics().has(:lost_answer)
+  session.price("FRIES", none, skipping: 1)
+  expect fries_in(session) == [500, 300]
+}
+
+test "a price that an earlier version saved replaces a printed one only if it can be no other's" {
+  cases: List<(List<Text>, List<Size?>, Bool)> = [
+    (["FRIES\n  LARGE", "FRIES (2.00)"], [500, 200], false),
+    (["FRIES (2.00)"], [500], false),
+    (["FRIES (3.00)", "FRIES (2.00)"], [300, 200], true),
+  ]
+
+  (parts, prices, is_lost) = each(cases)
+  var session = Session { said: "", printed: parts.map(it => "COMBO 1.00\n  {it}\n").join("") }
+  session.answers.prices["FRIES"] = 500
+  expect fries_in(session) == prices
+  expect session.topics().has(:lost_answer) == is_lost
+}

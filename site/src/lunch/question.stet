@@ -1,6 +1,6 @@
 // A question for the payer, and the answers that it offers.
 import ../rules/money
-import ./answers { Key }
+import ./answers { Key, PartToPrice }
 import ./decisions { Decision }
 
 // Some answers need more room than a button, and so open something else.
@@ -8,7 +8,7 @@ pub type Outcome = decide(Decision) | open_item(Key) | open_deal(Key) | open_pas
 pub data Choice { label: Text, outcome: Outcome }
 
 // An amount that can be typed as the answer.
-pub type Blank = separate_price(name: Text) | limit(decisions.Target)
+pub type Blank = separate_price(PartToPrice) | limit(decisions.Target)
 
 pub table Topic | title: Str {
   lost_name     | "Who is that now?"
@@ -48,7 +48,7 @@ pub fn choice(take label: Text, take decision: Decision) -> Choice {
 
 pub fn Blank.filled(self, amount: money.Cents) -> Decision {
   match self {
-    :separate_price(name) => :price(name, amount)
+    :separate_price(part) => :price(part, amount)
     :limit(target) => :mark(target, :substitute(amount))
   }
 }

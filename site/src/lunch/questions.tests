@@ -44,7 +44,7 @@ pub fn Session.mark_missing(edit self, person: Str) {
 // Types a price for the first part of this name, or for a later one.
 pub fn Session.price(edit self, name: Str, cents: money.Cents?, skipping: Size = 0) {
   item = @lunch().entries.filter(entry => entry.item.name == name)[skipping].item
-  @decide(:price(item.name, cents))
+  @decide(:price(item.to_price(), cents))
 }
 
 fn Session.fill(edit self, amount: money.Cents) {

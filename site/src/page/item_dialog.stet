@@ -118,9 +118,9 @@ view SeparatePrice(entry: Entry) {
   <AmountField
     label="Price on its own"
     hint={hint}
-    amount={state.answered.prices.get(item.name)}
+    amount={item.typed}
     fallback={item.price}
-    on.change={state.decide(:price(item.name, value))}
+    on.change={state.decide(:price(item.to_price(), value))}
   />
 }
 

@@ -56,7 +56,9 @@ view QuestionCard(asked: Question) {
     <p>{asked.text}</p>
     <div class="choices">
       if asked.blank is some(blank) {
+        // The same question may go on to another part of that name.
         <AmountForm
+          key={asked.item}
           label={blank_label(blank)}
           currency={state.receipt.currency()}
           on.enter={follow(:decide(blank.filled(value)))}
@@ -71,7 +73,7 @@ view QuestionCard(asked: Question) {
 
 fn blank_label(blank: Blank) -> Text {
   match blank {
-    :separate_price(name) => "Price of {name}"
+    :separate_price(part) => "Price of {part.name}"
     :limit(_) => "Price of what was asked for"
   }
 }
