@@ -342,3 +342,33 @@ test "one dish for everyone doesn't answer for another" {
 
   expect session.topics() == [:unlisted, :sharers, :sharers]
 }
+
+test "the page asks whether the bacon came, if its burger didn't" {
+  (answer, shares) = each(
+    ("No, it never arrived", ["Ann 900", "Bo 0", "refund 1200"]),
+    ("Yes, it came", ["Ann 900", "Bo 200", "refund 1000"]),
+  )
+
+  var session = Session {
+    said: "Ann: salad\nBo: burger with bacon",
+    printed: "SALAD 9.00\nBURGER 10.00\n  BACON 2.00\nTOTAL 21.00",
+  }
+
+  expect session.topics() == []
+  session.mark_missing("Bo")
+  expect session.questions().map(question => question.text)
+    == ["BURGER never arrived, and BACON ($2.00) is printed under it. Did BACON come?"]
+  session.choose(answer)
+  expect owed(session.lunch()) == shares.map(it => Text(it)) and session.topics() == []
+}
+
+test "someone else's line under a missing dish isn't asked about" {
+  var session = Session {
+    said: "Ann: salad\nBo: burger\nCy: fries",
+    printed: "SALAD 9.00\nBURGER 10.00\n  FRIES 3.00\nTOTAL 22.00",
+  }
+
+  session.mark_missing("Bo")
+  expect owed(session.lunch()) == ["Ann 900", "Bo 0", "Cy 300", "refund 1000"]
+  expect session.topics() == []
+}
