@@ -372,3 +372,46 @@ test "someone else's line under a missing dish isn't asked about" {
   expect owed(session.lunch()) == ["Ann 900", "Bo 0", "Cy 300", "refund 1000"]
   expect session.topics() == []
 }
+
+// Whose order a row under Bo's burger is in. An option is part of the burger's price.
+type Topping = his | hers | nobodys | option
+type Toppings = List<Topping> where it.size <= 3
+
+// What's printed above the toppings, and how they're indented.
+table Setting  | above: Str                     | indent: Str {
+  plain        | "BURGER 10.00"                 | "  "
+  bullets      | "BURGER 10.00"                 | "- "
+  indented     | "  BURGER 10.00"               | "      "
+  after_a_void | "SOUP 5.00\nBURGER 10.00"      | "  "
+  in_a_deal    | "COMBO 9.00\n  BURGER (10.00)" | "    "
+}
+
+test "if nothing under a missing dish came, its eater pays for none of it, and others as before" (
+  toppings: Toppings,
+  setting: Setting,
+) {
+  set_time_limit(120s)
+  var session = Session { said: "Bo: burger\nBo: tea", printed: "{setting.above}\n" }
+  for at, topping in toppings {
+    name = ["BACON", "FRIES", "EGG"][at]
+    if topping is :his | :hers {
+      session.said.add("\n{if topping == :his { "Bo" } else { "Cy" }}: {name}")
+    }
+
+    price = if setting == :in_a_deal and topping != :option { "(2.00)" } else { "2.00" }
+    session.printed.add(
+      "{setting.indent}{if topping == :option { "ADD SAUCE" } else { name }} {price}\n"
+    )
+  }
+
+  // Neither the tea nor what's under that is under the burger.
+  session.printed.add(
+    "TEA 3.00\n  FLAN 4.00\n{if setting == :after_a_void { "VOID SOUP -5.00" } else { "" }}"
+  )
+  session.mark_missing("Bo")
+  while session.labels().has("No, it never arrived") { session.choose("No, it never arrived") }
+  for entry in session.lunch().entries {
+    has_come = entry.item.name is "TEA" | "FLAN" or entry.eaters == ["Cy"]
+    expect (entry.item.name, entry.mark is none) == (entry.item.name, has_come)
+  }
+}
