@@ -33,6 +33,7 @@ pub data Item {
   has_printed_price: Bool = true,
   typed: Cents? = none,
   purchase: Size,
+  indent: Size = 0,
   deal: Size? = none,
   dish_line: Key? = none,
 }
@@ -186,7 +187,8 @@ fn is_dish(part: Part, dish: Text?) -> Bool {
 // "BIG MAC MEAL" lists its fries and its drink, but only its own name says that there's a burger.
 fn main_dish(deal: Purchase, named: Text?) -> List<Part> {
   name = named else return []
-  if deal.parts.any(part => is_dish(part, named)) { [] } else { [Part { name }] }
+  if deal.parts.any(part => is_dish(part, named)) { return [] }
+  [Part { name, indent: deal.parts.first()?.indent else 0 }]
 }
 
 pub fn without_deal_words(name: Str) -> Text {
@@ -242,6 +244,7 @@ fn Basket.add_single(edit self, key: Key, unit: Unit, take dish_line: Key? = non
     price: unit.price,
     menu_price: unit.menu_price,
     purchase: unit.position,
+    indent: unit.purchase.indent,
     dish_line,
   })
 
@@ -321,6 +324,7 @@ fn parts_in(
         source,
         has_printed_price: source == :printed,
         purchase: unit.position,
+        indent: max(part.indent, unit.purchase.indent),
       })
     }
   }

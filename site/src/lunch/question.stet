@@ -18,6 +18,7 @@ pub table Topic | title: Str {
   helping       | "Who had which?"
   shortage      | "Who had it?"
   complaint     | "Never arrived?"
+  topping       | "Did it come?"
   guess         | "Same dish?"
   substitute    | "Substitution"
   unlisted      | "Not on the receipt"

@@ -1,10 +1,12 @@
 // What the page still needs to ask the payer.
 import ../reading/chat { Request, namesakes_in }
 import ../reading/likeness
-import ../reading/words { mentions_deal }
+import ../reading/rows { is_indented }
+import ../reading/words { has_any, mentions_deal }
 import ./answers { Answers, Key, unlisted }
 import ./complaints { about_complaint }
 import ./decisions { Target }
+import ./items { Item }
 import ./lost_answers { about_lost_answers }
 import ./lunch { Entry, Lunch }
 import ./price_questions {
@@ -26,6 +28,10 @@ pub fn open_questions(lunch: Lunch, answers: Answers) -> List<Question> {
   for question in about_lost_answers(lunch, answers) { asked.push(question) }
   for question in about_helpings(lunch) { asked.push(question) }
   for complaint in lunch.chat.complaints { asked.push(about_complaint(lunch, complaint, answers)) }
+  for at in 0..lunch.entries.size {
+    for question in about_toppings(lunch, at) { asked.push(question) }
+  }
+
   for entry in lunch.entries {
     asked.push(about_guess(lunch, entry) else about_substitute(lunch, entry))
   }
@@ -41,6 +47,40 @@ pub fn open_questions(lunch: Lunch, answers: Answers) -> List<Question> {
 
   var seen = Set.of(answers.settled)
   asked.filter_map(question => question).filter(question => seen.add(question.id))
+}
+
+// A priced line under a dish that never arrived may be its topping, or a dish that came by itself.
+fn about_toppings(lunch: Lunch, position: Size) -> List<Question> {
+  require position < lunch.entries.size
+
+  dish = lunch.entries[position]
+  if dish.mark != :missing { return [] }
+  var asked = List<Question>()
+  for entry in lunch.entries[position + 1..] {
+    item = entry.item
+    if item.purchase == dish.item.purchase and item.name == dish.item.name { continue }
+    if not is_indented(item.indent, dish.item.indent) { break }
+    is_anothers = not entry.eaters.is_empty() and not has_any(entry.eaters, dish.eaters)
+    if is_anothers or item.price == 0 or entry.mark is not none { continue }
+
+    id = "came/{item.key}"
+    asked.push(Question {
+      id,
+      topic: :topping,
+      text: "{dish.item.name} never arrived, and {with_price(lunch, item)} is printed under it. Did {item.name} come?",
+      choices: [
+        choice("Yes, it came", :settle(id)),
+        choice("No, it never arrived", :mark(lunch.target(entry), :missing)),
+      ],
+      item: item.key,
+    })
+  }
+
+  asked
+}
+
+fn with_price(lunch: Lunch, item: Item) -> Text {
+  if item.source == :guessed { item.name } else { "{item.name} ({lunch.show(item.price)})" }
 }
 
 fn about_guess(lunch: Lunch, entry: Entry) -> Question? {
@@ -130,7 +170,6 @@ fn about_leftover(lunch: Lunch, entry: Entry, answers: Answers) -> Question? {
 
   (item, target) = (entry.item, lunch.target(entry))
   if not entry.is_leftover() or (item.price == 0 and item.source != :guessed) { return none }
-  price = if item.source == :guessed { "" } else { " ({lunch.show(item.price)})" }
   var choices = lunch.people.map(person => choice(person, :share(target, [person])))
   choices.push(choice("Everyone", :share(target, lunch.everyone())))
   fed = lunch.with_another_dish(entry, answers)
@@ -148,7 +187,7 @@ fn about_leftover(lunch: Lunch, entry: Entry, answers: Answers) -> Question? {
   Question {
     id: "leftover/{item.key}",
     topic: :leftover,
-    text: "Nobody asked for {item.name}{price}. Who had it?",
+    text: "Nobody asked for {with_price(lunch, item)}. Who had it?",
     choices,
     item: item.key,
   }

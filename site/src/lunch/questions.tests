@@ -415,3 +415,21 @@ test "if nothing under a missing dish came, its eater pays for none of it, and o
     expect (entry.item.name, entry.mark is none) == (entry.item.name, has_come)
   }
 }
+
+test "only the bacon on the missing one of two burgers is asked about" {
+  var session = Session {
+    said: "Ann: burger with bacon\nBo: burger with bacon",
+    printed: "2 BURGER 20.00\n  2 BACON 4.00",
+  }
+
+  person = each("Ann", "Bo")
+  session.mark_missing(person)
+  session.choose("No, it never arrived")
+  expect session.lunch().ledger.share_of(person).total() == 0 and session.topics() == []
+}
+
+test "a deal's other parts aren't under its main dish" {
+  var session = Session { said: "Bo: burger combo", printed: "BURGER COMBO 9.00\n  FRIES (3.00)" }
+  session.mark_missing("Bo")
+  expect not session.topics().has(:topping)
+}

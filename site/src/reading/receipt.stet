@@ -15,6 +15,7 @@ pub data Part {
   quantity: Quantity = 1,
   is_counted: Bool = false,
   amount: Amount? = none,
+  indent: Size = 0,
   options: List<Option> = [],
 }
 
@@ -25,6 +26,7 @@ pub data Purchase {
   quantity: Quantity,
   amount: Size,
   taken_off: Size = 0,
+  indent: Size = 0,
   options: List<Option> = [],
   markdowns: List<Text> = [],
   parts: List<Part> = [],

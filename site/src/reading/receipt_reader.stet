@@ -152,7 +152,13 @@ fn Reader.add_food(edit self, row: Row, amount: Amount) {
     purchase.amount = as_sum(purchase.amount + amount.cents)
     purchase.options.push(option_in(row))
   } else {
-    purchase = Purchase { name: row.name, quantity: row.quantity else 1, amount: amount.cents }
+    purchase = Purchase {
+      name: row.name,
+      quantity: row.quantity else 1,
+      amount: amount.cents,
+      indent: row.indent,
+    }
+
     @receipt.purchases.push(purchase)
     (@open, @has_nested) = (row, false)
   }
@@ -169,7 +175,7 @@ fn Reader.last_purchase(self) -> edit Purchase {
 }
 
 fn Reader.is_nested(self, row: Row) -> Bool {
-  @open is some(parent) and row.indent >= parent.indent + 2
+  @open is some(parent) and rows.is_indented(row.indent, parent.indent)
 }
 
 // Pasting can lose the indents, so unpriced rows straight after a deal are its parts too.
@@ -194,6 +200,7 @@ fn Reader.add_part(edit self, row: Row) {
       quantity: row.quantity else 1,
       is_counted: row.quantity is not none,
       amount: row.amount,
+      indent: row.indent,
     })
 
     return

@@ -25,6 +25,9 @@ pub data Row {
   line: Size = 0,
 }
 
+// One space may only be lining up the quantities.
+pub fn is_indented(indent: Size, under: Size) -> Bool { indent >= under + 2 }
+
 const bullets = ["-", "+", "*", ">", "•", "·", "–"]
 const times_signs = ["x", "X", "×"]
 
