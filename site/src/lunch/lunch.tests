@@ -132,3 +132,9 @@ test "a count for someone gives them that many of the helpings" {
     )
   ) == ["Ann 250", "Bo 1450", "Cy 550", "refund 0"]
 }
+
+test "a drink that replaces Bo's is Bo's" {
+  said = "Ann: burger\nBo: soup\nAnn: a coke for Bo\nAnn: make that a tea"
+  expect owed(lunch_of(said, "BURGER 10.00\nSOUP 5.00\nTEA 3.00\nTOTAL 18.00"))
+    == ["Ann 1000", "Bo 800", "refund 0"]
+}
