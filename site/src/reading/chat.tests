@@ -227,3 +227,21 @@ test "a change of mind is about the helpings that were counted out too, though t
   expect asked("{start}make that two") == ["Ann: cokes", "Bo: cokes"]
   expect asked("{start}make that 4") == ["Ann: cokes", "Ann: cokes", "Bo: cokes", "Ann: cokes"]
 }
+
+test "a replacement reads as if it had been ordered so, unless it says whom it's for" {
+  first = each("", " for Bo", " for Bo and Cy", " to share with Bo", " to share", " for everyone")
+  change = each(
+    "make that a teaWHOM",
+    "actually, a teaWHOM instead",
+    "switch to a teaWHOM",
+    "tea instead of the cokeWHOM",
+    "make that a latte\nCy: ok\nAnn: no, make it a teaWHOM",
+  )
+
+  for whom in ["", " for Cy", ", for Cy", " for me", " to share with Cy", " for the table"] {
+    start = "{others}Ann: burger\nAnn: a"
+    said = "{start} coke{first}\nAnn: {change.replace("WHOM", whom)}"
+    direct = "{start} tea{if whom.is_empty() { first } else { whom.trim_prefix(",") }}"
+    expect (said, asked(said)) == (said, asked(direct))
+  }
+}
