@@ -56,6 +56,9 @@ const canceling = ["cancel", "drop", "forget", "nevermind", "nvm", "scrap", "scr
 const reminding = ["dont cancel", "dont forget", "not forget"]
 const changing = ["change", "instead", "make it", "make mine", "make that", "switch"]
 
+// These say that a replacement is the speaker's own.
+const owning = ["change my", "ill have", "ill take", "instead of my", "mine", "switch my"]
+
 // "Six wings" may be one line on the receipt, so from this many on, only the first is expected.
 const many = 4
 
@@ -63,13 +66,15 @@ data Count { helpings: Quantity, eaters: Eaters, is_each: Bool }
 
 // `latest` has the positions of the requests that the last dish in this message made. `carried` has
 // the names in a clause such as the first of "Bo and I will split the wings". `counted` is
-// this message's latest count of those requests.
+// this message's latest count of those requests. They're `is_inherited` while they're only for
+// whoever had the dish that they replaced.
 type Reader {
   chat: Chat,
   speaker: Person = "",
   latest: List<Size> = [],
   carried: List<Person> = [],
   is_naming: Bool = false,
+  is_inherited: Bool = false,
   counted: Count? = none,
 }
   claim every at in @latest { at < @chat.requests.size }
@@ -85,6 +90,7 @@ pub fn read_chat(text: Str) -> Chat {
 fn Reader.add_message(edit self, message: Message) {
   if message.speaker != @speaker { @latest = [] }
   (@speaker, @carried, @is_naming, @counted) = (message.speaker, [], false, none)
+  @is_inherited = false
   said = clauses.read_clauses(message.text, @chat.people)
   if complains(message.text) or said.any(misses_food) {
     @chat.complaints.push(Complaint { speaker: @speaker, text: message.text })
@@ -138,7 +144,7 @@ fn Reader.add_note(edit self, note: Str) {
 fn Reader.add_dish(edit self, clause: Clause) {
   company = @company_in(clause)
   @is_naming = company != :named([@speaker]) or clause.says(["for me"])
-  (@carried, @counted) = ([], none)
+  (@carried, @counted, @is_inherited) = ([], none, false)
   if clause.role == :dish { @latest = [] }
   if @is_already_shared(clause.dish, company) { return }
 
@@ -166,10 +172,15 @@ fn Reader.company_in(self, clause: Clause) -> Company {
     return if named.is_empty() { :whoever } else { :named(joined([@speaker], named)) }
   }
 
-  is_for_another = clause.named.any(
-    person => words_of(person).first() is some(name) and clause.says(["for {name}"])
-  )
-  :named(if is_for_another { clause.named } else { [@speaker] })
+  :named(if is_for_another(clause) { clause.named } else { [@speaker] })
+}
+
+fn is_for_another(clause: Clause) -> Bool {
+  clause.named.any(person => words_of(person).first() is some(name) and clause.says(["for {name}"]))
+}
+
+fn is_for_someone(clause: Clause) -> Bool {
+  is_for_another(clause) or clause.says(["for me", "for myself"])
 }
 
 // Those among these people who have the first name of another.
@@ -200,10 +211,12 @@ fn Reader.add_aside(edit self, clause: Clause) {
   if is_copying {
     // If it's not clear whose order is meant, the copy is left to be asked about as a leftover.
     if namesakes_in(clause.named).is_empty() { @copy_order(clause.named.first()) }
-  } else if clause.says(sharing) or (clause.says(for_everyone) and clause.says(["for"])) {
+  } else if clause.says(sharing)
+      or (clause.says(for_everyone) and clause.says(["for"]))
+      or (@is_inherited and is_for_someone(clause)) {
     company = @company_in(clause)
     for at in @latest { @chat.requests[at].company = company }
-    @is_naming = true
+    (@is_naming, @is_inherited) = (true, false)
   } else if @is_naming
       and clause.words.size <= 3
       and not clause.says(["thanks", "thank", "thx", "ty"]) {
@@ -301,9 +314,8 @@ fn Reader.own_order(self, person: Person) -> List<Request> {
 // Handles "make that a chicken pho", "tea instead of the coke", "make it two" and "make it spicy".
 fn Reader.change(edit self, clause: Clause) {
   (wanted, unwanted) = clause.dish.cut_text(" instead of ")
-  if unwanted is some(old_dish) and @own_request_like(old_dish) is not none {
-    @cancel(old_dish, if clause.says(["one"]) { 1 } else { none })
-    return @add_dish(Clause { ..clause, role: :dish, dish: wanted })
+  if unwanted is some(old_dish) and @own_request_like(old_dish) is some(at) {
+    return @replace(at, Clause { ..clause, role: :dish, dish: wanted })
   }
 
   last = @chat.requests.find_last_where(it => it.speaker == @speaker and not it.is_optional)
@@ -311,14 +323,33 @@ fn Reader.change(edit self, clause: Clause) {
     at = @own_request_like(wanted)
       else (last else return @add_dish(Clause { ..clause, role: :dish }))
     quantity = clause.count() else Quantity.of(@helpings_of(at).size)
-    @remove_helpings(at, if clause.says(["one"]) { 1 } else { none })
-    return @add_dish(Clause { ..clause, role: :dish, quantity })
+    return @replace(at, Clause { ..clause, role: :dish, quantity })
   }
 
   if (copy @latest.first() else last) is some(at) { @latest = @helpings_of(at) }
   count = if clause.dish.is_empty() { clause.count() } else { clause.quantity }
   if count is some(quantity) { @set_quantity(quantity) }
   if not clause.dish.is_empty() { @add_note(clause.dish) }
+}
+
+// The new helpings are for whoever the old ones were for, unless the clause says otherwise. If
+// there are fewer, those that were counted out to someone are the ones that stay.
+fn Reader.replace(edit self, request: Int, clause: Clause) {
+  require 0 <= request < @chat.requests.size
+
+  ordered_for = @chat.requests[request].ordered_for()
+  replaced = @remove_helpings(request, if clause.says(["one"]) { 1 } else { none })
+  @add_dish(clause)
+  if @is_naming or is_for_someone(clause) or clause.says(owning) { return }
+
+  kept = replaced.last_items(@latest.size)
+  for rank, at in @latest {
+    edit helping = @chat.requests[at]
+    helping.company = kept.get(rank)?.company else ordered_for
+    helping.is_counted_out = kept.get(rank)?.is_counted_out else false
+  }
+
+  @is_inherited = true
 }
 
 // The positions of all the helpings of this request's dish that its speaker wants for its eaters.
@@ -341,8 +372,11 @@ fn Request.ordered_for(self) -> Company {
 
 fn Reader.set_quantity(edit self, quantity: Quantity) {
   first = copy (@latest.first() else return)
-  if @latest.size > quantity { return @remove_helpings(first, @latest.size - quantity) }
-  @add_helpings(quantity)
+  if @latest.size > quantity {
+    _ = @remove_helpings(first, @latest.size - quantity)
+  } else {
+    @add_helpings(quantity)
+  }
 }
 
 fn Reader.add_helpings(edit self, up_to: Quantity) {
@@ -356,7 +390,7 @@ fn Reader.add_helpings(edit self, up_to: Quantity) {
 // "Skip the onions" cancels nothing, so it's kept as a note.
 fn Reader.cancel(edit self, dish: Str, count: Int?) {
   at = @own_request_like(dish) else return @add_note("no {dish}")
-  @remove_helpings(at, count)
+  _ = @remove_helpings(at, count)
 }
 
 fn Reader.cancel_order(edit self) {
@@ -365,18 +399,21 @@ fn Reader.cancel_order(edit self) {
   @chat.requests.retain(request => request.speaker != speaker)
 }
 
-// Takes the last `count` helpings of a request's dish off the order, or else all of them. Those
-// that were counted out to someone are the last to go.
-fn Reader.remove_helpings(edit self, request: Int, count: Int?) {
+// Takes the last `count` helpings of a request's dish off the order, or else all of them, and
+// returns them. Those that were counted out to someone are the last to go.
+fn Reader.remove_helpings(edit self, request: Int, count: Int?) -> List<Request> {
   require 0 <= request < @chat.requests.size
 
   dish = copy @chat.requests[request]
   @latest = []
+  var removed = List<Request>()
   for _ in 0..(count else @chat.requests.size) {
     spare = @chat.requests.find_last_where(it => it.is_helping_of(dish) and not it.is_counted_out)
-    at = spare else (@chat.requests.find_last_where(it => it.is_helping_of(dish)) else return)
-    _ = @chat.requests.remove(at)
+    at = spare else (@chat.requests.find_last_where(it => it.is_helping_of(dish)) else break)
+    removed.push(@chat.requests.remove(at))
   }
+
+  removed
 }
 
 fn Reader.own_request_like(self, dish: Str) -> Int? {

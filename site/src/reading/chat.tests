@@ -232,7 +232,7 @@ test "a replacement reads as if it had been ordered so, unless it says whom it's
   first = each("", " for Bo", " for Bo and Cy", " to share with Bo", " to share", " for everyone")
   change = each(
     "make that a teaWHOM",
-    "actually, a teaWHOM instead",
+    "actually, a tea insteadWHOM",
     "switch to a teaWHOM",
     "tea instead of the cokeWHOM",
     "make that a latte\nCy: ok\nAnn: no, make it a teaWHOM",
@@ -243,5 +243,24 @@ test "a replacement reads as if it had been ordered so, unless it says whom it's
     said = "{start} coke{first}\nAnn: {change.replace("WHOM", whom)}"
     direct = "{start} tea{if whom.is_empty() { first } else { whom.trim_prefix(",") }}"
     expect (said, asked(said)) == (said, asked(direct))
+  }
+}
+
+test "each helping that's replaced keeps its person, unless the speaker claims it" {
+  for (said, eaters) in [
+    ("3 cokes, one for Bo\nAnn: make that teas", "Ann Ann Bo"),
+    ("3 cokes, one for Bo\nAnn: make that 2 teas", "Ann Bo"),
+    ("2 cokes, one for Bo\nAnn: make that 3 teas", "Ann Bo Ann"),
+    ("2 cokes, one for Bo\nAnn: change one to tea", "Bo Ann"),
+    ("2 cokes, one for Bo\nAnn: make that teas\nAnn: cancel the teas", ""),
+    ("a coke for Bo\nAnn: make that 2 teas", "Bo Bo"),
+    ("a coke for Bo\nAnn: change Bo's coke to a tea", "Bo"),
+    ("a coke for Bo\nAnn: make that a tea, thanks Cy", "Bo"),
+    ("a coke for Bo\nAnn: make that a tea, for Cy and me", "Cy+Ann"),
+    ("a coke for Bo\nAnn: make mine a tea", "Ann"),
+    ("a coke for Bo\nAnn: I'll have a tea instead", "Ann"),
+  ] {
+    expect (said, asked("{others}Ann: {said}").map(it => Text(it.cut(':').0)).join(" "))
+      == (said, eaters)
   }
 }
