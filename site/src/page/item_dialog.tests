@@ -56,6 +56,7 @@ test "a part's own price can be typed, mistyped and cleared" {
   for (typed, prices) in [
     ("5", ["8.00", "4.00"]),
     ("lots", ["8.00", "4.00"]),
+    ("4.125", ["8.00", "4.00"]),
     ("", ["10.00", "≈2.00"]),
   ] {
     tab.type("Price on its own", typed)

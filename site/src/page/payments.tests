@@ -52,3 +52,19 @@ test "payments from two windows are all kept" {
   other.click("Record: Cy pays Bo $3.30")
   for window in [tab, other] { expect suggestions(window) == ["Ann pays Bo $0.20"] }
 }
+
+test "a payment with three digits after its only point is refused" {
+  tab = open_with_kept([monday])
+  for typed in ["3.333", "0.333", "1.005", "3.3333"] {
+    helpers.record(tab, "Bo", "Ann", typed)
+    expect tab.texts(css(".running [role=alert]")) == ["Type an amount, such as 4.50."]
+    expect balances(tab)[1] == "Bo owes $5.50"
+  }
+}
+
+test "a payment can have a comma for its cents, or a mark for its thousands" {
+  tab = open_with_kept([monday])
+  for typed in ["3,33", "1,200", "1,200.50", "1.200,50"] { helpers.record(tab, "Bo", "Ann", typed) }
+  expect tab.texts(css(".payments td:nth-child(3)"))
+    == ["$1,200.50", "$1,200.50", "$1,200.00", "$3.33"]
+}
