@@ -17,6 +17,8 @@ import ./page/tab_page { TabPage }
 import ./page/tab_state
 import ./page/untangle { Untangle }
 import ./page/which_lunch { WhichLunch }
+import ./reading/rows
+import ./rules/money
 
 // A lunch is only cleared once the payer has said so, or it's safely on the tab.
 claim before state.put_away() {
@@ -29,6 +31,9 @@ claim before tab_state.remove_lunch(_) { dialog.confirm returned true }
 
 // Only the dialog that asks for a lunch's name puts one on the tab.
 claim never uses tab_state.keep except [KeepDialog]
+
+// A till may mark thousands with a point, so no field may read an amount as a receipt's is read.
+claim never uses money.read_amount except [rows.read_price]
 
 type Shortcut = undo | redo
 
