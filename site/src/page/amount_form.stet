@@ -6,7 +6,7 @@ pub view AmountForm(label: Str, currency: Currency, button: Str = "Use", on.ente
   var is_wrong = false
 
   fn submit() {
-    amount = money.read_amount(@typed)
+    amount = money.read_typed(@typed)
     @is_wrong = amount is none
     if amount is some(cents) { on.enter(cents) }
   }

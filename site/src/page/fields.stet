@@ -10,7 +10,7 @@ pub view AmountField(label: Str, hint: Str, amount: Size?, fallback: Size, on.ch
   live shown = if amount is some(cents) { money.plain(cents) } else { "" }
 
   fn enter(text: Str) {
-    entered = money.read_amount(text)
+    entered = money.read_typed(text)
     if entered is none and not text.is_blank() {
       toasts.show("“{text}” isn't an amount, so nothing was changed.", kind: :error)
     } else {

@@ -58,8 +58,14 @@ pub fn without_symbols(text: Str) -> Text {
   rest
 }
 
-// Reads "12.50", "$12.5", "12,50 €", "1,250.00" or "12".
+// Reads an amount on a receipt, where "1.250" is a whole number.
 pub fn read_amount(text: Str) -> Cents? {
+  read_typed(text) else Cents.of((try read_units(without_symbols(text).trim())) * 100)
+}
+
+// Reads "12.50", "$12.5", "12,50 €", "1,250.00" or "12". "3.333" is as likely to be a third of ten
+// as to be thousands, so it's refused.
+pub fn read_typed(text: Str) -> Cents? {
   bare = without_symbols(text)
   digits = bare.trim()
   mark = digits.bytes.find_last_where(c => c is '.' | ',')
@@ -69,6 +75,7 @@ pub fn read_amount(text: Str) -> Cents? {
     return Cents.of(units * 100 + fraction)
   }
 
+  if digits.bytes.count(c => c == '.') == 1 and not digits.has(',') { return none }
   Cents.of((try read_units(digits)) * 100)
 }
 

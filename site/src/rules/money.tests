@@ -22,3 +22,21 @@ test "an amount reads back as it was written" (cents: Cents, currency: Currency)
 }
 
 test "no text makes the reader panic" (text: Text) { _ = read_amount(text) }
+
+type Whole = Int where 0 <= it <= 999
+
+test "three digits after the only point are thousands on a receipt, but can't be typed" (
+  units: Whole,
+  rest: Whole,
+  currency: Currency,
+) {
+  figure = "{units}.{rest.zero_pad(3)}"
+  for text in [figure, "{currency.symbol}{figure}", " {figure} {currency.symbol}"] {
+    expect read_typed(text) is none and read_amount(text) == (units * 1000 + rest) * 100
+    expect read_typed(text.replace(".", ",")) == read_amount(text)
+  }
+}
+
+test "an amount can be typed as the page writes it" (cents: Cents, currency: Currency) {
+  expect read_typed(plain(cents)) == cents and read_typed(currency.show(cents)) == cents
+}
