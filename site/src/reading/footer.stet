@@ -33,10 +33,10 @@ pub fn add_footer(edit receipt: Receipt, footer: [FooterRow]) {
 // Makes a figure the total, if the pending rows lead exactly to it. A tax among them may only be
 // saying how much is in the prices.
 fn lead_to(edit receipt: Receipt, edit pending: List<Extra>, figure: Cents) {
-  untaxed = pending.filter(extra => extra.kind != :tax)
-  if receipt.total() + added_by(pending) == figure {
+  (rise, untaxed) = (figure - receipt.total(), pending.filter(extra => extra.kind != :tax))
+  if added_by(pending) == rise {
     receipt.extras.extend(pending)
-  } else if not untaxed.is_empty() and receipt.total() + added_by(untaxed) == figure {
+  } else if not untaxed.is_empty() and added_by(untaxed) == rise {
     receipt.extras.extend(untaxed)
   } else {
     return
