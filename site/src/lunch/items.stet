@@ -391,7 +391,7 @@ fn PriceList.typed_for(self, part: PartToPrice) -> Cents? {
   // A price that's typed for one part never replaces another part's printed price.
   claim if part.has_printed_price and result is some(cents) {
     @answers.typed_prices.any(it => it.part.key == part.key and it.cents == cents)
-      or @times_listed(part.name) == 1
+      or (@answers.prices.get(part.name) == cents and @times_listed(part.name) == 1)
   }
 
   if @answers.typed_prices.last_where(it => it.is_for(part)) is some(typed) { return typed.cents }

@@ -129,16 +129,7 @@ fn people_in(chat: Chat, entries: [Entry], answers: Answers) -> List<Person> {
 // A trial pairing shows which options belong together. It leaves out the order of speaking and the
 // payer's answers, so that neither changes what's on an item, apart from which lines are one dish.
 fn wishes_for(receipt: Receipt, take requests: List<Request>, answers: Answers) -> Wishes {
-  only_dishes = Answers {
-    dishes: answers.dishes,
-    lines: answers.lines,
-    gone: answers.gone,
-    typed_prices: [],
-    speakers: none,
-    departed: Map(),
-    owners: Map(),
-  }
-
+  only_dishes = Answers { dishes: answers.dishes, lines: answers.lines, gone: answers.gone }
   basket = items.itemize(receipt, requests, only_dishes)
   helpings.note_toppings(edit requests, basket.items)
   by_name = requests.sorted_by(request => (request.speaker[..], request.dish[..]))

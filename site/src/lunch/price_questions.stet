@@ -236,7 +236,12 @@ pub fn about_price(lunch: Lunch, entry: Entry) -> Question? {
     ("free/{item.name}", choice("Nothing, it's free", :price(item.to_price(), 0)))
   }
 
-  which = if item.notes.is_empty() { "" } else { " It's printed with {item.notes.join(", ")}." }
+  which = if item.notes.is_empty() {
+    ""
+  } else {
+    " It's the {item.name} with {item.notes.join(", ")}."
+  }
+
   Question {
     id,
     topic: :price,

@@ -201,3 +201,14 @@ test "a price that an earlier version saved replaces a printed one only if it ca
   expect fries_in(session) == prices
   expect session.topics().has(:lost_answer) == is_lost
 }
+
+test "the question about a price says which of a name's parts it's about" {
+  session = Session {
+    said: "Ann: large fries\nBo: small fries",
+    printed: "COMBO 5.00\n  FRIES\n  LARGE\n  FRIES\n  SMALL",
+  }
+
+  expect session.questions().map(question => question.text) == [
+    "What does FRIES cost on its own? That decides how COMBO is divided. It's the FRIES with LARGE.",
+  ]
+}
