@@ -38,12 +38,13 @@ pub fn Decision.item(self) -> Key? {
   }
 }
 
-// Whether it can change whose any line is.
+// Whether it can give any line to another request.
 pub fn Decision.may_move_lines(self, answers: Answers) -> Bool {
   match self {
     :mark(target, mark) => mark == :unordered or answers.marks.get(target.item) == :unordered
     :settle(_) | :explain_gap(_) | :choose_payer(_) | :split_fees(_) | :record_repayment(_, _) =>
       false
+    :share(_, _) | :price(_, _) => false
     else => true
   }
 }

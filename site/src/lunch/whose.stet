@@ -36,8 +36,9 @@ pub fn note_owners(edit answers: Answers, lunch: Lunch, strayed: [Key]) {
   var owners = answers.owners.filter((key, _) => strayed.has(key) and answers.marks.has(key))
   for entry in lunch.entries {
     key = entry.item.key
-    if entry.eaters.is_empty() or strayed.has(key) { continue }
-    if answers.marks.get(key) is some(:missing | :substitute(_)) { owners[key] = entry.eaters }
+    eaters = answers.eaters.get(key) else entry.eaters
+    if eaters.is_empty() or strayed.has(key) { continue }
+    if answers.marks.get(key) is some(:missing | :substitute(_)) { owners[key] = eaters }
   }
 
   answers.owners = owners

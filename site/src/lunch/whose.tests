@@ -141,3 +141,12 @@ test "a tick that an earlier version lost is found again, and counts once" {
   session.choose("Cy")
   expect ["Bo", "Cy"].map(person => session.answers.repaid_by(person)) == [500, 500]
 }
+
+test "a marked line that the payer gives to someone else isn't asked about" {
+  var session = Session { said: "Ann: tea\nBo: pho", printed: "TEA 3.00\nPHO 9.00" }
+  session.mark_missing("Ann")
+  session.give_tea(["Bo"])
+  expect session.topics() == []
+  session.decide(:confirm("Ann/tea#1", "TEA#1"))
+  expect session.topics() == []
+}
