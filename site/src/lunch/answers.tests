@@ -1,96 +1,96 @@
-import ./lunch { Entry, owed }
-import ./questions { Session }
+import ./decisions { Decision, Target }
+import ./helpers {
+  choose, decide, line_named, line_where, mark_missing, nth_choice, owed, questions_of, topics_of,
+}
+import ./items { Item }
+import ./lunch { Entry }
+import ./saved { Saved }
 
-fn missing(session: Session) -> List<Text> {
-  session.lunch().entries.filter(entry => entry.mark == :missing).map(described)
+fn missing(saved: Saved) -> List<Text> {
+  saved.lunch().entries.filter(entry => entry.mark == :missing).map(described)
 }
 
 fn described(entry: Entry) -> Text {
   ([entry.item.name, "{entry.item.price}"] + entry.item.notes).join(" ")
 }
 
-fn Session.mark(edit self, line: Str) {
-  lunch = @lunch()
-  entry = lunch.entries.first_where(it => described(it) == line) else panic("{line} isn't there")
-  @decide(:mark(lunch.target(entry), :missing))
+fn line_reading(saved: Saved, description: Str) -> Target {
+  line_where(saved, entry => described(entry) == description)
 }
 
 test "a mark stays on its soup when a large one is pasted above it" {
-  var session = Session { said: "Ann: soup\nBo: large soup", printed: "SOUP 5.00" }
-  session.mark_missing("Ann")
-  session.printed = "SOUP 6.00\n  LARGE 2.00\nSOUP 5.00"
-  expect owed(session.lunch()) == ["Ann 0", "Bo 800", "refund 500"]
+  var saved = Saved { chat: "Ann: soup\nBo: large soup", receipt: "SOUP 5.00" }
+  mark_missing(edit saved, "Ann")
+  saved.receipt = "SOUP 6.00\n  LARGE 2.00\nSOUP 5.00"
+  expect owed(saved.lunch()) == ["Ann 0", "Bo 800", "refund 500"]
 }
 
 test "deals of one name and price are told apart by their parts' prices" {
-  var session = Session { said: "", printed: "COMBO 6.00\n  SOUP (4.00)\n  TEA (3.00)" }
-  session.mark("SOUP 400")
-  session.printed = "COMBO 6.00\n  SOUP (5.00)\n  TEA (3.00)\n{session.printed}"
-  expect missing(session) == ["SOUP 400"]
+  var saved = Saved { chat: "", receipt: "COMBO 6.00\n  SOUP (4.00)\n  TEA (3.00)" }
+  decide(edit saved, :mark(line_reading(saved, "SOUP 400"), :missing))
+  saved.receipt = "COMBO 6.00\n  SOUP (5.00)\n  TEA (3.00)\n{saved.receipt}"
+  expect missing(saved) == ["SOUP 400"]
 }
 
 test "a mark doesn't pass to another line when its own is taken out, or to a later one" {
-  var session = Session { said: "Ann: soup", printed: "SOUP 5.00\nSOUP 6.00" }
-  session.mark("SOUP 500")
-  session.printed = "SOUP 6.00"
-  expect missing(session) == []
-  session.decide(:split_fees(true))
-  session.printed = "SOUP 7.00\nSOUP 6.00"
-  expect missing(session) == []
+  var saved = Saved { chat: "Ann: soup", receipt: "SOUP 5.00\nSOUP 6.00" }
+  decide(edit saved, :mark(line_reading(saved, "SOUP 500"), :missing))
+  saved.receipt = "SOUP 6.00"
+  expect missing(saved) == []
+  decide(edit saved, :split_fees(true))
+  saved.receipt = "SOUP 7.00\nSOUP 6.00"
+  expect missing(saved) == []
 }
 
 test "a mark stays on its helping when the chat moves the options among a line's items" {
   printed = "3 BURGER 30.00\n  1 ADD BACON 2.00\n  1 ADD EGG 1.50"
-  var session = Session { said: "Bo: bacon burger\nCy: burger with egg\nDee: burger", printed }
-  session.mark_missing("Bo")
-  session.said = "Bo: bacon burger\nAl: burger with egg\nDee: burger"
-  expect owed(session.lunch()) == ["Bo 0", "Al 1150", "Dee 1000", "refund 1200"]
+  var saved = Saved { chat: "Bo: bacon burger\nCy: burger with egg\nDee: burger", receipt: printed }
+  mark_missing(edit saved, "Bo")
+  saved.chat = "Bo: bacon burger\nAl: burger with egg\nDee: burger"
+  expect owed(saved.lunch()) == ["Bo 0", "Al 1150", "Dee 1000", "refund 1200"]
 }
 
 test "the other answers stay on their lines too" {
-  var session = Session { said: "Ann: pho\nBo: fries", printed: "COMBO 12.00\nFLAN 4.00\nPHO 9.00" }
-  for label in ["Part of COMBO", "Everyone"] { session.choose(label) }
-  expect owed(session.lunch()) == ["Ann 1100", "Bo 1400", "refund 0"]
-  session.printed = "COMBO 20.00\nFLAN 1.00\n{session.printed}"
-  expect owed(session.lunch()) == ["Ann 3200", "Bo 1400", "refund 0"]
+  var saved = Saved { chat: "Ann: pho\nBo: fries", receipt: "COMBO 12.00\nFLAN 4.00\nPHO 9.00" }
+  for label in ["Part of COMBO", "Everyone"] { choose(edit saved, label) }
+  expect owed(saved.lunch()) == ["Ann 1100", "Bo 1400", "refund 0"]
+  saved.receipt = "COMBO 20.00\nFLAN 1.00\n{saved.receipt}"
+  expect owed(saved.lunch()) == ["Ann 3200", "Bo 1400", "refund 0"]
 }
 
 test "a mark stays on its line when a deal that was opened up is given another dish" {
-  var session = Session {
-    said: "Ann: burger\nBo: fries\nCy: burger",
-    printed: "BURGER COMBO 12.00",
-  }
+  var saved = Saved { chat: "Ann: burger\nBo: fries\nCy: burger", receipt: "BURGER COMBO 12.00" }
 
-  session.choose("Part of BURGER COMBO")
-  session.mark_missing("Ann")
-  session.choose("Part of BURGER COMBO")
-  expect missing(session) == ["BURGER 400"]
+  choose(edit saved, "Part of BURGER COMBO")
+  mark_missing(edit saved, "Ann")
+  choose(edit saved, "Part of BURGER COMBO")
+  expect missing(saved) == ["BURGER 400"]
 }
 
 test "the payer is told of a mark that has lost its line" {
-  var session = Session { said: "Ann: soup", printed: "SOUP 5.00" }
-  session.mark_missing("Ann")
-  expect session.topics() == []
+  var saved = Saved { chat: "Ann: soup", receipt: "SOUP 5.00" }
+  mark_missing(edit saved, "Ann")
+  expect topics_of(saved) == []
 
   // It's taken out, renamed, made into a deal, or hidden among other new soups.
-  session.printed = each("TEA 2.00", "SUOP 5.00", "SOUP DEAL 5.00\n  ROLL", "SOUP 6.00\nSOUP 7.00")
-  expect missing(session) == []
+  saved.receipt = each("TEA 2.00", "SUOP 5.00", "SOUP DEAL 5.00\n  ROLL", "SOUP 6.00\nSOUP 7.00")
+  expect missing(saved) == []
   for evenly in [true, false] {
-    expect session.questions()[0].text.starts_with("SOUP was marked as never arrived, but")
-    session.decide(:split_fees(evenly))
+    expect questions_of(saved)[0].text.starts_with("SOUP was marked as never arrived, but")
+    decide(edit saved, :split_fees(evenly))
   }
 
-  session.choose("Forget the old mark")
-  expect not session.topics().has(:lost_mark)
+  choose(edit saved, "Forget the old mark")
+  expect not topics_of(saved).has(:lost_mark)
 }
 
 test "the payer is told if a change to the chat takes away a marked main dish" {
-  var session = Session { said: "Ann: big mac\nBo: fries", printed: "BIG MAC MEAL 9.00\n  FRIES" }
-  session.mark_missing("Ann")
-  session.said = "Ann: hi\nBo: fries"
-  expect session.topics() == [:lost_mark]
-  session.said = "Bo: fries"
-  expect session.topics() == [:lost_name, :lost_mark]
+  var saved = Saved { chat: "Ann: big mac\nBo: fries", receipt: "BIG MAC MEAL 9.00\n  FRIES" }
+  mark_missing(edit saved, "Ann")
+  saved.chat = "Ann: hi\nBo: fries"
+  expect topics_of(saved) == [:lost_mark]
+  saved.chat = "Bo: fries"
+  expect topics_of(saved) == [:lost_name, :lost_mark]
 }
 
 type Pick = Int where 0 <= it <= 99
@@ -99,26 +99,21 @@ type Steps = List<Step> where it.size <= 12
 
 test "no answer to a question takes a mark off the receipt" (steps: Steps) {
   set_time_limit(120s)
-  var session = Session {
-    said: "Ann: burger\nBo: fries, soup\nCy: burger\nDee: burger, coke\nEd: soup",
-    printed: "BURGER COMBO 12.00\nSOUP 5.00\nSOUP 6.00\nDEAL -1.00",
+  var saved = Saved {
+    chat: "Ann: burger\nBo: fries, soup\nCy: burger\nDee: burger, coke\nEd: soup",
+    receipt: "BURGER COMBO 12.00\nSOUP 5.00\nSOUP 6.00\nDEAL -1.00",
   }
 
   for step in steps {
-    lunch = session.lunch()
+    lunch = saved.lunch()
     marked = lunch.entries.filter(entry => entry.mark == :missing).map(entry => entry.item)
     match step {
       :mark(pick) =>
-        session.decide(:mark(lunch.target(lunch.entries[pick % lunch.entries.size]), :missing))
-      :choose(pick) => {
-        choices = session.questions().flat_map(question => question.choices)
-        if choices.get(pick % max(1, choices.size))?.outcome is some(:decide(decision)) {
-          session.decide(decision)
-        }
-      }
+        decide(edit saved, :mark(lunch.target(lunch.entries[pick % lunch.entries.size]), :missing))
+      :choose(pick) => if nth_choice(saved, pick) is some(it) { decide(edit saved, it) }
     }
 
-    entries = session.lunch().entries
+    entries = saved.lunch().entries
     for item in marked {
       expect entries.any(
         it => it.mark == :missing
@@ -153,39 +148,39 @@ test "whatever is done to the other lines, a mark stays on its own" (
 ) {
   set_time_limit(120s)
   var rows = Set.of([others[0], marked, others[1]]).keys()
-  var session = Session { said: "Ann: soup", printed: rows.map(it => Text(it.text)).join("\n") }
-  session.mark(marked.soup)
+  var saved = Saved { chat: "Ann: soup", receipt: rows.map(it => Text(it.text)).join("\n") }
+  decide(edit saved, :mark(line_reading(saved, marked.soup), :missing))
   for change in edits {
     match change {
       :add(row, at) => if row != marked { rows.insert(at % (rows.size + 1), row) }
       :remove(at) => if rows[at % rows.size] != marked { _ = rows.remove(at % rows.size) }
       :move(one, other) => rows.swap(one % rows.size, other % rows.size)
-      :answer => session.decide(:split_fees(not session.answers.splits_fees_evenly))
-      :reword(is_first) => session.said = if is_first {
-        "Al: large soup\n{session.said}"
+      :answer => decide(edit saved, :split_fees(not saved.answers.splits_fees_evenly))
+      :reword(is_first) => saved.chat = if is_first {
+        "Al: large soup\n{saved.chat}"
       } else {
         "Bo: combo"
       }
     }
 
-    session.printed = rows.map(it => Text(it.text)).join("\n")
-    expect missing(session) == [marked.soup] and not session.topics().has(:lost_mark)
+    saved.receipt = rows.map(it => Text(it.text)).join("\n")
+    expect missing(saved) == [marked.soup] and not topics_of(saved).has(:lost_mark)
   }
 }
 
 test "a mark on the tea in Ann's deal stays hers when more of the chat is pasted" {
   combo = "COMBO 12.00\n  PHO (9.00)\n  TEA (3.00)\n"
-  var session = Session { said: "Ann: combo", printed: combo }
-  session.mark("TEA 300")
-  (session.said, session.printed) = ("Bo: combo\nAnn: combo", combo + combo)
-  expect owed(session.lunch()) == ["Bo 1200", "Ann 900", "refund 300"]
+  var saved = Saved { chat: "Ann: combo", receipt: combo }
+  decide(edit saved, :mark(line_reading(saved, "TEA 300"), :missing))
+  (saved.chat, saved.receipt) = ("Bo: combo\nAnn: combo", combo + combo)
+  expect owed(saved.lunch()) == ["Bo 1200", "Ann 900", "refund 300"]
 }
 
 test "a mark on Ann's soup stays hers when her order is reworded" {
-  var session = Session { said: "Ann: soup\nBo: soup", printed: "2 WONTON SOUP 10.00" }
-  session.mark_missing("Ann")
-  session.said += "\nAnn: make that a wonton soup"
-  expect owed(session.lunch()) == ["Ann 0", "Bo 500", "refund 500"]
+  var saved = Saved { chat: "Ann: soup\nBo: soup", receipt: "2 WONTON SOUP 10.00" }
+  mark_missing(edit saved, "Ann")
+  saved.chat += "\nAnn: make that a wonton soup"
+  expect owed(saved.lunch()) == ["Ann 0", "Bo 500", "refund 500"]
 }
 
 // Each guest has one of these, which they may ask for in either way.
@@ -205,19 +200,19 @@ test "however the chat is reordered or reworded, a mark stays with its person" (
 ) {
   set_time_limit(120s)
   var guests = List.filled_by(3, at => Guest { name: "Guest{at}", order: meal.wording })
-  var session = Session { said: chat_of(guests), printed: meal.printed.repeat(3) }
-  lunch = session.lunch()
+  var saved = Saved { chat: chat_of(guests), receipt: meal.printed.repeat(3) }
+  lunch = saved.lunch()
   lost = lunch.entries.filter(entry => entry.item.name == meal.lost)[victim]
-  session.decide(:mark(lunch.target(lost), :missing))
+  decide(edit saved, :mark(lunch.target(lost), :missing))
   for retelling in retellings {
     match retelling {
       :swap(one, other) => guests.swap(one, other)
       :reword(seat) => guests[seat].order = meal.rewording
-      :split_fees => session.decide(:split_fees(true))
+      :split_fees => decide(edit saved, :split_fees(true))
     }
 
-    session.said = chat_of(guests)
-    marked = session.lunch().entries.filter(entry => entry.mark == :missing)
+    saved.chat = chat_of(guests)
+    marked = saved.lunch().entries.filter(entry => entry.mark == :missing)
     expect marked.map(entry => entry.eaters) == [lost.eaters]
   }
 }
@@ -227,22 +222,20 @@ data Guest { name: Text, order: Text }
 fn chat_of(guests: [Guest]) -> Text { guests.map(it => "{it.name}: {it.order}").join("\n") }
 
 test "the payer is told when a line that they shared out is renamed" {
-  var session = Session { said: "Ann: wings\nBo: tea", printed: "WNGS 12.00\nTEA 3.00" }
-  lunch = session.lunch()
-  session.decide(:share(lunch.target(lunch.entries[0]), ["Ann", "Bo"]))
-  session.printed = "WINGS 12.00\nTEA 3.00"
-  expect session.questions().map(question => question.text) == [
+  var saved = Saved { chat: "Ann: wings\nBo: tea", receipt: "WNGS 12.00\nTEA 3.00" }
+  decide(edit saved, :share(line_named(saved, "WNGS"), ["Ann", "Bo"]))
+  saved.receipt = "WINGS 12.00\nTEA 3.00"
+  expect questions_of(saved).map(question => question.text) == [
     "You said that WNGS was for Ann and Bo, but that line has changed or gone. If it's still on the receipt, say so again.",
   ]
-  session.choose("Forget the old answer")
-  expect session.topics() == []
+  choose(edit saved, "Forget the old answer")
+  expect topics_of(saved) == []
 }
 
 type Answer = missing | unordered | substitute | share | reassign | price | offer
 
-fn Session.give(edit self, answer: Answer, entry: Entry) {
-  (target, item) = (@lunch().target(entry), entry.item)
-  @decide(match answer {
+fn Answer.about(self, target: Target, item: Item) -> Decision {
+  match self {
     :missing => :mark(target, :missing)
     :unordered => :mark(target, :unordered)
     :substitute => :mark(target, :substitute(100))
@@ -250,21 +243,21 @@ fn Session.give(edit self, answer: Answer, entry: Entry) {
     :reassign => :confirm("Cy/flan#1", item.key)
     :price => :price(item.to_price(), 250)
     :offer => :form_offer("DEAL#1", [item.key, "FLAN#1"])
-  })
+  }
 }
 
 test "mending a line's name changes no share without a new question" {
   (answer, (typo, name)) = (each(Answer.all), each(("WNGS", "WINGS"), ("FRIS", "FRIES")))
-  var session = Session {
-    said: "Ann: pho, wings\nBo: fries\nCy: flan",
-    printed: "COMBO 10.00\n  PHO (9.00)\n  FRIS (3.00)\nWNGS 8.00\nFLAN 4.00\nDEAL -1.00",
+  var saved = Saved {
+    chat: "Ann: pho, wings\nBo: fries\nCy: flan",
+    receipt: "COMBO 10.00\n  PHO (9.00)\n  FRIS (3.00)\nWNGS 8.00\nFLAN 4.00\nDEAL -1.00",
   }
 
-  session.choose("Yes")
-  entry = session.lunch().entries.first_where(it => it.item.name == typo) else panic("it's there")
-  session.give(answer, entry)
-  (shares, asked) = (owed(session.lunch()), session.questions().map(question => question.id))
-  session.printed = session.printed.replace(typo, name)
-  is_asked = session.questions().any(question => not asked.has(question.id))
-  expect is_asked or owed(session.lunch()) == shares
+  choose(edit saved, "Yes")
+  entry = saved.lunch().entries.first_where(it => it.item.name == typo) else panic("it's there")
+  decide(edit saved, answer.about(line_named(saved, typo), entry.item))
+  (shares, asked) = (owed(saved.lunch()), questions_of(saved).map(question => question.id))
+  saved.receipt = saved.receipt.replace(typo, name)
+  is_asked = questions_of(saved).any(question => not asked.has(question.id))
+  expect is_asked or owed(saved.lunch()) == shares
 }

@@ -1,5 +1,6 @@
 import ../rules/money { plain }
-import ./questions { Session }
+import ./helpers { decide }
+import ./saved { Saved }
 import ./statements { group_message, refund_request }
 
 const dishes = ["pho", "wrap", "salad", "curry", "soup", "fries", "coffee", "brownie"]
@@ -44,7 +45,7 @@ fn Meal.food(self) -> Int { @orders.sum(order => order.price()) }
 
 fn Meal.total(self) -> Int { @food() - @coupon + @tax + @tip + @fee.1 }
 
-fn Meal.session(self) -> Session {
+fn Meal.as_saved(self) -> Saved {
   var said = "", printed = ""
   for guest in 0..4 { said.add("Guest{guest}: hello\n") }
   for at, order in @orders {
@@ -60,16 +61,16 @@ fn Meal.session(self) -> Session {
   printed.add(
     "PROMO -{plain(@coupon)}\nTAX {plain(@tax)}\nTIP {plain(@tip)}\nTOTAL {plain(@total())}"
   )
-  var session = Session { said, printed }
-  session.decide(:split_fees(@is_even))
+  var saved = Saved { chat: said, receipt: printed }
+  decide(edit saved, :split_fees(@is_even))
   for at, helping in @orders.flat_map(order => order.helpings.list()) {
-    lunch = session.lunch()
+    lunch = saved.lunch()
     if helping.is_missing {
-      session.decide(:mark(lunch.target(lunch.entries[at]), :missing))
+      decide(edit saved, :mark(lunch.target(lunch.entries[at]), :missing))
     }
   }
 
-  session
+  saved
 }
 
 // What each guest owes by the README's rules, with no rounding.
@@ -102,7 +103,7 @@ fn amounts_in(text: Str) -> List<Int> {
 
 test "from the paste to the message, each share is what a plain model gives" (meal: Meal) {
   set_time_limit(120s)
-  lunch = meal.session().lunch()
+  lunch = meal.as_saved().lunch()
   cards = cards_of(lunch)
   expect cards.map(card => card.person) == ["Guest0", "Guest1", "Guest2", "Guest3"]
   for guest, exact in meal.exact_shares() {

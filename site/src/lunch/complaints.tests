@@ -1,31 +1,31 @@
-import ./lunch { owed }
-import ./questions { Session }
+import ./helpers { choose, labels_of, owed, topics_of }
+import ./saved { Saved }
 
-fn ann_writes(complaint: Str) -> Session {
-  Session {
-    said: "Ann: pho and a tea\nBo: wonton soup\nCy: wonton soup\nAnn: {complaint}",
-    printed: "PHO 12.00\nTEA 3.00\n2 WONTON SP 13.00\nTOTAL 28.00",
+fn ann_writes(complaint: Str) -> Saved {
+  Saved {
+    chat: "Ann: pho and a tea\nBo: wonton soup\nCy: wonton soup\nAnn: {complaint}",
+    receipt: "PHO 12.00\nTEA 3.00\n2 WONTON SP 13.00\nTOTAL 28.00",
   }
 }
 
-fn offered(session: Session) -> List<Text> {
-  session.labels().filter_map(label => Text(try label.strip_suffix(" never arrived")))
+fn offered(saved: Saved) -> List<Text> {
+  labels_of(saved).filter_map(label => Text(try label.strip_suffix(" never arrived")))
 }
 
 test "a complaint about someone else's soup offers that soup" {
   expect offered(ann_writes("Cy's soup is missing")) == ["Cy's WONTON SP"]
   expect offered(ann_writes("the soup never came")) == ["Bo's WONTON SP", "Cy's WONTON SP"]
   for complaint in ["Cy's soup is missing", "the soup never came"] {
-    var session = ann_writes(complaint)
-    session.choose("Cy's WONTON SP never arrived")
-    expect owed(session.lunch()) == ["Ann 1500", "Bo 650", "Cy 0", "refund 650"]
-    expect session.topics() == []
+    var saved = ann_writes(complaint)
+    choose(edit saved, "Cy's WONTON SP never arrived")
+    expect owed(saved.lunch()) == ["Ann 1500", "Bo 650", "Cy 0", "refund 650"]
+    expect topics_of(saved) == []
   }
 }
 
-fn at_a_bigger_lunch(complaint: Str) -> Session {
-  Session {
-    said: """
+fn at_a_bigger_lunch(complaint: Str) -> Saved {
+  Saved {
+    chat: """
       Ann: chicken pho, a tea, and a coke for Bo
       Bo: wonton soup and a tea
       Cy: wonton soup, a tea and a lemonade
@@ -34,7 +34,7 @@ fn at_a_bigger_lunch(complaint: Str) -> Session {
       Dee Wu: the burger combo
       Ann: {complaint}
       """,
-    printed: """
+    receipt: """
       CHKN PHO 12.00
       3 TEA 9.00
       COKE 2.00
@@ -78,9 +78,9 @@ test offered_for {
 }
 
 test "one mark answers for every soup, but not for another dish that was named" {
-  var session = at_a_bigger_lunch("a soup and the salad are missing")
-  session.choose("Cy's WONTON SP never arrived")
-  expect offered(session) == ["Tom's CHKN SALAD"]
+  var saved = at_a_bigger_lunch("a soup and the salad are missing")
+  choose(edit saved, "Cy's WONTON SP never arrived")
+  expect offered(saved) == ["Tom's CHKN SALAD"]
 }
 
 type Food = pho | soup | tea | flan
@@ -105,7 +105,7 @@ test "a complaint offers just the lines that it's about, whoever makes it" (
     ("the {lost} for {name} didn't come", true),
     ("no sign of the {lost}", false),
   ] {
-    var session = Session { said: "{said}\n{names[speaker]}: {complaint}", printed }
+    var saved = Saved { chat: "{said}\n{names[speaker]}: {complaint}", receipt: printed }
     whose = havers.filter(at => if is_named {
       at == victim
     } else {
@@ -113,15 +113,15 @@ test "a complaint offers just the lines that it's about, whoever makes it" (
     })
 
     expected = whose.map(at => if at == speaker { copy lost } else { "{names[at]}'s {lost}" })
-    expect (complaint, offered(session)) == (complaint, expected)
-    session.choose("{expected[0]} never arrived")
-    expect session.topics() == [] and session.lunch().ledger.refund().total() == 500
+    expect (complaint, offered(saved)) == (complaint, expected)
+    choose(edit saved, "{expected[0]} never arrived")
+    expect topics_of(saved) == [] and saved.lunch().ledger.refund().total() == 500
   }
 }
 
 test "a complaint in other words isn't taken for another order" {
-  session = ann_writes("my tea hasn't arrived")
-  expect session.topics() == [:complaint] and offered(session) == ["TEA"]
+  saved = ann_writes("my tea hasn't arrived")
+  expect topics_of(saved) == [:complaint] and offered(saved) == ["TEA"]
 }
 
 test "each plain way to say that a dish didn't come is a complaint" {
@@ -147,8 +147,8 @@ test "each plain way to say that a dish didn't come is a complaint" {
 
   ways.extend(["never", "haven't", "have not"].map(havent => "I {havent} received my tea"))
   for way in ways {
-    session = ann_writes(way)
-    expect (way, session.labels()) == (way, ["TEA never arrived", "It turned up"])
+    saved = ann_writes(way)
+    expect (way, labels_of(saved)) == (way, ["TEA never arrived", "It turned up"])
   }
 }
 
@@ -161,6 +161,6 @@ test "a late order isn't a complaint" {
     "Bo isn't here, but wants a tea",
     "a tea, and put napkins in the bag",
   ] {
-    expect (message, ann_writes(message).topics().has(:complaint)) == (message, false)
+    expect (message, topics_of(ann_writes(message)).has(:complaint)) == (message, false)
   }
 }

@@ -1,6 +1,7 @@
 import ./cards { cards_of }
 import ./diagram
-import ./questions { Session }
+import ./helpers { decide, nth_choice, topics_of }
+import ./saved { Saved }
 import ./statements
 
 type Pick = Int where 0 <= it <= 999
@@ -38,15 +39,12 @@ type Event =
 
 fn one_of(texts: [Str], pick: Pick) -> Text { texts[pick % texts.size] }
 
-fn decision_for(event: Event, session: Session) -> Decision? {
-  lunch = session.lunch()
+fn decision_for(event: Event, saved: Saved) -> Decision? {
+  lunch = saved.lunch()
   if lunch.entries.is_empty() { return none }
   targets = lunch.entries.map(entry => lunch.target(entry))
   match event {
-    :choose(pick) => {
-      choices = session.questions().flat_map(question => question.choices)
-      if choices.get(pick % max(1, choices.size))?.outcome is some(:decide(it)) { it } else { none }
-    }
+    :choose(pick) => nth_choice(saved, pick)
     :mark(pick, mark) => :mark(targets[pick % targets.size], mark)
     :share(pick, count) => :share(
       targets[pick % targets.size],
@@ -75,36 +73,36 @@ test "after any pastes and answers, the page can draw every line, and no mark is
   events: [Event; 30],
 ) {
   set_time_limit(120s)
-  var session = Session { said: "", printed: "" }, rows = List<Text>()
+  var saved = Saved { chat: "", receipt: "" }, rows = List<Text>()
   for event in events {
     match event {
-      :say(who, first, second) => session.said.add(
+      :say(who, first, second) => saved.chat.add(
         "{one_of(openings, who)}{one_of(phrases, first)}, {one_of(phrases, second)}\n"
       )
       :print(name, amount, place) =>
         rows.insert(place % (rows.size + 1), "{one_of(names, name)} {one_of(amounts, amount)}")
       :erase(pick) => if rows.size > 3 { _ = rows.remove(pick % rows.size) }
-      else => if decision_for(event, session) is some(decision) {
-        before = session.lunch().entries.map(entry => entry.item)
-        session.decide(decision)
+      else => if decision_for(event, saved) is some(decision) {
+        before = saved.lunch().entries.map(entry => entry.item)
+        decide(edit saved, decision)
 
         // An answer changes no line's key, unless it opens up a deal or regroups one.
-        after = session.lunch().entries.map(entry => entry.item)
+        after = saved.lunch().entries.map(entry => entry.item)
         expect decision is :add_part(_, _, _) | :call_one_dish(_, _)
           or after.map(it => it.key) == before.map(it => it.key)
       }
     }
 
-    session.printed = rows.join("\n")
-    lunch = session.lunch()
+    saved.receipt = rows.join("\n")
+    lunch = saved.lunch()
     keys = lunch.entries.map(entry => entry.item.key)
       + lunch.deals.map(deal => deal.key)
       + Set.of(lunch.entries.filter_map(entry => entry.item.dish_line)).keys()
     expect Set.of(keys).size == keys.size and Set.of(keys) == Set.of(lunch.lines.keys())
     expect diagram.lay_out(lunch).threads.size == lunch.entries.count(it => it.pair is not none)
-    expect session.answers.marks.count((_, mark) => mark == :missing)
+    expect saved.answers.marks.count((_, mark) => mark == :missing)
       == lunch.entries.count(entry => entry.mark == :missing)
-        + session.topics().count(it => it == :lost_mark)
+        + topics_of(saved).count(it => it == :lost_mark)
     _ = (cards_of(lunch), statements.refund_request(lunch), statements.group_message(lunch))
   }
 }

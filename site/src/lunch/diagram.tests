@@ -1,4 +1,4 @@
-import ./lunch { lunch_of }
+import ./helpers { lunch_of }
 
 test "each thread joins a request's row to its item's row" {
   lunch = lunch_of(

@@ -1,7 +1,8 @@
 import ../rules/money
-import ./helpings { Turn, shares_with_no_questions }
-import ./lunch { owed }
-import ./questions { Session }
+import ./helpers {
+  Turn, choose, mark_missing, owed, questions_of, shares_with_no_questions, topics_of,
+}
+import ./saved { Saved }
 
 const two_burgers = "2 BURGER 20.00\n  1 ADD BACON 2.00\nTOTAL 22.00"
 
@@ -11,9 +12,9 @@ test "one bacon on two burgers is paid for by whoever asked for it" {
 }
 
 test "a missing burger is claimed with its bacon" {
-  var session = Session { said: "Bo: burger\nAnn: burger with bacon", printed: two_burgers }
-  session.mark_missing("Ann")
-  expect owed(session.lunch()) == ["Bo 1000", "Ann 0", "refund 1200"] and session.topics() == []
+  var saved = Saved { chat: "Bo: burger\nAnn: burger with bacon", receipt: two_burgers }
+  mark_missing(edit saved, "Ann")
+  expect owed(saved.lunch()) == ["Bo 1000", "Ann 0", "refund 1200"] and topics_of(saved) == []
 }
 
 test "an option with no count, or with its line's, is on all of the items" {
@@ -45,9 +46,9 @@ test "an extra that's printed twice goes to both who asked, or twice to the one 
 }
 
 test "an extra that nobody asked for is asked about" {
-  var session = Session { said: "Bo: burger\nAnn: burger", printed: two_burgers }
-  session.choose("Ann had the $12.00 one")
-  expect owed(session.lunch()) == ["Bo 1000", "Ann 1200", "refund 0"] and session.topics() == []
+  var saved = Saved { chat: "Bo: burger\nAnn: burger", receipt: two_burgers }
+  choose(edit saved, "Ann had the $12.00 one")
+  expect owed(saved.lunch()) == ["Bo 1000", "Ann 1200", "refund 0"] and topics_of(saved) == []
 }
 
 test "the filling that's left goes to whoever named none" {
@@ -65,13 +66,13 @@ test "a markdown comes off the dishes before their extras" {
 }
 
 test "a deal that's opened up keeps its extra, on its main dish" {
-  var session = Session {
-    said: "Ann: burger\nBo: burger with bacon\nCy: fries",
-    printed: "2 BURGER COMBO 20.00\n  1 ADD BACON 2.00",
+  var saved = Saved {
+    chat: "Ann: burger\nBo: burger with bacon\nCy: fries",
+    receipt: "2 BURGER COMBO 20.00\n  1 ADD BACON 2.00",
   }
 
-  session.choose("Part of BURGER COMBO")
-  expect owed(session.lunch()) == ["Ann 1000", "Bo 700", "Cy 500", "refund 0"]
+  choose(edit saved, "Part of BURGER COMBO")
+  expect owed(saved.lunch()) == ["Ann 1000", "Bo 700", "Cy 500", "refund 0"]
 }
 
 table Topping | cents: Size {
@@ -119,8 +120,8 @@ test "everyone pays for just their own toppings" (burgers: Burgers, layout: Layo
     all.size,
     at => "Guest{at} {1000 + all[at].chosen().sum(it => Int(it.cents))}",
   )
-  session = Session { said: messages_for(all).join("\n"), printed: line_for(all, layout) }
-  expect owed(session.lunch()).sorted() == due + ["refund 0"] and session.topics() == []
+  saved = Saved { chat: messages_for(all).join("\n"), receipt: line_for(all, layout) }
+  expect owed(saved.lunch()).sorted() == due + ["refund 0"] and topics_of(saved) == []
 }
 
 test "whatever toppings were rung up, who spoke first changes no share unasked" (
@@ -129,10 +130,10 @@ test "whatever toppings were rung up, who spoke first changes no share unasked" 
 ) {
   said = messages_for(asked)
   printed = line_for(rung_up[..2], :plain) + line_for(rung_up[2..], :plain)
-  session = Session { said: said.join("\n"), printed }
-  if not session.questions().is_empty() { return }
+  saved = Saved { chat: said.join("\n"), receipt: printed }
+  if not questions_of(saved).is_empty() { return }
   expect shares_with_no_questions(said.reversed().join("\n"), printed)
-    == owed(session.lunch()).sorted()
+    == owed(saved.lunch()).sorted()
 }
 
 test "two people who each ask for a deal on one line get one each" {
@@ -153,14 +154,14 @@ test "however many ask for a deal on one line, each pays for one" {
 }
 
 test "an extra that's printed straight under a deal is paid for with its main dish" {
-  var session = Session {
-    said: "Ann: pho with extra beef\nBo: tea",
-    printed: "COMBO 9.00\n  EXTRA BEEF 3.00\n  PHO (9.00)\n  TEA (2.00)",
+  var saved = Saved {
+    chat: "Ann: pho with extra beef\nBo: tea",
+    receipt: "COMBO 9.00\n  EXTRA BEEF 3.00\n  PHO (9.00)\n  TEA (2.00)",
   }
 
-  expect owed(session.lunch()) == ["Ann 1029", "Bo 171", "refund 0"]
-  session.mark_missing("Ann")
-  expect owed(session.lunch()) == ["Ann 0", "Bo 171", "refund 1029"]
+  expect owed(saved.lunch()) == ["Ann 1029", "Bo 171", "refund 0"]
+  mark_missing(edit saved, "Ann")
+  expect owed(saved.lunch()) == ["Ann 0", "Bo 171", "refund 1029"]
 }
 
 test "a deal that costs just what its parts do has no odd cent claimed back" {
@@ -182,8 +183,8 @@ test "a dish in a deal is priced at all that's printed for it, wherever its extr
   burgers = "  {deals} BURGER ({money.plain(for_burgers)})\n"
   bacon = "  {if is_counted { "1 " } else { "" }}ADD BACON {money.plain(for_bacon)}\n"
   rows = if spot == :under_the_deal { bacon + burgers } else { burgers + bacon }
-  session = Session { said: "", printed: "{deals} COMBO 1.00\n{rows}  {deals} TEA (3.00)" }
-  items = session.lunch().entries.map(entry => entry.item)
+  saved = Saved { chat: "", receipt: "{deals} COMBO 1.00\n{rows}  {deals} TEA (3.00)" }
+  items = saved.lunch().entries.map(entry => entry.item)
   expect items.filter(it => it.name == "BURGER").sum(it => Int(it.price)) == for_burgers + for_bacon
   expect items.filter(it => it.name == "TEA").sum(it => Int(it.price)) == 300
 }

@@ -1,12 +1,9 @@
 import ../rules/money
-import ./lunch { owed }
-import ./questions { Session }
-
-pub fn shares_with_no_questions(said: Str, printed: Str) -> List<Text> {
-  session = Session { said, printed }
-  expect session.questions().map(question => question.text) == []
-  owed(session.lunch()).sorted()
+import ./helpers {
+  Turn, choose, decide, labels_of, mark_missing, owed, questions_of, shares_with_no_questions,
+  topics_of,
 }
+import ./saved { Saved }
 
 test "the shrimp goes to whoever asked for it, in every order of speaking" {
   said = ["Ann: pad thai with shrimp", "Bo: pad thai with tofu", "Cy: chicken pad thai"]
@@ -54,18 +51,18 @@ test "an option may follow its dish after a comma or an and" {
 test "a topping on someone's other dish, or with a line of its own, isn't an option" {
   burgers = "BURGER 9.00\n  ADD EGG 2.00\nBURGER 9.00"
   for (order, line) in [("a salad with egg", "SALAD 5.00"), ("an egg", "EGG 1.00")] {
-    session = Session { said: "Ann: burger and {order}\nBo: burger", printed: "{burgers}\n{line}" }
-    expect session.topics() == [:helping]
+    saved = Saved { chat: "Ann: burger and {order}\nBo: burger", receipt: "{burgers}\n{line}" }
+    expect topics_of(saved) == [:helping]
   }
 }
 
-fn two_soups() -> Session {
-  Session { said: "Ann: soup\nBo: soup", printed: "SOUP 5.00\nSOUP 8.00\nTOTAL 13.00" }
+fn two_soups() -> Saved {
+  Saved { chat: "Ann: soup\nBo: soup", receipt: "SOUP 5.00\nSOUP 8.00\nTOTAL 13.00" }
 }
 
 test "two prices that the chat can't tell apart go in order, and are asked about" {
   expect owed(two_soups().lunch()) == ["Ann 500", "Bo 800", "refund 0"]
-  expect two_soups().questions().size == 1
+  expect questions_of(two_soups()).size == 1
 }
 
 test "either answer settles two soups" {
@@ -73,9 +70,9 @@ test "either answer settles two soups" {
     ("Ann had the $8.00 one", ["Ann 800", "Bo 500", "refund 0"]),
     ("Bo had the $8.00 one", ["Ann 500", "Bo 800", "refund 0"]),
   ] {
-    var session = two_soups()
-    session.choose(label)
-    expect owed(session.lunch()) == shares.map(it => Text(it)) and session.topics() == []
+    var saved = two_soups()
+    choose(edit saved, label)
+    expect owed(saved.lunch()) == shares.map(it => Text(it)) and topics_of(saved) == []
   }
 }
 
@@ -87,73 +84,68 @@ test "nothing is asked about one price, an odd cent, an estimate or one person's
     ("Ann: 2 soups\nBo: tea", "SOUP 5.00\nSOUP 8.00\nTEA 3.00"),
     ("Ann: soup\nBo: a soup for Ann", "SOUP 5.00\nSOUP 8.00"),
   ] {
-    expect (printed, Session { said, printed }.topics().size) == (printed, 0)
+    expect (printed, topics_of(Saved { chat: said, receipt: printed }).size) == (printed, 0)
   }
 }
 
 test "only those whom the chat leaves in doubt are offered" {
-  session = Session {
-    said: "Ann: shrimp pad thai\nBo: tofu pad thai\nCy: pad thai with shrimp",
-    printed: "PAD THAI 13.00\nPAD THAI 13.00\n  + TOFU 1.00\nPAD THAI 13.00\n  + SHRIMP 4.00",
+  saved = Saved {
+    chat: "Ann: shrimp pad thai\nBo: tofu pad thai\nCy: pad thai with shrimp",
+    receipt: "PAD THAI 13.00\nPAD THAI 13.00\n  + TOFU 1.00\nPAD THAI 13.00\n  + SHRIMP 4.00",
   }
 
-  expect session.labels() == ["Ann had the $17.00 one", "Cy had the $17.00 one"]
+  expect labels_of(saved) == ["Ann had the $17.00 one", "Cy had the $17.00 one"]
 }
 
 test "marking a soup doesn't settle who had which, and the answer keeps the mark" {
-  var session = two_soups()
-  session.said += "\nAnn: my soup never came"
-  session.choose("SOUP never arrived")
-  expect session.topics() == [:helping]
-  expect session.questions()[0].text.contains("$5.00 (never arrived) or $8.00")
-  session.choose("Bo had the $8.00 one")
-  expect owed(session.lunch()) == ["Ann 0", "Bo 800", "refund 500"] and session.topics() == []
+  var saved = two_soups()
+  saved.chat += "\nAnn: my soup never came"
+  choose(edit saved, "SOUP never arrived")
+  expect topics_of(saved) == [:helping]
+  expect questions_of(saved)[0].text.contains("$5.00 (never arrived) or $8.00")
+  choose(edit saved, "Bo had the $8.00 one")
+  expect owed(saved.lunch()) == ["Ann 0", "Bo 800", "refund 500"] and topics_of(saved) == []
 }
 
 test "which line was shared is asked before who shared it" {
-  var session = Session {
-    said: "Ann: wings to share\nBo: wings",
-    printed: "WINGS 6.00\nWINGS 12.00",
-  }
+  var saved = Saved { chat: "Ann: wings to share\nBo: wings", receipt: "WINGS 6.00\nWINGS 12.00" }
 
-  expect session.topics() == [:helping]
-  for label in ["Ann had the $12.00 one", "Everyone"] { session.choose(label) }
-  expect owed(session.lunch()) == ["Ann 600", "Bo 1200", "refund 0"] and session.topics() == []
+  expect topics_of(saved) == [:helping]
+  for label in ["Ann had the $12.00 one", "Everyone"] { choose(edit saved, label) }
+  expect owed(saved.lunch()) == ["Ann 600", "Bo 1200", "refund 0"] and topics_of(saved) == []
 }
 
 test "two deals of one name and different prices are asked about" {
   printed = "COMBO A 12.00\n  PHO\n  TEA\nCOMBO A 15.00\n  PHO\n  TEA"
-  var session = Session { said: "Ann: combo A\nBo: combo A", printed }
-  session.choose("Ann had the $15.00 one")
-  expect owed(session.lunch()) == ["Ann 1500", "Bo 1200", "refund 0"] and session.topics() == []
-  expect Session { said: "Ann: pho, tea\nBo: pho, tea", printed }.topics() == [:helping, :helping]
+  var saved = Saved { chat: "Ann: combo A\nBo: combo A", receipt: printed }
+  choose(edit saved, "Ann had the $15.00 one")
+  expect owed(saved.lunch()) == ["Ann 1500", "Bo 1200", "refund 0"] and topics_of(saved) == []
+  expect topics_of(Saved { chat: "Ann: pho, tea\nBo: pho, tea", receipt: printed })
+    == [:helping, :helping]
 }
 
 test "a quantity after the name makes that many items" {
   line = each("SOUP 2 @ 6.50 13.00", "SOUP 2 x 6.50 13.00", "SOUP 2 6.50 13.00", "SOUP × 2 13.00")
-  var session = Session {
-    said: "Ann: soup\nBo: soup\nCy: tea",
-    printed: "{line}\nTEA 3.00\nTAX 1.60\nTOTAL 17.60",
+  var saved = Saved {
+    chat: "Ann: soup\nBo: soup\nCy: tea",
+    receipt: "{line}\nTEA 3.00\nTAX 1.60\nTOTAL 17.60",
   }
 
-  expect session.lunch().entries.map(entry => entry.item.name) == ["SOUP", "SOUP", "TEA"]
-  expect owed(session.lunch()) == ["Ann 715", "Bo 715", "Cy 330", "refund 0"]
-  expect session.topics() == []
-  session.mark_missing("Bo")
-  expect owed(session.lunch()) == ["Ann 715", "Bo 0", "Cy 330", "refund 715"]
+  expect saved.lunch().entries.map(entry => entry.item.name) == ["SOUP", "SOUP", "TEA"]
+  expect owed(saved.lunch()) == ["Ann 715", "Bo 715", "Cy 330", "refund 0"]
+  expect topics_of(saved) == []
+  mark_missing(edit saved, "Bo")
+  expect owed(saved.lunch()) == ["Ann 715", "Bo 0", "Cy 330", "refund 715"]
 }
 
 test "a bare number after the name is part of it" {
-  lunch = Session {
-    said: "Ann: combo 2\nBo: tea",
-    printed: "COMBO 2 12.00\nTEA 3.00\nTOTAL 15.00",
-  }.lunch()
+  lunch =
+    Saved { chat: "Ann: combo 2\nBo: tea", receipt: "COMBO 2 12.00\nTEA 3.00\nTOTAL 15.00" }.lunch()
 
   expect lunch.entries.map(entry => entry.item.name) == ["COMBO 2", "TEA"]
   expect owed(lunch) == ["Ann 1200", "Bo 300", "refund 0"]
 }
 
-pub type Turn = Int where 0 <= it <= 9
 type Phrasing = before | with_ | brackets | refusing | commas
 
 table Filling | cents: Size {
@@ -213,11 +205,11 @@ test "no share depends on who spoke first, unless the page asks" (mixups: Mixups
   seats = List.filled_by(mixups.size, at => at)
   said = seats.map(at => "Guest{at}: {mixups[at].diner.order.spoken(mixups[at].diner.phrasing)}")
   printed = mixups.map(it => it.rung_up.printed(if it.is_dearer { 1300 } else { 1000 })).join("")
-  session = Session { said: said.join("\n"), printed }
-  if not session.questions().is_empty() { return }
+  saved = Saved { chat: said.join("\n"), receipt: printed }
+  if not questions_of(saved).is_empty() { return }
   for order in [seats.reversed(), seats.sorted_by(at => mixups[at].diner.speaks)] {
     expect shares_with_no_questions(order.map(at => said[at]).join("\n"), printed)
-      == owed(session.lunch()).sorted()
+      == owed(saved.lunch()).sorted()
   }
 }
 
@@ -226,35 +218,35 @@ type Soups = List<(Dollars, Turn)> where it.size <= 6
 
 test "a payer who answers truly gets everyone's true share" (soups: Soups) {
   seats = List.filled_by(soups.size, at => at)
-  var session = Session {
-    said: seats.sorted_by(at => soups[at].1).map(at => "Guest{at}: soup").join("\n"),
-    printed: soups.map(soup => "SOUP {soup.0}.00").join("\n"),
+  var saved = Saved {
+    chat: seats.sorted_by(at => soups[at].1).map(at => "Guest{at}: soup").join("\n"),
+    receipt: soups.map(soup => "SOUP {soup.0}.00").join("\n"),
   }
 
   truths = seats.map(at => "Guest{at} had the ${soups[at].0}.00 one")
   for _ in seats {
-    session.choose(session.labels().first_where(it => truths.has(it)) else break)
+    choose(edit saved, labels_of(saved).first_where(it => truths.has(it)) else break)
   }
 
-  expect session.topics() == []
+  expect topics_of(saved) == []
   for at in seats {
-    expect session.lunch().ledger.share_of("Guest{at}").total() == soups[at].0 * 100
+    expect saved.lunch().ledger.share_of("Guest{at}").total() == soups[at].0 * 100
   }
 }
 
 test "the page asks who had the dearer line, even if it has another word in its name" {
-  var session = Session { said: "Ann: coke\nBo: coke", printed: "COKE 2.00\nLG COKE 3.50" }
-  expect session.questions().map(question => question.text) == [
+  var saved = Saved { chat: "Ann: coke\nBo: coke", receipt: "COKE 2.00\nLG COKE 3.50" }
+  expect questions_of(saved).map(question => question.text) == [
     "The chat doesn't say who had which COKE: $2.00 or $3.50 (LG COKE). Who had the one at $3.50 (LG COKE)?",
   ]
-  session.choose("Ann had the $3.50 one")
-  expect owed(session.lunch()) == ["Ann 350", "Bo 200", "refund 0"] and session.topics() == []
+  choose(edit saved, "Ann had the $3.50 one")
+  expect owed(saved.lunch()) == ["Ann 350", "Bo 200", "refund 0"] and topics_of(saved) == []
 }
 
 test "marking one of two phos doesn't settle whose it was" {
-  var session = Session { said: "Ann: pho\nBo: pho", printed: "PHO TAI 8.00\nPHO GA 9.00" }
-  session.mark_missing("Ann")
-  expect session.topics() == [:helping]
+  var saved = Saved { chat: "Ann: pho\nBo: pho", receipt: "PHO TAI 8.00\nPHO GA 9.00" }
+  mark_missing(edit saved, "Ann")
+  expect topics_of(saved) == [:helping]
 }
 
 type Wording = Int where 0 <= it <= 3
@@ -270,35 +262,35 @@ test "whatever the lines are called, who spoke first changes no share unasked" (
   said = List.filled_by(served.size, at => "Guest{at}: {wordings[served[at].asked]}")
   parts = if is_deal { "  PHO\n  TEA\n" } else { "" }
   printed = served.map(it => "1 {wordings[it.billed]} {it.dollars}.00\n{parts}").join("")
-  session = Session { said: said.join("\n"), printed }
-  if not session.questions().is_empty() { return }
+  saved = Saved { chat: said.join("\n"), receipt: printed }
+  if not questions_of(saved).is_empty() { return }
   for order in [said.reversed(), said[1..] + said[..1]] {
-    other = Session { said: order.join("\n"), printed }
-    expect owed(other.lunch()).sorted() == owed(session.lunch()).sorted()
+    other = Saved { chat: order.join("\n"), receipt: printed }
+    expect owed(other.lunch()).sorted() == owed(saved.lunch()).sorted()
   }
 }
 
 test "the page asks who had the only soup, and then it's the other request that has no line" {
-  var session = Session {
-    said: "Ann: soup\nBo: soup\nCy: pho",
-    printed: "PHO 12.00\nSOUP 6.00\nTOTAL 18.00",
+  var saved = Saved {
+    chat: "Ann: soup\nBo: soup\nCy: pho",
+    receipt: "PHO 12.00\nSOUP 6.00\nTOTAL 18.00",
   }
 
-  expect owed(session.lunch()) == ["Ann 600", "Bo 0", "Cy 1200", "refund 0"]
-  expect session.labels() == ["Ann had SOUP", "Bo had SOUP", "Never charged"]
-  session.choose("Bo had SOUP")
-  expect owed(session.lunch()) == ["Ann 0", "Bo 600", "Cy 1200", "refund 0"]
-  expect session.questions().map(it => it.text) == ["Ann asked for “soup”, but no line matches it."]
+  expect owed(saved.lunch()) == ["Ann 600", "Bo 0", "Cy 1200", "refund 0"]
+  expect labels_of(saved) == ["Ann had SOUP", "Bo had SOUP", "Never charged"]
+  choose(edit saved, "Bo had SOUP")
+  expect owed(saved.lunch()) == ["Ann 0", "Bo 600", "Cy 1200", "refund 0"]
+  expect questions_of(saved).map(it => it.text) == ["Ann asked for “soup”, but no line matches it."]
 }
 
 test "someone who only asked about the soup needn't pay for it" {
-  var session = Session {
-    said: "Ann: is the soup good?\nBo: soup\nAnn: pho",
-    printed: "PHO 12.00\nSOUP 6.00\nTOTAL 18.00",
+  var saved = Saved {
+    chat: "Ann: is the soup good?\nBo: soup\nAnn: pho",
+    receipt: "PHO 12.00\nSOUP 6.00\nTOTAL 18.00",
   }
 
-  session.choose("Bo had SOUP")
-  expect owed(session.lunch()) == ["Ann 1200", "Bo 600", "refund 0"]
+  choose(edit saved, "Bo had SOUP")
+  expect owed(saved.lunch()) == ["Ann 1200", "Bo 600", "refund 0"]
 }
 
 // Each guest asks for some helpings, of which the receipt has only those that they `had`.
@@ -328,37 +320,35 @@ test "however few the helpings, a payer who answers truly gets everyone's true s
     }
   }
 
-  var session = Session {
-    said: (if is_reversed { said.reversed() } else { said }).join("\n"),
-    printed,
+  var saved = Saved {
+    chat: (if is_reversed { said.reversed() } else { said }).join("\n"),
+    receipt: printed,
   }
 
-  while session.questions().first_where(it => it.topic.title.starts_with("Who had"))
+  while questions_of(saved).first_where(it => it.topic.title.starts_with("Who had"))
       is some(asked) {
-    lunch = session.lunch()
+    lunch = saved.lunch()
     line =
       lunch.entries.first_where(it => it.item.key == asked.item) else panic("it's about a line")
     dollars = lunch.receipt.purchases[line.item.purchase].amount / 100
     truth = truths.remove(truths.find_where(it => it.1 == dollars) else panic("it was asked twice"))
     choice = asked.choices.first_where(it => it.label.starts_with("Guest{truth.0} "))
     some(:decide(decision)) = choice?.outcome else panic("Guest{truth.0} isn't offered")
-    session.decide(decision)
+    decide(edit saved, decision)
   }
 
   for at, guest in guests {
-    expect session.lunch().ledger.share_of("Guest{at}").total()
-      == guest.had.sum(it => Int(it)) * 100
+    expect saved.lunch().ledger.share_of("Guest{at}").total() == guest.had.sum(it => Int(it)) * 100
   }
 }
 
 test "each of those who asked is offered, until the helpings run out" {
-  var session = Session { said: "Ann: soup\nBo: soup\nCy: soup", printed: "2 SOUP 10.00" }
-  expect session.labels() == ["Ann had SOUP", "Bo had SOUP", "Cy had SOUP", "Never charged"]
-  session.choose("Cy had SOUP")
-  expect session.labels() == ["Ann had SOUP", "Bo had SOUP", "Never charged"]
-  session.choose("Never charged")
-  expect owed(session.lunch()) == ["Ann 500", "Bo 0", "Cy 500", "refund 0"]
-    and session.topics() == []
+  var saved = Saved { chat: "Ann: soup\nBo: soup\nCy: soup", receipt: "2 SOUP 10.00" }
+  expect labels_of(saved) == ["Ann had SOUP", "Bo had SOUP", "Cy had SOUP", "Never charged"]
+  choose(edit saved, "Cy had SOUP")
+  expect labels_of(saved) == ["Ann had SOUP", "Bo had SOUP", "Never charged"]
+  choose(edit saved, "Never charged")
+  expect owed(saved.lunch()) == ["Ann 500", "Bo 0", "Cy 500", "refund 0"] and topics_of(saved) == []
 }
 
 test "a shortage is asked about only between people whose requests fit equally well" {
@@ -372,15 +362,16 @@ test "a shortage is asked about only between people whose requests fit equally w
     ("Ann: 4 tacos\nBo: taco", "4 TACO 12.00", true),
     ("Ann: beef pho\nBo: chicken pho", "PHO 9.00", true),
   ] {
-    expect (said, Session { said, printed }.topics().has(:shortage)) == (said, is_asked)
+    expect (said, topics_of(Saved { chat: said, receipt: printed }).has(:shortage))
+      == (said, is_asked)
   }
 }
 
 test "marking the only soup doesn't settle whose it was, and the answer keeps the mark" {
-  var session = Session { said: "Ann: soup\nBo: soup", printed: "SOUP 5.00" }
-  session.mark_missing("Ann")
-  expect session.questions()[0].text.starts_with("Whose was SOUP at $5.00 (never arrived)?")
-  session.choose("Bo was due SOUP")
-  expect session.lunch().entries[0].eaters == ["Bo"]
-  expect owed(session.lunch()) == ["Ann 0", "Bo 0", "refund 500"]
+  var saved = Saved { chat: "Ann: soup\nBo: soup", receipt: "SOUP 5.00" }
+  mark_missing(edit saved, "Ann")
+  expect questions_of(saved)[0].text.starts_with("Whose was SOUP at $5.00 (never arrived)?")
+  choose(edit saved, "Bo was due SOUP")
+  expect saved.lunch().entries[0].eaters == ["Bo"]
+  expect owed(saved.lunch()) == ["Ann 0", "Bo 0", "refund 500"]
 }

@@ -1,6 +1,6 @@
 import ../reading/receipt_reader { read_receipt }
-import ./lunch { owed }
-import ./questions { Session }
+import ./helpers { choose, decide, mark_missing, owed, questions_of, topics_of, type_price }
+import ./saved { Saved }
 import ./statements
 
 fn basket_of(receipt: Str, said: Str = "", answers: Answers = Answers {}) -> Basket {
@@ -63,14 +63,14 @@ test "the payer can say what was in a deal that lists nothing" {
 }
 
 test "a tea in a deal isn't priced as someone else's large one" {
-  session = Session {
-    said: "Ann: pho\nBo: tea\nCy: large tea",
-    printed: "COMBO 12.00\n  PHO (10.00)\n  TEA\nTEA 2.00\nTEA 5.00\n  LARGE",
+  saved = Saved {
+    chat: "Ann: pho\nBo: tea\nCy: large tea",
+    receipt: "COMBO 12.00\n  PHO (10.00)\n  TEA\nTEA 2.00\nTEA 5.00\n  LARGE",
     answers: Answers { payer: "Me" },
   }
 
-  expect priced(basket_of(session.printed))[1] == "TEA 200 elsewhere"
-  expect owed(session.lunch()) == ["Ann 1000", "Bo 200", "Cy 500", "Me 200", "refund 0"]
+  expect priced(basket_of(saved.receipt))[1] == "TEA 200 elsewhere"
+  expect owed(saved.lunch()) == ["Ann 1000", "Bo 200", "Cy 500", "Me 200", "refund 0"]
 }
 
 // A plain tea costs 3.00 on its own.
@@ -97,21 +97,21 @@ test "whatever other teas are on the receipt, a plain one has its own price or n
   }
 }
 
-fn with_fried_rice() -> Session {
-  Session {
-    said: "Ann: pho\nBo: special fried rice",
-    printed: "PHO 12.00\nSPECIAL FRIED RICE 10.00\n  MILD\nTOTAL 22.00",
+fn with_fried_rice() -> Saved {
+  Saved {
+    chat: "Ann: pho\nBo: special fried rice",
+    receipt: "PHO 12.00\nSPECIAL FRIED RICE 10.00\n  MILD\nTOTAL 22.00",
   }
 }
 
 test "a dish that's read as a deal can be said to be one dish" {
-  var session = with_fried_rice()
-  expect owed(session.lunch()) == ["Ann 1700", "Bo 500", "refund 0"]
-  session.choose("SPECIAL FRIED RICE is one dish")
-  expect owed(session.lunch()) == ["Ann 1200", "Bo 1000", "refund 0"] and session.topics() == []
-  session.mark_missing("Bo")
-  expect owed(session.lunch()) == ["Ann 1200", "Bo 0", "refund 1000"]
-  expect (statements.refund_request(session.lunch()) else "").contains(
+  var saved = with_fried_rice()
+  expect owed(saved.lunch()) == ["Ann 1700", "Bo 500", "refund 0"]
+  choose(edit saved, "SPECIAL FRIED RICE is one dish")
+  expect owed(saved.lunch()) == ["Ann 1200", "Bo 1000", "refund 0"] and topics_of(saved) == []
+  mark_missing(edit saved, "Bo")
+  expect owed(saved.lunch()) == ["Ann 1200", "Bo 0", "refund 1000"]
+  expect (statements.refund_request(saved.lunch()) else "").contains(
     "- SPECIAL FRIED RICE (never arrived): $10.00"
   )
 }
@@ -139,57 +139,57 @@ test "a deal that's said to be one dish is settled as if it had a plain name" (
   orders = ["Bo: NAME rice with tofu", "Cy: NAME rice, hot", "Di: NAME rice"].first_items(servings)
   said = "Ann: pho\n" + orders.join("\n")
   line = "PHO 12.00\n{servings} NAME RICE {servings}0.00\n  SPICY\n"
-  var deal = Session {
-    said: said.replace("NAME", "special"),
-    printed: line.replace("NAME", "SPECIAL") + rows.map(it => Text(it.in_deal)).join("\n"),
+  var deal = Saved {
+    chat: said.replace("NAME", "special"),
+    receipt: line.replace("NAME", "SPECIAL") + rows.map(it => Text(it.in_deal)).join("\n"),
   }
 
-  var dish = Session {
-    said: said.replace("NAME", "yellow"),
-    printed: line.replace("NAME", "YELLOW") + rows.map(it => Text(it.in_dish)).join("\n"),
+  var dish = Saved {
+    chat: said.replace("NAME", "yellow"),
+    receipt: line.replace("NAME", "YELLOW") + rows.map(it => Text(it.in_dish)).join("\n"),
   }
 
   if is_missing {
-    deal.mark_missing("Bo")
-    dish.mark_missing("Bo")
+    mark_missing(edit deal, "Bo")
+    mark_missing(edit dish, "Bo")
   }
 
-  deal.choose("SPECIAL RICE is one dish")
-  expect owed(deal.lunch()) == owed(dish.lunch()) and deal.topics() == dish.topics()
+  choose(edit deal, "SPECIAL RICE is one dish")
+  expect owed(deal.lunch()) == owed(dish.lunch()) and topics_of(deal) == topics_of(dish)
   expect deal.lunch().entries.map(it => it.item.notes)
     == dish.lunch().entries.map(it => it.item.notes)
 }
 
 test "a mark on any part goes to the whole dish, and back to all of its parts" {
-  var session = with_fried_rice()
-  lunch = session.lunch()
-  session.decide(:mark(lunch.target(lunch.entries[each(1, 2)]), :missing))
+  var saved = with_fried_rice()
+  lunch = saved.lunch()
+  decide(edit saved, :mark(lunch.target(lunch.entries[each(1, 2)]), :missing))
   for is_one_dish in [true, false, true] {
-    session.decide(:call_one_dish("SPECIAL FRIED RICE#1", is_one_dish))
-    expect owed(session.lunch()) == ["Ann 1200", "Bo 0", "refund 1000"] and session.topics() == []
+    decide(edit saved, :call_one_dish("SPECIAL FRIED RICE#1", is_one_dish))
+    expect owed(saved.lunch()) == ["Ann 1200", "Bo 0", "refund 1000"] and topics_of(saved) == []
   }
 }
 
 test "the answer stays with its line, and the payer is told if that's renamed" {
-  var session = with_fried_rice()
-  session.choose("SPECIAL FRIED RICE is one dish")
-  session.printed = "SPECIAL FRIED RICE 12.00\n  HOT\nPHO 12.00\nSPECIAL FRIED RICE 11.00\n  MILD"
-  expect session.lunch().entries.map(entry => entry.item.name)
+  var saved = with_fried_rice()
+  choose(edit saved, "SPECIAL FRIED RICE is one dish")
+  saved.receipt = "SPECIAL FRIED RICE 12.00\n  HOT\nPHO 12.00\nSPECIAL FRIED RICE 11.00\n  MILD"
+  expect saved.lunch().entries.map(entry => entry.item.name)
     == ["FRIED RICE", "HOT", "PHO", "SPECIAL FRIED RICE"]
-  session.printed = "PHO 12.00\nSPECIAL RICE 10.00\n  MILD"
-  expect session.questions()[0].text
+  saved.receipt = "PHO 12.00\nSPECIAL RICE 10.00\n  MILD"
+  expect questions_of(saved)[0].text
     .starts_with("You said that SPECIAL FRIED RICE was one dish, but")
 }
 
-fn two_combos(parts: Str) -> Session {
-  Session {
-    said: "Ann: burger combo\nBo: burger combo",
-    printed: "2 BURGER COMBO 24.00\n  {parts.replace("/", "\n  ")}\nTOTAL 24.00",
+fn two_combos(parts: Str) -> Saved {
+  Saved {
+    chat: "Ann: burger combo\nBo: burger combo",
+    receipt: "2 BURGER COMBO 24.00\n  {parts.replace("/", "\n  ")}\nTOTAL 24.00",
   }
 }
 
-fn dishes_of(session: Session, person: Str) -> Text {
-  session.lunch().entries.filter(it => it.eaters.has(person)).map(it => it.item.name).join(" ")
+fn dishes_of(saved: Saved, person: Str) -> Text {
+  saved.lunch().entries.filter(it => it.eaters.has(person)).map(it => it.item.name).join(" ")
 }
 
 test "two combos on one line have a burger each" {
@@ -200,31 +200,31 @@ test "two combos on one line have a burger each" {
     ("1 FRIES/1 COKE", "BURGER FRIES COKE"),
   )
 
-  session = two_combos(parts)
-  expect ["Ann", "Bo"].map(person => dishes_of(session, person)) == [dishes, dishes]
-  expect owed(session.lunch()) == ["Ann 1200", "Bo 1200", "refund 0"]
-  expect session.topics().all(topic => topic == :price)
+  saved = two_combos(parts)
+  expect ["Ann", "Bo"].map(person => dishes_of(saved, person)) == [dishes, dishes]
+  expect owed(saved.lunch()) == ["Ann 1200", "Bo 1200", "refund 0"]
+  expect topics_of(saved).all(topic => topic == :price)
 }
 
 test "one of two combos' burgers can be claimed back" {
-  var session = two_combos("2 FRIES/2 COKE")
+  var saved = two_combos("2 FRIES/2 COKE")
   for (name, price) in [("BURGER", 900), ("FRIES", 400), ("COKE", 200)] {
-    session.price(name, price)
+    type_price(edit saved, name, price)
   }
 
-  session.mark_missing("Bo")
-  expect owed(session.lunch()) == ["Ann 1200", "Bo 480", "refund 720"] and session.topics() == []
+  mark_missing(edit saved, "Bo")
+  expect owed(saved.lunch()) == ["Ann 1200", "Bo 480", "refund 720"] and topics_of(saved) == []
 }
 
 test "a line whose name gives no dish still has each of a few parts for each deal" {
-  session = Session {
-    said: "Ann: pad thai\nBo: green curry",
-    printed: "2 LUNCH SPECIAL 20.00\n  1 PAD THAI\n  1 GREEN CURRY\nTOTAL 20.00",
+  saved = Saved {
+    chat: "Ann: pad thai\nBo: green curry",
+    receipt: "2 LUNCH SPECIAL 20.00\n  1 PAD THAI\n  1 GREEN CURRY\nTOTAL 20.00",
   }
 
-  expect session.lunch().entries.map(it => it.item.name)
+  expect saved.lunch().entries.map(it => it.item.name)
     == ["PAD THAI", "PAD THAI", "GREEN CURRY", "GREEN CURRY"]
-  expect session.topics().count(topic => topic == :leftover) == 2
+  expect topics_of(saved).count(topic => topic == :leftover) == 2
 }
 
 type Deals = Int where 1 <= it <= 4

@@ -1,16 +1,7 @@
-import ../reading/receipt_reader { read_receipt }
 import ../rules/money
 import ./answers { GapAnswer }
 import ./example
-
-pub fn lunch_of(said: Str, printed: Str, answers: Answers = Answers {}) -> Lunch {
-  work_out(chat.read_chat(said), read_receipt(printed), answers)
-}
-
-pub fn owed(lunch: Lunch) -> List<Text> {
-  lunch.people.map(person => "{person} {lunch.ledger.share_of(person).total()}")
-    + ["refund {lunch.ledger.refund().total()}"]
-}
+import ./helpers { lunch_of, owed }
 
 test "the example's items go to the right people" {
   lunch = lunch_of(example.chat, example.receipt)

@@ -1,14 +1,16 @@
-import ./lunch { owed }
-import ./questions { Session }
+import ./helpers {
+  choose, decide, labels_of, mark_missing, owed, questions_of, topics_of, type_price,
+}
+import ./saved { Saved }
 import ./statements { refund_request }
 
 test "a deal that doesn't list its burger isn't claimed back without a question" {
-  session = Session {
-    said: "Ann: the combo",
-    printed: "BURGER COMBO 12.00\n  FRIES (3.00)\n  COKE (2.00)",
+  saved = Saved {
+    chat: "Ann: the combo",
+    receipt: "BURGER COMBO 12.00\n  FRIES (3.00)\n  COKE (2.00)",
   }
 
-  expect session.labels() == ["Check what I pasted", "Claim it back"]
+  expect labels_of(saved) == ["Check what I pasted", "Claim it back"]
 }
 
 type Price = Int where 1 <= it <= 15
@@ -33,33 +35,33 @@ test "nothing is claimed from the restaurant that the payer hasn't been asked ab
 ) {
   for name in ["COMBO", "BURGER COMBO", "QPC MEAL"] {
     for order in ["the combo", "burger meal", "fries and a coke"] {
-      session = Session { said: "Ann: {order}", printed: deal_of(name, dollars, sides) }
-      is_claimed = session.lunch().ledger.refund().total() > 0
-      expect session.labels().has("Claim it back") == is_claimed
+      saved = Saved { chat: "Ann: {order}", receipt: deal_of(name, dollars, sides) }
+      is_claimed = saved.lunch().ledger.refund().total() > 0
+      expect labels_of(saved).has("Claim it back") == is_claimed
     }
   }
 }
 
 test "an overcharge is settled by claiming it, or by listing the dish that was left out" {
-  var session = Session { said: "Ann: combo", printed: "COMBO 12.00\n  FRIES (3.00)" }
-  session.choose("Claim it back")
-  expect owed(session.lunch()) == ["Ann 300", "refund 900"] and session.topics() == []
+  var saved = Saved { chat: "Ann: combo", receipt: "COMBO 12.00\n  FRIES (3.00)" }
+  choose(edit saved, "Claim it back")
+  expect owed(saved.lunch()) == ["Ann 300", "refund 900"] and topics_of(saved) == []
 
   // The answer was about that amount.
-  session.printed = "COMBO 13.00\n  FRIES (3.00)"
-  expect session.topics() == [:overcharge]
-  session.printed += "\n  BURGER"
-  expect owed(session.lunch()) == ["Ann 1300", "refund 0"] and session.topics() == []
+  saved.receipt = "COMBO 13.00\n  FRIES (3.00)"
+  expect topics_of(saved) == [:overcharge]
+  saved.receipt += "\n  BURGER"
+  expect owed(saved.lunch()) == ["Ann 1300", "refund 0"] and topics_of(saved) == []
 }
 
 test "a soup that never came isn't estimated at nothing" {
-  var session = Session {
-    said: "Ann: pho\nBo: tea\nCy: soup",
-    printed: "COMBO 12.00\n  PHO (9.00)\n  TEA (4.00)\n  SOUP",
+  var saved = Saved {
+    chat: "Ann: pho\nBo: tea\nCy: soup",
+    receipt: "COMBO 12.00\n  PHO (9.00)\n  TEA (4.00)\n  SOUP",
   }
 
-  session.mark_missing("Cy")
-  expect session.topics() == [:price] and not session.labels().has("Just estimate it")
+  mark_missing(edit saved, "Cy")
+  expect topics_of(saved) == [:price] and not labels_of(saved).has("Just estimate it")
 }
 
 test "a payer who takes every estimate gets something back for a missing dish" (
@@ -67,46 +69,43 @@ test "a payer who takes every estimate gets something back for a missing dish" (
   sides: [Side; 2],
   marks_first: Bool,
 ) {
-  var session = Session {
-    said: "Ann: soup\nBo: fries, coke, fries, coke",
-    printed: deal_of("COMBO", dollars, sides).replace(".00\n  FRIES", ".00\n  SOUP\n  FRIES"),
+  var saved = Saved {
+    chat: "Ann: soup\nBo: fries, coke, fries, coke",
+    receipt: deal_of("COMBO", dollars, sides).replace(".00\n  FRIES", ".00\n  SOUP\n  FRIES"),
   }
 
-  if marks_first { session.mark_missing("Ann") }
-  while session.labels().has("Just estimate it") { session.choose("Just estimate it") }
-  if not marks_first { session.mark_missing("Ann") }
-  expect session.lunch().ledger.refund().total() > 0 or session.topics().has(:price)
+  if marks_first { mark_missing(edit saved, "Ann") }
+  while labels_of(saved).has("Just estimate it") { choose(edit saved, "Just estimate it") }
+  if not marks_first { mark_missing(edit saved, "Ann") }
+  expect saved.lunch().ledger.refund().total() > 0 or topics_of(saved).has(:price)
 }
 
 test "a part can be said to be free" {
-  var session = Session {
-    said: "Ann: pho\nBo: water",
-    printed: "COMBO 9.00\n  PHO (9.00)\n  WATER",
-  }
+  var saved = Saved { chat: "Ann: pho\nBo: water", receipt: "COMBO 9.00\n  PHO (9.00)\n  WATER" }
 
-  session.choose("Nothing, it's free")
-  expect owed(session.lunch()) == ["Ann 900", "Bo 0", "refund 0"] and session.topics() == []
+  choose(edit saved, "Nothing, it's free")
+  expect owed(saved.lunch()) == ["Ann 900", "Bo 0", "refund 0"] and topics_of(saved) == []
 }
 
-fn claims_in(session: Session) -> List<Text> {
-  request = refund_request(session.lunch()) else ""
+fn claims_in(saved: Saved) -> List<Text> {
+  request = refund_request(saved.lunch()) else ""
   request.lines().filter(line => line.starts_with("- ")).map(line => Text(line))
 }
 
 test "the refund request says when a figure is an estimate" {
-  start = Session {
-    said: "Ann: banh mi\nBo: soup",
-    printed: "COMBO 12.00\n  BANH MI (10.00)\n  SOUP\nTOTAL 12.00",
+  start = Saved {
+    chat: "Ann: banh mi\nBo: soup",
+    receipt: "COMBO 12.00\n  BANH MI (10.00)\n  SOUP\nTOTAL 12.00",
   }
 
   var soup = copy start, banh_mi = copy start
-  soup.mark_missing("Bo")
-  soup.choose("Just estimate it")
+  mark_missing(edit soup, "Bo")
+  choose(edit soup, "Just estimate it")
   expect claims_in(soup) == ["- SOUP (never arrived; this figure is an estimate): $2.00"]
-  banh_mi.mark_missing("Ann")
+  mark_missing(edit banh_mi, "Ann")
   expect claims_in(banh_mi) == ["- BANH MI (never arrived; this figure is an estimate): $10.00"]
 
-  soup.price("SOUP", 500)
+  type_price(edit soup, "SOUP", 500)
   expect claims_in(soup) == ["- SOUP (never arrived): $5.00", "- Meal deal saving: −$1.00"]
   expect owed(soup.lunch()) == ["Ann 800", "Bo 0", "refund 400"]
 }
@@ -121,13 +120,13 @@ test "a claim is called an estimate just when its deal has a part whose price no
 ) {
   // The second deal and the flan have all of their prices.
   printed = deal_of("COMBO", dollars, sides) + "DEAL 9.00\n  PHO (8.00)\n  TEA (3.00)\nFLAN 4.00"
-  var session = Session { said: "Ann: fries, pho\nBo: coke, tea, flan", printed }
-  if is_typed { session.price("COKE", 250) }
+  var saved = Saved { chat: "Ann: fries, pho\nBo: coke, tea, flan", receipt: printed }
+  if is_typed { type_price(edit saved, "COKE", 250) }
   has_estimate = sides[0].pricing == :unpriced or (sides[1].pricing == :unpriced and not is_typed)
-  lunch = session.lunch()
+  lunch = saved.lunch()
   for at, entry in lunch.entries {
-    var marked = copy session
-    marked.decide(:mark(lunch.target(entry), match reason {
+    var marked = copy saved
+    decide(edit marked, :mark(lunch.target(entry), match reason {
       :missing => :missing
       :unordered => :unordered
       :substitute => :substitute(0)
@@ -145,8 +144,8 @@ data Fries { portion: Portion, printed: Price? }
 type Typing = Int where 0 <= it <= 3
 type Typings = List<Typing> where 1 <= it.size <= 3
 
-fn fries_in(session: Session) -> List<Size?> {
-  fries = session.lunch().entries.map(entry => entry.item).filter(item => item.name == "FRIES")
+fn fries_in(saved: Saved) -> List<Size?> {
+  fries = saved.lunch().entries.map(entry => entry.item).filter(item => item.name == "FRIES")
   fries.map(item => if item.source == :guessed { none } else { item.price })
 }
 
@@ -161,31 +160,31 @@ test "a typed price is for its part and for unprinted ones like it, and changes 
     "COMBO 12.00\n  WRAP (9.00)\n  FRIES{price}\n{option}"
   })
 
-  var session = Session { said: "", printed: deals.join("") }
-  var expected = fries_in(session)
+  var saved = Saved { chat: "", receipt: deals.join("") }
+  var expected = fries_in(saved)
   for turn, chosen in typings {
-    session.price("FRIES", 101 + turn, skipping: chosen)
+    type_price(edit saved, "FRIES", 101 + turn, skipping: chosen)
     for at, other in fries {
       is_like = other.portion == fries[chosen].portion and other.printed is none
       if at == chosen or is_like { expected[at] = 101 + turn }
     }
 
-    expect fries_in(session) == expected
+    expect fries_in(saved) == expected
   }
 }
 
 test "a typed price stays with its part when that's mended, and clearing it leaves the others'" {
-  var session = Session {
-    said: "",
-    printed: "COMBO 9.00\n  FRIES\n  LARGE\nCOMBO 8.00\n  FRIES (2.00)\n  ADD CHEESE 1.00",
+  var saved = Saved {
+    chat: "",
+    receipt: "COMBO 9.00\n  FRIES\n  LARGE\nCOMBO 8.00\n  FRIES (2.00)\n  ADD CHEESE 1.00",
   }
 
-  session.price("FRIES", 500)
-  session.price("FRIES", 300, skipping: 1)
-  session.printed = session.printed.replace("LARGE", "XL")
-  expect fries_in(session) == [500, 400] and not session.topics().has(:lost_answer)
-  session.price("FRIES", none, skipping: 1)
-  expect fries_in(session) == [500, 300]
+  type_price(edit saved, "FRIES", 500)
+  type_price(edit saved, "FRIES", 300, skipping: 1)
+  saved.receipt = saved.receipt.replace("LARGE", "XL")
+  expect fries_in(saved) == [500, 400] and not topics_of(saved).has(:lost_answer)
+  type_price(edit saved, "FRIES", none, skipping: 1)
+  expect fries_in(saved) == [500, 300]
 }
 
 test "a price that an earlier version saved replaces a printed one only if it can be no other's" {
@@ -196,19 +195,19 @@ test "a price that an earlier version saved replaces a printed one only if it ca
   ]
 
   (parts, prices, is_lost) = each(cases)
-  var session = Session { said: "", printed: parts.map(it => "COMBO 1.00\n  {it}\n").join("") }
-  session.answers.prices["FRIES"] = 500
-  expect fries_in(session) == prices
-  expect session.topics().has(:lost_answer) == is_lost
+  var saved = Saved { chat: "", receipt: parts.map(it => "COMBO 1.00\n  {it}\n").join("") }
+  saved.answers.prices["FRIES"] = 500
+  expect fries_in(saved) == prices
+  expect topics_of(saved).has(:lost_answer) == is_lost
 }
 
 test "the question about a price says which of a name's parts it's about" {
-  session = Session {
-    said: "Ann: large fries\nBo: small fries",
-    printed: "COMBO 5.00\n  FRIES\n  LARGE\n  FRIES\n  SMALL",
+  saved = Saved {
+    chat: "Ann: large fries\nBo: small fries",
+    receipt: "COMBO 5.00\n  FRIES\n  LARGE\n  FRIES\n  SMALL",
   }
 
-  expect session.questions().map(question => question.text) == [
+  expect questions_of(saved).map(question => question.text) == [
     "What does FRIES cost on its own? That decides how COMBO is divided. It's the FRIES with LARGE.",
   ]
 }

@@ -1,5 +1,5 @@
 import ../tab/kept { Kept }
-import ./questions { Session }
+import ./helpers { decide, line_named, line_where, mark_missing, questions_of }
 
 type Seat = Int where 0 <= it <= 2
 
@@ -21,38 +21,31 @@ fn Office.chat(self) -> Text {
 const printed =
   "3 SOUP 15.00\n3 PHO 27.00\n3 COMBO 27.00\n  3 WRAP (24.00)\n  3 TEA (12.00)\nFLAN 4.00"
 
-fn Session.say(edit self, saying: Saying, person: Str) {
-  lunch = @lunch()
-  line = match saying {
-    :mark_in_deal => "TEA"
-    :substitute => "PHO"
-    :share => "FLAN"
-    else => "SOUP"
-  }
-
-  entry = lunch.entries.first_where(
-    it => it.item.name == line and (line == "FLAN" or it.eaters.has(person))
-  ) else panic("everyone has one of each")
-  @decide(match saying {
-    :tick => :record_repayment(person, lunch.ledger.share_of(person).total())
-    :mark | :mark_in_deal => :mark(lunch.target(entry), :missing)
-    :substitute => :mark(lunch.target(entry), :substitute(700))
-    :share => :share(lunch.target(entry), [person])
+fn Saying.about(self, person: Str, saved: Saved) -> Decision {
+  match self {
+    :tick => :record_repayment(person, saved.lunch().ledger.share_of(person).total())
+    :mark => :mark(their_line(saved, person, "SOUP"), :missing)
+    :mark_in_deal => :mark(their_line(saved, person, "TEA"), :missing)
+    :substitute => :mark(their_line(saved, person, "PHO"), :substitute(700))
+    :share => :share(line_named(saved, "FLAN"), [person])
     :never_charged => :settle("unlisted/{person}/lemonade#1")
     :turned_up => :settle("complaint/{person}/my pho never came")
-  })
+  }
+}
+
+fn their_line(saved: Saved, person: Str, name: Str) -> decisions.Target {
+  line_where(saved, entry => entry.item.name == name and entry.eaters.has(person))
 }
 
 // What the tab would have for each seat, and how many cards and questions there are.
-fn standing(session: Session, office: Office) -> List<Text> {
-  kept =
-    Kept("", "", Saved { chat: session.said, receipt: session.printed, answers: session.answers })
+fn standing(saved: Saved, office: Office) -> List<Text> {
+  kept = Kept("", "", saved)
   seats = office.names.map(name => {
     share = kept.shares.first_where(it => it.person == name) else return "no card"
     "owes {share.owed}, paid {share.repaid}, is the payer: {kept.payer == name}"
   })
 
-  seats + ["{kept.shares.size} cards, {session.questions().size} questions"]
+  seats + ["{kept.shares.size} cards, {questions_of(saved).size} questions"]
 }
 
 test "however names are mended, saying who is who leaves each person as they stood" (
@@ -62,10 +55,10 @@ test "however names are mended, saying who is who leaves each person as they sto
 ) {
   set_time_limit(240s)
   var office = Office {}
-  var session = Session { said: office.chat(), printed }
-  session.decide(:choose_payer(office.names[payer]))
-  for (saying, seat) in sayings { session.say(saying, office.names[seat]) }
-  before = standing(session, office)
+  var saved = Saved { chat: office.chat(), receipt: printed }
+  decide(edit saved, :choose_payer(office.names[payer]))
+  for (saying, seat) in sayings { decide(edit saved, saying.about(office.names[seat], saved)) }
+  before = standing(saved, office)
 
   var given_up = List<(Text, Seat)>()
   for mending in mendings {
@@ -76,21 +69,21 @@ test "however names are mended, saying who is who leaves each person as they sto
       }
       :recase(seat) => office.names[seat] = office.names[seat].upper_ascii()
       :swap(one, other) => office.order.swap(one, other)
-      :split_fees => session.decide(:split_fees(not session.answers.splits_fees_evenly))
+      :split_fees => decide(edit saved, :split_fees(not saved.answers.splits_fees_evenly))
     }
 
-    session.said = office.chat()
+    saved.chat = office.chat()
   }
 
   for (name, seat) in given_up {
     asked =
-      session.questions().first_where(it => it.text.lower_ascii().ends_with("who is {name} now?"))
+      questions_of(saved).first_where(it => it.text.lower_ascii().ends_with("who is {name} now?"))
     answer = (asked else continue).choices.first_where(it => it.label == office.names[seat])
     some(:decide(decision)) = answer?.outcome else panic("everyone in the chat is offered")
-    session.decide(decision)
+    decide(edit saved, decision)
   }
 
-  expect standing(session, office) == before
+  expect standing(saved, office) == before
 }
 
 // A name may be mended in only some of its places, so that it never leaves the chat.
@@ -100,11 +93,11 @@ test "whichever name is changed, wherever it stands, no mark moves to someone el
   said[each(0..8)] = each("Ann", "Bo", "Cy", "Di", "Ed")
   if each(false, true) { said.swap(1, 3) }
   victim = each("Bo", "Cy", "Di")
-  var session = Session { said: soups_for(names), printed: "3 SOUP 15.00\n4 TEA 12.00" }
-  session.mark_missing(victim)
-  session.said = soups_for(said)
-  marked = session.lunch().entries.filter(entry => entry.mark == :missing)
-  is_asked = session.questions().any(it => it.text.contains("marked") and it.text.contains(victim))
+  var saved = Saved { chat: soups_for(names), receipt: "3 SOUP 15.00\n4 TEA 12.00" }
+  mark_missing(edit saved, victim)
+  saved.chat = soups_for(said)
+  marked = saved.lunch().entries.filter(entry => entry.mark == :missing)
+  is_asked = questions_of(saved).any(it => it.text.contains("marked") and it.text.contains(victim))
   expect is_asked or marked.map(entry => entry.eaters) == [[victim]]
 }
 

@@ -1,5 +1,5 @@
 import ./answers { Answers, GapAnswer }
-import ./lunch { lunch_of, owed }
+import ./helpers { lunch_of, owed }
 
 fn troubled_lunch() -> Lunch {
   var answers = Answers { gap: GapAnswer { amount: 75, is_disputed: true } }

@@ -1,20 +1,20 @@
-import ../lunch/lunch { owed }
-import ../lunch/questions { Session }
+import ../lunch/helpers { choose, mark_missing, owed, questions_of, topics_of }
+import ../lunch/saved { Saved }
 import ../rules/money
 import ./receipt_reader { read_receipt }
 
-fn under_total(rows: Str) -> Session {
-  Session {
-    said: "Ann: burger\nBo: soup",
-    printed: "BURGER 10.00\nSOUP 5.00\nTOTAL 15.00\n{rows.replace(" / ", "\n")}",
+fn under_total(rows: Str) -> Saved {
+  Saved {
+    chat: "Ann: burger\nBo: soup",
+    receipt: "BURGER 10.00\nSOUP 5.00\nTOTAL 15.00\n{rows.replace(" / ", "\n")}",
   }
 }
 
 test "a service charge under the total counts, if it leads to what's paid" {
-  var session = under_total("SERVICE 10% 1.50 / {each("TO PAY", "VISA")} 16.50")
-  expect owed(session.lunch()) == ["Ann 1100", "Bo 550", "refund 0"] and session.topics() == []
-  session.mark_missing("Bo")
-  expect owed(session.lunch()) == ["Ann 1100", "Bo 0", "refund 550"]
+  var saved = under_total("SERVICE 10% 1.50 / {each("TO PAY", "VISA")} 16.50")
+  expect owed(saved.lunch()) == ["Ann 1100", "Bo 550", "refund 0"] and topics_of(saved) == []
+  mark_missing(edit saved, "Bo")
+  expect owed(saved.lunch()) == ["Ann 1100", "Bo 0", "refund 550"]
 }
 
 test "so does a discount" {
@@ -23,7 +23,7 @@ test "so does a discount" {
 }
 
 test "cash, change, a gift card and a charge that leads nowhere leave the total alone" {
-  session = under_total(
+  saved = under_total(
     each(
       "GIFT CARD -5.00 / TO PAY 10.00",
       "CASH 20.00 / CHANGE 5.00",
@@ -32,22 +32,22 @@ test "cash, change, a gift card and a charge that leads nowhere leave the total 
     )
   )
 
-  expect owed(session.lunch()) == ["Ann 1000", "Bo 500", "refund 0"] and session.topics() == []
+  expect owed(saved.lunch()) == ["Ann 1000", "Bo 500", "refund 0"] and topics_of(saved) == []
 }
 
 test "a refund under the total is left out, and the page says so" {
-  var session = Session {
-    said: "Ann: burger\nBo: soup",
-    printed: "BURGER 10.00\nSOUP 5.00\nTAX 1.50\nTOTAL 16.50\nSOUP REFUND -5.50\nNEW TOTAL 11.00",
+  var saved = Saved {
+    chat: "Ann: burger\nBo: soup",
+    receipt: "BURGER 10.00\nSOUP 5.00\nTAX 1.50\nTOTAL 16.50\nSOUP REFUND -5.50\nNEW TOTAL 11.00",
   }
 
-  expect owed(session.lunch()) == ["Ann 1100", "Bo 550", "refund 0"]
-  expect session.questions().map(question => question.text) == [
+  expect owed(saved.lunch()) == ["Ann 1100", "Bo 550", "refund 0"]
+  expect questions_of(saved).map(question => question.text) == [
     "SOUP REFUND was left out, along with any total after it. If it was for a dish that never arrived, mark that dish.",
   ]
-  session.mark_missing("Bo")
-  session.choose("Leave it out")
-  expect owed(session.lunch()) == ["Ann 1100", "Bo 0", "refund 550"] and session.topics() == []
+  mark_missing(edit saved, "Bo")
+  choose(edit saved, "Leave it out")
+  expect owed(saved.lunch()) == ["Ann 1100", "Bo 0", "refund 550"] and topics_of(saved) == []
 }
 
 // What each row adds to the bill.
@@ -93,12 +93,11 @@ test "the total is the figure that the rows under it lead to, whatever is printe
     afterthoughts[picks[1] % afterthoughts.size].replace("REST", less)
   }
 
-  session =
-    under_total("{rows.map(it => "{it.row}\n").join("")}{paid} {money.plain(total)}\n{after}")
-  receipt = read_receipt(session.printed)
-  expect (session.printed, receipt.total(), receipt.gap()) == (session.printed, total, 0)
+  saved = under_total("{rows.map(it => "{it.row}\n").join("")}{paid} {money.plain(total)}\n{after}")
+  receipt = read_receipt(saved.receipt)
+  expect (saved.receipt, receipt.total(), receipt.gap()) == (saved.receipt, total, 0)
   expect receipt.extras.size == rows.size
-  expect session.questions().any(it => it.text.contains(" was left out, along")) == is_refunded
+  expect questions_of(saved).any(it => it.text.contains(" was left out, along")) == is_refunded
 }
 
 test "a later figure counts only what leads to it" {
@@ -113,7 +112,7 @@ test "a later figure counts only what leads to it" {
     ("SOUP REFUND -5.00 / TIP 2.00 / TOTAL 12.00", 1700),
   )
 
-  receipt = read_receipt(under_total(rows).printed)
+  receipt = read_receipt(under_total(rows).receipt)
   expect (receipt.total(), receipt.gap()) == (total, 0)
 }
 
