@@ -1,3 +1,4 @@
+// What the tests of the page share, for pasting, pressing and reading it back.
 import test_tabs { BrowserTab, css, open_tab }
 import ./tab/samples { Sample }
 
@@ -21,8 +22,26 @@ pub fn paste(tab: BrowserTab, lunch: Sample) {
   tab.type("The receipt", lunch.receipt)
 }
 
+pub fn mend_chat(tab: BrowserTab, from: Str, to: Str) {
+  tab.click("Paste")
+  tab.type("The chat", tab.value("The chat").replace(from, to))
+  tab.click("Untangle it")
+}
+
 pub fn click_each(tab: BrowserTab, controls: [Str]) {
   for control in controls { tab.click(control) }
+}
+
+// `controls` has a step of the page, a control there, and then any that follow from pressing it.
+// Returns false if the step or that control can't be pressed.
+pub fn try_to_press(tab: BrowserTab, controls: [Text]) -> Bool {
+  for control in controls.first_items(2) {
+    if not tab.is_visible(control) or tab.is_disabled(control) { return false }
+    tab.click(control)
+  }
+
+  for control in controls[2..] { tab.click(control) }
+  true
 }
 
 // Answers the dialog that puts a lunch on the running tab.

@@ -1,99 +1,86 @@
-import test_tabs { BrowserTab, css, open_tab }
-import ../helpers { balances, click_each, keep_as, open_lunch, paste }
-import ../tab/samples { Sample, monday }
+import test_tabs { css, open_tab }
+import ../helpers { open_lunch }
 
 with test_tabs
 
-fn mend_chat(tab: BrowserTab, from: Str, to: Str) {
+test "what's pasted is read back at once, and is still there after a reload" {
+  tab = open_tab("/")
+  tab.type("The chat", "Ann: pho\nBo: tea")
+  tab.type("The receipt", "PHO 9.00\nTEA 3.00\nTAX 1.20\nTOTAL 13.20")
+  tab.reload()
   tab.click("Paste")
-  tab.type("The chat", tab.value("The chat").replace(from, to))
+  expect tab.texts(css(".reading"))
+    == ["Found 2 people: Ann, Bo.", "Found 2 lines of food, and everything adds up to $13.20."]
+}
+
+test "a paste that can't be read, or doesn't add up, says so" {
+  tab = open_tab("/")
+  tab.type("The chat", "pho")
+  expect tab.has_text(css("#chat-reading"), "No names yet.")
+  for (text, reading) in [
+    ("PHO", "No food yet. End each line with its price, as in “WONTON SP 6.50”."),
+    ("PHO 9.00", "Found 1 line of food and no total, so it's taken to be $9.00."),
+    (
+      "PHO 9.00\nTOTAL 9.50",
+      "Found 1 line of food, but everything adds up to $9.00 and the total says $9.50.",
+    ),
+  ] {
+    tab.type("The receipt", text)
+    expect tab.texts(css("#receipt-reading")) == [reading]
+  }
+}
+
+test "the example is only offered while it can't replace anything" {
+  tab = open_tab("/")
+  tab.click("Try an example")
+  tab.click("Paste")
+  expect tab.value("The receipt").starts_with("SAIGON CORNER")
+  expect not tab.is_visible("Try an example")
+}
+
+test "answers outlast a mended paste, until they're forgotten" {
+  tab = open_lunch("Ann: pho, soup", "PHO 9.00\nSOUP 5.00")
+  tab.click("Never arrived: SOUP for Ann")
+  tab.click("Paste")
+  tab.type("The receipt", "TEA 2.00\nPHO 9.00\nSOUP 6.00")
   tab.click("Untangle it")
+  expect tab.texts(css(".tally dd")) == ["$11.00", "$6.00", "$17.00"]
+  tab.click("Paste")
+  tab.click("Forget them")
+  tab.click("Untangle it")
+  expect tab.texts(css(".tally dd")) == ["$17.00", "$0.00", "$17.00"]
 }
 
-fn keep_monday(tab: BrowserTab) {
-  click_each(tab, ["Settle up", "Put it on the tab"])
-  keep_as(tab, "Monday")
-}
-
-test "a change of capitals keeps a tick" {
-  tab = open_tab("/")
-  paste(tab, Sample { ..monday, chat: monday.chat.replace("Bo", "bo") })
-  click_each(tab, ["Settle up", "bo has paid"])
-  keep_monday(tab)
-  tab.click("Reopen Monday")
-  mend_chat(tab, "bo", "Bo")
-  expect tab.is_visible("No questions left")
-  click_each(tab, ["Put it back", "Keep it"])
-  expect balances(tab) == ["Ann is owed $3.30", "Bo even $0.00", "Cy owes $3.30"]
-}
-
-test "the page asks who has a tick whose name has left the chat" {
-  (answer, balance) = each(("Bo Chan", "Bo Chan even $0.00"), ("Forget it", "Bo Chan owes $5.50"))
-  tab = open_lunch(monday.chat, monday.receipt)
-  click_each(tab, ["Settle up", "Bo has paid"])
-  mend_chat(tab, "Bo", "Bo Chan")
+test "a mark stays on its line when another of that name is typed above it" {
+  tab = open_lunch("Ann: soup\nBo: large soup", "SOUP 5.00")
+  tab.click("Never arrived: SOUP for Ann")
   tab.reload()
-  expect tab.texts(css(".question p"))
-    == ["Bo is no longer in the chat, but had paid back $5.50. Who is Bo now?"]
-  expect tab.texts(css(".choices button")) == ["Ann", "Bo Chan", "Cy", "Forget it"]
-  tab.click(answer)
-  keep_monday(tab)
-  expect balances(tab)[1] == balance
+  tab.click("Paste")
+
+  // On the way, the marked line is gone, and another is the only soup.
+  for text in ["", "SOUP 6.00", "SOUP 6.00\n  LARGE 2.00\nSOUP 5.00"] {
+    tab.type("The receipt", text)
+  }
+
+  tab.click("Untangle it")
+  expect tab.texts(css(".tally dd")) == ["$8.00", "$5.00", "$13.00"]
 }
 
-test "the choice of payer follows a mended name" {
-  tab = open_lunch(monday.chat, monday.receipt)
-  tab.click("Settle up")
-  tab.type("Who paid", "Cy")
-  keep_monday(tab)
-  tab.click("Reopen Monday")
-  mend_chat(tab, "Cy", "Cy Young")
-  expect tab.is_visible("1 question")
-  click_each(tab, ["Cy Young", "Put it back", "Keep it"])
-  expect balances(tab) == ["Ann owes $11.00", "Bo owes $5.50", "Cy Young is owed $16.50"]
-}
-
-test "a mark follows a mended name, though the chat is reordered too" {
-  tab = open_lunch(
-    "Ann: burger\nBo: soup\nCy: soup",
-    "BURGER 10.00\nSOUP 5.00\nSOUP 5.00\nTOTAL 20.00",
-  )
-  tab.click("Never arrived: SOUP for Bo")
-  mend_chat(tab, "Bo: soup\nCy: soup", "Cy: soup\nBo Chan: soup")
-  expect tab.is_visible("1 question")
-  tab.click("Bo Chan")
+test "a mark whose line is renamed is asked about, and undo finds each answer's line" {
+  tab = open_lunch("Ann: soup", "SUOP 5.00")
+  tab.click("Never arrived: SUOP for Ann")
+  tab.click("Paste")
+  tab.type("The receipt", "SOUP 5.00")
+  tab.click("Untangle it")
+  expect tab.has_text(css("#questions"), "SUOP was marked as never arrived")
+  tab.click("Never arrived: SOUP for Ann")
+  tab.click("Forget the old mark")
   expect tab.is_visible("No questions left")
-  tab.click("Settle up")
-  expect tab.texts(css(".share h3")) == ["Ann", "Cy", "Bo Chan"]
-  expect tab.texts(css(".owed")) == ["$10.00", "$5.00", "$0.00"]
-  expect tab.texts(css(".tally .refund dd")) == ["$5.00"]
-}
 
-test "undo takes back who a name is, and an undone answer follows a change of capitals" {
-  tab = open_lunch(monday.chat, monday.receipt)
-  click_each(tab, ["Settle up", "Bo has paid", "Cy has paid"])
-  mend_chat(tab, "Bo", "Bo Chan")
-  tab.click("Forget it")
-  mend_chat(tab, "Cy", "CY")
-  click_each(tab, ["Undo", "Bo Chan", "Settle up"])
-  expect tab.is_checked("Bo Chan has paid") and tab.is_checked("CY has paid")
-}
-
-test "answers that an earlier version saved follow a mended name too" {
-  tab = open_tab("/")
-  tab.store(
-    :local,
-    "lunch",
-    `{"chat":"Ann: hi\nBo: soup\nCy: soup","receipt":"2 SOUP 10.00\nTEA 3.00","answers":`
-      + `{"marks":{"SOUP#1":"missing"},"pins":{"Bo/soup#1":"SOUP#1"},`
-      + `"eaters":{"TEA#1":["Dave"]},"repaid":{"Dave":300}}}`,
-  )
-  tab.reload()
-  expect tab.is_visible("No questions left")
-  mend_chat(tab, "Bo: soup\nCy: soup", "Cy: soup\nBo Chan: soup")
-  expect tab.texts(css(".question p"))
-    == ["Bo is no longer in the chat, but had SOUP marked as never arrived. Who is Bo now?"]
-  click_each(tab, ["Bo Chan", "Settle up"])
-  expect tab.texts(css(".owed")) == ["$0.00", "$5.00", "$0.00", "$3.00"]
-  expect tab.is_checked("Dave has paid")
+  tab.click("Paste")
+  tab.type("The receipt", "SOUP 6.00\nSOUP 5.00")
+  tab.click("Untangle it")
+  tab.click("Undo")
+  expect tab.has_text(css("#questions"), "SUOP was marked as never arrived")
+  expect tab.texts(css(".tally dd")) == ["$6.00", "$5.00", "$11.00"]
 }

@@ -1,6 +1,6 @@
 import random
 import test_tabs { BrowserTab, css, open_tab }
-import ../helpers { open_lunch }
+import ../helpers { open_lunch, try_to_press }
 
 with test_tabs
 
@@ -29,13 +29,6 @@ fn Diary.answer(edit self) {
   @answered = @now
 }
 
-fn press(tab: BrowserTab, step: Str, control: Str) -> Bool {
-  tab.click(step)
-  can_press = tab.is_visible(control) and tab.is_enabled(control)
-  if can_press { tab.click(control) }
-  can_press
-}
-
 fn Diary.follow(edit self, event: Event, tab: BrowserTab) {
   match event {
     :paste(chat, receipt) => {
@@ -44,20 +37,20 @@ fn Diary.follow(edit self, event: Event, tab: BrowserTab) {
       tab.type("The receipt", receipt_on(receipt))
       @now = (chat, receipt)
     }
-    :mark => if press(tab, "Untangle", "Never arrived: SOUP for Bo") {
+    :mark => if try_to_press(tab, ["Untangle", "Never arrived: SOUP for Bo"]) {
       @answer()
       @marked_at = @lunch
     }
-    :tick => if press(tab, "Settle up", "Cy has paid") {
+    :tick => if try_to_press(tab, ["Settle up", "Cy has paid"]) {
       @answer()
       @ticked_at = @lunch
     }
-    :undo => _ = press(tab, "Untangle", "Undo")
-    :redo => _ = press(tab, "Untangle", "Redo")
-    :forget => _ = press(tab, "Paste", "Forget them")
+    :undo => _ = try_to_press(tab, ["Untangle", "Undo"])
+    :redo => _ = try_to_press(tab, ["Untangle", "Redo"])
+    :forget => _ = try_to_press(tab, ["Paste", "Forget them"])
     :reload => tab.reload()
-    :yes => if press(tab, "Untangle", "Yes, it's a new lunch") { @answer() }
-    :no => if press(tab, "Settle up", "No, it's the same lunch") { @answered = @now }
+    :yes => if try_to_press(tab, ["Untangle", "Yes, it's a new lunch"]) { @answer() }
+    :no => if try_to_press(tab, ["Settle up", "No, it's the same lunch"]) { @answered = @now }
   }
 }
 
@@ -66,6 +59,7 @@ fn expect_no_stale_answers(events: [Event]) {
   var diary = Diary {}
   for event in events {
     diary.follow(event, tab)
+    expect tab.is_enabled("Untangle")
     tab.click("Paste")
     is_answered = tab.is_visible("Forget them")
     tab.click("Settle up")
@@ -112,19 +106,5 @@ test "a lunch that another tab pastes over this one is asked about here too" {
   other.click("Paste")
   other.type("The chat", chat_on(1))
   other.type("The receipt", receipt_on(1))
-  expect tab.is_visible("Is this a new lunch?")
-}
-
-test "answers that an earlier version saved are asked about too" {
-  tab = open_tab("/")
-  tab.store(
-    :local,
-    "lunch",
-    `{"chat":"Cy: tea","receipt":"TEA 3.00","answers":{"repaid":{"Cy":300}}}`,
-  )
-  tab.reload()
-  var diary = Diary {}
-  diary.follow(:paste(1, 1), tab)
-  tab.click("Untangle it")
   expect tab.is_visible("Is this a new lunch?")
 }

@@ -1,7 +1,7 @@
 import json
 import random
 import test_tabs { BrowserTab, css, open_tab }
-import ../helpers { click_each, keep_as, paste }
+import ../helpers { keep_as, paste, try_to_press }
 import ../tab/samples { Sample, long_tab }
 
 with test_tabs
@@ -30,16 +30,6 @@ const harmless: List<List<Text>> = [
   ["The tab", "Reopen Lunch 1"],
   ["The tab", "Resume Lunch 0"],
 ]
-
-fn try_to_press(window: BrowserTab, controls: [Text]) -> Bool {
-  for control in controls.first_items(2) {
-    if not window.is_visible(control) or window.is_disabled(control) { return false }
-    window.click(control)
-  }
-
-  for control in controls[2..] { window.click(control) }
-  true
-}
 
 // `kept` has what Bo's and Cy's cards showed as still owed, under each lunch's name.
 fn try_to_keep(window: BrowserTab, edit kept: Map<Text, (Text, Text)>) {

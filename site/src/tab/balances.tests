@@ -1,9 +1,5 @@
 import ../lunch/answers { Answers }
-import ./samples { Sample, monday, tab_of, thursday }
-
-pub fn amounts(tab: Tab) -> List<Text> {
-  balances_of(tab).map(balance => "{balance.name} {balance.amount}")
-}
+import ./samples { Sample, amounts, monday, tab_of, thursday, with_cards }
 
 expect amounts(Tab()).is_empty()
 
@@ -26,10 +22,6 @@ test "names that differ only in capitals are one person, in any alphabet" {
   second = Sample { ..thursday, chat: "ÉMILE: pho\nann: salad\nEmile: ramen" }
   expect amounts(tab_of([first.kept(), second.kept()]))
     == ["Ann -20", "Émile 1750", "Cy -330", "Emile -1400"]
-}
-
-pub fn with_cards(tab: Tab) -> List<Text> {
-  balances_of(tab).filter(balance => balance.has_card()).map(balance => balance.name)
 }
 
 test "someone who has left has a card just while they owe or are owed" {

@@ -1,7 +1,6 @@
 import ../lunch/answers { Answers }
 import ./names { Alias }
-import ./balances { amounts }
-import ./samples { Sample, monday, tab_of, thursday }
+import ./samples { Sample, amounts, monday, tab_of, thursday }
 
 fn suggested(tab: Tab) -> List<Text> {
   payments_to_clear(tab).map(payment => describe(payment, tab.currency()))
@@ -40,7 +39,7 @@ test "ties go alphabetically, whatever the capitals and accents" {
   expect suggested(tab) == ["Di pays bo $1.00", "Di pays Émile $1.00", "Di pays Zoe $1.00"]
 }
 
-// The rest of this file is a plain model of the tab, written from the ticket's words.
+// The rest of this file is a plain model of the tab, written from the rules in README.md.
 const spellings: List<Text> = ["Ann", "ANN", "Bo", "Cy", "Cy Young", "Di"]
 const dishes: List<Text> = ["pho", "soup", "tea"]
 

@@ -1,5 +1,4 @@
-import ./balances { amounts, with_cards }
-import ./samples { Sample, monday, tab_of, thursday }
+import ./samples { Sample, amounts, monday, tab_of, thursday, with_cards }
 
 fn same(name: Str, same_as: Str) -> Alias { Alias { name, same_as } }
 

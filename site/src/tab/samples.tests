@@ -1,6 +1,7 @@
-// The ticket's lunches, for the tests of the rules and of the page.
+// Lunches and tabs for the tests of the tab's rules and of the page, and ways to read a tab back.
 import ../lunch/answers { Answers }
 import ../lunch/saved { Saved }
+import ./balances { balances_of }
 import ./kept { Kept }
 import ./tab { Tab }
 
@@ -35,6 +36,14 @@ pub fn tab_of(lunches: [Kept]) -> Tab {
   var tab = Tab()
   for lunch in lunches { expect tab.put(lunch) }
   tab
+}
+
+pub fn amounts(tab: Tab) -> List<Text> {
+  balances_of(tab).map(balance => "{balance.name} {balance.amount}")
+}
+
+pub fn with_cards(tab: Tab) -> List<Text> {
+  balances_of(tab).filter(balance => balance.has_card()).map(balance => balance.name)
 }
 
 const office: List<Text> = [
