@@ -164,3 +164,19 @@ test "a late order isn't a complaint" {
     expect (message, topics_of(ann_writes(message)).has(:complaint)) == (message, false)
   }
 }
+
+test "a name with an accent or a hyphen is found in an order and in a complaint" {
+  var saved = Saved {
+    chat: """
+      Zoë: soup
+      Jean-Luc: tea
+      Ann: wings to share with zoe and jean-luc
+      Ann: jean-luc's tea never came
+      """,
+    receipt: "SOUP 5.00\nTEA 3.00\nWINGS 9.00\nTOTAL 17.00",
+  }
+
+  expect labels_of(saved) == ["Jean-Luc's TEA never arrived", "It turned up"]
+  choose(edit saved, "Jean-Luc's TEA never arrived")
+  expect owed(saved.lunch()) == ["Zoë 800", "Jean-Luc 300", "Ann 300", "refund 300"]
+}

@@ -62,6 +62,12 @@ pub fn nth_choice(saved: Saved, count: Size) -> Decision? {
   if offered.get(count % max(1, offered.size))?.outcome is some(:decide(it)) { it } else { none }
 }
 
+// Types an amount into the first question that takes one.
+pub fn fill_blank(edit saved: Saved, amount: Cents) {
+  blanks = questions_of(saved).filter_map(question => question.blank)
+  decide(edit saved, blanks[0].filled(amount))
+}
+
 pub fn line_where(saved: Saved, is_it: fn(Entry) -> Bool) -> Target {
   lunch = saved.lunch()
   lunch.target(lunch.entries.first_where(is_it) else panic("there's no such line"))

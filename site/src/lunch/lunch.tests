@@ -1,7 +1,8 @@
 import ../rules/money
 import ./answers { GapAnswer }
 import ./example
-import ./helpers { lunch_of, owed }
+import ./helpers { lunch_of, owed, questions_of, shares_with_no_questions }
+import ./saved { Saved }
 
 test "the example's items go to the right people" {
   lunch = lunch_of(example.chat, example.receipt)
@@ -128,4 +129,19 @@ test "a drink that replaces Bo's is Bo's" {
   said = "Ann: burger\nBo: soup\nAnn: a coke for Bo\nAnn: make that a tea"
   expect owed(lunch_of(said, "BURGER 10.00\nSOUP 5.00\nTEA 3.00\nTOTAL 18.00"))
     == ["Ann 1000", "Bo 800", "refund 0"]
+}
+
+test "a replacement that names no dish is for the last one that was asked for" {
+  said = "Ann: burger, and a coke for Bo\nBo: soup\nAnn: "
+  printed = "PHO 10.00\nSOUP 5.00\nCOKE 3.00\nTOTAL 18.00"
+  expect shares_with_no_questions(said + "pho instead of the burger", printed)
+    == ["Ann 1000", "Bo 800", "refund 0"]
+
+  // README.md gives this as a limit.
+  saved = Saved { chat: said + "actually pho instead", receipt: printed }
+  expect owed(saved.lunch()) == ["Ann 300", "Bo 1500", "refund 0"]
+  expect questions_of(saved).map(it => it.text) == [
+    "Ann asked for “burger”, but no line matches it.",
+    "Nobody asked for COKE ($3.00). Who had it?",
+  ]
 }

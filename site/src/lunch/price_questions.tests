@@ -1,5 +1,5 @@
 import ./helpers {
-  choose, decide, labels_of, mark_missing, owed, questions_of, topics_of, type_price,
+  choose, decide, fill_blank, labels_of, mark_missing, owed, questions_of, topics_of, type_price,
 }
 import ./saved { Saved }
 import ./statements { refund_request }
@@ -210,4 +210,23 @@ test "the question about a price says which of a name's parts it's about" {
   expect questions_of(saved).map(question => question.text) == [
     "What does FRIES cost on its own? That decides how COMBO is divided. It's the FRIES with LARGE.",
   ]
+}
+
+test "a typed price is before its part's priced options" {
+  var saved = Saved {
+    chat: "Ann: burger with bacon\nBo: burger\nCy: 2 fries",
+    receipt: "2 COMBO 22.00\n  2 BURGER\n  1 ADD BACON 2.00\n  2 FRIES (6.00)\nTOTAL 24.00",
+  }
+
+  asking = "What does BURGER cost on its own? That decides how COMBO is divided."
+  expect owed(saved.lunch()) == ["Ann 1000", "Bo 800", "Cy 600", "refund 0"]
+  expect questions_of(saved).map(it => it.text) == ["{asking} It's the BURGER with ADD BACON."]
+  fill_blank(edit saved, 1100)
+  expect owed(saved.lunch()) == ["Ann 1300", "Bo 500", "Cy 600", "refund 0"]
+  expect questions_of(saved).map(it => it.text) == [asking]
+  fill_blank(edit saved, 1100)
+  expect owed(saved.lunch()) == ["Ann 1040", "Bo 880", "Cy 480", "refund 0"]
+  expect topics_of(saved) == []
+  mark_missing(edit saved, "Ann")
+  expect saved.lunch().ledger.refund().total() == 1040
 }

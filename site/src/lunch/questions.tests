@@ -1,14 +1,8 @@
-import ../rules/money
 import ./example
 import ./helpers {
-  choose, decide, labels_of, mark_missing, owed, questions_of, topics_of, try_to_choose,
+  choose, decide, fill_blank, labels_of, mark_missing, owed, questions_of, topics_of, try_to_choose,
 }
 import ./saved { Saved }
-
-fn fill_blank(edit saved: Saved, amount: money.Cents) {
-  blanks = questions_of(saved).filter_map(question => question.blank)
-  decide(edit saved, blanks[0].filled(amount))
-}
 
 test "the example has five questions, and answering them leaves none" {
   var saved = Saved { chat: example.chat, receipt: example.receipt }
@@ -19,6 +13,36 @@ test "the example has five questions, and answering them leaves none" {
 
   fill_blank(edit saved, 500)
   expect topics_of(saved) == []
+}
+
+test "questions of many kinds come in their order" {
+  saved = Saved {
+    chat: """
+      Ann: soup, and wings to share
+      Bo: soup
+      Cy: tofu banh mi and a lemonade
+      Di: pho
+      Ed: tea
+      Di: my pho never came
+      """,
+    receipt: """
+      SOUP 5.00
+      SOUP 8.00
+      WINGS 9.00
+      PORK BANH MI 9.00
+      FLAN 4.00
+      COMBO 12.00
+        PHO (10.00)
+        TEA
+      TOTAL 48.00
+      FLAN REFUND -4.00
+      """,
+  }
+
+  expect topics_of(saved).map(topic => Text(topic.title)) == [
+    "A refund", "Doesn't add up", "Who had which?", "Never arrived?", "Same dish?",
+    "Not on the receipt", "Shared dish", "Leftover", "Deal price",
+  ]
 }
 
 test "a complaint marks the complainer's dish, and not someone else's of the same name" {

@@ -141,3 +141,19 @@ test "a marked line that the payer gives to someone else isn't asked about" {
   decide(edit saved, :confirm("Ann/tea#1", "TEA#1"))
   expect topics_of(saved) == []
 }
+
+test "who had which and what was never charged follow a mended name, even one with a slash" {
+  var saved = Saved {
+    chat: "Ann: soup\nBo: soup and a lemonade",
+    receipt: "SOUP 5.00\nSOUP 8.00\nTOTAL 13.00",
+  }
+
+  for label in ["Ann had the $8.00 one", "Never charged"] { choose(edit saved, label) }
+  saved.chat = "Ann/HR: soup\nBo Chan: soup and a lemonade"
+  expect topics_of(saved) == [:lost_name, :lost_name, :helping, :unlisted]
+  choose(edit saved, "Ann/HR")
+  expect topics_of(saved) == [:lost_name, :unlisted]
+  choose(edit saved, "Bo Chan")
+  expect topics_of(saved) == []
+  expect owed(saved.lunch()) == ["Ann/HR 800", "Bo Chan 500", "refund 0"]
+}

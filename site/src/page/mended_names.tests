@@ -1,5 +1,7 @@
 import test_tabs { BrowserTab, css, open_tab }
-import ../helpers { balances, click_each, keep_as, mend_chat, open_lunch, paste }
+import ../helpers {
+  balances, click_each, keep_as, mend_chat, open_lunch, open_with_kept, paste, suggestions,
+}
 import ../tab/samples { Sample, monday }
 
 with test_tabs
@@ -71,4 +73,19 @@ test "undo takes back who a name is, and an undone answer follows a change of ca
   mend_chat(tab, "Cy", "CY")
   click_each(tab, ["Undo", "Bo Chan", "Settle up"])
   expect tab.is_checked("Bo Chan has paid") and tab.is_checked("CY has paid")
+}
+
+test "a recorded payment stays under the old name, until the two are made one" {
+  tab = open_with_kept([monday])
+  click_each(tab, ["Record: Bo pays Ann $5.50", "Reopen Monday"])
+  mend_chat(tab, "Bo", "Bo Chan")
+  expect tab.is_visible("No questions left")
+  click_each(tab, ["Put it back", "Keep it"])
+  expect balances(tab)
+    == ["Ann is owed $3.30", "Bo is owed $5.50", "Bo Chan owes $5.50", "Cy owes $3.30"]
+  tab.type("This name", "Bo")
+  tab.type("Is the same person as", "Bo Chan")
+  tab.click("Make them one")
+  expect balances(tab) == ["Ann is owed $3.30", "Bo Chan even $0.00", "Cy owes $3.30"]
+  expect suggestions(tab) == ["Cy pays Ann $3.30"]
 }

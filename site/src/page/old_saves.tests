@@ -44,3 +44,33 @@ test "answers that an earlier version saved wait until the payer says whether it
   tab.click("Untangle it")
   expect tab.is_visible("Is this a new lunch?")
 }
+
+test "a price that an earlier version saved can be replaced and cleared, under a mended name" {
+  tab = open_save(
+    `{"chat":"Ann: pho\nBo: tea","receipt":"COMBO 12.00\n  PHO (10.00)\n  TEA",`
+      + `"answers":{"prices":{"TEA":500},"repaid":{"Bo":400}}}`
+  )
+  expect tab.is_visible("No questions left")
+  tab.click("Settle up")
+  expect tab.texts(css(".owed")) == ["$8.00", "$4.00"]
+  mend_chat(tab, "Bo", "Bo Chan")
+  tab.click("Bo Chan")
+
+  price_the_tea(tab, "6.00")
+  expect tab.texts(css(".owed")) == ["$7.50", "$4.50"]
+  expect tab.is_visible("Paid $4.00, so $0.50 to go")
+  price_the_tea(tab, "")
+  expect tab.texts(css(".owed")) == ["$10.00", "$2.00"]
+  expect tab.is_visible("Paid $4.00, so is due $2.00")
+  tab.click("Untangle")
+  expect tab.texts(css(".question p"))
+    == ["What does TEA cost on its own? That decides how COMBO is divided."]
+}
+
+fn price_the_tea(tab: BrowserTab, price: Str) {
+  tab.click("Untangle")
+  tab.click(css(".part .name", text: "TEA"))
+  tab.type("Price on its own", price)
+  tab.press("enter")
+  click_each(tab, ["Done", "Settle up"])
+}

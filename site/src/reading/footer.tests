@@ -128,3 +128,31 @@ test "a refund is left out under a total that's on top, unless it's among the li
     expect (receipt.total(), receipt.gap(), receipt.refunds) == (1000, 0, [])
   }
 }
+
+test "charges, a refund and a second receipt may all be under one total" {
+  var saved = Saved {
+    chat: "Ann: burger\nBo: soup",
+    receipt: """
+      BURGER 10,00 €
+      SOUP 5,00 €
+      TOTAL 15,00 €
+      DISCOUNT -3,00 €
+      SERVICE 10% 1,20 €
+      VISA 13,20 €
+      SOUP REFUND -4,40 €
+      BEAN CAFE
+      LATTE 4,00 €
+      TOTAL 4,00 €
+      """,
+  }
+
+  lunch = saved.lunch()
+  expect lunch.show(lunch.ledger.total) == "€13.20"
+  expect owed(lunch) == ["Ann 880", "Bo 440", "refund 0"]
+  expect questions_of(saved).map(it => it.text) == [
+    "Food after the total was left out, starting with LATTE. A lunch has one receipt.",
+    "SOUP REFUND was left out, along with any total after it. If it was for a dish that never arrived, mark that dish.",
+  ]
+  mark_missing(edit saved, "Bo")
+  expect owed(saved.lunch()) == ["Ann 880", "Bo 0", "refund 440"]
+}
