@@ -136,23 +136,6 @@ test "whatever toppings were rung up, who spoke first changes no share unasked" 
     == owed(saved.lunch()).sorted()
 }
 
-test "two people who each ask for a deal on one line get one each" {
-  expect shares_with_no_questions(
-    "Bo: burger combo\nAnn: burger combo with bacon",
-    "2 COMBO 24.00\n  2 BURGER (18.00)\n    1 ADD BACON 2.00\n  2 FRIES (6.00)",
-  ) == ["Ann 1400", "Bo 1200", "refund 0"]
-}
-
-test "however many ask for a deal on one line, each pays for one" {
-  (size, wording) = (each(2..6), each("combo", "the burger combo", "combo with fries"))
-  printed =
-    "{size} COMBO {size * 12}.00\n  {size} BURGER ({size * 9}.00)\n  {size} FRIES ({size * 3}.00)"
-  expect shares_with_no_questions(
-    List.filled_by(size, at => "Guest{at}: {wording}").join("\n"),
-    printed,
-  ) == List.filled_by(size, at => "Guest{at} 1200") + ["refund 0"]
-}
-
 test "an extra that's printed straight under a deal is paid for with its main dish" {
   var saved = Saved {
     chat: "Ann: pho with extra beef\nBo: tea",

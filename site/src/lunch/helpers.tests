@@ -4,6 +4,7 @@ import ../reading/receipt_reader { read_receipt }
 import ../rules/money { Cents }
 import ./answers { Answers, Key }
 import ./decisions { Decision, Target }
+import ./items { Basket, itemize }
 import ./lunch { Entry, Lunch, work_out }
 import ./question { Choice, Question, Topic }
 import ./questions { open_questions }
@@ -14,6 +15,10 @@ pub type Turn = Int where 0 <= it <= 9
 
 pub fn lunch_of(said: Str, printed: Str, answers: Answers = Answers {}) -> Lunch {
   work_out(read_chat(said), read_receipt(printed), answers)
+}
+
+pub fn basket_of(printed: Str, said: Str = "", answers: Answers = Answers {}) -> Basket {
+  itemize(read_receipt(printed), read_chat(said).requests, answers)
 }
 
 pub fn owed(lunch: Lunch) -> List<Text> {

@@ -1,15 +1,14 @@
 // Turns a receipt into single items, each with its separate price and the deal that it's in.
 import ../reading/chat { Request }
 import ../reading/labels
-import ../reading/likeness
 import ../reading/options { Term, terms_in }
 import ../reading/receipt { Offer, Option, Part, Purchase, Receipt, charged_for, food_on }
 import ../reading/rows { Quantity }
-import ../reading/vocabulary
 import ../reading/words
 import ../rules/money { Cents, add_up, as_sum }
 import ../rules/spread { even_parts }
 import ./answers { Answers, Key, KeyBook, PartToPrice }
+import ./bundles { Bundle, as_listed, opened_up }
 import ./extras { hand_out }
 import ./looks { Look }
 import ./units { Unit, Wishes, helpings_of, units_in, wished_on }
@@ -146,73 +145,6 @@ pub fn itemize(
 
   basket.lines = book.given
   basket
-}
-
-// A line of deals, and how many of each of its parts they hold between them.
-data Bundle { purchase: Purchase, counts: List<Size> } where counts.size == purchase.parts.size
-
-fn as_listed(printed: Purchase, requests: [Request]) -> Bundle {
-  (deals, named) = (printed.quantity, dish_named_by(printed, requests))
-  parts = main_dish(printed, named) + printed.parts
-
-  // Two deals may list their parts once between them, or once each.
-  is_short = parts.all(part => part.quantity == 1) and parts.size < 2 * deals
-  is_uneven = parts.all(part => not part.is_counted) and printed.parts.size % deals != 0
-  is_listed_once = is_short or (is_uneven and named is not none)
-  var counts: List<Size> = parts.map(part => if is_listed_once { deals } else { part.quantity })
-
-  // Each deal has the dish that it's named for, however few of those are listed.
-  mains = List.filled_by(parts.size, at => Size(at)).filter(at => is_dish(parts[at], named))
-  listed = add_up(mains, at => parts[at].quantity)
-  if listed <= deals {
-    for rank, at in mains {
-      counts[at] = parts[at].quantity + (if rank == 0 { deals - listed } else { 0 })
-    }
-  }
-
-  Bundle { purchase: Purchase { ..copy printed, parts }, counts }
-}
-
-// The chat tells the dish in "BIG MAC MEAL" apart from a name such as "SAIGON LUNCH DEAL".
-fn dish_named_by(deal: Purchase, requests: [Request]) -> Text? {
-  name = without_deal_words(deal.name)
-  is_wanted = requests.any(it => likeness.compare(without_deal_words(it.dish), name).is_close)
-  if is_wanted { name } else { none }
-}
-
-fn is_dish(part: Part, dish: Text?) -> Bool {
-  dish is some(name) and likeness.compare(name, part.name).is_close
-}
-
-// "BIG MAC MEAL" lists its fries and its drink, but only its own name says that there's a burger.
-fn main_dish(deal: Purchase, named: Text?) -> List<Part> {
-  name = named else return []
-  if deal.parts.any(part => is_dish(part, named)) { return [] }
-  [Part { name, indent: deal.parts.first()?.indent else 0 }]
-}
-
-pub fn without_deal_words(name: Str) -> Text {
-  deal_words = vocabulary.deal_words + vocabulary.deal_trimmings
-  name.words()
-    .list()
-    .filter(word => not words.has_any(words.words_of(word), deal_words))
-    .map(word => Text(word))
-    .join(" ")
-}
-
-// A deal that the receipt shows as one line, with the dishes that the payer says were in it.
-// Only the first of them may be its main dish, so that a later one never replaces a marked part.
-fn opened_up(unit: Unit, dishes: [Text], requests: [Request]) -> Bundle {
-  (name, named) = (unit.purchase.name, dishes.map(dish => Part { name: dish }))
-  bundle = Purchase { name, quantity: 1, amount: unit.price, parts: named.first_items(1) }
-  var main = main_dish(bundle, dish_named_by(bundle, requests))
-  if main.is_empty() and requests.any(it => likeness.compare(it.dish, name).is_close) {
-    main = [Part { name: "Rest of {name}" }]
-  }
-
-  var parts = main + named
-  if edit parts.first() is some(first) { first.options = unit.extras.options }
-  Bundle { counts: parts.map(_ => 1), purchase: Purchase { ..bundle, parts } }
 }
 
 // Its helpings get their keys under the line's, as a deal's parts do.

@@ -6,10 +6,11 @@ import ../reading/options { Agreement, Term }
 import ../reading/words { dish_words, mentions_deal }
 import ../rules/charges { Person }
 import ./answers { Answers, Key, KeyMaker, confirmation, unlisted }
+import ./bundles { without_deal_words }
 import ./helpings {
   Helping, asked_terms, differ_in_price, party_of, printed_terms, printed_with_deal,
 }
-import ./items { Basket, without_deal_words }
+import ./items { Basket }
 import ./ties { Worth, is_table }
 
 // The payer is asked about a guess. An item that's paired `with_deal` came in a deal that was asked
