@@ -1,4 +1,7 @@
-import ./helpers { basket_of, mark_missing, owed, shares_with_no_questions, topics_of, type_price }
+import ./answers { Answers }
+import ./helpers {
+  basket_of, mark_missing, owed, priced, shares_with_no_questions, topics_of, type_price,
+}
 import ./saved { Saved }
 
 test "two of a deal have two of each part" {
@@ -116,4 +119,11 @@ test "however many ask for a deal on one line, each pays for one" {
     List.filled_by(size, at => "Guest{at}: {wording}").join("\n"),
     printed,
   ) == List.filled_by(size, at => "Guest{at} 1200") + ["refund 0"]
+}
+
+test "the payer can say what was in a deal that lists nothing" {
+  var answers = Answers {}
+  answers.parts["BURGER COMBO#1"] = ["fries"]
+  basket = basket_of("BURGER COMBO 9.00", "Ann: burger\nBo: fries", answers: answers)
+  expect priced(basket) == ["BURGER 450 guessed", "fries 450 guessed"]
 }

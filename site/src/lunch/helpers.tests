@@ -9,6 +9,7 @@ import ./lunch { Entry, Lunch, work_out }
 import ./question { Choice, Question, Topic }
 import ./questions { open_questions }
 import ./saved { Saved }
+import ./separate_prices { PriceSource }
 
 // When someone speaks, in a generated chat.
 pub type Turn = Int where 0 <= it <= 9
@@ -19,6 +20,17 @@ pub fn lunch_of(said: Str, printed: Str, answers: Answers = Answers {}) -> Lunch
 
 pub fn basket_of(printed: Str, said: Str = "", answers: Answers = Answers {}) -> Basket {
   itemize(read_receipt(printed), read_chat(said).requests, answers)
+}
+
+pub fn priced(basket: Basket) -> List<Text> {
+  basket.items.map(item => "{item.name} {item.price} {word_for(item.source)}")
+}
+
+table word_for(source: PriceSource) -> Str {
+  :printed     => "printed"
+  :elsewhere   => "elsewhere"
+  :typed(_, _) => "typed"
+  :guessed     => "guessed"
 }
 
 pub fn owed(lunch: Lunch) -> List<Text> {

@@ -16,7 +16,7 @@ pub fn about_lost_answers(lunch: Lunch, answers: Answers) -> List<Question> {
     asked.push(about_lost_answer("lost dish/{key}", "{answers.name_of(key)} was one dish"))
   }
 
-  priced = lunch.entries.filter(it => it.item.source == :typed).map(it => it.item.to_price())
+  priced = lunch.entries.filter(it => it.item.source is :typed(_, _)).map(it => it.item.to_price())
   for typed in answers.typed_prices {
     if priced.any(part => typed.is_for(part)) { continue }
     asked.push(about_lost_price(lunch, typed.part.name, typed.cents))

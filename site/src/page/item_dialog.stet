@@ -111,14 +111,14 @@ view SeparatePrice(entry: Entry) {
   hint = match item.source {
     :printed => "The receipt gives this price."
     :elsewhere => "This price is from another line of the receipt."
-    :typed => "Clear this to go back to what the receipt suggests."
+    :typed(_, _) => "Clear this to go back to what the receipt suggests."
     :guessed => "The receipt doesn't say, so this is an estimate until you fill it in."
   }
 
   <AmountField
     label="Price on its own"
     hint={hint}
-    amount={item.typed}
+    amount={item.source.typed_cents()}
     fallback={item.price}
     on.change={state.decide(:price(item.to_price(), value))}
   />
