@@ -18,11 +18,6 @@ pub data PartToPrice { key: Key, name: Text, options: List<Text>, has_printed_pr
 
 pub data TypedPrice { part: PartToPrice, cents: Cents }
 
-pub fn TypedPrice.is_for(self, part: PartToPrice) -> Bool {
-  is_alike = part.name == @part.name and part.options == @part.options
-  part.key == @part.key or (is_alike and not part.has_printed_price)
-}
-
 pub data Answers {
   payer: Person? = none,
   // The item that each request came as. It's none for a request that isn't on the receipt.
@@ -31,7 +26,8 @@ pub data Answers {
   marks: Map<Key, Mark> = Map(),
   // The separate prices that were typed for deals' parts, with the latest last.
   typed_prices: List<TypedPrice> = [],
-  // Those that an earlier version saved, by the parts' names alone.
+  // Those that an earlier version saved, by the parts' names alone. Only typed_prices.stet
+  // reads either kind.
   prices: Map<Text, Cents> = Map(),
   // The dishes in each deal whose parts the receipt doesn't list.
   parts: Map<Key, List<Text>> = Map(),

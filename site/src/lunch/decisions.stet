@@ -1,9 +1,10 @@
 // The things that the payer can decide, and how each one changes their answers.
 import ../rules/charges { Person }
 import ../rules/money { Cents }
-import ./answers { Answers, GapAnswer, Key, Mark, PartToPrice, TypedPrice, confirmation }
+import ./answers { Answers, GapAnswer, Key, Mark, PartToPrice, confirmation }
 import ./looks { Look }
 import ./renaming
+import ./typed_prices
 
 // An item, with the pair that makes it someone's. Deciding about the item pins that pair, so that a
 // soup which is marked as missing can't later turn into someone else's.
@@ -80,14 +81,8 @@ pub fn apply(edit answers: Answers, decision: Decision, lines: Map<Key, Look>) {
       pin(edit answers, target.pin)
       answers.eaters[target.item] = people
     }
-    :price(part, some(cents)) => {
-      answers.typed_prices.retain(it => it.part.key != part.key)
-      answers.typed_prices.push(TypedPrice { part, cents })
-    }
-    :price(part, none) => {
-      answers.typed_prices.retain(it => not it.is_for(part))
-      _ = answers.prices.swap_remove(part.name)
-    }
+    :price(part, some(cents)) => typed_prices.set(edit answers, part, cents)
+    :price(part, none) => typed_prices.clear(edit answers, part)
     :add_part(deal, request, dish) => {
       _ = answers.pins.swap_remove(request)
       answers.parts.get_or_insert(deal, []).push(dish)

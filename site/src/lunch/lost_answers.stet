@@ -3,6 +3,7 @@ import ./answers { Answers, Key, confirmation }
 import ./decisions { Decision, Target }
 import ./lunch { Lunch }
 import ./question { Choice, Question, choice }
+import ./typed_prices
 
 pub fn about_lost_answers(lunch: Lunch, answers: Answers) -> List<Question> {
   var asked = lost_marks(lunch, answers).map(key => about_lost_mark(key, answers))
@@ -17,15 +18,8 @@ pub fn about_lost_answers(lunch: Lunch, answers: Answers) -> List<Question> {
   }
 
   priced = lunch.entries.filter(it => it.item.source is :typed(_, _)).map(it => it.item.to_price())
-  for typed in answers.typed_prices {
-    if priced.any(part => typed.is_for(part)) { continue }
-    asked.push(about_lost_price(lunch, typed.part.name, typed.cents))
-  }
-
-  for name, price in answers.prices {
-    if not priced.any(part => part.name == name) {
-      asked.push(about_lost_price(lunch, name, price))
-    }
+  for (name, price) in typed_prices.unused(answers, priced) {
+    asked.push(about_lost_price(lunch, name, price))
   }
 
   asked

@@ -6,6 +6,7 @@ import ../rules/charges { Person }
 import ./answers { Answers }
 import ./decisions { Decision }
 import ./lunch { Lunch, work_out }
+import ./old_saves
 import ./regrouping { move_marks }
 import ./renaming
 import ./whose
@@ -98,11 +99,7 @@ pub fn Saved.decide(edit self, decision: Decision, shown: Lunch) {
 
 // The answers, with each name spelled as it is among the people who are now in the chat.
 pub fn Saved.answers_among(self, people: [Person]) -> Answers {
-  var answers = copy @answers
-  if answers.speakers is none and @has_answers() {
-    whose.note_old_people(edit answers, @as_last_answered().lunch_with(@answers))
-  }
-
+  var answers = old_saves.answers_in(self)
   renaming.respell(edit answers, people)
   answers
 }
@@ -111,7 +108,7 @@ pub fn Saved.answers_now(self) -> Answers { @answers_among(read_chat(@chat).peop
 
 pub fn Saved.lunch(self) -> Lunch { @lunch_with(@answers_now()) }
 
-fn Saved.lunch_with(self, answers: Answers) -> Lunch {
+pub fn Saved.lunch_with(self, answers: Answers) -> Lunch {
   work_out(read_chat(@chat), read_receipt(@receipt), answers)
 }
 

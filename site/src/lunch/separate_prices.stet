@@ -4,6 +4,7 @@ import ../reading/receipt { Option, Part, Purchase }
 import ../reading/words
 import ../rules/money { Cents, add_up, as_sum }
 import ./answers { Answers, Key, PartToPrice }
+import ./typed_prices
 
 // Where a separate price came from. `elsewhere` is another line of the same receipt. What's `typed`
 // is the part's price before its options.
@@ -28,21 +29,7 @@ pub fn PriceList.new(purchases: [Purchase], answers: Answers) -> PriceList {
 }
 
 pub fn PriceList.typed_for(self, part: PartToPrice) -> Cents? {
-  // A price that's typed for one part never replaces another part's printed price.
-  claim if part.has_printed_price and result is some(cents) {
-    @answers.typed_prices.any(it => it.part.key == part.key and it.cents == cents)
-      or (@answers.prices.get(part.name) == cents and @times_listed(part.name) == 1)
-  }
-
-  if @answers.typed_prices.last_where(it => it.is_for(part)) is some(typed) { return typed.cents }
-
-  // An earlier version didn't note which part a price was typed for.
-  cents = try @answers.prices.get(part.name)
-  if part.has_printed_price and @times_listed(part.name) != 1 { none } else { cents }
-}
-
-fn PriceList.times_listed(self, name: Str) -> Size {
-  @purchases.flat_map(purchase => purchase.parts).count(part => part.name == name)
+  typed_prices.find(@answers, part, @purchases)
 }
 
 // What the receipt says that one of a deal's parts costs on its own.

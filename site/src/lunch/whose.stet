@@ -2,7 +2,7 @@
 import ../rules/charges { Person }
 import ./answers { Answers, Key }
 import ./decisions { Decision }
-import ./lunch { Entry, Lunch, stand_in }
+import ./lunch { Entry, Lunch }
 import ./question { Choice, Question, choice }
 import ./renaming { lost_names }
 
@@ -50,18 +50,6 @@ pub fn hand_over_marks(edit answers: Answers, lunch: Lunch, person: Person, line
     if not lines.has(entry.item.key) or entry.eaters.has(person) { continue }
     answers.eaters[entry.item.key] = answers.owners.get(entry.item.key) else continue
   }
-}
-
-// An earlier version didn't note who was in the chat. `lunch` is as it was at the latest answer, so
-// a tick or a payer that it lacks had lost its name by then.
-pub fn note_old_people(edit answers: Answers, lunch: Lunch) {
-  ticked = answers.repaid.keys()
-  for name in ticked + [answers.payer else stand_in] {
-    if name != stand_in and not lunch.people.has(name) { answers.departed[name] = ticked }
-  }
-
-  answers.speakers = lunch.chat.people
-  note_owners(edit answers, lunch, [])
 }
 
 pub fn about_people(lunch: Lunch, answers: Answers) -> List<Question> {

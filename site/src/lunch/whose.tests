@@ -1,4 +1,5 @@
 import ./helpers { choose, decide, line_named, mark_missing, owed, questions_of, topics_of }
+import ./lunch { stand_in }
 import ./saved { Saved }
 
 fn two_soups() -> Saved {
@@ -121,16 +122,6 @@ test "the page asks about a mark that goes to someone else, though nobody has le
   (label, refund) = each(("Yes, it's for Cy", 500), ("Forget the old mark", 0))
   choose(edit saved, label)
   expect saved.lunch().ledger.refund().total() == refund and topics_of(saved) == []
-}
-
-test "a tick that an earlier version lost is found again, and counts once" {
-  var saved = two_soups()
-  saved.answers.repaid["bo"] = 500
-  saved.answers.repaid["Cyril"] = 500
-  if each(false, true) { saved.answers.repaid["Bo"] = 500 }
-  expect topics_of(saved) == [:lost_name]
-  choose(edit saved, "Cy")
-  expect ["Bo", "Cy"].map(person => saved.answers.repaid_by(person)) == [500, 500]
 }
 
 test "a marked line that the payer gives to someone else isn't asked about" {

@@ -5,6 +5,7 @@ import ../lunch/answers { Answers }
 import ../lunch/decisions { Decision }
 import ../lunch/example
 import ../lunch/lunch { work_out }
+import ../lunch/old_saves
 import ../lunch/questions { open_questions }
 import ../lunch/saved { Saved }
 import ../reading/chat { read_chat }
@@ -33,6 +34,14 @@ fn change(make_change: pure fn(edit Saved)) {
   if not @is_reopened { return @store.change(make_change) }
   @reopened.change(it => if edit it.lunches.last() is some(saved) { make_change(edit saved) })
 }
+
+// This is for a change that may lose the texts which the answers were given about.
+fn change_texts(make_change: pure fn(edit Saved)) {
+  if old_saves.is_old(@in_hand) { set_answers(old_saves.to_save(@answered, @today)) }
+  change(make_change)
+}
+
+fn set_answers(take given: Answers) { change(saved => saved.answers = copy given) }
 
 // Another tab has made a change, which an undo or an open dialog here could trample.
 fn drop_work_in_hand() {
@@ -73,24 +82,11 @@ pub fn go_to(next: Step) {
   Window.scroll_to("top")
 }
 
-pub fn set_chat(text: Str) {
-  tie_old_answers()
-  change(saved => saved.set_chat(text))
-}
+pub fn set_chat(text: Str) { change_texts(saved => saved.set_chat(text)) }
 
 pub fn set_receipt(text: Str) {
   @chosen_step = :paste
-  tie_old_answers()
-  change(saved => saved.set_receipt(text))
-}
-
-// Answers that an earlier version saved don't say who was in the chat, and may not say how their
-// lines read, so that's noted before the texts that they were about are lost.
-fn tie_old_answers() {
-  if not @has_answers or @in_hand.answers.speakers is not none { return }
-  var tied = copy @answered
-  if tied.lines.is_empty() { tied.remember(@today.lines) }
-  change(saved => saved.answers = copy tied)
+  change_texts(saved => saved.set_receipt(text))
 }
 
 pub fn load_example() {
@@ -119,12 +115,13 @@ pub fn abandon(id: LunchId) {
 
 pub fn forget_answers() {
   @history.record(copy @answered)
-  change(saved => saved.answers = Answers {})
+  set_answers(Answers {})
 }
 
 pub fn say_which_lunch(is_new: Bool) {
-  if is_new { @history.clear() } else { tie_old_answers() }
-  change(saved => saved.say_which_lunch(is_new))
+  if not is_new { return change_texts(saved => saved.say_which_lunch(false)) }
+  @history.clear()
+  change(saved => saved.say_which_lunch(true))
 }
 
 pub fn decide(decision: Decision) {
@@ -137,10 +134,10 @@ pub fn decide(decision: Decision) {
 
 pub fn undo_answer() {
   var earlier = copy @answered
-  if @history.undo(edit earlier) { change(saved => saved.answers = copy earlier) }
+  if @history.undo(edit earlier) { set_answers(earlier) }
 }
 
 pub fn redo_answer() {
   var later = copy @answered
-  if @history.redo(edit later) { change(saved => saved.answers = copy later) }
+  if @history.redo(edit later) { set_answers(later) }
 }
