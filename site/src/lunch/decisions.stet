@@ -3,6 +3,7 @@ import ../rules/charges { Person }
 import ../rules/money { Cents }
 import ./answers { Answers, GapAnswer, Key, Mark, PartToPrice, confirmation }
 import ./looks { Look }
+import ./mark_owners { is_only_for }
 import ./renaming
 import ./typed_prices
 
@@ -105,7 +106,7 @@ pub fn apply(edit answers: Answers, decision: Decision, lines: Map<Key, Look>) {
 
 spec fn is_remarking(decision: Decision, item: Key, answers: Answers) -> Bool {
   (decision is :mark(target, _) and target.item == item)
-    or (decision is :forget_name(name) and renaming.is_only_for(answers, item, name))
+    or (decision is :forget_name(name) and is_only_for(answers, item, name))
 }
 
 // A new pair replaces whatever was said about whose the item is, but not that it never came.

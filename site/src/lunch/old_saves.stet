@@ -3,8 +3,8 @@
 // as long as the texts that they were given about are still there.
 import ./answers { Answers }
 import ./lunch { Lunch, stand_in }
+import ./mark_owners
 import ./saved { Saved }
-import ./whose
 
 pub fn is_old(saved: Saved) -> Bool { saved.answers.speakers is none and saved.has_answers() }
 
@@ -21,7 +21,7 @@ pub fn answers_in(saved: Saved) -> Answers {
   }
 
   answers.speakers = then.chat.people
-  whose.note_owners(edit answers, then, [])
+  mark_owners.note(edit answers, then, [])
   answers
 }
 

@@ -9,12 +9,12 @@ import ./decisions { Target }
 import ./items { Item }
 import ./lost_answers { about_lost_answers }
 import ./lunch { Entry, Lunch }
+import ./name_questions { about_people }
 import ./price_questions {
   about_gap, about_helpings, about_left_out, about_offer, about_overcharge, about_price,
   about_refunds,
 }
 import ./question { Choice, Question, choice }
-import ./whose { about_people }
 
 // More likely substitutes than this would crowd a question.
 const most_substitutes = 4

@@ -1,30 +1,27 @@
 // Keeps what never arrived marked, when a deal's parts become one dish or the other way round.
-import ./answers { Answers, Key }
-import ./decisions { Target }
+import ./answers { Key }
+import ./decisions { Decision, Target }
 import ./lunch { Entry, Lunch }
 
-// Each serving of the line that had a mark `before` is marked whole `after`. A mark that finds no
-// serving is left, so that the payer is asked about it.
-pub fn move_marks(edit answers: Answers, line: Key, before: Lunch, after: Lunch) {
+// The decisions by which each serving of the line that had a mark `before` is marked whole `after`.
+// A mark that finds no serving is left, so that the payer is asked about it.
+pub fn move_marks(line: Key, before: Lunch, after: Lunch) -> List<Decision> {
+  var moves = List<Decision>()
   var unmarked = servings_of(after, line).filter(serving => not serving.is_empty())
   for serving in servings_of(before, line) {
     marked = serving.filter(entry => entry.mark == :missing)
     if marked.is_empty() or unmarked.is_empty() { continue }
     for entry in marked {
-      decisions.apply(
-        edit answers,
-        :mark(Target { item: entry.item.key, pin: none }, none),
-        after.lines,
-      )
+      moves.push(:mark(Target { item: entry.item.key, pin: none }, none))
     }
 
     same = unmarked.remove(unmarked.find_where(it => share_a_request(it, serving)) else 0)
     for entry in after.entries {
-      if same.has(entry) {
-        decisions.apply(edit answers, :mark(after.target(entry), :missing), after.lines)
-      }
+      if same.has(entry) { moves.push(:mark(after.target(entry), :missing)) }
     }
   }
+
+  moves
 }
 
 fn share_a_request(serving: [Entry], others: [Entry]) -> Bool {

@@ -1,44 +1,10 @@
-// Moves what the payer has said about someone, when their name changes in the chat.
+// Moves what the payer has said about someone to their new name, or forgets it.
 import unicode
 import ../rules/charges { Person }
 import ../rules/money { as_sum }
 import ./answers { Answers, Key, KeyMaker, confirmation, turned_up, unlisted }
-
-// The names that some answer is about, and that were in the chat but aren't among these people. A
-// guest's never was in the chat.
-pub fn lost_names(answers: Answers, people: [Person]) -> List<Person> {
-  claim every name in answers.names_known() {
-    if not people.has(name) and (answers.repaid.has(name) or answers.payer == name) {
-      result.has(name)
-    }
-  }
-
-  answers.names_known().filter(name => not people.has(name) and is_about(answers, name))
-}
-
-fn is_about(answers: Answers, name: Person) -> Bool {
-  answers.payer == name
-    or answers.repaid.has(name)
-    or answers.owners.any((_, people) => people.has(name))
-    or answers.eaters.any((_, people) => people.has(name))
-    or answered_requests(answers).any(request => is_by(answers, request, name))
-    or answers.settled.any(id => is_complaint_by(answers, id, name))
-}
-
-fn answered_requests(answers: Answers) -> List<Key> {
-  never_charged = answers.settled.filter_map(id => id.strip_prefix(unlisted("")).map(it => Key(it)))
-  Set.of(answers.pins.keys() + never_charged).keys()
-}
-
-// A request's key begins with its speaker and a slash, and a name may have a slash in it too.
-fn is_by(answers: Answers, key: Str, name: Person) -> Bool {
-  key.starts_with("{name}/")
-    and not answers.names_known().any(it => it.size > name.size and key.starts_with("{it}/"))
-}
-
-fn is_complaint_by(answers: Answers, id: Str, name: Person) -> Bool {
-  id.starts_with(turned_up(name, "")) and is_by(answers, id.cut('/').1 else "", name)
-}
+import ./mark_owners { is_only_for }
+import ./speakers { answered_requests, is_by, is_complaint_by }
 
 // Names that differ only in capitals are one person's, who's spelled as the chat now has them.
 pub fn respell(edit answers: Answers, people: [Person]) {
@@ -117,10 +83,6 @@ pub fn forget(edit answers: Answers, name: Person) {
   never_charged = answered_requests(was).filter(it => is_by(was, it, name)).map(it => unlisted(it))
   answers.settled.retain(id => not (never_charged.has(id) or is_complaint_by(was, id, name)))
   _ = answers.departed.swap_remove(name)
-}
-
-pub fn is_only_for(answers: Answers, item: Key, name: Person) -> Bool {
-  answers.owners.get(item) is some([owner]) and owner == name
 }
 
 fn leave_out(edit lines: Map<Key, List<Person>>, name: Person) {

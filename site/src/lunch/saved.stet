@@ -6,10 +6,11 @@ import ../rules/charges { Person }
 import ./answers { Answers }
 import ./decisions { Decision }
 import ./lunch { Lunch, work_out }
+import ./mark_owners
 import ./old_saves
-import ./regrouping { move_marks }
+import ./regrouping
 import ./renaming
-import ./whose
+import ./speakers
 
 pub data Texts { chat: Text, receipt: Text }
 
@@ -73,28 +74,39 @@ pub fn Saved.decide(edit self, decision: Decision, shown: Lunch) {
 
   if @may_be_new_lunch() { return }
   before = @answers_among(shown.chat.people)
-  strayed = whose.strayed_marks(shown, before).filter(item => item != decision.item())
   @answers = before
-  whose.note_speakers(edit @answers, shown, decision)
+
+  // What the paste has done is judged first, so that it isn't confused with what the decision does.
+  // A decision about a mark that has strayed says whose it is.
+  astray = mark_owners.strayed(shown, before).filter(item => item != decision.item())
+  speakers.note(edit @answers, shown, decision)
+
   decisions.apply(edit @answers, decision, shown.lines)
-  if decision is :call_one_dish(line, _) {
-    (was, now) = (@lunch_with(before), @lunch_with(@answers))
-    move_marks(edit @answers, line, was, now)
-  }
+  @apply_follow_ups(decision, before)
 
-  if decision is :rename(name, person) {
-    lines = before.owners.filter((_, owners) => owners.has(name)).keys()
-    whose.hand_over_marks(edit @answers, @lunch_with(@answers), person, lines)
-  }
-
-  // Pairing a large lunch again is slow, and most answers have no need of it.
+  // The marks' owners are noted last, as the decision has left them. Pairing a large lunch again is
+  // slow, and most answers have no need of it.
   if @answers.marks.is_empty() or not decision.may_move_lines(before) {
-    whose.note_owners(edit @answers, shown, strayed)
+    mark_owners.note(edit @answers, shown, astray)
   } else {
-    whose.note_owners(edit @answers, @lunch_with(@answers), strayed)
+    mark_owners.note(edit @answers, @lunch_with(@answers), astray)
   }
 
   if not @answers.say_the_same(before) { @answered_for = none }
+}
+
+// Regrouping a line or renaming someone calls for more decisions, which keep the marks where they
+// belong. Those are made for the payer, once the lunch has been paired again.
+fn Saved.apply_follow_ups(edit self, decision: Decision, before: Answers) {
+  if decision is not :call_one_dish(_, _) | :rename(_, _) { return }
+  after = @lunch_with(@answers)
+  follow_ups: List<Decision> = match decision {
+    :call_one_dish(line, _) => regrouping.move_marks(line, @lunch_with(before), after)
+    :rename(name, person) => mark_owners.follow_renaming(name, person, before, @answers, after)
+    else => []
+  }
+
+  for follow_up in follow_ups { decisions.apply(edit @answers, follow_up, after.lines) }
 }
 
 // The answers, with each name spelled as it is among the people who are now in the chat.
