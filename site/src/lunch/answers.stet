@@ -3,9 +3,8 @@
 import json { Json }
 import ../rules/charges { Person }
 import ../rules/money { Cents }
+import ./keys { Key, KeyMaker, Settled, SettledId }
 import ./looks { Look, recognize }
-
-pub type Key = Text
 
 // With a `limit`, whatever a substitute costs beyond that is claimed back.
 pub type Mark = substitute(limit: Cents?) | missing | unordered
@@ -35,8 +34,8 @@ pub data Answers {
   dishes: List<Key> = [],
   // The items that formed each offer.
   members: Map<Key, List<Key>> = Map(),
-  // The questions that were answered by leaving things as they were, and each `confirmation`.
-  settled: List<Key> = [],
+  // The answers that only have to be remembered. keys.stet lists their kinds.
+  settled: List<SettledId> = [],
   gap: GapAnswer? = none,
   splits_fees_evenly: Bool = false,
   // How much each person has paid back.
@@ -69,6 +68,8 @@ pub fn Answers.say_the_same(self, other: Answers) -> Bool {
 // The names from the chat that an answer may be about.
 pub fn Answers.names_known(self) -> List<Person> { (@speakers else []) + @departed.keys() }
 
+pub fn Answers.has_settled(self, answer: Settled) -> Bool { answer.is_among(@settled) }
+
 // What a line is called, or was.
 pub fn Answers.name_of(self, key: Key) -> Text {
   @lines.get(key)?.name else (@gone.get(key) else "Something")
@@ -86,27 +87,6 @@ pub fn Answers.remember(edit self, lines: Map<Key, Look>) {
   }
 
   @lines = lines
-}
-
-// Records that the payer chose this very item for the request. A pin doesn't show that, since
-// marking an item pins it to whichever request it happened to have.
-pub fn confirmation(request: Str, item: Str) -> Key { "had/{request}/{item}" }
-
-// The question about a request that has no line, which is settled by "Never charged".
-pub fn unlisted(request: Str) -> Key { "unlisted/{request}" }
-
-// The question about a complaint, which is settled by "It turned up".
-pub fn turned_up(speaker: Str, complaint: Str) -> Key { "complaint/{speaker}/{complaint}" }
-
-// Hands out keys. Things that have the same name are numbered in the order that they come.
-pub type KeyMaker { counts: Map<Text, Int> }
-
-pub fn KeyMaker.new() -> KeyMaker { KeyMaker { counts: Map() } }
-
-pub fn KeyMaker.next(edit self, name: Str) -> Key {
-  edit count = @counts.get_or_insert(name, 0)
-  count += 1
-  "{name}#{count}"
 }
 
 // Hands out the keys of the receipt's lines. `given` has those that it has handed out so far.
@@ -164,9 +144,8 @@ pub fn KeyBook.keys_for(edit self, lines: [Look]) -> List<Key> {
 fn KeyBook.new_key(edit self, look: Look) -> Key {
   claim not @answers.lines.has(result) and not @answers.gone.has(result)
 
-  name = if look.deal is some(deal) { "{deal}/{look.name}" } else { copy look.name }
   loop {
-    key = @maker.next(name)
+    key = @maker.for_line(look.name, look.deal)
     if not @answers.lines.has(key) and not @answers.gone.has(key) { return key }
   }
 }

@@ -1,18 +1,17 @@
 // Asks the payer about a complaint in the chat, and offers the lines that it could be about.
-import unicode
 import ../reading/chat { Complaint, Request }
 import ../reading/likeness { words_naming }
 import ../reading/mentions { Mention, Subject, subject_of }
 import ../reading/words { has_any, mentions_deal, words_of }
 import ../rules/charges { Person }
-import ./answers { Answers, turned_up }
+import ./answers { Answers }
+import ./keys { Settled }
 import ./lunch { Entry, Lunch, stand_in }
 import ./question { Question, choice }
 
 pub fn about_complaint(lunch: Lunch, complaint: Complaint, answers: Answers) -> Question? {
-  // It may mention someone whose capitals have been mended since it was settled.
-  id = turned_up(complaint.speaker, complaint.text)
-  if answers.settled.any(it => unicode.equals_no_case(it, id)) { return none }
+  turned_up = Settled.turned_up(complaint.speaker, complaint.text)
+  if answers.has_settled(turned_up) { return none }
 
   suspects = suspects_in(lunch, complaint)
   first = try suspects.first()
@@ -24,11 +23,15 @@ pub fn about_complaint(lunch: Lunch, complaint: Complaint, answers: Answers) -> 
   })
 
   Question {
-    id,
+    id: turned_up.id(),
     topic: :complaint,
     text: "{complaint.speaker} wrote “{complaint.text}”",
-    choices: marks
-      + [choice(if suspects.size == 1 { "It turned up" } else { "They turned up" }, :settle(id))],
+    choices: marks + [
+      choice(
+        if suspects.size == 1 { "It turned up" } else { "They turned up" },
+        :settle(turned_up),
+      ),
+    ],
     item: first.item.key,
   }
 }

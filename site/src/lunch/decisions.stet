@@ -1,7 +1,8 @@
 // The things that the payer can decide, and how each one changes their answers.
 import ../rules/charges { Person }
 import ../rules/money { Cents }
-import ./answers { Answers, GapAnswer, Key, Mark, PartToPrice, confirmation }
+import ./answers { Answers, GapAnswer, Mark, PartToPrice }
+import ./keys { Key, Settled }
 import ./looks { Look }
 import ./mark_owners { is_only_for }
 import ./renaming
@@ -23,7 +24,7 @@ pub type Decision =
   | remove_parts(deal: Key)
   | call_one_dish(line: Key, is_one_dish: Bool)
   | form_offer(offer: Key, members: List<Key>)
-  | settle(question: Key)
+  | settle(Settled)
   | explain_gap(GapAnswer)
   | choose_payer(Person)
   | split_fees(evenly: Bool)
@@ -71,7 +72,7 @@ pub fn apply(edit answers: Answers, decision: Decision, lines: Map<Key, Look>) {
     :confirm(request, item) => {
       mark = copy answers.marks.get(item)
       pair(edit answers, request, item, mark)
-      answers.settled.push(confirmation(request, item))
+      answers.settled.push(Settled.confirmed(request, item).id())
     }
     :unpair(request) => answers.pins[request] = none
     :mark(target, mark) => {
@@ -94,7 +95,7 @@ pub fn apply(edit answers: Answers, decision: Decision, lines: Map<Key, Look>) {
       if is_one_dish { answers.dishes.push(line) }
     }
     :form_offer(offer, members) => answers.members[offer] = members
-    :settle(question) => answers.settled.push(question)
+    :settle(answer) => answers.settled.push(answer.id())
     :explain_gap(gap) => answers.gap = gap
     :choose_payer(person) => answers.payer = person
     :split_fees(evenly) => answers.splits_fees_evenly = evenly

@@ -2,9 +2,10 @@
 import ../reading/chat { read_chat }
 import ../reading/receipt_reader { read_receipt }
 import ../rules/money { Cents }
-import ./answers { Answers, Key }
+import ./answers { Answers }
 import ./decisions { Decision, Target }
 import ./items { Basket, itemize }
+import ./keys { Key }
 import ./lunch { Entry, Lunch, work_out }
 import ./question { Choice, Question, Topic }
 import ./questions { open_questions }

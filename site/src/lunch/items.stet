@@ -2,8 +2,9 @@
 import ../reading/chat { Request }
 import ../reading/receipt { Offer, Purchase, Receipt, charged_for, food_on }
 import ../reading/rows { Quantity }
-import ./answers { Answers, Key, KeyBook, PartToPrice }
+import ./answers { Answers, KeyBook, PartToPrice }
 import ./bundles { Bundle, as_listed, opened_up }
+import ./keys { Key }
 import ./looks { Look }
 import ./parts { parts_in }
 import ./separate_prices { PriceList, PriceSource, part_to_price }

@@ -1,6 +1,7 @@
 // Tells the payer of each answer that's on no line, since the paste has changed.
-import ./answers { Answers, Key, confirmation }
+import ./answers { Answers }
 import ./decisions { Decision, Target }
+import ./keys { Key, Settled }
 import ./lunch { Lunch }
 import ./question { Choice, Question, choice }
 import ./typed_prices
@@ -9,12 +10,12 @@ pub fn about_lost_answers(lunch: Lunch, answers: Answers) -> List<Question> {
   var asked = lost_marks(lunch, answers).map(key => about_lost_mark(key, answers))
   for key in answered_lines(answers) {
     if answers.marks.get(key) == :missing or has_line(lunch, key) { continue }
-    asked.push(about_lost_answer("lost answer/{key}", said_of(key, answers)))
+    asked.push(about_lost_answer(:lost_answer(key), said_of(key, answers)))
   }
 
   for key in answers.dishes {
     if lunch.lines.has(key) { continue }
-    asked.push(about_lost_answer("lost dish/{key}", "{answers.name_of(key)} was one dish"))
+    asked.push(about_lost_answer(:lost_dish(key), "{answers.name_of(key)} was one dish"))
   }
 
   priced = lunch.entries.filter(it => it.item.source is :typed(_, _)).map(it => it.item.to_price())
@@ -41,7 +42,7 @@ fn lost_marks(lunch: Lunch, answers: Answers) -> List<Key> {
 fn answered_lines(answers: Answers) -> List<Key> {
   var keys = Set.of(answers.marks.keys() + answers.eaters.keys())
   for request, pin in answers.pins {
-    if pin is some(item) and answers.settled.has(confirmation(request, item)) { _ = keys.add(item) }
+    if pin is some(item) and answers.has_settled(:confirmed(request, item)) { _ = keys.add(item) }
   }
 
   keys.keys()
@@ -70,15 +71,15 @@ fn about_lost_mark(key: Key, answers: Answers) -> Question {
 }
 
 fn about_lost_price(lunch: Lunch, name: Str, price: Size) -> Question {
-  about_lost_answer("lost price/{name}/{price}", "{name} costs {lunch.show(price)}")
+  about_lost_answer(:lost_price(name, price), "{name} costs {lunch.show(price)}")
 }
 
-fn about_lost_answer(id: Str, said: Str) -> Question {
+fn about_lost_answer(settled: Settled, said: Str) -> Question {
   Question {
-    id,
+    id: settled.id(),
     topic: :lost_answer,
     text: "You said that {said}, but that line has changed or gone. If it's still on the receipt, say so again.",
-    choices: check_or("Forget the old answer", :settle(id)),
+    choices: check_or("Forget the old answer", :settle(settled)),
   }
 }
 

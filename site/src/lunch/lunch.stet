@@ -5,11 +5,12 @@ import ../reading/receipt { Receipt }
 import ../reading/words { dish_words }
 import ../rules/charges { Eaters, Person, Portion }
 import ../rules/settle { Share }
-import ./answers { Answers, Key, Mark }
+import ./answers { Answers, Mark }
 import ./decisions { Pin, Target }
 import ./extras
 import ./helpings
 import ./items { Basket, Deal, Item }
+import ./keys { Key }
 import ./ledger { Ledger }
 import ./looks { Look }
 import ./pairing { Pair, is_within }

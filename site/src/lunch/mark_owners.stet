@@ -1,7 +1,8 @@
 // Notes whose each marked line is, so that no mark passes to someone else unnoticed.
 import ../rules/charges { Person }
-import ./answers { Answers, Key }
+import ./answers { Answers }
 import ./decisions { Decision, Target }
+import ./keys { Key }
 import ./lunch { Lunch }
 import ./speakers { lost_names }
 

@@ -5,12 +5,13 @@ import ../reading/likeness { Likeness }
 import ../reading/options { Agreement, Term }
 import ../reading/words { dish_words, mentions_deal }
 import ../rules/charges { Person }
-import ./answers { Answers, Key, KeyMaker, confirmation, unlisted }
+import ./answers { Answers }
 import ./bundles { without_deal_words }
 import ./helpings {
   Helping, asked_terms, differ_in_price, party_of, printed_terms, printed_with_deal,
 }
 import ./items { Basket }
+import ./keys { Key, KeyMaker, could_be_by }
 import ./ties { Worth, is_table }
 
 // The payer is asked about a guess. An item that's paired `with_deal` came in a deal that was asked
@@ -32,8 +33,8 @@ const tie_range = 200
 pub fn request_keys(requests: [Request]) -> List<Key> {
   claim result.size == requests.size
 
-  var keys = KeyMaker()
-  requests.map(request => keys.next("{request.speaker}/{request.dish}"))
+  var maker = KeyMaker()
+  requests.map(request => maker.for_request(request.speaker, request.dish))
 }
 
 // `scores` compares the names and `agreements` the options, each with a row for each request.
@@ -218,7 +219,7 @@ fn Board.is_rewording(self, request: Size, old_key: Key, item: Size) -> Bool {
   proved require request < @requests.size and item < @basket.items.size
 
   scores = @scores[request]
-  old_key.starts_with("{@requests[request].speaker}/")
+  could_be_by(old_key, @requests[request].speaker)
     and scores[item].is_close
     and scores.all(other => other.score <= scores[item].score)
 }
@@ -477,7 +478,7 @@ fn Board.undecided(self, answers: Answers) -> List<Held> {
   var found = List<Held>()
   for at, item in @basket.items {
     request = @holders[at] else continue
-    is_decided = (@fixed[at] and answers.settled.has(confirmation(keys[request], item.key)))
+    is_decided = (@fixed[at] and answers.has_settled(:confirmed(keys[request], item.key)))
       or answers.eaters.has(item.key)
       or answers.marks.get(item.key) is some(:substitute(_))
     if not is_decided {
@@ -495,7 +496,7 @@ fn Board.unserved(self, answers: Answers) -> List<Size> {
 
   var found = List<Size>()
   for request, key in request_keys(@requests) {
-    is_settled = answers.pins.get(key) == some(none) or answers.settled.has(unlisted(key))
+    is_settled = answers.pins.get(key) == some(none) or answers.has_settled(:never_charged(key))
     if not is_settled and not @holders.has(request) { found.push(request) }
   }
 

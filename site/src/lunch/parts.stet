@@ -3,10 +3,11 @@ import ../reading/labels
 import ../reading/receipt { Option, Purchase }
 import ../rules/money { add_up, as_sum }
 import ../rules/spread { even_parts }
-import ./answers { Key, KeyBook }
+import ./answers { KeyBook }
 import ./bundles { Bundle }
 import ./extras { hand_out }
 import ./items { Item }
+import ./keys { Key }
 import ./looks { Look }
 import ./separate_prices { PriceList, PriceSource, part_to_price }
 import ./units { Unit, Wishes, wished_on }

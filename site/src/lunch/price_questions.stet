@@ -3,6 +3,7 @@ import ../reading/words { mentions_deal }
 import ./answers { Answers, GapAnswer }
 import ./decisions { Decision }
 import ./helpings { party_of }
+import ./keys { Settled }
 import ./lunch { Entry, Lunch }
 import ./question { Choice, Question, choice }
 
@@ -25,12 +26,12 @@ pub fn about_gap(lunch: Lunch, answers: Answers) -> Question? {
 
 pub fn about_left_out(lunch: Lunch) -> Question? {
   food = try lunch.receipt.left_out
-  id = "left out/{food}"
+  settled = Settled.left_out(food)
   Question {
-    id,
+    id: settled.id(),
     topic: :left_out,
     text: "Food after the total was left out, starting with {food}. A lunch has one receipt.",
-    choices: check_or_leave_out(id),
+    choices: check_or_leave_out(settled),
   }
 }
 
@@ -38,19 +39,19 @@ pub fn about_refunds(lunch: Lunch) -> Question? {
   refunds = lunch.receipt.refunds
   if refunds.is_empty() { return none }
   (names, verb) = (refunds.join(" and "), if refunds.size == 1 { "was" } else { "were" })
-  id = "refund/{names}"
+  settled = Settled.refunds(names)
   Question {
-    id,
+    id: settled.id(),
     topic: :refund,
     text: "{names} {verb} left out, along with any total after it. If it was for a dish that never arrived, mark that dish.",
-    choices: check_or_leave_out(id),
+    choices: check_or_leave_out(settled),
   }
 }
 
-fn check_or_leave_out(id: Str) -> List<Choice> {
+fn check_or_leave_out(settled: Settled) -> List<Choice> {
   [
     Choice { label: "Check what I pasted", outcome: :open_paste },
-    choice("Leave it out", :settle(id)),
+    choice("Leave it out", :settle(settled)),
   ]
 }
 
@@ -205,15 +206,15 @@ pub fn about_overcharge(lunch: Lunch, position: Size) -> Question? {
   parts = lunch.parts_of(position)
   if amount == 0 or parts.all(part => part.is_claimed_back()) { return none }
 
-  id = "overcharge/{deal.key}/{amount}"
+  settled = Settled.overcharge(deal.key, amount)
   listed = parts.map(part => part.item.name).join(" + ")
   Question {
-    id,
+    id: settled.id(),
     topic: :overcharge,
     text: "{deal.name} costs {lunch.show(amount)} more than {listed} would separately. If there was more in it, add that under the deal.",
     choices: [
       Choice { label: "Check what I pasted", outcome: :open_paste },
-      choice("Claim it back", :settle(id)),
+      choice("Claim it back", :settle(settled)),
     ],
   }
 }
@@ -231,7 +232,8 @@ pub fn about_price(lunch: Lunch, entry: Entry) -> Question? {
 
   // If the other parts leave nothing of the deal's price, an estimate would only call this free.
   (id, way_out) = if item.price > item.menu_price {
-    ("price/{item.name}", choice("Just estimate it", :settle("price/{item.name}")))
+    settled = Settled.price(item.name)
+    (settled.id(), choice("Just estimate it", :settle(settled)))
   } else {
     ("free/{item.name}", choice("Nothing, it's free", :price(item.to_price(), 0)))
   }

@@ -1,7 +1,8 @@
 // A question for the payer, and the answers that it offers.
 import ../rules/money
-import ./answers { Key, PartToPrice }
+import ./answers { PartToPrice }
 import ./decisions { Decision }
+import ./keys { Key }
 
 // Some answers need more room than a button, and so open something else.
 pub type Outcome = decide(Decision) | open_item(Key) | open_deal(Key) | open_paste

@@ -3,10 +3,11 @@ import ../reading/chat { Request, namesakes_in }
 import ../reading/likeness
 import ../reading/rows { is_indented }
 import ../reading/words { has_any, mentions_deal }
-import ./answers { Answers, Key, unlisted }
+import ./answers { Answers }
 import ./complaints { about_complaint }
 import ./decisions { Target }
 import ./items { Item }
+import ./keys { Key, Settled }
 import ./lost_answers { about_lost_answers }
 import ./lunch { Entry, Lunch }
 import ./name_questions { about_people }
@@ -63,13 +64,13 @@ fn about_toppings(lunch: Lunch, position: Size) -> List<Question> {
     is_anothers = not entry.eaters.is_empty() and not has_any(entry.eaters, dish.eaters)
     if is_anothers or item.price == 0 or entry.mark is not none { continue }
 
-    id = "came/{item.key}"
+    settled = Settled.came(item.key)
     asked.push(Question {
-      id,
+      id: settled.id(),
       topic: :topping,
       text: "{dish.item.name} never arrived, and {with_price(lunch, item)} is printed under it. Did {item.name} come?",
       choices: [
-        choice("Yes, it came", :settle(id)),
+        choice("Yes, it came", :settle(settled)),
         choice("No, it never arrived", :mark(lunch.target(entry), :missing)),
       ],
       item: item.key,
@@ -107,7 +108,7 @@ fn about_substitute(lunch: Lunch, entry: Entry) -> Question? {
   proved require lunch.entries.has(entry)
 
   if entry.mark != :substitute(none) { return none }
-  (id, item) = ("substitute/{entry.item.key}", entry.item)
+  (settled, item) = (Settled.substitute(entry.item.key), entry.item)
   wanted = if lunch.request_for(entry) is some(request) {
     "“{request.dish}”"
   } else {
@@ -115,11 +116,11 @@ fn about_substitute(lunch: Lunch, entry: Entry) -> Question? {
   }
 
   Question {
-    id,
+    id: settled.id(),
     topic: :substitute,
     text: "{item.name} costs {lunch.show(item.price)}. If {wanted} costs less, give its price and the difference is claimed back.",
     choices: [
-      choice("Keep the receipt's price", :settle(id)),
+      choice("Keep the receipt's price", :settle(settled)),
       choice("It's really the same dish", :mark(lunch.target(entry), none)),
     ],
     blank: :limit(lunch.target(entry)),
@@ -133,7 +134,7 @@ fn about_unlisted(lunch: Lunch, position: Size) -> Question? {
   (request, key) = (lunch.chat.requests[position], lunch.request_keys[position])
   if request.is_optional or lunch.is_paired(position) { return none }
 
-  id = unlisted(key)
+  settled = Settled.never_charged(key)
   leftovers = lunch.entries.filter(entry => entry.is_leftover()).map(entry => entry.item)
   likely = leftovers.sorted_by(item => -likeness.compare(request.dish, item.name).score)
   substitutes = likely.first_items(most_substitutes).map(item => {
@@ -143,10 +144,10 @@ fn about_unlisted(lunch: Lunch, position: Size) -> Question? {
   deals = unlisted_deals(lunch)
     .map(((deal, name)) => choice("Part of {name}", :add_part(deal, key, request.dish)))
   Question {
-    id,
+    id: settled.id(),
     topic: :unlisted,
     text: "{request.speaker} asked for “{request.dish}”, but no line matches it.",
-    choices: [choice("Never charged", :settle(id))] + substitutes + deals,
+    choices: [choice("Never charged", :settle(settled))] + substitutes + deals,
   }
 }
 

@@ -1,6 +1,6 @@
 // Keeps what never arrived marked, when a deal's parts become one dish or the other way round.
-import ./answers { Key }
 import ./decisions { Decision, Target }
+import ./keys { Key }
 import ./lunch { Entry, Lunch }
 
 // The decisions by which each serving of the line that had a mark `before` is marked whole `after`.

@@ -2,9 +2,9 @@
 import unicode
 import ../rules/charges { Person }
 import ../rules/money { as_sum }
-import ./answers { Answers, Key, KeyMaker, confirmation, turned_up, unlisted }
+import ./answers { Answers }
+import ./keys { Key, KeyMaker }
 import ./mark_owners { is_only_for }
-import ./speakers { answered_requests, is_by, is_complaint_by }
 
 // Names that differ only in capitals are one person's, who's spelled as the chat now has them.
 pub fn respell(edit answers: Answers, people: [Person]) {
@@ -49,21 +49,19 @@ fn move_tick(edit answers: Answers, name: Person, person: Person) {
 
 // If both names have answers about one dish, the old name's are about the later helpings.
 fn move_requests(edit answers: Answers, name: Person, person: Person) {
-  var taken = Set.of(answered_requests(answers)), numbers = KeyMaker()
-  for request in taken.keys().filter(request => is_by(answers, request, name)) {
-    var moved = "{person}{request.trim_prefix(name)}"
-    while not taken.add(moved) { moved = numbers.next(moved.cut_last('#').0) }
+  known = answers.names_known()
+  never_charged = answers.settled.filter_map(id => keys.never_charged_in(id))
+  var taken = Set.of(answers.pins.keys() + never_charged), numbers = KeyMaker()
+  for request in taken.keys().filter(request => keys.is_by(request, name, known)) {
+    var moved = keys.with_speaker(request, name, person)
+    while not taken.add(moved) { moved = numbers.renumber(moved) }
     if answers.pins.swap_remove(request) is some(item) { answers.pins[moved] = item }
-    for edit id in answers.settled {
-      if id == unlisted(request) { id = unlisted(moved) }
-      if id.strip_prefix(confirmation(request, "")) is some(item) { id = confirmation(moved, item) }
-    }
+    for edit id in answers.settled { id = keys.with_request(id, request, moved) else continue }
   }
 
-  answers.settled = answers.settled.map(id => {
-    if not is_complaint_by(answers, id, name) { return copy id }
-    turned_up(person, id.trim_prefix(turned_up(name, "")))
-  })
+  for edit id in answers.settled {
+    id = keys.with_complainer(id, name, person, known) else continue
+  }
 }
 
 // A mark goes too, unless its line was also someone else's.
@@ -73,15 +71,14 @@ pub fn forget(edit answers: Answers, name: Person) {
     answers.marks.get(item) == mark or is_only_for(old answers, item, name)
   }
 
-  was = copy answers
+  (was, known) = (copy answers, answers.names_known())
   if answers.payer == name { answers.payer = none }
   _ = answers.repaid.swap_remove(name)
   answers.marks.retain((item, _) => not is_only_for(was, item, name))
   leave_out(edit answers.eaters, name)
   leave_out(edit answers.owners, name)
-  answers.pins.retain((request, _) => not is_by(was, request, name))
-  never_charged = answered_requests(was).filter(it => is_by(was, it, name)).map(it => unlisted(it))
-  answers.settled.retain(id => not (never_charged.has(id) or is_complaint_by(was, id, name)))
+  answers.pins.retain((request, _) => not keys.is_by(request, name, known))
+  answers.settled.retain(id => not keys.settles_for(id, name, known))
   _ = answers.departed.swap_remove(name)
 }
 

@@ -120,8 +120,8 @@ fn Saying.about(self, person: Str, saved: Saved) -> Decision {
     :mark_in_deal => :mark(their_line(saved, person, "TEA"), :missing)
     :substitute => :mark(their_line(saved, person, "PHO"), :substitute(700))
     :share => :share(line_named(saved, "FLAN"), [person])
-    :never_charged => :settle("unlisted/{person}/lemonade#1")
-    :turned_up => :settle("complaint/{person}/my pho never came")
+    :never_charged => :settle(:never_charged("{person}/lemonade#1"))
+    :turned_up => :settle(:turned_up(person, "my pho never came"))
   }
 }
 

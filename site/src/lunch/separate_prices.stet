@@ -3,7 +3,8 @@ import ../reading/options { Term, terms_in }
 import ../reading/receipt { Option, Part, Purchase }
 import ../reading/words
 import ../rules/money { Cents, add_up, as_sum }
-import ./answers { Answers, Key, PartToPrice }
+import ./answers { Answers, PartToPrice }
+import ./keys { Key }
 import ./typed_prices
 
 // Where a separate price came from. `elsewhere` is another line of the same receipt. What's `typed`

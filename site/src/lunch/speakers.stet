@@ -1,8 +1,9 @@
 // Notes who was in the chat at each answer, and finds the names that have left it since.
 // renaming.stet has what the payer can then do about one.
 import ../rules/charges { Person }
-import ./answers { Answers, Key, turned_up, unlisted }
+import ./answers { Answers }
 import ./decisions { Decision }
+import ./keys
 import ./lunch { Lunch }
 
 // Ties the answers to the chat of the lunch that this decision was made about. A name that has left
@@ -34,25 +35,11 @@ pub fn lost_names(answers: Answers, people: [Person]) -> List<Person> {
 }
 
 fn is_about(answers: Answers, name: Person) -> Bool {
+  known = answers.names_known()
   answers.payer == name
     or answers.repaid.has(name)
     or answers.owners.any((_, people) => people.has(name))
     or answers.eaters.any((_, people) => people.has(name))
-    or answered_requests(answers).any(request => is_by(answers, request, name))
-    or answers.settled.any(id => is_complaint_by(answers, id, name))
-}
-
-pub fn answered_requests(answers: Answers) -> List<Key> {
-  never_charged = answers.settled.filter_map(id => id.strip_prefix(unlisted("")).map(it => Key(it)))
-  Set.of(answers.pins.keys() + never_charged).keys()
-}
-
-// A request's key begins with its speaker and a slash, and a name may have a slash in it too.
-pub fn is_by(answers: Answers, key: Str, name: Person) -> Bool {
-  key.starts_with("{name}/")
-    and not answers.names_known().any(it => it.size > name.size and key.starts_with("{it}/"))
-}
-
-pub fn is_complaint_by(answers: Answers, id: Str, name: Person) -> Bool {
-  id.starts_with(turned_up(name, "")) and is_by(answers, id.cut('/').1 else "", name)
+    or answers.pins.any((request, _) => keys.is_by(request, name, known))
+    or answers.settled.any(id => keys.settles_for(id, name, known))
 }

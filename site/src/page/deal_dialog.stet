@@ -1,7 +1,7 @@
 // Shows how a deal's saving is spread, and lets the payer say what formed it.
 import widgets/combobox { Option }
 import widgets/dialog
-import ../lunch/answers { Key }
+import ../lunch/keys { Key }
 import ../lunch/lunch { Entry, Lunch }
 import ../rules/charges { Portion }
 import ./fields { Picker }

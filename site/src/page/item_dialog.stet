@@ -2,7 +2,8 @@
 import unicode
 import widgets/combobox { Option }
 import widgets/dialog
-import ../lunch/answers { Key, Mark }
+import ../lunch/answers { Mark }
+import ../lunch/keys { Key }
 import ../lunch/lunch { Entry, Lunch }
 import ../rules/charges { Person }
 import ./fields { AmountField, Picker }

@@ -1,5 +1,5 @@
 // Which dialog about the lunch is open, and which line of the receipt is lit up under the pointer.
-import ../lunch/answers { Key }
+import ../lunch/keys { Key }
 
 // Where the payer chose to put a lunch on the tab.
 pub type KeptFrom = settle_up | new_lunch | which_lunch
