@@ -1,4 +1,6 @@
 // What the tests of a lunch share, for reading its figures and questions and giving answers.
+import ../questions/in_order { open_questions }
+import ../questions/question { Choice, Question, Topic }
 import ../reading/chat { read_chat }
 import ../reading/receipt_reader { read_receipt }
 import ../rules/money { Cents }
@@ -7,8 +9,6 @@ import ./decisions { Decision, Target }
 import ./items { Basket, itemize }
 import ./keys { Key }
 import ./lunch { Entry, Lunch, work_out }
-import ./question { Choice, Question, Topic }
-import ./questions { open_questions }
 import ./saved { Saved }
 import ./separate_prices { PriceSource }
 

@@ -3,8 +3,8 @@ import page
 import unicode
 import widgets/dialog
 import widgets/toasts
-import ../lunch/questions { open_questions }
 import ../lunch/saved { Saved }
+import ../questions/in_order { open_questions }
 import ../rules/money { Currency }
 import ../tab/kept { Kept }
 import ./correction

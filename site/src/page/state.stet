@@ -6,8 +6,8 @@ import ../lunch/decisions { Decision }
 import ../lunch/example
 import ../lunch/lunch { work_out }
 import ../lunch/old_saves
-import ../lunch/questions { open_questions }
 import ../lunch/saved { Saved }
+import ../questions/in_order { open_questions }
 import ../reading/chat { read_chat }
 import ../reading/receipt_reader { read_receipt }
 import ../tab/kept { Kept, LunchId }

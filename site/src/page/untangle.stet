@@ -1,7 +1,7 @@
 // The second step, which has the board, and beside it the questions that are still open.
 import icons { Icon }
 import ../lunch/lunch { Lunch }
-import ../lunch/question { Blank, Outcome, Question }
+import ../questions/question { Blank, Outcome, Question }
 import ./amount_form { AmountForm }
 import ./board { Board }
 import ./deal_dialog { DealDialog }

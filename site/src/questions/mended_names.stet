@@ -1,10 +1,10 @@
 // Asks who someone is now, and whose a mark is, after a change to the chat.
+import ../lunch/answers { Answers }
+import ../lunch/lunch { Entry, Lunch }
+import ../lunch/mark_owners
+import ../lunch/speakers { lost_names }
 import ../rules/charges { Person }
-import ./answers { Answers }
-import ./lunch { Entry, Lunch }
-import ./mark_owners
 import ./question { Choice, Question, choice }
-import ./speakers { lost_names }
 
 pub fn about_people(lunch: Lunch, answers: Answers) -> List<Question> {
   lost = lost_names(answers, lunch.chat.people)

@@ -1,5 +1,5 @@
-import ./helpers { choose, labels_of, owed, topics_of }
-import ./saved { Saved }
+import ../lunch/helpers { choose, labels_of, owed, topics_of }
+import ../lunch/saved { Saved }
 
 fn ann_writes(complaint: Str) -> Saved {
   Saved {
@@ -179,4 +179,34 @@ test "a name with an accent or a hyphen is found in an order and in a complaint"
   expect labels_of(saved) == ["Jean-Luc's TEA never arrived", "It turned up"]
   choose(edit saved, "Jean-Luc's TEA never arrived")
   expect owed(saved.lunch()) == ["Zoë 800", "Jean-Luc 300", "Ann 300", "refund 300"]
+}
+
+test "a complaint marks the complainer's dish, and not someone else's of the same name" {
+  var saved = Saved {
+    chat: "Ann: soup\nBo: soup, tea\nBo: soup is missing",
+    receipt: "2 SOUP 10.00\nTEA 3.00",
+  }
+
+  choose(edit saved, "SOUP never arrived")
+  expect owed(saved.lunch()) == ["Ann 500", "Bo 300", "refund 500"]
+
+  // The mark stays with Bo, even if Ann's order is taken out of the chat.
+  saved.chat = "Bo: soup, tea"
+  expect saved.lunch().entries.map(entry => (entry.eaters.size, entry.mark is none))
+    == [(0, true), (1, false), (1, true)]
+}
+
+test "a complaint about two dishes stays open until both are settled" {
+  var saved = Saved {
+    chat: "Ann: pho, soup, tea\nAnn: my soup and tea never came",
+    receipt: "PHO 9.00\nSOUP 5.00\nTEA 3.00",
+  }
+
+  for label in ["SOUP never arrived", "TEA never arrived"] { choose(edit saved, label) }
+  expect owed(saved.lunch()) == ["Ann 900", "refund 800"] and topics_of(saved) == []
+}
+
+test "a complaint about something that was never charged blames nothing else" {
+  saved = Saved { chat: "Ann: soup, tea\nAnn: soup never came", receipt: "TEA 3.00" }
+  expect topics_of(saved) == [:unlisted]
 }

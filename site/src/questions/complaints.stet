@@ -1,12 +1,12 @@
 // Asks the payer about a complaint in the chat, and offers the lines that it could be about.
+import ../lunch/answers { Answers }
+import ../lunch/keys { Settled }
+import ../lunch/lunch { Entry, Lunch, stand_in }
 import ../reading/chat { Complaint, Request }
 import ../reading/likeness { words_naming }
 import ../reading/mentions { Mention, Subject, subject_of }
 import ../reading/words { has_any, mentions_deal, words_of }
 import ../rules/charges { Person }
-import ./answers { Answers }
-import ./keys { Settled }
-import ./lunch { Entry, Lunch, stand_in }
 import ./question { Question, choice }
 
 pub fn about_complaint(lunch: Lunch, complaint: Complaint, answers: Answers) -> Question? {

@@ -1,8 +1,8 @@
-import ./helpers {
+import ../lunch/helpers {
   choose, decide, labels_of, mark_missing, owed, questions_of, topics_of, type_price,
 }
-import ./saved { Saved }
-import ./statements { refund_request }
+import ../lunch/saved { Saved }
+import ../lunch/statements { refund_request }
 
 test "a deal that doesn't list its burger isn't claimed back without a question" {
   saved = Saved {
@@ -148,4 +148,8 @@ test "the question about a price says which of a name's parts it's about" {
   expect questions_of(saved).map(question => question.text) == [
     "What does FRIES cost on its own? That decides how COMBO is divided. It's the FRIES with LARGE.",
   ]
+}
+
+test "a deal that's all one person's needs no prices" {
+  expect topics_of(Saved { chat: "Ann: combo A", receipt: "COMBO A 12.00\n  PHO\n  TEA" }) == []
 }

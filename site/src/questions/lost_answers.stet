@@ -1,10 +1,10 @@
 // Tells the payer of each answer that's on no line, since the paste has changed.
-import ./answers { Answers }
-import ./decisions { Decision, Target }
-import ./keys { Key, Settled }
-import ./lunch { Lunch }
-import ./question { Choice, Question, choice }
-import ./typed_prices
+import ../lunch/answers { Answers }
+import ../lunch/decisions { Target }
+import ../lunch/keys { Key, Settled }
+import ../lunch/lunch { Lunch }
+import ../lunch/typed_prices
+import ./question { Question, check_paste_or }
 
 pub fn about_lost_answers(lunch: Lunch, answers: Answers) -> List<Question> {
   var asked = lost_marks(lunch, answers).map(key => about_lost_mark(key, answers))
@@ -66,7 +66,7 @@ fn about_lost_mark(key: Key, answers: Answers) -> Question {
     id: "lost/{key}",
     topic: :lost_mark,
     text: "{answers.name_of(key)} was marked as never arrived, but that line has changed or gone. If it's still on the receipt, mark it again.",
-    choices: check_or("Forget the old mark", :mark(Target { item: key, pin: none }, none)),
+    choices: check_paste_or("Forget the old mark", :mark(Target { item: key, pin: none }, none)),
   }
 }
 
@@ -79,10 +79,6 @@ fn about_lost_answer(settled: Settled, said: Str) -> Question {
     id: settled.id(),
     topic: :lost_answer,
     text: "You said that {said}, but that line has changed or gone. If it's still on the receipt, say so again.",
-    choices: check_or("Forget the old answer", :settle(settled)),
+    choices: check_paste_or("Forget the old answer", :settle(settled)),
   }
-}
-
-fn check_or(label: Str, forget: Decision) -> List<Choice> {
-  [Choice { label: "Check what I pasted", outcome: :open_paste }, choice(label, forget)]
 }
