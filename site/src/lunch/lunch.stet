@@ -14,6 +14,7 @@ import ./keys { Key }
 import ./ledger { Ledger }
 import ./looks { Look }
 import ./pairing { Pair, is_within }
+import ./ties { pairs_with_ties }
 import ./units { Wishes }
 
 // What the payer is called if they aren't in the chat.
@@ -81,7 +82,7 @@ pub fn work_out(take chat: Chat, take receipt: Receipt, answers: Answers) -> Lun
 
   basket = items.itemize(receipt, chat.requests, answers, wishes)
   helpings.note_toppings(edit chat.requests, basket.items)
-  pairs = pairing.pair_up(chat.requests, basket, answers)
+  pairs = pairs_with_ties(pairing.pair_up(chat.requests, basket, answers), answers)
   given = basket.items.flat_map(item => answers.eaters.get(item.key) else [])
   diners = diners_in(chat, pairs, given)
   entries = List.filled_by(basket.items.size, at => {
@@ -135,7 +136,7 @@ fn wishes_for(receipt: Receipt, take requests: List<Request>, answers: Answers) 
   helpings.note_toppings(edit requests, basket.items)
   by_name = requests.sorted_by(request => (request.speaker[..], request.dish[..]))
   var wishes: Wishes = Map()
-  for at, pair in pairing.pair_up(by_name, basket, Answers {}) {
+  for at, pair in pairing.pair_up(by_name, basket, Answers {}).pairs() {
     item = basket.items[at]
     wish = pair.map(it => helpings.asked_terms(by_name[it.request], dish_words(item.name)))
     wishes.get_or_insert(item.purchase, []).push(wish else [])

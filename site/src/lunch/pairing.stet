@@ -7,12 +7,10 @@ import ../reading/words { dish_words, mentions_deal }
 import ../rules/charges { Person }
 import ./answers { Answers }
 import ./bundles { without_deal_words }
-import ./helpings {
-  Helping, asked_terms, differ_in_price, party_of, printed_terms, printed_with_deal,
-}
+import ./helpings { asked_terms, printed_terms, printed_with_deal }
 import ./items { Basket }
 import ./keys { Key, KeyMaker, could_be_by }
-import ./ties { Worth, is_table }
+import ./swaps { Worth, is_table }
 
 // The payer is asked about a guess. An item that's paired `with_deal` came in a deal that was asked
 // for as a whole.
@@ -21,7 +19,7 @@ pub type Basis = sure | guess | with_deal
 // `request` is a position in the chat's requests. If only the order of speaking gave it an item at
 // this price, `toss_up` has the items whose requests suit this one as well, including itself. If
 // there are too few to go round, `contenders` has the requests that suit it as well, with those
-// that have no item first.
+// that have no item first. ties.stet finds both.
 pub data Pair { request: Size, basis: Basis, toss_up: List<Size> = [], contenders: List<Size> = [] }
 
 // Names that are less alike than this aren't even worth a guess.
@@ -40,13 +38,13 @@ pub fn request_keys(requests: [Request]) -> List<Key> {
 // `scores` compares the names and `agreements` the options, each with a row for each request.
 // `holders` has the request that each item has gone to. An item is `fixed` once the payer has
 // decided about it. `deal_askers` has, for each deal, the people who asked for it as a whole.
-type Board {
-  requests: [Request],
-  basket: read Basket,
+pub type Board {
+  pub readonly requests: [Request],
+  pub readonly basket: read Basket,
   scores: List<List<Likeness>>,
   agreements: List<List<Agreement>>,
-  holders: List<Size?>,
-  fixed: List<Bool>,
+  pub readonly holders: List<Size?>,
+  pub readonly fixed: List<Bool>,
   deal_askers: List<List<Person>>,
 }
   claim is_table(@scores, @requests.size, @basket.items.size)
@@ -65,10 +63,8 @@ pub spec fn is_within(found: Pair?, requests: Int, items: Int) -> Bool {
     and every request in pair.contenders { request < requests }
 }
 
-// Gives each item its request, if it has one. Only a request for a whole deal gets several items.
-pub fn pair_up(requests: [Request], basket: Basket, answers: Answers) -> List<Pair?> {
-  claim result.size == basket.items.size
-  claim every pair in result { is_within(pair, requests.size, basket.items.size) }
+pub fn pair_up(requests: [Request], basket: Basket, answers: Answers) -> Board {
+  claim result.requests.size == requests.size and result.basket.items.size == basket.items.size
 
   scores = score_all(requests, basket)
   var board = Board {
@@ -87,11 +83,15 @@ pub fn pair_up(requests: [Request], basket: Basket, answers: Answers) -> List<Pa
   free = board.apply_pins(answers)
   board.assign(free)
   board.keep_deals_together()
-  var pairs = List.filled_by(basket.items.size, item => board.pair_of(item))
-  undecided = board.undecided(answers)
-  board.note_toss_ups(edit pairs, undecided)
-  board.note_shortages(edit pairs, undecided, board.unserved(answers))
-  pairs
+  board
+}
+
+// Gives each item its request, if it has one. Only a request for a whole deal gets several items.
+pub fn Board.pairs(self) -> List<Pair?> {
+  claim result.size == @basket.items.size
+  claim every pair in result { is_within(pair, @requests.size, @basket.items.size) }
+
+  List.filled_by(@basket.items.size, item => @pair_of(item))
 }
 
 // Lines of one name get one score, so that only their options tell them apart.
@@ -264,7 +264,7 @@ fn Board.gain(self, request: Size, item: Size) -> u32 {
   u32(worth * tie_range * tie_range + max(0, tie_range - request) * max(0, tie_range - item))
 }
 
-fn Board.worth(self, request: Size, item: Size) -> Worth {
+pub fn Board.worth(self, request: Size, item: Size) -> Worth {
   proved require request < @requests.size and item < @basket.items.size
 
   @fit(request, item, is_optional: @requests[request].is_optional)
@@ -273,7 +273,7 @@ fn Board.worth(self, request: Size, item: Size) -> Worth {
 // How well an item suits a request, going by their words alone. Squaring keeps two poor pairs from
 // outweighing a good one. Each option counts a little against its item, so that a plain request
 // gets the plain line, and no number of them outweighs the name.
-fn Board.fit(self, request: Size, item: Size, is_optional: Bool = false) -> Worth {
+pub fn Board.fit(self, request: Size, item: Size, is_optional: Bool = false) -> Worth {
   proved require request < @requests.size and item < @basket.items.size
 
   Likeness { score, is_close } = @scores[request][item]
@@ -409,137 +409,4 @@ fn Board.whole_deal_pair(self, item: Size) -> Pair? {
   are_alike = spare.all(at => @basket.items[at].menu_price == part.menu_price)
   if askers.is_empty() or spare.size % askers.size != 0 or not are_alike { return none }
   Pair { request: askers[(try spare.find(item)) % askers.size], basis: :with_deal }
-}
-
-data Held { item: Size, request: Size, helping: Helping, price: Size }
-
-fn Board.note_toss_ups(self, edit pairs: [Pair?], undecided: [Held]) {
-  proved require pairs.size == @basket.items.size and every held in undecided { @is_on_board(held) }
-  proved require every pair in pairs { is_within(pair, @requests.size, @basket.items.size) }
-  claim every pair in pairs { is_within(pair, @requests.size, @basket.items.size) }
-
-  held = @contested(undecided)
-  for at, takers in ties.takers(@worths_among(held)) {
-    invariant every pair in pairs { is_within(pair, @requests.size, @basket.items.size) }
-
-    rivals = takers.map(taker => held[taker])
-    if @has_stake(held[at], rivals) and edit pairs[held[at].item] is some(pair) {
-      pair.toss_up = rivals.map(rival => rival.item)
-    }
-  }
-}
-
-fn Board.contested(self, undecided: [Held]) -> List<Held> {
-  proved require every held in undecided { @is_on_board(held) }
-  claim every held in result { @is_on_board(held) }
-
-  undecided.filter(one => undecided.any(it => @are_unequal_rivals(one, it)))
-}
-
-// Whether someone else's share would change if one of these rivals had the line.
-fn Board.has_stake(self, held: Held, rivals: [Held]) -> Bool {
-  proved require @is_on_board(held) and every rival in rivals { @is_on_board(rival) }
-
-  rivals.any(
-    rival => rival.helping.party != held.helping.party and @are_unequal_rivals(held, rival)
-  )
-}
-
-// Whether two lines differ in price, and either have one name or could go to one request.
-fn Board.are_unequal_rivals(self, one: Held, other: Held) -> Bool {
-  proved require @is_on_board(one) and @is_on_board(other)
-
-  differ_in_price(@basket, one.helping, other.helping)
-    or (one.price != other.price
-      and (@worth(one.request, other.item) > 0 or @worth(other.request, one.item) > 0))
-}
-
-spec fn Board.is_on_board(self, held: Held) -> Bool {
-  held.item < @basket.items.size
-    and held.request < @requests.size
-    and @basket.has_deal_of(held.helping.item)
-}
-
-fn Board.worths_among(self, held: [Held]) -> List<List<Worth>> {
-  proved require every one in held {
-    one.item < @basket.items.size and one.request < @requests.size
-  }
-
-  claim is_table(result, held.size, held.size)
-
-  held.map(holder => held.map(line => @worth(holder.request, line.item)))
-}
-
-// The items that have a request, but of which the payer hasn't said whose they are.
-fn Board.undecided(self, answers: Answers) -> List<Held> {
-  claim every held in result { @is_on_board(held) }
-
-  keys = request_keys(@requests)
-  var found = List<Held>()
-  for at, item in @basket.items {
-    request = @holders[at] else continue
-    is_decided = (@fixed[at] and answers.has_settled(:confirmed(keys[request], item.key)))
-      or answers.eaters.has(item.key)
-      or answers.marks.get(item.key) is some(:substitute(_))
-    if not is_decided {
-      helping = Helping(item, @requests[request])
-      found.push(Held { item: at, request, helping, price: helping.price(@basket) })
-    }
-  }
-
-  found
-}
-
-// The requests that have no item, unless the payer has said that that's right.
-fn Board.unserved(self, answers: Answers) -> List<Size> {
-  claim every request in result { request < @requests.size }
-
-  var found = List<Size>()
-  for request, key in request_keys(@requests) {
-    is_settled = answers.pins.get(key) == some(none) or answers.has_settled(:never_charged(key))
-    if not is_settled and not @holders.has(request) { found.push(request) }
-  }
-
-  found
-}
-
-fn Board.note_shortages(self, edit pairs: [Pair?], undecided: [Held], unserved: [Size]) {
-  proved require pairs.size == @basket.items.size and every held in undecided { @is_on_board(held) }
-  proved require every request in unserved { request < @requests.size }
-  proved require every pair in pairs { is_within(pair, @requests.size, @basket.items.size) }
-  claim every pair in pairs { is_within(pair, @requests.size, @basket.items.size) }
-
-  for held in undecided {
-    invariant every pair in pairs { is_within(pair, @requests.size, @basket.items.size) }
-
-    if edit pairs[held.item] is some(pair) {
-      pair.contenders = @contenders(held, undecided, unserved)
-    }
-  }
-}
-
-// It's empty unless someone else went without, whose request suits this line just as well.
-fn Board.contenders(self, held: Held, undecided: [Held], unserved: [Size]) -> List<Size> {
-  proved require @is_on_board(held) and every other in undecided { @is_on_board(other) }
-  proved require every request in unserved { request < @requests.size }
-  claim every request in result { request < @requests.size }
-
-  fit = @fit(held.request, held.item)
-  if fit == 0 { return [] }
-  waiting = unserved.filter(
-    it => @fit(it, held.item) == fit and (@requests[held.request].is_optional or @is_meant(it))
-  )
-  if waiting.all(it => party_of(@requests[it]) == held.helping.party) { return [] }
-  served =
-    undecided.filter(it => @fit(it.request, held.item) == fit and @fit(it.request, it.item) <= fit)
-  waiting + served.map(it => it.request)
-}
-
-// All but the first of "4 tacos" are optional, since they may be one line. But if one of those has
-// a line, the till counts them too.
-fn Board.is_meant(self, request: Size) -> Bool {
-  proved require request < @requests.size
-
-  asked = @requests[request]
-  not asked.is_optional or @holders.any(holder => holder is some(at) and @requests[at] == asked)
 }

@@ -4,7 +4,7 @@ import ../reading/receipt_reader { read_receipt }
 fn owners(said: Str, receipt: Str, answers: Answers = Answers {}) -> List<Text> {
   requests = chat.read_chat(said).requests
   basket = items.itemize(read_receipt(receipt), requests, answers)
-  pair_up(requests, basket, answers).map(found => {
+  pair_up(requests, basket, answers).pairs().map(found => {
     pair = found else return "nobody"
     "{requests[pair.request].speaker}{if pair.basis == :guess { "?" } else { "" }}"
   })
