@@ -116,6 +116,8 @@ fn guess_prices(edit items: List<Item>, amount: Size) {
   left = max(0, amount - add_up(items, item => item.price))
   var guesses = even_parts(left, items.count(item => item.source == :guessed))
   for edit item in items {
+    invariant every guess in guesses { guess <= left }
+
     if item.source == :guessed { item.price += guesses.pop() else 0 }
   }
 }
