@@ -77,6 +77,6 @@ pub fn opened_up(unit: Unit, dishes: [Text], requests: [Request]) -> Bundle {
   }
 
   var parts = main + named
-  if edit parts.first() is some(first) { first.options = unit.extras.options }
+  if edit parts.first() is some(first) { first.options = unit.options.all }
   Bundle { counts: parts.map(_ => 1), purchase: Purchase { ..bundle, parts } }
 }

@@ -7,7 +7,7 @@ const dishes = ["pho", "wrap", "salad", "curry", "soup", "fries", "coffee", "bro
 
 // A dish costs a whole number of dimes, so that a deal's saving divides exactly.
 type Dimes = Int where 10 <= it <= 300
-type Extra = Int where 0 <= it <= 3000
+type Surcharge = Int where 0 <= it <= 3000
 type Guest = Int where 0 <= it <= 3
 data Helping { dimes: Dimes, eater: Guest, is_missing: Bool }
 
@@ -32,9 +32,9 @@ table Fee       | label: Str                                   | is_on_food: Boo
 
 data Meal {
   orders: Orders,
-  tax: Extra,
-  tip: Extra,
-  fee: (Fee, Extra),
+  tax: Surcharge,
+  tip: Surcharge,
+  fee: (Fee, Surcharge),
   coupon: Coupon,
   is_even: Bool,
 }

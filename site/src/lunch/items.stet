@@ -155,7 +155,7 @@ fn Basket.add_single(edit self, key: Key, unit: Unit, take dish_line: Key? = non
   @items.push(Item {
     key,
     name: unit.purchase.name,
-    notes: unit.extras.names(),
+    notes: unit.options.names(),
     markdowns: copy unit.purchase.markdowns,
     price: unit.price,
     menu_price: unit.menu_price,

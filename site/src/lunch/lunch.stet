@@ -7,8 +7,8 @@ import ../rules/charges { Eaters, Person, Portion }
 import ../rules/settle { Share }
 import ./answers { Answers, Mark }
 import ./decisions { Pin, Target }
-import ./extras
 import ./helpings
+import ./item_options
 import ./items { Basket, Deal, Item }
 import ./keys { Key }
 import ./ledger { Ledger }
@@ -75,8 +75,8 @@ pub fn work_out(take chat: Chat, take receipt: Receipt, answers: Answers) -> Lun
   claim every entry in result.entries { entry.mark == answers.marks.get(entry.item.key) }
 
   may_combine = receipt.purchases.any(
-    it => extras.may_combine(it)
-      or (not answers.dishes.is_empty() and extras.may_combine(it.as_one_dish()))
+    it => item_options.may_combine(it)
+      or (not answers.dishes.is_empty() and item_options.may_combine(it.as_one_dish()))
   )
   wishes = if may_combine { wishes_for(receipt, chat.requests, answers) } else { Map() }
 

@@ -83,7 +83,7 @@ test "each item is charged once, and no money turns into a fee" (rows: List<Prin
   charged = lunch.ledger.charges.flat_map(charge => charge.dishes.map(dish => Int(dish.item)))
   expect charged.sorted() == List.filled_by(lunch.entries.size, at => Int(at))
   expect lunch.ledger.shares.all(share => share.fees == 0 and share.tax == 0)
-  if lunch.receipt.offers.is_empty() and lunch.receipt.extras.is_empty() {
+  if lunch.receipt.offers.is_empty() and lunch.receipt.adjustments.is_empty() {
     expect lunch.ledger.shares.all(share => share.discount == 0)
   }
 }

@@ -5,7 +5,7 @@ import ../rules/money { add_up, as_sum }
 import ../rules/spread { even_parts }
 import ./answers { KeyBook }
 import ./bundles { Bundle }
-import ./extras { hand_out }
+import ./item_options { hand_out }
 import ./items { Item }
 import ./keys { Key }
 import ./looks { Look }
@@ -55,7 +55,7 @@ fn pieces_of(
     above: [Option] = if at == 0 { purchase.options[..] } else { [] }
     count = bundle.counts[at]
     wished = List.filled_by(count, index => wished_on(wishes, unit.position, pieces.size + index))
-    extras = hand_out(above + part.options, wished)
+    handed = hand_out(above + part.options, wished)
 
     // A size that's on all of the deals is part of their price, and not of a dish's.
     on_dish = above.filter(it => not is_size_of_deal(it, purchase)) + part.options
@@ -67,7 +67,7 @@ fn pieces_of(
     odd_cents = if source == :printed { printed % part.quantity } else { 0 }
     with_odd_cents = even_parts(as_sum(shared + odd_cents), count)
     for index, of_shared in even_parts(shared, count) {
-      own = extras[index]
+      own = handed[index]
       menu = as_sum(shared / count + own.menu_cost)
       pieces.push(Piece {
         look: Look {

@@ -67,7 +67,7 @@ pub fn Saved.set_receipt(edit self, text: Str) {
   @receipt = text
 }
 
-// Another tab may have pasted a new lunch just before this answer, which mustn't settle that.
+// Another window may have pasted a new lunch just before this answer, which mustn't settle that.
 // `shown` is the lunch as the payer saw it.
 pub fn Saved.decide(edit self, decision: Decision, shown: Lunch) {
   claim if old @may_be_new_lunch() { identical(self, old self) }

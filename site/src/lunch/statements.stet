@@ -24,7 +24,7 @@ pub fn lines_of(lunch: Lunch, share: Share) -> List<Line> {
   add(edit lines, "Meal deal priced above its parts", share.overcharge)
   add(edit lines, "Discount", -share.discount)
   add(edit lines, "Tax", share.tax)
-  on_food = lunch.receipt.extras.filter(extra => extra.is_on_food).map(extra => extra.name)
+  on_food = lunch.receipt.adjustments.filter(it => it.is_on_food).map(it => it.name)
   add(edit lines, "Service charge", share.service, detail: on_food.join(", "))
   add(edit lines, "Fees and tip", share.fees)
   add(edit lines, "Charged beyond the receipt's lines", share.excess)

@@ -1,5 +1,6 @@
 // Finds the pairs that only the order of speaking decided. It's a toss-up if lines at different
-// prices suit their requests just as well another way round, and a shortage if someone went without.
+// prices suit their requests just as well another way round, and a shortage if someone went
+// without.
 import ./answers { Answers }
 import ./helpings { Helping, differ_in_price, party_of }
 import ./pairing { Board, Pair, is_within, request_keys }
@@ -8,7 +9,9 @@ import ./swaps { Worth, is_table }
 // The board's pairs, with each one's `toss_up` and `contenders`.
 pub fn pairs_with_ties(board: Board, answers: Answers) -> List<Pair?> {
   claim result.size == board.basket.items.size
-  claim every pair in result { is_within(pair, board.requests.size, board.basket.items.size) }
+  claim every pair in result {
+    is_within(pair, board.requests.size, board.basket.items.size)
+  }
 
   var pairs = board.pairs()
   undecided = find_undecided(board, answers)
@@ -21,13 +24,21 @@ pub fn pairs_with_ties(board: Board, answers: Answers) -> List<Pair?> {
 data Held { item: Size, request: Size, helping: Helping, price: Size }
 
 fn note_toss_ups(board: Board, edit pairs: [Pair?], undecided: [Held]) {
-  proved require pairs.size == board.basket.items.size and every held in undecided { is_on_board(board, held) }
-  proved require every pair in pairs { is_within(pair, board.requests.size, board.basket.items.size) }
-  claim every pair in pairs { is_within(pair, board.requests.size, board.basket.items.size) }
+  proved require pairs.size == board.basket.items.size
+    and every held in undecided { is_on_board(board, held) }
+  proved require every pair in pairs {
+    is_within(pair, board.requests.size, board.basket.items.size)
+  }
+
+  claim every pair in pairs {
+    is_within(pair, board.requests.size, board.basket.items.size)
+  }
 
   held = contested(board, undecided)
   for at, takers in swaps.takers(worths_among(board, held)) {
-    invariant every pair in pairs { is_within(pair, board.requests.size, board.basket.items.size) }
+    invariant every pair in pairs {
+      is_within(pair, board.requests.size, board.basket.items.size)
+    }
 
     rivals = takers.map(taker => held[taker])
     if has_stake(board, held[at], rivals) and edit pairs[held[at].item] is some(pair) {
@@ -111,13 +122,21 @@ fn find_unserved(board: Board, answers: Answers) -> List<Size> {
 }
 
 fn note_shortages(board: Board, edit pairs: [Pair?], undecided: [Held], unserved: [Size]) {
-  proved require pairs.size == board.basket.items.size and every held in undecided { is_on_board(board, held) }
+  proved require pairs.size == board.basket.items.size
+    and every held in undecided { is_on_board(board, held) }
   proved require every request in unserved { request < board.requests.size }
-  proved require every pair in pairs { is_within(pair, board.requests.size, board.basket.items.size) }
-  claim every pair in pairs { is_within(pair, board.requests.size, board.basket.items.size) }
+  proved require every pair in pairs {
+    is_within(pair, board.requests.size, board.basket.items.size)
+  }
+
+  claim every pair in pairs {
+    is_within(pair, board.requests.size, board.basket.items.size)
+  }
 
   for held in undecided {
-    invariant every pair in pairs { is_within(pair, board.requests.size, board.basket.items.size) }
+    invariant every pair in pairs {
+      is_within(pair, board.requests.size, board.basket.items.size)
+    }
 
     if edit pairs[held.item] is some(pair) {
       pair.contenders = contenders_for(board, held, undecided, unserved)
@@ -134,11 +153,13 @@ fn contenders_for(board: Board, held: Held, undecided: [Held], unserved: [Size])
   fit = board.fit(held.request, held.item)
   if fit == 0 { return [] }
   waiting = unserved.filter(
-    it => board.fit(it, held.item) == fit and (board.requests[held.request].is_optional or is_meant(board, it))
+    it => board.fit(it, held.item) == fit
+      and (board.requests[held.request].is_optional or is_meant(board, it))
   )
   if waiting.all(it => party_of(board.requests[it]) == held.helping.party) { return [] }
-  served =
-    undecided.filter(it => board.fit(it.request, held.item) == fit and board.fit(it.request, it.item) <= fit)
+  served = undecided.filter(
+    it => board.fit(it.request, held.item) == fit and board.fit(it.request, it.item) <= fit
+  )
   waiting + served.map(it => it.request)
 }
 
@@ -148,5 +169,6 @@ fn is_meant(board: Board, request: Size) -> Bool {
   proved require request < board.requests.size
 
   asked = board.requests[request]
-  not asked.is_optional or board.holders.any(holder => holder is some(at) and board.requests[at] == asked)
+  not asked.is_optional
+    or board.holders.any(holder => holder is some(at) and board.requests[at] == asked)
 }

@@ -3,7 +3,7 @@ import ../reading/options { Term }
 import ../reading/receipt { Part, Purchase, charged_for }
 import ../rules/money { add_up, as_sum }
 import ../rules/spread { even_parts, spread }
-import ./extras { Extras, hand_out }
+import ./item_options { ItemOptions, hand_out }
 import ./looks { Look }
 
 // The options that were asked for on each purchase's items, in order, by the purchase's position.
@@ -19,7 +19,7 @@ pub data Unit {
   position: Size,
   price: Size,
   menu_price: Size,
-  extras: Extras = Extras {},
+  options: ItemOptions = ItemOptions {},
 }
 
 pub fn units_in(purchases: [Purchase], wishes: Wishes) -> List<Unit> {
@@ -44,13 +44,13 @@ pub fn helpings_of(purchase: Purchase, position: Size, wishes: Wishes) -> List<U
   claim result.sum(unit => Int(unit.price)) == purchase.amount
 
   wished = List.filled_by(purchase.quantity, at => wished_on(wishes, position, at))
-  extras = hand_out(purchase.options, wished)
+  handed = hand_out(purchase.options, wished)
 
-  // A markdown comes off the extras only once the rest of the line is free.
-  costs = extras.map(it => it.cost())
-  for_extras = min(purchase.amount, add_up(costs, cost => cost))
-  surcharges = spread(for_extras, costs)
-  shared = purchase.amount - for_extras
+  // A markdown comes off the options only once the rest of the line is free.
+  costs = handed.map(it => it.cost())
+  for_options = min(purchase.amount, add_up(costs, cost => cost))
+  surcharges = spread(for_options, costs)
+  shared = purchase.amount - for_options
   var units = List<Unit>()
   bases = even_parts(shared, purchase.quantity)
   for at, base in bases {
@@ -58,8 +58,8 @@ pub fn helpings_of(purchase: Purchase, position: Size, wishes: Wishes) -> List<U
       purchase,
       position,
       price: base + surcharges[at],
-      menu_price: as_sum(shared / purchase.quantity + extras[at].menu_cost),
-      extras: extras[at],
+      menu_price: as_sum(shared / purchase.quantity + handed[at].menu_cost),
+      options: handed[at],
     })
   }
 
@@ -68,7 +68,7 @@ pub fn helpings_of(purchase: Purchase, position: Size, wishes: Wishes) -> List<U
 
 pub fn Unit.look(self) -> Look {
   details = if @purchase.parts.is_empty() {
-    @extras.names()
+    @options.names()
   } else {
     ["{@purchase.quantity}"]
       + @purchase.options.map(option => option.name)

@@ -92,7 +92,7 @@ test "a deal that was opened up can be made one line again, unless a part is mar
   expect states(tab) == ["Ann · a guess"] and tab.count(role(:dialog)) == 0
 }
 
-test "a dialog closes if another tab takes its line away" {
+test "a dialog closes if another window takes its line away" {
   tab = open_small_lunch()
   tab.click("RAMEN, $13.00")
   expect tab.count(role(:dialog)) == 1

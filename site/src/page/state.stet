@@ -43,7 +43,7 @@ fn change_texts(make_change: pure fn(edit Saved)) {
 
 fn set_answers(take given: Answers) { change(saved => saved.answers = copy given) }
 
-// Another tab has made a change, which an undo or an open dialog here could trample.
+// Another window has made a change, which an undo or an open dialog here could trample.
 fn drop_work_in_hand() {
   @history.clear()
   opened.close()
@@ -74,7 +74,7 @@ pub live has_food = not @receipt.purchases.is_empty()
 
 var chosen_step: Step = if @has_food { :untangle } else { :paste }
 
-// Another tab may take the receipt away while this one is showing it.
+// Another window may take the receipt away while this one is showing it.
 pub live step: Step = if @has_food or not @chosen_step.needs_food() { @chosen_step } else { :paste }
 
 pub fn go_to(next: Step) {

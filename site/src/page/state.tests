@@ -99,7 +99,7 @@ test "undo and redo don't get round the question, or ask it again after a no" {
   expect_no_stale_answers(each(runs))
 }
 
-test "a lunch that another tab pastes over this one is asked about here too" {
+test "a lunch that another window pastes over this one is asked about here too" {
   tab = open_lunch(chat_on(0), receipt_on(0))
   tab.click("Never arrived: SOUP for Bo")
   other = open_tab("/")

@@ -166,13 +166,13 @@ view Footing(lunch: Lunch) {
   receipt = lunch.receipt
 
   <dl>
-    for at, extra in receipt.extras key at {
+    for at, adjustment in receipt.adjustments key at {
       <div>
         <dt>
-          {extra.name} if extra.kind == :included_tax { " (in the prices)" }
+          {adjustment.name} if adjustment.kind == :included_tax { " (in the prices)" }
         </dt>
         <dd>
-          if extra.kind == :discount { "−" } {plain(extra.amount)}
+          if adjustment.kind == :discount { "−" } {plain(adjustment.amount)}
         </dd>
       </div>
     }

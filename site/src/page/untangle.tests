@@ -51,7 +51,7 @@ test "an answer can be undone and redone, by button or by key, and outlasts a re
   expect tab.is_visible("4 questions") and tally_of(tab)[1] == "$5.72"
 }
 
-test "two tabs add to the same answers, and neither can undo the other's" {
+test "two windows add to the same answers, and neither can undo the other's" {
   first = open_example()
   second = open_tab("/")
   first.click("WONTON SP never arrived")

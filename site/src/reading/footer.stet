@@ -1,19 +1,19 @@
 // Works out what was paid, from the rows that a till prints under its total.
 import ../rules/money { Cents, as_sum }
 import ./labels
-import ./receipt { Extra, Receipt }
+import ./receipt { Adjustment, Receipt }
 
 // A figure that's `paid` isn't called a total, and may be only part of the bill.
-pub type FooterRow = extra(Extra) | total(Cents) | paid(Cents)
+pub type FooterRow = adjustment(Adjustment) | total(Cents) | paid(Cents)
 
 // A second total replaces the first only if the rows between them explain it. So a "balance due"
 // of nothing doesn't.
 pub fn add_footer(edit receipt: Receipt, footer: [FooterRow]) {
-  var pending = List<Extra>(), is_restated = false
+  var pending = List<Adjustment>(), is_restated = false
   for row in without_suggestions(footer, receipt.total()) {
     match row {
-      :extra(extra) => if not repeats_tip(extra, pending) {
-        pending.push(extra)
+      :adjustment(adjustment) => if not repeats_tip(adjustment, pending) {
+        pending.push(adjustment)
         is_restated = false
       }
       :total(total) => {
@@ -32,12 +32,12 @@ pub fn add_footer(edit receipt: Receipt, footer: [FooterRow]) {
 
 // Makes a figure the total, if the pending rows lead exactly to it. A tax among them may only be
 // saying how much is in the prices.
-fn lead_to(edit receipt: Receipt, edit pending: List<Extra>, figure: Cents) {
-  (rise, untaxed) = (figure - receipt.total(), pending.filter(extra => extra.kind != :tax))
+fn lead_to(edit receipt: Receipt, edit pending: List<Adjustment>, figure: Cents) {
+  (rise, untaxed) = (figure - receipt.total(), pending.filter(it => it.kind != :tax))
   if added_by(pending) == rise {
-    receipt.extras.extend(pending)
+    receipt.adjustments.extend(pending)
   } else if not untaxed.is_empty() and added_by(untaxed) == rise {
-    receipt.extras.extend(untaxed)
+    receipt.adjustments.extend(untaxed)
   } else {
     return
   }
@@ -46,12 +46,12 @@ fn lead_to(edit receipt: Receipt, edit pending: List<Extra>, figure: Cents) {
   receipt.printed_total = figure
 }
 
-fn added_by(extras: [Extra]) -> Int {
-  extras.sum(it => if it.kind == :discount { -it.amount } else { Int(it.amount) })
+fn added_by(adjustments: [Adjustment]) -> Int {
+  adjustments.sum(it => if it.kind == :discount { -it.amount } else { Int(it.amount) })
 }
 
-fn is_part_payment(extra: Extra) -> Bool {
-  extra.kind == :discount and labels.is_part_payment(extra.name)
+fn is_part_payment(adjustment: Adjustment) -> Bool {
+  adjustment.kind == :discount and labels.is_part_payment(adjustment.name)
 }
 
 // A till may suggest several percentages as the tip, each with the total that it would make.
@@ -59,7 +59,7 @@ fn without_suggestions(footer: [FooterRow], bill: Size) -> List<FooterRow> {
   var rest = List<FooterRow>(), suggested = Set<Cents>()
   for row in footer {
     if row is :total(total) | :paid(total)
-        and rest.last() is some(:extra(it))
+        and rest.last() is some(:adjustment(it))
         and is_tip(it)
         and it.name.has('%')
         and (row is :total(_) or total == bill + it.amount) {
@@ -75,20 +75,23 @@ fn without_suggestions(footer: [FooterRow], bill: Size) -> List<FooterRow> {
 
 // A tip was paid on top of the total, unless the total has it already. `is_restated` says that the
 // same total was printed again after it.
-fn add_tip(edit receipt: Receipt, tip: Extra, is_restated: Bool) {
+fn add_tip(edit receipt: Receipt, tip: Adjustment, is_restated: Bool) {
   if receipt.gap() != tip.amount {
-    if is_restated or repeats_tip(tip, receipt.extras) or labels.says_included(tip.name) { return }
+    if is_restated or repeats_tip(tip, receipt.adjustments) or labels.says_included(tip.name) {
+      return
+    }
+
     receipt.printed_total = as_sum(receipt.total() + tip.amount)
   }
 
-  receipt.extras.push(tip)
+  receipt.adjustments.push(tip)
 }
 
 // A card slip prints the tip again.
-fn repeats_tip(extra: Extra, earlier: [Extra]) -> Bool {
-  is_tip(extra) and earlier.any(it => is_tip(it) and it.amount == extra.amount)
+fn repeats_tip(adjustment: Adjustment, earlier: [Adjustment]) -> Bool {
+  is_tip(adjustment) and earlier.any(it => is_tip(it) and it.amount == adjustment.amount)
 }
 
-fn is_tip(extra: Extra) -> Bool {
-  extra.kind == :fee and labels.label_of(extra.name, false) == :tip
+fn is_tip(adjustment: Adjustment) -> Bool {
+  adjustment.kind == :fee and labels.label_of(adjustment.name, false) == :tip
 }

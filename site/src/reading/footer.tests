@@ -96,7 +96,7 @@ test "the total is the figure that the rows under it lead to, whatever is printe
   saved = under_total("{rows.map(it => "{it.row}\n").join("")}{paid} {money.plain(total)}\n{after}")
   receipt = read_receipt(saved.receipt)
   expect (saved.receipt, receipt.total(), receipt.gap()) == (saved.receipt, total, 0)
-  expect receipt.extras.size == rows.size
+  expect receipt.adjustments.size == rows.size
   expect questions_of(saved).any(it => it.text.contains(" was left out, along")) == is_refunded
 }
 

@@ -75,10 +75,11 @@ pub spec fn charged_for(purchase: Purchase) -> Int {
 // printed this after that many purchases.
 pub data Offer { name: Text, saving: Cents, after: Size }
 
-pub type ExtraKind = discount | tax | included_tax | fee
+pub type AdjustmentKind = discount | tax | included_tax | fee
 
-// A fee `is_on_food` if it's a percentage of that, as a service charge is.
-pub data Extra { name: Text, kind: ExtraKind, amount: Cents, is_on_food: Bool = false }
+// A row that adds to the whole order or takes off it. A fee `is_on_food` if it's a percentage of
+// that, as a service charge is.
+pub data Adjustment { name: Text, kind: AdjustmentKind, amount: Cents, is_on_food: Bool = false }
 
 // `left_out` names the first food on a second receipt, if one was pasted under this. `refunds`
 // names those that are printed under the total, which are left out too.
@@ -88,7 +89,7 @@ pub data Receipt {
   sign: Currency? = none,
   purchases: List<Purchase> = [],
   offers: List<Offer> = [],
-  extras: List<Extra> = [],
+  adjustments: List<Adjustment> = [],
   printed_total: Size? = none,
   left_out: Text? = none,
   refunds: List<Text> = [],
@@ -96,13 +97,13 @@ pub data Receipt {
 
 pub fn Receipt.currency(self) -> Currency { Currency.assumed(@sign) }
 
-pub fn Receipt.sum_of(self, kind: ExtraKind) -> Size {
-  add_up(@extras, extra => if extra.kind == kind { extra.amount } else { 0 })
+pub fn Receipt.sum_of(self, kind: AdjustmentKind) -> Size {
+  add_up(@adjustments, it => if it.kind == kind { it.amount } else { 0 })
 }
 
 // The part of the fees that was charged on the food.
 pub fn Receipt.service(self) -> Size {
-  add_up(@extras, extra => if extra.kind == :fee and extra.is_on_food { extra.amount } else { 0 })
+  add_up(@adjustments, it => if it.kind == :fee and it.is_on_food { it.amount } else { 0 })
 }
 
 // What the food comes to, after its offers.

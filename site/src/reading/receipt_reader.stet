@@ -3,7 +3,7 @@ import ../rules/money { Cents, Currency, as_sum }
 import ./footer { FooterRow, add_footer }
 import ./labels
 import ./likeness
-import ./receipt { Extra, Offer, Option, Part, Purchase, Receipt }
+import ./receipt { Adjustment, Offer, Option, Part, Purchase, Receipt }
 import ./rows { Amount, Row }
 import ./second_receipt
 import ./vocabulary
@@ -100,8 +100,8 @@ fn Reader.add(edit self, row: Row) {
   match label {
     :food if not @is_totaled => @add_food(row, amount)
     :discount => @add_discount(row, amount.cents)
-    :tax => @add_extra(Extra { name: row.name, kind: :tax, amount: amount.cents })
-    :fee | :tip => @add_extra(Extra {
+    :tax => @add_adjustment(Adjustment { name: row.name, kind: :tax, amount: amount.cents })
+    :fee | :tip => @add_adjustment(Adjustment {
       name: row.name,
       kind: :fee,
       amount: amount.cents,
@@ -216,26 +216,29 @@ fn Reader.add_part(edit self, row: Row) {
 
 fn Reader.add_discount(edit self, row: Row, saving: Cents) {
   if @is_totaled {
-    return @add_extra(Extra { name: row.name, kind: :discount, amount: saving })
+    return @add_adjustment(Adjustment { name: row.name, kind: :discount, amount: saving })
   }
 
   if @discounted_purchase(row, saving) is some(at) {
     mark_down(edit @receipt, at, saving, row.name)
   } else if labels.is_multibuy(row.name) {
     @receipt.offers.push(Offer { name: row.name, saving, after: @receipt.purchases.size })
-  } else if edit @receipt.extras.last_where(it => is_waived(it, row.name, saving)) is some(fee) {
+  } else if edit @receipt.adjustments.last_where(it => is_waived(it, row.name, saving))
+      is some(fee) {
     fee.amount -= saving
     fee.name = "{fee.name}, less {row.name}"
   } else {
-    @add_extra(Extra { name: row.name, kind: :discount, amount: saving })
+    @add_adjustment(Adjustment { name: row.name, kind: :discount, amount: saving })
   }
 
   @open = none
 }
 
 // Free delivery comes off that fee, and not off the food, where it would shrink a refund.
-fn is_waived(extra: Extra, discount: Str, saving: Cents) -> Bool {
-  extra.kind == :fee and saving <= extra.amount and likeness.compare(discount, extra.name).score > 0
+fn is_waived(adjustment: Adjustment, discount: Str, saving: Cents) -> Bool {
+  adjustment.kind == :fee
+    and saving <= adjustment.amount
+    and likeness.compare(discount, adjustment.name).score > 0
 }
 
 // A discount is on one purchase if it names it, or is printed under it.
@@ -296,9 +299,13 @@ fn mark_down(edit receipt: Receipt, at: Int, saving: Cents, reason: Str) {
   purchase.amount -= saving
 }
 
-fn Reader.add_extra(edit self, take extra: Extra) {
-  if extra.amount == 0 { return }
-  if @is_totaled { @late.push(:extra(extra)) } else { @receipt.extras.push(extra) }
+fn Reader.add_adjustment(edit self, take adjustment: Adjustment) {
+  if adjustment.amount == 0 { return }
+  if @is_totaled {
+    @late.push(:adjustment(adjustment))
+  } else {
+    @receipt.adjustments.push(adjustment)
+  }
 }
 
 // Some apps print the total first, and then the food follows it. That total stands if it's right,
@@ -319,8 +326,8 @@ fn Reader.add_late_figure(edit self, take figure: FooterRow) {
 // Where prices include VAT, the receipt shows it without adding it.
 fn note_included_tax(edit receipt: Receipt) {
   adds_up_without = receipt.printed_total == receipt.sum_of_lines() - receipt.sum_of(:tax)
-  for edit extra in receipt.extras {
-    is_included = adds_up_without or labels.says_included(extra.name)
-    if extra.kind == :tax and is_included { extra.kind = :included_tax }
+  for edit adjustment in receipt.adjustments {
+    is_included = adds_up_without or labels.says_included(adjustment.name)
+    if adjustment.kind == :tax and is_included { adjustment.kind = :included_tax }
   }
 }

@@ -1,4 +1,4 @@
-import ./receipt { ExtraKind }
+import ./receipt { AdjustmentKind }
 
 fn bought(text: Str) -> List<Text> {
   read_receipt(text).purchases.map(purchase => {
@@ -24,7 +24,7 @@ test "a whole receipt is read" {
     """)
   expect (receipt.shop, receipt.reference) == ("PHO REAL", "#4417")
   expect receipt.purchases.map(it => it.amount) == [2500, 250]
-  expect [ExtraKind.discount, :tax, :fee].map(kind => receipt.sum_of(kind)) == [300, 200, 400]
+  expect [AdjustmentKind.discount, :tax, :fee].map(kind => receipt.sum_of(kind)) == [300, 200, 400]
   expect receipt.total() == 3050 and receipt.sum_of_lines() == 3050
 }
 
@@ -70,7 +70,7 @@ test "a tip under the total is added once, and suggested tips aren't" {
 
 test "free delivery comes off the fee, and not off the food" {
   receipt = read_receipt("PHO 9.00\nDelivery Fee 2.00\nService Fee 1.00\nDelivery Discount -2.00")
-  expect receipt.extras.map(extra => (extra.kind, extra.amount)) == [(:fee, 0), (:fee, 100)]
+  expect receipt.adjustments.map(it => (it.kind, it.amount)) == [(:fee, 0), (:fee, 100)]
 }
 
 test "VAT that's in the prices isn't added again" {
@@ -162,9 +162,9 @@ test "however a till lays out its tip and its footer, the total is what was paid
   }
 }
 
-fn figures_of(text: Str) -> (Size, List<Purchase>, List<Extra>, Currency?) {
+fn figures_of(text: Str) -> (Size, List<Purchase>, List<Adjustment>, Currency?) {
   receipt = read_receipt(text)
-  (receipt.total(), receipt.purchases, receipt.extras, receipt.sign)
+  (receipt.total(), receipt.purchases, receipt.adjustments, receipt.sign)
 }
 
 test "nothing on a second receipt changes any figure" (

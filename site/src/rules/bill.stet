@@ -16,7 +16,7 @@ pub data Bill {
   disputes_excess: Bool = false,
 }
 
-// What's added to the food or taken off it. `excess` is the part of the total that no line
+// What's added to the food or taken off it, in all. `excess` is the part of the total that no line
 // explains, if that's being claimed back. `service` is part of `fees`.
 pub data Extras { discount: Size, tax: Size, fees: Size, service: Size, excess: Size }
 

@@ -6,15 +6,15 @@ import ../rules/spread { even_parts }
 
 // One item's options. Each has the cost that this item bears, except that one which is on all of
 // them is left in the line's price. `menu_cost` is their sum without any odd cent.
-pub data Extras { options: List<Option> = [], menu_cost: Size = 0 }
+pub data ItemOptions { all: List<Option> = [], menu_cost: Size = 0 }
 
-pub fn Extras.cost(self) -> Size { add_up(@options, option => option.cost) }
+pub fn ItemOptions.cost(self) -> Size { add_up(@all, option => option.cost) }
 
-pub fn Extras.names(self) -> List<Text> { @options.map(option => option.name) }
+pub fn ItemOptions.names(self) -> List<Text> { @all.map(option => option.name) }
 
 // `wishes` has what was asked for on each item. An option that nobody asked for goes on the
 // plainest ones.
-pub fn hand_out(printed: [Option], wishes: [List<Term>]) -> List<Extras> {
+pub fn hand_out(printed: [Option], wishes: [List<Term>]) -> List<ItemOptions> {
   claim result.size == wishes.size
 
   seats = List.filled_by(wishes.size, at => at)
@@ -24,24 +24,24 @@ pub fn hand_out(printed: [Option], wishes: [List<Term>]) -> List<Extras> {
   })
 
   var loads = seats.map(at => Int(appeal.count(row => row[at] > 0)))
-  var extras = seats.map(_ => Extras {})
+  var handed = seats.map(_ => ItemOptions {})
   for index, option in printed {
     reach = option.reach(seats.size)
     cost = if reach < seats.size { option.cost } else { 0 }
     keenest = seats.sorted_by(at => {
-      has_it_already = extras[at].names().has(option.name)
+      has_it_already = handed[at].names().has(option.name)
       (appeal[index][at] <= 0, has_it_already, -appeal[index][at], loads[at])
     })
 
     for rank, part in even_parts(cost, reach) {
       at = keenest[rank]
-      extras[at].options.push(Option { name: option.name, cost: part })
-      extras[at].menu_cost = as_sum(extras[at].menu_cost + cost / reach)
+      handed[at].all.push(Option { name: option.name, cost: part })
+      handed[at].menu_cost = as_sum(handed[at].menu_cost + cost / reach)
       if appeal[index][at] <= 0 { loads[at] += 1 }
     }
   }
 
-  extras
+  handed
 }
 
 // One bacon and one cheese may be on the same burger or on two, and only the chat can say.
