@@ -1,6 +1,7 @@
 // What a receipt says was bought, and what was added to that or taken off.
 import ../rules/money { Cents, Currency, add_up, as_sum }
-import ./rows { Amount, Quantity }
+import ./labels { Label }
+import ./rows { Amount, Quantity, Row }
 
 // A size, a filling or an extra that's printed under a dish. `cost` is for all of its `count`.
 pub data Option { name: Text, count: Quantity? = none, cost: Size = 0 }
@@ -80,6 +81,23 @@ pub type AdjustmentKind = discount | tax | included_tax | fee
 // A row that adds to the whole order or takes off it. A fee `is_on_food` if it's a percentage of
 // that, as a service charge is.
 pub data Adjustment { name: Text, kind: AdjustmentKind, amount: Cents, is_on_food: Bool = false }
+
+// It's none unless a row with this label is a tax, a fee, a tip or a discount, and isn't zero.
+pub fn adjustment_in(row: Row, label: Label?) -> Adjustment? {
+  amount = (try row.amount).cents
+  if amount == 0 { return none }
+  match label {
+    some(:discount) => Adjustment { name: row.name, kind: :discount, amount }
+    some(:tax) => Adjustment { name: row.name, kind: :tax, amount }
+    some(:fee | :tip) => Adjustment {
+      name: row.name,
+      kind: :fee,
+      amount,
+      is_on_food: labels.is_on_food(row.name),
+    }
+    else => none
+  }
+}
 
 // `left_out` names the first food on a second receipt, if one was pasted under this. `refunds`
 // names those that are printed under the total, which are left out too.

@@ -1,23 +1,16 @@
-// Reads a pasted receipt, a row at a time.
+// Reads a pasted receipt's lines, a row at a time. footer.stet decides what's under their total.
 import ../rules/money { Cents, Currency, as_sum }
-import ./footer { FooterRow, add_footer }
-import ./labels
+import ./footer
+import ./labels { Label }
 import ./likeness
-import ./receipt { Adjustment, Offer, Option, Part, Purchase, Receipt }
+import ./receipt { Adjustment, Offer, Option, Part, Purchase, Receipt, adjustment_in }
 import ./rows { Amount, Row }
 import ./second_receipt
 import ./vocabulary
 import ./words { has_any, mentions_deal, words_of }
 
-// `open` is the latest purchase's row, for as long as other rows may belong to it. `late` has the
-// figures that came after the total.
-type Reader {
-  receipt: Receipt,
-  open: Row? = none,
-  has_nested: Bool = false,
-  is_totaled: Bool = false,
-  late: List<FooterRow> = [],
-}
+// `open` is the latest purchase's row, for as long as other rows may belong to it.
+type Reader { receipt: Receipt, open: Row? = none, has_nested: Bool = false }
   claim @open is none or @receipt.purchases.size > 0
 
 pub fn read_receipt(text: Str) -> Receipt {
@@ -35,81 +28,47 @@ pub fn read_first(all: [Row], sign: Currency? = none) -> (Receipt, Size?) {
   claim if result.1 is some(at) { at < all.size }
 
   var reader = Reader { receipt: Receipt { sign } }
-  var after_total: Size? = none, beyond_total: Size? = none, total_at = 0
+  var in_footer: Size? = none, past_lines: Size? = none
   for at, row in all {
-    invariant if beyond_total is some(beyond) { beyond < at }
+    invariant if past_lines is some(past) { past < at }
 
-    if not reader.is_totaled { total_at = at }
-    if is_refund(row, all[..at]) and reader.is_under_total() {
+    if footer.is_refund(row, all[..at]) and footer.place_of_next(reader.receipt) != :among_lines {
       reader.receipt.refunds.push(row.name)
       continue
     }
 
-    if reader.is_totaled and second_receipt.is_food(row, all[total_at..at], reader.receipt) {
-      after_total = at
-      break
+    label = row.label()
+    if label == :total and row.amount is some(total) {
+      footer.note_total(edit reader.receipt, total.cents)
+      if not reader.receipt.purchases.is_empty() {
+        in_footer = footer.read_from(edit reader.receipt, all, at)
+        break
+      }
+    } else if label == :food and past_lines is none and not reader.is_nested(row) {
+      if footer.place_of_next(reader.receipt) == :past_lines { past_lines = at }
     }
 
-    if beyond_total is none and reader.is_beyond_total(row) { beyond_total = at }
-    reader.add(row)
+    reader.add(row, label)
   }
 
-  add_footer(edit reader.receipt, reader.late)
   note_included_tax(edit reader.receipt)
-  more = if reader.receipt.gap() == 0 { after_total } else { beyond_total else after_total }
+  more = if reader.receipt.gap() == 0 { in_footer } else { past_lines else in_footer }
   (reader.receipt, more)
 }
 
-fn Reader.is_beyond_total(self, row: Row) -> Bool {
-  @receipt.printed_total is not none
-    and not (@is_totaled or @receipt.purchases.is_empty() or @is_nested(row))
-    and row.label() == :food
-    and @has_reached_total()
-}
-
-fn Reader.has_reached_total(self) -> Bool {
-  @receipt.gap() == 0 or @receipt.gap() == -@receipt.sum_of(:tax)
-}
-
-// If the total is on top, a row among the lines that make it up isn't under it.
-fn Reader.is_under_total(self) -> Bool {
-  @receipt.printed_total is not none
-    and (@is_totaled or @receipt.purchases.is_empty() or @has_reached_total())
-}
-
-// A refund says that it is one, or is a sum taken off under a heading that does.
-fn is_refund(row: Row, above: [Row]) -> Bool {
-  amount = row.amount else return false
-  if amount.cents == 0 { return false }
-  if labels.is_refund(row.name) { return true }
-  amount.sign == :minus
-    and above.last_where(it => it.amount?.sign != :minus) is some(heading)
-    and heading.amount is none
-    and labels.is_refund(heading.name)
-}
-
-fn Reader.add(edit self, row: Row) {
+fn Reader.add(edit self, row: Row, label: Label?) {
   if row.name.is_empty() {
     @open = none
     return
   }
 
   amount = row.amount else return @add_unpriced(row)
-  label = labels.label_of(row.name, amount.sign == :minus)
-  if label is not :food | :discount { @open = none }
   match label {
-    :food if not @is_totaled => @add_food(row, amount)
-    :discount => @add_discount(row, amount.cents)
-    :tax => @add_adjustment(Adjustment { name: row.name, kind: :tax, amount: amount.cents })
-    :fee | :tip => @add_adjustment(Adjustment {
-      name: row.name,
-      kind: :fee,
-      amount: amount.cents,
-      is_on_food: labels.is_on_food(row.name),
-    })
-    :total => @add_total(amount.cents)
-    :food | :remark => if @is_totaled and labels.is_figure_paid(row.name) {
-      @add_late_figure(:paid(amount.cents))
+    some(:food) => @add_food(row, amount)
+    some(:discount) => @add_discount(row, amount.cents)
+    else => {
+      @open = none
+      @add_adjustment(row, label)
     }
   }
 }
@@ -215,10 +174,6 @@ fn Reader.add_part(edit self, row: Row) {
 }
 
 fn Reader.add_discount(edit self, row: Row, saving: Cents) {
-  if @is_totaled {
-    return @add_adjustment(Adjustment { name: row.name, kind: :discount, amount: saving })
-  }
-
   if @discounted_purchase(row, saving) is some(at) {
     mark_down(edit @receipt, at, saving, row.name)
   } else if labels.is_multibuy(row.name) {
@@ -228,7 +183,7 @@ fn Reader.add_discount(edit self, row: Row, saving: Cents) {
     fee.amount -= saving
     fee.name = "{fee.name}, less {row.name}"
   } else {
-    @add_adjustment(Adjustment { name: row.name, kind: :discount, amount: saving })
+    @add_adjustment(row, :discount)
   }
 
   @open = none
@@ -299,28 +254,8 @@ fn mark_down(edit receipt: Receipt, at: Int, saving: Cents, reason: Str) {
   purchase.amount -= saving
 }
 
-fn Reader.add_adjustment(edit self, take adjustment: Adjustment) {
-  if adjustment.amount == 0 { return }
-  if @is_totaled {
-    @late.push(:adjustment(adjustment))
-  } else {
-    @receipt.adjustments.push(adjustment)
-  }
-}
-
-// Some apps print the total first, and then the food follows it. That total stands if it's right,
-// or if the one below is a balance of nothing or comes after a refund.
-fn Reader.add_total(edit self, total: Cents) {
-  if @is_totaled { return @add_late_figure(:total(total)) }
-  @is_totaled = not @receipt.purchases.is_empty()
-  stands =
-    @is_totaled and @receipt.printed_total is not none and (total == 0 or @receipt.gap() == 0)
-  if not stands and @receipt.refunds.is_empty() { @receipt.printed_total = total }
-}
-
-// A figure that comes after a refund has that taken off it.
-fn Reader.add_late_figure(edit self, take figure: FooterRow) {
-  if @receipt.refunds.is_empty() { @late.push(figure) }
+fn Reader.add_adjustment(edit self, row: Row, label: Label?) {
+  @receipt.adjustments.push(adjustment_in(row, label) else return)
 }
 
 // Where prices include VAT, the receipt shows it without adding it.

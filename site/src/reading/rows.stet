@@ -57,6 +57,13 @@ pub fn Row.label(self) -> Label? {
   if @name.is_empty() { none } else { labels.label_of(@name, amount.sign == :minus) }
 }
 
+// The position of the row after the last one that has a name and a price.
+pub fn after_last_price(rows: [Row]) -> Size {
+  claim result <= rows.size
+
+  (rows.find_last_where(row => row.label() is not none) else -1) + 1
+}
+
 fn Row.is_only_quantity(self) -> Bool {
   @name.is_empty() and @amount is none and @quantity is not none
 }

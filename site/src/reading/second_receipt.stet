@@ -1,55 +1,7 @@
-// Tells a second receipt from the card slip or the tip that may be under the first one's total.
+// Finds where a second receipt starts, which may be some way above its first food.
 import ./labels
-import ./receipt { Receipt }
 import ./receipt_reader { read_first }
-import ./rows { Row }
-import ./words { dish_words, mentions_deal, mentions_food }
-
-// Whether a row is food. `between` has the rows from this receipt's total down to it.
-pub fn is_food(row: Row, between: [Row], receipt: Receipt) -> Bool {
-  if row.label() != :food { return false }
-  before_fees = receipt.total() - receipt.sum_of(:fee)
-  figures: List<Int> = [0, receipt.total(), before_fees, before_fees - receipt.sum_of(:tax)]
-  is_repeated = figures.any(figure => row.amount?.cents == figure)
-  is_known = mentions_food(row.name) or mentions_deal(row.name)
-  if labels.is_about_payment(row.name) {
-    return is_known
-      and not is_repeated
-      and row.amount?.cents != receipt.total() + between.sum(added_by)
-  }
-
-  if is_known { return true }
-
-  // "18% = 3.96" is a suggested tip, but "2% MILK 3.96" isn't.
-  if row.name.cut_last('%').1 is some(rest)
-      and dish_words(rest).all(word => word.parse_digits(10) is not none) {
-    return false
-  }
-
-  not is_repeated or is_under_heading(between)
-}
-
-fn added_by(row: Row) -> Int {
-  cents = row.amount?.cents else 0
-  match row.label() {
-    some(:tax | :fee | :tip) => cents
-    some(:discount) => -cents
-    else => 0
-  }
-}
-
-// A shop's name starts a receipt, but "VISA ****4417" starts a slip.
-fn is_under_heading(above: [Row]) -> Bool {
-  last =
-    above.find_last_where(row => row.amount is none and not row.name.is_empty()) else return false
-  not above[after_last_price(above[..last])..].any(row => labels.is_about_payment(row.name))
-}
-
-fn after_last_price(rows: [Row]) -> Size {
-  claim result <= rows.size
-
-  (rows.find_last_where(row => row.label() is not none) else -1) + 1
-}
+import ./rows { Row, after_last_price }
 
 // The first row of the receipt that has this food.
 pub fn start_of(rows: [Row], food: Size) -> Size {
