@@ -3,7 +3,8 @@
 import ../lunch/answers { Answers }
 import ../lunch/decisions { Target }
 import ../lunch/lunch { Entry, Lunch }
-import ../reading/chat { Request, namesakes_in }
+import ../reading/chat { Request }
+import ../reading/names { namesakes_in }
 import ../rules/charges { Person }
 import ./question { Choice, Question, choice, with_price }
 

@@ -1,8 +1,9 @@
 // Reads a pasted chat into what each person asked for.
 import ../rules/charges { Eaters, Person }
-import ./clauses { Clause, first_name }
+import ./clauses { Clause }
 import ./likeness
 import ./messages { Message }
+import ./names { namesakes_in }
 import ./rows { Quantity }
 import ./words { has_any, has_phrase, mentions_deal, mentions_food, words_of }
 
@@ -181,13 +182,6 @@ fn is_for_another(clause: Clause) -> Bool {
 
 fn is_for_someone(clause: Clause) -> Bool {
   is_for_another(clause) or clause.says(["for me", "for myself"])
-}
-
-// Those among these people who have the first name of another.
-pub fn namesakes_in(people: [Person]) -> List<Person> {
-  people.filter(
-    person => people.any(other => other != person and first_name(other) == first_name(person))
-  )
 }
 
 fn joined(some_people: [Person], others: [Person]) -> List<Person> {

@@ -2,9 +2,10 @@
 import unicode
 import ../rules/charges { Person }
 import ../rules/money
+import ./names { first_name, is_any_name_of, people_named }
 import ./rows { Quantity }
 import ./vocabulary
-import ./words { has_phrase, words_of }
+import ./words { has_phrase, key_of, words_of }
 
 // A `remark` is about the dish before it, like "no onions". What comes after "with" is a `side`,
 // which may be a dish of its own or only a topping.
@@ -140,17 +141,6 @@ fn is_company(token: Str, people: [Person]) -> Bool {
     or key_of(token) is "me" | "everyone" | "everybody" | "anyone"
 }
 
-fn key_of(token: Str) -> Text { words_of(token).join("") }
-
-// People are mentioned by their first names. A name such as Will needs its capital.
-fn people_named(token: Str, people: [Person]) -> List<Person> {
-  key = key_of(token)
-  if key.is_empty() or (vocabulary.filler.has(key) and token == unicode.lower(token)) { return [] }
-  people.filter(person => key == first_name(person) or key == "{first_name(person)}s")
-}
-
-pub fn first_name(person: Str) -> Text { key_of(person.cut(' ').0) }
-
 fn clause(role: Role, tokens: [Text], people: [Person]) -> Clause {
   text = tidy(tokens)
   counted = quantity_at(tokens)
@@ -184,7 +174,7 @@ fn names_somebody(tokens: [Text], at: Int, people: [Person]) -> Bool {
   require 0 <= at < tokens.size
 
   if not mention_at(tokens, at, people).is_empty() { return true }
-  at > 0 and mention_at(tokens, at - 1, people).any(person => is_surname(tokens[at], person))
+  at > 0 and mention_at(tokens, at - 1, people).any(person => is_any_name_of(tokens[at], person))
 }
 
 // It's several people if they share a first name, and no surname follows. A name that runs on into
@@ -194,18 +184,13 @@ fn mention_at(tokens: [Text], at: Int, people: [Person]) -> List<Person> {
 
   named = people_named(tokens[at], people)
   next = tokens.get(at + 1) else ""
-  by_surname = named.filter(person => is_surname(next, person))
+  by_surname = named.filter(person => is_any_name_of(next, person))
   if not by_surname.is_empty() { return by_surname }
 
   is_plain = named.any(person => key_of(tokens[at]) == first_name(person))
     and not tokens[at].starts_with("@")
   runs_on = is_about_dish(next) and people_named(next, people).is_empty()
   if is_plain and runs_on { [] } else { named }
-}
-
-fn is_surname(token: Str, person: Str) -> Bool {
-  key = key_of(token)
-  words_of(person).any(name => key == name or key == "{name}s")
 }
 
 // A bare number only counts before the dish, since "combo 2" is one combo.

@@ -1,9 +1,9 @@
 // Finds whose food a complaint is about.
-import unicode
 import ../rules/charges { Person }
 import ./chat { Complaint }
+import ./names { is_rest_of_name, people_named_in_complaint }
 import ./vocabulary
-import ./words { dish_words, has_any, has_phrase, words_of }
+import ./words { dish_words, has_any, has_phrase, key_of, words_of }
 
 // A name, or a word such as "my". It has several `people` if they share a first name. `words` are
 // the ones that go with it, as "tea" does with Bo in "Bo's tea and Cy's soup".
@@ -24,7 +24,7 @@ data Span { people: List<Person>, start: Size, end: Size } where start < end
 // `dishes` has the names of the lunch's dishes, since "Tom Yum" doesn't mention Tom.
 pub fn subject_of(complaint: Complaint, people: [Person], dishes: [Text]) -> Subject {
   spaced = complaint.text.replace(",", ", ").replace(" & ", " and ")
-  tokens = spaced.words().list().map(text => Token { text, key: words_of(text).join("") })
+  tokens = spaced.words().list().map(text => Token { text, key: key_of(text) })
   var spans = List<Span>(), rest = List<Token>(), own_words = List<Text>()
   for at, token in tokens {
     invariant every later in 1..spans.size { spans[later - 1].end <= spans[later].start }
@@ -70,27 +70,17 @@ fn means_speaker(tokens: [Token], at: Size) -> Bool {
   tokens[at].key is "my" | "mine" or (tokens[at].key is "i" | "me" and is_joined)
 }
 
-// A name such as Will needs its capital.
 fn name_at(tokens: [Token], at: Size, people: [Person]) -> Span? {
   claim if result is some(span) { span.start == at and span.end <= tokens.size }
 
-  token = try tokens.get(at)
-  if vocabulary.filler.has(token.key) and token.text == unicode.lower(token.text) { return none }
-  by_first = people.filter(person => spells(token.key, person.cut(' ').0))
+  by_first = people_named_in_complaint((try tokens.get(at)).text, people)
   if by_first.is_empty() { return none }
-  by_both = by_first.filter(person => spells(key_at(tokens, at + 1), person.cut(' ').1 else ""))
+  by_both = by_first.filter(person => is_rest_of_name(key_at(tokens, at + 1), person))
   if by_both.is_empty() {
     Span { people: by_first, start: at, end: at + 1 }
   } else {
     Span { people: by_both, start: at, end: at + 2 }
   }
-}
-
-fn spells(key: Str, name: Str) -> Bool {
-  claim not result or key.size > 0
-
-  plain = words_of(name).join("")
-  not plain.is_empty() and (key == plain or key == "{plain}s")
 }
 
 fn is_in_dish(tokens: [Token], span: Span, dishes: [Text]) -> Bool {

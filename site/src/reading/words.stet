@@ -10,6 +10,9 @@ pub fn words_of(text: Str) -> List<Text> {
   parts.filter(part => not part.is_empty()).map(part => Text(part))
 }
 
+// A token's words run together, so that "Jean-Luc's" is "jeanlucs".
+pub fn key_of(token: Str) -> Text { words_of(token).join("") }
+
 // The words that say which dish is meant, each in its usual form.
 pub fn dish_words(text: Str) -> List<Text> {
   words = words_of(text)
