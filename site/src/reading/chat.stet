@@ -65,19 +65,22 @@ const many = 4
 
 data Count { helpings: Quantity, eaters: Eaters, is_each: Bool }
 
-// `latest` has the positions of the requests that the last dish in this message made. `carried` has
-// the names in a clause such as the first of "Bo and I will split the wings". `counted` is
-// this message's latest count of those requests. They're `is_inherited` while they're only for
-// whoever had the dish that they replaced.
-type Reader {
-  chat: Chat,
-  speaker: Person = "",
-  latest: List<Size> = [],
+// What a message has said about whom its latest dish is for. It starts afresh with each message,
+// and with each dish.
+data Whom {
+  // The names that came before any dish, as Bo does in "Bo and I will split the wings".
   carried: List<Person> = [],
-  is_naming: Bool = false,
+  // Whether it has said whom the dish is for. If so, a name by itself adds to them, as Cy does in
+  // "wings for Bo and Cy".
+  is_said: Bool = false,
+  // Whether the dish is only for whoever had the one that it replaced, which "for Cy" overrules.
   is_inherited: Bool = false,
+  // The latest count of its helpings, such as "one for Bo".
   counted: Count? = none,
 }
+
+// `latest` has the positions of the requests that the speaker's last dish made.
+type Reader { chat: Chat, speaker: Person = "", latest: List<Size> = [], whom: Whom = Whom {} }
   claim every at in @latest { at < @chat.requests.size }
 
 pub fn read_chat(text: Str) -> Chat {
@@ -90,8 +93,7 @@ pub fn read_chat(text: Str) -> Chat {
 
 fn Reader.add_message(edit self, message: Message) {
   if message.speaker != @speaker { @latest = [] }
-  (@speaker, @carried, @is_naming, @counted) = (message.speaker, [], false, none)
-  @is_inherited = false
+  (@speaker, @whom) = (message.speaker, Whom {})
   said = clauses.read_clauses(message.text, @chat.people)
   if complains(message.text) or said.any(misses_food) {
     @chat.complaints.push(Complaint { speaker: @speaker, text: message.text })
@@ -144,8 +146,7 @@ fn Reader.add_note(edit self, note: Str) {
 
 fn Reader.add_dish(edit self, clause: Clause) {
   company = @company_in(clause)
-  @is_naming = company != :named([@speaker]) or clause.says(["for me"])
-  (@carried, @counted, @is_inherited) = ([], none, false)
+  @whom = Whom { is_said: company != :named([@speaker]) or clause.says(["for me"]) }
   if clause.role == :dish { @latest = [] }
   if @is_already_shared(clause.dish, company) { return }
 
@@ -166,7 +167,7 @@ fn Reader.add_dish(edit self, clause: Clause) {
 }
 
 fn Reader.company_in(self, clause: Clause) -> Company {
-  named = @carried + clause.named
+  named = @whom.carried + clause.named
   if clause.says(for_everyone) and clause.says(["for", "with", "between"]) { return :everyone }
   if clause.says(sharing)
       or (clause.says(["with"]) and clause.role == :dish and not clause.named.is_empty()) {
@@ -207,39 +208,40 @@ fn Reader.add_aside(edit self, clause: Clause) {
     if namesakes_in(clause.named).is_empty() { @copy_order(clause.named.first()) }
   } else if clause.says(sharing)
       or (clause.says(for_everyone) and clause.says(["for"]))
-      or (@is_inherited and is_for_someone(clause)) {
+      or (@whom.is_inherited and is_for_someone(clause)) {
     company = @company_in(clause)
     for at in @latest { @chat.requests[at].company = company }
-    (@is_naming, @is_inherited) = (true, false)
-  } else if @is_naming
+    (@whom.is_said, @whom.is_inherited) = (true, false)
+  } else if @whom.is_said
       and clause.words.size <= 3
       and not clause.says(["thanks", "thank", "thx", "ty"]) {
     @add_eaters(if clause.says(["me"]) { [@speaker] } else { clause.named })
   } else if clause.quantity is some(quantity) {
     @add_helpings(quantity)
   } else {
-    @carried.extend(clause.named)
+    @whom.carried.extend(clause.named)
   }
 }
 
 // After "one for Bo", these people share Bo's helping, and after "one each for Bo" they get one.
 fn Reader.add_eaters(edit self, people: [Person]) {
   if people.is_empty() { return }
-  if @counted is some(count) and count.is_each {
+  if @whom.counted is some(count) and count.is_each {
     return @count_out(Count { ..count, eaters: people })
   }
 
   for at in @latest {
     if edit @chat.requests[at].company is :named(eaters)
-        and (@counted is none or @counted is some(count) and has_any(eaters, count.eaters)) {
+        and (@whom.counted is none
+          or @whom.counted is some(count) and has_any(eaters, count.eaters)) {
       eaters = joined(eaters, people)
     }
   }
 }
 
 fn Reader.add_count(edit self, clause: Clause, helpings: Quantity) {
-  if @counted is none {
-    is_more = @is_naming or (@latest.size == 1 and clause.says(adding))
+  if @whom.counted is none {
+    is_more = @whom.is_said or (@latest.size == 1 and clause.says(adding))
     if is_more {
       for at in @latest { @chat.requests[at].is_counted_out = true }
     } else if @latest.size <= 1 and @last_of_several() is some(at) {
@@ -278,7 +280,7 @@ fn Reader.count_out(edit self, take count: Count) {
     }
   }
 
-  (@counted, @is_naming) = (count, true)
+  (@whom.counted, @whom.is_said) = (count, true)
 }
 
 fn Request.is_spare(self) -> Bool { not @is_counted_out and @company == :named([@speaker]) }
@@ -334,7 +336,7 @@ fn Reader.replace(edit self, request: Int, clause: Clause) {
   ordered_for = @chat.requests[request].ordered_for()
   replaced = @remove_helpings(request, if clause.says(["one"]) { 1 } else { none })
   @add_dish(clause)
-  if @is_naming or is_for_someone(clause) or clause.says(owning) { return }
+  if @whom.is_said or is_for_someone(clause) or clause.says(owning) { return }
 
   kept = replaced.last_items(@latest.size)
   for rank, at in @latest {
@@ -343,7 +345,7 @@ fn Reader.replace(edit self, request: Int, clause: Clause) {
     helping.is_counted_out = kept.get(rank)?.is_counted_out else false
   }
 
-  @is_inherited = true
+  @whom.is_inherited = true
 }
 
 // The positions of all the helpings of this request's dish that its speaker wants for its eaters.
