@@ -82,7 +82,7 @@ fn is_more_food(row: Row, between: [Row], receipt: Receipt) -> Bool {
   if labels.is_about_payment(row.name) {
     if is_repeated or not is_known { return false }
     adjustments = between.filter_map(it => adjustment_in(it, it.label()))
-    return row.amount?.cents != receipt.total() + added_by(adjustments)
+    return added_by(adjustments) != (row.amount?.cents else 0) - receipt.total()
   }
 
   if is_known { return true }
