@@ -1,7 +1,20 @@
 import test_tabs { css, open_tab }
-import ./helpers { open_example }
+import ./helpers { click_each, open_example, open_lunch }
 
 with test_tabs
+
+test "the lunch in README.md settles as it says" {
+  tab = open_lunch(
+    "Ann: burger\nBo: fries\nCy: soup and a tea\nCy: my soup never came",
+    "COMBO 12.00\n  BURGER (10.00)\n  FRIES (5.00)\nSOUP 5.00\nTEA 3.00\nTAX 2.00\nTOTAL 22.00",
+  )
+  expect tab.is_visible("1 question")
+  click_each(tab, ["SOUP never arrived", "See what everyone owes"])
+  expect tab.texts(css(".share h3")) == ["Ann", "Bo", "Cy"]
+  expect tab.texts(css(".owed")) == ["$8.80", "$4.40", "$3.30"]
+  expect tab.screen().contains("Could you please refund $5.50")
+  expect tab.is_enabled("Put it on the tab")
+}
 
 test "the later steps wait for a receipt" {
   tab = open_tab("/")
