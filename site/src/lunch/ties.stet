@@ -26,19 +26,12 @@ data Held { item: Size, request: Size, helping: Helping, price: Size }
 fn note_toss_ups(board: Board, edit pairs: [Pair?], undecided: [Held]) {
   proved require pairs.size == board.basket.items.size
     and every held in undecided { is_on_board(board, held) }
-  proved require every pair in pairs {
-    is_within(pair, board.requests.size, board.basket.items.size)
-  }
-
-  claim every pair in pairs {
-    is_within(pair, board.requests.size, board.basket.items.size)
-  }
+  proved require are_within(board, pairs)
+  claim are_within(board, pairs)
 
   held = contested(board, undecided)
   for at, takers in swaps.takers(worths_among(board, held)) {
-    invariant every pair in pairs {
-      is_within(pair, board.requests.size, board.basket.items.size)
-    }
+    invariant are_within(board, pairs)
 
     rivals = takers.map(taker => held[taker])
     if has_stake(board, held[at], rivals) and edit pairs[held[at].item] is some(pair) {
@@ -70,6 +63,12 @@ fn are_unequal_rivals(board: Board, one: Held, other: Held) -> Bool {
   differ_in_price(board.basket, one.helping, other.helping)
     or (one.price != other.price
       and (board.worth(one.request, other.item) > 0 or board.worth(other.request, one.item) > 0))
+}
+
+spec fn are_within(board: Board, pairs: [Pair?]) -> Bool {
+  every pair in pairs {
+    is_within(pair, board.requests.size, board.basket.items.size)
+  }
 }
 
 spec fn is_on_board(board: Board, held: Held) -> Bool {
@@ -125,18 +124,11 @@ fn note_shortages(board: Board, edit pairs: [Pair?], undecided: [Held], unserved
   proved require pairs.size == board.basket.items.size
     and every held in undecided { is_on_board(board, held) }
   proved require every request in unserved { request < board.requests.size }
-  proved require every pair in pairs {
-    is_within(pair, board.requests.size, board.basket.items.size)
-  }
-
-  claim every pair in pairs {
-    is_within(pair, board.requests.size, board.basket.items.size)
-  }
+  proved require are_within(board, pairs)
+  claim are_within(board, pairs)
 
   for held in undecided {
-    invariant every pair in pairs {
-      is_within(pair, board.requests.size, board.basket.items.size)
-    }
+    invariant are_within(board, pairs)
 
     if edit pairs[held.item] is some(pair) {
       pair.contenders = contenders_for(board, held, undecided, unserved)

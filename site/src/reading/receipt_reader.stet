@@ -28,9 +28,9 @@ pub fn read_first(all: [Row], sign: Currency? = none) -> (Receipt, Size?) {
   claim if result.1 is some(at) { at < all.size }
 
   var reader = Reader { receipt: Receipt { sign } }
-  var in_footer: Size? = none, past_lines: Size? = none
+  var food_in_footer: Size? = none, food_past_lines: Size? = none
   for at, row in all {
-    invariant if past_lines is some(past) { past < at }
+    invariant if food_past_lines is some(past) { past < at }
 
     if footer.is_refund(row, all[..at]) and footer.place_of_next(reader.receipt) != :among_lines {
       reader.receipt.refunds.push(row.name)
@@ -41,18 +41,23 @@ pub fn read_first(all: [Row], sign: Currency? = none) -> (Receipt, Size?) {
     if label == :total and row.amount is some(total) {
       footer.note_total(edit reader.receipt, total.cents)
       if not reader.receipt.purchases.is_empty() {
-        in_footer = footer.read_from(edit reader.receipt, all, at)
+        food_in_footer = footer.read_from(edit reader.receipt, all, at)
         break
       }
-    } else if label == :food and past_lines is none and not reader.is_nested(row) {
-      if footer.place_of_next(reader.receipt) == :past_lines { past_lines = at }
+    } else if label == :food and food_past_lines is none and not reader.is_nested(row) {
+      if footer.place_of_next(reader.receipt) == :past_lines { food_past_lines = at }
     }
 
     reader.add(row, label)
   }
 
   note_included_tax(edit reader.receipt)
-  more = if reader.receipt.gap() == 0 { in_footer } else { past_lines else in_footer }
+  more = if reader.receipt.gap() == 0 {
+    food_in_footer
+  } else {
+    food_past_lines else food_in_footer
+  }
+
   (reader.receipt, more)
 }
 
